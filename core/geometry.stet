@@ -1,0 +1,70 @@
+// Points and rectangles in the screen's own, unmagnified pixels. y grows downward.
+
+// Window systems report positions and sizes in 32 bits. A position is negative on a monitor that's
+// left of or above the main one.
+pub type Pixels = Int where -(1 << 31) <= it < 1 << 31
+
+pub data Point { x: Pixels, y: Pixels }
+
+// Covers the pixels from x up to, but not including, x + width, and likewise for y.
+pub data Rect { x: Pixels, y: Pixels, width: Pixels, height: Pixels }
+
+// A rectangle's extent along one axis.
+internal data Span { start: Pixels, size: Pixels }
+
+// A rectangle that has at least one pixel, and whose far edges are positions too.
+pub type Screen = Rect where it.is_screen()
+
+internal fn Span.end(self) -> Int { @start + @size }
+
+pub fn Rect.new(x: Pixels, y: Pixels, width: Pixels, height: Pixels) -> Rect {
+  Rect { x, y, width, height }
+}
+
+pub fn Point.new(x: Pixels, y: Pixels) -> Point { Point { x, y } }
+
+internal fn Point.pixel(self) -> Rect { Rect(@x, @y, 1, 1) }
+
+pub fn Rect.right(self) -> Int { @x + @width }
+pub fn Rect.bottom(self) -> Int { @y + @height }
+internal fn Rect.across(self) -> Span { Span { start: @x, size: @width } }
+internal fn Rect.down(self) -> Span { Span { start: @y, size: @height } }
+
+pub fn Rect.is_screen(self) -> Bool {
+  @width > 0 and @height > 0 and @right() < 1 << 31 and @bottom() < 1 << 31
+}
+
+pub fn Rect.contains(self, other: Rect) -> Bool {
+  @x <= other.x and other.right() <= @right() and @y <= other.y and other.bottom() <= @bottom()
+}
+
+pub fn Rect.overlaps(self, other: Rect) -> Bool {
+  @x < other.right() and other.x < @right() and @y < other.bottom() and other.y < @bottom()
+}
+
+// Returns the part of a reported rectangle that's on the screen, which has at least one pixel.
+pub fn on_screen(rect: Rect, screen: Screen) -> Rect? {
+  claim if result is some(part) { screen.contains(part) and part.width > 0 and part.height > 0 }
+  claim if screen.contains(rect) and rect.width > 0 and rect.height > 0 { result == rect }
+
+  // Accessibility interfaces give a rectangle of zeros for "unknown". Following it would throw the
+  // view into a corner.
+  if rect.width == 0 and rect.height == 0 { return none }
+
+  across = try clip(rect.across(), screen.across())
+  down = try clip(rect.down(), screen.down())
+  Rect(across.start, down.start, across.size, down.size)
+}
+
+fn clip(span: Span, screen: Span) -> Span? {
+  require screen.size > 0
+
+  // Carets are often reported with no thickness, and one may stand on the screen's far edge.
+  if span.size == 0 and screen.start <= span.start <= screen.end() {
+    return Span { start: min(span.start, screen.end() - 1), size: 1 }
+  }
+
+  start = max(span.start, screen.start)
+  end = min(span.end(), screen.end())
+  if start < end { Span { start, size: end - start } } else { none }
+}
