@@ -1,0 +1,104 @@
+// Works out where the view has to be to show something, moving it as little as possible.
+
+import ./geometry { Rect, Screen, Span }
+
+// How text runs. The vertical scripts run downward, and are named for the order of their columns.
+pub table Direction      | is_vertical: Bool | begins_at_right: Bool {
+  left_to_right          | false             | false
+  right_to_left          | false             | true
+  vertical_right_to_left | true              | true
+  vertical_left_to_right | true              | false
+}
+
+// Something on the screen, and the direction in which it's read.
+pub data Item { rect: Rect, direction: Direction }
+
+// A share of the view's width or height. Two margins of more than half would leave no middle.
+pub type Percent = Int where 0 <= it <= 50
+
+// What to show along an item's line of text: a margin on both sides, or room for what comes next
+// first of all, and a margin behind if there's space left.
+internal type Room = around | ahead(Percent)
+
+// The view has the whole item in it. On an axis where that's impossible, it has the edge where
+// reading begins on its own edge, so that it shows as much from there on as it can.
+pub spec fn shows(view: Rect, item: Item) -> Bool {
+  rect = item.rect
+  is_right_across = if rect.width <= view.width {
+    view.x <= rect.x and rect.x + rect.width <= view.x + view.width
+  } else if item.direction is :right_to_left | :vertical_right_to_left {
+    view.x + view.width == rect.x + rect.width
+  } else {
+    view.x == rect.x
+  }
+
+  is_right_down = if rect.height <= view.height {
+    view.y <= rect.y and rect.y + rect.height <= view.y + view.height
+  } else {
+    view.y == rect.y
+  }
+
+  is_right_across and is_right_down
+}
+
+// The view shows `share` percent of its length beyond the item, in the direction of writing. It may
+// show less only if the screen ends there, or if more would push the item out.
+pub spec fn leaves_room(view: Rect, item: Item, share: Int, screen: Rect) -> Bool {
+  rect = item.rect
+  across = min(view.width * share / 100, view.width - rect.width)
+  down = min(view.height * share / 100, view.height - rect.height)
+  match item.direction {
+    :left_to_right => view.right() >= min(rect.right() + across, screen.right())
+    :right_to_left => view.x <= max(rect.x - across, screen.x)
+    else => view.bottom() >= min(rect.bottom() + down, screen.bottom())
+  }
+}
+
+// Moves the view to show an item. Margins give way to the item itself, and to the screen's edges.
+internal fn frame(item: Item, room: Room, margin: Percent, view: Rect, screen: Screen) -> Rect {
+  require 0 < view.width <= screen.width, 0 < view.height <= screen.height
+
+  claim screen.contains(result) and result.width == view.width and result.height == view.height
+  claim if screen.contains(item.rect) { shows(result, item) }
+  claim if screen.contains(item.rect) and room is :ahead(share) {
+    leaves_room(result, item, share, screen)
+  }
+
+  room_across: Room = if item.direction.is_vertical { :around } else { room }
+  room_down: Room = if item.direction.is_vertical { room } else { :around }
+  x = place(item.rect.across(), room_across, margin, item.direction.begins_at_right, view.across())
+  y = place(item.rect.down(), room_down, margin, false, view.down())
+  moved_to(x, y, view, screen)
+}
+
+// Returns where the view should start on one axis. If `is_reversed`, reading begins at the item's
+// end.
+fn place(item: Span, room: Room, margin: Percent, is_reversed: Bool, view: Span) -> Int {
+  require view.size > 0
+
+  slack = view.size - item.size
+  if slack < 0 {
+    return if is_reversed { item.end() - view.size } else { item.start }
+  }
+
+  full_margin = view.size * margin / 100
+  ahead = match room {
+    :around => min(full_margin, slack / 2)
+    :ahead(share) => min(view.size * share / 100, slack)
+  }
+
+  behind = min(full_margin, slack - ahead)
+  (low, high) = if is_reversed { (ahead, behind) } else { (behind, ahead) }
+  Int(view.start).clamp(item.end() + high - view.size, item.start - low)
+}
+
+// Moves the view's corner to (x, y), or as near to it as the screen allows.
+internal fn moved_to(x: Int, y: Int, view: Rect, screen: Screen) -> Rect {
+  require 0 < view.width <= screen.width, 0 < view.height <= screen.height
+
+  Rect {
+    ..view,
+    x: x.clamp(screen.x, screen.right() - view.width),
+    y: y.clamp(screen.y, screen.bottom() - view.height),
+  }
+}

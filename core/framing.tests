@@ -1,0 +1,49 @@
+const screen = Rect(0, 0, 1600, 800)
+const view = Rect(400, 200, 400, 200)
+
+fn framed(rect: Rect, direction: Direction = :left_to_right, room: Room = :around) -> Rect {
+  frame(Item { rect, direction }, room, 10, view, screen)
+}
+
+test "the view stays put for something that's well inside it" {
+  expect framed(Rect(500, 250, 80, 20), each(Direction.all)) == view
+}
+
+test "the view moves just far enough to show an item with its margin" {
+  expect framed(Rect(900, 250, 80, 20)) == Rect(620, 200, 400, 200)
+  expect framed(Rect(100, 100, 80, 20)) == Rect(60, 80, 400, 200)
+}
+
+test "margins give way to the item and to the screen" {
+  expect framed(Rect(900, 500, 380, 200)) == Rect(890, 500, 400, 200)
+  expect framed(Rect(1590, 0, 10, 10)) == Rect(1200, 0, 400, 200)
+}
+
+test "room is left on the side where writing goes on" {
+  expect framed(Rect(749, 250, 1, 20), :left_to_right, :ahead(30)) == Rect(470, 200, 400, 200)
+  expect framed(Rect(450, 250, 1, 20), :right_to_left, :ahead(30)) == Rect(330, 200, 400, 200)
+
+  vertical = each(Direction.vertical_right_to_left, Direction.vertical_left_to_right)
+  expect framed(Rect(500, 369, 20, 1), vertical, :ahead(30)) == Rect(400, 230, 400, 200)
+}
+
+test "an item that's too large is shown from where its reading begins" {
+  page = Rect(100, 50, 1000, 700)
+  expect framed(page, :left_to_right) == Rect(100, 50, 400, 200)
+  expect framed(page, :right_to_left) == Rect(700, 50, 400, 200)
+  expect framed(page, :vertical_right_to_left) == Rect(700, 50, 400, 200)
+  expect framed(page, :vertical_left_to_right) == Rect(100, 50, 400, 200)
+}
+
+test "an item that's only too wide keeps its margins above and below" {
+  expect framed(Rect(100, 500, 1000, 20), :right_to_left) == Rect(700, 340, 400, 200)
+}
+
+test "framing the same thing again doesn't move the view" (
+  item: Item,
+  room: Room,
+  margin: Percent,
+) {
+  once = frame(item, room, margin, view, screen)
+  expect frame(item, room, margin, once, screen) == once
+}
