@@ -23,7 +23,7 @@ pub fn Rect.new(x: Pixels, y: Pixels, width: Pixels, height: Pixels) -> Rect {
 
 pub fn Point.new(x: Pixels, y: Pixels) -> Point { Point { x, y } }
 
-internal fn Point.pixel(self) -> Rect { Rect(@x, @y, 1, 1) }
+pub fn Point.pixel(self) -> Rect { Rect(@x, @y, 1, 1) }
 
 pub fn Rect.right(self) -> Int { @x + @width }
 pub fn Rect.bottom(self) -> Int { @y + @height }

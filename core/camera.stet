@@ -1,0 +1,101 @@
+// The view, what it's following, and where it's going. This is the only module that moves it.
+
+import ./framing { Item, frame, moved_to }
+import ./geometry { Pixels, Point, Rect, Screen }
+import ./glide { Glide, Interval }
+import ./options { Options }
+
+// The magnification in percent. At 400, the view is a sixteenth of the screen.
+pub type Zoom = Pixels where it >= 100
+
+pub type Subject = nothing | pointer(Point)
+
+// A Subject without its place.
+pub type Following = nothing | pointer
+
+pub table Subject.kind(self) -> Following {
+  :nothing    => :nothing
+  :pointer(_) => :pointer
+}
+
+pub type Camera {
+  pub readonly screen: Screen,
+  pub readonly options: Options,
+  pub readonly subject: Subject,
+  glide: Glide,
+} where glide.to.width > 0 and glide.to.height > 0 and screen.contains(glide.to)
+  claim @screen.contains(Rect { ..@glide.to, x: @glide.from.x, y: @glide.from.y })
+
+pub fn Camera.new(screen: Screen, zoom: Zoom, options: Options) -> Camera {
+  view = centered(zoomed(screen, zoom), screen, screen)
+  Camera { screen, options, subject: :nothing, glide: Glide.at_rest(view) }
+}
+
+pub fn Camera.view(self) -> Rect {
+  claim @screen.contains(result) and result.width > 0 and result.height > 0
+
+  @glide.view()
+}
+
+pub fn Camera.destination(self) -> Rect { @glide.to }
+
+pub fn Camera.is_settled(self) -> Bool { @glide.is_over() }
+
+pub fn Camera.advance(edit self, elapsed: Interval) { @glide.advance(elapsed) }
+
+// Glides to show a subject.
+pub fn Camera.follow(edit self, subject: Subject) {
+  var base = @destination()
+
+  // A pointer that has to be found again is easiest to find in the middle.
+  if subject is :pointer(point) and not base.contains(point.pixel()) {
+    base = centered(base, point.pixel(), @screen)
+  }
+
+  to = @framed(subject, base)
+  self = Camera { ..self, subject, glide: @glide_to(to) }
+}
+
+// Keeps up with a subject that moves continuously, which a glide would lag behind. A glide that's
+// under way bends toward it, and ends on time.
+pub fn Camera.track(edit self, subject: Subject) {
+  to = @framed(subject, @destination())
+  self = Camera { ..self, subject, glide: Glide { ..@glide, to } }
+}
+
+fn Camera.glide_to(self, to: Rect) -> Glide {
+  if to == @glide.to { return @glide }
+  from = @view()
+  if to == from { return Glide.at_rest(to) }
+  Glide { from, to, length: @options.glide_time, left: @options.glide_time }
+}
+
+// Returns the view nearest to `base` that shows the subject.
+fn Camera.framed(self, subject: Subject, base: Rect) -> Rect {
+  require base.width > 0, base.height > 0, @screen.contains(base)
+
+  margin = @options.margin
+  match subject {
+    :nothing => base
+    :pointer(point) => {
+      frame(Item { rect: point.pixel(), direction: :left_to_right }, :around, margin, base, @screen)
+    }
+  }
+}
+
+// Returns a view of the right size, in the screen's corner. Rounding up leaves at least one pixel.
+fn zoomed(screen: Screen, zoom: Zoom) -> Rect {
+  claim 0 < result.width <= screen.width and 0 < result.height <= screen.height
+
+  width = (screen.width * 100).ceil_div(zoom)
+  height = (screen.height * 100).ceil_div(zoom)
+  Rect { ..screen, width, height }
+}
+
+fn centered(view: Rect, on: Rect, screen: Screen) -> Rect {
+  require 0 < view.width <= screen.width, 0 < view.height <= screen.height
+
+  x = on.x + (on.width - view.width) / 2
+  y = on.y + (on.height - view.height) / 2
+  moved_to(x, y, view, screen)
+}
