@@ -8,8 +8,9 @@ pub module
 // A crash would leave the person unable to see the screen.
 must not panic
 
+import ./core/attention { Attention }
 import ./core/camera { Camera }
-import ./core/framing
+import ./core/framing { Item }
 import ./core/geometry
 import ./core/glide
 import ./core/options
@@ -18,23 +19,26 @@ pub type Pixels = geometry.Pixels
 pub type Point = geometry.Point
 pub type Rect = geometry.Rect
 pub type Screen = geometry.Screen
+pub type Direction = framing.Direction
 pub type Percent = framing.Percent
 pub type Interval = glide.Interval
 pub type Options = options.Options
 pub type Zoom = camera.Zoom
 pub type Following = camera.Following
+pub type Key = attention.Key
 
-pub type Magnifier { camera: Camera }
+pub type Magnifier { camera: Camera, attention: Attention }
 
 // Starts in the middle of the screen. If the screen changes size, make a new Magnifier.
 pub fn Magnifier.new(screen: Screen, zoom: Zoom, options: Options = Options {}) -> Magnifier {
-  Magnifier { camera: Camera(screen, zoom, options) }
+  Magnifier { camera: Camera(screen, zoom, options), attention: Attention() }
 }
 
 // Lets time pass, and returns the part of the screen to enlarge for this frame.
 pub fn Magnifier.advance(edit self, elapsed: Interval) -> Rect {
   claim result == @view()
 
+  @attention.advance(elapsed)
   @camera.advance(elapsed)
   @view()
 }
@@ -57,6 +61,43 @@ pub fn Magnifier.is_settled(self) -> Bool { @camera.is_settled() }
 pub fn Magnifier.following(self) -> Following { @camera.subject.kind() }
 
 pub fn Magnifier.pointer_moved(edit self, point: Point) {
+  if @attention.pointer_moved(point, @camera.options) { @follow_pointer(point) }
+}
+
+// Reports a click, a tap or a turn of the wheel, which always gives the view to the pointer.
+pub fn Magnifier.pointer_pressed(edit self, point: Point) {
+  @attention.pointer_pressed(point)
+  @follow_pointer(point)
+}
+
+// Report a key before what it causes. Leave out the magnifier's own shortcuts, and modifiers that
+// are pressed alone.
+pub fn Magnifier.key_pressed(edit self, key: Key) {
+  if @attention.key_pressed(key, @camera.options) is some(caret) {
+    @camera.follow(:caret(caret))
+  } else if @following() == :pointer {
+    @camera.let_go()
+  }
+}
+
+// The caret may have no thickness. One that's off the screen counts as hidden.
+pub fn Magnifier.caret_moved(edit self, rect: Rect, direction: Direction = :left_to_right) {
+  caret = @item(rect, direction) else return @caret_hidden()
+  deserves_view = @attention.caret_moved(caret)
+  if deserves_view or @following() == :caret { @camera.follow(:caret(caret)) }
+}
+
+// Reports that there's no caret any more. Don't report its blinking.
+pub fn Magnifier.caret_hidden(edit self) {
+  @attention.caret_hidden()
+  if @following() == :caret { @camera.let_go() }
+}
+
+fn Magnifier.item(self, rect: Rect, direction: Direction) -> Item? {
+  Item { rect: try geometry.on_screen(rect, @screen()), direction }
+}
+
+fn Magnifier.follow_pointer(edit self, point: Point) {
   if @following() == :pointer {
     @camera.track(:pointer(point))
   } else {

@@ -1,6 +1,6 @@
 // The view, what it's following, and where it's going. This is the only module that moves it.
 
-import ./framing { Item, frame, moved_to }
+import ./framing { Item, frame, leaves_room, moved_to, shows }
 import ./geometry { Pixels, Point, Rect, Screen }
 import ./glide { Glide, Interval }
 import ./options { Options }
@@ -8,14 +8,26 @@ import ./options { Options }
 // The magnification in percent. At 400, the view is a sixteenth of the screen.
 pub type Zoom = Pixels where it >= 100
 
-pub type Subject = nothing | pointer(Point)
+pub type Subject = nothing | pointer(Point) | caret(Item)
 
 // A Subject without its place.
-pub type Following = nothing | pointer
+pub type Following = nothing | pointer | caret
 
 pub table Subject.kind(self) -> Following {
   :nothing    => :nothing
   :pointer(_) => :pointer
+  :caret(_)   => :caret
+}
+
+// What a view owes its subject, once it has settled.
+pub spec fn is_framed(subject: Subject, view: Rect, screen: Rect, options: Options) -> Bool {
+  match subject {
+    :nothing => true
+    :pointer(point) => if screen.contains(point.pixel()) { view.contains(point.pixel()) }
+    :caret(caret) => if screen.contains(caret.rect) {
+      shows(view, caret) and leaves_room(view, caret, options.room_ahead, screen)
+    }
+  }
 }
 
 pub type Camera {
@@ -25,6 +37,7 @@ pub type Camera {
   glide: Glide,
 } where glide.to.width > 0 and glide.to.height > 0 and screen.contains(glide.to)
   claim @screen.contains(Rect { ..@glide.to, x: @glide.from.x, y: @glide.from.y })
+  claim is_framed(@subject, @glide.to, @screen, @options)
 
 pub fn Camera.new(screen: Screen, zoom: Zoom, options: Options) -> Camera {
   view = centered(zoomed(screen, zoom), screen, screen)
@@ -63,6 +76,9 @@ pub fn Camera.track(edit self, subject: Subject) {
   self = Camera { ..self, subject, glide: Glide { ..@glide, to } }
 }
 
+// Stops following. A glide that's under way still ends where it was going.
+pub fn Camera.let_go(edit self) { @subject = :nothing }
+
 fn Camera.glide_to(self, to: Rect) -> Glide {
   if to == @glide.to { return @glide }
   from = @view()
@@ -80,6 +96,7 @@ fn Camera.framed(self, subject: Subject, base: Rect) -> Rect {
     :pointer(point) => {
       frame(Item { rect: point.pixel(), direction: :left_to_right }, :around, margin, base, @screen)
     }
+    :caret(caret) => frame(caret, :ahead(@options.room_ahead), margin, base, @screen)
   }
 }
 

@@ -4,6 +4,8 @@ import ./geometry { Pixels, Rect }
 
 pub type Interval = Duration where it >= 0s
 
+internal fn count_down(left: Interval, elapsed: Interval) -> Interval { max(left - elapsed, 0s) }
+
 // How much of the distance is still to go, where `whole_way` is all of it.
 const whole_way = 1 << 16
 type Share = Int where 0 <= it <= whole_way
@@ -18,7 +20,7 @@ internal fn Glide.at_rest(view: Rect) -> Glide {
 
 internal fn Glide.is_over(self) -> Bool { @left == 0s }
 
-internal fn Glide.advance(edit self, elapsed: Interval) { @left = max(@left - elapsed, 0s) }
+internal fn Glide.advance(edit self, elapsed: Interval) { @left = count_down(@left, elapsed) }
 
 // Starts at full speed and slows down. A glide that started slowly would hardly move while each
 // keystroke restarted it.

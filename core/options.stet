@@ -8,4 +8,10 @@ pub data Options {
   glide_time: Interval = 200ms,
   // The share of the view that's kept clear around what it follows.
   margin: Percent = 15,
+  // The share of the view that's kept clear ahead of the caret.
+  room_ahead: Percent = 30,
+  // How far a pointer that isn't followed may stray on each axis, in pixels, and not take the view.
+  jitter: Size = 32,
+  // For this long after a key, no movement of the pointer takes the view. A click still does.
+  pointer_hold: Interval = 400ms,
 }

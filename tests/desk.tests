@@ -1,6 +1,6 @@
 // What the tests share: a screen of 1600 by 800, seen through a view of 400 by 200.
 
-import magnifier { Magnifier, Options, Rect }
+import magnifier { Magnifier, Options, Point, Rect }
 
 pub const screen = Rect(0, 0, 1600, 800)
 
@@ -17,3 +17,23 @@ pub fn settle(edit lens: Magnifier) -> Rect {
 }
 
 pub fn view_at(x: Int, y: Int) -> Rect { Rect(x, y, 400, 200) }
+
+pub fn caret_at(x: Int, y: Int) -> Rect { Rect(x, y, 2, 16) }
+
+// Types a letter that leaves the caret at (x, y).
+pub fn type_to(edit lens: Magnifier, x: Int, y: Int) {
+  lens.key_pressed(:typing)
+  lens.caret_moved(caret_at(x, y))
+}
+
+// Where the view is for `typist`.
+pub const typing_view = Rect(140, 70, 400, 200)
+
+// Someone who typed at (200, 100) a while ago, with the pointer left at (900, 400).
+pub fn typist() -> Magnifier {
+  var lens = new_lens()
+  lens.pointer_moved(Point(900, 400))
+  type_to(edit lens, 200, 100)
+  expect lens.advance(5s) == typing_view
+  lens
+}

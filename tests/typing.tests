@@ -1,0 +1,102 @@
+import magnifier { Point, Rect }
+import ./desk { caret_at, middle, new_lens, settle, type_to, typing_view, typist, view_at }
+
+test "the view holds still until typing nears its edge, and then keeps room ahead" {
+  var lens = typist()
+  type_to(edit lens, 418, 100)
+  expect settle(edit lens) == typing_view
+
+  type_to(edit lens, 426, 100)
+  expect settle(edit lens) == view_at(148, 70) and lens.following() == :caret
+}
+
+test "typing from right to left has its room on the left" {
+  var lens = typist()
+  lens.caret_moved(caret_at(200, 100), :right_to_left)
+  expect settle(edit lens) == view_at(80, 70)
+}
+
+test "the view keeps up with a key that's held down" {
+  var lens = typist()
+  for step in 0..150 {
+    type_to(edit lens, 200 + 8 * step, 100)
+    expect lens.advance(30ms).contains(caret_at(200 + 8 * step, 100))
+  }
+}
+
+test "a caret that moves by itself is ignored while pointing, until the person types" {
+  var lens = new_lens()
+  lens.pointer_moved(Point(800, 400))
+  lens.caret_moved(caret_at(200, 100))
+  expect settle(edit lens) == middle
+
+  lens.key_pressed(:typing)
+  expect settle(edit lens) == typing_view
+}
+
+test "a shortcut only leads to the caret if it moves the caret" {
+  var lens = new_lens()
+  lens.caret_moved(caret_at(192, 100))
+  lens.key_pressed(:command)
+  lens.caret_moved(caret_at(192, 100))
+  expect settle(edit lens) == middle
+
+  lens.caret_moved(caret_at(200, 100))
+  expect settle(edit lens) == typing_view
+}
+
+test "the view stays where it is when the caret is lost" {
+  var lens = typist()
+  lens.caret_moved(each(Rect(0, 0, 0, 0), caret_at(200, -500)))
+  lens.key_pressed(:typing)
+  expect settle(edit lens) == typing_view and lens.following() == :nothing
+}
+
+test "trembling never adds up to a move" {
+  var lens = typist()
+  for step in 0..1000 {
+    lens.pointer_moved(if step % 2 == 0 { Point(932, 368) } else { Point(868, 432) })
+    expect lens.advance(50ms) == typing_view
+  }
+
+  expect lens.following() == :caret
+}
+
+test "a slow, steady move takes the view once it's past the jitter" {
+  var lens = typist()
+  for step in 1..=33 {
+    expect lens.following() == :caret
+    lens.pointer_moved(Point(900 + step, 400))
+    _ = lens.advance(1s)
+  }
+
+  expect lens.following() == :pointer and lens.view() == view_at(734, 301)
+}
+
+test "a palm on the touchpad doesn't take the view, and nor does trembling where it leaves off" {
+  var lens = typist()
+  lens.key_pressed(:typing)
+  _ = lens.advance(399ms)
+  lens.pointer_moved(Point(1400, 700))
+  _ = lens.advance(1ms)
+  lens.pointer_moved(Point(1405, 700))
+  expect lens.following() == :caret
+
+  lens.pointer_moved(Point(1300, 700))
+  expect lens.following() == :pointer
+}
+
+test "the pointer's first report isn't taken for a move" {
+  var lens = new_lens()
+  type_to(edit lens, 200, 100)
+  _ = lens.advance(5s)
+  lens.pointer_moved(Point(1400, 700))
+  expect settle(edit lens) == typing_view
+}
+
+test "a click takes the view at once" {
+  var lens = typist()
+  lens.key_pressed(:typing)
+  lens.pointer_pressed(Point(900, 400))
+  expect settle(edit lens) == view_at(701, 301)
+}
