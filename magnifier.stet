@@ -89,8 +89,23 @@ pub fn Magnifier.caret_moved(edit self, rect: Rect, direction: Direction = :left
 
 // Reports that there's no caret any more. Don't report its blinking.
 pub fn Magnifier.caret_hidden(edit self) {
-  @attention.caret_hidden()
-  if @following() == :caret { @camera.let_go() }
+  if @attention.caret_hidden() is some(focus) {
+    @camera.follow(:focus(focus))
+  } else if @following() == :caret {
+    @camera.let_go()
+  }
+}
+
+// Reports the item that has the keyboard focus. One that's off the screen counts as lost.
+pub fn Magnifier.focus_moved(edit self, rect: Rect, direction: Direction = :left_to_right) {
+  focus = @item(rect, direction) else return @focus_lost()
+  if @attention.focus_moved(focus) is some(subject) { @camera.follow(subject) }
+}
+
+// Reports that nothing has the keyboard focus.
+pub fn Magnifier.focus_lost(edit self) {
+  @attention.focus_lost()
+  if @following() == :focus { @camera.let_go() }
 }
 
 fn Magnifier.item(self, rect: Rect, direction: Direction) -> Item? {

@@ -1,5 +1,6 @@
 // Decides what deserves the view, from what the person last did. It moves nothing itself.
 
+import ./camera { Subject }
 import ./framing { Item }
 import ./geometry { Point }
 import ./glide { Interval, count_down }
@@ -24,6 +25,9 @@ pub type Attention {
   pub readonly anchor: Point? = none,
   pointer_hold_left: Interval = 0s,
   pub readonly caret: Item? = none,
+  pub readonly focus: Item? = none,
+  // The focus has moved since the last key, and the caret was preferred to it.
+  is_focus_passed_over: Bool = false,
 }
 
 pub fn Attention.new() -> Attention { Attention {} }
@@ -61,13 +65,20 @@ pub fn Attention.pointer_pressed(edit self, point: Point) {
 // it only lets the view follow what the command goes on to move.
 pub fn Attention.key_pressed(edit self, key: Key, options: Options) -> Item? {
   @leave_pointer(if key == :typing { :typing } else { :commanding }, options)
-  if key == :typing { @caret } else { none }
+  if key == :typing { @focused_caret() } else { none }
+}
+
+// Returns the caret, unless the focus has left it behind.
+fn Attention.focused_caret(self) -> Item? {
+  caret = try @caret
+  if @focus is some(focus) and not focus.rect.overlaps(caret.rect) { none } else { caret }
 }
 
 fn Attention.leave_pointer(edit self, activity: Activity, options: Options) {
   @activity = activity
   @anchor = @pointer
   @pointer_hold_left = options.pointer_hold
+  @is_focus_passed_over = false
 }
 
 // Returns whether the caret deserves the view. Callers that poll report the same caret many times.
@@ -77,4 +88,26 @@ pub fn Attention.caret_moved(edit self, caret: Item) -> Bool {
   has_moved and @activity.uses_keyboard
 }
 
-pub fn Attention.caret_hidden(edit self) { @caret = none }
+// Returns the focus if it now deserves the view. So when one key moves the focus and hides the
+// caret, it doesn't matter which is reported first.
+pub fn Attention.caret_hidden(edit self) -> Item? {
+  @caret = none
+  was_passed_over = replace(edit @is_focus_passed_over, false)
+  if was_passed_over and @activity.uses_keyboard { @focus } else { none }
+}
+
+// Returns what now deserves the view, if anything does.
+pub fn Attention.focus_moved(edit self, focus: Item) -> Subject? {
+  has_moved = @focus != focus
+  @focus = focus
+  if not has_moved or not @activity.uses_keyboard { return none }
+
+  // A caret in the focused item says more exactly where the person is. One outside it still wins
+  // while they're typing, since the focus is then on something like a list of suggestions.
+  caret = @focused_caret()
+  @is_focus_passed_over = caret is not none or (@activity == :typing and @caret is not none)
+  if caret is some(item) { return :caret(item) }
+  if @is_focus_passed_over { none } else { :focus(focus) }
+}
+
+pub fn Attention.focus_lost(edit self) { @focus = none }

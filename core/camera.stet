@@ -8,15 +8,16 @@ import ./options { Options }
 // The magnification in percent. At 400, the view is a sixteenth of the screen.
 pub type Zoom = Pixels where it >= 100
 
-pub type Subject = nothing | pointer(Point) | caret(Item)
+pub type Subject = nothing | pointer(Point) | caret(Item) | focus(Item)
 
 // A Subject without its place.
-pub type Following = nothing | pointer | caret
+pub type Following = nothing | pointer | caret | focus
 
 pub table Subject.kind(self) -> Following {
   :nothing    => :nothing
   :pointer(_) => :pointer
   :caret(_)   => :caret
+  :focus(_)   => :focus
 }
 
 // What a view owes its subject, once it has settled.
@@ -27,6 +28,7 @@ pub spec fn is_framed(subject: Subject, view: Rect, screen: Rect, options: Optio
     :caret(caret) => if screen.contains(caret.rect) {
       shows(view, caret) and leaves_room(view, caret, options.room_ahead, screen)
     }
+    :focus(item) => if screen.contains(item.rect) { shows(view, item) }
   }
 }
 
@@ -97,6 +99,7 @@ fn Camera.framed(self, subject: Subject, base: Rect) -> Rect {
       frame(Item { rect: point.pixel(), direction: :left_to_right }, :around, margin, base, @screen)
     }
     :caret(caret) => frame(caret, :ahead(@options.room_ahead), margin, base, @screen)
+    :focus(item) => frame(item, :around, margin, base, @screen)
   }
 }
 
