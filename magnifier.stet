@@ -23,6 +23,7 @@ pub type Direction = framing.Direction
 pub type Percent = framing.Percent
 pub type Interval = glide.Interval
 pub type Options = options.Options
+pub type SpotCount = options.SpotCount
 pub type Zoom = camera.Zoom
 pub type Following = camera.Following
 pub type Key = attention.Key
@@ -106,6 +107,24 @@ pub fn Magnifier.focus_moved(edit self, rect: Rect, direction: Direction = :left
 pub fn Magnifier.focus_lost(edit self) {
   @attention.focus_lost()
   if @following() == :focus { @camera.let_go() }
+}
+
+// Where `go_back` would take the view.
+pub fn Magnifier.previous_spot(self) -> Rect? { @camera.previous_spot() }
+
+// Glides back to where the view was before it last jumped, and keeps it there until the person does
+// something else. Returns false, and changes nothing, if there's nowhere to go back to.
+pub fn Magnifier.go_back(edit self) -> Bool {
+  claim result == ((old self).previous_spot() is not none)
+  claim if result {
+    @destination() == (old self).previous_spot()
+  } else {
+    identical(self, old self)
+  }
+
+  if not @camera.go_back() { return false }
+  @attention.watch(@camera.options)
+  true
 }
 
 fn Magnifier.item(self, rect: Rect, direction: Direction) -> Item? {

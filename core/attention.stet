@@ -15,6 +15,8 @@ pub table Activity | uses_keyboard: Bool {
   pointing         | false
   typing           | true
   commanding       | true
+  // Looking at a place that the view was taken to. Nothing else is followed until they act again.
+  watching         | false
 }
 
 pub type Attention {
@@ -73,6 +75,8 @@ fn Attention.focused_caret(self) -> Item? {
   caret = try @caret
   if @focus is some(focus) and not focus.rect.overlaps(caret.rect) { none } else { caret }
 }
+
+pub fn Attention.watch(edit self, options: Options) { @leave_pointer(:watching, options) }
 
 fn Attention.leave_pointer(edit self, activity: Activity, options: Options) {
   @activity = activity

@@ -4,6 +4,7 @@ import ./framing { Item, frame, leaves_room, moved_to, shows }
 import ./geometry { Pixels, Point, Rect, Screen }
 import ./glide { Glide, Interval }
 import ./options { Options }
+import ./trail { Trail }
 
 // The magnification in percent. At 400, the view is a sixteenth of the screen.
 pub type Zoom = Pixels where it >= 100
@@ -37,13 +38,14 @@ pub type Camera {
   pub readonly options: Options,
   pub readonly subject: Subject,
   glide: Glide,
+  trail: Trail,
 } where glide.to.width > 0 and glide.to.height > 0 and screen.contains(glide.to)
   claim @screen.contains(Rect { ..@glide.to, x: @glide.from.x, y: @glide.from.y })
   claim is_framed(@subject, @glide.to, @screen, @options)
 
 pub fn Camera.new(screen: Screen, zoom: Zoom, options: Options) -> Camera {
   view = centered(zoomed(screen, zoom), screen, screen)
-  Camera { screen, options, subject: :nothing, glide: Glide.at_rest(view) }
+  Camera { screen, options, subject: :nothing, glide: Glide.at_rest(view), trail: Trail() }
 }
 
 pub fn Camera.view(self) -> Rect {
@@ -56,11 +58,24 @@ pub fn Camera.destination(self) -> Rect { @glide.to }
 
 pub fn Camera.is_settled(self) -> Bool { @glide.is_over() }
 
-pub fn Camera.advance(edit self, elapsed: Interval) { @glide.advance(elapsed) }
+pub fn Camera.advance(edit self, elapsed: Interval) {
+  @glide.advance(elapsed)
+  @trail.advance(elapsed)
+}
+
+// Returns the spot that the view leaves to follow a subject. One key may send it to a page and then
+// to the caret in it, and the result shouldn't depend on that detour.
+fn Camera.origin_for(self, subject: Subject) -> Rect {
+  if subject.kind() != @subject.kind() and @trail.jump_origin() is some(spot) {
+    @at_this_zoom(spot)
+  } else {
+    @destination()
+  }
+}
 
 // Glides to show a subject.
 pub fn Camera.follow(edit self, subject: Subject) {
-  var base = @destination()
+  var base = @origin_for(subject)
 
   // A pointer that has to be found again is easiest to find in the middle.
   if subject is :pointer(point) and not base.contains(point.pixel()) {
@@ -68,8 +83,34 @@ pub fn Camera.follow(edit self, subject: Subject) {
   }
 
   to = @framed(subject, base)
+  if @is_jump(subject, to) { @trail.jump_from(@destination(), @options) }
   self = Camera { ..self, subject, glide: @glide_to(to) }
 }
+
+// Says whether a move could lose the person's place. A change of subject counts even if the view
+// stays put, since the pointer may go on to push it far away, a little at a time.
+fn Camera.is_jump(self, subject: Subject, to: Rect) -> Bool {
+  here = @destination()
+  if subject.kind() != @subject.kind() { return true }
+  if subject is not :caret(_) { return to != here }
+  (to.x - here.x).abs() > here.width / 4 or (to.y - here.y).abs() > here.height / 4
+}
+
+pub fn Camera.previous_spot(self) -> Rect? { @at_this_zoom(try @trail.previous(@destination())) }
+
+// Returns false if there's no spot to go back to.
+pub fn Camera.go_back(edit self) -> Bool {
+  spot = @trail.previous(@destination()) else return false
+  @return_to(spot)
+  true
+}
+
+fn Camera.return_to(edit self, spot: Rect) {
+  @trail.rewind_to(spot)
+  self = Camera { ..self, subject: :nothing, glide: @glide_to(@at_this_zoom(spot)) }
+}
+
+fn Camera.at_this_zoom(self, spot: Rect) -> Rect { centered(@destination(), spot, @screen) }
 
 // Keeps up with a subject that moves continuously, which a glide would lag behind. A glide that's
 // under way bends toward it, and ends on time.

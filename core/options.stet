@@ -3,6 +3,8 @@
 import ./framing { Percent }
 import ./glide { Interval }
 
+pub type SpotCount = Int where it >= 1
+
 pub data Options {
   // How long a move takes. With 0s the view cuts straight there, for people whom motion troubles.
   glide_time: Interval = 200ms,
@@ -14,4 +16,6 @@ pub data Options {
   jitter: Size = 32,
   // For this long after a key, no movement of the pointer takes the view. A click still does.
   pointer_hold: Interval = 400ms,
+  // How many times in a row the person can go back.
+  spots_kept: SpotCount = 20,
 }

@@ -1,0 +1,43 @@
+// The spots that the view has jumped away from, oldest first.
+
+import ./geometry { Rect }
+import ./glide { Interval, count_down }
+import ./options { Options }
+
+// One key often causes several reports, a few frames apart. Even with no glide, they're one jump.
+const shortest_jump = 100ms
+
+internal type Trail { spots: List<Rect> = [], jump_left: Interval = 0s }
+
+internal fn Trail.new() -> Trail { Trail {} }
+
+internal fn Trail.advance(edit self, elapsed: Interval) {
+  @jump_left = count_down(@jump_left, elapsed)
+}
+
+internal fn Trail.is_in_jump(self) -> Bool { @jump_left > 0s }
+
+// Notes a jump from a spot. If an earlier jump is still under way, the person never saw that spot,
+// so the two count as one.
+internal fn Trail.jump_from(edit self, spot: Rect, options: Options) {
+  if not @is_in_jump() and @spots.last() != spot {
+    if @spots.size >= options.spots_kept { _ = @spots.remove(0) }
+    @spots.push(spot)
+  }
+
+  @jump_left = max(options.glide_time, shortest_jump)
+}
+
+// Returns where the jump that's under way began.
+internal fn Trail.jump_origin(self) -> Rect? {
+  if @is_in_jump() { @spots.last() } else { none }
+}
+
+// Returns the latest spot, apart from the one where the view is.
+internal fn Trail.previous(self, here: Rect) -> Rect? { @spots.last_where(spot => spot != here) }
+
+// Forgets the latest visit to a spot, and every spot since.
+internal fn Trail.rewind_to(edit self, spot: Rect) {
+  if @spots.find_last_where(each => each == spot) is some(at) { @spots.truncate(at) }
+  @jump_left = 0s
+}

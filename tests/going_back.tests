@@ -1,0 +1,90 @@
+import magnifier { Magnifier, Options, Point, Rect }
+import ./desk { caret_at, middle, new_lens, settle, type_to, typing_view, typist, view_at }
+
+fn tab_to(edit lens: Magnifier, x: Int, y: Int) {
+  lens.key_pressed(:command)
+  lens.focus_moved(Rect(x, y, 400, 200))
+}
+
+fn back(edit lens: Magnifier) -> Rect {
+  expect lens.go_back()
+  settle(edit lens)
+}
+
+test "there's nowhere to go back to until the view has moved" {
+  var lens = new_lens()
+  lens.pointer_moved(Point(800, 400))
+  expect lens.previous_spot() is none and not lens.go_back()
+  expect lens.following() == :pointer
+}
+
+test "going back retraces the jumps, and drops the oldest" {
+  var lens = new_lens(Options { spots_kept: 2 })
+  for x in [0, 100, 200, 300] {
+    tab_to(edit lens, x, 0)
+    _ = settle(edit lens)
+  }
+
+  expect lens.previous_spot() == view_at(200, 0)
+  expect back(edit lens) == view_at(200, 0)
+  expect back(edit lens) == view_at(100, 0)
+  expect not lens.go_back()
+}
+
+test "a place that the view never reached isn't a spot" {
+  var lens = typist()
+  for x in [300, 600, 900] {
+    tab_to(edit lens, x, 500)
+    _ = lens.advance(150ms)
+  }
+
+  expect back(edit lens) == typing_view
+}
+
+test "the way back survives a long wander with the pointer" {
+  var lens = typist()
+  for x in 300..1500 by 10 {
+    lens.pointer_moved(Point(x, 150))
+    _ = lens.advance(300ms)
+  }
+
+  expect back(edit lens) == typing_view
+}
+
+test "typing along a line isn't a jump, and wrapping to the next one is" {
+  var lens = typist()
+  for x in 200..=1000 by 8 {
+    type_to(edit lens, x, 100)
+    _ = settle(edit lens)
+  }
+
+  expect lens.previous_spot() == middle
+
+  type_to(edit lens, 200, 116)
+  expect lens.previous_spot() == view_at(722, 70)
+}
+
+test "after going back, the view stays until the person acts" {
+  var lens = typist()
+  lens.pointer_pressed(Point(1400, 700))
+  _ = settle(edit lens)
+  expect lens.go_back()
+  _ = lens.advance(5s)
+
+  lens.pointer_moved(Point(1410, 690))
+  lens.caret_moved(caret_at(900, 700))
+  lens.focus_moved(Rect(880, 690, 100, 30))
+  expect settle(edit lens) == typing_view
+
+  lens.key_pressed(:typing)
+  expect settle(edit lens).contains(caret_at(900, 700))
+}
+
+test "a page's focus on the way to its caret leaves no trace" {
+  var lens = new_lens(Options { glide_time: each(0s, 200ms) })
+  lens.key_pressed(:command)
+  lens.focus_moved(Rect(0, 0, 1600, 800))
+  _ = lens.advance(30ms)
+  lens.caret_moved(caret_at(700, 400))
+  expect settle(edit lens) == middle and lens.previous_spot() is none
+}
