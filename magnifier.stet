@@ -61,6 +61,9 @@ pub fn Magnifier.is_settled(self) -> Bool { @camera.is_settled() }
 
 pub fn Magnifier.following(self) -> Following { @camera.subject.kind() }
 
+// Takes effect at once, around the middle of the view, and keeps what's followed in sight.
+pub fn Magnifier.set_zoom(edit self, zoom: Zoom) { @camera.set_zoom(zoom) }
+
 pub fn Magnifier.pointer_moved(edit self, point: Point) {
   if @attention.pointer_moved(point, @camera.options) { @follow_pointer(point) }
 }

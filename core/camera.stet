@@ -39,13 +39,22 @@ pub type Camera {
   pub readonly subject: Subject,
   glide: Glide,
   trail: Trail,
+  // The destination before any changes of zoom, so that zooming out and in again comes back to it.
+  aim: Rect,
 } where glide.to.width > 0 and glide.to.height > 0 and screen.contains(glide.to)
   claim @screen.contains(Rect { ..@glide.to, x: @glide.from.x, y: @glide.from.y })
   claim is_framed(@subject, @glide.to, @screen, @options)
 
 pub fn Camera.new(screen: Screen, zoom: Zoom, options: Options) -> Camera {
   view = centered(zoomed(screen, zoom), screen, screen)
-  Camera { screen, options, subject: :nothing, glide: Glide.at_rest(view), trail: Trail() }
+  Camera {
+    screen,
+    options,
+    subject: :nothing,
+    glide: Glide.at_rest(view),
+    trail: Trail(),
+    aim: view,
+  }
 }
 
 pub fn Camera.view(self) -> Rect {
@@ -84,7 +93,7 @@ pub fn Camera.follow(edit self, subject: Subject) {
 
   to = @framed(subject, base)
   if @is_jump(subject, to) { @trail.jump_from(@destination(), @options) }
-  self = Camera { ..self, subject, glide: @glide_to(to) }
+  self = Camera { ..self, subject, glide: @glide_to(to), aim: to }
 }
 
 // Says whether a move could lose the person's place. A change of subject counts even if the view
@@ -96,18 +105,22 @@ fn Camera.is_jump(self, subject: Subject, to: Rect) -> Bool {
   (to.x - here.x).abs() > here.width / 4 or (to.y - here.y).abs() > here.height / 4
 }
 
-pub fn Camera.previous_spot(self) -> Rect? { @at_this_zoom(try @trail.previous(@destination())) }
+pub fn Camera.previous_spot(self) -> Rect? { @at_this_zoom(try @latest_spot_elsewhere()) }
+
+fn Camera.latest_spot_elsewhere(self) -> Rect? {
+  @trail.spots.last_where(spot => @at_this_zoom(spot) != @destination())
+}
 
 // Returns false if there's no spot to go back to.
 pub fn Camera.go_back(edit self) -> Bool {
-  spot = @trail.previous(@destination()) else return false
+  spot = @latest_spot_elsewhere() else return false
   @return_to(spot)
   true
 }
 
 fn Camera.return_to(edit self, spot: Rect) {
   @trail.rewind_to(spot)
-  self = Camera { ..self, subject: :nothing, glide: @glide_to(@at_this_zoom(spot)) }
+  self = Camera { ..self, subject: :nothing, glide: @glide_to(@at_this_zoom(spot)), aim: spot }
 }
 
 fn Camera.at_this_zoom(self, spot: Rect) -> Rect { centered(@destination(), spot, @screen) }
@@ -116,7 +129,12 @@ fn Camera.at_this_zoom(self, spot: Rect) -> Rect { centered(@destination(), spot
 // under way bends toward it, and ends on time.
 pub fn Camera.track(edit self, subject: Subject) {
   to = @framed(subject, @destination())
-  self = Camera { ..self, subject, glide: Glide { ..@glide, to } }
+  self = Camera { ..self, subject, glide: Glide { ..@glide, to }, aim: to }
+}
+
+pub fn Camera.set_zoom(edit self, zoom: Zoom) {
+  view = @framed(@subject, centered(zoomed(@screen, zoom), @aim, @screen))
+  @glide = Glide.at_rest(view)
 }
 
 // Stops following. A glide that's under way still ends where it was going.

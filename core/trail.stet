@@ -1,4 +1,5 @@
-// The spots that the view has jumped away from, oldest first.
+// The spots that the view has jumped away from, oldest first. Each has the size that the view had
+// then.
 
 import ./geometry { Rect }
 import ./glide { Interval, count_down }
@@ -7,7 +8,7 @@ import ./options { Options }
 // One key often causes several reports, a few frames apart. Even with no glide, they're one jump.
 const shortest_jump = 100ms
 
-internal type Trail { spots: List<Rect> = [], jump_left: Interval = 0s }
+internal type Trail { pub readonly spots: List<Rect> = [], jump_left: Interval = 0s }
 
 internal fn Trail.new() -> Trail { Trail {} }
 
@@ -32,9 +33,6 @@ internal fn Trail.jump_from(edit self, spot: Rect, options: Options) {
 internal fn Trail.jump_origin(self) -> Rect? {
   if @is_in_jump() { @spots.last() } else { none }
 }
-
-// Returns the latest spot, apart from the one where the view is.
-internal fn Trail.previous(self, here: Rect) -> Rect? { @spots.last_where(spot => spot != here) }
 
 // Forgets the latest visit to a spot, and every spot since.
 internal fn Trail.rewind_to(edit self, spot: Rect) {

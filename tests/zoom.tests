@@ -1,0 +1,32 @@
+import magnifier { Point, Rect }
+import ./desk { caret_at, new_lens, screen, settle, typing_view, typist }
+
+test "zooming keeps the middle of the view" {
+  var lens = new_lens()
+  lens.set_zoom(800)
+  expect lens.view() == Rect(700, 350, 200, 100) and lens.is_settled()
+}
+
+test "zooming in keeps the caret in sight" {
+  var lens = typist()
+  lens.set_zoom(1600)
+  expect lens.view() == Rect(185, 93, 100, 50) and lens.view().contains(caret_at(200, 100))
+}
+
+test "zooming out for an overview and in again keeps the place" {
+  var lens = typist()
+  if each(true, false) { lens.caret_hidden() }
+  for zoom in [333, 150, 100] { lens.set_zoom(zoom) }
+  expect lens.view() == screen and lens.previous_spot() is none
+
+  lens.set_zoom(400)
+  expect lens.view() == typing_view
+}
+
+test "a spot from another zoom is found by its middle" {
+  var lens = typist()
+  lens.pointer_pressed(Point(1400, 700))
+  lens.set_zoom(800)
+  expect lens.go_back()
+  expect settle(edit lens) == Rect(240, 120, 200, 100)
+}
