@@ -10,6 +10,7 @@ must not panic
 
 import ./core/attention { Attention }
 import ./core/camera { Camera }
+import ./core/dialogs { Dialogs }
 import ./core/framing { Item }
 import ./core/geometry
 import ./core/glide
@@ -28,11 +29,11 @@ pub type Zoom = camera.Zoom
 pub type Following = camera.Following
 pub type Key = attention.Key
 
-pub type Magnifier { camera: Camera, attention: Attention }
+pub type Magnifier { camera: Camera, attention: Attention, dialogs: Dialogs }
 
 // Starts in the middle of the screen. If the screen changes size, make a new Magnifier.
 pub fn Magnifier.new(screen: Screen, zoom: Zoom, options: Options = Options {}) -> Magnifier {
-  Magnifier { camera: Camera(screen, zoom, options), attention: Attention() }
+  Magnifier { camera: Camera(screen, zoom, options), attention: Attention(), dialogs: Dialogs() }
 }
 
 // Lets time pass, and returns the part of the screen to enlarge for this frame.
@@ -41,6 +42,7 @@ pub fn Magnifier.advance(edit self, elapsed: Interval) -> Rect {
 
   @attention.advance(elapsed)
   @camera.advance(elapsed)
+  @show_waiting_dialog()
   @view()
 }
 
@@ -104,6 +106,7 @@ pub fn Magnifier.caret_hidden(edit self) {
 pub fn Magnifier.focus_moved(edit self, rect: Rect, direction: Direction = :left_to_right) {
   focus = @item(rect, direction) else return @focus_lost()
   if @attention.focus_moved(focus) is some(subject) { @camera.follow(subject) }
+  @show_waiting_dialog()
 }
 
 // Reports that nothing has the keyboard focus.
@@ -111,6 +114,26 @@ pub fn Magnifier.focus_lost(edit self) {
   @attention.focus_lost()
   if @following() == :focus { @camera.let_go() }
 }
+
+// Reports a new dialog, under any id that no other open one has. Reporting the same id again only
+// updates its place. One that's off the screen is ignored.
+pub fn Magnifier.dialog_opened(
+  edit self,
+  id: Int,
+  rect: Rect,
+  direction: Direction = :left_to_right,
+) {
+  if @item(rect, direction) is some(dialog) { @dialogs.add(id, dialog) }
+  @show_waiting_dialog()
+}
+
+pub fn Magnifier.dialog_closed(edit self, id: Int) {
+  @dialogs.remove(id)
+  if @following() == :dialog { @camera.let_go() }
+}
+
+// Whether a dialog is waiting for a pause, which the caller may want to signal with a sound.
+pub fn Magnifier.is_dialog_waiting(self) -> Bool { @dialogs.waiting() is not none }
 
 // Where `go_back` would take the view.
 pub fn Magnifier.previous_spot(self) -> Rect? { @camera.previous_spot() }
@@ -140,4 +163,14 @@ fn Magnifier.follow_pointer(edit self, point: Point) {
   } else {
     @camera.follow(:pointer(point))
   }
+}
+
+// The view then stays until the person acts, so the focus on a default button doesn't take it from
+// the message.
+fn Magnifier.show_waiting_dialog(edit self) {
+  dialog = @dialogs.waiting() else return
+  if not @attention.has_time_for(dialog) { return }
+  @dialogs.mark_shown()
+  @camera.follow(:dialog(dialog))
+  @attention.watch(@camera.options)
 }

@@ -26,6 +26,7 @@ pub type Attention {
   // trembling never adds up, while a slow, steady move does.
   pub readonly anchor: Point? = none,
   pointer_hold_left: Interval = 0s,
+  typing_pause_left: Interval = 0s,
   pub readonly caret: Item? = none,
   pub readonly focus: Item? = none,
   // The focus has moved since the last key, and the caret was preferred to it.
@@ -36,6 +37,7 @@ pub fn Attention.new() -> Attention { Attention {} }
 
 pub fn Attention.advance(edit self, elapsed: Interval) {
   @pointer_hold_left = count_down(@pointer_hold_left, elapsed)
+  @typing_pause_left = count_down(@typing_pause_left, elapsed)
 }
 
 // Returns whether the pointer deserves the view.
@@ -67,6 +69,7 @@ pub fn Attention.pointer_pressed(edit self, point: Point) {
 // it only lets the view follow what the command goes on to move.
 pub fn Attention.key_pressed(edit self, key: Key, options: Options) -> Item? {
   @leave_pointer(if key == :typing { :typing } else { :commanding }, options)
+  @typing_pause_left = options.typing_pause
   if key == :typing { @focused_caret() } else { none }
 }
 
@@ -115,3 +118,10 @@ pub fn Attention.focus_moved(edit self, focus: Item) -> Subject? {
 }
 
 pub fn Attention.focus_lost(edit self) { @focus = none }
+
+// Says whether a dialog may take the view now. It doesn't interrupt, unless the keys are going to
+// it.
+pub fn Attention.has_time_for(self, dialog: Item) -> Bool {
+  is_busy = @activity == :typing and @typing_pause_left > 0s
+  not is_busy or (@focus is some(focus) and dialog.rect.contains(focus.rect))
+}

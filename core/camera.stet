@@ -9,16 +9,17 @@ import ./trail { Trail }
 // The magnification in percent. At 400, the view is a sixteenth of the screen.
 pub type Zoom = Pixels where it >= 100
 
-pub type Subject = nothing | pointer(Point) | caret(Item) | focus(Item)
+pub type Subject = nothing | pointer(Point) | caret(Item) | focus(Item) | dialog(Item)
 
 // A Subject without its place.
-pub type Following = nothing | pointer | caret | focus
+pub type Following = nothing | pointer | caret | focus | dialog
 
 pub table Subject.kind(self) -> Following {
   :nothing    => :nothing
   :pointer(_) => :pointer
   :caret(_)   => :caret
   :focus(_)   => :focus
+  :dialog(_)  => :dialog
 }
 
 // What a view owes its subject, once it has settled.
@@ -29,7 +30,7 @@ pub spec fn is_framed(subject: Subject, view: Rect, screen: Rect, options: Optio
     :caret(caret) => if screen.contains(caret.rect) {
       shows(view, caret) and leaves_room(view, caret, options.room_ahead, screen)
     }
-    :focus(item) => if screen.contains(item.rect) { shows(view, item) }
+    :focus(item) | :dialog(item) => if screen.contains(item.rect) { shows(view, item) }
   }
 }
 
@@ -158,7 +159,7 @@ fn Camera.framed(self, subject: Subject, base: Rect) -> Rect {
       frame(Item { rect: point.pixel(), direction: :left_to_right }, :around, margin, base, @screen)
     }
     :caret(caret) => frame(caret, :ahead(@options.room_ahead), margin, base, @screen)
-    :focus(item) => frame(item, :around, margin, base, @screen)
+    :focus(item) | :dialog(item) => frame(item, :around, margin, base, @screen)
   }
 }
 

@@ -16,6 +16,8 @@ pub data Options {
   jitter: Size = 32,
   // For this long after a key, no movement of the pointer takes the view. A click still does.
   pointer_hold: Interval = 400ms,
+  // How long typing has to stop before a dialog that didn't take the focus is shown.
+  typing_pause: Interval = 2s,
   // How many times in a row the person can go back.
   spots_kept: SpotCount = 20,
 }

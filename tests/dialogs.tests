@@ -1,0 +1,74 @@
+import magnifier { Point, Rect }
+import ./desk { new_lens, settle, type_to, typing_view, typist, view_at }
+
+const dialog = Rect(900, 450, 600, 300)
+const dialog_view = Rect(900, 450, 400, 200)
+const ok_button = Rect(1400, 700, 80, 30)
+
+test "a small dialog is shown whole, and a large one from where its reading begins" {
+  var lens = new_lens()
+  lens.dialog_opened(1, Rect(100, 100, 300, 150))
+  expect settle(edit lens) == view_at(50, 75) and lens.following() == :dialog
+
+  lens.dialog_opened(2, dialog, :right_to_left)
+  expect settle(edit lens) == view_at(1100, 450)
+}
+
+test "a dialog's default button doesn't take the view from its message, until a key" {
+  var lens = typist()
+  lens.key_pressed(each(:typing, :command))
+  if each(true, false) { lens.focus_moved(ok_button) }
+  lens.dialog_opened(1, dialog)
+  lens.focus_moved(ok_button)
+  expect settle(edit lens) == dialog_view and lens.previous_spot() == typing_view
+
+  lens.key_pressed(:command)
+  lens.focus_moved(Rect(1300, 700, 80, 30))
+  expect settle(edit lens) == view_at(1040, 560)
+}
+
+test "a pointer that's still moving from its click doesn't take the view from a dialog" {
+  var lens = new_lens()
+  lens.pointer_pressed(Point(700, 400))
+  lens.dialog_opened(1, dialog)
+  lens.pointer_moved(Point(500, 300))
+  expect settle(edit lens) == dialog_view
+}
+
+test "a dialog waits for a pause in typing" {
+  var lens = typist()
+  type_to(edit lens, 208, 100)
+  lens.dialog_opened(1, dialog)
+  for _ in 0..5 {
+    expect lens.advance(1999ms) == typing_view and lens.is_dialog_waiting()
+    lens.key_pressed(:typing)
+  }
+
+  _ = lens.advance(2s)
+  expect settle(edit lens) == dialog_view and not lens.is_dialog_waiting()
+}
+
+test "a dialog that closes while it waits is never shown" {
+  var lens = typist()
+  lens.key_pressed(:typing)
+  lens.dialog_opened(1, dialog)
+  lens.dialog_closed(1)
+  _ = lens.advance(5s)
+  expect settle(edit lens) == typing_view and lens.following() == :caret
+}
+
+test "a dialog is only shown once, however often it's reported" {
+  var lens = typist()
+  lens.dialog_opened(1, dialog)
+  _ = settle(edit lens)
+  expect lens.go_back()
+  lens.dialog_opened(1, Rect(800, 450, 600, 300))
+  expect settle(edit lens) == typing_view
+}
+
+test "a dialog that's off the screen is ignored" {
+  var lens = typist()
+  lens.dialog_opened(1, Rect(2000, 0, 300, 200))
+  lens.dialog_closed(1)
+  expect settle(edit lens) == typing_view and lens.following() == :caret
+}
