@@ -115,21 +115,33 @@ pub fn Magnifier.focus_lost(edit self) {
   if @following() == :focus { @camera.let_go() }
 }
 
-// Reports a new dialog, under any id that no other open one has. Reporting the same id again only
-// updates its place. One that's off the screen is ignored.
+// Reports a new dialog, under any id that no other open one has. Report the same id again if it
+// moves. One that's off the screen is ignored.
 pub fn Magnifier.dialog_opened(
   edit self,
   id: Int,
   rect: Rect,
   direction: Direction = :left_to_right,
 ) {
-  if @item(rect, direction) is some(dialog) { @dialogs.add(id, dialog) }
+  dialog = @item(rect, direction) else return
+  if @dialogs.place_of(id) is some(before)
+      and @camera.subject == :dialog(before)
+      and before != dialog {
+    @camera.follow(:dialog(dialog))
+  }
+
+  @dialogs.add(id, dialog, @attention.keyboard_place())
   @show_waiting_dialog()
 }
 
+// If the person is still at the dialog, the view returns to where they were before it.
 pub fn Magnifier.dialog_closed(edit self, id: Int) {
-  @dialogs.remove(id)
-  if @following() == :dialog { @camera.let_go() }
+  dialog = @dialogs.remove(id) else return
+  spot = dialog.came_from else return
+  if dialog.is_attended(@camera.subject, @destination(), @attention.keyboard_place()) {
+    @camera.return_to(spot)
+    @attention.return_from_dialog(dialog.keyboard_before, @camera.options)
+  }
 }
 
 // Whether a dialog is waiting for a pause, which the caller may want to signal with a sound.
@@ -170,7 +182,7 @@ fn Magnifier.follow_pointer(edit self, point: Point) {
 fn Magnifier.show_waiting_dialog(edit self) {
   dialog = @dialogs.waiting() else return
   if not @attention.has_time_for(dialog) { return }
-  @dialogs.mark_shown()
+  @dialogs.mark_shown(@camera.origin_for(:dialog(dialog)))
   @camera.follow(:dialog(dialog))
   @attention.watch(@camera.options)
 }

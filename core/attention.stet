@@ -19,6 +19,8 @@ pub table Activity | uses_keyboard: Bool {
   watching         | false
 }
 
+pub data KeyboardPlace { caret: Item? = none, focus: Item? = none }
+
 pub type Attention {
   pub readonly activity: Activity = :pointing,
   pub readonly pointer: Point? = none,
@@ -31,6 +33,9 @@ pub type Attention {
   pub readonly focus: Item? = none,
   // The focus has moved since the last key, and the caret was preferred to it.
   is_focus_passed_over: Bool = false,
+  // Where the caret and focus are expected back, after a dialog. Their return isn't a move to
+  // follow.
+  expected: KeyboardPlace = KeyboardPlace {},
 }
 
 pub fn Attention.new() -> Attention { Attention {} }
@@ -86,11 +91,12 @@ fn Attention.leave_pointer(edit self, activity: Activity, options: Options) {
   @anchor = @pointer
   @pointer_hold_left = options.pointer_hold
   @is_focus_passed_over = false
+  @expected = KeyboardPlace {}
 }
 
 // Returns whether the caret deserves the view. Callers that poll report the same caret many times.
 pub fn Attention.caret_moved(edit self, caret: Item) -> Bool {
-  has_moved = @caret != caret
+  has_moved = @caret != caret and @expected.caret != caret
   @caret = caret
   has_moved and @activity.uses_keyboard
 }
@@ -105,7 +111,7 @@ pub fn Attention.caret_hidden(edit self) -> Item? {
 
 // Returns what now deserves the view, if anything does.
 pub fn Attention.focus_moved(edit self, focus: Item) -> Subject? {
-  has_moved = @focus != focus
+  has_moved = @focus != focus and @expected.focus != focus
   @focus = focus
   if not has_moved or not @activity.uses_keyboard { return none }
 
@@ -124,4 +130,14 @@ pub fn Attention.focus_lost(edit self) { @focus = none }
 pub fn Attention.has_time_for(self, dialog: Item) -> Bool {
   is_busy = @activity == :typing and @typing_pause_left > 0s
   not is_busy or (@focus is some(focus) and dialog.rect.contains(focus.rect))
+}
+
+pub fn Attention.keyboard_place(self) -> KeyboardPlace {
+  KeyboardPlace { caret: @caret, focus: @focus }
+}
+
+// The key that closed a dialog may yet move the caret, as a search does, so that's still followed.
+pub fn Attention.return_from_dialog(edit self, before: KeyboardPlace, options: Options) {
+  @leave_pointer(if @activity.uses_keyboard { @activity } else { :watching }, options)
+  @expected = before
 }

@@ -75,7 +75,7 @@ pub fn Camera.advance(edit self, elapsed: Interval) {
 
 // Returns the spot that the view leaves to follow a subject. One key may send it to a page and then
 // to the caret in it, and the result shouldn't depend on that detour.
-fn Camera.origin_for(self, subject: Subject) -> Rect {
+pub fn Camera.origin_for(self, subject: Subject) -> Rect {
   if subject.kind() != @subject.kind() and @trail.jump_origin() is some(spot) {
     @at_this_zoom(spot)
   } else {
@@ -119,7 +119,7 @@ pub fn Camera.go_back(edit self) -> Bool {
   true
 }
 
-fn Camera.return_to(edit self, spot: Rect) {
+pub fn Camera.return_to(edit self, spot: Rect) {
   @trail.rewind_to(spot)
   self = Camera { ..self, subject: :nothing, glide: @glide_to(@at_this_zoom(spot)), aim: spot }
 }

@@ -1,30 +1,73 @@
-// The dialogs that are open, oldest first.
+// The dialogs that are open, oldest first, and where the person was before each.
 
+import ./attention { KeyboardPlace }
+import ./camera { Subject }
 import ./framing { Item }
+import ./geometry { Rect }
 
-pub data Dialog { id: Int, item: Item, has_been_shown: Bool = false }
+pub data Dialog {
+  id: Int,
+  item: Item,
+  keyboard_before: KeyboardPlace,
+  // The spot that the view left for it, or none if it's yet to be shown.
+  came_from: Rect? = none,
+}
+
+// Says whether the person is still at a dialog, so that its closing leaves them looking at nothing.
+// The focus may have been reported back in its old place already.
+pub fn Dialog.is_attended(self, subject: Subject, view: Rect, keyboard: KeyboardPlace) -> Bool {
+  // A caret within the dialog's bounds may belong to the window behind it.
+  has_focus = if keyboard.focus is some(item) { @item.rect.contains(item.rect) } else { true }
+  match subject {
+    :nothing => @item.rect.overlaps(view)
+    :pointer(point) => @item.rect.contains(point.pixel())
+    :caret(caret) =>
+      (has_focus and @item.rect.contains(caret.rect)) or @keyboard_before.caret == caret
+    :focus(focus) => @item.rect.contains(focus.rect) or @keyboard_before.focus == focus
+    :dialog(shown) => @item == shown
+  }
+}
 
 pub type Dialogs { open: List<Dialog> = [] }
 
 pub fn Dialogs.new() -> Dialogs { Dialogs {} }
 
 // Adds a dialog, or updates the place of one that's already open.
-pub fn Dialogs.add(edit self, id: Int, item: Item) {
+pub fn Dialogs.add(edit self, id: Int, item: Item, keyboard_before: KeyboardPlace) {
   if edit @open.first_where(dialog => dialog.id == id) is some(known) {
     known.item = item
   } else {
-    @open.push(Dialog { id, item })
+    @open.push(Dialog { id, item, keyboard_before })
   }
+}
+
+pub fn Dialogs.place_of(self, id: Int) -> Item? {
+  @open.first_where(dialog => dialog.id == id)?.item
 }
 
 // Returns the newest dialog, if it's yet to be shown. Any under it wait until it has closed.
 pub fn Dialogs.waiting(self) -> Item? {
   newest = try @open.last()
-  if newest.has_been_shown { none } else { newest.item }
+  if newest.came_from is none { newest.item } else { none }
 }
 
-pub fn Dialogs.mark_shown(edit self) {
-  if edit @open.last() is some(newest) { newest.has_been_shown = true }
+pub fn Dialogs.mark_shown(edit self, came_from: Rect) {
+  if edit @open.last() is some(newest) { newest.came_from = came_from }
 }
 
-pub fn Dialogs.remove(edit self, id: Int) { @open.retain(dialog => dialog.id != id) }
+// Removes a dialog, and returns it if it may be time to go back from it. If it led to another
+// that's still open, as a step of a wizard does, that one inherits its way back.
+pub fn Dialogs.remove(edit self, id: Int) -> Dialog? {
+  at = try @open.find_where(dialog => dialog.id == id)
+  closed = @open.remove(at)
+  came_from = try closed.came_from
+  if edit @open.get(at) is some(next)
+      and next.came_from is some(spot)
+      and spot.overlaps(closed.item.rect) {
+    next.came_from = came_from
+    next.keyboard_before = closed.keyboard_before
+    return none
+  }
+
+  closed
+}

@@ -1,5 +1,5 @@
-import magnifier { Point, Rect }
-import ./desk { new_lens, settle, type_to, typing_view, typist, view_at }
+import magnifier { Magnifier, Point, Rect }
+import ./desk { caret_at, middle, new_lens, settle, type_to, typing_view, typist, view_at }
 
 const dialog = Rect(900, 450, 600, 300)
 const dialog_view = Rect(900, 450, 400, 200)
@@ -71,4 +71,93 @@ test "a dialog that's off the screen is ignored" {
   lens.dialog_opened(1, Rect(2000, 0, 300, 200))
   lens.dialog_closed(1)
   expect settle(edit lens) == typing_view and lens.following() == :caret
+}
+
+test "a dialog that moves while it's followed takes the view along" {
+  var lens = typist()
+  lens.dialog_opened(1, Rect(0, 0, 600, 300))
+  lens.dialog_opened(1, dialog)
+  expect settle(edit lens) == dialog_view
+
+  lens.dialog_closed(1)
+  expect settle(edit lens) == typing_view
+}
+
+const page = Rect(0, 0, 1600, 800)
+
+// Someone who was typing in a page, opened a dialog and tabbed to its button.
+fn at_ok_button() -> Magnifier {
+  var lens = typist()
+  lens.focus_moved(page)
+  lens.key_pressed(:command)
+  lens.dialog_opened(1, dialog)
+  lens.caret_hidden()
+  _ = settle(edit lens)
+  lens.key_pressed(:command)
+  lens.focus_moved(ok_button)
+  expect settle(edit lens).contains(ok_button)
+  lens
+}
+
+test "closing a dialog returns to the spot before it, in any order of reports" {
+  var lens = at_ok_button()
+  lens.key_pressed(:command)
+  closes_at = each(0..3)
+  if closes_at == 0 { lens.dialog_closed(1) }
+  lens.focus_moved(page)
+  if closes_at == 1 { lens.dialog_closed(1) }
+  lens.caret_moved(caret_at(200, 100))
+  if closes_at == 2 { lens.dialog_closed(1) }
+  expect settle(edit lens) == typing_view and lens.previous_spot() == middle
+}
+
+test "closing a dialog by a click returns too, and the resting pointer doesn't undo that" {
+  var lens = at_ok_button()
+  lens.pointer_pressed(Point(1410, 710))
+  lens.dialog_closed(1)
+  _ = lens.advance(5s)
+  lens.pointer_moved(Point(1412, 711))
+  expect settle(edit lens) == typing_view
+}
+
+test "a caret that the dialog moved is followed, as after a search" {
+  var lens = at_ok_button()
+  lens.key_pressed(:typing)
+  closes_first = each(true, false)
+  if closes_first { lens.dialog_closed(1) }
+  lens.focus_moved(page)
+  found = each(caret_at(100, 700), caret_at(1000, 500))
+  lens.caret_moved(found)
+  lens.dialog_closed(1)
+  expect settle(edit lens).contains(found)
+}
+
+test "someone who has left a dialog isn't moved when it closes" {
+  var lens = at_ok_button()
+  lens.pointer_pressed(Point(300, 700))
+  lens.dialog_closed(1)
+  expect settle(edit lens) == view_at(101, 600)
+}
+
+test "nested dialogs unwind one at a time" {
+  var lens = at_ok_button()
+  at_button = lens.view()
+  lens.dialog_opened(2, Rect(100, 500, 400, 200))
+  _ = settle(edit lens)
+  lens.dialog_closed(2)
+  expect settle(edit lens) == at_button
+
+  lens.dialog_closed(1)
+  expect settle(edit lens) == typing_view
+}
+
+test "the last step of a wizard returns to the spot before the first" {
+  var lens = at_ok_button()
+  if each(true, false) { lens.dialog_closed(1) }
+  lens.dialog_opened(2, dialog)
+  lens.dialog_closed(1)
+  expect settle(edit lens) == dialog_view
+
+  lens.dialog_closed(2)
+  expect settle(edit lens) == typing_view
 }
