@@ -85,16 +85,25 @@ pub fn Camera.origin_for(self, subject: Subject) -> Rect {
 
 // Glides to show a subject.
 pub fn Camera.follow(edit self, subject: Subject) {
-  var base = @origin_for(subject)
-
-  // A pointer that has to be found again is easiest to find in the middle.
-  if subject is :pointer(point) and not base.contains(point.pixel()) {
-    base = centered(base, point.pixel(), @screen)
-  }
-
-  to = @framed(subject, base)
+  to = @framed(subject, @base_for(subject))
   if @is_jump(subject, to) { @trail.jump_from(@destination(), @options) }
   self = Camera { ..self, subject, glide: @glide_to(to), aim: to }
+}
+
+// Returns the view from which to move as little as possible. For a subject that's out of sight,
+// that's one in which it will be easy to find.
+fn Camera.base_for(self, subject: Subject) -> Rect {
+  origin = @origin_for(subject)
+  match subject {
+    :pointer(point) if not origin.contains(point.pixel()) =>
+      centered(origin, point.pixel(), @screen)
+    :caret(caret) if @subject is not :caret(_) and not origin.contains(caret.rect) => {
+      // Back from a look around, the person expects their text where they left it.
+      familiar = @trail.spots.last_where(spot => spot.contains(caret.rect))
+      @at_this_zoom(familiar else origin)
+    }
+    else => origin
+  }
 }
 
 // Says whether a move could lose the person's place. A change of subject counts even if the view

@@ -100,3 +100,12 @@ test "a click takes the view at once" {
   lens.pointer_pressed(Point(900, 400))
   expect settle(edit lens) == view_at(701, 301)
 }
+
+test "typing again after a look around brings back the same view" {
+  var lens = typist()
+  type_to(edit lens, 350, 180)
+  lens.pointer_pressed(each(Point(1400, 700), Point(0, 799)))
+  _ = settle(edit lens)
+  type_to(edit lens, 358, 180)
+  expect settle(edit lens) == typing_view
+}
