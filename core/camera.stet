@@ -165,7 +165,7 @@ fn Camera.framed(self, subject: Subject, base: Rect) -> Rect {
   match subject {
     :nothing => base
     :pointer(point) => {
-      frame(Item { rect: point.pixel(), direction: :left_to_right }, :around, margin, base, @screen)
+      frame(Item { rect: point.pixel() }, :around, margin, base, @screen)
     }
     :caret(caret) => frame(caret, :ahead(@options.room_ahead), margin, base, @screen)
     :focus(item) | :dialog(item) => frame(item, :around, margin, base, @screen)

@@ -1,6 +1,6 @@
 // Works out where the view has to be to show something, moving it as little as possible.
 
-import ./geometry { Rect, Screen, Span }
+import ./geometry { Pixels, Rect, Screen, Span }
 
 // How text runs. The vertical scripts run downward, and are named for the order of their columns.
 pub table Direction      | is_vertical: Bool | begins_at_right: Bool {
@@ -11,14 +11,41 @@ pub table Direction      | is_vertical: Bool | begins_at_right: Bool {
 }
 
 // Something on the screen, and the direction in which it's read.
-pub data Item { rect: Rect, direction: Direction }
+pub data Item { rect: Rect, direction: Direction = :left_to_right }
 
-// A share of the view's width or height. Two margins of more than half would leave no middle.
-pub type Percent = Int where 0 <= it <= 50
+// Where a reader's eyes are: `offset` pixels from the beginning of a line.
+pub data Gaze { line: Item, offset: Size } where line.rect.is_proper() and offset < line.length()
+
+// Two margins of half the view meet in its middle, and so center what's between them.
+const widest_margin = 50
+
+// A share of the view's width or height.
+pub type Percent = Int where 0 <= it <= widest_margin
 
 // What to show along an item's line of text: a margin on both sides, or room for what comes next
 // first of all, and a margin behind if there's space left.
 internal type Room = around | ahead(Percent)
+
+// How far the item runs in the direction of its text.
+internal fn Item.length(self) -> Int {
+  if @direction.is_vertical { @rect.height } else { @rect.width }
+}
+
+// The slice of the line, one pixel long, that's being read.
+internal fn Gaze.slice(self) -> Item {
+  rect = @line.rect
+  slice = match @line.direction {
+    :left_to_right => Rect { ..rect, x: rect.x + @offset, width: 1 }
+    :right_to_left => Rect { ..rect, x: rect.right() - 1 - @offset, width: 1 }
+    :vertical_right_to_left | :vertical_left_to_right => Rect {
+      ..rect,
+      y: rect.y + @offset,
+      height: 1,
+    }
+  }
+
+  Item { ..@line, rect: slice }
+}
 
 // The view has the whole item in it. On an axis where that's impossible, it has the edge where
 // reading begins on its own edge, so that it shows as much from there on as it can.
@@ -90,6 +117,39 @@ fn place(item: Span, room: Room, margin: Percent, is_reversed: Bool, view: Span)
   behind = min(full_margin, slack - ahead)
   (low, high) = if is_reversed { (ahead, behind) } else { (behind, ahead) }
   Int(view.start).clamp(item.end() + high - view.size, item.start - low)
+}
+
+// Keeps the gaze in the middle of the view, but goes no more than a margin past either end of the
+// line. So the view rests at both ends, for as long as the text there takes to read.
+internal fn frame_gaze(gaze: Gaze, margin: Percent, view: Rect, screen: Screen) -> Rect {
+  require 0 < view.width <= screen.width, 0 < view.height <= screen.height
+
+  claim screen.contains(result) and result.width == view.width and result.height == view.height
+  claim if screen.contains(gaze.line.rect) { shows(result, gaze.slice()) }
+
+  Item { rect, direction } = gaze.line
+  if direction.is_vertical {
+    x = place(rect.across(), :around, widest_margin, direction.begins_at_right, view.across())
+    return moved_to(x, rect.y + panned(gaze, margin, view.height), view, screen)
+  }
+
+  distance = panned(gaze, margin, view.width)
+  x = if direction.begins_at_right {
+    rect.right() - distance - view.width
+  } else {
+    rect.x + distance
+  }
+
+  moved_to(x, place(rect.down(), :around, widest_margin, false, view.down()), view, screen)
+}
+
+// Returns how much of the line has left the view. It's negative while the margin before it shows.
+fn panned(gaze: Gaze, margin: Percent, view_length: Pixels) -> Int {
+  require view_length > 0
+
+  full_margin = view_length * margin / 100
+  at_end = gaze.line.length() + full_margin - view_length
+  max(-full_margin, min(gaze.offset - view_length / 2, at_end))
 }
 
 // Moves the view's corner to (x, y), or as near to it as the screen allows.

@@ -47,3 +47,30 @@ test "framing the same thing again doesn't move the view" (
   once = frame(item, room, margin, view, screen)
   expect frame(item, room, margin, once, screen) == once
 }
+
+fn gazing(rect: Rect, offset: Size, direction: Direction = :left_to_right) -> Rect {
+  frame_gaze(Gaze { line: Item { rect, direction }, offset }, 10, view, screen)
+}
+
+test "the view rests at both ends of a line, and keeps the gaze in its middle between them" {
+  line = Rect(100, 500, 1000, 20)
+  expect gazing(line, each(0, 160)) == Rect(60, 410, 400, 200)
+  expect gazing(line, 500) == Rect(400, 410, 400, 200)
+  expect gazing(line, each(840, 999)) == Rect(740, 410, 400, 200)
+}
+
+test "a short line is read without moving" {
+  expect gazing(Rect(100, 500, 300, 20), each(0, 299)) == Rect(60, 410, 400, 200)
+}
+
+test "a line from right to left is read from its right end" {
+  line = Rect(100, 500, 1000, 20)
+  expect gazing(line, 0, :right_to_left) == Rect(740, 410, 400, 200)
+  expect gazing(line, 999, :right_to_left) == Rect(60, 410, 400, 200)
+}
+
+test "a vertical line is read downward" {
+  column = Rect(900, 100, 20, 600)
+  expect gazing(column, 0, :vertical_right_to_left) == Rect(710, 80, 400, 200)
+  expect gazing(column, 599, :vertical_right_to_left) == Rect(710, 520, 400, 200)
+}

@@ -12,8 +12,7 @@ pub data Rect { x: Pixels, y: Pixels, width: Pixels, height: Pixels }
 // A rectangle's extent along one axis.
 internal data Span { start: Pixels, size: Pixels }
 
-// A rectangle that has at least one pixel, and whose far edges are positions too.
-pub type Screen = Rect where it.is_screen()
+pub type Screen = Rect where it.is_proper()
 
 internal fn Span.end(self) -> Int { @start + @size }
 
@@ -30,7 +29,8 @@ pub fn Rect.bottom(self) -> Int { @y + @height }
 internal fn Rect.across(self) -> Span { Span { start: @x, size: @width } }
 internal fn Rect.down(self) -> Span { Span { start: @y, size: @height } }
 
-pub fn Rect.is_screen(self) -> Bool {
+// Says whether it has at least one pixel, and its far edges are positions too.
+pub fn Rect.is_proper(self) -> Bool {
   @width > 0 and @height > 0 and @right() < 1 << 31 and @bottom() < 1 << 31
 }
 
