@@ -15,21 +15,29 @@ import ./core/framing { Item }
 import ./core/geometry
 import ./core/glide
 import ./core/options
+import ./core/reader { Reader }
 
 pub type Pixels = geometry.Pixels
 pub type Point = geometry.Point
 pub type Rect = geometry.Rect
 pub type Screen = geometry.Screen
 pub type Direction = framing.Direction
+pub type Line = framing.Item
 pub type Percent = framing.Percent
 pub type Interval = glide.Interval
 pub type Options = options.Options
 pub type SpotCount = options.SpotCount
+pub type Speed = options.Speed
 pub type Zoom = camera.Zoom
 pub type Following = camera.Following
 pub type Key = attention.Key
 
-pub type Magnifier { camera: Camera, attention: Attention, dialogs: Dialogs }
+pub type Magnifier {
+  camera: Camera,
+  attention: Attention,
+  dialogs: Dialogs,
+  reader: Reader? = none,
+}
 
 // Starts in the middle of the screen. If the screen changes size, make a new Magnifier.
 pub fn Magnifier.new(screen: Screen, zoom: Zoom, options: Options = Options {}) -> Magnifier {
@@ -41,7 +49,11 @@ pub fn Magnifier.advance(edit self, elapsed: Interval) -> Rect {
   claim result == @view()
 
   @attention.advance(elapsed)
+
+  // Reading waits for the view to arrive, so the beginning of a line is never missed.
+  can_read_on = @is_reading() and @is_settled()
   @camera.advance(elapsed)
+  if can_read_on { @read_on(elapsed) }
   @show_waiting_dialog()
   @view()
 }
@@ -147,6 +159,33 @@ pub fn Magnifier.dialog_closed(edit self, id: Int) {
 // Whether a dialog is waiting for a pause, which the caller may want to signal with a sound.
 pub fn Magnifier.is_dialog_waiting(self) -> Bool { @dialogs.waiting() is not none }
 
+// Pans along the lines, in the order given, from the one at position `from`. Those that are off the
+// screen are left out. Returns false, and changes nothing, if that leaves none to read.
+pub fn Magnifier.start_reading(edit self, lines: [Line], from: Int = 0) -> Bool {
+  started = Reader.start(lines, from, @screen()) else return false
+  @reader = started
+  @resume_reading()
+}
+
+// A key, a click, a real move of the pointer and `go_back` all pause reading too.
+pub fn Magnifier.pause_reading(edit self) {
+  if @is_reading() { @attention.watch(@camera.options) }
+}
+
+// Carries on from exactly where reading stopped. Returns false if it never started.
+pub fn Magnifier.resume_reading(edit self) -> Bool {
+  gaze = @reader?.gaze() else return false
+  @camera.follow(:text(gaze))
+  @attention.read(@camera.options)
+  true
+}
+
+// This turns false by itself after the last line.
+pub fn Magnifier.is_reading(self) -> Bool { @attention.activity == :reading }
+
+// The position, among those given to `start_reading`, of the line that reading has reached.
+pub fn Magnifier.reading_line(self) -> Size? { @reader?.line_number() }
+
 // Where `go_back` would take the view.
 pub fn Magnifier.previous_spot(self) -> Rect? { @camera.previous_spot() }
 
@@ -185,4 +224,14 @@ fn Magnifier.show_waiting_dialog(edit self) {
   @dialogs.mark_shown(@camera.origin_for(:dialog(dialog)))
   @camera.follow(:dialog(dialog))
   @attention.watch(@camera.options)
+}
+
+fn Magnifier.read_on(edit self, elapsed: Interval) {
+  view = @view()
+  edit current = @reader else return
+  match current.advance(elapsed, @camera.options.reading_speed, view) {
+    :along => @camera.track(:text(current.gaze()))
+    :next_line => @camera.carry_on(:text(current.gaze()))
+    :finished => @attention.watch(@camera.options)
+  }
 }

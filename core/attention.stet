@@ -15,6 +15,7 @@ pub table Activity | uses_keyboard: Bool {
   pointing         | false
   typing           | true
   commanding       | true
+  reading          | false
   // Looking at a place that the view was taken to. Nothing else is followed until they act again.
   watching         | false
 }
@@ -86,6 +87,8 @@ fn Attention.focused_caret(self) -> Item? {
 
 pub fn Attention.watch(edit self, options: Options) { @leave_pointer(:watching, options) }
 
+pub fn Attention.read(edit self, options: Options) { @leave_pointer(:reading, options) }
+
 fn Attention.leave_pointer(edit self, activity: Activity, options: Options) {
   @activity = activity
   @anchor = @pointer
@@ -128,7 +131,7 @@ pub fn Attention.focus_lost(edit self) { @focus = none }
 // Says whether a dialog may take the view now. It doesn't interrupt, unless the keys are going to
 // it.
 pub fn Attention.has_time_for(self, dialog: Item) -> Bool {
-  is_busy = @activity == :typing and @typing_pause_left > 0s
+  is_busy = @activity == :reading or (@activity == :typing and @typing_pause_left > 0s)
   not is_busy or (@focus is some(focus) and dialog.rect.contains(focus.rect))
 }
 

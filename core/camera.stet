@@ -1,6 +1,6 @@
 // The view, what it's following, and where it's going. This is the only module that moves it.
 
-import ./framing { Item, frame, leaves_room, moved_to, shows }
+import ./framing { Gaze, Item, frame, frame_gaze, leaves_room, moved_to, shows }
 import ./geometry { Pixels, Point, Rect, Screen }
 import ./glide { Glide, Interval }
 import ./options { Options }
@@ -9,10 +9,10 @@ import ./trail { Trail }
 // The magnification in percent. At 400, the view is a sixteenth of the screen.
 pub type Zoom = Pixels where it >= 100
 
-pub type Subject = nothing | pointer(Point) | caret(Item) | focus(Item) | dialog(Item)
+pub type Subject = nothing | pointer(Point) | caret(Item) | focus(Item) | dialog(Item) | text(Gaze)
 
 // A Subject without its place.
-pub type Following = nothing | pointer | caret | focus | dialog
+pub type Following = nothing | pointer | caret | focus | dialog | text
 
 pub table Subject.kind(self) -> Following {
   :nothing    => :nothing
@@ -20,6 +20,7 @@ pub table Subject.kind(self) -> Following {
   :caret(_)   => :caret
   :focus(_)   => :focus
   :dialog(_)  => :dialog
+  :text(_)    => :text
 }
 
 // What a view owes its subject, once it has settled.
@@ -31,6 +32,7 @@ pub spec fn is_framed(subject: Subject, view: Rect, screen: Rect, options: Optio
       shows(view, caret) and leaves_room(view, caret, options.room_ahead, screen)
     }
     :focus(item) | :dialog(item) => if screen.contains(item.rect) { shows(view, item) }
+    :text(gaze) => if screen.contains(gaze.line.rect) { shows(view, gaze.slice()) }
   }
 }
 
@@ -135,6 +137,12 @@ pub fn Camera.return_to(edit self, spot: Rect) {
 
 fn Camera.at_this_zoom(self, spot: Rect) -> Rect { centered(@destination(), spot, @screen) }
 
+// Glides on to where the person expects to go next, which isn't worth a way back.
+pub fn Camera.carry_on(edit self, subject: Subject) {
+  to = @framed(subject, @destination())
+  self = Camera { ..self, subject, glide: @glide_to(to), aim: to }
+}
+
 // Keeps up with a subject that moves continuously, which a glide would lag behind. A glide that's
 // under way bends toward it, and ends on time.
 pub fn Camera.track(edit self, subject: Subject) {
@@ -169,6 +177,7 @@ fn Camera.framed(self, subject: Subject, base: Rect) -> Rect {
     }
     :caret(caret) => frame(caret, :ahead(@options.room_ahead), margin, base, @screen)
     :focus(item) | :dialog(item) => frame(item, :around, margin, base, @screen)
+    :text(gaze) => frame_gaze(gaze, margin, base, @screen)
   }
 }
 

@@ -25,6 +25,7 @@ pub fn Dialog.is_attended(self, subject: Subject, view: Rect, keyboard: Keyboard
       (has_focus and @item.rect.contains(caret.rect)) or @keyboard_before.caret == caret
     :focus(focus) => @item.rect.contains(focus.rect) or @keyboard_before.focus == focus
     :dialog(shown) => @item == shown
+    :text(gaze) => @item.rect.contains(gaze.line.rect)
   }
 }
 

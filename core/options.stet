@@ -1,9 +1,13 @@
 // What a person may want to tune.
 
 import ./framing { Percent }
+import ./geometry { Pixels }
 import ./glide { Interval }
 
 pub type SpotCount = Int where it >= 1
+
+// Unmagnified pixels per second.
+pub type Speed = Pixels where it >= 1
 
 pub data Options {
   // How long a move takes. With 0s the view cuts straight there, for people whom motion troubles.
@@ -18,6 +22,8 @@ pub data Options {
   pointer_hold: Interval = 400ms,
   // How long typing has to stop before a dialog that didn't take the focus is shown.
   typing_pause: Interval = 2s,
+  // The default is about 150 words a minute, in letters that are 8 pixels wide.
+  reading_speed: Speed = 120,
   // How many times in a row the person can go back.
   spots_kept: SpotCount = 20,
 }

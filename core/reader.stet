@@ -1,0 +1,66 @@
+// Moves a gaze along lines of text at a steady speed.
+
+import ./framing { Gaze, Item }
+import ./geometry { Rect, Screen, on_screen }
+import ./glide { Interval }
+import ./options { Speed }
+
+const micros_per_second = 1_000_000
+
+// The part of a line that's on the screen, and its position in the caller's list.
+data Line { number: Size, item: Item } where item.rect.is_proper()
+
+pub type Reader {
+  lines: List<Line>,
+  at: Size,
+  offset: Size = 0,
+  // Millionths of a pixel. Without them, a slow speed would round to nothing at a high frame rate.
+  fraction: Int = 0,
+} where at < lines.size and offset < lines[at].item.length() and 0 <= fraction < micros_per_second
+
+pub type Step = along | next_line | finished
+
+// Starts at the first line from `first` on that's on the screen, if there is one.
+pub fn Reader.start(items: [Item], first: Int, screen: Screen) -> Reader? {
+  var lines = List<Line>()
+  for number, item in items {
+    invariant lines.size <= number
+
+    rect = on_screen(item.rect, screen) else continue
+    lines.push(Line { number, item: Item { ..item, rect } })
+  }
+
+  at = try lines.find_where(line => line.number >= first)
+  Reader { lines, at }
+}
+
+pub fn Reader.gaze(self) -> Gaze { Gaze { line: @lines[@at].item, offset: @offset } }
+
+pub fn Reader.line_number(self) -> Size { @lines[@at].number }
+
+// Takes one frame's step. However late the frame is, it moves by no more than a quarter of the
+// view, since the person read nothing while it was awaited.
+pub fn Reader.advance(edit self, elapsed: Interval, speed: Speed, view: Rect) -> Step {
+  line = @lines[@at].item
+  pixels_left = line.length() - 1 - @offset
+  if pixels_left == 0 {
+    if @at + 1 == @lines.size { return :finished }
+    @go_to(@at + 1)
+    return :next_line
+  }
+
+  view_length = if line.direction.is_vertical { view.height } else { view.width }
+  longest_step = min(pixels_left, max(view_length / 4, 1))
+  distance = i128(speed) * elapsed.micros() + @fraction
+  @offset += Int(min(distance / micros_per_second, longest_step))
+  @fraction = Int(distance % micros_per_second)
+  :along
+}
+
+fn Reader.go_to(edit self, at: Size) {
+  require at < @lines.size
+
+  @offset = 0
+  @fraction = 0
+  @at = at
+}

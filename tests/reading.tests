@@ -1,0 +1,97 @@
+import magnifier { Line, Magnifier, Options, Point, Rect }
+import ./desk { caret_at, new_lens, settle, typing_view, typist, view_at }
+
+const lines: List<Line> = [
+  Line { rect: Rect(100, 400, 1000, 20) },
+  Line { rect: Rect(100, 420, 1000, 20) },
+  Line { rect: Rect(100, 440, 120, 20) },
+]
+
+// Runs at 100 frames a second.
+fn run(edit lens: Magnifier, time: Duration) -> Rect {
+  for _ in 0..(time / 10ms) { _ = lens.advance(10ms) }
+  lens.view()
+}
+
+// Someone who stopped typing to read, and is half way along the first line.
+fn reader() -> Magnifier {
+  var lens = typist()
+  expect lens.start_reading(lines)
+  expect settle(edit lens) == view_at(40, 310)
+  expect run(edit lens, 5s) == view_at(500, 310)
+  lens
+}
+
+test "reading pans along each line, glides to the next, and ends after the last" {
+  var lens = reader()
+  expect run(edit lens, 3s) == view_at(760, 310) and lens.reading_line() == 0
+  expect run(edit lens, 1s) == view_at(40, 330) and lens.reading_line() == 1
+  expect run(edit lens, 9s) == view_at(40, 350) and lens.is_reading()
+  expect run(edit lens, 1s) == view_at(40, 350) and not lens.is_reading()
+  expect lens.reading_line() == 2 and lens.previous_spot() == typing_view
+}
+
+test "a slow speed still moves at a high frame rate" {
+  var lens = new_lens(Options { reading_speed: 10 })
+  expect lens.start_reading(lines)
+  _ = settle(edit lens)
+  expect run(edit lens, 20s) == view_at(100, 310)
+}
+
+test "a frame that's an hour late skips no text" {
+  var lens = reader()
+  expect lens.advance(1h) == view_at(600, 310)
+}
+
+test "jitter, carets, the focus and dialogs don't disturb reading" {
+  var lens = reader()
+  lens.pointer_moved(Point(910, 390))
+  lens.caret_moved(caret_at(50, 50))
+  lens.focus_moved(Rect(40, 40, 100, 30))
+  lens.dialog_opened(1, Rect(1200, 600, 400, 200))
+  expect run(edit lens, 1s) == view_at(620, 310) and lens.is_reading()
+
+  expect run(edit lens, 20s) == view_at(1200, 600) and lens.following() == :dialog
+}
+
+test "whatever interrupts reading, it resumes at the same place" {
+  var lens = reader()
+  match each(0..6) {
+    0 => lens.pause_reading()
+    1 => lens.key_pressed(:typing)
+    2 => lens.key_pressed(:command)
+    3 => lens.pointer_moved(Point(1500, 700))
+    4 => { expect lens.go_back() }
+    else => {
+      lens.dialog_opened(1, Rect(1200, 600, 400, 200))
+      lens.focus_moved(Rect(1300, 700, 80, 30))
+    }
+  }
+
+  expect not lens.is_reading()
+  _ = run(edit lens, 3s)
+  expect lens.resume_reading()
+  expect lens.destination() == view_at(500, 310) and lens.is_reading()
+}
+
+test "zooming while reading keeps the place" {
+  var lens = reader()
+  lens.set_zoom(800)
+  expect lens.view() == Rect(600, 360, 200, 100) and lens.is_reading()
+}
+
+test "lines that are off the screen are left out, and the others keep their numbers" {
+  var lens = new_lens()
+  expect lens.start_reading([Line { rect: Rect(100, -40, 1000, 20) }] + lines)
+  expect lens.reading_line() == 1
+  expect lens.start_reading(lines, from: 2) and lens.reading_line() == 2
+}
+
+test "with nothing to read, nothing changes" {
+  var lens = typist()
+  expect not lens.start_reading([]) and not lens.start_reading(lines, from: 3)
+  expect not lens.start_reading([Line { rect: Rect(100, 900, 1000, 20) }])
+  expect not lens.resume_reading() and lens.reading_line() is none
+  lens.pause_reading()
+  expect lens.following() == :caret and not lens.is_reading()
+}
