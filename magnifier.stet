@@ -15,7 +15,7 @@ import ./core/framing { Item }
 import ./core/geometry
 import ./core/glide
 import ./core/options
-import ./core/reader { Reader }
+import ./core/reader { Reader, nearest_line }
 
 pub type Pixels = geometry.Pixels
 pub type Point = geometry.Point
@@ -159,10 +159,12 @@ pub fn Magnifier.dialog_closed(edit self, id: Int) {
 // Whether a dialog is waiting for a pause, which the caller may want to signal with a sound.
 pub fn Magnifier.is_dialog_waiting(self) -> Bool { @dialogs.waiting() is not none }
 
-// Pans along the lines, in the order given, from the one at position `from`. Those that are off the
+// Pans along the lines, in the order given, from the one at position `from`, or else from the one
+// nearest to what the view is following. Those that are off the
 // screen are left out. Returns false, and changes nothing, if that leaves none to read.
-pub fn Magnifier.start_reading(edit self, lines: [Line], from: Int = 0) -> Bool {
-  started = Reader.start(lines, from, @screen()) else return false
+pub fn Magnifier.start_reading(edit self, lines: [Line], from: Int? = none) -> Bool {
+  first = from else nearest_line(lines, @camera.place_of_interest(), @screen()) else return false
+  started = Reader.start(lines, first, @screen()) else return false
   @reader = started
   @resume_reading()
 }
@@ -178,6 +180,13 @@ pub fn Magnifier.resume_reading(edit self) -> Bool {
   @camera.follow(:text(gaze))
   @attention.read(@camera.options)
   true
+}
+
+// Reads on from the beginning of the line that's `count` lines later, or earlier if it's negative.
+// 0 repeats this line. Returns false if reading never started.
+pub fn Magnifier.skip_lines(edit self, count: Int) -> Bool {
+  if edit @reader is some(current) { current.skip(count) }
+  @resume_reading()
 }
 
 // This turns false by itself after the last line.

@@ -68,6 +68,17 @@ pub fn Camera.view(self) -> Rect {
 
 pub fn Camera.destination(self) -> Rect { @glide.to }
 
+// Where the person is most likely looking.
+pub fn Camera.place_of_interest(self) -> Rect {
+  match @subject {
+    :nothing => @destination()
+    :pointer(point) => point.pixel()
+    :caret(caret) if caret.rect.is_proper() => caret.rect.middle()
+    :caret(item) | :focus(item) | :dialog(item) => item.rect
+    :text(gaze) => gaze.slice().rect
+  }
+}
+
 pub fn Camera.is_settled(self) -> Bool { @glide.is_over() }
 
 pub fn Camera.advance(edit self, elapsed: Interval) {

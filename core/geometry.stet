@@ -34,6 +34,13 @@ pub fn Rect.is_proper(self) -> Bool {
   @width > 0 and @height > 0 and @right() < 1 << 31 and @bottom() < 1 << 31
 }
 
+// A rectangle of one pixel in its middle.
+internal fn Rect.middle(self) -> Rect {
+  require @is_proper()
+
+  Rect(@x + @width / 2, @y + @height / 2, 1, 1)
+}
+
 pub fn Rect.contains(self, other: Rect) -> Bool {
   @x <= other.x and other.right() <= @right() and @y <= other.y and other.bottom() <= @bottom()
 }

@@ -1,7 +1,7 @@
 // Moves a gaze along lines of text at a steady speed.
 
 import ./framing { Gaze, Item }
-import ./geometry { Rect, Screen, on_screen }
+import ./geometry { Rect, Screen, Span, on_screen }
 import ./glide { Interval }
 import ./options { Speed }
 
@@ -57,6 +57,9 @@ pub fn Reader.advance(edit self, elapsed: Interval, speed: Speed, view: Rect) ->
   :along
 }
 
+// Goes to the beginning of a later or earlier line, and no further than the first or the last.
+pub fn Reader.skip(edit self, count: Int) { @go_to(@at + count.clamp(-@at, @lines.size - 1 - @at)) }
+
 fn Reader.go_to(edit self, at: Size) {
   require at < @lines.size
 
@@ -64,3 +67,20 @@ fn Reader.go_to(edit self, at: Size) {
   @fraction = 0
   @at = at
 }
+
+// Returns the position of the line on the screen that's nearest to a place, and the first if
+// several are as near.
+pub fn nearest_line(lines: [Item], place: Rect, screen: Screen) -> Size? {
+  lines.find_min_by(line => (on_screen(line.rect, screen) is none, distance(line, place)))
+}
+
+// Being level with a line matters most, since a caret may stand a few spaces past the end of its
+// own line, and right under a longer one.
+fn distance(line: Item, place: Rect) -> Int {
+  across = gap(line.rect.across(), place.across())
+  down = gap(line.rect.down(), place.down())
+  if line.direction.is_vertical { 8 * across + down } else { across + 8 * down }
+}
+
+// This is 0 only if they share a pixel.
+fn gap(a: Span, b: Span) -> Int { max(0, max(a.start - b.end(), b.start - a.end()) + 1) }

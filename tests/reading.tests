@@ -95,3 +95,30 @@ test "with nothing to read, nothing changes" {
   lens.pause_reading()
   expect lens.following() == :caret and not lens.is_reading()
 }
+
+test "skipping goes to the beginning of a line, and stops at the first and the last" {
+  var lens = reader()
+  (count, y) = each((0, 310), (1, 330), (-1, 310), (Int.max_value(), 350), (Int.min_value(), 310))
+  expect lens.skip_lines(count)
+  expect settle(edit lens) == view_at(40, y) and lens.is_reading()
+  expect not new_lens().skip_lines(count)
+}
+
+test "reading starts at the pointer's line, in its own column" {
+  columns = [100, 900].flat_map(x => [400, 420].map(y => Line { rect: Rect(x, y, 600, 16) }))
+  var lens = new_lens()
+  lens.pointer_moved(Point(950, 419))
+  expect lens.start_reading(columns) and lens.reading_line() == 3
+}
+
+test "reading starts at the caret's line, even from past its end" {
+  var lens = typist()
+  lens.caret_moved(caret_at(236, 440))
+  expect lens.start_reading(lines) and lens.reading_line() == 2
+}
+
+test "with nothing followed, reading starts at the first line in view" {
+  var lens = new_lens()
+  page = [280, 300, 320].map(y => Line { rect: Rect(100, y, 1000, 20) })
+  expect lens.start_reading(page) and lens.reading_line() == 1
+}
