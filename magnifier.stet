@@ -78,8 +78,12 @@ pub fn Magnifier.following(self) -> Following { @camera.subject.kind() }
 // Takes effect at once, around the middle of the view, and keeps what's followed in sight.
 pub fn Magnifier.set_zoom(edit self, zoom: Zoom) { @camera.set_zoom(zoom) }
 
+pub fn Magnifier.options(self) -> Options { @camera.options }
+
+pub fn Magnifier.set_options(edit self, options: Options) { @camera.set_options(options) }
+
 pub fn Magnifier.pointer_moved(edit self, point: Point) {
-  if @attention.pointer_moved(point, @camera.options) { @follow_pointer(point) }
+  if @attention.pointer_moved(point, @options()) { @follow_pointer(point) }
 }
 
 // Reports a click, a tap or a turn of the wheel, which always gives the view to the pointer.
@@ -91,7 +95,7 @@ pub fn Magnifier.pointer_pressed(edit self, point: Point) {
 // Report a key before what it causes. Leave out the magnifier's own shortcuts, and modifiers that
 // are pressed alone.
 pub fn Magnifier.key_pressed(edit self, key: Key) {
-  if @attention.key_pressed(key, @camera.options) is some(caret) {
+  if @attention.key_pressed(key, @options()) is some(caret) {
     @camera.follow(:caret(caret))
   } else if @following() == :pointer {
     @camera.let_go()
@@ -152,7 +156,7 @@ pub fn Magnifier.dialog_closed(edit self, id: Int) {
   spot = dialog.came_from else return
   if dialog.is_attended(@camera.subject, @destination(), @attention.keyboard_place()) {
     @camera.return_to(spot)
-    @attention.return_from_dialog(dialog.keyboard_before, @camera.options)
+    @attention.return_from_dialog(dialog.keyboard_before, @options())
   }
 }
 
@@ -171,14 +175,14 @@ pub fn Magnifier.start_reading(edit self, lines: [Line], from: Int? = none) -> B
 
 // A key, a click, a real move of the pointer and `go_back` all pause reading too.
 pub fn Magnifier.pause_reading(edit self) {
-  if @is_reading() { @attention.watch(@camera.options) }
+  if @is_reading() { @attention.watch(@options()) }
 }
 
 // Carries on from exactly where reading stopped. Returns false if it never started.
 pub fn Magnifier.resume_reading(edit self) -> Bool {
   gaze = @reader?.gaze() else return false
   @camera.follow(:text(gaze))
-  @attention.read(@camera.options)
+  @attention.read(@options())
   true
 }
 
@@ -209,7 +213,7 @@ pub fn Magnifier.go_back(edit self) -> Bool {
   }
 
   if not @camera.go_back() { return false }
-  @attention.watch(@camera.options)
+  @attention.watch(@options())
   true
 }
 
@@ -232,15 +236,16 @@ fn Magnifier.show_waiting_dialog(edit self) {
   if not @attention.has_time_for(dialog) { return }
   @dialogs.mark_shown(@camera.origin_for(:dialog(dialog)))
   @camera.follow(:dialog(dialog))
-  @attention.watch(@camera.options)
+  @attention.watch(@options())
 }
 
 fn Magnifier.read_on(edit self, elapsed: Interval) {
   view = @view()
+  speed = @options().reading_speed
   edit current = @reader else return
-  match current.advance(elapsed, @camera.options.reading_speed, view) {
+  match current.advance(elapsed, speed, view) {
     :along => @camera.track(:text(current.gaze()))
     :next_line => @camera.carry_on(:text(current.gaze()))
-    :finished => @attention.watch(@camera.options)
+    :finished => @attention.watch(@options())
   }
 }

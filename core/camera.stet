@@ -166,6 +166,12 @@ pub fn Camera.set_zoom(edit self, zoom: Zoom) {
   @glide = Glide.at_rest(view)
 }
 
+pub fn Camera.set_options(edit self, options: Options) {
+  subject = @subject
+  self = Camera { ..self, options, subject: :nothing }
+  @carry_on(subject)
+}
+
 // Stops following. A glide that's under way still ends where it was going.
 pub fn Camera.let_go(edit self) { @subject = :nothing }
 

@@ -22,8 +22,8 @@ internal fn Trail.is_in_jump(self) -> Bool { @jump_left > 0s }
 // so the two count as one.
 internal fn Trail.jump_from(edit self, spot: Rect, options: Options) {
   if not @is_in_jump() and @spots.last() != spot {
-    if @spots.size >= options.spots_kept { _ = @spots.remove(0) }
     @spots.push(spot)
+    if @spots.size > options.spots_kept { @spots.remove_range(0, @spots.size - options.spots_kept) }
   }
 
   @jump_left = max(options.glide_time, shortest_jump)

@@ -122,3 +122,9 @@ test "with nothing followed, reading starts at the first line in view" {
   page = [280, 300, 320].map(y => Line { rect: Rect(100, y, 1000, 20) })
   expect lens.start_reading(page) and lens.reading_line() == 1
 }
+
+test "the speed can change in the middle of a line" {
+  var lens = reader()
+  lens.set_options(Options { ..lens.options(), reading_speed: 30 })
+  expect run(edit lens, 1s) == view_at(530, 310)
+}

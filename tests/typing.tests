@@ -1,4 +1,4 @@
-import magnifier { Point, Rect }
+import magnifier { Options, Point, Rect }
 import ./desk { caret_at, middle, new_lens, settle, type_to, typing_view, typist, view_at }
 
 test "the view holds still until typing nears its edge, and then keeps room ahead" {
@@ -108,4 +108,11 @@ test "typing again after a look around brings back the same view" {
   _ = settle(edit lens)
   type_to(edit lens, 358, 180)
   expect settle(edit lens) == typing_view
+}
+
+test "asking for more room takes effect without another key" {
+  var lens = typist()
+  type_to(edit lens, 418, 100)
+  lens.set_options(Options { room_ahead: 50 })
+  expect settle(edit lens) == view_at(220, 70) and lens.following() == :caret
 }
