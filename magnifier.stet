@@ -11,7 +11,7 @@ must not panic
 import ./core/attention { Attention }
 import ./core/camera { Camera }
 import ./core/dialogs { Dialogs }
-import ./core/framing { Item }
+import ./core/framing { Item, leaves_room, shows }
 import ./core/geometry
 import ./core/glide
 import ./core/options
@@ -38,9 +38,28 @@ pub type Magnifier {
   dialogs: Dialogs,
   reader: Reader? = none,
 }
+  // A caret or a focus is only followed for someone at the keyboard, and only where it was last
+  // seen.
+  claim if @camera.subject is :caret(caret) {
+    @attention.activity.uses_keyboard and @attention.caret == caret
+  }
+  claim if @camera.subject is :focus(focus) {
+    @attention.activity.uses_keyboard and @attention.focus == focus
+  }
+  claim if @attention.caret is some(caret) { @camera.screen.contains(caret.rect) }
+  claim if @attention.focus is some(focus) { @camera.screen.contains(focus.rect) }
+  claim every pub method { @camera.screen == old @camera.screen }
+  claim every pub method except [caret_moved, caret_hidden] {
+    @attention.caret == old @attention.caret
+  }
+  claim every pub method except [focus_moved, focus_lost] {
+    @attention.focus == old @attention.focus
+  }
 
 // Starts in the middle of the screen. If the screen changes size, make a new Magnifier.
 pub fn Magnifier.new(screen: Screen, zoom: Zoom, options: Options = Options {}) -> Magnifier {
+  claim result.screen() == screen
+
   Magnifier { camera: Camera(screen, zoom, options), attention: Attention(), dialogs: Dialogs() }
 }
 
@@ -61,6 +80,15 @@ pub fn Magnifier.advance(edit self, elapsed: Interval) -> Rect {
 // The part of the screen to enlarge now.
 pub fn Magnifier.view(self) -> Rect {
   claim @screen().contains(result) and result.width > 0 and result.height > 0
+  claim if @is_settled() and @following() == :caret {
+    @attention.caret is some(caret)
+      and shows(result, caret)
+      and leaves_room(result, caret, @options().room_ahead, @screen())
+  }
+
+  claim if @is_settled() and @following() == :focus {
+    @attention.focus is some(focus) and shows(result, focus)
+  }
 
   @camera.view()
 }
@@ -83,13 +111,13 @@ pub fn Magnifier.options(self) -> Options { @camera.options }
 pub fn Magnifier.set_options(edit self, options: Options) { @camera.set_options(options) }
 
 pub fn Magnifier.pointer_moved(edit self, point: Point) {
-  if @attention.pointer_moved(point, @options()) { @follow_pointer(point) }
+  if @attention.pointer_moved(point, @options()) { @camera.follow_pointer(point) }
 }
 
 // Reports a click, a tap or a turn of the wheel, which always gives the view to the pointer.
 pub fn Magnifier.pointer_pressed(edit self, point: Point) {
   @attention.pointer_pressed(point)
-  @follow_pointer(point)
+  @camera.follow_pointer(point)
 }
 
 // Report a key before what it causes. Leave out the magnifier's own shortcuts, and modifiers that
@@ -104,31 +132,44 @@ pub fn Magnifier.key_pressed(edit self, key: Key) {
 
 // The caret may have no thickness. One that's off the screen counts as hidden.
 pub fn Magnifier.caret_moved(edit self, rect: Rect, direction: Direction = :left_to_right) {
+  claim @attention.caret == (old self).item(rect, direction)
+  claim if not old @attention.activity.uses_keyboard { identical(@camera, old @camera) }
+
   caret = @item(rect, direction) else return @caret_hidden()
   deserves_view = @attention.caret_moved(caret)
-  if deserves_view or @following() == :caret { @camera.follow(:caret(caret)) }
+  if deserves_view or @camera.subject is :caret(_) { @camera.follow(:caret(caret)) }
 }
 
 // Reports that there's no caret any more. Don't report its blinking.
 pub fn Magnifier.caret_hidden(edit self) {
   if @attention.caret_hidden() is some(focus) {
     @camera.follow(:focus(focus))
-  } else if @following() == :caret {
+  } else if @camera.subject is :caret(_) {
     @camera.let_go()
   }
 }
 
 // Reports the item that has the keyboard focus. One that's off the screen counts as lost.
 pub fn Magnifier.focus_moved(edit self, rect: Rect, direction: Direction = :left_to_right) {
+  claim @attention.focus == (old self).item(rect, direction)
+  claim if not old @attention.activity.uses_keyboard and not (old self).is_dialog_waiting() {
+    identical(@camera, old @camera)
+  }
+
   focus = @item(rect, direction) else return @focus_lost()
-  if @attention.focus_moved(focus) is some(subject) { @camera.follow(subject) }
+  if @attention.focus_moved(focus) is some(subject) {
+    @camera.follow(subject)
+  } else if @camera.subject is :focus(followed) and followed != focus {
+    @camera.let_go()
+  }
+
   @show_waiting_dialog()
 }
 
 // Reports that nothing has the keyboard focus.
 pub fn Magnifier.focus_lost(edit self) {
   @attention.focus_lost()
-  if @following() == :focus { @camera.let_go() }
+  if @camera.subject is :focus(_) { @camera.let_go() }
 }
 
 // Reports a new dialog, under any id that no other open one has. Report the same id again if it
@@ -164,8 +205,8 @@ pub fn Magnifier.dialog_closed(edit self, id: Int) {
 pub fn Magnifier.is_dialog_waiting(self) -> Bool { @dialogs.waiting() is not none }
 
 // Pans along the lines, in the order given, from the one at position `from`, or else from the one
-// nearest to what the view is following. Those that are off the
-// screen are left out. Returns false, and changes nothing, if that leaves none to read.
+// nearest to what the view is following. Those that are off the screen are left out. Returns false,
+// and changes nothing, if that leaves none to read.
 pub fn Magnifier.start_reading(edit self, lines: [Line], from: Int? = none) -> Bool {
   first = from else nearest_line(lines, @camera.place_of_interest(), @screen()) else return false
   started = Reader.start(lines, first, @screen()) else return false
@@ -221,14 +262,6 @@ fn Magnifier.item(self, rect: Rect, direction: Direction) -> Item? {
   Item { rect: try geometry.on_screen(rect, @screen()), direction }
 }
 
-fn Magnifier.follow_pointer(edit self, point: Point) {
-  if @following() == :pointer {
-    @camera.track(:pointer(point))
-  } else {
-    @camera.follow(:pointer(point))
-  }
-}
-
 // The view then stays until the person acts, so the focus on a default button doesn't take it from
 // the message.
 fn Magnifier.show_waiting_dialog(edit self) {
@@ -240,6 +273,8 @@ fn Magnifier.show_waiting_dialog(edit self) {
 }
 
 fn Magnifier.read_on(edit self, elapsed: Interval) {
+  require @is_reading()
+
   view = @view()
   speed = @options().reading_speed
   edit current = @reader else return

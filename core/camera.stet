@@ -148,6 +148,11 @@ pub fn Camera.return_to(edit self, spot: Rect) {
 
 fn Camera.at_this_zoom(self, spot: Rect) -> Rect { centered(@destination(), spot, @screen) }
 
+// Glides to a pointer that has just taken over, and keeps up with it after that.
+pub fn Camera.follow_pointer(edit self, point: Point) {
+  if @subject is :pointer(_) { @track(:pointer(point)) } else { @follow(:pointer(point)) }
+}
+
 // Glides on to where the person expects to go next, which isn't worth a way back.
 pub fn Camera.carry_on(edit self, subject: Subject) {
   to = @framed(subject, @destination())
@@ -189,9 +194,7 @@ fn Camera.framed(self, subject: Subject, base: Rect) -> Rect {
   margin = @options.margin
   match subject {
     :nothing => base
-    :pointer(point) => {
-      frame(Item { rect: point.pixel() }, :around, margin, base, @screen)
-    }
+    :pointer(point) => frame(Item { rect: point.pixel() }, :around, margin, base, @screen)
     :caret(caret) => frame(caret, :ahead(@options.room_ahead), margin, base, @screen)
     :focus(item) | :dialog(item) => frame(item, :around, margin, base, @screen)
     :text(gaze) => frame_gaze(gaze, margin, base, @screen)

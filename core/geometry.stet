@@ -52,7 +52,17 @@ pub fn Rect.overlaps(self, other: Rect) -> Bool {
 // Returns the part of a reported rectangle that's on the screen, which has at least one pixel.
 pub fn on_screen(rect: Rect, screen: Screen) -> Rect? {
   claim if result is some(part) { screen.contains(part) and part.width > 0 and part.height > 0 }
-  claim if screen.contains(rect) and rect.width > 0 and rect.height > 0 { result == rect }
+  claim if rect.width > 0 and rect.height > 0 and rect.overlaps(screen) {
+    result is some(part)
+      and part.x == max(rect.x, screen.x)
+      and part.right() == min(rect.right(), screen.right())
+      and part.y == max(rect.y, screen.y)
+      and part.bottom() == min(rect.bottom(), screen.bottom())
+  }
+
+  claim if rect.width == 0 and rect.height > 0 and screen.contains(rect) {
+    result == Rect { ..rect, x: min(rect.x, screen.right() - 1), width: 1 }
+  }
 
   // Accessibility interfaces give a rectangle of zeros for "unknown". Following it would throw the
   // view into a corner.

@@ -84,3 +84,12 @@ test "the view stays where it is when the focus is lost" {
   lens.focus_moved(Rect(-32000, -32000, 80, 30))
   expect settle(edit lens) == button_view and lens.following() == :nothing
 }
+
+test "a focus that moves on while the person types is no longer followed" {
+  var lens = typist()
+  lens.key_pressed(:command)
+  lens.focus_moved(button)
+  lens.key_pressed(:typing)
+  lens.focus_moved(Rect(1200, 640, 80, 30))
+  expect settle(edit lens) == button_view and lens.following() == :nothing
+}
