@@ -208,6 +208,11 @@ pub fn Magnifier.is_dialog_waiting(self) -> Bool { @dialogs.waiting() is not non
 // nearest to what the view is following. Those that are off the screen are left out. Returns false,
 // and changes nothing, if that leaves none to read.
 pub fn Magnifier.start_reading(edit self, lines: [Line], from: Int? = none) -> Bool {
+  claim if result { @is_reading() and @following() == :text } else { identical(self, old self) }
+  claim if (old self).is_at_rest() and @destination() != (old self).destination() {
+    @previous_spot() == (old self).destination()
+  }
+
   first = from else nearest_line(lines, @camera.place_of_interest(), @screen()) else return false
   started = Reader.start(lines, first, @screen()) else return false
   @reader = started
@@ -283,4 +288,18 @@ fn Magnifier.read_on(edit self, elapsed: Interval) {
     :next_line => @camera.carry_on(:text(current.gaze()))
     :finished => @attention.watch(@options())
   }
+}
+
+// The terms that proved.stet needs.
+
+internal spec fn Magnifier.caret(self) -> Item? { @attention.caret }
+internal spec fn Magnifier.focus(self) -> Item? { @attention.focus }
+internal spec fn Magnifier.is_at_rest(self) -> Bool { not @camera.is_in_jump() }
+
+internal spec fn Magnifier.has_left_pointer_in(self, area: Rect) -> Bool {
+  @attention.activity != :pointing
+    and @attention.pointer is some(pointer)
+    and area.contains(pointer.pixel())
+    and @attention.anchor is some(anchor)
+    and area.contains(anchor.pixel())
 }

@@ -81,6 +81,8 @@ pub fn Camera.place_of_interest(self) -> Rect {
 
 pub fn Camera.is_settled(self) -> Bool { @glide.is_over() }
 
+pub spec fn Camera.is_in_jump(self) -> Bool { @trail.is_in_jump() }
+
 pub fn Camera.advance(edit self, elapsed: Interval) {
   @glide.advance(elapsed)
   @trail.advance(elapsed)
@@ -98,6 +100,14 @@ pub fn Camera.origin_for(self, subject: Subject) -> Rect {
 
 // Glides to show a subject.
 pub fn Camera.follow(edit self, subject: Subject) {
+  spec left = (old self).destination()
+
+  claim if not (old self).is_in_jump()
+      and @destination() != left
+      and (old self).is_jump(subject, @destination()) {
+    @previous_spot() == left
+  }
+
   to = @framed(subject, @base_for(subject))
   if @is_jump(subject, to) { @trail.jump_from(@destination(), @options) }
   self = Camera { ..self, subject, glide: @glide_to(to), aim: to }

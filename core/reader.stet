@@ -41,6 +41,28 @@ pub fn Reader.line_number(self) -> Size { @lines[@at].number }
 // Takes one frame's step. However late the frame is, it moves by no more than a quarter of the
 // view, since the person read nothing while it was awaited.
 pub fn Reader.advance(edit self, elapsed: Interval, speed: Speed, view: Rect) -> Step {
+  spec before = (old self).gaze()
+  spec is_at_end = before.offset == before.line.length() - 1
+
+  claim @lines == old @lines
+  claim result
+    == if not is_at_end {
+      :along
+    } else if old @at + 1 < @lines.size {
+      :next_line
+    } else {
+      :finished
+    }
+
+  claim if result == :next_line {
+    @at == old @at + 1 and @offset == 0
+  } else {
+    @at == old @at and @offset >= old @offset
+  }
+
+  claim @offset - before.offset
+    <= max(1, (if before.line.direction.is_vertical { view.height } else { view.width }) / 4)
+
   line = @lines[@at].item
   pixels_left = line.length() - 1 - @offset
   if pixels_left == 0 {

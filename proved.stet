@@ -1,0 +1,101 @@
+// Rules about several calls. This file is only here for its proofs, and callers can't import it.
+
+import ./core/framing { Item, leaves_room, shows }
+import ./magnifier { Interval, Key, Line, Magnifier, Point, Rect }
+
+// Typing brings the caret into view within one glide, whatever was followed before.
+pub fn type_and_wait(edit lens: Magnifier, caret: Item) {
+  proved require lens.is_settled(), not lens.is_dialog_waiting(), lens.caret() != caret
+  proved require lens.screen().contains(caret.rect), caret.rect.width > 0, caret.rect.height > 0
+
+  claim lens.is_settled() and lens.following() == :caret and shows(lens.view(), caret)
+  claim leaves_room(lens.view(), caret, lens.options().room_ahead, lens.screen())
+
+  lens.key_pressed(:typing)
+  lens.caret_moved(caret.rect, caret.direction)
+  _ = lens.advance(lens.options().glide_time)
+}
+
+// So does tabbing to a new item that has no caret.
+pub fn tab_and_wait(edit lens: Magnifier, focus: Item) {
+  proved require lens.is_settled(),
+    not lens.is_dialog_waiting(),
+    lens.focus() != focus,
+    lens.caret() is none
+  proved require lens.screen().contains(focus.rect), focus.rect.width > 0, focus.rect.height > 0
+
+  claim lens.is_settled() and lens.following() == :focus and shows(lens.view(), focus)
+
+  lens.key_pressed(:command)
+  lens.focus_moved(focus.rect, focus.direction)
+  _ = lens.advance(lens.options().glide_time)
+}
+
+pub type Step = wait(Interval) | key(Key) | caret(Item) | focus(Item) | tremble(Point)
+
+// Once a key has been pressed, a pointer that stays in a square as wide as the jitter never moves
+// the view or takes it, however long that goes on. Returns false if it did.
+pub fn type_with_tremor(edit lens: Magnifier, square: Rect, rest: Point, steps: [Step]) -> Bool {
+  proved require square.width <= lens.options().jitter + 1,
+    square.height <= lens.options().jitter + 1
+  proved require square.contains(rest.pixel())
+
+  claim result and lens.following() != :pointer
+
+  lens.pointer_moved(rest)
+  lens.key_pressed(:typing)
+  for step in steps {
+    invariant lens.has_left_pointer_in(square) and lens.following() != :pointer
+    invariant lens.options() == (old lens).options()
+
+    match step {
+      :wait(elapsed) => _ = lens.advance(elapsed)
+      :key(key) => lens.key_pressed(key)
+      :caret(caret) => lens.caret_moved(caret.rect, caret.direction)
+      :focus(focus) => lens.focus_moved(focus.rect, focus.direction)
+      :tremble(point) if square.contains(point.pixel()) => {
+        before = (lens.view(), lens.destination(), lens.following())
+        lens.pointer_moved(point)
+        if (lens.view(), lens.destination(), lens.following()) != before { return false }
+      }
+      :tremble(_) => {}
+    }
+  }
+
+  true
+}
+
+pub type Cause =
+  | pointer(Point)
+  | click(Point)
+  | key(Key)
+  | caret(Item)
+  | focus(Item)
+  | dialog(Int, Item)
+  | reading(List<Line>)
+
+// Whatever makes the view jump from a spot where it had come to rest, `go_back` returns exactly
+// there. The only moves that aren't jumps are a followed pointer's, and a followed caret's small
+// ones.
+pub fn jump_and_go_back(edit lens: Magnifier, cause: Cause) -> Bool {
+  proved require lens.is_at_rest(), not lens.is_dialog_waiting()
+
+  claim result
+
+  (spot, followed) = (lens.destination(), lens.following())
+  match cause {
+    :pointer(point) => lens.pointer_moved(point)
+    :click(point) => lens.pointer_pressed(point)
+    :key(key) => lens.key_pressed(key)
+    :caret(caret) => lens.caret_moved(caret.rect, caret.direction)
+    :focus(focus) => lens.focus_moved(focus.rect, focus.direction)
+    :dialog(id, dialog) => lens.dialog_opened(id, dialog.rect, dialog.direction)
+    :reading(lines) => _ = lens.start_reading(lines)
+  }
+
+  to = lens.destination()
+  is_small = (to.x - spot.x).abs() <= spot.width / 4 and (to.y - spot.y).abs() <= spot.height / 4
+  is_pan =
+    lens.following() == followed and (followed == :pointer or (followed == :caret and is_small))
+  to == spot or is_pan or (lens.go_back() and lens.destination() == spot)
+}
