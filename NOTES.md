@@ -16,3 +16,24 @@
 5. A caret or a focus that moves by itself never takes the view while I'm pointing or reading.
 6. After a jump, I can get back to exactly where I was.
 7. Reading shows me all of each line, in order, and skips nothing.
+
+## Other rules
+- A rectangle that's partly off the screen stands for the part that's on it. One with a negative size,
+  or with neither width nor height, counts as off the screen.
+- A jump is a change in what's followed, a move to another focus, dialog or text, or a caret's move
+  of more than a quarter of the view. Pushing with the pointer and going on to the next line aren't.
+- Jumps that follow within one glide (at least 100 ms) count as one, since the places between were
+  never seen.
+- A pointer that takes the view from out of sight is put in the middle. After that, it pushes the
+  view at the margins with no glide.
+- When the view returns to the caret, it prefers a remembered spot that shows it.
+- A typing key doesn't go to a caret that's outside the focused item, unless the caret moves.
+- If what's followed is hidden or lost, the view stays where it is.
+- After going back, starting or stopping reading, or a dialog, the pointer is held as after a key.
+- Only the newest dialog is shown. If one leads to another and closes first, closing the second
+  returns to the spot before both.
+- When a dialog closes, a caret or a focus that comes back to its old place isn't followed.
+- Reading starts at the line nearest to what's followed, keeps each line in the middle of the view,
+  and takes time in proportion to a line's length, even if all of it is in view.
+- A late frame slows reading down, and doesn't skip text.
+- A spot that was remembered at another zoom is returned to by its middle.
