@@ -46,6 +46,7 @@ pub type Magnifier {
   claim if @camera.subject is :focus(focus) {
     @attention.activity.uses_keyboard and @attention.focus == focus
   }
+  claim if @camera.subject is :pointer(_) { @attention.activity == :pointing }
   claim if @attention.caret is some(caret) { @camera.screen.contains(caret.rect) }
   claim if @attention.focus is some(focus) { @camera.screen.contains(focus.rect) }
   claim every pub method { @camera.screen == old @camera.screen }
@@ -116,6 +117,8 @@ pub fn Magnifier.pointer_moved(edit self, point: Point) {
 
 // Reports a click, a tap or a turn of the wheel, which always gives the view to the pointer.
 pub fn Magnifier.pointer_pressed(edit self, point: Point) {
+  claim @following() == :pointer
+
   @attention.pointer_pressed(point)
   @camera.follow_pointer(point)
 }
@@ -125,7 +128,7 @@ pub fn Magnifier.pointer_pressed(edit self, point: Point) {
 pub fn Magnifier.key_pressed(edit self, key: Key) {
   if @attention.key_pressed(key, @options()) is some(caret) {
     @camera.follow(:caret(caret))
-  } else if @following() == :pointer {
+  } else if @camera.subject is :pointer(_) {
     @camera.let_go()
   }
 }
@@ -133,7 +136,7 @@ pub fn Magnifier.key_pressed(edit self, key: Key) {
 // The caret may have no thickness. One that's off the screen counts as hidden.
 pub fn Magnifier.caret_moved(edit self, rect: Rect, direction: Direction = :left_to_right) {
   claim @attention.caret == (old self).item(rect, direction)
-  claim if not old @attention.activity.uses_keyboard { identical(@camera, old @camera) }
+  claim if (old self).is_away_from_keys() { identical(@camera, old @camera) }
 
   caret = @item(rect, direction) else return @caret_hidden()
   deserves_view = @attention.caret_moved(caret)
@@ -152,7 +155,7 @@ pub fn Magnifier.caret_hidden(edit self) {
 // Reports the item that has the keyboard focus. One that's off the screen counts as lost.
 pub fn Magnifier.focus_moved(edit self, rect: Rect, direction: Direction = :left_to_right) {
   claim @attention.focus == (old self).item(rect, direction)
-  claim if not old @attention.activity.uses_keyboard and not (old self).is_dialog_waiting() {
+  claim if (old self).is_away_from_keys() and not (old self).is_dialog_waiting() {
     identical(@camera, old @camera)
   }
 
@@ -290,7 +293,11 @@ fn Magnifier.read_on(edit self, elapsed: Interval) {
   }
 }
 
-// The terms that proved.stet needs.
+// Terms for the claims here and in proved.stet.
+
+spec fn Magnifier.is_away_from_keys(self) -> Bool {
+  @following() == :pointer or @is_reading() or not @attention.activity.uses_keyboard
+}
 
 internal spec fn Magnifier.caret(self) -> Item? { @attention.caret }
 internal spec fn Magnifier.focus(self) -> Item? { @attention.focus }

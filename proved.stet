@@ -1,33 +1,34 @@
 // Rules about several calls. This file is only here for its proofs, and callers can't import it.
 
 import ./core/framing { Item, leaves_room, shows }
+import ./core/geometry { on_screen }
 import ./magnifier { Interval, Key, Line, Magnifier, Point, Rect }
 
 // Typing brings the caret into view within one glide, whatever was followed before.
-pub fn type_and_wait(edit lens: Magnifier, caret: Item) {
+pub fn type_and_wait(edit lens: Magnifier, reported: Rect, caret: Item) {
   proved require lens.is_settled(), not lens.is_dialog_waiting(), lens.caret() != caret
-  proved require lens.screen().contains(caret.rect), caret.rect.width > 0, caret.rect.height > 0
+  proved require on_screen(reported, lens.screen()) == caret.rect
 
   claim lens.is_settled() and lens.following() == :caret and shows(lens.view(), caret)
   claim leaves_room(lens.view(), caret, lens.options().room_ahead, lens.screen())
 
   lens.key_pressed(:typing)
-  lens.caret_moved(caret.rect, caret.direction)
+  lens.caret_moved(reported, caret.direction)
   _ = lens.advance(lens.options().glide_time)
 }
 
 // So does tabbing to a new item that has no caret.
-pub fn tab_and_wait(edit lens: Magnifier, focus: Item) {
+pub fn tab_and_wait(edit lens: Magnifier, reported: Rect, focus: Item) {
   proved require lens.is_settled(),
     not lens.is_dialog_waiting(),
     lens.focus() != focus,
     lens.caret() is none
-  proved require lens.screen().contains(focus.rect), focus.rect.width > 0, focus.rect.height > 0
+  proved require on_screen(reported, lens.screen()) == focus.rect
 
   claim lens.is_settled() and lens.following() == :focus and shows(lens.view(), focus)
 
   lens.key_pressed(:command)
-  lens.focus_moved(focus.rect, focus.direction)
+  lens.focus_moved(reported, focus.direction)
   _ = lens.advance(lens.options().glide_time)
 }
 
