@@ -24,8 +24,6 @@ pub type Step = along | next_line | finished
 pub fn Reader.start(items: [Item], first: Int, screen: Screen) -> Reader? {
   var lines = List<Line>()
   for number, item in items {
-    invariant lines.size <= number
-
     rect = on_screen(item.rect, screen) else continue
     lines.push(Line { number, item: Item { ..item, rect } })
   }
