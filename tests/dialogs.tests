@@ -1,9 +1,10 @@
-import magnifier { Magnifier, Point, Rect }
+import magnifier { Direction, Line, Magnifier, Point, Rect }
 import ./desk { caret_at, middle, new_lens, settle, type_to, typing_view, typist, view_at }
 
 const dialog = Rect(900, 450, 600, 300)
 const dialog_view = Rect(900, 450, 400, 200)
 const ok_button = Rect(1400, 700, 80, 30)
+const page = Rect(0, 0, 1600, 800)
 
 test "a small dialog is shown whole, and a large one from where its reading begins" {
   var lens = new_lens()
@@ -12,6 +13,15 @@ test "a small dialog is shown whole, and a large one from where its reading begi
 
   lens.dialog_opened(2, dialog, :right_to_left)
   expect settle(edit lens) == view_at(1100, 450)
+}
+
+test "a wide dialog in vertical columns is shown from its first column" {
+  var lens = new_lens()
+  (direction, x) =
+    each((Direction.vertical_right_to_left, 1100), (Direction.vertical_left_to_right, 900))
+
+  lens.dialog_opened(1, dialog, direction)
+  expect settle(edit lens) == view_at(x, 450)
 }
 
 test "a dialog's default button doesn't take the view from its message, until a key" {
@@ -48,6 +58,27 @@ test "a dialog waits for a pause in typing" {
   expect settle(edit lens) == dialog_view and not lens.is_dialog_waiting()
 }
 
+test "a focus that only overlaps a dialog doesn't let it interrupt typing or reading" {
+  var lens = typist()
+  lens.key_pressed(:typing)
+  if each(true, false) {
+    expect lens.start_reading([Line { rect: Rect(100, 100, 1000, 20) }])
+  }
+
+  followed = lens.following()
+
+  // A large editor behind the dialog, and items that stick out of it by a pixel.
+  focus = each(page, Rect(899, 450, 80, 30), Rect(1400, 721, 80, 30))
+  if each(true, false) { lens.focus_moved(focus) }
+  lens.dialog_opened(1, dialog)
+  lens.focus_moved(focus)
+  _ = lens.advance(1s)
+  expect lens.is_dialog_waiting() and lens.following() == followed
+
+  lens.focus_moved(dialog)
+  expect settle(edit lens) == dialog_view
+}
+
 test "a dialog that closes while it waits is never shown" {
   var lens = typist()
   lens.key_pressed(:typing)
@@ -82,8 +113,6 @@ test "a dialog that moves while it's followed takes the view along" {
   lens.dialog_closed(1)
   expect settle(edit lens) == typing_view
 }
-
-const page = Rect(0, 0, 1600, 800)
 
 // Someone who was typing in a page, opened a dialog and tabbed to its button.
 fn at_ok_button() -> Magnifier {
@@ -137,6 +166,45 @@ test "someone who has left a dialog isn't moved when it closes" {
   lens.pointer_pressed(Point(300, 700))
   lens.dialog_closed(1)
   expect settle(edit lens) == view_at(101, 600)
+}
+
+test "closing a dialog doesn't disturb someone who's reading text elsewhere" {
+  var lens = at_ok_button()
+
+  // The second line runs on behind the dialog.
+  expect lens.start_reading([Line { rect: Rect(100, 600, each(600, 1000), 20) }])
+  is_paused = each(true, false)
+  if is_paused { lens.pause_reading() }
+  lens.dialog_closed(1)
+  expect settle(edit lens) == view_at(40, 510) and lens.following() == :text
+  expect lens.is_reading() == not is_paused
+}
+
+test "closing a dialog that's being read ends the reading, and returns" {
+  var lens = at_ok_button()
+  expect lens.start_reading([Line { rect: Rect(920, 470, 500, 20) }])
+  lens.dialog_closed(1)
+  expect settle(edit lens) == typing_view and not lens.is_reading()
+}
+
+test "closing a dialog doesn't move someone who has gone back to a spot away from it" {
+  var lens = at_ok_button()
+  for corner in [Point(0, 799), Point(1599, 0)] {
+    lens.key_pressed(:command)
+    lens.pointer_pressed(corner)
+    _ = settle(edit lens)
+  }
+
+  expect lens.go_back()
+  lens.dialog_closed(1)
+  expect settle(edit lens) == view_at(0, 600)
+}
+
+test "closing a dialog returns someone who has only gone back to its message" {
+  var lens = at_ok_button()
+  expect lens.go_back() and settle(edit lens) == dialog_view
+  lens.dialog_closed(1)
+  expect settle(edit lens) == typing_view
 }
 
 test "nested dialogs unwind one at a time" {

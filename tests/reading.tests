@@ -1,4 +1,4 @@
-import magnifier { Line, Magnifier, Options, Point, Rect }
+import magnifier { Direction, Line, Magnifier, Options, Point, Rect }
 import ./desk { caret_at, new_lens, settle, typing_view, typist, view_at }
 
 const lines: List<Line> = [
@@ -115,6 +115,15 @@ test "reading starts at the caret's line, even from past its end" {
   var lens = typist()
   lens.caret_moved(caret_at(236, 440))
   expect lens.start_reading(lines) and lens.reading_line() == 2
+}
+
+test "in vertical text, reading starts at the caret's column, even from past its end" {
+  direction = each(Direction.vertical_right_to_left, Direction.vertical_left_to_right)
+  long = Line { rect: Rect(420, 100, 20, 600), direction }
+  short = Line { rect: Rect(400, 100, 20, 120), direction }
+  var lens = typist()
+  lens.caret_moved(Rect(402, 236, 16, 2), direction)
+  expect lens.start_reading([long, short]) and lens.reading_line() == 1
 }
 
 test "with nothing followed, reading starts at the first line in view" {

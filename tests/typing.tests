@@ -73,6 +73,18 @@ test "a slow, steady move takes the view once it's past the jitter" {
   expect lens.following() == :pointer and lens.view() == view_at(734, 301)
 }
 
+test "jitter ends at the same distance in every direction" {
+  var lens = typist()
+  jitter = each(0, 5, 32)
+  lens.set_options(Options { jitter })
+  (across, down) = each((1, 0), (-1, 0), (0, 1), (0, -1), (1, 1), (-1, 1))
+  lens.pointer_moved(Point(900 + across * jitter, 400 + down * jitter))
+  expect lens.following() == :caret
+
+  lens.pointer_moved(Point(900 + across * (jitter + 1), 400 + down * (jitter + 1)))
+  expect lens.following() == :pointer
+}
+
 test "a palm on the touchpad doesn't take the view, and nor does trembling where it leaves off" {
   var lens = typist()
   lens.key_pressed(:typing)
