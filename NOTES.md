@@ -32,6 +32,7 @@
 - After going back, starting or stopping reading, or a dialog, the pointer is held as after a key.
 - Only the newest dialog is shown. If one leads to another and closes first, closing the second
   returns to the spot before both.
+- Where dialogs overlap, the person is at the newest, so closing an older one doesn't move the view.
 - When a dialog closes, a caret or a focus that comes back to its old place isn't followed.
 - Reading starts at the line nearest to what's followed, keeps each line in the middle of the view,
   and takes time in proportion to a line's length, even if all of it is in view.

@@ -184,10 +184,8 @@ pub fn Magnifier.dialog_opened(
   direction: Direction = :left_to_right,
 ) {
   dialog = @item(rect, direction) else return
-  if @dialogs.place_of(id) is some(before)
-      and @camera.subject == :dialog(before)
-      and before != dialog {
-    @camera.follow(:dialog(dialog))
+  if @camera.subject is :dialog(followed, before) and followed == id and before != dialog {
+    @camera.follow(:dialog(id, dialog))
   }
 
   @dialogs.add(id, dialog, @attention.keyboard_place())
@@ -196,9 +194,9 @@ pub fn Magnifier.dialog_opened(
 
 // If the person is still at the dialog, the view returns to where they were before it.
 pub fn Magnifier.dialog_closed(edit self, id: Int) {
+  attended = @dialogs.attended(@camera.subject, @destination(), @attention.keyboard_place())
   dialog = @dialogs.remove(id) else return
-  spot = dialog.came_from else return
-  if dialog.is_attended(@camera.subject, @destination(), @attention.keyboard_place()) {
+  if attended == id and dialog.came_from is some(spot) {
     @camera.return_to(spot)
     @attention.return_from_dialog(dialog.keyboard_before, @options())
   }
@@ -273,10 +271,10 @@ fn Magnifier.item(self, rect: Rect, direction: Direction) -> Item? {
 // The view then stays until the person acts, so the focus on a default button doesn't take it from
 // the message.
 fn Magnifier.show_waiting_dialog(edit self) {
-  dialog = @dialogs.waiting() else return
+  (id, dialog) = @dialogs.waiting() else return
   if not @attention.has_time_for(dialog) { return }
-  @dialogs.mark_shown(@camera.origin_for(:dialog(dialog)))
-  @camera.follow(:dialog(dialog))
+  @dialogs.mark_shown(@camera.origin_for(:dialog(id, dialog)))
+  @camera.follow(:dialog(id, dialog))
   @attention.watch(@options())
 }
 

@@ -9,18 +9,25 @@ import ./trail { Trail }
 // The magnification in percent. At 400, the view is a sixteenth of the screen.
 pub type Zoom = Pixels where it >= 100
 
-pub type Subject = nothing | pointer(Point) | caret(Item) | focus(Item) | dialog(Item) | text(Gaze)
+// A dialog is known by its id, since two of them often open in the very same place.
+pub type Subject =
+  | nothing
+  | pointer(Point)
+  | caret(Item)
+  | focus(Item)
+  | dialog(Int, Item)
+  | text(Gaze)
 
 // A Subject without its place.
 pub type Following = nothing | pointer | caret | focus | dialog | text
 
 pub table Subject.kind(self) -> Following {
-  :nothing    => :nothing
-  :pointer(_) => :pointer
-  :caret(_)   => :caret
-  :focus(_)   => :focus
-  :dialog(_)  => :dialog
-  :text(_)    => :text
+  :nothing      => :nothing
+  :pointer(_)   => :pointer
+  :caret(_)     => :caret
+  :focus(_)     => :focus
+  :dialog(_, _) => :dialog
+  :text(_)      => :text
 }
 
 // What a view owes its subject, once it has settled.
@@ -31,7 +38,7 @@ pub spec fn is_framed(subject: Subject, view: Rect, screen: Rect, options: Optio
     :caret(caret) => if screen.contains(caret.rect) {
       shows(view, caret) and leaves_room(view, caret, options.room_ahead, screen)
     }
-    :focus(item) | :dialog(item) => if screen.contains(item.rect) { shows(view, item) }
+    :focus(item) | :dialog(_, item) => if screen.contains(item.rect) { shows(view, item) }
     :text(gaze) => if screen.contains(gaze.line.rect) { shows(view, gaze.slice()) }
   }
 }
@@ -74,7 +81,7 @@ pub fn Camera.place_of_interest(self) -> Rect {
     :nothing => @destination()
     :pointer(point) => point.pixel()
     :caret(caret) if caret.rect.is_proper() => caret.rect.middle()
-    :caret(item) | :focus(item) | :dialog(item) => item.rect
+    :caret(item) | :focus(item) | :dialog(_, item) => item.rect
     :text(gaze) => gaze.slice().rect
   }
 }
@@ -206,7 +213,7 @@ fn Camera.framed(self, subject: Subject, base: Rect) -> Rect {
     :nothing => base
     :pointer(point) => frame(Item { rect: point.pixel() }, :around, margin, base, @screen)
     :caret(caret) => frame(caret, :ahead(@options.room_ahead), margin, base, @screen)
-    :focus(item) | :dialog(item) => frame(item, :around, margin, base, @screen)
+    :focus(item) | :dialog(_, item) => frame(item, :around, margin, base, @screen)
     :text(gaze) => frame_gaze(gaze, margin, base, @screen)
   }
 }

@@ -13,9 +13,11 @@ pub data Dialog {
   came_from: Rect? = none,
 }
 
+fn Dialog.is_shown(self) -> Bool { @came_from is not none }
+
 // Says whether the person is still at a dialog, so that its closing leaves them looking at nothing.
 // The focus may have been reported back in its old place already.
-pub fn Dialog.is_attended(self, subject: Subject, view: Rect, keyboard: KeyboardPlace) -> Bool {
+fn Dialog.is_attended(self, subject: Subject, view: Rect, keyboard: KeyboardPlace) -> Bool {
   // A caret within the dialog's bounds may belong to the window behind it.
   has_focus = if keyboard.focus is some(item) { @item.rect.contains(item.rect) } else { true }
   match subject {
@@ -24,7 +26,7 @@ pub fn Dialog.is_attended(self, subject: Subject, view: Rect, keyboard: Keyboard
     :caret(caret) =>
       (has_focus and @item.rect.contains(caret.rect)) or @keyboard_before.caret == caret
     :focus(focus) => @item.rect.contains(focus.rect) or @keyboard_before.focus == focus
-    :dialog(shown) => @item == shown
+    :dialog(id, _) => @id == id
     :text(gaze) => @item.rect.contains(gaze.line.rect)
   }
 }
@@ -42,14 +44,15 @@ pub fn Dialogs.add(edit self, id: Int, item: Item, keyboard_before: KeyboardPlac
   }
 }
 
-pub fn Dialogs.place_of(self, id: Int) -> Item? {
-  @open.first_where(dialog => dialog.id == id)?.item
+// Returns the id of the dialog that the person is at. Where several overlap, the newest is on top.
+pub fn Dialogs.attended(self, subject: Subject, view: Rect, keyboard: KeyboardPlace) -> Int? {
+  @open.last_where(each => each.is_shown() and each.is_attended(subject, view, keyboard))?.id
 }
 
 // Returns the newest dialog, if it's yet to be shown. Any under it wait until it has closed.
-pub fn Dialogs.waiting(self) -> Item? {
+pub fn Dialogs.waiting(self) -> (Int, Item)? {
   newest = try @open.last()
-  if newest.came_from is none { newest.item } else { none }
+  if newest.is_shown() { none } else { (newest.id, newest.item) }
 }
 
 pub fn Dialogs.mark_shown(edit self, came_from: Rect) {

@@ -229,3 +229,29 @@ test "the last step of a wizard returns to the spot before the first" {
   lens.dialog_closed(2)
   expect settle(edit lens) == typing_view
 }
+
+test "closing an older dialog doesn't take the view from a newer one on top of it" {
+  var lens = at_ok_button()
+  lens.pointer_pressed(Point(300, 700))
+  _ = settle(edit lens)
+  lens.dialog_opened(2, each(dialog, Rect(1000, 500, 300, 150)))
+  if each(true, false) { lens.pointer_pressed(Point(1100, 550)) }
+  view = settle(edit lens)
+  lens.dialog_closed(1)
+  expect settle(edit lens) == view
+
+  lens.dialog_closed(2)
+  expect settle(edit lens) == view_at(101, 600)
+}
+
+test "an older dialog that moves out from under a newer one doesn't take the view along" {
+  var lens = typist()
+  lens.dialog_opened(1, dialog)
+  lens.dialog_opened(2, dialog)
+  lens.dialog_opened(1, Rect(800, 450, 600, 300))
+  expect settle(edit lens) == dialog_view
+
+  lens.dialog_closed(1)
+  lens.dialog_closed(2)
+  expect settle(edit lens) == typing_view and lens.following() == :nothing
+}
