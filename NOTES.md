@@ -33,6 +33,8 @@
 - Only the newest dialog is shown. If one leads to another and closes first, closing the second
   returns to the spot before both.
 - Where dialogs overlap, the person is at the newest, so closing an older one doesn't move the view.
+- The return from a dialog counts as going back, and isn't a jump. It leaves the way back as it was
+  before the dialog.
 - When a dialog closes, a caret or a focus that comes back to its old place isn't followed.
 - Reading starts at the line nearest to what's followed, keeps each line in the middle of the view,
   and takes time in proportion to a line's length, even if all of it is in view.

@@ -196,8 +196,8 @@ pub fn Magnifier.dialog_opened(
 pub fn Magnifier.dialog_closed(edit self, id: Int) {
   attended = @dialogs.attended(@camera.subject, @destination(), @attention.keyboard_place())
   dialog = @dialogs.remove(id) else return
-  if attended == id and dialog.came_from is some(spot) {
-    @camera.return_to(spot)
+  if attended == id and dialog.came_from is some(bookmark) {
+    @camera.return_to(bookmark)
     @attention.return_from_dialog(dialog.keyboard_before, @options())
   }
 }
@@ -273,7 +273,7 @@ fn Magnifier.item(self, rect: Rect, direction: Direction) -> Item? {
 fn Magnifier.show_waiting_dialog(edit self) {
   (id, dialog) = @dialogs.waiting() else return
   if not @attention.has_time_for(dialog) { return }
-  @dialogs.mark_shown(@camera.origin_for(:dialog(id, dialog)))
+  @dialogs.mark_shown(@camera.bookmark_before(:dialog(id, dialog)))
   @camera.follow(:dialog(id, dialog))
   @attention.watch(@options())
 }

@@ -4,7 +4,7 @@ import ./framing { Gaze, Item, frame, frame_gaze, leaves_room, moved_to, shows }
 import ./geometry { Pixels, Point, Rect, Screen }
 import ./glide { Glide, Interval }
 import ./options { Options }
-import ./trail { Trail }
+import ./trail { Bookmark, Trail }
 
 // The magnification in percent. At 400, the view is a sixteenth of the screen.
 pub type Zoom = Pixels where it >= 100
@@ -97,7 +97,7 @@ pub fn Camera.advance(edit self, elapsed: Interval) {
 
 // Returns the spot that the view leaves to follow a subject. One key may send it to a page and then
 // to the caret in it, and the result shouldn't depend on that detour.
-pub fn Camera.origin_for(self, subject: Subject) -> Rect {
+fn Camera.origin_for(self, subject: Subject) -> Rect {
   if subject.kind() != @subject.kind() and @trail.jump_origin() is some(spot) {
     @at_this_zoom(spot)
   } else {
@@ -154,12 +154,22 @@ fn Camera.latest_spot_elsewhere(self) -> Rect? {
 // Returns false if there's no spot to go back to.
 pub fn Camera.go_back(edit self) -> Bool {
   spot = @latest_spot_elsewhere() else return false
-  @return_to(spot)
+  @trail.rewind_to(spot)
+  @glide_back(spot)
   true
 }
 
-pub fn Camera.return_to(edit self, spot: Rect) {
-  @trail.rewind_to(spot)
+// Marks the spot that the view is about to leave for a subject.
+pub fn Camera.bookmark_before(self, subject: Subject) -> Bookmark {
+  @trail.bookmark(@origin_for(subject))
+}
+
+pub fn Camera.return_to(edit self, bookmark: Bookmark) {
+  @trail.restore(bookmark)
+  @glide_back(bookmark.spot)
+}
+
+fn Camera.glide_back(edit self, spot: Rect) {
   self = Camera { ..self, subject: :nothing, glide: @glide_to(@at_this_zoom(spot)), aim: spot }
 }
 

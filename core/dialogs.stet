@@ -4,13 +4,14 @@ import ./attention { KeyboardPlace }
 import ./camera { Subject }
 import ./framing { Item }
 import ./geometry { Rect }
+import ./trail { Bookmark }
 
 pub data Dialog {
   id: Int,
   item: Item,
   keyboard_before: KeyboardPlace,
   // The spot that the view left for it, or none if it's yet to be shown.
-  came_from: Rect? = none,
+  came_from: Bookmark? = none,
 }
 
 fn Dialog.is_shown(self) -> Bool { @came_from is not none }
@@ -55,7 +56,7 @@ pub fn Dialogs.waiting(self) -> (Int, Item)? {
   if newest.is_shown() { none } else { (newest.id, newest.item) }
 }
 
-pub fn Dialogs.mark_shown(edit self, came_from: Rect) {
+pub fn Dialogs.mark_shown(edit self, take came_from: Bookmark) {
   if edit @open.last() is some(newest) { newest.came_from = came_from }
 }
 
@@ -66,8 +67,8 @@ pub fn Dialogs.remove(edit self, id: Int) -> Dialog? {
   closed = @open.remove(at)
   came_from = try closed.came_from
   if edit @open.get(at) is some(next)
-      and next.came_from is some(spot)
-      and spot.overlaps(closed.item.rect) {
+      and next.came_from is some(bookmark)
+      and bookmark.spot.overlaps(closed.item.rect) {
     next.came_from = came_from
     next.keyboard_before = closed.keyboard_before
     return none

@@ -10,6 +10,10 @@ const shortest_jump = 100ms
 
 internal type Trail { pub readonly spots: List<Rect> = [], jump_left: Interval = 0s }
 
+// A spot to return to, and the way back from there. The spot alone wouldn't say how much of the
+// trail to forget, since the view often comes to the same spot twice.
+pub data Bookmark { spot: Rect, earlier: List<Rect> }
+
 internal fn Trail.new() -> Trail { Trail {} }
 
 internal fn Trail.advance(edit self, elapsed: Interval) {
@@ -38,4 +42,14 @@ internal fn Trail.jump_origin(self) -> Rect? {
 internal fn Trail.rewind_to(edit self, spot: Rect) {
   if @spots.find_last_where(each => each == spot) is some(at) { @spots.truncate(at) }
   @jump_left = 0s
+}
+
+internal fn Trail.bookmark(self, spot: Rect) -> Bookmark {
+  var earlier = copy @spots
+  if earlier.last() == spot { _ = earlier.pop() }
+  Bookmark { spot, earlier }
+}
+
+internal fn Trail.restore(edit self, bookmark: Bookmark) {
+  self = Trail { spots: bookmark.earlier }
 }

@@ -88,3 +88,32 @@ test "a page's focus on the way to its caret leaves no trace" {
   lens.caret_moved(caret_at(700, 400))
   expect settle(edit lens) == middle and lens.previous_spot() is none
 }
+
+test "closing a dialog leaves the way back as it was, even from a spot that was visited twice" {
+  var lens = typist()
+  lens.pointer_pressed(Point(1400, 700))
+  away = settle(edit lens)
+  lens.key_pressed(:typing)
+  expect lens.advance(5s) == typing_view
+
+  // The dialog overlaps both spots, so the person is still at it after going back to either.
+  lens.dialog_opened(1, Rect(400, 200, 900, 500))
+  _ = settle(edit lens)
+  for _ in 0..each(0..=2) { _ = back(edit lens) }
+  lens.dialog_closed(1)
+  expect settle(edit lens) == typing_view
+  for spot in [away, typing_view, middle] { expect back(edit lens) == spot }
+}
+
+test "a long visit to a dialog doesn't use up the way back" {
+  var lens = typist()
+  lens.set_options(Options { spots_kept: 2 })
+  lens.dialog_opened(1, Rect(600, 300, 1000, 500))
+  for x in [700, 800, 900] {
+    _ = settle(edit lens)
+    tab_to(edit lens, x, 500)
+  }
+
+  lens.dialog_closed(1)
+  expect settle(edit lens) == typing_view and back(edit lens) == middle
+}
