@@ -30,6 +30,8 @@
 - A typing key doesn't go to a caret that's outside the focused item, unless the caret moves.
 - If what's followed is hidden or lost, the view stays where it is.
 - After going back, starting or stopping reading, or a dialog, the pointer is held as after a key.
+- If a held pointer goes past the jitter, as under a palm, jitter is then measured from where it is
+  when the hold ends.
 - Only the newest dialog is shown. If one leads to another and closes first, closing the second
   returns to the spot before both.
 - Where dialogs overlap, the person is at the newest, so closing an older one doesn't move the view.

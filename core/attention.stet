@@ -29,6 +29,8 @@ pub type Attention {
   // trembling never adds up, while a slow, steady move does.
   pub readonly anchor: Point? = none,
   pointer_hold_left: Interval = 0s,
+  // The pointer went past the jitter while it was held, so it's left wherever the hold ends.
+  is_brushed: Bool = false,
   typing_pause_left: Interval = 0s,
   pub readonly caret: Item? = none,
   pub readonly focus: Item? = none,
@@ -50,16 +52,20 @@ pub fn Attention.advance(edit self, elapsed: Interval) {
 pub fn Attention.pointer_moved(edit self, point: Point, options: Options) -> Bool {
   @pointer = point
   if @activity == :pointing { return true }
-  if @anchor is some(anchor) and is_near(anchor, point, options.jitter) { return false }
 
-  // A first report isn't a move. One that comes right after a key is a palm on the touchpad.
-  if @anchor is none or @pointer_hold_left > 0s {
-    @anchor = point
+  // A first report isn't a move.
+  if @anchor is none { @anchor = point }
+  has_strayed = @anchor is some(anchor) and not is_near(anchor, point, options.jitter)
+
+  // One that comes right after a key is a palm on the touchpad.
+  if @pointer_hold_left > 0s {
+    if has_strayed { @is_brushed = true }
+    if @is_brushed { @anchor = point }
     return false
   }
 
-  @activity = :pointing
-  true
+  if has_strayed { @activity = :pointing }
+  has_strayed
 }
 
 fn is_near(a: Point, b: Point, distance: Int) -> Bool {
@@ -93,6 +99,7 @@ fn Attention.leave_pointer(edit self, activity: Activity, options: Options) {
   @activity = activity
   @anchor = @pointer
   @pointer_hold_left = options.pointer_hold
+  @is_brushed = false
   @is_focus_passed_over = false
   @expected = KeyboardPlace {}
 }

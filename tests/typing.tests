@@ -98,6 +98,29 @@ test "a palm on the touchpad doesn't take the view, and nor does trembling where
   expect lens.following() == :pointer
 }
 
+test "after a palm slides over the touchpad, jitter is measured from where it stopped" {
+  var lens = typist()
+  lens.key_pressed(:typing)
+  for x in [1000, 1016, 1032] { lens.pointer_moved(Point(x, 400)) }
+  _ = lens.advance(1s)
+  lens.pointer_moved(Point(each(1000, 1033, 1064), 400))
+  expect lens.following() == :caret
+
+  lens.pointer_moved(Point(each(999, 1065), 400))
+  expect lens.following() == :pointer
+}
+
+test "trembling right after a key doesn't shift where jitter is measured from" {
+  var lens = typist()
+  lens.key_pressed(:typing)
+  lens.pointer_moved(Point(1000, 400))
+  lens.key_pressed(:typing)
+  lens.pointer_moved(Point(1032, 400))
+  _ = lens.advance(1s)
+  lens.pointer_moved(Point(968, 400))
+  expect lens.following() == :caret
+}
+
 test "the pointer's first report isn't taken for a move" {
   var lens = new_lens()
   type_to(edit lens, 200, 100)
