@@ -56,10 +56,21 @@ pub type Magnifier {
   claim every pub method except [focus_moved, focus_lost] {
     @attention.focus == old @attention.focus
   }
+  claim every pub method except [set_options] { @options() == (old self).options() }
+
+  // No other call gives the view to the pointer, or measures jitter from anywhere but the pointer.
+  claim every pub method except [pointer_moved, pointer_pressed] {
+    if @following() == :pointer { (old self).following() == :pointer }
+  }
+  claim every pub method except [pointer_moved, pointer_pressed] {
+    @attention.pointer == old @attention.pointer
+      and (@attention.anchor == old @attention.anchor or @attention.anchor == @attention.pointer)
+      and if @attention.activity == :pointing { old @attention.activity == :pointing }
+  }
 
 // Starts in the middle of the screen. If the screen changes size, make a new Magnifier.
 pub fn Magnifier.new(screen: Screen, zoom: Zoom, options: Options = Options {}) -> Magnifier {
-  claim result.screen() == screen
+  claim result.screen() == screen and result.options() == options
 
   Magnifier { camera: Camera(screen, zoom, options), attention: Attention(), dialogs: Dialogs() }
 }
@@ -109,15 +120,24 @@ pub fn Magnifier.set_zoom(edit self, zoom: Zoom) { @camera.set_zoom(zoom) }
 
 pub fn Magnifier.options(self) -> Options { @camera.options }
 
-pub fn Magnifier.set_options(edit self, options: Options) { @camera.set_options(options) }
+pub fn Magnifier.set_options(edit self, options: Options) {
+  claim @options() == options and @following() == (old self).following()
+
+  @camera.set_options(options)
+}
 
 pub fn Magnifier.pointer_moved(edit self, point: Point) {
+  // A report either gives the view to the pointer, or disturbs nothing.
+  claim @is_on_pointer(point)
+    or (identical(@camera, old @camera) and @attention.activity == old @attention.activity)
+  claim if (old self).following() == :pointer { @is_on_pointer(point) }
+
   if @attention.pointer_moved(point, @options()) { @camera.follow_pointer(point) }
 }
 
 // Reports a click, a tap or a turn of the wheel, which always gives the view to the pointer.
 pub fn Magnifier.pointer_pressed(edit self, point: Point) {
-  claim @following() == :pointer
+  claim @is_on_pointer(point)
 
   @attention.pointer_pressed(point)
   @camera.follow_pointer(point)
@@ -300,6 +320,12 @@ spec fn Magnifier.is_away_from_keys(self) -> Bool {
 internal spec fn Magnifier.caret(self) -> Item? { @attention.caret }
 internal spec fn Magnifier.focus(self) -> Item? { @attention.focus }
 internal spec fn Magnifier.is_at_rest(self) -> Bool { not @camera.is_in_jump() }
+
+// The view follows the pointer, and is heading for this point, unless that's off the screen.
+internal spec fn Magnifier.is_on_pointer(self, point: Point) -> Bool {
+  @following() == :pointer
+    and if @screen().contains(point.pixel()) { @destination().contains(point.pixel()) }
+}
 
 internal spec fn Magnifier.has_left_pointer_in(self, area: Rect) -> Bool {
   @attention.activity != :pointing

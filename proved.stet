@@ -2,7 +2,49 @@
 
 import ./core/framing { Item, leaves_room, shows }
 import ./core/geometry { on_screen }
-import ./magnifier { Interval, Key, Line, Magnifier, Point, Rect }
+import ./magnifier { Interval, Key, Line, Magnifier, Options, Point, Rect, Zoom }
+
+// Every call that changes a Magnifier. A new one belongs here too, so that these rules cover it.
+pub type Call =
+  | wait(Interval)
+  | pointer(Point)
+  | click(Point)
+  | key(Key)
+  | caret(Item)
+  | hide_caret
+  | focus(Item)
+  | lose_focus
+  | open(Int, Item)
+  | close(Int)
+  | read(List<Line>, Int?)
+  | pause
+  | resume
+  | skip(Int)
+  | back
+  | zoom(Zoom)
+  | options(Options)
+
+fn make(edit lens: Magnifier, call: Call) {
+  match call {
+    :wait(elapsed) => _ = lens.advance(elapsed)
+    :pointer(point) => lens.pointer_moved(point)
+    :click(point) => lens.pointer_pressed(point)
+    :key(key) => lens.key_pressed(key)
+    :caret(caret) => lens.caret_moved(caret.rect, caret.direction)
+    :hide_caret => lens.caret_hidden()
+    :focus(focus) => lens.focus_moved(focus.rect, focus.direction)
+    :lose_focus => lens.focus_lost()
+    :open(id, dialog) => lens.dialog_opened(id, dialog.rect, dialog.direction)
+    :close(id) => lens.dialog_closed(id)
+    :read(lines, from) => _ = lens.start_reading(lines, from)
+    :pause => lens.pause_reading()
+    :resume => _ = lens.resume_reading()
+    :skip(count) => _ = lens.skip_lines(count)
+    :back => _ = lens.go_back()
+    :zoom(zoom) => lens.set_zoom(zoom)
+    :options(options) => lens.set_options(options)
+  }
+}
 
 // Typing brings the caret into view within one glide, whatever was followed before.
 pub fn type_and_wait(edit lens: Magnifier, reported: Rect, caret: Item) {
@@ -32,38 +74,56 @@ pub fn tab_and_wait(edit lens: Magnifier, reported: Rect, focus: Item) {
   _ = lens.advance(lens.options().glide_time)
 }
 
-pub type Step = wait(Interval) | key(Key) | caret(Item) | focus(Item) | tremble(Point)
-
 // Once a key has been pressed, a pointer that stays in a square as wide as the jitter never moves
-// the view or takes it, however long that goes on. Returns false if it did.
-pub fn type_with_tremor(edit lens: Magnifier, square: Rect, rest: Point, steps: [Step]) -> Bool {
-  proved require square.width <= lens.options().jitter + 1,
-    square.height <= lens.options().jitter + 1
-  proved require square.contains(rest.pixel())
+// the view or takes it, whatever else happens short of a click. Returns false if it did.
+pub fn type_with_tremor(edit lens: Magnifier, square: Rect, rest: Point, calls: [Call]) -> Bool {
+  proved require is_within_jitter(square, lens.options()), square.contains(rest.pixel())
 
   claim result and lens.following() != :pointer
 
   lens.pointer_moved(rest)
   lens.key_pressed(:typing)
-  for step in steps {
+  for call in calls {
     invariant lens.has_left_pointer_in(square) and lens.following() != :pointer
-    invariant lens.options() == (old lens).options()
+    invariant is_within_jitter(square, lens.options())
 
-    match step {
-      :wait(elapsed) => _ = lens.advance(elapsed)
-      :key(key) => lens.key_pressed(key)
-      :caret(caret) => lens.caret_moved(caret.rect, caret.direction)
-      :focus(focus) => lens.focus_moved(focus.rect, focus.direction)
-      :tremble(point) if square.contains(point.pixel()) => {
+    match call {
+      :pointer(point) if square.contains(point.pixel()) => {
         before = (lens.view(), lens.destination(), lens.following())
         lens.pointer_moved(point)
         if (lens.view(), lens.destination(), lens.following()) != before { return false }
       }
-      :tremble(_) => {}
+      :pointer(_) | :click(_) => {}
+      :options(options) if not is_within_jitter(square, options) => {}
+      else => make(edit lens, call)
     }
   }
 
   true
+}
+
+fn is_within_jitter(square: Rect, options: Options) -> Bool {
+  max(square.width, square.height) <= options.jitter + 1
+}
+
+// After a key, the pointer takes the view exactly when the hold is over and it has gone past the
+// jitter, on either axis.
+pub fn press_and_point(edit lens: Magnifier, rest: Point, key: Key, pause: Interval, to: Point) {
+  proved require not lens.is_dialog_waiting()
+
+  spec options = (old lens).options()
+  spec distance = max((to.x - rest.x).abs(), (to.y - rest.y).abs())
+
+  claim if pause >= options.pointer_hold and distance > options.jitter {
+    lens.is_on_pointer(to)
+  } else {
+    lens.following() != :pointer
+  }
+
+  lens.pointer_moved(rest)
+  lens.key_pressed(key)
+  _ = lens.advance(pause)
+  lens.pointer_moved(to)
 }
 
 pub type Cause =
