@@ -47,6 +47,9 @@ pub type Magnifier {
     @attention.activity.uses_keyboard and @attention.focus == focus
   }
   claim if @camera.subject is :pointer(_) { @attention.activity == :pointing }
+  claim if @attention.activity == :reading {
+    @reader is some(reader) and @camera.subject == :text(reader.gaze())
+  }
   claim if @attention.caret is some(caret) { @camera.screen.contains(caret.rect) }
   claim if @attention.focus is some(focus) { @camera.screen.contains(focus.rect) }
   claim every pub method { @camera.screen == old @camera.screen }
@@ -68,6 +71,11 @@ pub type Magnifier {
       and if @attention.activity == :pointing { old @attention.activity == :pointing }
   }
 
+  // Every jump leaves a way back. `advance` has a claim of its own, since it also pans along text.
+  claim every pub method except [advance, go_back, dialog_closed, set_zoom, set_options] {
+    @has_way_back_to(old self) or @has_kept_up_since(old self)
+  }
+
 // Starts in the middle of the screen. If the screen changes size, make a new Magnifier.
 pub fn Magnifier.new(screen: Screen, zoom: Zoom, options: Options = Options {}) -> Magnifier {
   claim result.screen() == screen and result.options() == options
@@ -78,14 +86,17 @@ pub fn Magnifier.new(screen: Screen, zoom: Zoom, options: Options = Options {}) 
 // Lets time pass, and returns the part of the screen to enlarge for this frame.
 pub fn Magnifier.advance(edit self, elapsed: Interval) -> Rect {
   claim result == @view()
+  claim @has_way_back_to(old self) or ((old self).is_reading() and @is_reading())
 
   @attention.advance(elapsed)
 
   // Reading waits for the view to arrive, so the beginning of a line is never missed.
-  can_read_on = @is_reading() and @is_settled()
+  has_arrived = @is_settled()
   @camera.advance(elapsed)
-  if can_read_on { @read_on(elapsed) }
+
+  // This comes first, so that the spot to return to is one that the person has seen.
   @show_waiting_dialog()
+  if has_arrived and @is_reading() { @read_on(elapsed) }
   @view()
 }
 
@@ -218,7 +229,7 @@ pub fn Magnifier.dialog_closed(edit self, id: Int) {
   dialog = @dialogs.remove(id) else return
   if attended == id and dialog.came_from is some(bookmark) {
     @camera.return_to(bookmark)
-    @attention.return_from_dialog(dialog.keyboard_before, @options())
+    @attention.return_from_dialog(dialog.keyboard_before, @camera.options)
   }
 }
 
@@ -236,26 +247,28 @@ pub fn Magnifier.start_reading(edit self, lines: [Line], from: Int? = none) -> B
 
   first = from else nearest_line(lines, @camera.place_of_interest(), @screen()) else return false
   started = Reader.start(lines, first, @screen()) else return false
+  @pause_reading()
   @reader = started
   @resume_reading()
 }
 
 // A key, a click, a real move of the pointer and `go_back` all pause reading too.
 pub fn Magnifier.pause_reading(edit self) {
-  if @is_reading() { @attention.watch(@options()) }
+  if @is_reading() { @attention.watch(@camera.options) }
 }
 
 // Carries on from exactly where reading stopped. Returns false if it never started.
 pub fn Magnifier.resume_reading(edit self) -> Bool {
   gaze = @reader?.gaze() else return false
   @camera.follow(:text(gaze))
-  @attention.read(@options())
+  @attention.read(@camera.options)
   true
 }
 
 // Reads on from the beginning of the line that's `count` lines later, or earlier if it's negative.
 // 0 repeats this line. Returns false if reading never started.
 pub fn Magnifier.skip_lines(edit self, count: Int) -> Bool {
+  @pause_reading()
   if edit @reader is some(current) { current.skip(count) }
   @resume_reading()
 }
@@ -280,7 +293,7 @@ pub fn Magnifier.go_back(edit self) -> Bool {
   }
 
   if not @camera.go_back() { return false }
-  @attention.watch(@options())
+  @attention.watch(@camera.options)
   true
 }
 
@@ -295,7 +308,7 @@ fn Magnifier.show_waiting_dialog(edit self) {
   if not @attention.has_time_for(dialog) { return }
   @dialogs.mark_shown(@camera.bookmark_before(:dialog(id, dialog)))
   @camera.follow(:dialog(id, dialog))
-  @attention.watch(@options())
+  @attention.watch(@camera.options)
 }
 
 fn Magnifier.read_on(edit self, elapsed: Interval) {
@@ -307,7 +320,10 @@ fn Magnifier.read_on(edit self, elapsed: Interval) {
   match current.advance(elapsed, speed, view) {
     :along => @camera.track(:text(current.gaze()))
     :next_line => @camera.carry_on(:text(current.gaze()))
-    :finished => @attention.watch(@options())
+    :finished => {
+      @attention.watch(@camera.options)
+      @show_waiting_dialog()
+    }
   }
 }
 
@@ -320,6 +336,20 @@ spec fn Magnifier.is_away_from_keys(self) -> Bool {
 internal spec fn Magnifier.caret(self) -> Item? { @attention.caret }
 internal spec fn Magnifier.focus(self) -> Item? { @attention.focus }
 internal spec fn Magnifier.is_at_rest(self) -> Bool { not @camera.is_in_jump() }
+
+// If the view had come to rest at a spot and has left it, that's where `go_back` would go.
+spec fn Magnifier.has_way_back_to(self, before: Magnifier) -> Bool {
+  spot = before.destination()
+  if before.is_at_rest() and @destination() != spot { @previous_spot() == spot }
+}
+
+// The view has only been pushed by the pointer, or moved a little with the caret.
+spec fn Magnifier.has_kept_up_since(self, before: Magnifier) -> Bool {
+  (from, to) = (before.destination(), @destination())
+  is_small = (to.x - from.x).abs() <= from.width / 4 and (to.y - from.y).abs() <= from.height / 4
+  @following() == before.following()
+    and (@following() == :pointer or (@following() == :caret and is_small))
+}
 
 // The view follows the pointer, and is heading for this point, unless that's off the screen.
 internal spec fn Magnifier.is_on_pointer(self, point: Point) -> Bool {

@@ -126,37 +126,29 @@ pub fn press_and_point(edit lens: Magnifier, rest: Point, key: Key, pause: Inter
   lens.pointer_moved(to)
 }
 
-pub type Cause =
-  | pointer(Point)
-  | click(Point)
-  | key(Key)
-  | caret(Item)
-  | focus(Item)
-  | dialog(Int, Item)
-  | reading(List<Line>)
-
 // Whatever makes the view jump from a spot where it had come to rest, `go_back` returns exactly
-// there. The only moves that aren't jumps are a followed pointer's, and a followed caret's small
-// ones.
-pub fn jump_and_go_back(edit lens: Magnifier, cause: Cause) -> Bool {
-  proved require lens.is_at_rest(), not lens.is_dialog_waiting()
+// there. The only moves that aren't jumps are a followed pointer's, a followed caret's small ones,
+// and reading's own.
+pub fn jump_and_go_back(edit lens: Magnifier, call: Call) -> Bool {
+  proved require lens.is_at_rest()
+
+  // These are ways back themselves, or only adjust the view of the same thing.
+  proved require call is not :back | :close(_) | :zoom(_) | :options(_)
 
   claim result
 
   (spot, followed) = (lens.destination(), lens.following())
-  match cause {
-    :pointer(point) => lens.pointer_moved(point)
-    :click(point) => lens.pointer_pressed(point)
-    :key(key) => lens.key_pressed(key)
-    :caret(caret) => lens.caret_moved(caret.rect, caret.direction)
-    :focus(focus) => lens.focus_moved(focus.rect, focus.direction)
-    :dialog(id, dialog) => lens.dialog_opened(id, dialog.rect, dialog.direction)
-    :reading(lines) => _ = lens.start_reading(lines)
-  }
-
+  make(edit lens, call)
   to = lens.destination()
   is_small = (to.x - spot.x).abs() <= spot.width / 4 and (to.y - spot.y).abs() <= spot.height / 4
-  is_pan =
-    lens.following() == followed and (followed == :pointer or (followed == :caret and is_small))
-  to == spot or is_pan or (lens.go_back() and lens.destination() == spot)
+  is_pan = match followed {
+    :pointer => true
+    :caret => is_small
+    :text => call is :wait(_)
+    :nothing | :focus | :dialog => false
+  }
+
+  to == spot
+    or (is_pan and lens.following() == followed)
+    or (lens.go_back() and lens.destination() == spot)
 }

@@ -55,6 +55,11 @@ pub type Camera {
   claim @screen.contains(Rect { ..@glide.to, x: @glide.from.x, y: @glide.from.y })
   claim is_framed(@subject, @glide.to, @screen, @options)
 
+  // Following the same caret again doesn't move the view.
+  claim if @subject is :caret(caret) {
+    frame(caret, :ahead(@options.room_ahead), @options.margin, @glide.to, @screen) == @glide.to
+  }
+
 pub fn Camera.new(screen: Screen, zoom: Zoom, options: Options) -> Camera {
   view = centered(zoomed(screen, zoom), screen, screen)
   Camera {

@@ -1,4 +1,4 @@
-import magnifier { Magnifier, Options, Point, Rect }
+import magnifier { Line, Magnifier, Options, Point, Rect }
 import ./desk { caret_at, middle, new_lens, settle, type_to, typing_view, typist, view_at }
 
 fn tab_to(edit lens: Magnifier, x: Int, y: Int) {
@@ -116,4 +116,43 @@ test "a long visit to a dialog doesn't use up the way back" {
 
   lens.dialog_closed(1)
   expect settle(edit lens) == typing_view and back(edit lens) == middle
+}
+
+test "each kind of jump can be undone: a dialog that waited, a hidden caret, resuming and skipping" {
+  var lens = typist()
+  lines = [400, 600].map(y => Line { rect: Rect(100, y, 1000, 20) })
+  expect lens.start_reading(lines)
+  _ = settle(edit lens)
+  lens.key_pressed(:typing)
+  expect settle(edit lens) == typing_view
+
+  match each(0..4) {
+    0 => {
+      lens.dialog_opened(1, Rect(1200, 600, 400, 200))
+      _ = lens.advance(2s)
+    }
+    1 => {
+      lens.focus_moved(Rect(1200, 600, 80, 30))
+      lens.caret_hidden()
+    }
+    2 => { expect lens.resume_reading() }
+    else => { expect lens.skip_lines(1) }
+  }
+
+  expect settle(edit lens) != typing_view and back(edit lens) == typing_view
+}
+
+test "reading takes no unseen step in the frame in which a dialog takes over" {
+  var lens = new_lens()
+  expect lens.start_reading([Line { rect: Rect(100, 400, 1000, 20) }])
+  for _ in 0..20 { _ = lens.advance(200ms) }
+  seen = lens.view()
+
+  // The focus is in a dialog that has to wait for a newer one to close.
+  lens.dialog_opened(1, Rect(1200, 600, 400, 200))
+  lens.dialog_opened(2, Rect(0, 0, 400, 200))
+  lens.focus_moved(Rect(1300, 700, 80, 30))
+  lens.dialog_closed(2)
+  expect lens.advance(500ms) == seen
+  expect settle(edit lens) == view_at(1200, 600) and back(edit lens) == seen
 }
