@@ -42,3 +42,4 @@
   and takes time in proportion to a line's length, even if all of it is in view.
 - A late frame slows reading down, and doesn't skip text.
 - A spot that was remembered at another zoom is returned to by its middle.
+- A glide that's under way keeps its length when `glide_time` changes.

@@ -60,6 +60,9 @@ pub type Magnifier {
     @attention.focus == old @attention.focus
   }
   claim every pub method except [set_options] { @options() == (old self).options() }
+  claim every pub method except [advance, start_reading, skip_lines] {
+    identical(@reader, old @reader)
+  }
 
   // No other call gives the view to the pointer, or measures jitter from anywhere but the pointer.
   claim every pub method except [pointer_moved, pointer_pressed] {
@@ -335,6 +338,7 @@ spec fn Magnifier.is_away_from_keys(self) -> Bool {
 
 internal spec fn Magnifier.caret(self) -> Item? { @attention.caret }
 internal spec fn Magnifier.focus(self) -> Item? { @attention.focus }
+internal spec fn Magnifier.reader(self) -> Reader? { @reader }
 internal spec fn Magnifier.is_at_rest(self) -> Bool { not @camera.is_in_jump() }
 
 // If the view had come to rest at a spot and has left it, that's where `go_back` would go.

@@ -152,3 +152,96 @@ pub fn jump_and_go_back(edit lens: Magnifier, call: Call) -> Bool {
     or (is_pan and lens.following() == followed)
     or (lens.go_back() and lens.destination() == spot)
 }
+
+// Reading never gets past a pixel of a line, and never ends by itself, until it has shown that
+// pixel. Anything may happen meanwhile, other than skipping lines or starting again.
+pub fn read_through(
+  edit lens: Magnifier,
+  lines: [Line],
+  target: Target,
+  calls: [Call],
+) -> ProofOnly<Bool> {
+  proved require lines.get(target.number) is some(reported)
+    and on_screen(reported.rect, lens.screen()) == target.line.rect
+    and reported.direction == target.line.direction
+
+  claim result
+
+  has_started = lens.start_reading(lines, from: 0)
+  spec var was_shown = target.is_shown_by(lens)
+  var has_ended = false
+  for call in calls {
+    invariant was_shown or (target.is_ahead_of(lens) and not has_ended)
+    invariant lens.screen().contains(target.line.rect)
+
+    match call {
+      :wait(elapsed) => {
+        was_undisturbed = lens.is_reading() and not lens.is_dialog_waiting()
+        wait_for(target, edit lens, elapsed)
+        if was_undisturbed and not lens.is_reading() { has_ended = true }
+      }
+      :read(_, _) | :skip(_) => {}
+      else => make(edit lens, call)
+    }
+
+    spec was_shown = was_shown or target.is_shown_by(lens)
+  }
+
+  proof_only(has_started and (was_shown or (target.is_ahead_of(lens) and not has_ended)))
+}
+
+// Any one pixel of the text, and the part of its line that's on the screen.
+pub data Target { number: Size, line: Item, pixel: Point } where line.rect.contains(pixel.pixel())
+
+// The view is still, and shows the line's whole thickness at the pixel, as far as that fits.
+spec fn Target.is_shown_by(self, lens: Magnifier) -> Bool {
+  rect = if @line.direction is :left_to_right | :right_to_left {
+    Rect { ..@line.rect, x: @pixel.x, width: 1 }
+  } else {
+    Rect { ..@line.rect, y: @pixel.y, height: 1 }
+  }
+
+  lens.is_settled() and lens.following() == :text and shows(lens.view(), Item { ..@line, rect })
+}
+
+// Reading has yet to show the pixel, and hasn't got past it.
+spec fn Target.is_ahead_of(self, lens: Magnifier) -> Bool {
+  offset = match @line.direction {
+    :left_to_right => @pixel.x - @line.rect.x
+    :right_to_left => @line.rect.right() - 1 - @pixel.x
+    :vertical_right_to_left | :vertical_left_to_right => @pixel.y - @line.rect.y
+  }
+
+  lens.reader() is some(reader)
+    and reader.has_line(@number, @line)
+    and reader.line_number() <= @number
+    and (reader.line_number() < @number or reader.gaze().offset <= offset)
+    and not @is_shown_by(lens)
+}
+
+fn wait_for(target: Target, edit lens: Magnifier, elapsed: Interval) {
+  proved require lens.screen().contains(target.line.rect)
+
+  claim lens.screen() == (old lens).screen()
+  claim if target.is_ahead_of(old lens) { target.is_ahead_of(lens) or target.is_shown_by(lens) }
+  claim if target.is_ahead_of(old lens) and (old lens).is_reading() {
+    lens.is_reading() or (old lens).is_dialog_waiting()
+  }
+
+  _ = lens.advance(elapsed)
+}
+
+// Reading doesn't stall: a frame that's long enough for one pixel gets further, or ends it.
+pub fn read_a_frame(edit lens: Magnifier, elapsed: Interval) {
+  proved require lens.is_reading(), lens.is_settled()
+  proved require elapsed.micros() * lens.options().reading_speed >= 1_000_000
+
+  claim if lens.is_reading() {
+    (old lens).reader() is some(before)
+      and lens.reader() is some(now)
+      and (now.line_number() > before.line_number()
+        or (now.line_number() == before.line_number() and now.gaze().offset > before.gaze().offset))
+  }
+
+  _ = lens.advance(elapsed)
+}

@@ -39,7 +39,9 @@ pub spec fn is_framed(subject: Subject, view: Rect, screen: Rect, options: Optio
       shows(view, caret) and leaves_room(view, caret, options.room_ahead, screen)
     }
     :focus(item) | :dialog(_, item) => if screen.contains(item.rect) { shows(view, item) }
-    :text(gaze) => if screen.contains(gaze.line.rect) { shows(view, gaze.slice()) }
+    :text(gaze) => if screen.contains(gaze.line.rect) {
+      shows(view, gaze.slice()) and shows(view, gaze.just_read(view))
+    }
   }
 }
 

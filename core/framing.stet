@@ -47,6 +47,21 @@ internal fn Gaze.slice(self) -> Item {
   Item { ..@line, rect: slice }
 }
 
+// The gaze's slice, and what comes before it in the line for up to a quarter of the view. One step
+// of reading covers no more than that.
+pub spec fn Gaze.just_read(self, view: Rect) -> Item {
+  rect = @line.rect
+  width = (view.width / 4).clamp(0, @offset) + 1
+  height = (view.height / 4).clamp(0, @offset) + 1
+  part = match @line.direction {
+    :left_to_right => Rect { ..rect, x: rect.x + @offset + 1 - width, width }
+    :right_to_left => Rect { ..rect, x: rect.right() - 1 - @offset, width }
+    else => Rect { ..rect, y: rect.y + @offset + 1 - height, height }
+  }
+
+  Item { ..@line, rect: part }
+}
+
 // The view has the whole item in it. On an axis where that's impossible, it has the edge where
 // reading begins on its own edge, so that it shows as much from there on as it can.
 pub spec fn shows(view: Rect, item: Item) -> Bool {
@@ -125,7 +140,9 @@ internal fn frame_gaze(gaze: Gaze, margin: Percent, view: Rect, screen: Screen) 
   require 0 < view.width <= screen.width, 0 < view.height <= screen.height
 
   claim screen.contains(result) and result.width == view.width and result.height == view.height
-  claim if screen.contains(gaze.line.rect) { shows(result, gaze.slice()) }
+  claim if screen.contains(gaze.line.rect) {
+    shows(result, gaze.slice()) and shows(result, gaze.just_read(view))
+  }
 
   Item { rect, direction } = gaze.line
   if direction.is_vertical {

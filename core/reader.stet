@@ -17,19 +17,48 @@ pub type Reader {
   // Millionths of a pixel. Without them, a slow speed would round to nothing at a high frame rate.
   fraction: Int = 0,
 } where at < lines.size and offset < lines[at].item.length() and 0 <= fraction < micros_per_second
+  claim every later, line in @lines {
+    every earlier in 0..later { @lines[earlier].number < line.number }
+  }
 
 pub type Step = along | next_line | finished
 
 // Starts at the first line from `first` on that's on the screen, if there is one.
 pub fn Reader.start(items: [Item], first: Int, screen: Screen) -> Reader? {
+  claim every number, item in items {
+    if number >= first and on_screen(item.rect, screen) is some(rect) {
+      result is some(reader)
+        and reader.has_line(number, Item { ..item, rect })
+        and first <= reader.line_number() <= number
+        and reader.offset == 0
+    }
+  }
+
   var lines = List<Line>()
   for number, item in items {
+    invariant every line in lines { line.number < number }
+    invariant every later, line in lines {
+      every earlier in 0..later { lines[earlier].number < line.number }
+    }
+
+    invariant every done in 0..number {
+      if on_screen(items[done].rect, screen) is some(rect) {
+        any line in lines {
+          line.number == done and line.item == Item { ..items[done], rect }
+        }
+      }
+    }
+
     rect = on_screen(item.rect, screen) else continue
     lines.push(Line { number, item: Item { ..item, rect } })
   }
 
   at = try lines.find_where(line => line.number >= first)
   Reader { lines, at }
+}
+
+pub spec fn Reader.has_line(self, number: Int, item: Item) -> Bool {
+  any line in @lines { line.number == number and line.item == item }
 }
 
 pub fn Reader.gaze(self) -> Gaze { Gaze { line: @lines[@at].item, offset: @offset } }

@@ -100,53 +100,6 @@ test "a closed dialog is never still followed" (events: List<Event>) {
   expect lens.following() != :dialog and not lens.is_dialog_waiting()
 }
 
-type Position = Int where 0 <= it < 60
-type Length = Int where 1 <= it <= 60
-type Magnification = Int where 100 <= it <= 1500
-data SmallLine { x: Position, y: Position, length: Length, direction: Direction }
-
-fn SmallLine.line(self) -> Line {
-  is_level = @direction is :left_to_right | :right_to_left
-  rect = if is_level { Rect(@x, @y, @length, 3) } else { Rect(@x, @y, 3, @length) }
-  Line { rect, direction: @direction }
-}
-
-// The slices of a line, in the order that they're read.
-fn SmallLine.slices(self) -> List<Rect> {
-  List.filled_by(@length, i => match @direction {
-    :left_to_right => Rect(@x + i, @y, 1, 3)
-    :right_to_left => Rect(@x + @length - 1 - i, @y, 1, 3)
-    else => Rect(@x, @y + i, 3, 1)
-  })
-}
-
-test "reading shows every part of every line in order, at any speed and frame rate" (
-  lines: List<SmallLine>,
-  zoom: Magnification,
-  options: Options,
-  frames: List<Millis>,
-) {
-  var lens = Magnifier(Rect(0, 0, 120, 120), zoom, options)
-  var unseen = lines.map(line => line.slices().reversed()), frame = 0
-  expect lens.start_reading(lines.map(line => line.line()), from: 0) == not lines.is_empty()
-
-  // Once the generated frames run out, each is long enough to get somewhere.
-  while lens.is_reading() {
-    number = lens.reading_line() else panic("reading has a line")
-    expect unseen[..number].all(slices => slices.is_empty())
-    while lens.is_settled()
-        and unseen[number].last() is some(slice)
-        and lens.view().contains(slice) {
-      _ = unseen[number].pop()
-    }
-
-    _ = lens.advance(frames.get(frame).map(millis => millis * 1ms) else max(options.glide_time, 1s))
-    frame += 1
-  }
-
-  expect unseen.all(slices => slices.is_empty())
-}
-
 test "the largest screen, the highest zoom and the wildest reports are all handled" {
   (low, high) = (-(1 << 31), (1 << 31) - 1)
   huge = each(Rect(low, low, high, high), Rect(0, 0, high, high))

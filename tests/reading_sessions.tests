@@ -1,0 +1,123 @@
+// Generated reading, judged only by what the views show.
+
+import magnifier { Direction, Key, Line, Magnifier, Options, Point, Rect }
+
+type Millis = Int where 0 <= it <= 3000
+type Position = Int where 0 <= it < 60
+type Length = Int where 1 <= it <= 60
+type Magnification = Int where 100 <= it <= 1500
+data SmallLine { x: Position, y: Position, length: Length, direction: Direction }
+
+fn SmallLine.line(self) -> Line {
+  is_level = @direction is :left_to_right | :right_to_left
+  rect = if is_level { Rect(@x, @y, @length, 3) } else { Rect(@x, @y, 3, @length) }
+  Line { rect, direction: @direction }
+}
+
+// The slices of a line, in the order that they're read.
+fn SmallLine.slices(self) -> List<Rect> {
+  List.filled_by(@length, i => match @direction {
+    :left_to_right => Rect(@x + i, @y, 1, 3)
+    :right_to_left => Rect(@x + @length - 1 - i, @y, 1, 3)
+    else => Rect(@x, @y + i, 3, 1)
+  })
+}
+
+test "reading shows every part of every line in order, at any speed and frame rate" (
+  lines: List<SmallLine>,
+  zoom: Magnification,
+  options: Options,
+  frames: List<Millis>,
+) {
+  var lens = Magnifier(Rect(0, 0, 120, 120), zoom, options)
+  var unseen = lines.map(line => line.slices().reversed()), frame = 0
+  expect lens.start_reading(lines.map(line => line.line()), from: 0) == not lines.is_empty()
+
+  // Once the generated frames run out, each is long enough to get somewhere.
+  while lens.is_reading() {
+    cross_off(edit unseen, lens)
+    _ = lens.advance(frames.get(frame).map(millis => millis * 1ms) else max(options.glide_time, 1s))
+    frame += 1
+  }
+
+  expect unseen.all(slices => slices.is_empty())
+}
+
+// This outlasts any glide, even one that began under other options.
+const longest_frame = Duration.from_ms(Int.max_value())
+
+type Interruption =
+  | nothing
+  | pause
+  | key(Key)
+  | click(Position, Position)
+  | back
+  | zoom(Magnification)
+  | options(Options)
+  | dialog(SmallLine)
+
+data Frame { before: Interruption, millis: Millis, resumes: Bool }
+
+fn interrupt(edit lens: Magnifier, interruption: Interruption) {
+  match interruption {
+    :nothing => {}
+    :pause => lens.pause_reading()
+    :key(key) => lens.key_pressed(key)
+    :click(x, y) => lens.pointer_pressed(Point(x, y))
+    :back => _ = lens.go_back()
+    :zoom(zoom) => lens.set_zoom(zoom)
+    :options(options) => lens.set_options(options)
+    :dialog(place) => {
+      lens.dialog_closed(1)
+      lens.dialog_opened(1, place.line().rect)
+      lens.focus_moved(place.line().rect)
+    }
+  }
+}
+
+test "reading shows every line in order, through pauses and changes of zoom, on any screen" (
+  lines: List<SmallLine>,
+  zoom: Magnification,
+  frames: List<Frame>,
+) {
+  // The last screen cuts some lines short, and leaves others out.
+  screen = each(Rect(0, 0, 120, 120), Rect(-300, -20, 640, 200), Rect(20, 10, 50, 60))
+  var lens = Magnifier(screen, zoom)
+  var unseen = lines.map(line => line.slices().reversed().filter_map(slice => cut(slice, screen)))
+  if not lens.start_reading(lines.map(line => line.line()), from: 0) {
+    expect unseen.all(slices => slices.is_empty())
+    return
+  }
+
+  for frame in frames {
+    cross_off(edit unseen, lens)
+    interrupt(edit lens, frame.before)
+    if frame.resumes { expect lens.resume_reading() }
+    cross_off(edit unseen, lens)
+    _ = lens.advance(frame.millis * 1ms)
+  }
+
+  expect lens.resume_reading()
+  while lens.is_reading() {
+    cross_off(edit unseen, lens)
+    _ = lens.advance(longest_frame)
+  }
+
+  expect unseen.all(slices => slices.is_empty())
+}
+
+// Each line's slices are in reverse, and one only counts as seen once those before it do.
+fn cross_off(edit unseen: List<List<Rect>>, lens: Magnifier) {
+  number = lens.reading_line() else panic("reading has a line")
+  expect unseen[..number].all(slices => slices.is_empty())
+  if not lens.is_settled() or lens.following() != :text { return }
+  while unseen[number].last() is some(slice) and lens.view().contains(slice) {
+    _ = unseen[number].pop()
+  }
+}
+
+fn cut(rect: Rect, screen: Rect) -> Rect? {
+  if not rect.overlaps(screen) { return none }
+  (x, y) = (max(rect.x, screen.x), max(rect.y, screen.y))
+  Rect(x, y, min(rect.right(), screen.right()) - x, min(rect.bottom(), screen.bottom()) - y)
+}
