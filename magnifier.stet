@@ -243,6 +243,10 @@ pub fn Magnifier.is_dialog_waiting(self) -> Bool { @dialogs.waiting() is not non
 // nearest to what the view is following. Those that are off the screen are left out. Returns false,
 // and changes nothing, if that leaves none to read.
 pub fn Magnifier.start_reading(edit self, lines: [Line], from: Int? = none) -> Bool {
+  claim result == any number, line in lines {
+    number >= (from else 0) and geometry.on_screen(line.rect, @screen()) is not none
+  }
+
   claim if result { @is_reading() and @following() == :text } else { identical(self, old self) }
   claim if (old self).is_at_rest() and @destination() != (old self).destination() {
     @previous_spot() == (old self).destination()

@@ -25,6 +25,12 @@ pub type Step = along | next_line | finished
 
 // Starts at the first line from `first` on that's on the screen, if there is one.
 pub fn Reader.start(items: [Item], first: Int, screen: Screen) -> Reader? {
+  claim if result is some(reader) {
+    reader.line_number() >= first
+      and items.get(reader.line_number()) is some(item)
+      and on_screen(item.rect, screen) is not none
+  }
+
   claim every number, item in items {
     if number >= first and on_screen(item.rect, screen) is some(rect) {
       result is some(reader)
@@ -36,7 +42,10 @@ pub fn Reader.start(items: [Item], first: Int, screen: Screen) -> Reader? {
 
   var lines = List<Line>()
   for number, item in items {
-    invariant every line in lines { line.number < number }
+    invariant every line in lines {
+      line.number < number and on_screen(items[line.number].rect, screen) is not none
+    }
+
     invariant every later, line in lines {
       every earlier in 0..later { lines[earlier].number < line.number }
     }
@@ -120,6 +129,15 @@ fn Reader.go_to(edit self, at: Size) {
 // Returns the position of the line on the screen that's nearest to a place, and the first if
 // several are as near.
 pub fn nearest_line(lines: [Item], place: Rect, screen: Screen) -> Size? {
+  claim every line in lines {
+    if on_screen(line.rect, screen) is not none {
+      result is some(at)
+        and lines.get(at) is some(chosen)
+        and on_screen(chosen.rect, screen) is not none
+        and if line.rect.overlaps(place) { chosen.rect.overlaps(place) }
+    }
+  }
+
   lines.find_min_by(line => (on_screen(line.rect, screen) is none, distance(line, place)))
 }
 
@@ -133,3 +151,14 @@ fn distance(line: Item, place: Rect) -> Int {
 
 // This is 0 only if they share a pixel.
 fn gap(a: Span, b: Span) -> Int { max(0, max(a.start - b.end(), b.start - a.end()) + 1) }
+
+// Vertical text is measured just as level text is, turned on its side.
+pub proof fn columns_are_like_rows(row: Item, column: Item, place: Rect) {
+  require row.direction is :left_to_right | :right_to_left
+  require column.direction is :vertical_right_to_left | :vertical_left_to_right
+  require column.rect == turned(row.rect)
+
+  claim distance(column, turned(place)) == distance(row, place)
+}
+
+spec fn turned(rect: Rect) -> Rect { Rect(rect.y, rect.x, rect.height, rect.width) }

@@ -126,6 +126,33 @@ test "in vertical text, reading starts at the caret's column, even from past its
   expect lens.start_reading([long, short]) and lens.reading_line() == 1
 }
 
+test "reading starts at the focus, at a dialog, or where it had got to" {
+  rows = List.filled_by(8, row => Line { rect: Rect(100, 400 + 20 * row, 1000, 20) })
+  var lens = typist()
+  lens.key_pressed(:command)
+  place = Rect(300, 500, 200, 60)
+  match each(0..3) {
+    0 => lens.focus_moved(place)
+    1 => lens.dialog_opened(1, place)
+    else => { expect lens.start_reading(rows, from: 5) }
+  }
+
+  expect lens.start_reading(rows) and lens.reading_line() == 5
+}
+
+test "a tall caret is on the line through its middle" {
+  var lens = typist()
+  lens.caret_moved(Rect(200, 416, 2, 28))
+  expect lens.start_reading(lines) and lens.reading_line() == 1
+}
+
+test "a line that's off the screen isn't the nearest, however close it is" {
+  var lens = new_lens()
+  lens.pointer_moved(Point(150, 799))
+  expect lens.start_reading(lines + [Line { rect: Rect(100, 800, 1000, 20) }])
+  expect lens.reading_line() == 2
+}
+
 test "with nothing followed, reading starts at the first line in view" {
   var lens = new_lens()
   page = [280, 300, 320].map(y => Line { rect: Rect(100, y, 1000, 20) })
