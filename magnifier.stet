@@ -47,6 +47,7 @@ pub type Magnifier {
     @attention.activity.uses_keyboard and @attention.focus == focus
   }
   claim if @camera.subject is :pointer(_) { @attention.activity == :pointing }
+  claim if @camera.subject is :dialog(id, dialog) { @dialogs.is_newest_shown(id, dialog) }
   claim if @attention.activity == :reading {
     @reader is some(reader) and @camera.subject == :text(reader.gaze())
   }
@@ -74,6 +75,11 @@ pub type Magnifier {
       and if @attention.activity == :pointing { old @attention.activity == :pointing }
   }
 
+  // A dialog only interrupts typing or reading if the focus is wholly inside it.
+  claim every pub method except [advance] {
+    if (old self).is_busy() and @has_new_dialog_since(old self) { @has_focus_in_dialog() }
+  }
+
   // Every jump leaves a way back. `advance` has a claim of its own, since it also pans along text.
   claim every pub method except [advance, go_back, dialog_closed, set_zoom, set_options] {
     @has_way_back_to(old self) or @has_kept_up_since(old self)
@@ -90,6 +96,9 @@ pub fn Magnifier.new(screen: Screen, zoom: Zoom, options: Options = Options {}) 
 pub fn Magnifier.advance(edit self, elapsed: Interval) -> Rect {
   claim result == @view()
   claim @has_way_back_to(old self) or ((old self).is_reading() and @is_reading())
+  claim if (old self).is_reading() and @has_new_dialog_since(old self) {
+    @has_focus_in_dialog() or @reader is some(reader) and reader.is_at_end()
+  }
 
   @attention.advance(elapsed)
 
@@ -179,6 +188,9 @@ pub fn Magnifier.caret_moved(edit self, rect: Rect, direction: Direction = :left
 
 // Reports that there's no caret any more. Don't report its blinking.
 pub fn Magnifier.caret_hidden(edit self) {
+  claim @attention.caret is none
+  claim if (old self).is_away_from_keys() { identical(@camera, old @camera) }
+
   if @attention.caret_hidden() is some(focus) {
     @camera.follow(:focus(focus))
   } else if @camera.subject is :caret(_) {
@@ -193,6 +205,10 @@ pub fn Magnifier.focus_moved(edit self, rect: Rect, direction: Direction = :left
     identical(@camera, old @camera)
   }
 
+  claim if (old self).is_reading() and not @has_focus_in_dialog() {
+    @is_reading() and identical(@camera, old @camera)
+  }
+
   focus = @item(rect, direction) else return @focus_lost()
   if @attention.focus_moved(focus) is some(subject) {
     @camera.follow(subject)
@@ -205,6 +221,9 @@ pub fn Magnifier.focus_moved(edit self, rect: Rect, direction: Direction = :left
 
 // Reports that nothing has the keyboard focus.
 pub fn Magnifier.focus_lost(edit self) {
+  claim @attention.focus is none and @destination() == (old self).destination()
+  claim if (old self).is_away_from_keys() { identical(@camera, old @camera) }
+
   @attention.focus_lost()
   if @camera.subject is :focus(_) { @camera.let_go() }
 }
@@ -217,6 +236,15 @@ pub fn Magnifier.dialog_opened(
   rect: Rect,
   direction: Direction = :left_to_right,
 ) {
+  // A new dialog is shown at once, from where its reading begins, or else waits and moves nothing.
+  claim if not (old self).is_open(id) and geometry.on_screen(rect, @screen()) is some(part) {
+    if (old self).is_busy() and not @has_focus_in(part) {
+      @is_dialog_waiting() and identical(@camera, old @camera)
+    } else {
+      @following() == :dialog and shows(@destination(), Item { rect: part, direction })
+    }
+  }
+
   dialog = @item(rect, direction) else return
   if @camera.subject is :dialog(followed, before) and followed == id and before != dialog {
     @camera.follow(:dialog(id, dialog))
@@ -344,6 +372,23 @@ internal spec fn Magnifier.caret(self) -> Item? { @attention.caret }
 internal spec fn Magnifier.focus(self) -> Item? { @attention.focus }
 internal spec fn Magnifier.reader(self) -> Reader? { @reader }
 internal spec fn Magnifier.is_at_rest(self) -> Bool { not @camera.is_in_jump() }
+
+internal spec fn Magnifier.is_open(self, id: Int) -> Bool { @dialogs.has(id) }
+
+spec fn Magnifier.is_busy(self) -> Bool { @is_reading() or @attention.is_typing() }
+
+internal spec fn Magnifier.has_focus_in(self, area: Rect) -> Bool {
+  @attention.focus is some(focus) and area.contains(focus.rect)
+}
+
+spec fn Magnifier.has_focus_in_dialog(self) -> Bool {
+  @camera.subject is :dialog(_, dialog) and @has_focus_in(dialog.rect)
+}
+
+spec fn Magnifier.has_new_dialog_since(self, before: Magnifier) -> Bool {
+  @camera.subject is :dialog(id, _)
+    and not (before.camera.subject is :dialog(earlier, _) and earlier == id)
+}
 
 // If the view had come to rest at a spot and has left it, that's where `go_back` would go.
 spec fn Magnifier.has_way_back_to(self, before: Magnifier) -> Bool {

@@ -153,6 +153,29 @@ pub fn jump_and_go_back(edit lens: Magnifier, call: Call) -> Bool {
     or (lens.go_back() and lens.destination() == spot)
 }
 
+// A dialog that opens during typing waits for exactly the pause, unless the focus is inside it.
+pub fn type_and_meet_dialog(
+  edit lens: Magnifier,
+  id: Int,
+  reported: Rect,
+  dialog: Item,
+  pause: Interval,
+) {
+  proved require not lens.is_open(id), on_screen(reported, lens.screen()) == dialog.rect
+
+  claim if pause < lens.options().typing_pause and not lens.has_focus_in(dialog.rect) {
+    lens.is_dialog_waiting()
+  } else {
+    not lens.is_dialog_waiting()
+      and lens.following() == :dialog
+      and shows(lens.destination(), dialog)
+  }
+
+  lens.key_pressed(:typing)
+  lens.dialog_opened(id, reported, dialog.direction)
+  _ = lens.advance(pause)
+}
+
 // Reading never gets past a pixel of a line, and never ends by itself, until it has shown that
 // pixel. Anything may happen meanwhile, other than skipping lines or starting again.
 pub fn read_through(

@@ -142,6 +142,8 @@ pub fn Attention.has_time_for(self, dialog: Item) -> Bool {
   not is_busy or (@focus is some(focus) and dialog.rect.contains(focus.rect))
 }
 
+pub spec fn Attention.is_typing(self) -> Bool { @activity == :typing and @typing_pause_left > 0s }
+
 pub fn Attention.keyboard_place(self) -> KeyboardPlace {
   KeyboardPlace { caret: @caret, focus: @focus }
 }

@@ -33,6 +33,9 @@ fn Dialog.is_attended(self, subject: Subject, view: Rect, keyboard: KeyboardPlac
 }
 
 pub type Dialogs { open: List<Dialog> = [] }
+  claim every later, dialog in @open {
+    every earlier in 0..later { @open[earlier].id != dialog.id }
+  }
 
 pub fn Dialogs.new() -> Dialogs { Dialogs {} }
 
@@ -42,6 +45,19 @@ pub fn Dialogs.add(edit self, id: Int, item: Item, keyboard_before: KeyboardPlac
     known.item = item
   } else {
     @open.push(Dialog { id, item, keyboard_before })
+  }
+}
+
+pub spec fn Dialogs.has(self, id: Int) -> Bool {
+  any dialog in @open { dialog.id == id }
+}
+
+pub spec fn Dialogs.is_newest_shown(self, id: Int, item: Item) -> Bool {
+  any at, dialog in @open {
+    dialog.id == id
+      and dialog.item == item
+      and dialog.is_shown()
+      and every later in at + 1..@open.size { not @open[later].is_shown() }
   }
 }
 

@@ -70,6 +70,10 @@ pub spec fn Reader.has_line(self, number: Int, item: Item) -> Bool {
   any line in @lines { line.number == number and line.item == item }
 }
 
+pub spec fn Reader.is_at_end(self) -> Bool {
+  @at == @lines.size - 1 and @offset == @lines[@at].item.length() - 1
+}
+
 pub fn Reader.gaze(self) -> Gaze { Gaze { line: @lines[@at].item, offset: @offset } }
 
 pub fn Reader.line_number(self) -> Size { @lines[@at].number }
