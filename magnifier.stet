@@ -256,6 +256,11 @@ pub fn Magnifier.dialog_opened(
 
 // If the person is still at the dialog, the view returns to where they were before it.
 pub fn Magnifier.dialog_closed(edit self, id: Int) {
+  claim not @is_open(id) and not (@camera.subject is :dialog(followed, _) and followed == id)
+  claim if (old self).is_away_from_dialog(id) {
+    identical(@camera, old @camera) and identical(@attention, old @attention)
+  }
+
   attended = @dialogs.attended(@camera.subject, @destination(), @attention.keyboard_place())
   dialog = @dialogs.remove(id) else return
   if attended == id and dialog.came_from is some(bookmark) {
@@ -374,6 +379,18 @@ internal spec fn Magnifier.reader(self) -> Reader? { @reader }
 internal spec fn Magnifier.is_at_rest(self) -> Bool { not @camera.is_in_jump() }
 
 internal spec fn Magnifier.is_open(self, id: Int) -> Bool { @dialogs.has(id) }
+
+// Whether a caret or a focus has left a dialog depends on where it came from, and isn't said here.
+spec fn Magnifier.is_away_from_dialog(self, id: Int) -> Bool {
+  dialog = @dialogs.place_of(id) else return true
+  match @camera.subject {
+    :nothing => not dialog.rect.overlaps(@destination())
+    :pointer(point) => not dialog.rect.contains(point.pixel())
+    :text(gaze) => not dialog.rect.contains(gaze.line.rect)
+    :dialog(other, _) => other != id
+    :caret(_) | :focus(_) => false
+  }
+}
 
 spec fn Magnifier.is_busy(self) -> Bool { @is_reading() or @attention.is_typing() }
 

@@ -176,6 +176,20 @@ pub fn type_and_meet_dialog(
   _ = lens.advance(pause)
 }
 
+// Closing a dialog that the view is still on returns exactly to the spot before it.
+pub fn open_and_close(edit lens: Magnifier, id: Int, dialog: Item, pause: Interval) -> Bool {
+  proved require lens.is_at_rest(), not lens.is_open(id)
+
+  claim result
+
+  spot = lens.destination()
+  lens.dialog_opened(id, dialog.rect, dialog.direction)
+  if lens.is_dialog_waiting() or on_screen(dialog.rect, lens.screen()) is none { return true }
+  _ = lens.advance(pause)
+  lens.dialog_closed(id)
+  lens.destination() == spot and lens.following() == :nothing
+}
+
 // Reading never gets past a pixel of a line, and never ends by itself, until it has shown that
 // pixel. Anything may happen meanwhile, other than skipping lines or starting again.
 pub fn read_through(

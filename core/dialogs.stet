@@ -52,6 +52,10 @@ pub spec fn Dialogs.has(self, id: Int) -> Bool {
   any dialog in @open { dialog.id == id }
 }
 
+pub spec fn Dialogs.place_of(self, id: Int) -> Item? {
+  @open.first_where(dialog => dialog.id == id)?.item
+}
+
 pub spec fn Dialogs.is_newest_shown(self, id: Int, item: Item) -> Bool {
   any at, dialog in @open {
     dialog.id == id
