@@ -1,51 +1,8 @@
 // Generated sessions, judged only by what a caller can see.
 
-import magnifier { Direction, Key, Line, Magnifier, Options, Point, Rect }
+import magnifier { Line, Magnifier, Options, Point, Rect }
 import ./desk { new_lens, screen }
-
-// Places on a coarse grid often coincide, and some are off the screen.
-type Cell = Int where -1 <= it <= 16
-type Id = Int where 0 <= it <= 2
-type Millis = Int where 0 <= it <= 3000
-data Place { x: Cell, y: Cell, width: Cell, height: Cell, direction: Direction }
-
-fn Place.rect(self) -> Rect { Rect(100 * @x, 50 * @y, 50 * @width, 25 * @height) }
-
-type Event =
-  | wait(Millis)
-  | point(Cell, Cell)
-  | click(Cell, Cell)
-  | key(Key)
-  | caret(Place)
-  | focus(Place)
-  | open(Id, Place)
-  | close(Id)
-  | read(List<Place>)
-  | pause
-  | skip(Cell)
-  | back
-  | zoom(Id)
-
-fn play(edit lens: Magnifier, event: Event) {
-  match event {
-    :wait(millis) => _ = lens.advance(millis * 1ms)
-    :point(x, y) => lens.pointer_moved(Point(100 * x, 50 * y))
-    :click(x, y) => lens.pointer_pressed(Point(100 * x, 50 * y))
-    :key(key) => lens.key_pressed(key)
-    :caret(place) => lens.caret_moved(Rect { ..place.rect(), width: 0 }, place.direction)
-    :focus(place) => lens.focus_moved(place.rect(), place.direction)
-    :open(id, place) => lens.dialog_opened(id, place.rect(), place.direction)
-    :close(id) => lens.dialog_closed(id)
-    :read(places) => _ = lens.start_reading(places.map(place => Line {
-      rect: place.rect(),
-      direction: place.direction,
-    }))
-    :pause => lens.pause_reading()
-    :skip(count) => _ = lens.skip_lines(count)
-    :back => _ = lens.go_back()
-    :zoom(level) => lens.set_zoom(100 + 333 * level)
-  }
-}
+import ./events { Event, play }
 
 fn after(events: [Event]) -> Magnifier {
   var lens = new_lens()
@@ -56,17 +13,23 @@ fn after(events: [Event]) -> Magnifier {
 test "left alone, the view comes to rest, and then stays" (events: List<Event>) {
   var lens = after(events)
   while lens.is_reading() { expect screen.contains(lens.advance(1s)) }
-  _ = lens.advance(2s)
-  view = lens.advance(200ms)
+
+  // A pause or a glide may have begun under any of the options.
+  used = [Options {}]
+    + events.filter_map(event => if event is :tune(new) { new.options() } else { none })
+  _ = lens.advance(used.map(options => options.typing_pause).max() else 0s)
+  view = lens.advance(used.map(options => options.glide_time).max() else 0s)
   expect lens.is_settled() and not lens.is_dialog_waiting() and lens.advance(1h) == view
 }
 
-test "only the pointer and the zoom move the view between frames" (events: List<Event>) {
+test "only the pointer, the zoom and a cut move the view between frames" (events: List<Event>) {
   var lens = new_lens()
   for event in events {
     before = lens.view()
     play(edit lens, event)
-    expect event is :wait(_) | :point(_, _) | :click(_, _) | :zoom(_) or lens.view() == before
+    if event is :wait(_) | :point(_) | :click(_) | :zoom(_) { continue }
+    has_cut = lens.options().glide_time == 0s and lens.view() == lens.destination()
+    expect lens.view() == before or has_cut
   }
 }
 
@@ -75,9 +38,7 @@ test "reporting the same thing twice is the same as once" (events: List<Event>) 
   for event in events {
     play(edit once, event)
     play(edit twice, event)
-    if event is :point(_, _) | :caret(_) | :focus(_) | :open(_, _) | :close(_) {
-      play(edit twice, event)
-    }
+    if event is not :wait(_) | :key(_) | :read(_) | :skip(_) | :back { play(edit twice, event) }
 
     expect (twice.view(), twice.destination()) == (once.view(), once.destination())
     expect (twice.following(), twice.previous_spot()) == (once.following(), once.previous_spot())
