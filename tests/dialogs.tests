@@ -168,6 +168,15 @@ test "someone who has left a dialog isn't moved when it closes" {
   expect settle(edit lens) == view_at(101, 600)
 }
 
+test "a caret is only in a dialog if all of it is" {
+  var lens = at_ok_button()
+  (caret, is_inside) = each((caret_at(900, 600), true), (caret_at(899, 600), false))
+  lens.caret_moved(caret)
+  view = settle(edit lens)
+  lens.dialog_closed(1)
+  expect settle(edit lens) == if is_inside { typing_view } else { view }
+}
+
 test "closing a dialog doesn't disturb someone who's reading text elsewhere" {
   var lens = at_ok_button()
 

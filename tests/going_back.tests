@@ -31,6 +31,23 @@ test "going back retraces the jumps, and drops the oldest" {
   expect not lens.go_back()
 }
 
+test "twenty spots are kept by default" {
+  var lens = new_lens()
+  for step in 0..=25 {
+    tab_to(edit lens, 10 * step, 0)
+    _ = settle(edit lens)
+  }
+
+  for step in reverse 5..25 { expect back(edit lens) == view_at(10 * step, 0) }
+  expect not lens.go_back()
+}
+
+test "going back before the view has left takes no time" {
+  var lens = typist()
+  tab_to(edit lens, 900, 500)
+  expect lens.go_back() and lens.is_settled() and lens.view() == typing_view
+}
+
 test "a place that the view never reached isn't a spot" {
   var lens = typist()
   for x in [300, 600, 900] {
@@ -62,6 +79,16 @@ test "typing along a line isn't a jump, and wrapping to the next one is" {
 
   type_to(edit lens, 200, 116)
   expect lens.previous_spot() == view_at(722, 70)
+}
+
+test "a caret's move is a jump once the view goes more than a quarter of its size" {
+  var lens = typist()
+  (across, down, spot) =
+    each((100, 0, middle), (101, 0, typing_view), (0, 50, middle), (0, 51, typing_view))
+
+  // From (418, 224), the caret pushes the view on both axes.
+  type_to(edit lens, 418 + across, 224 + down)
+  expect settle(edit lens) == view_at(140 + across, 70 + down) and lens.previous_spot() == spot
 }
 
 test "after going back, the view stays until the person acts" {

@@ -142,8 +142,34 @@ test "reading starts at the focus, at a dialog, or where it had got to" {
 
 test "a tall caret is on the line through its middle" {
   var lens = typist()
-  lens.caret_moved(Rect(200, 416, 2, 28))
+  lens.caret_moved(Rect(200, 406, 2, 28))
   expect lens.start_reading(lines) and lens.reading_line() == 1
+}
+
+test "a wide caret is in the column through its middle" {
+  direction = Direction.vertical_left_to_right
+  var lens = typist()
+  lens.caret_moved(Rect(406, 200, 28, 2), direction)
+  expect lens.start_reading([400, 420].map(x => Line { rect: Rect(x, 100, 20, 600), direction }))
+  expect lens.reading_line() == 1
+}
+
+test "during a glide back, reading starts where the view is going" {
+  var lens = reader()
+  expect lens.go_back()
+  expect lens.start_reading(lines + [Line { rect: Rect(100, 100, 1000, 20) }])
+  expect lens.reading_line() == 3
+}
+
+test "a line that's thicker than the view is read along the edge where it begins" {
+  var lens = new_lens()
+  (direction, view) = each(
+    (Direction.left_to_right, view_at(440, 100)),
+    (Direction.vertical_right_to_left, view_at(600, 70)),
+  )
+
+  expect lens.start_reading([Line { rect: Rect(500, 100, 500, 500), direction }])
+  expect settle(edit lens) == view
 }
 
 test "a line that's off the screen isn't the nearest, however close it is" {

@@ -145,6 +145,44 @@ test "typing again after a look around brings back the same view" {
   expect settle(edit lens) == typing_view
 }
 
+test "typing again brings back the latest view that shows the whole caret" {
+  var lens = typist()
+  for x in [100, 150, 201] {
+    lens.key_pressed(:command)
+    lens.focus_moved(Rect(x, 300, 400, 200))
+    _ = settle(edit lens)
+  }
+
+  lens.focus_lost()
+  lens.pointer_pressed(Point(1400, 700))
+  _ = settle(edit lens)
+
+  // The view at 201 has only part of it.
+  lens.caret_moved(Rect(200, 400, 8, 16))
+  lens.set_options(Options { margin: 0 })
+  lens.key_pressed(:typing)
+  expect settle(edit lens) == view_at(150, 300)
+}
+
+test "a caret that's reported for every frame doesn't put off the end of a glide" {
+  var lens = typist()
+  for _ in 0..10 {
+    type_to(edit lens, 900, 600)
+    _ = lens.advance(20ms)
+  }
+
+  expect lens.is_settled()
+}
+
+test "new options don't change where a glide is going, if that still suits them" {
+  var lens = typist()
+  type_to(edit lens, 900, 600)
+  destination = lens.destination()
+  _ = lens.advance(50ms)
+  lens.set_options(Options { margin: 0, room_ahead: 0 })
+  expect lens.advance(150ms) == destination and lens.is_settled()
+}
+
 test "asking for more room takes effect without another key" {
   var lens = typist()
   type_to(edit lens, 418, 100)

@@ -1,4 +1,4 @@
-import magnifier { Point, Rect }
+import magnifier { Line, Options, Point, Rect }
 import ./desk { caret_at, new_lens, screen, settle, typing_view, typist }
 
 test "zooming keeps the middle of the view" {
@@ -29,4 +29,27 @@ test "a spot from another zoom is found by its middle" {
   lens.set_zoom(800)
   expect lens.go_back()
   expect settle(edit lens) == Rect(240, 120, 200, 100)
+}
+
+test "zooming keeps the place, however the view got there" {
+  var lens = typist()
+  lens.pointer_pressed(Point(1000, 500))
+  _ = settle(edit lens)
+  match each(0..4) {
+    0 => lens.pointer_moved(Point(1200, 600))
+    1 => { expect lens.go_back() }
+    2 => {
+      lens.pointer_moved(Point(1100, 550))
+      lens.set_options(Options { margin: 50 })
+    }
+    else => {
+      expect lens.start_reading([Line { rect: Rect(500, 600, 900, 20) }])
+    }
+  }
+
+  // With nothing followed, only the remembered place can bring the view back.
+  lens.key_pressed(:command)
+  view = settle(edit lens)
+  for zoom in [100, 400] { lens.set_zoom(zoom) }
+  expect lens.view() == view
 }
