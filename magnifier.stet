@@ -61,6 +61,9 @@ pub type Magnifier {
     @attention.focus == old @attention.focus
   }
   claim every pub method except [set_options] { @options() == (old self).options() }
+  claim every pub method except [set_zoom] {
+    @view().width == (old self).view().width and @view().height == (old self).view().height
+  }
   claim every pub method except [advance, start_reading, skip_lines] {
     identical(@reader, old @reader)
   }
@@ -87,7 +90,7 @@ pub type Magnifier {
 
 // Starts in the middle of the screen. If the screen changes size, make a new Magnifier.
 pub fn Magnifier.new(screen: Screen, zoom: Zoom, options: Options = Options {}) -> Magnifier {
-  claim result.screen() == screen and result.options() == options
+  claim result.screen() == screen and result.options() == options and result.has_zoom(zoom)
 
   Magnifier { camera: Camera(screen, zoom, options), attention: Attention(), dialogs: Dialogs() }
 }
@@ -139,7 +142,11 @@ pub fn Magnifier.is_settled(self) -> Bool { @camera.is_settled() }
 pub fn Magnifier.following(self) -> Following { @camera.subject.kind() }
 
 // Takes effect at once, around the middle of the view, and keeps what's followed in sight.
-pub fn Magnifier.set_zoom(edit self, zoom: Zoom) { @camera.set_zoom(zoom) }
+pub fn Magnifier.set_zoom(edit self, zoom: Zoom) {
+  claim @has_zoom(zoom) and @following() == (old self).following()
+
+  @camera.set_zoom(zoom)
+}
 
 pub fn Magnifier.options(self) -> Options { @camera.options }
 
@@ -368,6 +375,13 @@ fn Magnifier.read_on(edit self, elapsed: Interval) {
 }
 
 // Terms for the claims here and in proved.stet.
+
+// The view is the smallest that fills the screen when it's enlarged by this much.
+spec fn Magnifier.has_zoom(self, zoom: Int) -> Bool {
+  (view, screen) = (@view(), @screen())
+  (view.width - 1) * zoom < screen.width * 100 <= view.width * zoom
+    and (view.height - 1) * zoom < screen.height * 100 <= view.height * zoom
+}
 
 spec fn Magnifier.is_away_from_keys(self) -> Bool {
   @following() == :pointer or @is_reading() or not @attention.activity.uses_keyboard

@@ -49,6 +49,25 @@ pub fn Rect.overlaps(self, other: Rect) -> Bool {
   @x < other.right() and other.x < @right() and @y < other.bottom() and other.y < @bottom()
 }
 
+// Most claims lean on `contains` and `overlaps`, so this says what they mean, pixel by pixel.
+pub proof fn compares_by_pixels(a: Rect, b: Rect, x: Int, y: Int) {
+  require a.width > 0, a.height > 0, b.width > 0, b.height > 0
+
+  claim if a.contains(b) and covers(b, x, y) { covers(a, x, y) }
+  claim if covers(a, b.x, b.y) and covers(a, b.x + b.width - 1, b.y + b.height - 1) {
+    a.contains(b)
+  }
+
+  claim if covers(a, x, y) and covers(b, x, y) { a.overlaps(b) }
+  claim if a.overlaps(b) {
+    covers(a, max(a.x, b.x), max(a.y, b.y)) and covers(b, max(a.x, b.x), max(a.y, b.y))
+  }
+}
+
+spec fn covers(rect: Rect, x: Int, y: Int) -> Bool {
+  rect.x <= x < rect.x + rect.width and rect.y <= y < rect.y + rect.height
+}
+
 // Returns the part of a reported rectangle that's on the screen, which has at least one pixel.
 pub fn on_screen(rect: Rect, screen: Screen) -> Rect? {
   claim if result is some(part) { screen.contains(part) and part.width > 0 and part.height > 0 }
