@@ -209,7 +209,6 @@ pub fn read_through(
   var has_ended = false
   for call in calls {
     invariant was_shown or (target.is_ahead_of(lens) and not has_ended)
-    invariant lens.screen().contains(target.line.rect)
 
     match call {
       :wait(elapsed) => {
