@@ -100,7 +100,11 @@ pub fn Magnifier.advance(edit self, elapsed: Interval) -> Rect {
   claim result == @view()
   claim @has_way_back_to(old self) or ((old self).is_reading() and @is_reading())
   claim if (old self).is_reading() and @has_new_dialog_since(old self) {
-    @has_focus_in_dialog() or @reader is some(reader) and reader.is_at_end()
+    @has_focus_in_dialog() or (@reader is some(reader) and reader.is_at_end())
+  }
+
+  claim if (old @attention).is_typing_after(elapsed) and @has_new_dialog_since(old self) {
+    @has_focus_in_dialog()
   }
 
   @attention.advance(elapsed)
@@ -406,7 +410,7 @@ spec fn Magnifier.is_away_from_dialog(self, id: Int) -> Bool {
   }
 }
 
-spec fn Magnifier.is_busy(self) -> Bool { @is_reading() or @attention.is_typing() }
+spec fn Magnifier.is_busy(self) -> Bool { @is_reading() or @attention.is_typing_after(0s) }
 
 internal spec fn Magnifier.has_focus_in(self, area: Rect) -> Bool {
   @attention.focus is some(focus) and area.contains(focus.rect)

@@ -195,6 +195,7 @@ pub fn open_and_close(edit lens: Magnifier, id: Int, dialog: Item, pause: Interv
 pub fn read_through(
   edit lens: Magnifier,
   lines: [Line],
+  from: Int?,
   target: Target,
   calls: [Call],
 ) -> ProofOnly<Bool> {
@@ -204,7 +205,10 @@ pub fn read_through(
 
   claim result
 
-  has_started = lens.start_reading(lines, from: 0)
+  has_started = lens.start_reading(lines, from)
+  first = from else lens.reading_line() else return proof_only(false)
+  if target.number < first { return proof_only(true) }
+
   spec var was_shown = target.is_shown_by(lens)
   var has_ended = false
   for call in calls {

@@ -142,7 +142,9 @@ pub fn Attention.has_time_for(self, dialog: Item) -> Bool {
   not is_busy or (@focus is some(focus) and dialog.rect.contains(focus.rect))
 }
 
-pub spec fn Attention.is_typing(self) -> Bool { @activity == :typing and @typing_pause_left > 0s }
+pub spec fn Attention.is_typing_after(self, time: Duration) -> Bool {
+  @activity == :typing and @typing_pause_left > time
+}
 
 pub fn Attention.keyboard_place(self) -> KeyboardPlace {
   KeyboardPlace { caret: @caret, focus: @focus }
