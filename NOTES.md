@@ -7,6 +7,10 @@
   it's off the screen, it isn't followed.
 - **How far back does "the previous spot" go?** Several spots are kept, so that two unwanted jumps in
   a row don't lose the person's place.
+- **What if a line is thicker than the view?** Reading pans along it once, at its top or at the side
+  where its columns begin. At such a zoom, rule 7 holds for its length but not for its thickness.
+- **Is a far tap a jump, when the pointer is already followed?** Here it counts as pushing, so the view
+  cuts there, and going back leads to the spot before the pointer took over.
 
 ## Rules that must always hold
 1. The view never leaves the screen, even in the middle of a glide.
@@ -34,7 +38,7 @@
   when the hold ends.
 - Only the newest dialog is shown. If one leads to another and closes first, closing the second
   returns to the spot before both.
-- Where dialogs overlap, the person is at the newest, so closing an older one doesn't move the view.
+- Where dialogs overlap, the person is at the newest, so closing one under it doesn't move the view.
 - The return from a dialog counts as going back, and isn't a jump. It leaves the way back as it was
   before the dialog.
 - When a dialog closes, a caret or a focus that comes back to its old place isn't followed.
