@@ -136,6 +136,18 @@ test "a click takes the view at once" {
   expect settle(edit lens) == view_at(701, 301)
 }
 
+test "after a tap on a touchscreen, a mouse that trembles elsewhere doesn't take the view" {
+  var lens = typist()
+  lens.pointer_pressed(Point(200, 100))
+  type_to(edit lens, 208, 100)
+  _ = lens.advance(1s)
+  lens.pointer_moved(Point(901, 400))
+  expect lens.following() == :caret
+
+  lens.pointer_moved(Point(934, 400))
+  expect lens.following() == :pointer
+}
+
 test "typing again after a look around brings back the same view" {
   var lens = typist()
   type_to(edit lens, 350, 180)
