@@ -445,10 +445,13 @@ internal spec fn Magnifier.is_on_pointer(self, point: Point) -> Bool {
     and if @screen().contains(point.pixel()) { @destination().contains(point.pixel()) }
 }
 
+// The pointer isn't thought to be anywhere outside this area.
+internal spec fn Magnifier.has_pointer_in(self, area: Rect) -> Bool {
+  if @attention.pointer is some(pointer) { area.contains(pointer.pixel()) }
+}
+
 internal spec fn Magnifier.has_left_pointer_in(self, area: Rect) -> Bool {
   @attention.activity != :pointing
-    and @attention.pointer is some(pointer)
-    and area.contains(pointer.pixel())
-    and @attention.anchor is some(anchor)
-    and area.contains(anchor.pixel())
+    and @has_pointer_in(area)
+    and if @attention.anchor is some(anchor) { area.contains(anchor.pixel()) }
 }

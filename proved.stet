@@ -75,13 +75,26 @@ pub fn tab_and_wait(edit lens: Magnifier, reported: Rect, focus: Item) {
 }
 
 // Once a key has been pressed, a pointer that stays in a square as wide as the jitter never moves
-// the view or takes it, whatever else happens short of a click. Returns false if it did.
-pub fn type_with_tremor(edit lens: Magnifier, square: Rect, rest: Point, calls: [Call]) -> Bool {
+// the view or takes it, wherever the person tapped before, and whatever else happens short of a
+// click. Returns false if it did.
+pub fn type_with_tremor(
+  edit lens: Magnifier,
+  square: Rect,
+  rest: Point,
+  taps: [Point],
+  calls: [Call],
+) -> Bool {
   proved require is_within_jitter(square, lens.options()), square.contains(rest.pixel())
 
   claim result and lens.following() != :pointer
 
   lens.pointer_moved(rest)
+  for tap in taps {
+    invariant lens.has_pointer_in(square) and is_within_jitter(square, lens.options())
+
+    lens.pointer_pressed(tap)
+  }
+
   lens.key_pressed(:typing)
   for call in calls {
     invariant lens.has_left_pointer_in(square) and lens.following() != :pointer
