@@ -36,6 +36,7 @@
 - After going back, starting or stopping reading, or a dialog, the pointer is held as after a key.
 - If a held pointer goes past the jitter, as under a palm, jitter is then measured from where it is
   when the hold ends.
+- After a tap away from the pointer, jitter is measured from the pointer's next report.
 - Only the newest dialog is shown. If one leads to another and closes first, closing the second
   returns to the spot before both.
 - Where dialogs overlap, the person is at the newest, so closing one under it doesn't move the view.

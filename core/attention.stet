@@ -72,8 +72,10 @@ fn is_near(a: Point, b: Point, distance: Int) -> Bool {
   (a.x - b.x).abs() <= distance and (a.y - b.y).abs() <= distance
 }
 
+// A tap may or may not bring the mouse's pointer along, so after one, only its next report says
+// where it is.
 pub fn Attention.pointer_pressed(edit self, point: Point) {
-  @pointer = point
+  if @pointer != point { @pointer = none }
   @activity = :pointing
 }
 

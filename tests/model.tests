@@ -20,6 +20,7 @@ pub type Model {
   now: Duration = 0s,
   doing: Doing = :pointing,
   pointer: Point? = none,
+  pointed_at: Point? = none,
   rest: Point? = none,
   is_palm_down: Bool = false,
   held_until: Duration = 0s,
@@ -53,8 +54,8 @@ pub fn Model.apply(edit self, event: Event, before: Magnifier, after: Magnifier)
     :wait(millis) => @wait(millis * 1ms, to, after)
     :point(position) => @move_pointer(position.point(), to)
     :click(position) => {
-      @doing = :pointing
-      @move_pointer(position.point(), to)
+      if @pointer != position.point() { @pointer = none }
+      @point_at(position.point(), to)
     }
     :key(key) => @press(key, to)
     :caret(place) => @move_caret(seen(place, Rect { ..place.rect(), width: 0 }), to)
@@ -119,12 +120,17 @@ fn Model.move_pointer(edit self, point: Point, to: Rect) {
   @rest = rest
   is_far = max((point.x - rest.x).abs(), (point.y - rest.y).abs()) > @options.jitter
   if @doing == :pointing or (is_far and @now >= @held_until) {
-    @doing = :pointing
-    @turn_to(:pointer, to)
+    @point_at(point, to)
   } else if @now < @held_until and (is_far or @is_palm_down) {
     @is_palm_down = true
     @rest = point
   }
+}
+
+fn Model.point_at(edit self, point: Point, to: Rect) {
+  @doing = :pointing
+  @pointed_at = point
+  @turn_to(:pointer, to)
 }
 
 fn Model.press(edit self, key: Key, to: Rect) {
@@ -227,7 +233,7 @@ fn Model.is_at(self, dialog: Dialog, lens: Magnifier) -> Bool {
   Keyboard { caret, focus } = @keyboard
   match @following {
     :nothing => shared_part(@view, area) is not none
-    :pointer => @pointer is some(point) and is_inside(Rect(point.x, point.y, 1, 1), area)
+    :pointer => @pointed_at is some(point) and is_inside(Rect(point.x, point.y, 1, 1), area)
     :caret => caret == dialog.keyboard.caret
       or (is_in(caret, area) and (focus is none or is_in(focus, area)))
     :focus => focus == dialog.keyboard.focus or is_in(focus, area)
