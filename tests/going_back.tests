@@ -68,6 +68,23 @@ test "the way back survives a long wander with the pointer" {
   expect back(edit lens) == typing_view
 }
 
+test "a tap out of sight is a jump, even when the pointer is already followed" {
+  var lens = new_lens()
+  lens.pointer_pressed(Point(200, 100))
+  spot = settle(edit lens)
+  lens.pointer_pressed(Point(1200, 600))
+  expect lens.previous_spot() == spot and lens.view() == spot
+  expect settle(edit lens) == view_at(1001, 501) and back(edit lens) == spot
+}
+
+test "a click in view, or on another monitor, only pushes" {
+  var lens = typist()
+  lens.pointer_pressed(Point(1200, 600))
+  _ = settle(edit lens)
+  lens.pointer_pressed(each(Point(1400, 600), Point(2000, 600)))
+  expect lens.is_settled() and lens.previous_spot() == typing_view
+}
+
 test "typing along a line isn't a jump, and wrapping to the next one is" {
   var lens = typist()
   for x in 200..=1000 by 8 {
