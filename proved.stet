@@ -140,8 +140,8 @@ pub fn press_and_point(edit lens: Magnifier, rest: Point, key: Key, pause: Inter
 }
 
 // Whatever makes the view jump from a spot where it had come to rest, `go_back` returns exactly
-// there. The only moves that aren't jumps are a followed pointer's, a followed caret's small ones,
-// and reading's own.
+// there. The only moves that aren't jumps are a followed pointer's pushes, a followed caret's small
+// ones, and reading's own.
 pub fn jump_and_go_back(edit lens: Magnifier, call: Call) -> Bool {
   proved require lens.is_at_rest()
 
@@ -155,7 +155,10 @@ pub fn jump_and_go_back(edit lens: Magnifier, call: Call) -> Bool {
   to = lens.destination()
   is_small = (to.x - spot.x).abs() <= spot.width / 4 and (to.y - spot.y).abs() <= spot.height / 4
   is_pan = match followed {
-    :pointer => true
+    :pointer => match call {
+      :click(point) => spot.contains(point.pixel()) or not lens.screen().contains(point.pixel())
+      else => call is :pointer(_)
+    }
     :caret => is_small
     :text => call is :wait(_)
     :nothing | :focus | :dialog => false
