@@ -9,8 +9,9 @@
   a row don't lose the person's place.
 - **What if a line is thicker than the view?** Reading pans along it once, at its top or at the side
   where its columns begin. At such a zoom, rule 7 holds for its length but not for its thickness.
-- **Is a far tap a jump, when the pointer is already followed?** Here it counts as pushing, so the view
-  cuts there, and going back leads to the spot before the pointer took over.
+- **Is it a jump when a followed pointer leaps?** A press out of sight is one. A far *move*, as from a
+  pen, counts as pushing, so the view cuts there and leaves no spot. It could be a jump too, but at a
+  high zoom every flick of the mouse would then use up a spot.
 
 ## Rules that must always hold
 1. The view never leaves the screen, even in the middle of a glide.
@@ -24,8 +25,9 @@
 ## Other rules
 - A rectangle that's partly off the screen stands for the part that's on it. One with a negative size,
   or with neither width nor height, counts as off the screen.
-- A jump is a change in what's followed, a move to another focus, dialog or text, or a caret's move
-  of more than a quarter of the view. Pushing with the pointer and going on to the next line aren't.
+- A jump is a change in what's followed, a move to another focus, dialog or text, a press out of
+  sight, or a caret's move of more than a quarter of the view. Pushing with the pointer and going on
+  to the next line aren't.
 - Jumps that follow within one glide (at least 100 ms) count as one, since the places between were
   never seen.
 - A pointer that takes the view from out of sight is put in the middle. After that, it pushes the

@@ -174,7 +174,7 @@ pub fn Magnifier.pointer_pressed(edit self, point: Point) {
   claim @is_on_pointer(point)
 
   @attention.pointer_pressed(point)
-  @camera.follow_pointer(point)
+  @camera.follow_press(point)
 }
 
 // Report a key before what it causes. Leave out the magnifier's own shortcuts, and modifiers that

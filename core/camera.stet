@@ -187,6 +187,12 @@ pub fn Camera.follow_pointer(edit self, point: Point) {
   if @subject is :pointer(_) { @track(:pointer(point)) } else { @follow(:pointer(point)) }
 }
 
+// A press out of sight, such as a tap, is a jump. No push could have led there.
+pub fn Camera.follow_press(edit self, point: Point) {
+  is_out_of_sight = @screen.contains(point.pixel()) and not @destination().contains(point.pixel())
+  if is_out_of_sight { @follow(:pointer(point)) } else { @follow_pointer(point) }
+}
+
 // Glides on to where the person expects to go next, which isn't worth a way back.
 pub fn Camera.carry_on(edit self, subject: Subject) {
   to = @framed(subject, @destination())

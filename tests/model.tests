@@ -53,10 +53,7 @@ pub fn Model.apply(edit self, event: Event, before: Magnifier, after: Magnifier)
   match event {
     :wait(millis) => @wait(millis * 1ms, to, after)
     :point(position) => @move_pointer(position.point(), to)
-    :click(position) => {
-      if @pointer != position.point() { @pointer = none }
-      @point_at(position.point(), to)
-    }
+    :click(position) => @click(position.point(), to)
     :key(key) => @press(key, to)
     :caret(place) => @move_caret(seen(place, Rect { ..place.rect(), width: 0 }), to)
     :hide_caret => @move_caret(none, to)
@@ -125,6 +122,14 @@ fn Model.move_pointer(edit self, point: Point, to: Rect) {
     @is_palm_down = true
     @rest = point
   }
+}
+
+// A press out of sight takes the view anew.
+fn Model.click(edit self, point: Point, to: Rect) {
+  pixel = Rect(point.x, point.y, 1, 1)
+  if is_inside(pixel, screen) and not is_inside(pixel, @view) { @stop_following(:pointer) }
+  if @pointer != point { @pointer = none }
+  @point_at(point, to)
 }
 
 fn Model.point_at(edit self, point: Point, to: Rect) {
