@@ -31,6 +31,14 @@ test "going back retraces the jumps, and drops the oldest" {
   expect not lens.go_back()
 }
 
+test "typing where the view already is doesn't use up a spot" {
+  var lens = new_lens(Options { spots_kept: 1 })
+  tab_to(edit lens, 100, 100)
+  spot = settle(edit lens)
+  type_to(edit lens, 200, 200)
+  expect settle(edit lens) == spot and lens.previous_spot() == middle
+}
+
 test "twenty spots are kept by default" {
   var lens = new_lens()
   for step in 0..=25 {
