@@ -39,6 +39,41 @@ test "typing where the view already is doesn't use up a spot" {
   expect settle(edit lens) == spot and lens.previous_spot() == middle
 }
 
+type Few = Int where 1 <= it <= 4
+type Move = tab_away | type_here | click_here | visit_dialog
+
+test "the last places can all be gone back to, and no more, whatever was done at each" (
+  moves: List<Move>,
+  kept_at_first: Few,
+  kept_at_last: Few,
+) {
+  var lens = new_lens(Options { spots_kept: kept_at_first }), places: List<Rect> = []
+  for move in moves {
+    here = lens.view()
+    match move {
+      :tab_away => {
+        places.push(here)
+        lens.caret_hidden()
+        tab_to(edit lens, 100 * (places.size % 10), 100)
+      }
+      :type_here => type_to(edit lens, here.x + 200, here.y + 100)
+      :click_here => lens.pointer_pressed(Point(here.x + 200, here.y + 100))
+      :visit_dialog => {
+        lens.dialog_opened(1, Rect(1200, 600, 400, 200))
+        _ = lens.advance(5s)
+        lens.dialog_closed(1)
+      }
+    }
+
+    _ = lens.advance(5s)
+  }
+
+  kept = min(kept_at_first, kept_at_last)
+  lens.set_options(Options { spots_kept: kept })
+  for place in places.last_items(kept).reversed() { expect back(edit lens) == place }
+  expect not lens.go_back()
+}
+
 test "twenty spots are kept by default" {
   var lens = new_lens()
   for step in 0..=25 {
