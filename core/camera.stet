@@ -161,7 +161,7 @@ fn Camera.latest_spot_elsewhere(self) -> Rect? {
 // Returns false if there's no spot to go back to.
 pub fn Camera.go_back(edit self) -> Bool {
   spot = @latest_spot_elsewhere() else return false
-  @trail.rewind_to(spot)
+  @trail.rewind_to(spot, @options)
   @glide_back(spot)
   true
 }

@@ -23,11 +23,11 @@ internal fn Trail.advance(edit self, elapsed: Interval) {
 internal fn Trail.is_in_jump(self) -> Bool { @jump_left > 0s }
 
 // Notes a jump from a spot. If an earlier jump is still under way, the person never saw that spot,
-// so the two count as one.
+// so the two count as one. The newest spot is kept as an extra, since the view may stay on it.
 internal fn Trail.jump_from(edit self, spot: Rect, options: Options) {
   if not @is_in_jump() and @spots.last() != spot {
+    @keep_latest(options.spots_kept)
     @spots.push(spot)
-    if @spots.size > options.spots_kept { @spots.remove_range(0, @spots.size - options.spots_kept) }
   }
 
   @jump_left = max(options.glide_time, shortest_jump)
@@ -38,10 +38,17 @@ internal fn Trail.jump_origin(self) -> Rect? {
   if @is_in_jump() { @spots.last() } else { none }
 }
 
-// Forgets the latest visit to a spot, and every spot since.
-internal fn Trail.rewind_to(edit self, spot: Rect) {
+// Forgets the latest visit to a spot, and every spot since. That spot counts among those kept.
+internal fn Trail.rewind_to(edit self, spot: Rect, options: Options) {
   if @spots.find_last_where(each => each == spot) is some(at) { @spots.truncate(at) }
+  @keep_latest(options.spots_kept - 1)
   @jump_left = 0s
+}
+
+fn Trail.keep_latest(edit self, count: Int) {
+  require count >= 0
+
+  if @spots.size > count { @spots.remove_range(0, @spots.size - count) }
 }
 
 internal fn Trail.bookmark(self, spot: Rect) -> Bookmark {

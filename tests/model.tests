@@ -257,7 +257,7 @@ fn Model.turn_to(edit self, following: Following, to: Rect) {
 
   if is_move or following != @following {
     if @now >= @jumping_until and @spots.last() != @view {
-      @spots = copy (@spots + [@view]).last_items(@options.spots_kept)
+      @spots = @spots.last_items(@options.spots_kept) + [@view]
     }
 
     @jumping_until = @now + max(@options.glide_time, 100ms)
@@ -273,7 +273,8 @@ fn Model.stop_following(edit self, following: Following) {
 
 fn Model.go_back(edit self) {
   at = @spots.find_last_where(spot => @resized(spot) != @view) else return
-  @return_to(WayBack { spot: @spots[at], spots: copy @spots[..at] })
+  earlier = @spots[..at].last_items(@options.spots_kept - 1)
+  @return_to(WayBack { spot: @spots[at], spots: copy earlier })
   @begin(:watching)
 }
 
