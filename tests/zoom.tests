@@ -23,6 +23,23 @@ test "zooming out for an overview and in again keeps the place" {
   expect lens.view() == typing_view
 }
 
+test "zooming is around the view as it is, after what was followed is gone" {
+  var lens = typist()
+  lens.set_zoom(1600)
+  lens.caret_hidden()
+  lens.set_zoom(2000)
+  expect lens.view() == Rect(195, 98, 80, 40)
+}
+
+test "changing an option during an overview keeps the place" {
+  var lens = typist()
+  lens.caret_hidden()
+  lens.set_zoom(100)
+  lens.set_options(Options { reading_speed: 60 })
+  lens.set_zoom(400)
+  expect lens.view() == typing_view
+}
+
 test "a spot from another zoom is found by its middle" {
   var lens = typist()
   lens.pointer_pressed(Point(1400, 700))
