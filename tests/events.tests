@@ -1,6 +1,6 @@
 // What generated sessions are made of.
 
-import magnifier { Direction, Key, Line, Magnifier, Options, Percent, Point, Rect }
+import magnifier { Direction, Key, Line, Magnifier, Options, Percent, Point, Rect, Zoom }
 
 // Places on a coarse grid often coincide, and some are off the screen.
 pub type Cell = Int where -1 <= it <= 16
@@ -54,6 +54,8 @@ pub fn Tuning.options(self) -> Options {
   }
 }
 
+pub fn zoom_at(level: Id) -> Zoom { 100 + 333 * level }
+
 pub type Event =
   | wait(Millis)
   | point(Position)
@@ -93,7 +95,7 @@ pub fn play(edit lens: Magnifier, event: Event) {
     :resume => _ = lens.resume_reading()
     :skip(count) => _ = lens.skip_lines(count)
     :back => _ = lens.go_back()
-    :zoom(level) => lens.set_zoom(100 + 333 * level)
+    :zoom(level) => lens.set_zoom(zoom_at(level))
     :tune(tuning) => lens.set_options(tuning.options())
   }
 }

@@ -2,7 +2,7 @@
 
 import magnifier { Line, Magnifier, Options, Point, Rect }
 import ./desk { new_lens, screen }
-import ./events { Event, play }
+import ./events { Event, Id, play, zoom_at }
 
 fn after(events: [Event]) -> Magnifier {
   var lens = new_lens()
@@ -53,6 +53,42 @@ test "going back always moves, and runs out" (events: List<Event>) {
   }
 
   expect not lens.go_back()
+}
+
+// Reports that ask for no move, though they may end what was followed.
+type Idle = shortcut | hide_caret | lose_focus | same_options
+
+fn idle(edit lens: Magnifier, report: Idle) {
+  match report {
+    :shortcut => lens.key_pressed(:command)
+    :hide_caret => lens.caret_hidden()
+    :lose_focus => lens.focus_lost()
+    :same_options => lens.set_options(lens.options())
+  }
+}
+
+test "zooming starts from the view as it is" (events: List<Event>, level: Id, reports: List<Idle>) {
+  var lens = after(events)
+  lens.set_zoom(zoom_at(level))
+  for report in reports { idle(edit lens, report) }
+  view = lens.destination()
+  lens.set_zoom(zoom_at(level))
+  expect lens.view() == view
+}
+
+test "an overview in which nothing moves keeps the place" (
+  events: List<Event>,
+  level: Id,
+  reports: List<Idle>,
+) {
+  var lens = after(events)
+  lens.set_zoom(zoom_at(level))
+  for report in Idle.all { idle(edit lens, report) }
+  view = lens.destination()
+  lens.set_zoom(100)
+  for report in reports { idle(edit lens, report) }
+  lens.set_zoom(zoom_at(level))
+  expect lens.view() == view
 }
 
 test "a closed dialog is never still followed" (events: List<Event>) {
