@@ -124,7 +124,7 @@ pub fn Camera.follow(edit self, subject: Subject) {
 
   to = @framed(subject, @base_for(subject))
   if @is_jump(subject, to) { @trail.jump_from(@destination(), @options) }
-  self = Camera { ..self, subject, glide: @glide_to(to), aim: to }
+  self = Camera { ..self, subject, glide: @glide_to(to), aim: @aim_for(to) }
 }
 
 // Returns the view from which to move as little as possible. For a subject that's out of sight,
@@ -196,19 +196,24 @@ pub fn Camera.follow_press(edit self, point: Point) {
 // Glides on to where the person expects to go next, which isn't worth a way back.
 pub fn Camera.carry_on(edit self, subject: Subject) {
   to = @framed(subject, @destination())
-  self = Camera { ..self, subject, glide: @glide_to(to), aim: to }
+  self = Camera { ..self, subject, glide: @glide_to(to), aim: @aim_for(to) }
 }
 
 // Keeps up with a subject that moves continuously, which a glide would lag behind. A glide that's
 // under way bends toward it, and ends on time.
 pub fn Camera.track(edit self, subject: Subject) {
   to = @framed(subject, @destination())
-  self = Camera { ..self, subject, glide: Glide { ..@glide, to }, aim: to }
+  self = Camera { ..self, subject, glide: Glide { ..@glide, to }, aim: @aim_for(to) }
 }
 
 pub fn Camera.set_zoom(edit self, zoom: Zoom) {
   view = @framed(@subject, centered(zoomed(@screen, zoom), @aim, @screen))
   @glide = Glide.at_rest(view)
+}
+
+// Keeps the aim for just as long as it leads to the view, as it always does in an overview.
+fn Camera.aim_for(self, view: Rect) -> Rect {
+  if @at_this_zoom(@aim) == view { @aim } else { view }
 }
 
 pub fn Camera.set_options(edit self, options: Options) {
@@ -218,7 +223,10 @@ pub fn Camera.set_options(edit self, options: Options) {
 }
 
 // Stops following. A glide that's under way still ends where it was going.
-pub fn Camera.let_go(edit self) { @subject = :nothing }
+pub fn Camera.let_go(edit self) {
+  @subject = :nothing
+  @aim = @aim_for(@destination())
+}
 
 fn Camera.glide_to(self, to: Rect) -> Glide {
   if to == @glide.to { return @glide }
