@@ -104,6 +104,18 @@ test "a dialog that's off the screen is ignored" {
   expect settle(edit lens) == typing_view and lens.following() == :caret
 }
 
+test "a dialog that leaves the screen while it waits isn't shown until it's back" {
+  var lens = typist()
+  lens.key_pressed(:typing)
+  lens.dialog_opened(1, dialog)
+  lens.dialog_opened(1, Rect { ..dialog, x: 2000 })
+  _ = lens.advance(5s)
+  expect settle(edit lens) == typing_view and not lens.is_dialog_waiting()
+
+  lens.dialog_opened(1, dialog)
+  expect settle(edit lens) == dialog_view
+}
+
 test "a dialog that moves while it's followed takes the view along" {
   var lens = typist()
   lens.dialog_opened(1, Rect(0, 0, 600, 300))
