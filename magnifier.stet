@@ -256,6 +256,9 @@ pub fn Magnifier.dialog_opened(
     }
   }
 
+  // One that's yet to be shown is only ever where it was last reported.
+  claim @dialogs.waits_only_at(id, (old self).item(rect, direction))
+
   dialog = @item(rect, direction) else return
   if @camera.subject is :dialog(followed, before) and followed == id and before != dialog {
     @camera.follow(:dialog(id, dialog))

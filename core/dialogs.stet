@@ -56,6 +56,12 @@ pub spec fn Dialogs.place_of(self, id: Int) -> Item? {
   @open.first_where(dialog => dialog.id == id)?.item
 }
 
+pub spec fn Dialogs.waits_only_at(self, id: Int, place: Item?) -> Bool {
+  every dialog in @open {
+    if dialog.id == id and not dialog.is_shown() { place == dialog.item }
+  }
+}
+
 pub spec fn Dialogs.is_newest_shown(self, id: Int, item: Item) -> Bool {
   any at, dialog in @open {
     dialog.id == id
