@@ -41,6 +41,8 @@
 - After a tap away from the pointer, jitter is measured from the pointer's next report.
 - Only the newest dialog is shown. If one leads to another and closes first, closing the second
   returns to the spot before both.
+- A waiting dialog that leaves the screen is forgotten, and is new if it comes back. One that was
+  shown keeps its last place on the screen, so closing it from there still returns.
 - Where dialogs overlap, the person is at the newest, so closing one under it doesn't move the view.
 - The return from a dialog counts as going back, and isn't a jump. It leaves the way back as it was
   before the dialog.

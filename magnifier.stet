@@ -240,7 +240,7 @@ pub fn Magnifier.focus_lost(edit self) {
 }
 
 // Reports a new dialog, under any id that no other open one has. Report the same id again if it
-// moves. One that's off the screen is ignored.
+// moves. One that's off the screen is ignored, and no longer waits to be shown.
 pub fn Magnifier.dialog_opened(
   edit self,
   id: Int,
@@ -259,7 +259,7 @@ pub fn Magnifier.dialog_opened(
   // One that's yet to be shown is only ever where it was last reported.
   claim @dialogs.waits_only_at(id, (old self).item(rect, direction))
 
-  dialog = @item(rect, direction) else return
+  dialog = @item(rect, direction) else return @dialogs.stop_waiting_for(id)
   if @camera.subject is :dialog(followed, before) and followed == id and before != dialog {
     @camera.follow(:dialog(id, dialog))
   }

@@ -82,6 +82,11 @@ pub fn Dialogs.waiting(self) -> (Int, Item)? {
   if newest.is_shown() { none } else { (newest.id, newest.item) }
 }
 
+pub fn Dialogs.stop_waiting_for(edit self, id: Int) {
+  at = @open.find_where(dialog => dialog.id == id) else return
+  if not @open[at].is_shown() { @open.remove(at) }
+}
+
 pub fn Dialogs.mark_shown(edit self, take came_from: Bookmark) {
   if edit @open.last() is some(newest) { newest.came_from = came_from }
 }

@@ -59,7 +59,11 @@ pub fn Model.apply(edit self, event: Event, before: Magnifier, after: Magnifier)
     :hide_caret => @move_caret(none, to)
     :focus(place) => @move_focus(seen(place, place.rect()), to, after)
     :lose_focus => @move_focus(none, to, after)
-    :open(id, place) => if seen(place, place.rect()) is some(item) { @open(id, item, to, after) }
+    :open(id, place) => if seen(place, place.rect()) is some(item) {
+      @open(id, item, to, after)
+    } else {
+      @dialogs.retain(dialog => dialog.id != id or dialog.way_back is not none)
+    }
     :close(id) => @close(id, before)
     :read(places) => {
       lines = places.map(place => seen(place, place.rect()))
