@@ -180,6 +180,31 @@ test "someone who has left a dialog isn't moved when it closes" {
   expect settle(edit lens) == view_at(101, 600)
 }
 
+test "a dialog that closes by itself doesn't take the view from someone who's back at their work" {
+  field = Rect(190, 95, 300, 30)
+  var lens = typist()
+  lens.focus_moved(field)
+  lens.pointer_pressed(Point(300, 700))
+  _ = settle(edit lens)
+  lens.dialog_opened(1, dialog)
+  _ = settle(edit lens)
+
+  // They send a message, or tab away and back. Either leaves the keyboard just where it was.
+  if each(true, false) {
+    for x in [208, 216, 200] { type_to(edit lens, x, 100) }
+  } else {
+    lens.caret_hidden()
+    for focus in [Rect { ..field, y: 130 }, field] {
+      lens.key_pressed(:command)
+      lens.focus_moved(focus)
+    }
+  }
+
+  view = settle(edit lens)
+  lens.dialog_closed(1)
+  expect settle(edit lens) == view
+}
+
 test "a caret is only in a dialog if all of it is" {
   var lens = at_ok_button()
   (caret, is_inside) = each((caret_at(900, 600), true), (caret_at(899, 600), false))
