@@ -419,6 +419,12 @@ internal spec fn Magnifier.has_focus_in(self, area: Rect) -> Bool {
   @attention.focus is some(focus) and area.contains(focus.rect)
 }
 
+internal spec fn Magnifier.has_focus_outside(self, id: Int) -> Bool {
+  @attention.focus is not none
+    and @dialogs.place_of(id) is some(dialog)
+    and not @has_focus_in(dialog.rect)
+}
+
 spec fn Magnifier.has_focus_in_dialog(self) -> Bool {
   @camera.subject is :dialog(_, dialog) and @has_focus_in(dialog.rect)
 }

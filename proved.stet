@@ -206,6 +206,27 @@ pub fn open_and_close(edit lens: Magnifier, id: Int, dialog: Item, pause: Interv
   lens.destination() == spot and lens.following() == :nothing
 }
 
+// Someone whose keys go to an item outside a dialog stays at their caret or focus when it closes.
+pub fn work_beside_dialog(
+  edit lens: Magnifier,
+  id: Int,
+  key: Key,
+  report: Call,
+) -> ProofOnly<Bool> {
+  proved require lens.has_focus_outside(id), report is :caret(_) | :focus(_)
+
+  claim result
+
+  lens.key_pressed(key)
+  make(edit lens, report)
+  spec is_at_work = lens.following() is :caret | :focus and lens.has_focus_outside(id)
+  before = (lens.destination(), lens.following(), lens.previous_spot())
+  lens.dialog_closed(id)
+  proof_only(
+    not is_at_work or (lens.destination(), lens.following(), lens.previous_spot()) == before
+  )
+}
+
 // Reading never gets past a pixel of a line, and never ends by itself, until it has shown that
 // pixel. Anything may happen meanwhile, other than skipping lines or starting again.
 pub fn read_through(
