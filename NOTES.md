@@ -44,6 +44,8 @@
 - A waiting dialog that leaves the screen is forgotten, and is new if it comes back. One that was
   shown keeps its last place on the screen, so closing it from there still returns.
 - Where dialogs overlap, the person is at the newest, so closing one under it doesn't move the view.
+- A caret or a focus that's back in its old place only counts as still at a dialog if the last key
+  went to that dialog.
 - The return from a dialog counts as going back, and isn't a jump. It leaves the way back as it was
   before the dialog.
 - When a dialog closes, a caret or a focus that comes back to its old place isn't followed.

@@ -275,7 +275,7 @@ pub fn Magnifier.dialog_closed(edit self, id: Int) {
     identical(@camera, old @camera) and identical(@attention, old @attention)
   }
 
-  attended = @dialogs.attended(@camera.subject, @destination(), @attention.keyboard_place())
+  attended = @dialogs.attended(@camera.subject, @destination(), @attention)
   dialog = @dialogs.remove(id) else return
   if attended == id and dialog.came_from is some(bookmark) {
     @camera.return_to(bookmark)

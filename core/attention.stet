@@ -2,7 +2,7 @@
 
 import ./camera { Subject }
 import ./framing { Item }
-import ./geometry { Point }
+import ./geometry { Point, Rect }
 import ./glide { Interval, count_down }
 import ./options { Options }
 
@@ -22,6 +22,12 @@ pub table Activity | uses_keyboard: Bool {
 
 pub data KeyboardPlace { caret: Item? = none, focus: Item? = none }
 
+// Says whether keys would go to something in an area, or might, since nothing says where they go.
+pub fn KeyboardPlace.is_in(self, area: Rect) -> Bool {
+  item = @focus else @caret else return true
+  area.contains(item.rect)
+}
+
 pub type Attention {
   pub readonly activity: Activity = :pointing,
   pub readonly pointer: Point? = none,
@@ -34,6 +40,8 @@ pub type Attention {
   typing_pause_left: Interval = 0s,
   pub readonly caret: Item? = none,
   pub readonly focus: Item? = none,
+  // Where the last key went, before it moved anything.
+  pub readonly at_last_key: KeyboardPlace = KeyboardPlace {},
   // The focus has moved since the last key, and the caret was preferred to it.
   is_focus_passed_over: Bool = false,
   // Where the caret and focus are expected back, after a dialog. Their return isn't a move to
@@ -84,6 +92,7 @@ pub fn Attention.pointer_pressed(edit self, point: Point) {
 pub fn Attention.key_pressed(edit self, key: Key, options: Options) -> Item? {
   @leave_pointer(if key == :typing { :typing } else { :commanding }, options)
   @typing_pause_left = options.typing_pause
+  @at_last_key = @keyboard_place()
   if key == :typing { @focused_caret() } else { none }
 }
 

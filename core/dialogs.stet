@@ -1,6 +1,6 @@
 // The dialogs that are open, oldest first, and where the person was before each.
 
-import ./attention { KeyboardPlace }
+import ./attention { Attention, KeyboardPlace }
 import ./camera { Subject }
 import ./framing { Item }
 import ./geometry { Rect }
@@ -17,16 +17,19 @@ pub data Dialog {
 fn Dialog.is_shown(self) -> Bool { @came_from is not none }
 
 // Says whether the person is still at a dialog, so that its closing leaves them looking at nothing.
-// The focus may have been reported back in its old place already.
-fn Dialog.is_attended(self, subject: Subject, view: Rect, keyboard: KeyboardPlace) -> Bool {
+fn Dialog.is_attended(self, subject: Subject, view: Rect, attention: Attention) -> Bool {
   // A caret within the dialog's bounds may belong to the window behind it.
-  has_focus = if keyboard.focus is some(item) { @item.rect.contains(item.rect) } else { true }
+  has_focus = attention.keyboard_place().is_in(@item.rect)
+
+  // The key that closes it may have sent the caret or the focus back to its old place already.
+  had_last_key = attention.at_last_key.is_in(@item.rect)
   match subject {
     :nothing => @item.rect.overlaps(view)
     :pointer(point) => @item.rect.contains(point.pixel())
-    :caret(caret) =>
-      (has_focus and @item.rect.contains(caret.rect)) or @keyboard_before.caret == caret
-    :focus(focus) => @item.rect.contains(focus.rect) or @keyboard_before.focus == focus
+    :caret(caret) => (has_focus and @item.rect.contains(caret.rect))
+      or (had_last_key and @keyboard_before.caret == caret)
+    :focus(focus) =>
+      @item.rect.contains(focus.rect) or (had_last_key and @keyboard_before.focus == focus)
     :dialog(id, _) => @id == id
     :text(gaze) => @item.rect.contains(gaze.line.rect)
   }
@@ -72,8 +75,8 @@ pub spec fn Dialogs.is_newest_shown(self, id: Int, item: Item) -> Bool {
 }
 
 // Returns the id of the dialog that the person is at. Where several overlap, the newest is on top.
-pub fn Dialogs.attended(self, subject: Subject, view: Rect, keyboard: KeyboardPlace) -> Int? {
-  @open.last_where(each => each.is_shown() and each.is_attended(subject, view, keyboard))?.id
+pub fn Dialogs.attended(self, subject: Subject, view: Rect, attention: Attention) -> Int? {
+  @open.last_where(each => each.is_shown() and each.is_attended(subject, view, attention))?.id
 }
 
 // Returns the newest dialog, if it's yet to be shown. Any under it wait until it has closed.

@@ -26,6 +26,7 @@ pub type Model {
   held_until: Duration = 0s,
   typing_until: Duration = 0s,
   keyboard: Keyboard = Keyboard {},
+  last_key_went_to: Keyboard = Keyboard {},
   coming_back: Keyboard = Keyboard {},
   is_focus_owed: Bool = false,
   dialogs: List<Dialog> = [],
@@ -145,6 +146,7 @@ fn Model.point_at(edit self, point: Point, to: Rect) {
 fn Model.press(edit self, key: Key, to: Rect) {
   @begin(if key == :typing { :typing } else { :commanding })
   @typing_until = @now + @options.typing_pause
+  @last_key_went_to = @keyboard
   if key == :typing and @is_caret_in_focus() { @turn_to(:caret, to) }
   @stop_following(:pointer)
 }
@@ -240,12 +242,14 @@ fn Model.is_at(self, dialog: Dialog, lens: Magnifier) -> Bool {
   if dialog.way_back is none { return false }
   area = dialog.place.rect
   Keyboard { caret, focus } = @keyboard
+  target = @last_key_went_to.focus else @last_key_went_to.caret
+  had_key = target is none or is_in(target, area)
   match @following {
     :nothing => shared_part(@view, area) is not none
     :pointer => @pointed_at is some(point) and is_inside(Rect(point.x, point.y, 1, 1), area)
-    :caret => caret == dialog.keyboard.caret
+    :caret => (had_key and caret == dialog.keyboard.caret)
       or (is_in(caret, area) and (focus is none or is_in(focus, area)))
-    :focus => focus == dialog.keyboard.focus or is_in(focus, area)
+    :focus => (had_key and focus == dialog.keyboard.focus) or is_in(focus, area)
     :dialog => @shown_id == dialog.id
     :text => lens.reading_line() is some(number) and is_in(@lines[number], area)
   }
