@@ -152,6 +152,27 @@ test "closing a dialog returns to the spot before it, in any order of reports" {
   expect settle(edit lens) == typing_view and lens.previous_spot() == middle
 }
 
+test "a focus that comes back from a dialog by way of its window isn't left out of sight" {
+  field = Rect(1200, 100, 200, 30)
+  has_caret = each(true, false)
+  var lens = new_lens()
+  lens.key_pressed(:command)
+  lens.focus_moved(field)
+  if has_caret { lens.caret_moved(caret_at(1210, 105)) }
+  _ = settle(edit lens)
+  lens.dialog_opened(1, dialog)
+  lens.caret_hidden()
+  lens.focus_moved(ok_button)
+  _ = settle(edit lens)
+
+  lens.key_pressed(:command)
+  lens.dialog_closed(1)
+  for focus in [page, field] { lens.focus_moved(focus) }
+  if has_caret { lens.caret_moved(caret_at(1210, 105)) }
+  expect settle(edit lens).contains(field)
+    and lens.following() == if has_caret { :caret } else { :focus }
+}
+
 test "closing a dialog by a click returns too, and the resting pointer doesn't undo that" {
   var lens = at_ok_button()
   lens.pointer_pressed(Point(1410, 710))
