@@ -192,6 +192,13 @@ pub fn Magnifier.caret_moved(edit self, rect: Rect, direction: Direction = :left
   claim @attention.caret == (old self).item(rect, direction)
   claim if (old self).is_away_from_keys() { identical(@camera, old @camera) }
 
+  // The view is never left on the focus by a caret that moves.
+  claim if (old self).following() == :focus
+      and @caret() is not none
+      and @caret() != (old self).caret() {
+    @following() == :caret
+  }
+
   caret = @item(rect, direction) else return @caret_hidden()
   deserves_view = @attention.caret_moved(caret)
   if deserves_view or @camera.subject is :caret(_) { @camera.follow(:caret(caret)) }
@@ -218,6 +225,12 @@ pub fn Magnifier.focus_moved(edit self, rect: Rect, direction: Direction = :left
 
   claim if (old self).is_reading() and not @has_focus_in_dialog() {
     @is_reading() and identical(@camera, old @camera)
+  }
+
+  // A followed focus never leaves the view behind, unless the person is typing at a caret.
+  claim if (old self).following() == :focus and @focus() is not none {
+    @following() is :focus | :caret | :dialog
+      or (@attention.activity == :typing and @caret() is not none)
   }
 
   focus = @item(rect, direction) else return @focus_lost()
