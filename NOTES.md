@@ -48,7 +48,8 @@
   went to that dialog.
 - The return from a dialog counts as going back, and isn't a jump. It leaves the way back as it was
   before the dialog.
-- When a dialog closes, a caret or a focus that comes back to its old place isn't followed.
+- When a dialog closes, a caret or a focus that comes straight back to its old place isn't followed.
+  If either goes somewhere else first, both are followed as usual.
 - Reading starts at the line nearest to what's followed, keeps each line in the middle of the view,
   and takes time in proportion to a line's length, even if all of it is in view.
 - A late frame slows reading down, and doesn't skip text.

@@ -8,7 +8,7 @@ pub module
 // A crash would leave the person unable to see the screen.
 must not panic
 
-import ./core/attention { Attention }
+import ./core/attention { Attention, KeyboardPlace }
 import ./core/camera { Camera }
 import ./core/dialogs { Dialogs }
 import ./core/framing { Item, leaves_room, shows }
@@ -44,7 +44,9 @@ pub type Magnifier {
     @attention.activity.uses_keyboard and @attention.caret == caret
   }
   claim if @camera.subject is :focus(focus) {
-    @attention.activity.uses_keyboard and @attention.focus == focus
+    @attention.activity.uses_keyboard
+      and @attention.focus == focus
+      and @attention.expected == KeyboardPlace {}
   }
   claim if @camera.subject is :pointer(_) { @attention.activity == :pointing }
   claim if @camera.subject is :dialog(id, dialog) { @dialogs.is_newest_shown(id, dialog) }

@@ -45,9 +45,10 @@ pub type Attention {
   // The focus has moved since the last key, and the caret was preferred to it.
   is_focus_passed_over: Bool = false,
   // Where the caret and focus are expected back, after a dialog. Their return isn't a move to
-  // follow.
-  expected: KeyboardPlace = KeyboardPlace {},
+  // follow, unless one of them has been somewhere else first, and may have taken the view there.
+  pub readonly expected: KeyboardPlace = KeyboardPlace {},
 }
+  claim if @is_focus_passed_over { @expected == KeyboardPlace {} }
 
 pub fn Attention.new() -> Attention { Attention {} }
 
@@ -118,6 +119,7 @@ fn Attention.leave_pointer(edit self, activity: Activity, options: Options) {
 // Returns whether the caret deserves the view. Callers that poll report the same caret many times.
 pub fn Attention.caret_moved(edit self, caret: Item) -> Bool {
   has_moved = @caret != caret and @expected.caret != caret
+  if has_moved { @expected = KeyboardPlace {} }
   @caret = caret
   has_moved and @activity.uses_keyboard
 }
@@ -133,6 +135,7 @@ pub fn Attention.caret_hidden(edit self) -> Item? {
 // Returns what now deserves the view, if anything does.
 pub fn Attention.focus_moved(edit self, focus: Item) -> Subject? {
   has_moved = @focus != focus and @expected.focus != focus
+  if has_moved { @expected = KeyboardPlace {} }
   @focus = focus
   if not has_moved or not @activity.uses_keyboard { return none }
 

@@ -159,7 +159,7 @@ test "a focus that comes back from a dialog by way of its window isn't left out 
   lens.key_pressed(:command)
   lens.focus_moved(field)
   if has_caret { lens.caret_moved(caret_at(1210, 105)) }
-  _ = settle(edit lens)
+  spot = settle(edit lens)
   lens.dialog_opened(1, dialog)
   lens.caret_hidden()
   lens.focus_moved(ok_button)
@@ -169,8 +169,8 @@ test "a focus that comes back from a dialog by way of its window isn't left out 
   lens.dialog_closed(1)
   for focus in [page, field] { lens.focus_moved(focus) }
   if has_caret { lens.caret_moved(caret_at(1210, 105)) }
-  expect settle(edit lens).contains(field)
-    and lens.following() == if has_caret { :caret } else { :focus }
+  expect settle(edit lens) == if has_caret { spot } else { view_at(1060, 0) }
+  expect lens.following() == if has_caret { :caret } else { :focus }
 }
 
 test "closing a dialog by a click returns too, and the resting pointer doesn't undo that" {

@@ -159,6 +159,7 @@ fn Model.is_caret_in_focus(self) -> Bool {
 
 fn Model.move_caret(edit self, caret: Line?, to: Rect) {
   has_moved = caret != @keyboard.caret and caret != @coming_back.caret
+  if has_moved and caret is not none { @coming_back = Keyboard {} }
   @keyboard.caret = caret
   if caret is none {
     if @is_focus_owed and @is_at_keys() and @keyboard.focus is not none { @turn_to(:focus, to) }
@@ -174,7 +175,9 @@ fn Model.move_focus(edit self, focus: Line?, to: Rect, after: Magnifier) {
   @keyboard.focus = focus
   if focus is none { return @stop_following(:focus) }
 
-  if is_different and focus != @coming_back.focus and @is_at_keys() {
+  has_moved = is_different and focus != @coming_back.focus
+  if has_moved { @coming_back = Keyboard {} }
+  if has_moved and @is_at_keys() {
     @is_focus_owed = @is_caret_in_focus() or (@doing == :typing and @keyboard.caret is not none)
     if @is_caret_in_focus() {
       @turn_to(:caret, to)
