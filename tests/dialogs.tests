@@ -322,3 +322,74 @@ test "an older dialog that moves out from under a newer one doesn't take the vie
   lens.dialog_closed(2)
   expect settle(edit lens) == typing_view and lens.following() == :nothing
 }
+
+const article = Rect(100, 50, 1400, 700)
+const reading_view = Rect(1001, 101, 400, 200)
+const next_step = Rect(100, 500, 300, 150)
+const finish_button = Rect(300, 600, 80, 30)
+
+// Someone who's pointing in the middle of a long article, which has the focus and no caret.
+fn browser() -> Magnifier {
+  var lens = new_lens()
+  lens.focus_moved(article)
+  lens.pointer_pressed(Point(1200, 200))
+  expect lens.advance(5s) == reading_view
+  lens
+}
+
+fn escape_to_article(edit lens: Magnifier, id: Int) -> Rect {
+  _ = lens.advance(5s)
+  lens.key_pressed(:command)
+  lens.dialog_closed(id)
+  lens.focus_moved(article)
+  settle(edit lens)
+}
+
+test "a dialog whose focus was reported first returns to the spot before it" {
+  var lens = browser()
+  if each(true, false) { lens.key_pressed(:command) }
+  lens.focus_moved(ok_button)
+  lens.dialog_opened(1, dialog)
+  expect escape_to_article(edit lens, 1) == reading_view
+}
+
+test "a wizard returns to the spot before it, though the focus never went back between steps" {
+  var lens = browser()
+  lens.dialog_opened(1, dialog)
+  lens.focus_moved(ok_button)
+  _ = lens.advance(5s)
+
+  lens.key_pressed(:typing)
+  if each(true, false) { lens.dialog_closed(1) }
+  lens.dialog_opened(2, next_step)
+  lens.dialog_closed(1)
+  lens.focus_moved(finish_button)
+  expect escape_to_article(edit lens, 2) == reading_view
+}
+
+test "a dialog that waits between two steps of a wizard doesn't lose the way back" {
+  var lens = browser()
+  lens.dialog_opened(1, dialog)
+  lens.focus_moved(ok_button)
+  _ = lens.advance(5s)
+
+  lens.key_pressed(:typing)
+  for id in [2, 3] { lens.dialog_opened(id, next_step) }
+  lens.focus_moved(finish_button)
+  for id in [1, 2] { lens.dialog_closed(id) }
+  expect escape_to_article(edit lens, 3) == reading_view
+}
+
+test "a dialog returns when the focus has left it, and its own caret is yet to be hidden" {
+  var lens = browser()
+  lens.dialog_opened(1, dialog)
+  lens.focus_moved(Rect(950, 500, 300, 20))
+  type_to(edit lens, 960, 502)
+  _ = lens.advance(5s)
+
+  lens.key_pressed(:command)
+  lens.focus_moved(article)
+  lens.dialog_closed(1)
+  lens.caret_hidden()
+  expect settle(edit lens) == reading_view
+}
