@@ -279,7 +279,7 @@ pub fn Magnifier.dialog_opened(
     @camera.follow(:dialog(id, dialog))
   }
 
-  @dialogs.add(id, dialog, @attention.keyboard_place())
+  @dialogs.add(id, dialog, @attention.keyboard_before(dialog))
   @show_waiting_dialog()
 }
 

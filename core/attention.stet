@@ -3,7 +3,7 @@
 import ./camera { Subject }
 import ./framing { Item }
 import ./geometry { Point, Rect }
-import ./glide { Interval, count_down }
+import ./glide { Interval, burst_gap, count_down }
 import ./options { Options }
 
 // `typing` is a key that changes text, such as a letter, Backspace or Enter. `command` is any
@@ -42,6 +42,9 @@ pub type Attention {
   pub readonly focus: Item? = none,
   // Where the last key went, before it moved anything.
   pub readonly at_last_key: KeyboardPlace = KeyboardPlace {},
+  // Where the keyboard belonged before the burst of reports that's under way.
+  before_burst: KeyboardPlace = KeyboardPlace {},
+  burst_left: Interval = 0s,
   // The focus has moved since the last key, and the caret was preferred to it.
   is_focus_passed_over: Bool = false,
   // Where the caret and focus are expected back, after a dialog. Their return isn't a move to
@@ -55,6 +58,7 @@ pub fn Attention.new() -> Attention { Attention {} }
 pub fn Attention.advance(edit self, elapsed: Interval) {
   @pointer_hold_left = count_down(@pointer_hold_left, elapsed)
   @typing_pause_left = count_down(@typing_pause_left, elapsed)
+  @burst_left = count_down(@burst_left, elapsed)
 }
 
 // Returns whether the pointer deserves the view.
@@ -94,6 +98,7 @@ pub fn Attention.key_pressed(edit self, key: Key, options: Options) -> Item? {
   @leave_pointer(if key == :typing { :typing } else { :commanding }, options)
   @typing_pause_left = options.typing_pause
   @at_last_key = @keyboard_place()
+  @burst_left = 0s
   if key == :typing { @focused_caret() } else { none }
 }
 
@@ -118,6 +123,7 @@ fn Attention.leave_pointer(edit self, activity: Activity, options: Options) {
 
 // Returns whether the caret deserves the view. Callers that poll report the same caret many times.
 pub fn Attention.caret_moved(edit self, caret: Item) -> Bool {
+  if @caret != caret { @note_report() }
   has_moved = @caret != caret and @expected.caret != caret
   if has_moved { @expected = KeyboardPlace {} }
   @caret = caret
@@ -127,6 +133,7 @@ pub fn Attention.caret_moved(edit self, caret: Item) -> Bool {
 // Returns the focus if it now deserves the view. So when one key moves the focus and hides the
 // caret, it doesn't matter which is reported first.
 pub fn Attention.caret_hidden(edit self) -> Item? {
+  if @caret is not none { @note_report() }
   @caret = none
   was_passed_over = replace(edit @is_focus_passed_over, false)
   if was_passed_over and @activity.uses_keyboard { @focus } else { none }
@@ -134,6 +141,7 @@ pub fn Attention.caret_hidden(edit self) -> Item? {
 
 // Returns what now deserves the view, if anything does.
 pub fn Attention.focus_moved(edit self, focus: Item) -> Subject? {
+  if @focus != focus { @note_report() }
   has_moved = @focus != focus and @expected.focus != focus
   if has_moved { @expected = KeyboardPlace {} }
   @focus = focus
@@ -147,7 +155,15 @@ pub fn Attention.focus_moved(edit self, focus: Item) -> Subject? {
   if @is_focus_passed_over { none } else { :focus(focus) }
 }
 
-pub fn Attention.focus_lost(edit self) { @focus = none }
+pub fn Attention.focus_lost(edit self) {
+  if @focus is not none { @note_report() }
+  @focus = none
+}
+
+fn Attention.note_report(edit self) {
+  if @burst_left == 0s { @before_burst = @keyboard_home() }
+  @burst_left = burst_gap
+}
 
 // Says whether a dialog may take the view now. It doesn't interrupt, unless the keys are going to
 // it.
@@ -164,8 +180,30 @@ pub fn Attention.keyboard_place(self) -> KeyboardPlace {
   KeyboardPlace { caret: @caret, focus: @focus }
 }
 
+// Where the keyboard is, or is about to be again, if a dialog has just closed.
+fn Attention.keyboard_home(self) -> KeyboardPlace {
+  KeyboardPlace { caret: @expected.caret else @caret, focus: @expected.focus else @focus }
+}
+
+// Where the keyboard will go back to from a dialog that's opening, and may have taken it already.
+pub fn Attention.keyboard_before(self, dialog: Item) -> KeyboardPlace {
+  (home, before) = (@keyboard_home(), @before_burst)
+  if @burst_left == 0s { return home }
+  if has_entered(dialog, before.focus, home.focus)
+      or has_entered(dialog, before.caret, home.caret) {
+    return before
+  }
+
+  KeyboardPlace { caret: home.caret else before.caret, focus: home.focus else before.focus }
+}
+
+fn has_entered(dialog: Item, from: Item?, to: Item?) -> Bool {
+  to != from and to is some(item) and dialog.rect.contains(item.rect)
+}
+
 // The key that closed a dialog may yet move the caret, as a search does, so that's still followed.
 pub fn Attention.return_from_dialog(edit self, before: KeyboardPlace, options: Options) {
   @leave_pointer(if @activity.uses_keyboard { @activity } else { :watching }, options)
   @expected = before
+  @burst_left = 0s
 }

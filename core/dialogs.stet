@@ -17,17 +17,28 @@ pub data Dialog {
 fn Dialog.is_shown(self) -> Bool { @came_from is not none }
 
 // Says whether the person is still at a dialog, so that its closing leaves them looking at nothing.
-fn Dialog.is_attended(self, subject: Subject, view: Rect, attention: Attention) -> Bool {
-  // A caret within the dialog's bounds may belong to the window behind it.
-  has_focus = attention.keyboard_place().is_in(@item.rect)
-
-  // The key that closes it may have sent the caret or the focus back to its old place already.
+fn Dialog.is_attended(
+  self,
+  subject: Subject,
+  view: Rect,
+  attention: Attention,
+  waiting: Rect?,
+) -> Bool {
+  // The key that closes it may already have sent the caret or the focus back to its old place, or
+  // the caret on to a dialog that's waiting.
   had_last_key = attention.at_last_key.is_in(@item.rect)
+
+  // A caret within its bounds is its own if it has the focus, or had it at that key. Any other
+  // belongs to the window behind.
+  owns_caret = attention.keyboard_place().is_in(@item.rect)
+    or (had_last_key and attention.caret == attention.at_last_key.caret)
+
   match subject {
     :nothing => @item.rect.overlaps(view)
     :pointer(point) => @item.rect.contains(point.pixel())
-    :caret(caret) => (has_focus and @item.rect.contains(caret.rect))
+    :caret(caret) => (owns_caret and @item.rect.contains(caret.rect))
       or (had_last_key and @keyboard_before.caret == caret)
+      or (had_last_key and waiting is some(next) and next.contains(caret.rect))
     :focus(focus) =>
       @item.rect.contains(focus.rect) or (had_last_key and @keyboard_before.focus == focus)
     :dialog(id, _) => @id == id
@@ -76,7 +87,10 @@ pub spec fn Dialogs.is_newest_shown(self, id: Int, item: Item) -> Bool {
 
 // Returns the id of the dialog that the person is at. Where several overlap, the newest is on top.
 pub fn Dialogs.attended(self, subject: Subject, view: Rect, attention: Attention) -> Int? {
-  @open.last_where(each => each.is_shown() and each.is_attended(subject, view, attention))?.id
+  waiting = @waiting().map(((_, item)) => item.rect)
+  @open.last_where(
+    each => each.is_shown() and each.is_attended(subject, view, attention, waiting)
+  )?.id
 }
 
 // Returns the newest dialog, if it's yet to be shown. Any under it wait until it has closed.
@@ -95,17 +109,24 @@ pub fn Dialogs.mark_shown(edit self, take came_from: Bookmark) {
 }
 
 // Removes a dialog, and returns it if it may be time to go back from it. If it led to another
-// that's still open, as a step of a wizard does, that one inherits its way back.
+// that's still open, as a step of a wizard does, that one inherits its way back. One that's yet to
+// be shown only inherits the keyboard's place, since it will be shown from wherever the view
+// returns to.
 pub fn Dialogs.remove(edit self, id: Int) -> Dialog? {
   at = try @open.find_where(dialog => dialog.id == id)
   closed = @open.remove(at)
   came_from = try closed.came_from
-  if edit @open.get(at) is some(next)
-      and next.came_from is some(bookmark)
-      and bookmark.spot.overlaps(closed.item.rect) {
-    next.came_from = came_from
-    next.keyboard_before = closed.keyboard_before
-    return none
+  for edit later in @open[at..] {
+    if later.came_from is some(bookmark) {
+      if not bookmark.spot.overlaps(closed.item.rect) { break }
+      later.came_from = came_from
+      later.keyboard_before = closed.keyboard_before
+      return none
+    }
+
+    if later.keyboard_before.is_in(closed.item.rect) {
+      later.keyboard_before = closed.keyboard_before
+    }
   }
 
   closed

@@ -4,6 +4,9 @@ import ./geometry { Pixels, Rect }
 
 pub type Interval = Duration where it >= 0s
 
+// One key often causes a burst of reports, a few frames apart. A gap of this long ends it.
+internal const burst_gap = 100ms
+
 internal fn count_down(left: Interval, elapsed: Interval) -> Interval { max(left - elapsed, 0s) }
 
 // How much of the distance is still to go, where `whole_way` is all of it.

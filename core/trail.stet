@@ -2,11 +2,8 @@
 // then.
 
 import ./geometry { Rect }
-import ./glide { Interval, count_down }
+import ./glide { Interval, burst_gap, count_down }
 import ./options { Options }
-
-// One key often causes several reports, a few frames apart. Even with no glide, they're one jump.
-const shortest_jump = 100ms
 
 internal type Trail { pub readonly spots: List<Rect> = [], jump_left: Interval = 0s }
 
@@ -30,7 +27,8 @@ internal fn Trail.jump_from(edit self, spot: Rect, options: Options) {
     @spots.push(spot)
   }
 
-  @jump_left = max(options.glide_time, shortest_jump)
+  // Even with no glide, a burst of reports is one jump.
+  @jump_left = max(options.glide_time, burst_gap)
 }
 
 // Returns where the jump that's under way began.

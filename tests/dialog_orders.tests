@@ -80,9 +80,11 @@ test "dialogs return to the spot before them, whatever the order of their report
   caret: Timing,
 ) {
   var lens = work.begin()
+  var before = (lens.view(), lens.previous_spot())
   if opening_key is some(key) { lens.key_pressed(key) }
-  _ = lens.advance(each(0s, 1s))
-  before = (lens.destination(), lens.previous_spot())
+
+  // A typing key heads for the caret, which the person only sees if the dialog is slow to come.
+  if each(true, false) { before = (lens.advance(1s), lens.previous_spot()) }
   deliver(edit lens, first.reports(0))
 
   var step = first

@@ -353,6 +353,18 @@ test "a dialog whose focus was reported first returns to the spot before it" {
   expect escape_to_article(edit lens, 1) == reading_view
 }
 
+test "a focus that moves outside a dialog just before it opens is the one that comes back" {
+  var lens = typist()
+  lens.focus_moved(Rect(190, 95, 300, 30))
+  lens.pointer_pressed(Point(1200, 200))
+  _ = lens.advance(5s)
+  lens.focus_moved(article)
+  lens.caret_hidden()
+  lens.dialog_opened(1, dialog)
+  lens.focus_moved(ok_button)
+  expect escape_to_article(edit lens, 1) == reading_view
+}
+
 test "a wizard returns to the spot before it, though the focus never went back between steps" {
   var lens = browser()
   lens.dialog_opened(1, dialog)
@@ -364,6 +376,20 @@ test "a wizard returns to the spot before it, though the focus never went back b
   lens.dialog_opened(2, next_step)
   lens.dialog_closed(1)
   lens.focus_moved(finish_button)
+  expect escape_to_article(edit lens, 2) == reading_view
+}
+
+test "a wizard returns to the spot before it, when the next step's caret comes before its focus" {
+  var lens = browser()
+  lens.dialog_opened(1, dialog)
+  lens.focus_moved(ok_button)
+  _ = lens.advance(5s)
+
+  lens.key_pressed(:typing)
+  lens.dialog_opened(2, next_step)
+  lens.caret_moved(caret_at(130, 555))
+  lens.dialog_closed(1)
+  lens.focus_moved(Rect(120, 550, 200, 30))
   expect escape_to_article(edit lens, 2) == reading_view
 }
 

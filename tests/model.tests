@@ -13,6 +13,15 @@ data Keyboard { caret: Line? = none, focus: Line? = none }
 data WayBack { spot: Rect, spots: List<Rect> }
 data Dialog { id: Int, place: Line, keyboard: Keyboard, way_back: WayBack? = none }
 
+fn Keyboard.or_else(self, other: Keyboard) -> Keyboard {
+  Keyboard { caret: @caret else other.caret, focus: @focus else other.focus }
+}
+
+fn Keyboard.may_be_in(self, area: Rect) -> Bool {
+  target = @focus else @caret
+  target is none or is_in(target, area)
+}
+
 pub type Model {
   pub readonly following: Following = :nothing,
   pub readonly view: Rect = middle,
@@ -27,6 +36,8 @@ pub type Model {
   typing_until: Duration = 0s,
   keyboard: Keyboard = Keyboard {},
   last_key_went_to: Keyboard = Keyboard {},
+  before_burst: Keyboard = Keyboard {},
+  burst_until: Duration = 0s,
   coming_back: Keyboard = Keyboard {},
   is_focus_owed: Bool = false,
   dialogs: List<Dialog> = [],
@@ -147,6 +158,7 @@ fn Model.press(edit self, key: Key, to: Rect) {
   @begin(if key == :typing { :typing } else { :commanding })
   @typing_until = @now + @options.typing_pause
   @last_key_went_to = @keyboard
+  @burst_until = @now
   if key == :typing and @is_caret_in_focus() { @turn_to(:caret, to) }
   @stop_following(:pointer)
 }
@@ -157,7 +169,13 @@ fn Model.is_caret_in_focus(self) -> Bool {
   shared_part(caret.rect, focus.rect) is not none
 }
 
+fn Model.go_on_with_burst(edit self) {
+  if @now >= @burst_until { @before_burst = @coming_back.or_else(@keyboard) }
+  @burst_until = @now + 100ms
+}
+
 fn Model.move_caret(edit self, caret: Line?, to: Rect) {
+  if caret != @keyboard.caret { @go_on_with_burst() }
   has_moved = caret != @keyboard.caret and caret != @coming_back.caret
   if has_moved and caret is not none { @coming_back = Keyboard {} }
   @keyboard.caret = caret
@@ -172,6 +190,7 @@ fn Model.move_caret(edit self, caret: Line?, to: Rect) {
 
 fn Model.move_focus(edit self, focus: Line?, to: Rect, after: Magnifier) {
   is_different = focus != @keyboard.focus
+  if is_different { @go_on_with_burst() }
   @keyboard.focus = focus
   if focus is none { return @stop_following(:focus) }
 
@@ -203,7 +222,14 @@ fn Model.open(edit self, id: Int, place: Line, to: Rect, after: Magnifier) {
     @dialogs[at].place = place
     if @following == :dialog and @shown_id == id { @turn_to(:dialog, to) }
   } else {
-    @dialogs.push(Dialog { id, place, keyboard: @keyboard })
+    var keyboard = @coming_back.or_else(@keyboard)
+    if @now < @burst_until {
+      was_taken = (keyboard.focus != @before_burst.focus and is_in(keyboard.focus, place.rect))
+        or (keyboard.caret != @before_burst.caret and is_in(keyboard.caret, place.rect))
+      keyboard = if was_taken { @before_burst } else { keyboard.or_else(@before_burst) }
+    }
+
+    @dialogs.push(Dialog { id, place, keyboard })
   }
 
   @offer_dialog(after)
@@ -230,14 +256,21 @@ fn Model.close(edit self, id: Int, before: Magnifier) {
   is_at_it = @dialogs.find_last_where(dialog => @is_at(dialog, before)) == at
   closed = @dialogs.remove(at)
   way_back = closed.way_back else return
-  if @dialogs.get(at) is some(next)
+  var heir = at
+  while @dialogs.get(heir) is some(waiting) and waiting.way_back is none {
+    if waiting.keyboard.may_be_in(closed.place.rect) { @dialogs[heir].keyboard = closed.keyboard }
+    heir += 1
+  }
+
+  if @dialogs.get(heir) is some(next)
       and next.way_back is some(next_way)
       and shared_part(next_way.spot, closed.place.rect) is not none {
-    @dialogs[at] = Dialog { ..next, keyboard: closed.keyboard, way_back }
+    @dialogs[heir] = Dialog { ..next, keyboard: closed.keyboard, way_back }
   } else if is_at_it {
     @return_to(way_back)
     @begin(if @is_at_keys() { @doing } else { :watching })
     @coming_back = closed.keyboard
+    @burst_until = @now
   }
 }
 
@@ -245,13 +278,14 @@ fn Model.is_at(self, dialog: Dialog, lens: Magnifier) -> Bool {
   if dialog.way_back is none { return false }
   area = dialog.place.rect
   Keyboard { caret, focus } = @keyboard
-  target = @last_key_went_to.focus else @last_key_went_to.caret
-  had_key = target is none or is_in(target, area)
+  had_key = @last_key_went_to.may_be_in(area)
   match @following {
     :nothing => shared_part(@view, area) is not none
     :pointer => @pointed_at is some(point) and is_inside(Rect(point.x, point.y, 1, 1), area)
     :caret => (had_key and caret == dialog.keyboard.caret)
       or (is_in(caret, area) and (focus is none or is_in(focus, area)))
+      or (is_in(caret, area) and had_key and caret == @last_key_went_to.caret)
+      or (had_key and @is_dialog_waiting() and is_in(caret, @dialogs[@dialogs.size - 1].place.rect))
     :focus => (had_key and focus == dialog.keyboard.focus) or is_in(focus, area)
     :dialog => @shown_id == dialog.id
     :text => lens.reading_line() is some(number) and is_in(@lines[number], area)
