@@ -83,6 +83,10 @@ pub fn on_screen(rect: Rect, screen: Screen) -> Rect? {
     result == Rect { ..rect, x: min(rect.x, screen.right() - 1), width: 1 }
   }
 
+  claim if rect.height == 0 and rect.width > 0 and screen.contains(rect) {
+    result == Rect { ..rect, y: min(rect.y, screen.bottom() - 1), height: 1 }
+  }
+
   // Accessibility interfaces give a rectangle of zeros for "unknown". Following it would throw the
   // view into a corner.
   if rect.width == 0 and rect.height == 0 { return none }
