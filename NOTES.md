@@ -1,17 +1,30 @@
 # Notes
 
 ## Open questions about the spec
+- **Should closing a dialog return, if the person had left it for a while?** Here it does. Someone who
+  works for ten minutes beside a Find box, and then clicks it shut, is taken to the spot of ten minutes
+  ago, and the spots since are erased. It could return to where they were just before the click.
+- **Where does going back lead, from an overview?** To the middle of the spot as it was seen. So after
+  zooming all the way out, pointing at something and zooming in, it leads to the middle of the screen.
+  It could lead to the place before the overview.
 - **Should a dialog interrupt typing or reading?** The spec doesn't say. Here it waits for a pause,
   unless it takes the keyboard focus, since keys would then go somewhere that the person can't see.
+  An arrow key ends the wait at once, even in the middle of a correction. It could count as typing.
 - **What if the caret can't be visible?** If it's larger than the view, its beginning is shown. If
   it's off the screen, it isn't followed.
 - **How far back does "the previous spot" go?** Several spots are kept, so that two unwanted jumps in
   a row don't lose the person's place.
 - **What if a line is thicker than the view?** Reading pans along it once, at its top or at the side
-  where its columns begin. At such a zoom, rule 7 holds for its length but not for its thickness.
+  where its columns begin. At such a zoom, rule 7 holds for its length but not for its thickness: at
+  2000% on a screen 1080 high, the bottom quarter of a 72-pixel heading is never shown. It could be
+  read in several passes, or centered.
 - **Is it a jump when a followed pointer leaps?** A press out of sight is one. A far *move*, as from a
   pen, counts as pushing, so the view cuts there and leaves no spot. It could be a jump too, but at a
   high zoom every flick of the mouse would then use up a spot.
+- **Does a change of subject prolong a jump, if it moves nothing?** Here it does. With a glide of 1 s,
+  a field that's tabbed to, typed in and left, each within a second, is seen but leaves no spot.
+- **Is a caret that stands on the far edge of the focused item inside it?** Here it isn't, so typing
+  only goes to it once it moves. It could be, but it may also be a stale caret in the next cell.
 
 ## Rules that must always hold
 1. The view never leaves the screen, even in the middle of a glide.
