@@ -64,7 +64,7 @@
 - When a dialog closes, a caret or a focus that comes straight back to its old place isn't followed.
   If either goes somewhere else first, both are followed as usual.
 - A caret or a focus that moves inside a dialog's bounds less than 100 ms before it opens is taken to
-  be the dialog's own, so its old place is the one before that.
+  be the dialog's own, so its old place is where it was before that burst of reports.
 - Reading starts at the line nearest to what's followed, keeps each line in the middle of the view,
   and takes time in proportion to a line's length, even if all of it is in view.
 - A late frame slows reading down, and doesn't skip text.
