@@ -7,22 +7,8 @@
 - **Where does going back lead, from an overview?** To the middle of the spot as it was seen. So after
   zooming all the way out, pointing at something and zooming in, it leads to the middle of the screen.
   It could lead to the place before the overview.
-- **Should a dialog interrupt typing or reading?** The spec doesn't say. Here it waits for a pause,
-  unless it takes the keyboard focus, since keys would then go somewhere that the person can't see.
-  An arrow key ends the wait at once, even in the middle of a correction. It could count as typing.
-- **What if the caret can't be visible?** If it's larger than the view, its beginning is shown. If
-  it's off the screen, it isn't followed.
-- **How far back does "the previous spot" go?** Several spots are kept, so that two unwanted jumps in
-  a row don't lose the person's place.
-- **What if a line is thicker than the view?** Reading pans along it once, at its top or at the side
-  where its columns begin. At such a zoom, rule 7 holds for its length but not for its thickness: at
-  2000% on a screen 1080 high, the bottom quarter of a 72-pixel heading is never shown. It could be
-  read in several passes, or centered.
-- **Is it a jump when a followed pointer leaps?** A press out of sight is one. A far *move*, as from a
-  pen, counts as pushing, so the view cuts there and leaves no spot. It could be a jump too, but at a
-  high zoom every flick of the mouse would then use up a spot.
-- **Does a change of subject prolong a jump, if it moves nothing?** Here it does. With a glide of 1 s,
-  a field that's tabbed to, typed in and left, each within a second, is seen but leaves no spot.
+- **Should an arrow key end a dialog's wait for a pause in typing?** Here it does, even in the middle
+  of a correction. It could count as typing.
 - **Is a caret that stands on the far edge of the focused item inside it?** Here it isn't, so typing
   only goes to it once it moves. It could be, but it may also be a stale caret in the next cell.
 
@@ -33,16 +19,21 @@
 4. A focused item that's too large to fit is shown from the edge where I start reading it.
 5. A caret or a focus that moves by itself never takes the view while I'm pointing or reading.
 6. After a jump, I can get back to exactly where I was.
-7. Reading shows me all of each line, in order, and skips nothing.
+7. Reading shows me all of each line, in order, and skips nothing. A line that's thicker than the view
+   is read once, along its first edge: its top, or the side where its columns begin.
 
 ## Other rules
 - A rectangle that's partly off the screen stands for the part that's on it. One with a negative size,
   or with neither width nor height, counts as off the screen.
+- A caret that's off the screen isn't followed. Of one that's larger than the view, the beginning is
+  shown.
+- Several spots are kept, so that two unwanted jumps in a row don't lose the person's place.
 - A jump is a change in what's followed, a move to another focus, dialog or text, a press out of
   sight, or a caret's move of more than a quarter of the view. Pushing with the pointer and going on
   to the next line aren't.
 - Jumps that follow within one glide (at least 100 ms) count as one, since the places between were
-  never seen.
+  never seen. A change of subject prolongs a jump, even if it moves nothing.
+- A followed pointer's far move with no press is a push, so the view cuts there and leaves no spot.
 - A pointer that takes the view from out of sight is put in the middle. After that, it pushes the
   view at the margins with no glide.
 - When the view returns to the caret, it prefers a remembered spot that shows it.
@@ -52,6 +43,8 @@
 - If a held pointer goes past the jitter, as under a palm, jitter is then measured from where it is
   when the hold ends.
 - After a tap away from the pointer, jitter is measured from the pointer's next report.
+- A dialog waits for a pause in typing or reading, unless it has the focus, since keys would then go
+  somewhere that the person can't see.
 - Only the newest dialog is shown. If one leads to another and closes first, closing the second
   returns to the spot before both.
 - A waiting dialog that leaves the screen is forgotten, and is new if it comes back. One that was
