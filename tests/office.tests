@@ -1,0 +1,69 @@
+// A screen of 1920 by 1080, seen through a view of 480 by 270, with a document and a Find box.
+
+import magnifier { Magnifier, Point, Rect }
+import ./desk { caret_at }
+
+pub const screen = Rect(0, 0, 1920, 1080)
+pub const document = Rect(100, 100, 1300, 900)
+pub const find_box = Rect(1500, 50, 320, 180)
+pub const find_field = Rect(1520, 80, 200, 24)
+pub const close_button = Point(1800, 60)
+
+pub fn view_at(x: Int, y: Int) -> Rect { Rect(x, y, 480, 270) }
+
+// Where the view is at first, and after `start`, `open_find` and `work`.
+pub const middle = view_at(720, 405)
+pub const start_view = view_at(228, 160)
+pub const find_view = view_at(1412, 10)
+pub const work_view = view_at(661, 666)
+
+// Someone who typed near the top of the document a while ago.
+pub fn start() -> Magnifier {
+  var lens = Magnifier(screen, 400)
+  lens.key_pressed(:typing)
+  lens.focus_moved(document)
+  lens.caret_moved(caret_at(300, 200))
+  expect lens.advance(3s) == start_view
+  lens
+}
+
+pub fn open_find(edit lens: Magnifier) {
+  lens.key_pressed(:command)
+  lens.dialog_opened(1, find_box)
+  focus_find(edit lens)
+  expect lens.destination() == find_view
+}
+
+pub fn focus_find(edit lens: Magnifier) {
+  lens.focus_moved(find_field)
+  lens.caret_moved(caret_at(1524, 84))
+  _ = lens.advance(500ms)
+}
+
+// Clicks further down in the document, and types a letter there.
+pub fn work(edit lens: Magnifier) {
+  lens.pointer_pressed(Point(900, 800))
+  lens.focus_moved(document)
+  lens.caret_moved(caret_at(900, 792))
+  _ = lens.advance(500ms)
+  lens.key_pressed(:typing)
+  lens.caret_moved(caret_at(908, 792))
+  expect lens.advance(3s) == work_view
+}
+
+pub fn click(edit lens: Magnifier, point: Point) {
+  lens.pointer_pressed(point)
+  _ = lens.advance(500ms)
+}
+
+pub fn point_at(edit lens: Magnifier, point: Point) {
+  lens.pointer_moved(point)
+  _ = lens.advance(500ms)
+}
+
+// Every spot that going back would lead to, in turn.
+pub fn way_back(lens: Magnifier) -> List<Rect> {
+  var trial = copy lens, spots = List<Rect>()
+  while trial.go_back() { spots.push(trial.destination()) }
+  spots
+}
