@@ -1,9 +1,6 @@
 # Notes
 
 ## Open questions about the spec
-- **Should closing a dialog return, if the person had left it for a while?** Here it does. Someone who
-  works for ten minutes beside a Find box, and then clicks it shut, is taken to the spot of ten minutes
-  ago, and the spots since are erased. It could return to where they were just before the click.
 - **Where does going back lead, from an overview?** To the middle of the spot as it was seen. So after
   zooming all the way out, pointing at something and zooming in, it leads to the middle of the screen.
   It could lead to the place before the overview.
@@ -21,6 +18,7 @@
 6. After a jump, I can get back to exactly where I was.
 7. Reading shows me all of each line, in order, and skips nothing. A line that's thicker than the view
    is read once, along its first edge: its top, or the side where its columns begin.
+8. Closing a dialog never loses the place where I last worked.
 
 ## Other rules
 - A rectangle that's partly off the screen stands for the part that's on it. One with a negative size,
@@ -46,14 +44,22 @@
 - A dialog waits for a pause in typing or reading, unless it has the focus, since keys would then go
   somewhere that the person can't see.
 - Only the newest dialog is shown. If one leads to another and closes first, closing the second
-  returns to the spot before both.
+  returns to the spot before both, or to the last work beside either.
 - A waiting dialog that leaves the screen is forgotten, and is new if it comes back. One that was
   shown keeps its last place on the screen, so closing it from there still returns.
 - Where dialogs overlap, the person is at the newest, so closing one under it doesn't move the view.
 - A caret or a focus that's back in its old place only counts as still at a dialog if the last key
   went to that dialog.
 - The return from a dialog counts as going back, and isn't a jump. It leaves the way back as it was
-  before the dialog.
+  at the place that it returns to.
+- Working elsewhere is a press, reading, or a key after which the view follows a caret or a focus,
+  outside the dialog and every newer one. Moving the pointer and going back aren't work.
+- A caret behind a dialog is outside it, if the focus is. Work in an older dialog no longer counts
+  once that one has closed.
+- If a key in a dialog sends the caret or the focus back to its old place, that's work, unless the
+  dialog closes before the person does anything else.
+- After work elsewhere, the old places of the caret and the focus are where they were for that work.
+  One that had stayed in the dialog keeps the old place that it had before.
 - When a dialog closes, a caret or a focus that comes straight back to its old place isn't followed.
   If either goes somewhere else first, both are followed as usual.
 - A caret or a focus that moves inside a dialog's bounds less than 100 ms before it opens is taken to

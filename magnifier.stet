@@ -10,7 +10,7 @@ must not panic
 
 import ./core/attention { Attention, KeyboardPlace }
 import ./core/camera { Camera }
-import ./core/dialogs { Dialogs }
+import ./core/dialogs { Dialogs, Top, is_on }
 import ./core/framing { Item, leaves_room, shows }
 import ./core/geometry
 import ./core/glide
@@ -109,7 +109,18 @@ pub fn Magnifier.advance(edit self, elapsed: Interval) -> Rect {
     @has_focus_in_dialog()
   }
 
+  claim if (old self).top_dialog() is not none and not (old self).is_reading() {
+    @top_dialog() == (old self).top_dialog()
+      and @camera.subject == old @camera.subject
+      and @destination() == (old self).destination()
+      and not @is_reading()
+  }
+
+  was_in_burst = @attention.is_in_burst()
   @attention.advance(elapsed)
+  if was_in_burst and not @attention.is_in_burst() {
+    @dialogs.keep_work(@attention.keyboard_place())
+  }
 
   // Reading waits for the view to arrive, so the beginning of a line is never missed.
   has_arrived = @is_settled()
@@ -118,6 +129,7 @@ pub fn Magnifier.advance(edit self, elapsed: Interval) -> Rect {
   // This comes first, so that the spot to return to is one that the person has seen.
   @show_waiting_dialog()
   if has_arrived and @is_reading() { @read_on(elapsed) }
+  if @is_reading() { @dialogs.note_work(@camera, @attention) }
   @view()
 }
 
@@ -177,16 +189,23 @@ pub fn Magnifier.pointer_pressed(edit self, point: Point) {
 
   @attention.pointer_pressed(point)
   @camera.follow_press(point)
+  @dialogs.note_work(@camera, @attention)
 }
 
 // Report a key before what it causes. Leave out the magnifier's own shortcuts, and modifiers that
 // are pressed alone.
 pub fn Magnifier.key_pressed(edit self, key: Key) {
+  claim @is_dialog_waiting() == (old self).is_dialog_waiting()
+  claim every id: Int { @dialogs.place_of(id) == (old @dialogs).place_of(id) }
+
   if @attention.key_pressed(key, @options()) is some(caret) {
     @camera.follow(:caret(caret))
   } else if @camera.subject is :pointer(_) {
     @camera.let_go()
   }
+
+  if @following() is :caret | :focus { @dialogs.note_work(@camera, @attention) }
+  @dialogs.key_pressed(@attention.keyboard_place())
 }
 
 // The caret may have no thickness. One that's off the screen counts as hidden.
@@ -203,7 +222,10 @@ pub fn Magnifier.caret_moved(edit self, rect: Rect, direction: Direction = :left
 
   caret = @item(rect, direction) else return @caret_hidden()
   deserves_view = @attention.caret_moved(caret)
-  if deserves_view or @camera.subject is :caret(_) { @camera.follow(:caret(caret)) }
+  if deserves_view or @camera.subject is :caret(_) {
+    @camera.follow(:caret(caret))
+    @dialogs.note_work(@camera, @attention)
+  }
 }
 
 // Reports that there's no caret any more. Don't report its blinking.
@@ -213,6 +235,7 @@ pub fn Magnifier.caret_hidden(edit self) {
 
   if @attention.caret_hidden() is some(focus) {
     @camera.follow(:focus(focus))
+    @dialogs.note_work(@camera, @attention)
   } else if @camera.subject is :caret(_) {
     @camera.let_go()
   }
@@ -238,6 +261,7 @@ pub fn Magnifier.focus_moved(edit self, rect: Rect, direction: Direction = :left
   focus = @item(rect, direction) else return @focus_lost()
   if @attention.focus_moved(focus) is some(subject) {
     @camera.follow(subject)
+    @dialogs.note_work(@camera, @attention)
   } else if @camera.subject is :focus(followed) and followed != focus {
     @camera.let_go()
   }
@@ -271,6 +295,17 @@ pub fn Magnifier.dialog_opened(
     }
   }
 
+  claim if not (old self).is_open(id)
+      and (old self).is_at_rest()
+      and not @is_dialog_waiting()
+      and geometry.on_screen(rect, @screen()) is not none {
+    @top_dialog() is some(top)
+      and top.id == id
+      and top.spot == (old self).destination()
+      and @is_on_dialog(top)
+      and not @is_reading()
+  }
+
   // One that's yet to be shown is only ever where it was last reported.
   claim @dialogs.waits_only_at(id, (old self).item(rect, direction))
 
@@ -283,19 +318,21 @@ pub fn Magnifier.dialog_opened(
   @show_waiting_dialog()
 }
 
-// If the person is still at the dialog, the view returns to where they were before it.
+// If the person is still at the dialog, the view returns to where they last worked elsewhere since
+// it was shown, or else to where they were before it.
 pub fn Magnifier.dialog_closed(edit self, id: Int) {
   claim not @is_open(id) and not (@camera.subject is :dialog(followed, _) and followed == id)
   claim if (old self).is_away_from_dialog(id) {
     identical(@camera, old @camera) and identical(@attention, old @attention)
   }
 
-  attended = @dialogs.attended(@camera.subject, @destination(), @attention)
-  dialog = @dialogs.remove(id) else return
-  if attended == id and dialog.came_from is some(bookmark) {
-    @camera.return_to(bookmark)
-    @attention.return_from_dialog(dialog.keyboard_before, @camera.options)
+  claim if (old self).top_dialog() is some(top) and top.id == id and (old self).is_on_dialog(top) {
+    @following() == :nothing and if @could_show(top.spot) { @destination() == top.spot }
   }
+
+  way_back = @dialogs.close(id, @camera.subject, @destination(), @attention) else return
+  @camera.return_to(way_back.place)
+  @attention.return_from_dialog(way_back.keyboard, @camera.options)
 }
 
 // Whether a dialog is waiting for a pause, which the caller may want to signal with a sound.
@@ -331,6 +368,7 @@ pub fn Magnifier.resume_reading(edit self) -> Bool {
   gaze = @reader?.gaze() else return false
   @camera.follow(:text(gaze))
   @attention.read(@camera.options)
+  @dialogs.note_work(@camera, @attention)
   true
 }
 
@@ -375,7 +413,7 @@ fn Magnifier.item(self, rect: Rect, direction: Direction) -> Item? {
 fn Magnifier.show_waiting_dialog(edit self) {
   (id, dialog) = @dialogs.waiting() else return
   if not @attention.has_time_for(dialog) { return }
-  @dialogs.mark_shown(@camera.bookmark_before(:dialog(id, dialog)))
+  @dialogs.mark_shown(@camera.bookmark_before(:dialog(id, dialog)), @attention.keyboard_place())
   @camera.follow(:dialog(id, dialog))
   @attention.watch(@camera.options)
 }
@@ -414,9 +452,18 @@ internal spec fn Magnifier.focus(self) -> Item? { @attention.focus }
 internal spec fn Magnifier.reader(self) -> Reader? { @reader }
 internal spec fn Magnifier.is_at_rest(self) -> Bool { not @camera.is_in_jump() }
 
+// It's a view of the screen at this zoom.
+spec fn Magnifier.could_show(self, spot: Rect) -> Bool {
+  @screen().contains(spot)
+    and spot.width == @destination().width
+    and spot.height == @destination().height
+}
+
+internal spec fn Magnifier.top_dialog(self) -> Top? { @dialogs.top() }
+spec fn Magnifier.is_on_dialog(self, top: Top) -> Bool { is_on(@camera.subject, top) }
 internal spec fn Magnifier.is_open(self, id: Int) -> Bool { @dialogs.has(id) }
 
-// Whether a caret or a focus has left a dialog depends on where it came from, and isn't said here.
+// At the keyboard, this only covers someone whose focus is outside it, and was at the last key.
 spec fn Magnifier.is_away_from_dialog(self, id: Int) -> Bool {
   dialog = @dialogs.place_of(id) else return true
   match @camera.subject {
@@ -424,7 +471,8 @@ spec fn Magnifier.is_away_from_dialog(self, id: Int) -> Bool {
     :pointer(point) => not dialog.rect.contains(point.pixel())
     :text(gaze) => not dialog.rect.contains(gaze.line.rect)
     :dialog(other, _) => other != id
-    :caret(_) | :focus(_) => false
+    :caret(_) | :focus(_) =>
+      @has_focus_outside(id) and not @attention.at_last_key.is_in(dialog.rect)
   }
 }
 

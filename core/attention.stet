@@ -28,6 +28,21 @@ pub fn KeyboardPlace.is_in(self, area: Rect) -> Bool {
   area.contains(item.rect)
 }
 
+// Says whether the caret belongs to something in an area, and not to the window behind it.
+pub fn KeyboardPlace.has_caret_in(self, area: Rect) -> Bool {
+  @is_in(area) and @caret is some(caret) and area.contains(caret.rect)
+}
+
+// Leaves out what belongs to something in an area.
+pub fn KeyboardPlace.outside(self, area: Rect) -> KeyboardPlace {
+  if not @is_in(area) { return self }
+  KeyboardPlace { caret: if @has_caret_in(area) { none } else { @caret } }
+}
+
+pub fn KeyboardPlace.or_else(self, other: KeyboardPlace) -> KeyboardPlace {
+  KeyboardPlace { caret: @caret else other.caret, focus: @focus else other.focus }
+}
+
 pub type Attention {
   pub readonly activity: Activity = :pointing,
   pub readonly pointer: Point? = none,
@@ -160,6 +175,8 @@ pub fn Attention.focus_lost(edit self) {
   @focus = none
 }
 
+pub fn Attention.is_in_burst(self) -> Bool { @burst_left > 0s }
+
 fn Attention.note_report(edit self) {
   if @burst_left == 0s { @before_burst = @keyboard_home() }
   @burst_left = burst_gap
@@ -181,9 +198,7 @@ pub fn Attention.keyboard_place(self) -> KeyboardPlace {
 }
 
 // Where the keyboard is, or is about to be again, if a dialog has just closed.
-fn Attention.keyboard_home(self) -> KeyboardPlace {
-  KeyboardPlace { caret: @expected.caret else @caret, focus: @expected.focus else @focus }
-}
+fn Attention.keyboard_home(self) -> KeyboardPlace { @expected.or_else(@keyboard_place()) }
 
 // Where the keyboard will go back to from a dialog that's opening, and may have taken it already.
 pub fn Attention.keyboard_before(self, dialog: Item) -> KeyboardPlace {
@@ -194,7 +209,7 @@ pub fn Attention.keyboard_before(self, dialog: Item) -> KeyboardPlace {
     return before
   }
 
-  KeyboardPlace { caret: home.caret else before.caret, focus: home.focus else before.focus }
+  home.or_else(before)
 }
 
 fn has_entered(dialog: Item, from: Item?, to: Item?) -> Bool {

@@ -166,6 +166,9 @@ pub fn Camera.go_back(edit self) -> Bool {
   true
 }
 
+// Marks the spot that the view is at, or heading for.
+pub fn Camera.bookmark(self) -> Bookmark { @trail.bookmark(@destination()) }
+
 // Marks the spot that the view is about to leave for a subject.
 pub fn Camera.bookmark_before(self, subject: Subject) -> Bookmark {
   @trail.bookmark(@origin_for(subject))

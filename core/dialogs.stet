@@ -1,20 +1,38 @@
-// The dialogs that are open, oldest first, and where the person was before each.
+// The dialogs that are open, oldest first, and where the person belongs when each closes.
 
 import ./attention { Attention, KeyboardPlace }
-import ./camera { Subject }
+import ./camera { Camera, Subject }
 import ./framing { Item }
 import ./geometry { Rect }
 import ./trail { Bookmark }
 
-pub data Dialog {
+// A press, reading, or a key after which the view follows a caret or a focus.
+data Work {
+  subject: Subject,
+  place: Bookmark,
+  // The id of the dialog that it was done in.
+  in_dialog: Int?,
+  keyboard: KeyboardPlace = KeyboardPlace {},
+}
+
+pub data WayBack { place: Bookmark, keyboard: KeyboardPlace }
+
+data Dialog {
   id: Int,
   item: Item,
   keyboard_before: KeyboardPlace,
   // The spot that the view left for it, or none if it's yet to be shown.
   came_from: Bookmark? = none,
+  // The last work outside it and every newer dialog, since it was shown.
+  work: Work? = none,
+  // The keyboard's return looks like work until the dialog closes, and is then undone with this.
+  work_at_last_key: Work? = none,
 }
 
 fn Dialog.is_shown(self) -> Bool { @came_from is not none }
+
+// Where the keyboard is expected once it closes.
+fn Dialog.old_keyboard(self) -> KeyboardPlace { @work?.keyboard else @keyboard_before }
 
 // Says whether the person is still at a dialog, so that its closing leaves them looking at nothing.
 fn Dialog.is_attended(
@@ -24,29 +42,46 @@ fn Dialog.is_attended(
   attention: Attention,
   waiting: Rect?,
 ) -> Bool {
-  // The key that closes it may already have sent the caret or the focus back to its old place, or
-  // the caret on to a dialog that's waiting.
-  had_last_key = attention.at_last_key.is_in(@item.rect)
+  if subject == :nothing { return @item.rect.overlaps(view) }
+  @holds(subject, attention) or @has_sent_keyboard_to(subject, attention, waiting)
+}
 
-  // A caret within its bounds is its own if it has the focus, or had it at that key. Any other
-  // belongs to the window behind.
-  owns_caret = attention.keyboard_place().is_in(@item.rect)
-    or (had_last_key and attention.caret == attention.at_last_key.caret)
-
+// A caret within its bounds is its own if it has the focus, or had it at the last key. Any other
+// belongs to the window behind.
+fn Dialog.holds(self, subject: Subject, attention: Attention) -> Bool {
   match subject {
-    :nothing => @item.rect.overlaps(view)
+    :nothing => false
     :pointer(point) => @item.rect.contains(point.pixel())
-    :caret(caret) => (owns_caret and @item.rect.contains(caret.rect))
-      or (had_last_key and @keyboard_before.caret == caret)
-      or (had_last_key and waiting is some(next) and next.contains(caret.rect))
-    :focus(focus) =>
-      @item.rect.contains(focus.rect) or (had_last_key and @keyboard_before.focus == focus)
+    :caret(caret) => attention.keyboard_place().has_caret_in(@item.rect)
+      or (attention.at_last_key.has_caret_in(@item.rect) and attention.at_last_key.caret == caret)
+    :focus(focus) => @item.rect.contains(focus.rect)
     :dialog(id, _) => @id == id
     :text(gaze) => @item.rect.contains(gaze.line.rect)
   }
 }
 
-pub type Dialogs { open: List<Dialog> = [] }
+// The key that closes it may already have sent the caret or the focus back to its old place, or the
+// caret on to a dialog that's waiting.
+fn Dialog.has_sent_keyboard_to(
+  self,
+  subject: Subject,
+  attention: Attention,
+  waiting: Rect?,
+) -> Bool {
+  if not attention.at_last_key.is_in(@item.rect) { return false }
+  home = @work_at_last_key?.keyboard else @keyboard_before
+  match subject {
+    :caret(caret) => home.caret == caret or (waiting is some(next) and next.contains(caret.rect))
+    :focus(focus) => home.focus == focus
+    else => false
+  }
+}
+
+pub type Dialogs {
+  open: List<Dialog> = [],
+  // The latest work, for as long as the reports that it causes may still be coming.
+  ongoing: Work? = none,
+}
   claim every later, dialog in @open {
     every earlier in 0..later { @open[earlier].id != dialog.id }
   }
@@ -55,9 +90,18 @@ pub fn Dialogs.new() -> Dialogs { Dialogs {} }
 
 // Adds a dialog, or updates the place of one that's already open.
 pub fn Dialogs.add(edit self, id: Int, item: Item, keyboard_before: KeyboardPlace) {
-  if edit @open.first_where(dialog => dialog.id == id) is some(known) {
-    known.item = item
+  known = @open.find_where(dialog => dialog.id == id)
+  if known is some(at) and @open[at].item == item { return }
+
+  // Its own caret or focus may have been reported first, and isn't work elsewhere.
+  if @ongoing?.subject is some(:caret(own) | :focus(own)) and item.rect.contains(own.rect) {
+    @ongoing = none
+  }
+
+  if known is some(at) {
+    @open[at].item = item
   } else {
+    @end_work(keyboard_before)
     @open.push(Dialog { id, item, keyboard_before })
   }
 }
@@ -85,12 +129,36 @@ pub spec fn Dialogs.is_newest_shown(self, id: Int, item: Item) -> Bool {
   }
 }
 
-// Returns the id of the dialog that the person is at. Where several overlap, the newest is on top.
-pub fn Dialogs.attended(self, subject: Subject, view: Rect, attention: Attention) -> Int? {
-  waiting = @waiting().map(((_, item)) => item.rect)
-  @open.last_where(
-    each => each.is_shown() and each.is_attended(subject, view, attention, waiting)
-  )?.id
+// The newest dialog, if it has been shown, and the spot that closing it would return to.
+pub spec data Top { id: Int, area: Rect, spot: Rect }
+
+pub spec fn is_on(subject: Subject, top: Top) -> Bool {
+  match subject {
+    :dialog(id, _) => id == top.id
+    :pointer(point) => top.area.contains(point.pixel())
+    else => false
+  }
+}
+
+pub spec fn Dialogs.top(self) -> Top? {
+  newest = try @open.last()
+  came_from = try newest.came_from
+  work = if @ongoing is some(latest) and latest.in_dialog != newest.id {
+    @ongoing
+  } else {
+    newest.work
+  }
+
+  Top { id: newest.id, area: newest.item.rect, spot: work?.place.spot else came_from.spot }
+}
+
+// Only their ways back may differ.
+spec fn are_same_dialogs(these: [Dialog], those: [Dialog]) -> Bool {
+  these.size == those.size and every at, dialog in these {
+    dialog.id == those[at].id
+      and dialog.item == those[at].item
+      and dialog.is_shown() == those[at].is_shown()
+  }
 }
 
 // Returns the newest dialog, if it's yet to be shown. Any under it wait until it has closed.
@@ -101,33 +169,143 @@ pub fn Dialogs.waiting(self) -> (Int, Item)? {
 
 pub fn Dialogs.stop_waiting_for(edit self, id: Int) {
   at = @open.find_where(dialog => dialog.id == id) else return
-  if not @open[at].is_shown() { @open.remove(at) }
+  if not @open[at].is_shown() { _ = @remove(at) }
 }
 
-pub fn Dialogs.mark_shown(edit self, take came_from: Bookmark) {
-  if edit @open.last() is some(newest) { newest.came_from = came_from }
+pub fn Dialogs.mark_shown(edit self, take came_from: Bookmark, keyboard: KeyboardPlace) {
+  claim if (old self).waiting() is some((id, item)) {
+    @top() == Top { id, area: item.rect, spot: came_from.spot }
+  }
+
+  @end_work(keyboard)
+  edit newest = @open.last() else return
+  newest.came_from = came_from
+  newest.work = none
+  newest.work_at_last_key = none
 }
 
-// Removes a dialog, and returns it if it may be time to go back from it. If it led to another
-// that's still open, as a step of a wizard does, that one inherits its way back. One that's yet to
-// be shown only inherits the keyboard's place, since it will be shown from wherever the view
-// returns to.
-pub fn Dialogs.remove(edit self, id: Int) -> Dialog? {
+// Notes that the person is working at what's followed. A caret or a focus that comes in a burst of
+// reports may only be on its way to a dialog, so it doesn't count until `keep_work`.
+pub fn Dialogs.note_work(edit self, camera: Camera, attention: Attention) {
+  claim are_same_dialogs(@open, old @open) and @waiting() == (old self).waiting()
+
+  if @open.is_empty() { return }
+  subject = camera.subject
+  is_passing = attention.is_in_burst() and subject is :caret(_) | :focus(_)
+  if not is_passing { @end_work(attention.keyboard_place()) }
+  in_dialog = @open.last_where(dialog => dialog.holds(subject, attention))?.id
+  @ongoing = Work { subject, place: camera.bookmark(), in_dialog }
+  if not is_passing { @keep_work(attention.keyboard_place()) }
+}
+
+// Makes the ongoing work the way back from each dialog that it's outside. A caret or a focus that
+// has stayed in such a dialog isn't the one that will come back from it.
+pub fn Dialogs.keep_work(edit self, keyboard: KeyboardPlace) {
+  claim are_same_dialogs(@open, old @open) and @waiting() == (old self).waiting()
+  claim @top() == (old self).top() and @ongoing == old @ongoing
+
+  work = @ongoing else return
+  var outside = keyboard
+  for edit dialog in reverse @open {
+    if dialog.id == work.in_dialog { break }
+    outside = outside.outside(dialog.item.rect)
+    dialog.work = Work { ..work, keyboard: outside.or_else(dialog.old_keyboard()) }
+  }
+}
+
+fn Dialogs.end_work(edit self, keyboard: KeyboardPlace) {
+  @keep_work(keyboard)
+  @ongoing = none
+}
+
+pub fn Dialogs.key_pressed(edit self, keyboard: KeyboardPlace) {
+  claim are_same_dialogs(@open, old @open) and @waiting() == (old self).waiting()
+
+  @end_work(keyboard)
+  for edit dialog in @open { dialog.work_at_last_key = dialog.work }
+}
+
+// Removes a dialog, and returns the way back from it if the person is to be taken there. Where
+// several overlap, they're at the newest, which is on top.
+pub fn Dialogs.close(
+  edit self,
+  id: Int,
+  subject: Subject,
+  view: Rect,
+  attention: Attention,
+) -> WayBack? {
+  claim if (old self).top() is some(top) and top.id == id and is_on(subject, top) {
+    result is some(way_back) and way_back.place.spot == top.spot
+  }
+
   at = try @open.find_where(dialog => dialog.id == id)
-  closed = @open.remove(at)
-  came_from = try closed.came_from
-  for edit later in @open[at..] {
-    if later.came_from is some(bookmark) {
-      if not bookmark.spot.overlaps(closed.item.rect) { break }
-      later.came_from = came_from
-      later.keyboard_before = closed.keyboard_before
-      return none
-    }
+  waiting = @waiting().map(((_, item)) => item.rect)
+  attended = @open.find_last_where(
+    each => each.is_shown() and each.is_attended(subject, view, attention, waiting)
+  )
 
-    if later.keyboard_before.is_in(closed.item.rect) {
-      later.keyboard_before = closed.keyboard_before
+  if attended != at {
+    @keep_work(attention.keyboard_place())
+    _ = @remove(at)
+    return none
+  }
+
+  @end_work(attention.keyboard_place())
+  if @open[at].has_sent_keyboard_to(subject, attention, waiting) {
+    for edit dialog in @open { dialog.work = dialog.work_at_last_key }
+  }
+
+  @remove(at)
+}
+
+// Removes a dialog, and returns the way back from it, unless that has passed to another and the
+// person hasn't worked elsewhere. Work that was done in it is no longer a place to return to.
+fn Dialogs.remove(edit self, at: Size) -> WayBack? {
+  require at < @open.size
+
+  claim are_same_dialogs(@open, (old @open)[..at] + (old @open)[at + 1..])
+  claim if at == (old @open).size - 1 and (old @open)[at].came_from is some(came_from) {
+    result is some(way_back)
+      and way_back.place.spot == ((old @open)[at].work?.place.spot else came_from.spot)
+  }
+
+  closed = @open.remove(at)
+  if @ongoing?.in_dialog == closed.id { @ongoing = none }
+  for edit later in @open[at..] {
+    if later.work?.in_dialog == closed.id { later.work = closed.work }
+    if later.work_at_last_key?.in_dialog == closed.id {
+      later.work_at_last_key = closed.work_at_last_key
     }
   }
 
-  closed
+  came_from = try closed.came_from
+  has_heir = pass_on(closed, edit @open[at..])
+  if has_heir and closed.work is none { return none }
+  WayBack { place: closed.work?.place else came_from, keyboard: closed.old_keyboard() }
+}
+
+// If a closed dialog led to another that's still open, as a step of a wizard does, that one
+// inherits its way back, and this returns true. One that's yet to be shown only inherits the
+// keyboard's place, since it will be shown from wherever the view returns to.
+fn pass_on(closed: Dialog, edit newer: [Dialog]) -> Bool {
+  require closed.is_shown()
+
+  claim are_same_dialogs(newer, old newer) and if newer.is_empty() { not result }
+
+  for edit later in newer {
+    if later.came_from is some(bookmark) {
+      if not bookmark.spot.overlaps(closed.item.rect) { return false }
+      later.came_from = closed.came_from
+      later.keyboard_before = closed.keyboard_before
+      later.work = later.work else closed.work
+      later.work_at_last_key = later.work_at_last_key else closed.work_at_last_key
+      return true
+    }
+
+    if later.keyboard_before.is_in(closed.item.rect) {
+      later.keyboard_before = closed.old_keyboard()
+    }
+  }
+
+  false
 }

@@ -11,7 +11,18 @@ type Doing = pointing | typing | commanding | reading | watching
 // A caret, a focus or a dialog has a place and a direction, just as a line does.
 data Keyboard { caret: Line? = none, focus: Line? = none }
 data WayBack { spot: Rect, spots: List<Rect> }
-data Dialog { id: Int, place: Line, keyboard: Keyboard, way_back: WayBack? = none }
+data Work { way_back: WayBack, item: Line?, done_in: Int?, keyboard: Keyboard = Keyboard {} }
+
+data Dialog {
+  id: Int,
+  place: Line,
+  keyboard: Keyboard,
+  way_back: WayBack? = none,
+  work: Work? = none,
+  work_by_last_key: Work? = none,
+}
+
+fn Dialog.old_keyboard(self) -> Keyboard { @work?.keyboard else @keyboard }
 
 fn Keyboard.or_else(self, other: Keyboard) -> Keyboard {
   Keyboard { caret: @caret else other.caret, focus: @focus else other.focus }
@@ -42,6 +53,7 @@ pub type Model {
   is_focus_owed: Bool = false,
   dialogs: List<Dialog> = [],
   shown_id: Int = 0,
+  work: Work? = none,
   lines: List<Line?> = [],
   spots: List<Rect> = [],
   jumping_until: Duration = 0s,
@@ -73,19 +85,19 @@ pub fn Model.apply(edit self, event: Event, before: Magnifier, after: Magnifier)
     :lose_focus => @move_focus(none, to, after)
     :open(id, place) => if seen(place, place.rect()) is some(item) {
       @open(id, item, to, after)
-    } else {
-      @dialogs.retain(dialog => dialog.id != id or dialog.way_back is not none)
+    } else if @dialogs.find_where(each => each.id == id and each.way_back is none) is some(at) {
+      _ = @remove(at)
     }
     :close(id) => @close(id, before)
     :read(places) => {
       lines = places.map(place => seen(place, place.rect()))
       if lines.any(line => line is not none) {
         @lines = lines
-        @read(to)
+        @read(to, after)
       }
     }
     :pause => if @is_reading() { @begin(:watching) }
-    :resume | :skip(_) => if not @lines.is_empty() { @read(to) }
+    :resume | :skip(_) => if not @lines.is_empty() { @read(to, after) }
     :back => @go_back()
     :zoom(_) => @view = to
     :tune(tuning) => {
@@ -118,11 +130,12 @@ fn Model.begin(edit self, doing: Doing) {
 fn Model.is_at_keys(self) -> Bool { @doing is :typing | :commanding }
 
 fn Model.wait(edit self, time: Duration, to: Rect, after: Magnifier) {
+  if @now < @burst_until <= @now + time { @count_work(@keyboard) }
   @now += time
   @offer_dialog(after)
   if not @is_reading() { return }
   @view = to
-  if after.is_reading() { return }
+  if after.is_reading() { return @work_at_line(after) }
   @begin(:watching)
   @offer_dialog(after)
 }
@@ -146,6 +159,7 @@ fn Model.click(edit self, point: Point, to: Rect) {
   if is_inside(pixel, screen) and not is_inside(pixel, @view) { @stop_following(:pointer) }
   if @pointer != point { @pointer = none }
   @point_at(point, to)
+  @work_at(pixel)
 }
 
 fn Model.point_at(edit self, point: Point, to: Rect) {
@@ -161,6 +175,9 @@ fn Model.press(edit self, key: Key, to: Rect) {
   @burst_until = @now
   if key == :typing and @is_caret_in_focus() { @turn_to(:caret, to) }
   @stop_following(:pointer)
+  @work_at_keys()
+  @finish_work(@keyboard)
+  for edit dialog in @dialogs { dialog.work_by_last_key = dialog.work }
 }
 
 fn Model.is_caret_in_focus(self) -> Bool {
@@ -180,11 +197,11 @@ fn Model.move_caret(edit self, caret: Line?, to: Rect) {
   if has_moved and caret is not none { @coming_back = Keyboard {} }
   @keyboard.caret = caret
   if caret is none {
-    if @is_focus_owed and @is_at_keys() and @keyboard.focus is not none { @turn_to(:focus, to) }
+    if @is_focus_owed and @is_at_keys() and @keyboard.focus is not none { @key_to(:focus, to) }
     @is_focus_owed = false
     @stop_following(:caret)
   } else if @following == :caret or (has_moved and @is_at_keys()) {
-    @turn_to(:caret, to)
+    @key_to(:caret, to)
   }
 }
 
@@ -199,11 +216,11 @@ fn Model.move_focus(edit self, focus: Line?, to: Rect, after: Magnifier) {
   if has_moved and @is_at_keys() {
     @is_focus_owed = @is_caret_in_focus() or (@doing == :typing and @keyboard.caret is not none)
     if @is_caret_in_focus() {
-      @turn_to(:caret, to)
+      @key_to(:caret, to)
     } else if @is_focus_owed {
       @stop_following(:focus)
     } else {
-      @turn_to(:focus, to)
+      @key_to(:focus, to)
     }
   } else if is_different {
     @stop_following(:focus)
@@ -212,12 +229,69 @@ fn Model.move_focus(edit self, focus: Line?, to: Rect, after: Magnifier) {
   @offer_dialog(after)
 }
 
-fn Model.read(edit self, to: Rect) {
+fn Model.read(edit self, to: Rect, after: Magnifier) {
   @turn_to(:text, to)
   @begin(:reading)
+  @work_at_line(after)
+}
+
+fn Model.key_to(edit self, following: Following, to: Rect) {
+  @turn_to(following, to)
+  @work_at_keys()
+}
+
+fn Model.work_at_line(edit self, lens: Magnifier) {
+  if lens.reading_line() is some(number) and @lines[number] is some(line) { @work_at(line.rect) }
+}
+
+fn Model.work_at(edit self, rect: Rect) {
+  done_in = @dialogs.last_where(dialog => is_inside(rect, dialog.place.rect))?.id
+  @do_work(Work { way_back: @way_back_at(@view), item: none, done_in })
+}
+
+// Within a burst of reports, only where the keyboard ends up counts.
+fn Model.work_at_keys(edit self) {
+  if @following is not :caret | :focus { return }
+  item = if @following == :caret { @keyboard.caret } else { @keyboard.focus }
+  done_in = @dialogs.last_where(dialog => @has_keys_in(dialog.place.rect))?.id
+  work = Work { way_back: @way_back_at(@view), item, done_in }
+  if @now < @burst_until { @work = work } else { @do_work(work) }
+}
+
+fn Model.do_work(edit self, work: Work) {
+  @count_work(@keyboard)
+  @work = work
+  @count_work(@keyboard)
+}
+
+fn Model.finish_work(edit self, keyboard: Keyboard) {
+  @count_work(keyboard)
+  @work = none
+}
+
+// Work is elsewhere for the dialogs that are newer than the one that it's in.
+fn Model.count_work(edit self, keyboard: Keyboard) {
+  work = @work else return
+  first = (@dialogs.find_where(dialog => dialog.id == work.done_in) else -1) + 1
+  var theirs = keyboard
+  for at in reverse first..@dialogs.size {
+    area = @dialogs[at].place.rect
+    if theirs.may_be_in(area) {
+      theirs = Keyboard { caret: if is_in(theirs.caret, area) { none } else { theirs.caret } }
+    }
+
+    @dialogs[at].work = Work { ..work, keyboard: theirs.or_else(@dialogs[at].old_keyboard()) }
+  }
+}
+
+fn Model.way_back_at(self, spot: Rect) -> WayBack {
+  spots = if @spots.last() == spot { @spots[..@spots.size - 1] } else { @spots[..] }
+  WayBack { spot, spots: copy spots }
 }
 
 fn Model.open(edit self, id: Int, place: Line, to: Rect, after: Magnifier) {
+  is_news = not @dialogs.any(dialog => dialog.id == id and dialog.place == place)
+  if is_news and @work is some(work) and is_in(work.item, place.rect) { @work = none }
   if @dialogs.find_where(dialog => dialog.id == id) is some(at) {
     @dialogs[at].place = place
     if @following == :dialog and @shown_id == id { @turn_to(:dialog, to) }
@@ -229,6 +303,7 @@ fn Model.open(edit self, id: Int, place: Line, to: Rect, after: Magnifier) {
       keyboard = if was_taken { @before_burst } else { keyboard.or_else(@before_burst) }
     }
 
+    @finish_work(keyboard)
     @dialogs.push(Dialog { id, place, keyboard })
   }
 
@@ -244,8 +319,14 @@ fn Model.offer_dialog(edit self, after: Magnifier) {
 
   is_detour = @now < @jumping_until and @following != :dialog
   spot = if is_detour and @spots.last() is some(origin) { @resized(origin) } else { @view }
-  spots = if @spots.last() == spot { @spots[..@spots.size - 1] } else { @spots[..] }
-  @dialogs[newest].way_back = WayBack { spot, spots: copy spots }
+  @finish_work(@keyboard)
+  @dialogs[newest] = Dialog {
+    ..@dialogs[newest],
+    way_back: @way_back_at(spot),
+    work: none,
+    work_by_last_key: none,
+  }
+
   @shown_id = @dialogs[newest].id
   @turn_to(:dialog, after.destination())
   @begin(:watching)
@@ -254,42 +335,86 @@ fn Model.offer_dialog(edit self, after: Magnifier) {
 fn Model.close(edit self, id: Int, before: Magnifier) {
   at = @dialogs.find_where(dialog => dialog.id == id) else return
   is_at_it = @dialogs.find_last_where(dialog => @is_at(dialog, before)) == at
-  closed = @dialogs.remove(at)
+  @count_work(@keyboard)
+  if is_at_it { @work = none }
+  if is_at_it and @has_keyboard_left(@dialogs[at]) {
+    for edit dialog in @dialogs { dialog.work = dialog.work_by_last_key }
+  }
+
+  closed = @remove(at)
   way_back = closed.way_back else return
   var heir = at
   while @dialogs.get(heir) is some(waiting) and waiting.way_back is none {
-    if waiting.keyboard.may_be_in(closed.place.rect) { @dialogs[heir].keyboard = closed.keyboard }
+    if waiting.keyboard.may_be_in(closed.place.rect) {
+      @dialogs[heir].keyboard = closed.old_keyboard()
+    }
+
     heir += 1
   }
 
   if @dialogs.get(heir) is some(next)
       and next.way_back is some(next_way)
       and shared_part(next_way.spot, closed.place.rect) is not none {
-    @dialogs[heir] = Dialog { ..next, keyboard: closed.keyboard, way_back }
-  } else if is_at_it {
-    @return_to(way_back)
-    @begin(if @is_at_keys() { @doing } else { :watching })
-    @coming_back = closed.keyboard
-    @burst_until = @now
+    @dialogs[heir] = Dialog {
+      ..next,
+      keyboard: closed.keyboard,
+      way_back,
+      work: next.work else closed.work,
+      work_by_last_key: next.work_by_last_key else closed.work_by_last_key,
+    }
+
+    if closed.work is none { return }
   }
+
+  if not is_at_it { return }
+  @return_to(closed.work?.way_back else way_back)
+  @begin(if @is_at_keys() { @doing } else { :watching })
+  @coming_back = closed.old_keyboard()
+  @burst_until = @now
+}
+
+// Work in a dialog goes with it.
+fn Model.remove(edit self, at: Size) -> Dialog {
+  gone = @dialogs.remove(at)
+  if @work?.done_in == gone.id { @work = none }
+  for edit dialog in @dialogs {
+    if dialog.work?.done_in == gone.id { dialog.work = gone.work }
+    if dialog.work_by_last_key?.done_in == gone.id {
+      dialog.work_by_last_key = gone.work_by_last_key
+    }
+  }
+
+  gone
 }
 
 fn Model.is_at(self, dialog: Dialog, lens: Magnifier) -> Bool {
   if dialog.way_back is none { return false }
   area = dialog.place.rect
-  Keyboard { caret, focus } = @keyboard
-  had_key = @last_key_went_to.may_be_in(area)
   match @following {
     :nothing => shared_part(@view, area) is not none
     :pointer => @pointed_at is some(point) and is_inside(Rect(point.x, point.y, 1, 1), area)
-    :caret => (had_key and caret == dialog.keyboard.caret)
-      or (is_in(caret, area) and (focus is none or is_in(focus, area)))
-      or (is_in(caret, area) and had_key and caret == @last_key_went_to.caret)
-      or (had_key and @is_dialog_waiting() and is_in(caret, @dialogs[@dialogs.size - 1].place.rect))
-    :focus => (had_key and focus == dialog.keyboard.focus) or is_in(focus, area)
+    :caret | :focus => @has_keys_in(area) or @has_keyboard_left(dialog)
     :dialog => @shown_id == dialog.id
     :text => lens.reading_line() is some(number) and is_in(@lines[number], area)
   }
+}
+
+// The caret or the focus that's followed belongs to a dialog.
+fn Model.has_keys_in(self, area: Rect) -> Bool {
+  Keyboard { caret, focus } = @keyboard
+  if @following == :focus { return is_in(focus, area) }
+  is_left_behind = @last_key_went_to.may_be_in(area) and caret == @last_key_went_to.caret
+  is_in(caret, area) and (focus is none or is_in(focus, area) or is_left_behind)
+}
+
+// A key in the dialog has sent what's followed back to its old place, or on to the next dialog.
+fn Model.has_keyboard_left(self, dialog: Dialog) -> Bool {
+  if not @last_key_went_to.may_be_in(dialog.place.rect) { return false }
+  Keyboard { caret, focus } = @keyboard
+  home = dialog.work_by_last_key?.keyboard else dialog.keyboard
+  is_in_next = @is_dialog_waiting() and is_in(caret, @dialogs[@dialogs.size - 1].place.rect)
+  (@following == :caret and (caret == home.caret or is_in_next))
+    or (@following == :focus and focus == home.focus)
 }
 
 fn Model.turn_to(edit self, following: Following, to: Rect) {
