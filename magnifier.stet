@@ -80,6 +80,12 @@ pub type Magnifier {
       and if @attention.activity == :pointing { old @attention.activity == :pointing }
   }
 
+  // Wherever the keys or reading take the view, outside the newest dialog, that dialog returns
+  // there.
+  claim every pub method except [pointer_moved, set_zoom, set_options, dialog_closed] {
+    if @destination() != (old self).destination() { @has_kept_work() }
+  }
+
   // A dialog only interrupts typing or reading if the focus is wholly inside it.
   claim every pub method except [advance] {
     if (old self).is_busy() and @has_new_dialog_since(old self) { @has_focus_in_dialog() }
@@ -185,7 +191,14 @@ pub fn Magnifier.pointer_moved(edit self, point: Point) {
 
 // Reports a click, a tap or a turn of the wheel, which always gives the view to the pointer.
 pub fn Magnifier.pointer_pressed(edit self, point: Point) {
-  claim @is_on_pointer(point)
+  claim @is_on_pointer(point) and @has_kept_work()
+  claim if (old self).top_dialog() is some(top) {
+    @returns_to(
+      top.id,
+      top.area,
+      if top.area.contains(point.pixel()) { top.spot } else { @destination() },
+    )
+  }
 
   @attention.pointer_pressed(point)
   @camera.follow_press(point)
@@ -195,6 +208,7 @@ pub fn Magnifier.pointer_pressed(edit self, point: Point) {
 // Report a key before what it causes. Leave out the magnifier's own shortcuts, and modifiers that
 // are pressed alone.
 pub fn Magnifier.key_pressed(edit self, key: Key) {
+  claim @has_kept_work() or @following() == :text
   claim @is_dialog_waiting() == (old self).is_dialog_waiting()
   claim every id: Int { @dialogs.place_of(id) == (old @dialogs).place_of(id) }
 
@@ -453,13 +467,31 @@ internal spec fn Magnifier.reader(self) -> Reader? { @reader }
 internal spec fn Magnifier.is_at_rest(self) -> Bool { not @camera.is_in_jump() }
 
 // It's a view of the screen at this zoom.
-spec fn Magnifier.could_show(self, spot: Rect) -> Bool {
+internal spec fn Magnifier.could_show(self, spot: Rect) -> Bool {
   @screen().contains(spot)
     and spot.width == @destination().width
     and spot.height == @destination().height
 }
 
-internal spec fn Magnifier.top_dialog(self) -> Top? { @dialogs.top() }
+// The newest dialog has this id and place, and closing it would return to this spot.
+internal spec fn Magnifier.returns_to(self, id: Int, area: Rect, spot: Rect) -> Bool {
+  @top_dialog() == Top { id, area, spot }
+}
+
+// If what's followed is outside the newest dialog, closing that would return to this view.
+spec fn Magnifier.has_kept_work(self) -> Bool {
+  top = @top_dialog() else return true
+  is_outside = match @camera.subject {
+    :pointer(point) => not top.area.contains(point.pixel())
+    :caret(item) | :focus(item) => not top.area.contains(item.rect)
+    :text(gaze) => not top.area.contains(gaze.line.rect)
+    :nothing | :dialog(_, _) => false
+  }
+
+  if is_outside { top.spot == @destination() }
+}
+
+spec fn Magnifier.top_dialog(self) -> Top? { @dialogs.top() }
 spec fn Magnifier.is_on_dialog(self, top: Top) -> Bool { is_on(@camera.subject, top) }
 internal spec fn Magnifier.is_open(self, id: Int) -> Bool { @dialogs.has(id) }
 

@@ -206,6 +206,32 @@ pub fn open_and_close(edit lens: Magnifier, id: Int, dialog: Item, pause: Interv
   lens.destination() == spot and lens.following() == :nothing
 }
 
+// Work outside the newest dialog makes this view the one to return to, as the calls that do the
+// work claim. Clicking the dialog shut then returns exactly here, wherever the person has pointed
+// or gone back to since.
+pub fn work_and_close(edit lens: Magnifier, id: Int, area: Rect, calls: [Call], button: Point) {
+  proved require lens.returns_to(id, area, lens.destination()), not lens.is_reading()
+  proved require area.contains(button.pixel())
+
+  claim lens.destination() == (old lens).destination()
+
+  spec spot = lens.destination()
+  for call in calls {
+    invariant lens.returns_to(id, area, spot) and lens.could_show(spot) and not lens.is_reading()
+
+    match call {
+      :wait(elapsed) => _ = lens.advance(elapsed)
+      :pointer(point) => lens.pointer_moved(point)
+      :click(point) if area.contains(point.pixel()) => lens.pointer_pressed(point)
+      :back => _ = lens.go_back()
+      else => {}
+    }
+  }
+
+  lens.pointer_pressed(button)
+  lens.dialog_closed(id)
+}
+
 // Someone whose keys go to an item outside a dialog stays at their caret or focus when it closes.
 pub fn work_beside_dialog(
   edit lens: Magnifier,

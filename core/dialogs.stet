@@ -188,6 +188,16 @@ pub fn Dialogs.mark_shown(edit self, take came_from: Bookmark, keyboard: Keyboar
 // reports may only be on its way to a dialog, so it doesn't count until `keep_work`.
 pub fn Dialogs.note_work(edit self, camera: Camera, attention: Attention) {
   claim are_same_dialogs(@open, old @open) and @waiting() == (old self).waiting()
+  claim if (old self).top() is some(top) {
+    is_inside = (old @open)[@open.size - 1].holds(camera.subject, attention)
+    if not is_inside {
+      @top() == Top { ..top, spot: camera.destination() }
+    } else if camera.subject is :pointer(_) {
+      @top() == top
+    }
+  } else {
+    @top() is none
+  }
 
   if @open.is_empty() { return }
   subject = camera.subject
@@ -203,6 +213,11 @@ pub fn Dialogs.note_work(edit self, camera: Camera, attention: Attention) {
 pub fn Dialogs.keep_work(edit self, keyboard: KeyboardPlace) {
   claim are_same_dialogs(@open, old @open) and @waiting() == (old self).waiting()
   claim @top() == (old self).top() and @ongoing == old @ongoing
+  claim if @ongoing is some(latest)
+      and @open.last() is some(newest)
+      and latest.in_dialog != newest.id {
+    newest.work?.place == latest.place
+  }
 
   work = @ongoing else return
   var outside = keyboard
@@ -214,12 +229,15 @@ pub fn Dialogs.keep_work(edit self, keyboard: KeyboardPlace) {
 }
 
 fn Dialogs.end_work(edit self, keyboard: KeyboardPlace) {
+  claim are_same_dialogs(@open, old @open) and @top() == (old self).top() and @ongoing is none
+
   @keep_work(keyboard)
   @ongoing = none
 }
 
 pub fn Dialogs.key_pressed(edit self, keyboard: KeyboardPlace) {
   claim are_same_dialogs(@open, old @open) and @waiting() == (old self).waiting()
+  claim @top() == (old self).top()
 
   @end_work(keyboard)
   for edit dialog in @open { dialog.work_at_last_key = dialog.work }
