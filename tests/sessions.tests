@@ -2,7 +2,7 @@
 
 import magnifier { Line, Magnifier, Options, Point, Rect }
 import ./desk { new_lens, screen }
-import ./events { Event, Id, play, zoom_at }
+import ./events { Event, Id, Position, play, zoom_at }
 
 fn after(events: [Event]) -> Magnifier {
   var lens = new_lens()
@@ -109,4 +109,37 @@ test "the largest screen, the highest zoom and the wildest reports are all handl
   lens.dialog_opened(Int.min_value(), wild)
   expect lens.start_reading([Line { rect: wild }]) == (wild == huge)
   for _ in 0..9 { expect huge.contains(lens.advance(1_000_000h)) }
+}
+
+// A zoom on the way between 433 and an overview.
+type Partway = Int where 101 <= it < 433
+
+test "after any overview, one step back leads to exactly the place before it" (
+  earlier: List<Event>,
+  steps_out: List<Partway>,
+  during: List<Event>,
+  steps_in: List<(Partway, Position?)>,
+) {
+  var lens = after(earlier)
+  for zoom in [766, 433] { lens.set_zoom(zoom) }
+  lens.pointer_pressed(Point(1500, 700))
+  lens.pointer_pressed(Point(300, 100))
+  place = lens.destination()
+
+  for zoom in steps_out.sorted().reversed() { lens.set_zoom(zoom) }
+  lens.set_zoom(100)
+  for event in during {
+    if event is not :zoom(_) { play(edit lens, event) }
+  }
+
+  // A pointer that's followed may go on aiming between the steps.
+  for (zoom, aim) in steps_in.sorted_by(((zoom, _)) => zoom) {
+    lens.set_zoom(zoom)
+    if lens.following() == :pointer and aim is some(position) {
+      lens.pointer_moved(position.point())
+    }
+  }
+
+  lens.set_zoom(433)
+  expect lens.destination() == place or lens.previous_spot() == place
 }
