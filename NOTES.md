@@ -1,9 +1,6 @@
 # Notes
 
 ## Open questions about the spec
-- **Where does going back lead, from an overview?** To the middle of the spot as it was seen. So after
-  zooming all the way out, pointing at something and zooming in, it leads to the middle of the screen.
-  It could lead to the place before the overview.
 - **Should an arrow key end a dialog's wait for a pause in typing?** Here it does, even in the middle
   of a correction. It could count as typing.
 - **Is a caret that stands on the far edge of the focused item inside it?** Here it isn't, so typing
@@ -19,6 +16,7 @@
 7. Reading shows me all of each line, in order, and skips nothing. A line that's thicker than the view
    is read once, along its first edge: its top, or the side where its columns begin.
 8. Closing a dialog never loses the place where I last worked.
+9. After an overview, I can get back to exactly where I was.
 
 ## Other rules
 - A rectangle that's partly off the screen stands for the part that's on it. One with a negative size,
@@ -67,5 +65,14 @@
 - Reading starts at the line nearest to what's followed, keeps each line in the middle of the view,
   and takes time in proportion to a line's length, even if all of it is in view.
 - A late frame slows reading down, and doesn't skip text.
+- Zooming out begins anew once the view moves at a zoom on the way, or something is followed there to
+  a view that isn't centered on the first.
+- Zooming in from an overview goes on, through any pushes of the pointer or reading, until the zoom is
+  back to what it was. Only its last step decides whether it landed somewhere else. The same place is
+  the one before the overview, by its middle, or the last view on the way out.
+- A change of subject during an overview is a jump from the place before it, wherever zooming in lands.
+- A dialog that closes during an overview returns as usual, so zooming in lands where it returned to.
+- A magnifier that begins with an overview has no place before it. Zooming in leaves no spot, and a
+  dialog that opened in it leaves the view where it is when it closes.
 - A spot that was remembered at another zoom is returned to by its middle.
 - A glide that's under way keeps its length when `glide_time` changes.

@@ -193,11 +193,7 @@ pub fn Magnifier.pointer_moved(edit self, point: Point) {
 pub fn Magnifier.pointer_pressed(edit self, point: Point) {
   claim @is_on_pointer(point) and @has_kept_work()
   claim if (old self).top_dialog() is some(top) {
-    @returns_to(
-      top.id,
-      top.area,
-      if top.area.contains(point.pixel()) { top.spot } else { @destination() },
-    )
+    @returns_to(top.id, top.area, if top.area.contains(point.pixel()) { top.spot } else { @spot() })
   }
 
   @attention.pointer_pressed(point)
@@ -315,7 +311,7 @@ pub fn Magnifier.dialog_opened(
       and geometry.on_screen(rect, @screen()) is not none {
     @top_dialog() is some(top)
       and top.id == id
-      and top.spot == (old self).destination()
+      and top.spot == (old self).spot()
       and @is_on_dialog(top)
       and not @is_reading()
   }
@@ -341,7 +337,7 @@ pub fn Magnifier.dialog_closed(edit self, id: Int) {
   }
 
   claim if (old self).top_dialog() is some(top) and top.id == id and (old self).is_on_dialog(top) {
-    @following() == :nothing and if @could_show(top.spot) { @destination() == top.spot }
+    @following() == :nothing and @destination() == (old @camera).view_of(top.spot)
   }
 
   way_back = @dialogs.close(id, @camera.subject, @destination(), @attention) else return
@@ -466,12 +462,7 @@ internal spec fn Magnifier.focus(self) -> Item? { @attention.focus }
 internal spec fn Magnifier.reader(self) -> Reader? { @reader }
 internal spec fn Magnifier.is_at_rest(self) -> Bool { not @camera.is_in_jump() }
 
-// It's a view of the screen at this zoom.
-internal spec fn Magnifier.could_show(self, spot: Rect) -> Bool {
-  @screen().contains(spot)
-    and spot.width == @destination().width
-    and spot.height == @destination().height
-}
+internal spec fn Magnifier.spot(self) -> Rect { @camera.spot() }
 
 // The newest dialog has this id and place, and closing it would return to this spot.
 internal spec fn Magnifier.returns_to(self, id: Int, area: Rect, spot: Rect) -> Bool {
@@ -488,7 +479,7 @@ spec fn Magnifier.has_kept_work(self) -> Bool {
     :nothing | :dialog(_, _) => false
   }
 
-  if is_outside { top.spot == @destination() }
+  if is_outside { top.spot == @spot() }
 }
 
 spec fn Magnifier.top_dialog(self) -> Top? { @dialogs.top() }

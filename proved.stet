@@ -210,14 +210,17 @@ pub fn open_and_close(edit lens: Magnifier, id: Int, dialog: Item, pause: Interv
 // work claim. Clicking the dialog shut then returns exactly here, wherever the person has pointed
 // or gone back to since.
 pub fn work_and_close(edit lens: Magnifier, id: Int, area: Rect, calls: [Call], button: Point) {
-  proved require lens.returns_to(id, area, lens.destination()), not lens.is_reading()
+  proved require lens.returns_to(id, area, lens.spot()), not lens.is_reading()
   proved require area.contains(button.pixel())
 
   claim lens.destination() == (old lens).destination()
 
-  spec spot = lens.destination()
+  spec spot = lens.spot()
+  spec view = lens.destination()
   for call in calls {
-    invariant lens.returns_to(id, area, spot) and lens.could_show(spot) and not lens.is_reading()
+    invariant lens.returns_to(id, area, spot) and not lens.is_reading()
+    invariant lens.screen() == (old lens).screen()
+    invariant lens.view().width == view.width and lens.view().height == view.height
 
     match call {
       :wait(elapsed) => _ = lens.advance(elapsed)

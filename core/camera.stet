@@ -45,6 +45,25 @@ pub spec fn is_framed(subject: Subject, view: Rect, screen: Rect, options: Optio
   }
 }
 
+// The changes of zoom that the person may be in the middle of.
+type Zooming =
+  | over
+  // The view from which they began zooming out, and the one that they've reached.
+  | out(Rect, Rect)
+  // This lasts until they're as close again as they were before it, or turn to something else.
+  | overview(Overview)
+
+data Overview {
+  before: Rect,
+  // The last view on the way out, which is the same place, even if it had to shift to fit the
+  // subject.
+  last_step: Rect,
+  // The spot to note in its place. That's the one before it, until a dialog returns to another.
+  stand_in: Rect,
+  // The last step in landed elsewhere, which the next step may put right.
+  has_left_spot: Bool = false,
+}
+
 pub type Camera {
   pub readonly screen: Screen,
   pub readonly options: Options,
@@ -53,9 +72,14 @@ pub type Camera {
   trail: Trail,
   // The destination before any changes of zoom, so that zooming out and in again comes back to it.
   aim: Rect,
+  zooming: Zooming = :over,
 } where glide.to.width > 0 and glide.to.height > 0 and screen.contains(glide.to)
   claim @screen.contains(Rect { ..@glide.to, x: @glide.from.x, y: @glide.from.y })
   claim is_framed(@subject, @glide.to, @screen, @options)
+
+  // What stands in for an overview is never one itself.
+  claim if @zooming is :out(from, _) { from != @screen }
+  claim if @zooming is :overview(overview) { overview.stand_in != @screen }
 
   // Following the same caret again doesn't move the view.
   claim if @subject is :caret(caret) {
@@ -123,8 +147,44 @@ pub fn Camera.follow(edit self, subject: Subject) {
   }
 
   to = @framed(subject, @base_for(subject))
-  if @is_jump(subject, to) { @trail.jump_from(@destination(), @options) }
+  is_jump = @is_jump(subject, to)
+  spot = @spot()
+
+  // A magnifier that began with an overview has no place before it.
+  if is_jump and spot != @screen { @trail.jump_from(spot, @options) }
+  if not @is_still_zooming(to, is_jump) { @zooming = :over }
   self = Camera { ..self, subject, glide: @glide_to(to), aim: @aim_for(to) }
+}
+
+// The spot to note for where the view is, or is heading.
+pub fn Camera.spot(self) -> Rect {
+  claim @at_this_zoom(result) == @destination()
+    and if result == @screen { @destination() == @screen }
+
+  @spot_for(@destination())
+}
+
+// Where a return to a spot would take the view.
+pub spec fn Camera.view_of(self, spot: Rect) -> Rect {
+  if spot == @screen { @destination() } else { @at_this_zoom(spot) }
+}
+
+// Returns the spot to note for a view. An overview is never one, and nor is a step in from it
+// that's still on the place before.
+fn Camera.spot_for(self, view: Rect) -> Rect {
+  match @zooming {
+    :overview(overview) if @at_this_zoom(overview.stand_in) == view => overview.stand_in
+    else => view
+  }
+}
+
+// Says whether a run of zooms goes on, if a subject is followed to this view.
+fn Camera.is_still_zooming(self, to: Rect, is_jump: Bool) -> Bool {
+  match @zooming {
+    :over => false
+    :out(from, _) => @at_this_zoom(from) == to
+    :overview(_) => to == @screen or (to == @destination() and not is_jump)
+  }
 }
 
 // Returns the view from which to move as little as possible. For a subject that's out of sight,
@@ -167,19 +227,30 @@ pub fn Camera.go_back(edit self) -> Bool {
 }
 
 // Marks the spot that the view is at, or heading for.
-pub fn Camera.bookmark(self) -> Bookmark { @trail.bookmark(@destination()) }
+pub fn Camera.bookmark(self) -> Bookmark { @bookmark_at(@destination()) }
 
 // Marks the spot that the view is about to leave for a subject.
 pub fn Camera.bookmark_before(self, subject: Subject) -> Bookmark {
-  @trail.bookmark(@origin_for(subject))
+  @bookmark_at(@origin_for(subject))
 }
 
+fn Camera.bookmark_at(self, view: Rect) -> Bookmark { @trail.bookmark(@spot_for(view), view) }
+
+// The view stays where it is if the bookmark is of an overview with no place before it.
 pub fn Camera.return_to(edit self, bookmark: Bookmark) {
   @trail.restore(bookmark)
-  @glide_back(bookmark.spot)
+  @glide_back(if bookmark.spot == @screen { @spot() } else { bookmark.spot })
 }
 
 fn Camera.glide_back(edit self, spot: Rect) {
+  require if @zooming is :overview(_) and @destination() == @screen { spot != @screen }
+
+  @zooming = match @zooming {
+    :overview(overview) if @destination() == @screen =>
+      :overview(Overview { ..overview, stand_in: spot })
+    else => :over
+  }
+
   self = Camera { ..self, subject: :nothing, glide: @glide_to(@at_this_zoom(spot)), aim: spot }
 }
 
@@ -210,8 +281,39 @@ pub fn Camera.track(edit self, subject: Subject) {
 }
 
 pub fn Camera.set_zoom(edit self, zoom: Zoom) {
+  left = @destination()
+  from = if @zooming is :out(first, reached) and reached == left { first } else { @spot() }
   view = @framed(@subject, centered(zoomed(@screen, zoom), @aim, @screen))
   @glide = Glide.at_rest(view)
+
+  is_in = is_closer(view, left)
+  if not is_in and not is_closer(left, view) { return }
+  if @zooming is :overview(overview) and (is_in or from == overview.before) {
+    @land(overview)
+  } else if view == @screen {
+    @zooming = :overview(Overview { before: from, last_step: left, stand_in: from })
+  } else if not is_in or (is_closer(from, view) and @at_this_zoom(from) == view) {
+    @zooming = :out(from, view)
+  } else {
+    @zooming = :over
+  }
+}
+
+// However many steps it takes to zoom in from an overview, they're one jump if the last lands
+// elsewhere, and otherwise none.
+fn Camera.land(edit self, overview: Overview) {
+  require overview.stand_in != @screen
+
+  if overview.has_left_spot { @trail.take_back() }
+  view = @destination()
+  is_elsewhere = view != @at_this_zoom(overview.before) and view != overview.last_step
+  has_left_spot = is_elsewhere and @trail.jump_anew_from(overview.before, @options)
+  is_partway = is_closer(overview.before, view)
+  @zooming = if is_partway { :overview(Overview { ..overview, has_left_spot }) } else { :over }
+}
+
+fn is_closer(view: Rect, other: Rect) -> Bool {
+  view.width < other.width or view.height < other.height
 }
 
 // Keeps the aim for just as long as it leads to the view, as it always does in an overview.

@@ -191,7 +191,7 @@ pub fn Dialogs.note_work(edit self, camera: Camera, attention: Attention) {
   claim if (old self).top() is some(top) {
     is_inside = (old @open)[@open.size - 1].holds(camera.subject, attention)
     if not is_inside {
-      @top() == Top { ..top, spot: camera.destination() }
+      @top() == Top { ..top, spot: camera.spot() }
     } else if camera.subject is :pointer(_) {
       @top() == top
     }
@@ -304,15 +304,15 @@ fn Dialogs.remove(edit self, at: Size) -> WayBack? {
 
 // If a closed dialog led to another that's still open, as a step of a wizard does, that one
 // inherits its way back, and this returns true. One that's yet to be shown only inherits the
-// keyboard's place, since it will be shown from wherever the view returns to.
+// keyboard's place, since it will be shown from wherever the view returns to. So does one that was
+// shown in an overview, since it returns to the place before that.
 fn pass_on(closed: Dialog, edit newer: [Dialog]) -> Bool {
   require closed.is_shown()
 
   claim are_same_dialogs(newer, old newer) and if newer.is_empty() { not result }
 
   for edit later in newer {
-    if later.came_from is some(bookmark) {
-      if not bookmark.spot.overlaps(closed.item.rect) { return false }
+    if later.came_from is some(bookmark) and bookmark.spot.overlaps(closed.item.rect) {
       later.came_from = closed.came_from
       later.keyboard_before = closed.keyboard_before
       later.work = later.work else closed.work
@@ -320,6 +320,7 @@ fn pass_on(closed: Dialog, edit newer: [Dialog]) -> Bool {
       return true
     }
 
+    if later.came_from is some(bookmark) and not bookmark.seen.overlaps(closed.item.rect) { break }
     if later.keyboard_before.is_in(closed.item.rect) {
       later.keyboard_before = closed.old_keyboard()
     }

@@ -9,7 +9,12 @@ internal type Trail { pub readonly spots: List<Rect> = [], jump_left: Interval =
 
 // A spot to return to, and the way back from there. The spot alone wouldn't say how much of the
 // trail to forget, since the view often comes to the same spot twice.
-pub data Bookmark { spot: Rect, earlier: List<Rect> }
+pub data Bookmark {
+  spot: Rect,
+  earlier: List<Rect>,
+  // What was really in view, which may have been an overview.
+  seen: Rect,
+}
 
 internal fn Trail.new() -> Trail { Trail {} }
 
@@ -31,6 +36,20 @@ internal fn Trail.jump_from(edit self, spot: Rect, options: Options) {
   @jump_left = max(options.glide_time, burst_gap)
 }
 
+// Notes a jump that's no part of an earlier one. Returns whether that added a spot.
+internal fn Trail.jump_anew_from(edit self, spot: Rect, options: Options) -> Bool {
+  is_new = @spots.last() != spot
+  @jump_left = 0s
+  @jump_from(spot, options)
+  is_new
+}
+
+// Undoes the jump that added the newest spot.
+internal fn Trail.take_back(edit self) {
+  _ = @spots.pop()
+  @jump_left = 0s
+}
+
 // Returns where the jump that's under way began.
 internal fn Trail.jump_origin(self) -> Rect? {
   if @is_in_jump() { @spots.last() } else { none }
@@ -49,10 +68,10 @@ fn Trail.keep_latest(edit self, count: Int) {
   if @spots.size > count { @spots.remove_range(0, @spots.size - count) }
 }
 
-internal fn Trail.bookmark(self, spot: Rect) -> Bookmark {
+internal fn Trail.bookmark(self, spot: Rect, seen: Rect) -> Bookmark {
   var earlier = copy @spots
   if earlier.last() == spot { _ = earlier.pop() }
-  Bookmark { spot, earlier }
+  Bookmark { spot, earlier, seen }
 }
 
 internal fn Trail.restore(edit self, bookmark: Bookmark) {

@@ -56,7 +56,7 @@ fn draw_tuning(edit rng: random.Rng) -> Tuning {
 }
 
 fn draw_event(edit rng: random.Rng) -> Event {
-  match rng.below(40) {
+  match rng.below(42) {
     0..=9 => :wait(one_of(edit rng, [0, 1, 99, 100, 199, 200, 399, 400, 1999, 2000]))
     10..=13 => :point(draw_position(edit rng))
     14 => :click(draw_position(edit rng))
@@ -69,7 +69,8 @@ fn draw_event(edit rng: random.Rng) -> Event {
     36 => one_of(edit rng, [Event.pause, :resume, :skip(1), :skip(-1)])
     37 => one_of(edit rng, [Event.hide_caret, :lose_focus])
     38 => :back
-    else => if rng.chance(0.5) { :zoom(rng.below(3)) } else { :tune(draw_tuning(edit rng)) }
+    39 => :tune(draw_tuning(edit rng))
+    else => :zoom(rng.below(3))
   }
 }
 

@@ -10,7 +10,7 @@ type Doing = pointing | typing | commanding | reading | watching
 
 // A caret, a focus or a dialog has a place and a direction, just as a line does.
 data Keyboard { caret: Line? = none, focus: Line? = none }
-data WayBack { spot: Rect, spots: List<Rect> }
+data WayBack { spot: Rect, spots: List<Rect>, seen: Rect }
 data Work { way_back: WayBack, item: Line?, done_in: Int?, keyboard: Keyboard = Keyboard {} }
 
 data Dialog {
@@ -20,6 +20,12 @@ data Dialog {
   way_back: WayBack? = none,
   work: Work? = none,
   work_by_last_key: Work? = none,
+}
+
+// It's yet to be shown, or was shown in an overview whose place is away from that dialog.
+fn Dialog.only_takes_keyboard_from(self, area: Rect) -> Bool {
+  way_back = @way_back else return true
+  shared_part(way_back.seen, area) is not none and shared_part(way_back.spot, area) is none
 }
 
 fn Dialog.old_keyboard(self) -> Keyboard { @work?.keyboard else @keyboard }
@@ -57,6 +63,13 @@ pub type Model {
   lines: List<Line?> = [],
   spots: List<Rect> = [],
   jumping_until: Duration = 0s,
+  // These last from the first step out, or from the overview, until the zooming is over.
+  zoomed_out_from: Rect? = none,
+  zoomed_out_to: Rect? = none,
+  before_overview: Rect? = none,
+  last_before_overview: Rect? = none,
+  stand_in: Rect? = none,
+  spots_before_landing: List<Rect>? = none,
 }
 
 pub fn Model.new() -> Model { Model {} }
@@ -99,7 +112,7 @@ pub fn Model.apply(edit self, event: Event, before: Magnifier, after: Magnifier)
     :pause => if @is_reading() { @begin(:watching) }
     :resume | :skip(_) => if not @lines.is_empty() { @read(to, after) }
     :back => @go_back()
-    :zoom(_) => @view = to
+    :zoom(_) => @zoom(to)
     :tune(tuning) => {
       @options = tuning.options()
       @view = to
@@ -284,9 +297,10 @@ fn Model.count_work(edit self, keyboard: Keyboard) {
   }
 }
 
-fn Model.way_back_at(self, spot: Rect) -> WayBack {
+fn Model.way_back_at(self, seen: Rect) -> WayBack {
+  spot = @spot_for(seen)
   spots = if @spots.last() == spot { @spots[..@spots.size - 1] } else { @spots[..] }
-  WayBack { spot, spots: copy spots }
+  WayBack { spot, spots: copy spots, seen }
 }
 
 fn Model.open(edit self, id: Int, place: Line, to: Rect, after: Magnifier) {
@@ -294,7 +308,7 @@ fn Model.open(edit self, id: Int, place: Line, to: Rect, after: Magnifier) {
   if is_news and @work is some(work) and is_in(work.item, place.rect) { @work = none }
   if @dialogs.find_where(dialog => dialog.id == id) is some(at) {
     @dialogs[at].place = place
-    if @following == :dialog and @shown_id == id { @turn_to(:dialog, to) }
+    if is_news and @following == :dialog and @shown_id == id { @turn_to(:dialog, to) }
   } else {
     var keyboard = @coming_back.or_else(@keyboard)
     if @now < @burst_until {
@@ -344,7 +358,8 @@ fn Model.close(edit self, id: Int, before: Magnifier) {
   closed = @remove(at)
   way_back = closed.way_back else return
   var heir = at
-  while @dialogs.get(heir) is some(waiting) and waiting.way_back is none {
+  while @dialogs.get(heir) is some(waiting)
+      and waiting.only_takes_keyboard_from(closed.place.rect) {
     if waiting.keyboard.may_be_in(closed.place.rect) {
       @dialogs[heir].keyboard = closed.old_keyboard()
     }
@@ -425,16 +440,76 @@ fn Model.turn_to(edit self, following: Following, to: Rect) {
     else => to != @view
   }
 
-  if is_move or following != @following {
-    if @now >= @jumping_until and @spots.last() != @view {
-      @spots = @spots.last_items(@options.spots_kept) + [@view]
-    }
+  is_jump = is_move or following != @following
+  if is_jump { @jump_from(@spot_for(@view)) }
 
-    @jumping_until = @now + max(@options.glide_time, 100ms)
+  // The pushes of a followed pointer may come between the steps of a zoom.
+  if is_jump or following != :pointer {
+    if @zoomed_out_from is some(from) and @resized(from) != to { @zoomed_out_from = none }
+    if to != screen and (is_jump or to != @view) { @end_overview() }
   }
 
   @following = following
   @view = to
+}
+
+fn Model.jump_from(edit self, spot: Rect) {
+  if spot == screen { return }
+  if @now >= @jumping_until and @spots.last() != spot {
+    @spots = @spots.last_items(@options.spots_kept) + [spot]
+  }
+
+  @jumping_until = @now + max(@options.glide_time, 100ms)
+}
+
+fn Model.spot_for(self, view: Rect) -> Rect {
+  if @stand_in is some(spot) and @resized(spot) == view { spot } else { view }
+}
+
+fn Model.zoom(edit self, to: Rect) {
+  (left, here) = (@view, @spot_for(@view))
+  @view = to
+  if to.width == left.width { return }
+  is_out = to.width > left.width
+  from = if @zoomed_out_to == left { @zoomed_out_from else here } else { here }
+  if is_out and @before_overview != from { @end_overview() }
+
+  @zoomed_out_from = none
+  if @before_overview is some(place) {
+    @land(place)
+  } else if to == screen {
+    @before_overview = from
+    @last_before_overview = left
+    @stand_in = from
+  } else if is_out or (from.width < to.width and @resized(from) == to) {
+    @zoomed_out_from = from
+    @zoomed_out_to = to
+  }
+}
+
+// Each step in from an overview replaces the one before.
+fn Model.land(edit self, place: Rect) {
+  if @spots_before_landing.take() is some(spots) {
+    @spots = spots
+    @jumping_until = @now
+  }
+
+  if @resized(place) != @view and @last_before_overview != @view {
+    if @spots.last() != place {
+      @spots_before_landing = copy @spots.last_items(@options.spots_kept)
+    }
+
+    @jumping_until = @now
+    @jump_from(place)
+  }
+
+  if @view.width <= place.width { @end_overview() }
+}
+
+fn Model.end_overview(edit self) {
+  @before_overview = none
+  @stand_in = none
+  @spots_before_landing = none
 }
 
 fn Model.stop_following(edit self, following: Following) {
@@ -444,12 +519,16 @@ fn Model.stop_following(edit self, following: Following) {
 fn Model.go_back(edit self) {
   at = @spots.find_last_where(spot => @resized(spot) != @view) else return
   earlier = @spots[..at].last_items(@options.spots_kept - 1)
-  @return_to(WayBack { spot: @spots[at], spots: copy earlier })
+  @return_to(WayBack { spot: @spots[at], spots: copy earlier, seen: @spots[at] })
   @begin(:watching)
 }
 
 fn Model.return_to(edit self, way_back: WayBack) {
-  @view = @resized(way_back.spot)
+  spot = if way_back.spot == screen { @spot_for(@view) } else { way_back.spot }
+  if @view != screen { @end_overview() }
+  if @before_overview is not none { @stand_in = spot }
+  @zoomed_out_from = none
+  @view = @resized(spot)
   @spots = way_back.spots
   @following = :nothing
   @jumping_until = @now

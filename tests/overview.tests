@@ -1,7 +1,11 @@
 // Zooming all the way out, and in again.
 
-import magnifier { Magnifier, Point, Zoom }
-import ./office { click, find_box, middle, point_at, screen, start, start_view, view_at, way_back }
+import magnifier { Line, Magnifier, Options, Point, Rect, Zoom }
+import ./desk { caret_at }
+import ./office {
+  click, close_button, document, find_box, find_field, find_view, open_find, middle, point_at,
+  screen, start, start_view, view_at, way_back,
+}
 
 const far_point = Point(1500, 900)
 
@@ -52,5 +56,154 @@ test "a dialog that opens during an overview returns to the place before that" {
   _ = lens.advance(500ms)
   zoom_through(edit lens, [400])
   lens.dialog_closed(1)
+  expect lens.destination() == start_view and way_back(lens) == [middle]
+}
+
+// Someone who tabbed to an item that only fits in the view when that's wider.
+fn at_wide_item() -> Magnifier {
+  var lens = Magnifier(screen, 400)
+  lens.key_pressed(:command)
+  lens.focus_moved(Rect(300, 300, 900, 100))
+  expect lens.advance(1s) == view_at(300, 260)
+  lens
+}
+
+test "a step on the way in that lands elsewhere leaves no spot, if the last one doesn't" {
+  var lens = at_wide_item()
+  zoom_through(edit lens, [100, 200])
+  expect lens.previous_spot() == Rect(60, 125, 960, 540)
+  lens.set_zoom(400)
+  expect lens.view() == view_at(300, 260)
+
+  lens.set_options(Options { margin: 0 })
+  lens.key_pressed(:command)
+  lens.focus_moved(find_field)
+  expect way_back(lens) == [view_at(300, 260), middle]
+}
+
+test "zooming in to the last view on the way out leaves no spot" {
+  var lens = at_wide_item()
+  zoom_through(edit lens, [200])
+  before = (lens.view(), way_back(lens))
+  zoom_through(edit lens, [100, 200])
+  expect (lens.view(), way_back(lens)) == before
+}
+
+test "zooming back and forth on the way keeps the place before the overview" {
+  var lens = pointing()
+  zoom_through(edit lens, each<List<Zoom>>([200, 300, 100], [100, 200, 100], [100, 200, 150, 100]))
+  point_at(edit lens, far_point)
+  zoom_through(edit lens, [400])
+  expect way_back(lens) == [view_at(61, 66), middle]
+}
+
+test "zooming out begins anew once the person has gone on at another zoom" {
+  var lens = at_wide_item()
+  zoom_through(edit lens, [200])
+  lens.key_pressed(:command)
+  lens.focus_moved(each(Rect(600, 350, 80, 30), find_field))
+  place = lens.advance(1s)
+
+  zoom_through(edit lens, [100])
+  click(edit lens, Point(100, 1000))
+  zoom_through(edit lens, [200])
+  expect lens.previous_spot() == place
+}
+
+test "the place before an overview is the view that kept the caret in sight" {
+  var lens = start()
+  zoom_through(edit lens, [1600])
+  place = lens.view()
+  zoom_through(edit lens, [800, 100])
+  lens.caret_hidden()
+  zoom_through(edit lens, [1600])
+  expect lens.view() != place and lens.previous_spot() == place
+}
+
+test "a zoom that stops short of 100 leaves no spot" {
+  var lens = pointing()
+  zoom_through(edit lens, [101])
+  point_at(edit lens, far_point)
+  zoom_through(edit lens, [400])
+  expect way_back(lens) == [middle]
+}
+
+test "whatever is followed during an overview, it's one jump" {
+  var lens = start()
+  zoom_through(edit lens, [100])
+  click(edit lens, far_point)
+  expect lens.start_reading([Line { rect: Rect(100, 900, 600, 20) }])
+  _ = lens.advance(1s)
+  lens.key_pressed(:typing)
+  lens.caret_moved(caret_at(1200, 700))
+  zoom_through(edit lens, [400])
+  expect way_back(lens) == [start_view, middle]
+}
+
+test "a pointer that took over during an overview can't push the place away for good" {
+  var lens = start()
+  zoom_through(edit lens, [100])
+  click(edit lens, Point(400, 300))
+  zoom_through(edit lens, [400])
+  expect lens.view() == start_view and way_back(lens) == [middle]
+
+  point_at(edit lens, far_point)
+  expect way_back(lens) == [start_view, middle]
+}
+
+test "a magnifier that begins with an overview has no place to go back or return to" {
+  var lens = Magnifier(screen, 100)
+  click(edit lens, far_point)
+  lens.dialog_opened(1, find_box)
+  zoom_through(edit lens, [400])
+  view = lens.view()
+  expect view.contains(find_box) and lens.previous_spot() is none
+
+  lens.dialog_closed(1)
+  expect lens.destination() == view and lens.previous_spot() is none
+}
+
+test "the place before an overview stands in for work during it" {
+  var lens = start()
+  open_find(edit lens)
+  click(edit lens, Point(900, 800))
+  place = lens.view()
+  zoom_through(edit lens, [100])
+  click(edit lens, Point(200, 900))
+  zoom_through(edit lens, [400])
+  click(edit lens, close_button)
+  lens.dialog_closed(1)
+  expect lens.destination() == place
+}
+
+test "a dialog that closes during an overview returns, and the place before can be gone back to" {
+  var lens = start()
+  open_find(edit lens)
+  zoom_through(edit lens, [100])
+  lens.dialog_closed(1)
+  zoom_through(edit lens, [400])
+  expect lens.view() == start_view and way_back(lens) == [find_view, middle]
+}
+
+test "a wizard that goes on during an overview returns to the spot before it" {
+  var lens = start()
+  lens.caret_hidden()
+  opens_in_overview = each(true, false)
+  if opens_in_overview { zoom_through(edit lens, [100]) }
+  lens.key_pressed(:command)
+  lens.dialog_opened(1, find_box)
+  lens.focus_moved(find_field)
+  zoom_through(edit lens, [100])
+
+  lens.key_pressed(:command)
+  if each(true, false) { lens.dialog_closed(1) }
+  lens.dialog_opened(2, Rect(1450, 600, 400, 200))
+  lens.dialog_closed(1)
+  lens.focus_moved(Rect(1500, 700, 80, 30))
+  zoom_through(edit lens, [400])
+
+  lens.key_pressed(:command)
+  lens.dialog_closed(2)
+  lens.focus_moved(document)
   expect lens.destination() == start_view and way_back(lens) == [middle]
 }
