@@ -86,6 +86,11 @@ pub type Magnifier {
     if @destination() != (old self).destination() { @has_kept_work() }
   }
 
+  // Nothing that happens during an overview loses the place before it.
+  claim every pub method except [set_zoom] {
+    if (old self).before_overview() is some(place) { @before_overview() == place }
+  }
+
   // A dialog only interrupts typing or reading if the focus is wholly inside it.
   claim every pub method except [advance] {
     if (old self).is_busy() and @has_new_dialog_since(old self) { @has_focus_in_dialog() }
@@ -447,7 +452,7 @@ fn Magnifier.read_on(edit self, elapsed: Interval) {
 // Terms for the claims here and in proved.stet.
 
 // The view is the smallest that fills the screen when it's enlarged by this much.
-spec fn Magnifier.has_zoom(self, zoom: Int) -> Bool {
+internal spec fn Magnifier.has_zoom(self, zoom: Int) -> Bool {
   (view, screen) = (@view(), @screen())
   (view.width - 1) * zoom < screen.width * 100 <= view.width * zoom
     and (view.height - 1) * zoom < screen.height * 100 <= view.height * zoom
@@ -460,6 +465,8 @@ spec fn Magnifier.is_away_from_keys(self) -> Bool {
 internal spec fn Magnifier.caret(self) -> Item? { @attention.caret }
 internal spec fn Magnifier.focus(self) -> Item? { @attention.focus }
 internal spec fn Magnifier.reader(self) -> Reader? { @reader }
+internal spec fn Magnifier.is_zooming(self) -> Bool { @camera.is_zooming() }
+internal spec fn Magnifier.before_overview(self) -> Rect? { @camera.before_overview() }
 internal spec fn Magnifier.is_at_rest(self) -> Bool { not @camera.is_in_jump() }
 
 internal spec fn Magnifier.spot(self) -> Rect { @camera.spot() }

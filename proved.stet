@@ -169,6 +169,25 @@ pub fn jump_and_go_back(edit lens: Magnifier, call: Call) -> Bool {
     or (lens.go_back() and lens.destination() == spot)
 }
 
+// Whatever happens during an overview, zooming in again either lands exactly where the person was,
+// or leaves that one step back.
+pub fn look_around(edit lens: Magnifier, zoom: Zoom, calls: [Call]) -> Bool {
+  proved require lens.has_zoom(zoom), lens.destination() != lens.screen(), not lens.is_zooming()
+
+  claim result
+
+  place = lens.destination()
+  lens.set_zoom(100)
+  for call in calls {
+    invariant lens.before_overview() == place and lens.screen() == (old lens).screen()
+
+    if call is not :zoom(_) { make(edit lens, call) }
+  }
+
+  lens.set_zoom(zoom)
+  lens.destination() == place or (lens.go_back() and lens.destination() == place)
+}
+
 // A dialog that opens during typing waits for exactly the pause, unless the focus is inside it.
 pub fn type_and_meet_dialog(
   edit lens: Magnifier,

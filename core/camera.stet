@@ -119,6 +119,15 @@ pub fn Camera.place_of_interest(self) -> Rect {
 
 pub fn Camera.is_settled(self) -> Bool { @glide.is_over() }
 
+pub spec fn Camera.is_zooming(self) -> Bool { @zooming != :over }
+
+// The view from which the person went straight to the overview that they're in.
+pub spec fn Camera.before_overview(self) -> Rect? {
+  :overview(overview) = @zooming else return none
+  is_direct = overview.last_step == overview.before and not overview.has_left_spot
+  if @destination() == @screen and is_direct { overview.before } else { none }
+}
+
 pub spec fn Camera.is_in_jump(self) -> Bool { @trail.is_in_jump() }
 
 pub fn Camera.advance(edit self, elapsed: Interval) {
@@ -281,6 +290,17 @@ pub fn Camera.track(edit self, subject: Subject) {
 }
 
 pub fn Camera.set_zoom(edit self, zoom: Zoom) {
+  spec here = (old self).destination()
+
+  claim if zoom == 100 and here != @screen and not (old self).is_zooming() {
+    @before_overview() == here
+  }
+
+  claim if (old self).before_overview() is some(place)
+      and is_view_like(place, @destination(), @screen) {
+    @destination() == place or @previous_spot() == place
+  }
+
   left = @destination()
   from = if @zooming is :out(first, reached) and reached == left { first } else { @spot() }
   view = @framed(@subject, centered(zoomed(@screen, zoom), @aim, @screen))
@@ -310,6 +330,10 @@ fn Camera.land(edit self, overview: Overview) {
   has_left_spot = is_elsewhere and @trail.jump_anew_from(overview.before, @options)
   is_partway = is_closer(overview.before, view)
   @zooming = if is_partway { :overview(Overview { ..overview, has_left_spot }) } else { :over }
+}
+
+spec fn is_view_like(spot: Rect, view: Rect, screen: Rect) -> Bool {
+  screen.contains(spot) and spot.width == view.width and spot.height == view.height
 }
 
 fn is_closer(view: Rect, other: Rect) -> Bool {
