@@ -211,6 +211,35 @@ pub fn type_and_meet_dialog(
   _ = lens.advance(pause)
 }
 
+// A dialog that waits for typing goes on waiting through keys of any kind, and the carets that they
+// move, until there's a whole pause after one.
+pub fn type_on_beside_dialog(
+  edit lens: Magnifier,
+  id: Int,
+  reported: Rect,
+  dialog: Item,
+  strokes: [(Key, Item, Interval)],
+  pause: Interval,
+) {
+  proved require not lens.is_open(id), on_screen(reported, lens.screen()) == dialog.rect
+  proved require not lens.has_focus_in(dialog.rect), lens.options().typing_pause > 0s
+
+  claim lens.is_dialog_waiting() == (pause < lens.options().typing_pause)
+
+  lens.key_pressed(:typing)
+  lens.dialog_opened(id, reported, dialog.direction)
+  for (key, caret, gap) in strokes {
+    invariant lens.is_dialog_waiting()
+
+    lens.key_pressed(key)
+    lens.caret_moved(caret.rect, caret.direction)
+    if gap < lens.options().typing_pause { _ = lens.advance(gap) }
+  }
+
+  lens.key_pressed(:command)
+  _ = lens.advance(pause)
+}
+
 // Closing a dialog that the view is still on returns exactly to the spot before it.
 pub fn open_and_close(edit lens: Magnifier, id: Int, dialog: Item, pause: Interval) -> Bool {
   proved require lens.is_at_rest(), not lens.is_open(id)
