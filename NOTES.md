@@ -1,8 +1,6 @@
 # Notes
 
 ## Open questions about the spec
-- **Should an arrow key end a dialog's wait for a pause in typing?** Here it does, even in the middle
-  of a correction. It could count as typing.
 - **Is a caret that stands on the far edge of the focused item inside it?** Here it isn't, so typing
   only goes to it once it moves. It could be, but it may also be a stale caret in the next cell.
 
@@ -41,6 +39,8 @@
 - After a tap away from the pointer, jitter is measured from the pointer's next report.
 - A dialog waits for a pause in typing or reading, unless it has the focus, since keys would then go
   somewhere that the person can't see.
+- A command key only prolongs the wait of a dialog that's already waiting for typing. One that opens
+  after the key, or was waiting for reading or for a newer dialog to close, is shown at once.
 - Only the newest dialog is shown. If one leads to another and closes first, closing the second
   returns to the spot before both, or to the last work beside either.
 - A waiting dialog that leaves the screen is forgotten, and is new if it comes back. One that was

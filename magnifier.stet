@@ -213,6 +213,7 @@ pub fn Magnifier.key_pressed(edit self, key: Key) {
   claim @is_dialog_waiting() == (old self).is_dialog_waiting()
   claim every id: Int { @dialogs.place_of(id) == (old @dialogs).place_of(id) }
 
+  @dialogs.note_held(@attention)
   if @attention.key_pressed(key, @options()) is some(caret) {
     @camera.follow(:caret(caret))
   } else if @camera.subject is :pointer(_) {
@@ -427,7 +428,7 @@ fn Magnifier.item(self, rect: Rect, direction: Direction) -> Item? {
 // the message.
 fn Magnifier.show_waiting_dialog(edit self) {
   (id, dialog) = @dialogs.waiting() else return
-  if not @attention.has_time_for(dialog) { return }
+  if not @attention.has_time_for(dialog, @dialogs.was_newest_held()) { return }
   @dialogs.mark_shown(@camera.bookmark_before(:dialog(id, dialog)), @attention.keyboard_place())
   @camera.follow(:dialog(id, dialog))
   @attention.watch(@camera.options)
@@ -507,6 +508,12 @@ spec fn Magnifier.is_away_from_dialog(self, id: Int) -> Bool {
 }
 
 spec fn Magnifier.is_busy(self) -> Bool { @is_reading() or @attention.is_typing_after(0s) }
+
+internal spec fn Magnifier.is_holding_back(self, dialog: Item) -> Bool {
+  @dialogs.waiting() is some((_, waiting))
+    and waiting == dialog
+    and @attention.holds_back_dialog(@dialogs.was_newest_held())
+}
 
 internal spec fn Magnifier.has_focus_in(self, area: Rect) -> Bool {
   @attention.focus is some(focus) and area.contains(focus.rect)

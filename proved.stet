@@ -229,7 +229,8 @@ pub fn type_on_beside_dialog(
   lens.key_pressed(:typing)
   lens.dialog_opened(id, reported, dialog.direction)
   for (key, caret, gap) in strokes {
-    invariant lens.is_dialog_waiting()
+    invariant lens.is_holding_back(dialog) and not lens.has_focus_in(dialog.rect)
+    invariant lens.options() == (old lens).options()
 
     lens.key_pressed(key)
     lens.caret_moved(caret.rect, caret.direction)

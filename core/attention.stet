@@ -184,9 +184,14 @@ fn Attention.note_report(edit self) {
 
 // Says whether a dialog may take the view now. It doesn't interrupt, unless the keys are going to
 // it.
-pub fn Attention.has_time_for(self, dialog: Item) -> Bool {
-  is_busy = @activity == :reading or (@activity == :typing and @typing_pause_left > 0s)
+pub fn Attention.has_time_for(self, dialog: Item, was_held: Bool) -> Bool {
+  is_busy = @activity == :reading or @holds_back_dialog(was_held)
   not is_busy or (@focus is some(focus) and dialog.rect.contains(focus.rect))
+}
+
+// Says whether typing keeps a dialog waiting. A command key does too, if it came while that was so.
+pub fn Attention.holds_back_dialog(self, was_held: Bool) -> Bool {
+  @typing_pause_left > 0s and (@activity == :typing or (@activity == :commanding and was_held))
 }
 
 pub spec fn Attention.is_typing_after(self, time: Duration) -> Bool {

@@ -23,6 +23,8 @@ data Dialog {
   keyboard_before: KeyboardPlace,
   // The spot that the view left for it, or none if it's yet to be shown.
   came_from: Bookmark? = none,
+  // Typing was keeping it waiting when the last key came.
+  was_held: Bool = false,
   // The last work outside it and every newer dialog, since it was shown.
   work: Work? = none,
   // The keyboard's return looks like work until the dialog closes, and is then undone with this.
@@ -152,7 +154,7 @@ pub spec fn Dialogs.top(self) -> Top? {
   Top { id: newest.id, area: newest.item.rect, spot: work?.place.spot else came_from.spot }
 }
 
-// Only their ways back may differ.
+// They have the same ids and places, and the same ones have been shown.
 spec fn are_same_dialogs(these: [Dialog], those: [Dialog]) -> Bool {
   these.size == those.size and every at, dialog in these {
     dialog.id == those[at].id
@@ -165,6 +167,23 @@ spec fn are_same_dialogs(these: [Dialog], those: [Dialog]) -> Bool {
 pub fn Dialogs.waiting(self) -> (Int, Item)? {
   newest = try @open.last()
   if newest.is_shown() { none } else { (newest.id, newest.item) }
+}
+
+pub fn Dialogs.was_newest_held(self) -> Bool { @open.last() is some(newest) and newest.was_held }
+
+// Notes which dialogs typing is keeping waiting, as a key comes. One that's under a dialog that has
+// been shown is waiting for that instead.
+pub fn Dialogs.note_held(edit self, attention: Attention) {
+  claim are_same_dialogs(@open, old @open) and @waiting() == (old self).waiting()
+  claim @top() == (old self).top()
+  claim if @waiting() is not none {
+    @was_newest_held() == attention.holds_back_dialog((old self).was_newest_held())
+  }
+
+  newest_shown = @open.find_last_where(dialog => dialog.is_shown()) else -1
+  for at, edit dialog in @open {
+    dialog.was_held = at > newest_shown and attention.holds_back_dialog(dialog.was_held)
+  }
 }
 
 pub fn Dialogs.stop_waiting_for(edit self, id: Int) {
@@ -188,6 +207,7 @@ pub fn Dialogs.mark_shown(edit self, take came_from: Bookmark, keyboard: Keyboar
 // reports may only be on its way to a dialog, so it doesn't count until `keep_work`.
 pub fn Dialogs.note_work(edit self, camera: Camera, attention: Attention) {
   claim are_same_dialogs(@open, old @open) and @waiting() == (old self).waiting()
+  claim @was_newest_held() == (old self).was_newest_held()
   claim if (old self).top() is some(top) {
     is_inside = (old @open)[@open.size - 1].holds(camera.subject, attention)
     if not is_inside {
@@ -212,6 +232,7 @@ pub fn Dialogs.note_work(edit self, camera: Camera, attention: Attention) {
 // has stayed in such a dialog isn't the one that will come back from it.
 pub fn Dialogs.keep_work(edit self, keyboard: KeyboardPlace) {
   claim are_same_dialogs(@open, old @open) and @waiting() == (old self).waiting()
+  claim @was_newest_held() == (old self).was_newest_held()
   claim @top() == (old self).top() and @ongoing == old @ongoing
   claim if @ongoing is some(latest)
       and @open.last() is some(newest)
@@ -230,6 +251,7 @@ pub fn Dialogs.keep_work(edit self, keyboard: KeyboardPlace) {
 
 fn Dialogs.end_work(edit self, keyboard: KeyboardPlace) {
   claim are_same_dialogs(@open, old @open) and @top() == (old self).top() and @ongoing is none
+  claim @was_newest_held() == (old self).was_newest_held()
 
   @keep_work(keyboard)
   @ongoing = none
@@ -237,6 +259,7 @@ fn Dialogs.end_work(edit self, keyboard: KeyboardPlace) {
 
 pub fn Dialogs.key_pressed(edit self, keyboard: KeyboardPlace) {
   claim are_same_dialogs(@open, old @open) and @waiting() == (old self).waiting()
+  claim @was_newest_held() == (old self).was_newest_held()
   claim @top() == (old self).top()
 
   @end_work(keyboard)

@@ -18,6 +18,7 @@ data Dialog {
   place: Line,
   keyboard: Keyboard,
   way_back: WayBack? = none,
+  waits_through_commands: Bool = false,
   work: Work? = none,
   work_by_last_key: Work? = none,
 }
@@ -181,7 +182,17 @@ fn Model.point_at(edit self, point: Point, to: Rect) {
   @turn_to(:pointer, to)
 }
 
+fn Model.is_typing_for(self, dialog: Dialog) -> Bool {
+  if @now >= @typing_until { return false }
+  @doing == :typing or (@doing == :commanding and dialog.waits_through_commands)
+}
+
 fn Model.press(edit self, key: Key, to: Rect) {
+  for at in 0..@dialogs.size {
+    is_next = @dialogs[at..].all(dialog => dialog.way_back is none)
+    @dialogs[at].waits_through_commands = is_next and @is_typing_for(@dialogs[at])
+  }
+
   @begin(if key == :typing { :typing } else { :commanding })
   @typing_until = @now + @options.typing_pause
   @last_key_went_to = @keyboard
@@ -327,7 +338,7 @@ fn Model.open(edit self, id: Int, place: Line, to: Rect, after: Magnifier) {
 fn Model.offer_dialog(edit self, after: Magnifier) {
   if not @is_dialog_waiting() { return }
   newest = @dialogs.size - 1
-  is_busy = @is_reading() or (@doing == :typing and @now < @typing_until)
+  is_busy = @is_reading() or @is_typing_for(@dialogs[newest])
   has_focus = @keyboard.focus is some(focus) and is_inside(focus.rect, @dialogs[newest].place.rect)
   if is_busy and not has_focus { return }
 

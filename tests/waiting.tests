@@ -1,8 +1,8 @@
 // Command keys, while a dialog waits.
 
-import magnifier { Magnifier, Rect }
+import magnifier { Line, Magnifier, Point, Rect }
 import ./desk { caret_at }
-import ./office { start, start_view, view_at }
+import ./office { find_box, find_field, find_view, start, start_view, view_at }
 
 const dialog = Rect(1500, 800, 320, 180)
 const dialog_view = view_at(1412, 750)
@@ -26,4 +26,63 @@ test "an arrow key starts a waiting dialog's pause again" {
 
   _ = lens.advance(1ms)
   expect not lens.is_dialog_waiting() and lens.destination() == dialog_view
+}
+
+test "so does each further one, even if the dialog is reported again" {
+  var lens = correcting()
+  for _ in 0..5 {
+    expect lens.advance(1999ms) == start_view
+    lens.key_pressed(:command)
+    lens.dialog_opened(1, dialog)
+  }
+
+  expect lens.is_dialog_waiting()
+}
+
+test "the dialog is still shown at once if the focus enters it, or the pointer takes the view" {
+  var lens = correcting()
+  if each(true, false) {
+    lens.focus_moved(Rect(1520, 900, 80, 30))
+  } else {
+    lens.pointer_pressed(Point(400, 300))
+    if each(true, false) { lens.key_pressed(:command) }
+    _ = lens.advance(0s)
+  }
+
+  expect lens.following() == :dialog and lens.destination() == dialog_view
+}
+
+test "a dialog that opens after a command key is shown at once, though another is waiting" {
+  var lens = correcting()
+  lens.dialog_opened(2, find_box)
+  expect lens.destination() == find_view
+}
+
+test "a command key that stops the reading lets a waiting dialog in" {
+  var lens = if each(true, false) { start() } else { correcting() }
+  expect lens.start_reading([Line { rect: Rect(100, 200, 1000, 20) }])
+  lens.dialog_opened(1, dialog)
+  lens.key_pressed(:command)
+  _ = lens.advance(0s)
+  expect lens.following() == :dialog
+}
+
+test "a dialog goes on waiting when a newer one that waited with it closes" {
+  var lens = correcting()
+  lens.key_pressed(:typing)
+  lens.dialog_opened(2, find_box)
+  lens.key_pressed(:command)
+  lens.dialog_closed(2)
+  expect lens.advance(1999ms) == start_view and lens.is_dialog_waiting()
+}
+
+test "one that waited for a newer dialog is shown when a command key closes that" {
+  var lens = correcting()
+  lens.dialog_opened(2, find_box)
+  lens.focus_moved(find_field)
+  lens.key_pressed(:typing)
+  lens.key_pressed(:command)
+  lens.dialog_closed(2)
+  _ = lens.advance(0s)
+  expect lens.following() == :dialog and lens.destination() == dialog_view
 }
