@@ -1,0 +1,31 @@
+// A caret on the far edge of its field, as in right-aligned text.
+
+import magnifier { Direction, Magnifier, Point, Rect }
+import ./office { point_at, screen, view_at }
+
+const field = Rect(100, 100, 200, 24)
+const elsewhere = view_at(1261, 766)
+
+// Someone tabs to a field, looks elsewhere and types.
+fn type_blind(focus: Rect, caret: Rect, direction: Direction = :left_to_right) -> Magnifier {
+  var lens = Magnifier(screen, 400)
+  lens.pointer_moved(Point(1400, 900))
+  lens.key_pressed(:command)
+  lens.focus_moved(focus, direction)
+  lens.caret_moved(caret, direction)
+  _ = lens.advance(500ms)
+  point_at(edit lens, Point(1500, 900))
+  expect lens.view() == elsewhere
+  lens.key_pressed(:typing)
+  lens
+}
+
+test "typing goes to a caret on its field's right edge" {
+  lens = type_blind(field, Rect(300, 104, 0, 16))
+  expect lens.following() == :caret and lens.destination() == view_at(228, 64)
+}
+
+test "typing doesn't go to a caret that's past the edge, or beside another row" {
+  caret = each(Rect(301, 104, 0, 16), Rect(300, 124, 0, 16), Rect(300, 84, 0, 16))
+  expect type_blind(field, caret).destination() == elsewhere
+}
