@@ -74,6 +74,26 @@ pub fn tab_and_wait(edit lens: Magnifier, reported: Rect, focus: Item) {
   _ = lens.advance(lens.options().glide_time)
 }
 
+// A typing key goes to a caret that stands anywhere in the focused item, from before its first
+// letter to after its last, even if the key doesn't move it.
+pub fn type_in_place(edit lens: Magnifier, caret: Item, field: Item) {
+  proved require lens.caret() == caret, lens.focus() == field, stands_in(caret, field.rect)
+
+  claim lens.following() == :caret and shows(lens.destination(), caret)
+
+  lens.key_pressed(:typing)
+}
+
+spec fn stands_in(caret: Item, field: Rect) -> Bool {
+  rect = caret.rect
+  rect.is_proper()
+    and if caret.direction.is_vertical {
+      field.y <= rect.y <= field.bottom() and rect.x < field.right() and field.x < rect.right()
+    } else {
+      field.x <= rect.x <= field.right() and rect.y < field.bottom() and field.y < rect.bottom()
+    }
+}
+
 // Once a key has been pressed, a pointer that stays in a square as wide as the jitter never moves
 // the view or takes it, wherever the person tapped before, and whatever else happens short of a
 // click. Returns false if it did.
