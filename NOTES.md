@@ -1,8 +1,13 @@
 # Notes
 
 ## Open questions about the spec
-- **Is a caret that stands on the far edge of the focused item inside it?** Here it isn't, so typing
-  only goes to it once it moves. It could be, but it may also be a stale caret in the next cell.
+- **Should a long stay at a zoom end the zooming out?** Here only a move does, since the ticket gives no
+  time. Someone who goes from 800 to 400, only looks, and later takes an overview, began at 800. If the
+  view had shifted at 400 to fit a large item, going back there leads to the middle of the view at 800,
+  and not to the shifted one.
+- **Is a dialog's own pop-up list outside it?** Here it is, if it sticks out, since the caller reports
+  only the dialog's bounds. So after a click in such a list, closing the dialog returns to the list's
+  place, and the spot before the dialog has to be reached by going back.
 
 ## Rules that must always hold
 1. The view never leaves the screen, even in the middle of a glide.
@@ -31,7 +36,10 @@
 - A pointer that takes the view from out of sight is put in the middle. After that, it pushes the
   view at the margins with no glide.
 - When the view returns to the caret, it prefers a remembered spot that shows it.
-- A typing key doesn't go to a caret that's outside the focused item, unless the caret moves.
+- A typing key doesn't go to a caret that's outside the focused item, unless the caret moves. One
+  that starts exactly on the item's right edge, or its bottom edge if the caret's text is vertical, is
+  inside for a typing key, and belongs to any dialog that the item is in. A focus that moves still wins
+  over it.
 - If what's followed is hidden or lost, the view stays where it is.
 - After going back, starting or stopping reading, or a dialog, the pointer is held as after a key.
 - If a held pointer goes past the jitter, as under a palm, jitter is then measured from where it is

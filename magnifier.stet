@@ -482,12 +482,20 @@ spec fn Magnifier.has_kept_work(self) -> Bool {
   top = @top_dialog() else return true
   is_outside = match @camera.subject {
     :pointer(point) => not top.area.contains(point.pixel())
-    :caret(item) | :focus(item) => not top.area.contains(item.rect)
+    :caret(caret) => not top.area.contains(caret.rect) and not @has_caret_at_end_in(top.area)
+    :focus(focus) => not top.area.contains(focus.rect)
     :text(gaze) => not top.area.contains(gaze.line.rect)
     :nothing | :dialog(_, _) => false
   }
 
   if is_outside { top.spot == @spot() }
+}
+
+// The caret is at the end of a field in this area, or was at the last key.
+spec fn Magnifier.has_caret_at_end_in(self, area: Rect) -> Bool {
+  (now, at_key) = (@attention.keyboard_place(), @attention.at_last_key)
+  (now.is_in(area) and now.has_caret_at_end())
+    or (at_key.is_in(area) and at_key.has_caret_at_end() and at_key.caret == now.caret)
 }
 
 spec fn Magnifier.top_dialog(self) -> Top? { @dialogs.top() }

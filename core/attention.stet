@@ -30,7 +30,19 @@ pub fn KeyboardPlace.is_in(self, area: Rect) -> Bool {
 
 // Says whether the caret belongs to something in an area, and not to the window behind it.
 pub fn KeyboardPlace.has_caret_in(self, area: Rect) -> Bool {
-  @is_in(area) and @caret is some(caret) and area.contains(caret.rect)
+  @is_in(area) and @caret is some(caret) and (area.contains(caret.rect) or @has_caret_at_end())
+}
+
+// Says whether the caret starts on the focused item's far edge, as it does in right-aligned text.
+pub fn KeyboardPlace.has_caret_at_end(self) -> Bool {
+  caret = @caret else return false
+  field = @focus?.rect else return false
+  rect = caret.rect
+  if caret.direction.is_vertical {
+    rect.y == field.bottom() and rect.across().overlaps(field.across())
+  } else {
+    rect.x == field.right() and rect.down().overlaps(field.down())
+  }
 }
 
 // Leaves out what belongs to something in an area.
@@ -114,7 +126,8 @@ pub fn Attention.key_pressed(edit self, key: Key, options: Options) -> Item? {
   @typing_pause_left = options.typing_pause
   @at_last_key = @keyboard_place()
   @burst_left = 0s
-  if key == :typing { @focused_caret() } else { none }
+  if key != :typing { return none }
+  if @keyboard_place().has_caret_at_end() { @caret } else { @focused_caret() }
 }
 
 // Returns the caret, unless the focus has left it behind.

@@ -16,6 +16,10 @@ pub type Screen = Rect where it.is_proper()
 
 internal fn Span.end(self) -> Int { @start + @size }
 
+internal fn Span.overlaps(self, other: Span) -> Bool {
+  @start < other.end() and other.start < @end()
+}
+
 pub fn Rect.new(x: Pixels, y: Pixels, width: Pixels, height: Pixels) -> Rect {
   Rect { x, y, width, height }
 }

@@ -30,6 +30,7 @@ const field = Place { x: 8, y: 8, width: 3, height: 1 }
 const word = Place { x: 2, y: 2, width: 2, height: 1 }
 const next_word = Place { ..word, x: 3 }
 const button = Place { x: 12, y: 12, width: 2, height: 1 }
+const end_of_button = Place { ..button, x: 13 }
 const far_button = Place { x: 14, y: 1, width: 2, height: 1, direction: :right_to_left }
 
 fn one_of<T: Copy>(edit rng: random.Rng, choices: [T]) -> T { choices[rng.below(choices.size)] }
@@ -61,7 +62,7 @@ fn draw_event(edit rng: random.Rng) -> Event {
     10..=13 => :point(draw_position(edit rng))
     14 => :click(draw_position(edit rng))
     15..=20 => :key(if rng.chance(0.5) { :typing } else { :command })
-    21..=23 => :caret(one_of(edit rng, [word, next_word, field]))
+    21..=23 => :caret(one_of(edit rng, [word, next_word, field, end_of_button]))
     24..=27 => :focus(one_of(edit rng, [page, field, button, far_button]))
     28..=30 => :open(rng.below(3), one_of(edit rng, [dialog, question, page]))
     31..=34 => :close(rng.below(3))

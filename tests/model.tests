@@ -35,6 +35,23 @@ fn Keyboard.or_else(self, other: Keyboard) -> Keyboard {
   Keyboard { caret: @caret else other.caret, focus: @focus else other.focus }
 }
 
+// The caret starts just past the focused item's last pixel.
+fn Keyboard.is_at_end(self) -> Bool {
+  caret = @caret else return false
+  focus = @focus else return false
+  Rect { x, y, width, height } = focus.rect
+  if caret.direction is :left_to_right | :right_to_left {
+    caret.rect.x == x + width and shared_part(caret.rect, Rect(x + width, y, 1, height)) is not none
+  } else {
+    caret.rect.y == y + height
+      and shared_part(caret.rect, Rect(x, y + height, width, 1)) is not none
+  }
+}
+
+fn Keyboard.has_caret_of(self, area: Rect) -> Bool {
+  @may_be_in(area) and (is_in(@caret, area) or @is_at_end())
+}
+
 fn Keyboard.may_be_in(self, area: Rect) -> Bool {
   target = @focus else @caret
   target is none or is_in(target, area)
@@ -197,7 +214,7 @@ fn Model.press(edit self, key: Key, to: Rect) {
   @typing_until = @now + @options.typing_pause
   @last_key_went_to = @keyboard
   @burst_until = @now
-  if key == :typing and @is_caret_in_focus() { @turn_to(:caret, to) }
+  if key == :typing and (@is_caret_in_focus() or @keyboard.is_at_end()) { @turn_to(:caret, to) }
   @stop_following(:pointer)
   @work_at_keys()
   @finish_work(@keyboard)
@@ -301,7 +318,7 @@ fn Model.count_work(edit self, keyboard: Keyboard) {
   for at in reverse first..@dialogs.size {
     area = @dialogs[at].place.rect
     if theirs.may_be_in(area) {
-      theirs = Keyboard { caret: if is_in(theirs.caret, area) { none } else { theirs.caret } }
+      theirs = Keyboard { caret: if theirs.has_caret_of(area) { none } else { theirs.caret } }
     }
 
     @dialogs[at].work = Work { ..work, keyboard: theirs.or_else(@dialogs[at].old_keyboard()) }
@@ -429,8 +446,8 @@ fn Model.is_at(self, dialog: Dialog, lens: Magnifier) -> Bool {
 fn Model.has_keys_in(self, area: Rect) -> Bool {
   Keyboard { caret, focus } = @keyboard
   if @following == :focus { return is_in(focus, area) }
-  is_left_behind = @last_key_went_to.may_be_in(area) and caret == @last_key_went_to.caret
-  is_in(caret, area) and (focus is none or is_in(focus, area) or is_left_behind)
+  is_left_behind = @last_key_went_to.has_caret_of(area) and caret == @last_key_went_to.caret
+  @keyboard.has_caret_of(area) or is_left_behind
 }
 
 // A key in the dialog has sent what's followed back to its old place, or on to the next dialog.
