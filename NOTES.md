@@ -28,8 +28,8 @@
   shown.
 - Several spots are kept, so that two unwanted jumps in a row don't lose the person's place.
 - A jump is a change in what's followed, a move to another focus, dialog or text, a press out of
-  sight, or a caret's move of more than a quarter of the view. Pushing with the pointer and going on
-  to the next line aren't.
+  sight, a caret's move of more than a quarter of the view, or zooming in from an overview to another
+  place. Pushing with the pointer and going on to the next line aren't.
 - Jumps that follow within one glide (at least 100 ms) count as one, since the places between were
   never seen. A change of subject prolongs a jump, even if it moves nothing.
 - A followed pointer's far move with no press is a push, so the view cuts there and leaves no spot.

@@ -86,6 +86,12 @@ pub type Magnifier {
     if @destination() != (old self).destination() { @has_kept_work() }
   }
 
+  claim every pub method except [dialog_opened, dialog_closed] {
+    if (old self).top_dialog() is some(before) {
+      @top_dialog() is some(top) and top.id == before.id and top.area == before.area
+    }
+  }
+
   // Nothing that happens during an overview loses the place before it.
   claim every pub method except [set_zoom] {
     if (old self).before_overview() is some(place) { @before_overview() == place }
