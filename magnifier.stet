@@ -86,6 +86,13 @@ pub type Magnifier {
     if @destination() != (old self).destination() { @has_kept_work() }
   }
 
+  // Only a key changes where the last key went, and only its own reports change a dialog's place.
+  claim every pub method except [key_pressed] {
+    @attention.at_last_key == old @attention.at_last_key
+  }
+  claim every pub method except [dialog_opened, dialog_closed] {
+    every id: Int { @dialogs.place_of(id) == (old @dialogs).place_of(id) }
+  }
   claim every pub method except [dialog_opened, dialog_closed] {
     if (old self).top_dialog() is some(before) {
       @top_dialog() is some(top) and top.id == before.id and top.area == before.area
@@ -126,11 +133,22 @@ pub fn Magnifier.advance(edit self, elapsed: Interval) -> Rect {
     @has_focus_in_dialog()
   }
 
-  claim if (old self).top_dialog() is not none and not (old self).is_reading() {
+  // With no dialog waiting and no reading, time only brings the view to its destination.
+  claim if not (old self).is_dialog_waiting() and not (old self).is_reading() {
     @top_dialog() == (old self).top_dialog()
       and @camera.subject == old @camera.subject
       and @destination() == (old self).destination()
       and not @is_reading()
+      and @is_settled() == (old self).settles_within(elapsed)
+  }
+
+  claim if (old @dialogs).waiting() is some((id, dialog)) and not (old self).is_reading() {
+    is_held = (old @attention).holds_back_dialog_after(elapsed, (old @dialogs).was_newest_held())
+    if is_held and not @has_focus_in(dialog.rect) {
+      @is_holding_back(dialog)
+    } else {
+      not @is_dialog_waiting() and @camera.subject == :dialog(id, dialog)
+    }
   }
 
   was_in_burst = @attention.is_in_burst()
@@ -217,7 +235,7 @@ pub fn Magnifier.pointer_pressed(edit self, point: Point) {
 pub fn Magnifier.key_pressed(edit self, key: Key) {
   claim @has_kept_work() or @following() == :text
   claim @is_dialog_waiting() == (old self).is_dialog_waiting()
-  claim every id: Int { @dialogs.place_of(id) == (old @dialogs).place_of(id) }
+  claim @attention.at_last_key == (old @attention).keyboard_place()
 
   @dialogs.note_held(@attention)
   if @attention.key_pressed(key, @options()) is some(caret) {
@@ -474,6 +492,11 @@ internal spec fn Magnifier.focus(self) -> Item? { @attention.focus }
 internal spec fn Magnifier.reader(self) -> Reader? { @reader }
 internal spec fn Magnifier.is_zooming(self) -> Bool { @camera.is_zooming() }
 internal spec fn Magnifier.before_overview(self) -> Rect? { @camera.before_overview() }
+
+internal spec fn Magnifier.settles_within(self, time: Duration) -> Bool {
+  @camera.settles_within(time)
+}
+
 internal spec fn Magnifier.is_at_rest(self) -> Bool { not @camera.is_in_jump() }
 
 internal spec fn Magnifier.spot(self) -> Rect { @camera.spot() }
@@ -509,7 +532,7 @@ spec fn Magnifier.is_on_dialog(self, top: Top) -> Bool { is_on(@camera.subject, 
 internal spec fn Magnifier.is_open(self, id: Int) -> Bool { @dialogs.has(id) }
 
 // At the keyboard, this only covers someone whose focus is outside it, and was at the last key.
-spec fn Magnifier.is_away_from_dialog(self, id: Int) -> Bool {
+internal spec fn Magnifier.is_away_from_dialog(self, id: Int) -> Bool {
   dialog = @dialogs.place_of(id) else return true
   match @camera.subject {
     :nothing => not dialog.rect.overlaps(@destination())

@@ -56,6 +56,8 @@ pub fn type_and_wait(edit lens: Magnifier, reported: Rect, caret: Item) {
 
   lens.key_pressed(:typing)
   lens.caret_moved(reported, caret.direction)
+  prove not lens.is_dialog_waiting() and lens.following() == :caret
+  prove lens.settles_within(lens.options().glide_time)
   _ = lens.advance(lens.options().glide_time)
 }
 
@@ -71,6 +73,8 @@ pub fn tab_and_wait(edit lens: Magnifier, reported: Rect, focus: Item) {
 
   lens.key_pressed(:command)
   lens.focus_moved(reported, focus.direction)
+  prove not lens.is_dialog_waiting() and lens.following() == :focus
+  prove lens.settles_within(lens.options().glide_time)
   _ = lens.advance(lens.options().glide_time)
 }
 
@@ -228,6 +232,8 @@ pub fn type_and_meet_dialog(
 
   lens.key_pressed(:typing)
   lens.dialog_opened(id, reported, dialog.direction)
+  prove if lens.is_dialog_waiting() { lens.is_holding_back(dialog) }
+  prove not lens.is_reading()
   _ = lens.advance(pause)
 }
 
@@ -318,6 +324,7 @@ pub fn work_beside_dialog(
   lens.key_pressed(key)
   make(edit lens, report)
   spec is_at_work = lens.following() is :caret | :focus and lens.has_focus_outside(id)
+  prove if is_at_work { lens.is_away_from_dialog(id) }
   before = (lens.destination(), lens.following(), lens.previous_spot())
   lens.dialog_closed(id)
   proof_only(

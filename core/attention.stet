@@ -207,6 +207,10 @@ pub fn Attention.holds_back_dialog(self, was_held: Bool) -> Bool {
   @typing_pause_left > 0s and (@activity == :typing or (@activity == :commanding and was_held))
 }
 
+pub spec fn Attention.holds_back_dialog_after(self, time: Duration, was_held: Bool) -> Bool {
+  @holds_back_dialog(was_held) and @typing_pause_left > time
+}
+
 pub spec fn Attention.is_typing_after(self, time: Duration) -> Bool {
   @activity == :typing and @typing_pause_left > time
 }

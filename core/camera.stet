@@ -128,6 +128,8 @@ pub spec fn Camera.before_overview(self) -> Rect? {
   if @destination() == @screen and is_direct { overview.before } else { none }
 }
 
+pub spec fn Camera.settles_within(self, time: Duration) -> Bool { @glide.left <= time }
+
 pub spec fn Camera.is_in_jump(self) -> Bool { @trail.is_in_jump() }
 
 pub fn Camera.advance(edit self, elapsed: Interval) {
