@@ -1,7 +1,7 @@
 # Notes
 
 ## Open questions about the spec
-- **Should a long stay at a zoom end the zooming out?** Here only a move does, since the ticket gives no
+- **Should a long stay at a zoom end the zooming out?** Here only a move does, since the spec gives no
   time. Someone who goes from 800 to 400, only looks, and later takes an overview, began at 800. If the
   view had shifted at 400 to fit a large item, going back there leads to the middle of the view at 800,
   and not to the shifted one.

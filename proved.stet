@@ -324,6 +324,8 @@ pub fn work_beside_dialog(
   lens.key_pressed(key)
   make(edit lens, report)
   spec is_at_work = lens.following() is :caret | :focus and lens.has_focus_outside(id)
+
+  // The focus was outside at the key too, so this can't be the keyboard's return.
   prove if is_at_work { lens.is_away_from_dialog(id) }
   before = (lens.destination(), lens.following(), lens.previous_spot())
   lens.dialog_closed(id)
