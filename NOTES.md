@@ -1,13 +1,12 @@
 # Notes
 
 ## Open questions about the spec
-- **Should a long stay at a zoom end the zooming out?** Here only a move does, since the spec gives no
-  time. Someone who goes from 800 to 400, only looks, and later takes an overview, began at 800. If the
-  view had shifted at 400 to fit a large item, going back there leads to the middle of the view at 800,
-  and not to the shifted one.
-- **Is a dialog's own pop-up list outside it?** Here it is, if it sticks out, since the caller reports
-  only the dialog's bounds. So after a click in such a list, closing the dialog returns to the list's
-  place, and the spot before the dialog has to be reached by going back.
+- **Is someone at a dialog whose corner is in view, if nothing is followed?** Here they are, for a place
+  just as for a closing. So if they click in the document beside a Find box and press Page Down, with
+  some of the box in view, that view can't belong to the document's pane, and the scroll leaves no spot.
+- **Does a scroll end the zooming out?** Here a small one moves the place where the zooming began, and
+  more than a quarter of the view in all ends it. Otherwise someone who went from 800 to 400, and then
+  paged through a document, would go back from an overview to its first page, and lose the last.
 
 ## Rules that must always hold
 1. The view never leaves the screen, even in the middle of a glide.
@@ -16,10 +15,12 @@
 4. A focused item that's too large to fit is shown from the edge where I start reading it.
 5. A caret or a focus that moves by itself never takes the view while I'm pointing or reading.
 6. After a jump, I can get back to exactly where I was.
-7. Reading shows me all of each line, in order, and skips nothing. A line that's thicker than the view
-   is read once, along its first edge: its top, or the side where its columns begin.
+7. Reading shows me all of each line, in order, and skips nothing, however the text scrolls. A line
+   that's thicker than the view or its pane is read once, along its first edge: its top, or the side
+   where its columns begin.
 8. Closing a dialog never loses the place where I last worked.
 9. After an overview, I can get back to exactly where I was.
+10. Once any wanted scroll is done, going back shows me exactly the text that I left.
 
 ## Other rules
 - A rectangle that's partly off the screen stands for the part that's on it. One with a negative size,
@@ -28,14 +29,16 @@
   shown.
 - Several spots are kept, so that two unwanted jumps in a row don't lose the person's place.
 - A jump is a change in what's followed, a move to another focus, dialog or text, a press out of
-  sight, a caret's move of more than a quarter of the view, or zooming in from an overview to another
-  place. Pushing with the pointer and going on to the next line aren't.
+  sight, a caret's move or a run of scrolls of more than a quarter of the view, zooming in from an
+  overview to another place, or a dialog's return to a place out of reach. Pushing with the pointer and
+  going on to the next line aren't.
 - Jumps that follow within one glide (at least 100 ms) count as one, since the places between were
   never seen. A change of subject prolongs a jump, even if it moves nothing.
 - A followed pointer's far move with no press is a push, so the view cuts there and leaves no spot.
 - A pointer that takes the view from out of sight is put in the middle. After that, it pushes the
   view at the margins with no glide.
-- When the view returns to the caret, it prefers a remembered spot that shows it.
+- When the view returns to the caret, it prefers a remembered spot that shows it, wherever scrolls have
+  moved that spot.
 - A typing key doesn't go to a caret that's outside the focused item, unless the caret moves. One
   that starts exactly on the item's right edge, or its bottom edge if the caret's text is vertical, is
   inside for a typing key, and belongs to any dialog that the item is in. A focus that moves still wins
@@ -56,8 +59,10 @@
 - Where dialogs overlap, the person is at the newest, so closing one under it doesn't move the view.
 - A caret or a focus that's back in its old place only counts as still at a dialog if the last key
   went to that dialog.
-- The return from a dialog counts as going back, and isn't a jump. It leaves the way back as it was
-  at the place that it returns to.
+- The return from a dialog counts as going back, and isn't a jump unless its place is out of reach. It
+  leaves the way back as it was at the place that it returns to.
+- A pop-up list that sticks out of its dialog is outside it, so a click there is work elsewhere, unless
+  the list is reported as a dialog of its own.
 - Working elsewhere is a press, reading, or a key after which the view follows a caret or a focus,
   outside the dialog and every newer one. Moving the pointer and going back aren't work.
 - A caret behind a dialog is outside it, if the focus is. Work in an older dialog no longer counts
@@ -74,7 +79,8 @@
   and takes time in proportion to a line's length, even if all of it is in view.
 - A late frame slows reading down, and doesn't skip text.
 - Zooming out begins anew once the view moves at a zoom on the way, or something is followed there to
-  a view that isn't centered on the first.
+  a view that isn't centered on the first, or its text has scrolled by more than a quarter of the view.
+  A long stay at a zoom doesn't end it.
 - Zooming in from an overview goes on, through any pushes of the pointer or reading, until the zoom is
   back to what it was. Only its last step decides whether it landed somewhere else. The same place is
   the one before the overview, by its middle, or the last view on the way out.
@@ -84,3 +90,25 @@
   dialog that opened in it leaves the view where it is when it closes.
 - A spot that was remembered at another zoom is returned to by its middle.
 - A glide that's under way keeps its length when `glide_time` changes.
+
+### Scrolls
+- Two panes in the same dialog, or in none, are the same if their parts on the screen are. A wanted
+  scroll names its pane as the caller first gave it.
+- A scroll of no distance, or of a pane that's off the screen, is ignored. Reading doesn't start in such
+  a pane.
+- A wanted scroll that's too long for 32 bits is wanted a part at a time. Scrolls add up exactly as far
+  as 2^61 pixels, and a line ends at the last position that 32 bits can give.
+- In a pane, a line with a negative size, or with neither width nor height, is still left out.
+- Someone who reads in a pane is at that pane's dialog, or at none, wherever the line is.
+- While reading waits, it's still the text that's followed, but waiting isn't work.
+- Starting, skipping or resuming into a wait is a jump, unless reading was already waiting on that line.
+- Paused reading doesn't keep up with a scroll, so a zoom or a new start goes by what's in view.
+- A scroll that goes too far, or the wrong way, changes what remains of a wanted one.
+- The person does something else with a key, a click, a real move of the pointer, reading, going back or
+  the return from a dialog. A change of zoom or options doesn't end a wanted scroll.
+- Each pane's scrolls add up separately, and those in opposite directions cancel.
+- During an overview, scrolls are a jump from the place that stands in for it, and going back only finds
+  places that are out of reach. A jump by scrolls ends any zooming in from it.
+- If the view leaves the same spot twice in a row, the later visit says which dialog it was at.
+- The old places of the caret and the focus don't move with a scroll. One that comes back from a dialog
+  to text that has moved is followed as usual.
