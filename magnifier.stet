@@ -15,6 +15,7 @@ import ./core/framing { Item, leaves_room, shows }
 import ./core/geometry
 import ./core/glide
 import ./core/options
+import ./core/pane { Viewport }
 import ./core/reader { Reader, nearest_line }
 
 pub type Pixels = geometry.Pixels
@@ -31,6 +32,9 @@ pub type Speed = options.Speed
 pub type Zoom = camera.Zoom
 pub type Following = camera.Following
 pub type Key = attention.Key
+pub type Pane = pane.Pane
+pub type Distance = pane.Distance
+pub type Scroll = pane.Scroll
 
 pub type Magnifier {
   camera: Camera,
@@ -51,7 +55,7 @@ pub type Magnifier {
   claim if @camera.subject is :pointer(_) { @attention.activity == :pointing }
   claim if @camera.subject is :dialog(id, dialog) { @dialogs.is_newest_shown(id, dialog) }
   claim if @attention.activity == :reading {
-    @reader is some(reader) and @camera.subject == :text(reader.gaze())
+    @reader is some(reader) and @camera.subject == reader.subject(@camera.screen)
   }
   claim if @attention.caret is some(caret) { @camera.screen.contains(caret.rect) }
   claim if @attention.focus is some(focus) { @camera.screen.contains(focus.rect) }
@@ -66,7 +70,7 @@ pub type Magnifier {
   claim every pub method except [set_zoom] {
     @view().width == (old self).view().width and @view().height == (old self).view().height
   }
-  claim every pub method except [advance, start_reading, skip_lines] {
+  claim every pub method except [advance, start_reading, skip_lines, scrolled] {
     identical(@reader, old @reader)
   }
 
@@ -109,8 +113,9 @@ pub type Magnifier {
     if (old self).is_busy() and @has_new_dialog_since(old self) { @has_focus_in_dialog() }
   }
 
-  // Every jump leaves a way back. `advance` has a claim of its own, since it also pans along text.
-  claim every pub method except [advance, go_back, dialog_closed, set_zoom, set_options] {
+  // Every jump leaves a way back. `advance` has a claim of its own, since it also pans along text,
+  // and so has `scrolled`.
+  claim every pub method except [advance, scrolled, go_back, dialog_closed, set_zoom, set_options] {
     @has_way_back_to(old self) or @has_kept_up_since(old self)
   }
 
@@ -378,12 +383,41 @@ pub fn Magnifier.dialog_closed(edit self, id: Int) {
 // Whether a dialog is waiting for a pause, which the caller may want to signal with a sound.
 pub fn Magnifier.is_dialog_waiting(self) -> Bool { @dialogs.waiting() is not none }
 
+// Reports how far a pane's content has moved. Report the caret and the focus afterwards.
+pub fn Magnifier.scrolled(edit self, pane: Pane, distance: Distance) {
+  claim @following() == (old self).following() and @is_reading() == (old self).is_reading()
+  claim if not @is_reading() {
+    @view() == (old self).view() and @destination() == (old self).destination()
+  }
+
+  viewport = Viewport.of(pane, @screen()) else return
+  if distance == Distance(0, 0) { return }
+  edit current = @reader else return
+  if not current.scroll(viewport, distance) or @attention.activity != :reading { return }
+  subject = current.subject(@camera.screen)
+  if @camera.subject is :text(_, _) { @camera.track(subject) } else { @camera.carry_on(subject) }
+  @dialogs.note_work(@camera, @attention)
+}
+
+// The scroll that the caller should make, and then report as usual.
+pub fn Magnifier.wanted_scroll(self) -> Scroll? {
+  if @is_reading() { @reader?.wanted_scroll() } else { none }
+}
+
 // Pans along the lines, in the order given, from the one at position `from`, or else from the one
-// nearest to what the view is following. Those that are off the screen are left out. Returns false,
-// and changes nothing, if that leaves none to read.
-pub fn Magnifier.start_reading(edit self, lines: [Line], from: Int? = none) -> Bool {
-  claim result == any number, line in lines {
-    number >= (from else 0) and geometry.on_screen(line.rect, @screen()) is not none
+// in sight that's nearest to what the view is following. With a pane, they move with its scrolls,
+// and reading waits wherever they're outside it. Without one, those that are off the screen are
+// left out. Returns false, and changes nothing, if there's none to read.
+pub fn Magnifier.start_reading(
+  edit self,
+  lines: [Line],
+  from: Int? = none,
+  pane: Pane? = none,
+) -> Bool {
+  claim if pane is none {
+    result == any number, line in lines {
+      number >= (from else 0) and geometry.on_screen(line.rect, @screen()) is not none
+    }
   }
 
   claim if result { @is_reading() and @following() == :text } else { identical(self, old self) }
@@ -391,8 +425,11 @@ pub fn Magnifier.start_reading(edit self, lines: [Line], from: Int? = none) -> B
     @previous_spot() == (old self).destination()
   }
 
-  first = from else nearest_line(lines, @camera.place_of_interest(), @screen()) else return false
-  started = Reader.start(lines, first, @screen()) else return false
+  viewport = if pane is some(given) { Viewport.of(given, @screen()) } else { none }
+  if pane is not none and viewport is none { return false }
+  near = @camera.place_of_interest()
+  first = from else nearest_line(lines, near, @screen(), viewport) else return false
+  started = Reader.start(lines, first, @screen(), viewport) else return false
   @pause_reading()
   @reader = started
   @resume_reading()
@@ -405,8 +442,8 @@ pub fn Magnifier.pause_reading(edit self) {
 
 // Carries on from exactly where reading stopped. Returns false if it never started.
 pub fn Magnifier.resume_reading(edit self) -> Bool {
-  gaze = @reader?.gaze() else return false
-  @camera.follow(:text(gaze))
+  subject = @reader?.subject(@screen()) else return false
+  @camera.follow(subject)
   @attention.read(@camera.options)
   @dialogs.note_work(@camera, @attention)
   true
@@ -461,12 +498,13 @@ fn Magnifier.show_waiting_dialog(edit self) {
 fn Magnifier.read_on(edit self, elapsed: Interval) {
   require @is_reading()
 
+  if @camera.subject is :awaited_line(_, _) { return }
   view = @view()
   speed = @options().reading_speed
   edit current = @reader else return
   match current.advance(elapsed, speed, view) {
-    :along => @camera.track(:text(current.gaze()))
-    :next_line => @camera.carry_on(:text(current.gaze()))
+    :along => @camera.track(current.subject(@camera.screen))
+    :next_line => @camera.carry_on(current.subject(@camera.screen))
     :finished => {
       @attention.watch(@camera.options)
       @show_waiting_dialog()
@@ -513,8 +551,9 @@ spec fn Magnifier.has_kept_work(self) -> Bool {
     :pointer(point) => not top.area.contains(point.pixel())
     :caret(caret) => not top.area.contains(caret.rect) and not @has_caret_at_end_in(top.area)
     :focus(focus) => not top.area.contains(focus.rect)
-    :text(gaze) => not top.area.contains(gaze.line.rect)
-    :nothing | :dialog(_, _) => false
+    :text(gaze, none) => not top.area.contains(gaze.line.rect)
+    :text(_, some(pane)) => pane.dialog != top.id
+    :nothing | :dialog(_, _) | :awaited_line(_, _) => false
   }
 
   if is_outside { top.spot == @spot() }
@@ -537,7 +576,8 @@ internal spec fn Magnifier.is_away_from_dialog(self, id: Int) -> Bool {
   match @camera.subject {
     :nothing => not dialog.rect.overlaps(@destination())
     :pointer(point) => not dialog.rect.contains(point.pixel())
-    :text(gaze) => not dialog.rect.contains(gaze.line.rect)
+    :text(gaze, none) => not dialog.rect.contains(gaze.line.rect)
+    :text(_, some(pane)) | :awaited_line(_, pane) => pane.dialog != id
     :dialog(other, _) => other != id
     :caret(_) | :focus(_) =>
       @has_focus_outside(id) and not @attention.at_last_key.is_in(dialog.rect)

@@ -4,6 +4,7 @@ import ./framing { Gaze, Item, frame, frame_gaze, leaves_room, moved_to, shows }
 import ./geometry { Pixels, Point, Rect, Screen }
 import ./glide { Glide, Interval }
 import ./options { Options }
+import ./pane { Pane }
 import ./trail { Bookmark, Trail }
 
 // The magnification in percent. At 400, the view is a sixteenth of the screen.
@@ -16,30 +17,33 @@ pub type Subject =
   | caret(Item)
   | focus(Item)
   | dialog(Int, Item)
-  | text(Gaze)
+  | text(Gaze, Pane?)
+  // Reading waits on the line with this number, until the pane scrolls.
+  | awaited_line(Size, Pane)
 
 // A Subject without its place.
 pub type Following = nothing | pointer | caret | focus | dialog | text
 
 pub table Subject.kind(self) -> Following {
-  :nothing      => :nothing
-  :pointer(_)   => :pointer
-  :caret(_)     => :caret
-  :focus(_)     => :focus
-  :dialog(_, _) => :dialog
-  :text(_)      => :text
+  :nothing            => :nothing
+  :pointer(_)         => :pointer
+  :caret(_)           => :caret
+  :focus(_)           => :focus
+  :dialog(_, _)       => :dialog
+  :text(_, _)         => :text
+  :awaited_line(_, _) => :text
 }
 
 // What a view owes its subject, once it has settled.
 pub spec fn is_framed(subject: Subject, view: Rect, screen: Rect, options: Options) -> Bool {
   match subject {
-    :nothing => true
+    :nothing | :awaited_line(_, _) => true
     :pointer(point) => if screen.contains(point.pixel()) { view.contains(point.pixel()) }
     :caret(caret) => if screen.contains(caret.rect) {
       shows(view, caret) and leaves_room(view, caret, options.room_ahead, screen)
     }
     :focus(item) | :dialog(_, item) => if screen.contains(item.rect) { shows(view, item) }
-    :text(gaze) => if screen.contains(gaze.line.rect) {
+    :text(gaze, _) => if screen.contains(gaze.line.rect) {
       shows(view, gaze.slice()) and shows(view, gaze.just_read(view))
     }
   }
@@ -109,11 +113,11 @@ pub fn Camera.destination(self) -> Rect { @glide.to }
 // Where the person is most likely looking.
 pub fn Camera.place_of_interest(self) -> Rect {
   match @subject {
-    :nothing => @destination()
+    :nothing | :awaited_line(_, _) => @destination()
     :pointer(point) => point.pixel()
     :caret(caret) if caret.rect.is_proper() => caret.rect.middle()
     :caret(item) | :focus(item) | :dialog(_, item) => item.rect
-    :text(gaze) => gaze.slice().rect
+    :text(gaze, _) => gaze.slice().rect
   }
 }
 
@@ -219,6 +223,9 @@ fn Camera.base_for(self, subject: Subject) -> Rect {
 fn Camera.is_jump(self, subject: Subject, to: Rect) -> Bool {
   here = @destination()
   if subject.kind() != @subject.kind() { return true }
+
+  // The glide that ends the wait leaves no spot, so this has to.
+  if subject is :awaited_line(_, _) { return subject != @subject }
   if subject is not :caret(_) { return to != here }
   (to.x - here.x).abs() > here.width / 4 or (to.y - here.y).abs() > here.height / 4
 }
@@ -372,11 +379,11 @@ fn Camera.framed(self, subject: Subject, base: Rect) -> Rect {
 
   margin = @options.margin
   match subject {
-    :nothing => base
+    :nothing | :awaited_line(_, _) => base
     :pointer(point) => frame(Item { rect: point.pixel() }, :around, margin, base, @screen)
     :caret(caret) => frame(caret, :ahead(@options.room_ahead), margin, base, @screen)
     :focus(item) | :dialog(_, item) => frame(item, :around, margin, base, @screen)
-    :text(gaze) => frame_gaze(gaze, margin, base, @screen)
+    :text(gaze, _) => frame_gaze(gaze, margin, base, @screen)
   }
 }
 

@@ -58,7 +58,8 @@ fn Dialog.holds(self, subject: Subject, attention: Attention) -> Bool {
       or (attention.at_last_key.has_caret_in(@item.rect) and attention.at_last_key.caret == caret)
     :focus(focus) => @item.rect.contains(focus.rect)
     :dialog(id, _) => @id == id
-    :text(gaze) => @item.rect.contains(gaze.line.rect)
+    :text(gaze, none) => @item.rect.contains(gaze.line.rect)
+    :text(_, some(pane)) | :awaited_line(_, pane) => pane.dialog == @id
   }
 }
 
@@ -210,7 +211,9 @@ pub fn Dialogs.note_work(edit self, camera: Camera, attention: Attention) {
   claim @was_newest_held() == (old self).was_newest_held()
   claim if (old self).top() is some(top) {
     is_inside = (old @open)[@open.size - 1].holds(camera.subject, attention)
-    if not is_inside {
+    if camera.subject is :awaited_line(_, _) {
+      @top() == top
+    } else if not is_inside {
       @top() == Top { ..top, spot: camera.spot() }
     } else if camera.subject is :pointer(_) {
       @top() == top
@@ -219,7 +222,8 @@ pub fn Dialogs.note_work(edit self, camera: Camera, attention: Attention) {
     @top() is none
   }
 
-  if @open.is_empty() { return }
+  // While reading waits, the view may still be wherever it was before.
+  if @open.is_empty() or camera.subject is :awaited_line(_, _) { return }
   subject = camera.subject
   is_passing = attention.is_in_burst() and subject is :caret(_) | :focus(_)
   if not is_passing { @end_work(attention.keyboard_place()) }

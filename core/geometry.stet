@@ -100,6 +100,19 @@ pub fn on_screen(rect: Rect, screen: Screen) -> Rect? {
   Rect(across.start, down.start, across.size, down.size)
 }
 
+// Returns all of a reported rectangle, on the screen or off it, as far as positions go. Like
+// `on_screen`, it gives a pixel to one with no thickness, and leaves out one that's unknown.
+pub fn anywhere(rect: Rect) -> Rect? {
+  claim if result is some(whole) { whole.is_proper() }
+  claim if rect.is_proper() { result == rect }
+
+  if rect.width < 0 or rect.height < 0 or (rect.width == 0 and rect.height == 0) { return none }
+  last = (1 << 31) - 1
+  width = min(max(rect.width, 1), last - rect.x)
+  height = min(max(rect.height, 1), last - rect.y)
+  if width > 0 and height > 0 { Rect { ..rect, width, height } } else { none }
+}
+
 fn clip(span: Span, screen: Span) -> Span? {
   require screen.size > 0
 

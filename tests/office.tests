@@ -1,10 +1,11 @@
 // A screen of 1920 by 1080, seen through a view of 480 by 270, with a document and a Find box.
 
-import magnifier { Magnifier, Point, Rect }
+import magnifier { Distance, Magnifier, Pane, Point, Rect, Scroll }
 import ./desk { caret_at }
 
 pub const screen = Rect(0, 0, 1920, 1080)
 pub const document = Rect(100, 100, 1300, 900)
+pub const page = Pane { rect: document }
 pub const find_box = Rect(1500, 50, 320, 180)
 pub const find_field = Rect(1520, 80, 200, 24)
 pub const close_button = Point(1800, 60)
@@ -59,6 +60,17 @@ pub fn click(edit lens: Magnifier, point: Point) {
 pub fn point_at(edit lens: Magnifier, point: Point) {
   lens.pointer_moved(point)
   _ = lens.advance(500ms)
+}
+
+pub fn scroll(edit lens: Magnifier, x: Int, y: Int) { lens.scrolled(page, Distance(x, y)) }
+
+pub fn wants(lens: Magnifier, x: Int, y: Int, pane: Pane = page) -> Bool {
+  lens.wanted_scroll() == Scroll { pane, distance: Distance(x, y) }
+}
+
+pub fn do_wanted_scroll(edit lens: Magnifier) {
+  wanted = lens.wanted_scroll() else panic("a scroll is wanted")
+  lens.scrolled(wanted.pane, wanted.distance)
 }
 
 // Every spot that going back would lead to, in turn.
