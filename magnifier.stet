@@ -16,6 +16,7 @@ import ./core/geometry
 import ./core/glide
 import ./core/options
 import ./core/pane { Viewport }
+import ./core/place { Place }
 import ./core/reader { Reader, nearest_line }
 
 pub type Pixels = geometry.Pixels
@@ -203,7 +204,7 @@ pub fn Magnifier.following(self) -> Following { @camera.subject.kind() }
 pub fn Magnifier.set_zoom(edit self, zoom: Zoom) {
   claim @has_zoom(zoom) and @following() == (old self).following()
 
-  @camera.set_zoom(zoom)
+  @camera.set_zoom(zoom, @at_dialog())
 }
 
 pub fn Magnifier.options(self) -> Options { @camera.options }
@@ -220,7 +221,7 @@ pub fn Magnifier.pointer_moved(edit self, point: Point) {
     or (identical(@camera, old @camera) and @attention.activity == old @attention.activity)
   claim if (old self).following() == :pointer { @is_on_pointer(point) }
 
-  if @attention.pointer_moved(point, @options()) { @camera.follow_pointer(point) }
+  if @attention.pointer_moved(point, @options()) { @camera.follow_pointer(point, @at_dialog()) }
 }
 
 // Reports a click, a tap or a turn of the wheel, which always gives the view to the pointer.
@@ -231,7 +232,7 @@ pub fn Magnifier.pointer_pressed(edit self, point: Point) {
   }
 
   @attention.pointer_pressed(point)
-  @camera.follow_press(point)
+  @camera.follow_press(point, @at_dialog())
   @dialogs.note_work(@camera, @attention)
 }
 
@@ -242,9 +243,10 @@ pub fn Magnifier.key_pressed(edit self, key: Key) {
   claim @is_dialog_waiting() == (old self).is_dialog_waiting()
   claim @attention.at_last_key == (old @attention).keyboard_place()
 
+  at = @at_dialog()
   @dialogs.note_held(@attention)
   if @attention.key_pressed(key, @options()) is some(caret) {
-    @camera.follow(:caret(caret))
+    @camera.follow(:caret(caret), at)
   } else if @camera.subject is :pointer(_) {
     @camera.let_go()
   }
@@ -266,9 +268,10 @@ pub fn Magnifier.caret_moved(edit self, rect: Rect, direction: Direction = :left
   }
 
   caret = @item(rect, direction) else return @caret_hidden()
+  at = @at_dialog()
   deserves_view = @attention.caret_moved(caret)
   if deserves_view or @camera.subject is :caret(_) {
-    @camera.follow(:caret(caret))
+    @camera.follow(:caret(caret), at)
     @dialogs.note_work(@camera, @attention)
   }
 }
@@ -278,8 +281,9 @@ pub fn Magnifier.caret_hidden(edit self) {
   claim @attention.caret is none
   claim if (old self).is_away_from_keys() { identical(@camera, old @camera) }
 
+  at = @at_dialog()
   if @attention.caret_hidden() is some(focus) {
-    @camera.follow(:focus(focus))
+    @camera.follow(:focus(focus), at)
     @dialogs.note_work(@camera, @attention)
   } else if @camera.subject is :caret(_) {
     @camera.let_go()
@@ -304,8 +308,9 @@ pub fn Magnifier.focus_moved(edit self, rect: Rect, direction: Direction = :left
   }
 
   focus = @item(rect, direction) else return @focus_lost()
+  at = @at_dialog()
   if @attention.focus_moved(focus) is some(subject) {
-    @camera.follow(subject)
+    @camera.follow(subject, at)
     @dialogs.note_work(@camera, @attention)
   } else if @camera.subject is :focus(followed) and followed != focus {
     @camera.let_go()
@@ -356,7 +361,7 @@ pub fn Magnifier.dialog_opened(
 
   dialog = @item(rect, direction) else return @dialogs.stop_waiting_for(id)
   if @camera.subject is :dialog(followed, before) and followed == id and before != dialog {
-    @camera.follow(:dialog(id, dialog))
+    @camera.follow(:dialog(id, dialog), id)
   }
 
   @dialogs.add(id, dialog, @attention.keyboard_before(dialog))
@@ -392,6 +397,9 @@ pub fn Magnifier.scrolled(edit self, pane: Pane, distance: Distance) {
 
   viewport = Viewport.of(pane, @screen()) else return
   if distance == Distance(0, 0) { return }
+  @camera.scroll(viewport, distance)
+  @attention.scroll(viewport, distance)
+
   edit current = @reader else return
   if not current.scroll(viewport, distance) or @attention.activity != :reading { return }
   subject = current.subject(@camera.screen)
@@ -401,7 +409,7 @@ pub fn Magnifier.scrolled(edit self, pane: Pane, distance: Distance) {
 
 // The scroll that the caller should make, and then report as usual.
 pub fn Magnifier.wanted_scroll(self) -> Scroll? {
-  if @is_reading() { @reader?.wanted_scroll() } else { none }
+  if @is_reading() { @reader?.wanted_scroll() } else { @attention.sought?.scroll_back() }
 }
 
 // Pans along the lines, in the order given, from the one at position `from`, or else from the one
@@ -443,7 +451,7 @@ pub fn Magnifier.pause_reading(edit self) {
 // Carries on from exactly where reading stopped. Returns false if it never started.
 pub fn Magnifier.resume_reading(edit self) -> Bool {
   subject = @reader?.subject(@screen()) else return false
-  @camera.follow(subject)
+  @camera.follow(subject, @at_dialog())
   @attention.read(@camera.options)
   @dialogs.note_work(@camera, @attention)
   true
@@ -467,7 +475,9 @@ pub fn Magnifier.reading_line(self) -> Size? { @reader?.line_number() }
 pub fn Magnifier.previous_spot(self) -> Rect? { @camera.previous_spot() }
 
 // Glides back to where the view was before it last jumped, and keeps it there until the person does
-// something else. Returns false, and changes nothing, if there's nowhere to go back to.
+// something else. If that text has scrolled, the view goes to where it is now, or else the scroll
+// that brings it back is wanted. Returns false, and changes nothing, if there's nowhere to go back
+// to.
 pub fn Magnifier.go_back(edit self) -> Bool {
   claim result == ((old self).previous_spot() is not none)
   claim if result {
@@ -476,10 +486,13 @@ pub fn Magnifier.go_back(edit self) -> Bool {
     identical(self, old self)
   }
 
-  if not @camera.go_back() { return false }
-  @attention.watch(@camera.options)
+  place = @camera.go_back() else return false
+  @attention.go_back_to(place, @camera.options)
   true
 }
+
+// Ask this before noting a report that may take the keyboard away.
+fn Magnifier.at_dialog(self) -> Int? { @dialogs.at(@camera, @attention) }
 
 fn Magnifier.item(self, rect: Rect, direction: Direction) -> Item? {
   Item { rect: try geometry.on_screen(rect, @screen()), direction }
@@ -490,8 +503,9 @@ fn Magnifier.item(self, rect: Rect, direction: Direction) -> Item? {
 fn Magnifier.show_waiting_dialog(edit self) {
   (id, dialog) = @dialogs.waiting() else return
   if not @attention.has_time_for(dialog, @dialogs.was_newest_held()) { return }
-  @dialogs.mark_shown(@camera.bookmark_before(:dialog(id, dialog)), @attention.keyboard_place())
-  @camera.follow(:dialog(id, dialog))
+  at = @at_dialog()
+  @dialogs.mark_shown(@camera.bookmark_before(:dialog(id, dialog), at), @attention.keyboard_place())
+  @camera.follow(:dialog(id, dialog), at)
   @attention.watch(@camera.options)
 }
 
@@ -529,7 +543,7 @@ internal spec fn Magnifier.caret(self) -> Item? { @attention.caret }
 internal spec fn Magnifier.focus(self) -> Item? { @attention.focus }
 internal spec fn Magnifier.reader(self) -> Reader? { @reader }
 internal spec fn Magnifier.is_zooming(self) -> Bool { @camera.is_zooming() }
-internal spec fn Magnifier.before_overview(self) -> Rect? { @camera.before_overview() }
+internal spec fn Magnifier.before_overview(self) -> Place? { @camera.before_overview() }
 
 internal spec fn Magnifier.settles_within(self, time: Duration) -> Bool {
   @camera.settles_within(time)

@@ -203,7 +203,7 @@ pub fn look_around(edit lens: Magnifier, zoom: Zoom, calls: [Call]) -> Bool {
   place = lens.destination()
   lens.set_zoom(100)
   for call in calls {
-    invariant lens.before_overview() == place and lens.screen() == (old lens).screen()
+    invariant lens.before_overview()?.view == place and lens.screen() == (old lens).screen()
 
     if call is not :zoom(_) { make(edit lens, call) }
   }

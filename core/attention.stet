@@ -5,6 +5,8 @@ import ./framing { Item }
 import ./geometry { Point, Rect }
 import ./glide { Interval, burst_gap, count_down }
 import ./options { Options }
+import ./pane { Distance, Viewport }
+import ./place { Place }
 
 // `typing` is a key that changes text, such as a letter, Backspace or Enter. `command` is any
 // other, such as Tab, an arrow or a shortcut.
@@ -77,8 +79,11 @@ pub type Attention {
   // Where the caret and focus are expected back, after a dialog. Their return isn't a move to
   // follow, unless one of them has been somewhere else first, and may have taken the view there.
   pub readonly expected: KeyboardPlace = KeyboardPlace {},
+  // A place that the person went back to while it was out of reach, until it has scrolled back.
+  pub readonly sought: Place? = none,
 }
   claim if @is_focus_passed_over { @expected == KeyboardPlace {} }
+  claim if @sought is not none { @activity == :watching }
 
 pub fn Attention.new() -> Attention { Attention {} }
 
@@ -104,8 +109,13 @@ pub fn Attention.pointer_moved(edit self, point: Point, options: Options) -> Boo
     return false
   }
 
-  if has_strayed { @activity = :pointing }
+  if has_strayed { @start_pointing() }
   has_strayed
+}
+
+fn Attention.start_pointing(edit self) {
+  @sought = none
+  @activity = :pointing
 }
 
 fn is_near(a: Point, b: Point, distance: Int) -> Bool {
@@ -116,7 +126,7 @@ fn is_near(a: Point, b: Point, distance: Int) -> Bool {
 // where it is.
 pub fn Attention.pointer_pressed(edit self, point: Point) {
   if @pointer != point { @pointer = none }
-  @activity = :pointing
+  @start_pointing()
 }
 
 // Returns the caret, if the key calls for it. A command may have nothing to do with the caret, so
@@ -138,9 +148,21 @@ fn Attention.focused_caret(self) -> Item? {
 
 pub fn Attention.watch(edit self, options: Options) { @leave_pointer(:watching, options) }
 
+pub fn Attention.go_back_to(edit self, place: Place, options: Options) {
+  @watch(options)
+  if not place.is_in_reach() { @sought = place }
+}
+
+pub fn Attention.scroll(edit self, viewport: Viewport, distance: Distance) {
+  var place = @sought else return
+  place.scroll(viewport, distance)
+  @sought = if place.has_moved() { place } else { none }
+}
+
 pub fn Attention.read(edit self, options: Options) { @leave_pointer(:reading, options) }
 
 fn Attention.leave_pointer(edit self, activity: Activity, options: Options) {
+  @sought = none
   @activity = activity
   @anchor = @pointer
   @pointer_hold_left = options.pointer_hold

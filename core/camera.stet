@@ -1,10 +1,13 @@
 // The view, what it's following, and where it's going. This is the only module that moves it.
+//
+// A call that may note a place takes `at`, the id of the dialog that the person is at, if any.
 
 import ./framing { Gaze, Item, frame, frame_gaze, leaves_room, moved_to, shows }
 import ./geometry { Pixels, Point, Rect, Screen }
 import ./glide { Glide, Interval }
 import ./options { Options }
-import ./pane { Pane }
+import ./pane { Distance, Pane, Viewport }
+import ./place { Place }
 import ./trail { Bookmark, Trail }
 
 // The magnification in percent. At 400, the view is a sixteenth of the screen.
@@ -53,17 +56,17 @@ pub spec fn is_framed(subject: Subject, view: Rect, screen: Rect, options: Optio
 type Zooming =
   | over
   // The view from which they began zooming out, and the one that they've reached.
-  | out(Rect, Rect)
+  | out(Place, Rect)
   // This lasts until they're as close again as they were before it, or turn to something else.
   | overview(Overview)
 
 data Overview {
-  before: Rect,
+  before: Place,
   // The last view on the way out, which is the same place, even if it had to shift to fit the
   // subject.
   last_step: Rect,
   // The spot to note in its place. That's the one before it, until a dialog returns to another.
-  stand_in: Rect,
+  stand_in: Place,
   // The last step in landed elsewhere, which the next step may put right.
   has_left_spot: Bool = false,
 }
@@ -82,8 +85,8 @@ pub type Camera {
   claim is_framed(@subject, @glide.to, @screen, @options)
 
   // What stands in for an overview is never one itself.
-  claim if @zooming is :out(from, _) { from != @screen }
-  claim if @zooming is :overview(overview) { overview.stand_in != @screen }
+  claim if @zooming is :out(from, _) { from.view != @screen }
+  claim if @zooming is :overview(overview) { overview.stand_in.view != @screen }
 
   // Following the same caret again doesn't move the view.
   claim if @subject is :caret(caret) {
@@ -126,9 +129,9 @@ pub fn Camera.is_settled(self) -> Bool { @glide.is_over() }
 pub spec fn Camera.is_zooming(self) -> Bool { @zooming != :over }
 
 // The view from which the person went straight to the overview that they're in.
-pub spec fn Camera.before_overview(self) -> Rect? {
+pub spec fn Camera.before_overview(self) -> Place? {
   :overview(overview) = @zooming else return none
-  is_direct = overview.last_step == overview.before and not overview.has_left_spot
+  is_direct = overview.last_step == overview.before.view and not overview.has_left_spot
   if @destination() == @screen and is_direct { overview.before } else { none }
 }
 
@@ -141,18 +144,16 @@ pub fn Camera.advance(edit self, elapsed: Interval) {
   @trail.advance(elapsed)
 }
 
-// Returns the spot that the view leaves to follow a subject. One key may send it to a page and then
-// to the caret in it, and the result shouldn't depend on that detour.
-fn Camera.origin_for(self, subject: Subject) -> Rect {
-  if subject.kind() != @subject.kind() and @trail.jump_origin() is some(spot) {
-    @at_this_zoom(spot)
-  } else {
-    @destination()
-  }
+// Returns the spot that the view leaves to follow a subject, if it has left already. One key may
+// send it to a page and then to the caret in it, and the result shouldn't depend on that detour.
+fn Camera.origin_for(self, subject: Subject) -> Place? {
+  if subject.kind() == @subject.kind() { return none }
+  spot = try @trail.jump_origin()
+  Place { ..spot, view: @at_this_zoom(spot.view) }
 }
 
 // Glides to show a subject.
-pub fn Camera.follow(edit self, subject: Subject) {
+pub fn Camera.follow(edit self, subject: Subject, at: Int?) {
   spec left = (old self).destination()
 
   claim if not (old self).is_in_jump()
@@ -163,20 +164,25 @@ pub fn Camera.follow(edit self, subject: Subject) {
 
   to = @framed(subject, @base_for(subject))
   is_jump = @is_jump(subject, to)
-  spot = @spot()
-
-  // A magnifier that began with an overview has no place before it.
-  if is_jump and spot != @screen { @trail.jump_from(spot, @options) }
+  if is_jump { @jump_from(@place(at)) }
   if not @is_still_zooming(to, is_jump) { @zooming = :over }
   self = Camera { ..self, subject, glide: @glide_to(to), aim: @aim_for(to) }
 }
 
-// The spot to note for where the view is, or is heading.
-pub fn Camera.spot(self) -> Rect {
+// A magnifier that began with an overview has no place before it.
+fn Camera.jump_from(edit self, place: Place) {
+  if place.view != @screen { @trail.jump_from(place, @options) }
+}
+
+// The place to note for where the view is, or is heading.
+fn Camera.place(self, at: Int?) -> Place { @place_for(Place { view: @destination(), dialog: at }) }
+
+// Where going back to that place would lead.
+pub spec fn Camera.spot(self) -> Rect {
   claim @at_this_zoom(result) == @destination()
     and if result == @screen { @destination() == @screen }
 
-  @spot_for(@destination())
+  @place(none).spot()
 }
 
 // Where a return to a spot would take the view.
@@ -184,20 +190,20 @@ pub spec fn Camera.view_of(self, spot: Rect) -> Rect {
   if spot == @screen { @destination() } else { @at_this_zoom(spot) }
 }
 
-// Returns the spot to note for a view. An overview is never one, and nor is a step in from it
-// that's still on the place before.
-fn Camera.spot_for(self, view: Rect) -> Rect {
-  match @zooming {
-    :overview(overview) if @at_this_zoom(overview.stand_in) == view => overview.stand_in
-    else => view
-  }
+// Returns the place to note for what was seen. An overview is never one, and nor is a step in from
+// it that's still on the place before.
+fn Camera.place_for(self, seen: Place) -> Place {
+  :overview(overview) = @zooming else return seen
+  stand_in = overview.stand_in
+  is_on_it = @at_this_zoom(stand_in.view) == seen.view and stand_in.moved == seen.moved
+  if seen.view == @screen or is_on_it { stand_in } else { seen }
 }
 
 // Says whether a run of zooms goes on, if a subject is followed to this view.
 fn Camera.is_still_zooming(self, to: Rect, is_jump: Bool) -> Bool {
   match @zooming {
     :over => false
-    :out(from, _) => @at_this_zoom(from) == to
+    :out(from, _) => @at_this_zoom(from.view) == to
     :overview(_) => to == @screen or (to == @destination() and not is_jump)
   }
 }
@@ -205,14 +211,17 @@ fn Camera.is_still_zooming(self, to: Rect, is_jump: Bool) -> Bool {
 // Returns the view from which to move as little as possible. For a subject that's out of sight,
 // that's one in which it will be easy to find.
 fn Camera.base_for(self, subject: Subject) -> Rect {
-  origin = @origin_for(subject)
+  origin = @origin_for(subject)?.view else @destination()
   match subject {
     :pointer(point) if not origin.contains(point.pixel()) =>
       centered(origin, point.pixel(), @screen)
     :caret(caret) if @subject is not :caret(_) and not origin.contains(caret.rect) => {
       // Back from a look around, the person expects their text where they left it.
-      familiar = @trail.spots.last_where(spot => spot.contains(caret.rect))
-      @at_this_zoom(familiar else origin)
+      familiar = @trail.spots.last_where(
+        spot => spot.moved_view() is some(view) and view.contains(caret.rect)
+      )
+
+      @at_this_zoom(familiar?.moved_view() else origin)
     }
     else => origin
   }
@@ -230,59 +239,67 @@ fn Camera.is_jump(self, subject: Subject, to: Rect) -> Bool {
   (to.x - here.x).abs() > here.width / 4 or (to.y - here.y).abs() > here.height / 4
 }
 
-pub fn Camera.previous_spot(self) -> Rect? { @at_this_zoom(try @latest_spot_elsewhere()) }
+pub fn Camera.previous_spot(self) -> Rect? { @at_this_zoom(try @previous_place()?.spot()) }
 
-fn Camera.latest_spot_elsewhere(self) -> Rect? {
-  @trail.spots.last_where(spot => @at_this_zoom(spot) != @destination())
+// One that's out of reach is elsewhere, even if it stood where the view is.
+pub fn Camera.previous_place(self) -> Place? {
+  @trail.spots.last_where(
+    place => not place.is_in_reach() or @at_this_zoom(place.spot()) != @destination()
+  )
 }
 
-// Returns false if there's no spot to go back to.
-pub fn Camera.go_back(edit self) -> Bool {
-  spot = @latest_spot_elsewhere() else return false
-  @trail.rewind_to(spot, @options)
-  @glide_back(spot)
-  true
+// Returns the place that it went back to, if there was one.
+pub fn Camera.go_back(edit self) -> Place? {
+  place = try @previous_place()
+  @trail.rewind_to(place, @options)
+  @glide_back(place)
+  place
+}
+
+// Moves the places that belong to a pane.
+pub fn Camera.scroll(edit self, viewport: Viewport, distance: Distance) {
+  @trail.scroll(viewport, distance)
 }
 
 // Marks the spot that the view is at, or heading for.
-pub fn Camera.bookmark(self) -> Bookmark { @bookmark_at(@destination()) }
+pub fn Camera.bookmark(self, at: Int?) -> Bookmark { @trail.bookmark(@place(at), @destination()) }
 
 // Marks the spot that the view is about to leave for a subject.
-pub fn Camera.bookmark_before(self, subject: Subject) -> Bookmark {
-  @bookmark_at(@origin_for(subject))
+pub fn Camera.bookmark_before(self, subject: Subject, at: Int?) -> Bookmark {
+  origin = @origin_for(subject) else return @bookmark(at)
+  @trail.bookmark(@place_for(origin), origin.view)
 }
-
-fn Camera.bookmark_at(self, view: Rect) -> Bookmark { @trail.bookmark(@spot_for(view), view) }
 
 // The view stays where it is if the bookmark is of an overview with no place before it.
 pub fn Camera.return_to(edit self, bookmark: Bookmark) {
   @trail.restore(bookmark)
-  @glide_back(if bookmark.spot == @screen { @spot() } else { bookmark.spot })
+  @glide_back(if bookmark.spot.view == @screen { @place(none) } else { bookmark.spot })
 }
 
-fn Camera.glide_back(edit self, spot: Rect) {
-  require if @zooming is :overview(_) and @destination() == @screen { spot != @screen }
+fn Camera.glide_back(edit self, place: Place) {
+  require if @zooming is :overview(_) and @destination() == @screen { place.view != @screen }
 
   @zooming = match @zooming {
     :overview(overview) if @destination() == @screen =>
-      :overview(Overview { ..overview, stand_in: spot })
+      :overview(Overview { ..overview, stand_in: place })
     else => :over
   }
 
+  spot = place.spot()
   self = Camera { ..self, subject: :nothing, glide: @glide_to(@at_this_zoom(spot)), aim: spot }
 }
 
 fn Camera.at_this_zoom(self, spot: Rect) -> Rect { centered(@destination(), spot, @screen) }
 
 // Glides to a pointer that has just taken over, and keeps up with it after that.
-pub fn Camera.follow_pointer(edit self, point: Point) {
-  if @subject is :pointer(_) { @track(:pointer(point)) } else { @follow(:pointer(point)) }
+pub fn Camera.follow_pointer(edit self, point: Point, at: Int?) {
+  if @subject is :pointer(_) { @track(:pointer(point)) } else { @follow(:pointer(point), at) }
 }
 
 // A press out of sight, such as a tap, is a jump. No push could have led there.
-pub fn Camera.follow_press(edit self, point: Point) {
+pub fn Camera.follow_press(edit self, point: Point, at: Int?) {
   is_out_of_sight = @screen.contains(point.pixel()) and not @destination().contains(point.pixel())
-  if is_out_of_sight { @follow(:pointer(point)) } else { @follow_pointer(point) }
+  if is_out_of_sight { @follow(:pointer(point), at) } else { @follow_pointer(point, at) }
 }
 
 // Glides on to where the person expects to go next, which isn't worth a way back.
@@ -298,20 +315,20 @@ pub fn Camera.track(edit self, subject: Subject) {
   self = Camera { ..self, subject, glide: Glide { ..@glide, to }, aim: @aim_for(to) }
 }
 
-pub fn Camera.set_zoom(edit self, zoom: Zoom) {
+pub fn Camera.set_zoom(edit self, zoom: Zoom, at: Int?) {
   spec here = (old self).destination()
 
   claim if zoom == 100 and here != @screen and not (old self).is_zooming() {
-    @before_overview() == here
+    @before_overview() == Place { view: here, dialog: at }
   }
 
   claim if (old self).before_overview() is some(place)
-      and is_view_like(place, @destination(), @screen) {
-    @destination() == place or @previous_spot() == place
+      and is_view_like(place.view, @destination(), @screen) {
+    (place.is_in_reach() and @destination() == place.spot()) or @previous_place() == place
   }
 
   left = @destination()
-  from = if @zooming is :out(first, reached) and reached == left { first } else { @spot() }
+  from = if @zooming is :out(first, reached) and reached == left { first } else { @place(at) }
   view = @framed(@subject, centered(zoomed(@screen, zoom), @aim, @screen))
   @glide = Glide.at_rest(view)
 
@@ -321,7 +338,7 @@ pub fn Camera.set_zoom(edit self, zoom: Zoom) {
     @land(overview)
   } else if view == @screen {
     @zooming = :overview(Overview { before: from, last_step: left, stand_in: from })
-  } else if not is_in or (is_closer(from, view) and @at_this_zoom(from) == view) {
+  } else if not is_in or (is_closer(from.view, view) and @at_this_zoom(from.view) == view) {
     @zooming = :out(from, view)
   } else {
     @zooming = :over
@@ -331,13 +348,13 @@ pub fn Camera.set_zoom(edit self, zoom: Zoom) {
 // However many steps it takes to zoom in from an overview, they're one jump if the last lands
 // elsewhere, and otherwise none.
 fn Camera.land(edit self, overview: Overview) {
-  require overview.stand_in != @screen
+  require overview.stand_in.view != @screen
 
   if overview.has_left_spot { @trail.take_back() }
   view = @destination()
-  is_elsewhere = view != @at_this_zoom(overview.before) and view != overview.last_step
+  is_elsewhere = view != @at_this_zoom(overview.before.view) and view != overview.last_step
   has_left_spot = is_elsewhere and @trail.jump_anew_from(overview.before, @options)
-  is_partway = is_closer(overview.before, view)
+  is_partway = is_closer(overview.before.view, view)
   @zooming = if is_partway { :overview(Overview { ..overview, has_left_spot }) } else { :over }
 }
 

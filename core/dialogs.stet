@@ -152,7 +152,7 @@ pub spec fn Dialogs.top(self) -> Top? {
     newest.work
   }
 
-  Top { id: newest.id, area: newest.item.rect, spot: work?.place.spot else came_from.spot }
+  Top { id: newest.id, area: newest.item.rect, spot: (work?.place.spot else came_from.spot).spot() }
 }
 
 // They have the same ids and places, and the same ones have been shown.
@@ -161,6 +161,19 @@ spec fn are_same_dialogs(these: [Dialog], those: [Dialog]) -> Bool {
     dialog.id == those[at].id
       and dialog.item == those[at].item
       and dialog.is_shown() == those[at].is_shown()
+  }
+}
+
+// Returns the id of the dialog that the person is at, if any. A keyboard that has been sent back to
+// its old place doesn't count here, since the view is then on the text behind.
+pub fn Dialogs.at(self, camera: Camera, attention: Attention) -> Int? {
+  match camera.subject {
+    :text(_, some(pane)) | :awaited_line(_, pane) => pane.dialog
+    :nothing => @open.last_where(
+      dialog => dialog.is_shown() and dialog.item.rect.overlaps(camera.destination())
+    )?.id
+    else =>
+      @open.last_where(dialog => dialog.is_shown() and dialog.holds(camera.subject, attention))?.id
   }
 }
 
@@ -194,7 +207,7 @@ pub fn Dialogs.stop_waiting_for(edit self, id: Int) {
 
 pub fn Dialogs.mark_shown(edit self, take came_from: Bookmark, keyboard: KeyboardPlace) {
   claim if (old self).waiting() is some((id, item)) {
-    @top() == Top { id, area: item.rect, spot: came_from.spot }
+    @top() == Top { id, area: item.rect, spot: came_from.spot.spot() }
   }
 
   @end_work(keyboard)
@@ -228,7 +241,7 @@ pub fn Dialogs.note_work(edit self, camera: Camera, attention: Attention) {
   is_passing = attention.is_in_burst() and subject is :caret(_) | :focus(_)
   if not is_passing { @end_work(attention.keyboard_place()) }
   in_dialog = @open.last_where(dialog => dialog.holds(subject, attention))?.id
-  @ongoing = Work { subject, place: camera.bookmark(), in_dialog }
+  @ongoing = Work { subject, place: camera.bookmark(@at(camera, attention)), in_dialog }
   if not is_passing { @keep_work(attention.keyboard_place()) }
 }
 
@@ -280,7 +293,7 @@ pub fn Dialogs.close(
   attention: Attention,
 ) -> WayBack? {
   claim if (old self).top() is some(top) and top.id == id and is_on(subject, top) {
-    result is some(way_back) and way_back.place.spot == top.spot
+    result is some(way_back) and way_back.place.spot.spot() == top.spot
   }
 
   at = try @open.find_where(dialog => dialog.id == id)
@@ -339,7 +352,7 @@ fn pass_on(closed: Dialog, edit newer: [Dialog]) -> Bool {
   claim are_same_dialogs(newer, old newer) and if newer.is_empty() { not result }
 
   for edit later in newer {
-    if later.came_from is some(bookmark) and bookmark.spot.overlaps(closed.item.rect) {
+    if later.came_from is some(bookmark) and bookmark.spot.view.overlaps(closed.item.rect) {
       later.came_from = closed.came_from
       later.keyboard_before = closed.keyboard_before
       later.work = later.work else closed.work

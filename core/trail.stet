@@ -1,17 +1,18 @@
-// The spots that the view has jumped away from, oldest first. Each has the size that the view had
-// then.
+// The spots that the view has jumped away from, oldest first.
 
 import ./geometry { Rect }
 import ./glide { Interval, burst_gap, count_down }
 import ./options { Options }
+import ./pane { Distance, Viewport }
+import ./place { Place }
 
-internal type Trail { pub readonly spots: List<Rect> = [], jump_left: Interval = 0s }
+internal type Trail { pub readonly spots: List<Place> = [], jump_left: Interval = 0s }
 
 // A spot to return to, and the way back from there. The spot alone wouldn't say how much of the
 // trail to forget, since the view often comes to the same spot twice.
 pub data Bookmark {
-  spot: Rect,
-  earlier: List<Rect>,
+  spot: Place,
+  earlier: List<Place>,
   // What was really in view, which may have been an overview.
   seen: Rect,
 }
@@ -26,9 +27,9 @@ internal fn Trail.is_in_jump(self) -> Bool { @jump_left > 0s }
 
 // Notes a jump from a spot. If an earlier jump is still under way, the person never saw that spot,
 // so the two count as one. The newest spot is kept as an extra, since the view may stay on it.
-internal fn Trail.jump_from(edit self, spot: Rect, options: Options) {
-  if not @is_in_jump() and @spots.last() != spot {
-    @keep_latest(options.spots_kept)
+internal fn Trail.jump_from(edit self, spot: Place, options: Options) {
+  if not @is_in_jump() {
+    if ends_at(@spots, spot) { _ = @spots.pop() } else { @keep_latest(options.spots_kept) }
     @spots.push(spot)
   }
 
@@ -36,9 +37,17 @@ internal fn Trail.jump_from(edit self, spot: Rect, options: Options) {
   @jump_left = max(options.glide_time, burst_gap)
 }
 
+fn ends_at(spots: [Place], spot: Place) -> Bool {
+  spots.last() is some(last) and last.is_same_as(spot)
+}
+
+internal fn Trail.scroll(edit self, viewport: Viewport, distance: Distance) {
+  for edit spot in @spots { spot.scroll(viewport, distance) }
+}
+
 // Notes a jump that's no part of an earlier one. Returns whether that added a spot.
-internal fn Trail.jump_anew_from(edit self, spot: Rect, options: Options) -> Bool {
-  is_new = @spots.last() != spot
+internal fn Trail.jump_anew_from(edit self, spot: Place, options: Options) -> Bool {
+  is_new = not ends_at(@spots, spot)
   @jump_left = 0s
   @jump_from(spot, options)
   is_new
@@ -51,12 +60,12 @@ internal fn Trail.take_back(edit self) {
 }
 
 // Returns where the jump that's under way began.
-internal fn Trail.jump_origin(self) -> Rect? {
+internal fn Trail.jump_origin(self) -> Place? {
   if @is_in_jump() { @spots.last() } else { none }
 }
 
 // Forgets the latest visit to a spot, and every spot since. That spot counts among those kept.
-internal fn Trail.rewind_to(edit self, spot: Rect, options: Options) {
+internal fn Trail.rewind_to(edit self, spot: Place, options: Options) {
   if @spots.find_last_where(each => each == spot) is some(at) { @spots.truncate(at) }
   @keep_latest(options.spots_kept - 1)
   @jump_left = 0s
@@ -68,9 +77,9 @@ fn Trail.keep_latest(edit self, count: Int) {
   if @spots.size > count { @spots.remove_range(0, @spots.size - count) }
 }
 
-internal fn Trail.bookmark(self, spot: Rect, seen: Rect) -> Bookmark {
+internal fn Trail.bookmark(self, spot: Place, seen: Rect) -> Bookmark {
   var earlier = copy @spots
-  if earlier.last() == spot { _ = earlier.pop() }
+  if ends_at(earlier, spot) { _ = earlier.pop() }
   Bookmark { spot, earlier, seen }
 }
 

@@ -32,6 +32,7 @@ test "the view keeps up with a scroll, and reading keeps its place in the line" 
   scroll(edit lens, 0, -100)
   expect lens.view() == view_at(460, 275) and lens.is_settled()
   expect lens.advance(1s) == view_at(580, 275)
+  expect lens.go_back() and lens.destination() == view_at(720, 305) and lens.wanted_scroll() is none
 }
 
 test "lines move while reading is paused, and resuming waits for them" {
@@ -115,6 +116,19 @@ test "skipping waits too, and no line is left out for being off the screen" {
   view = lens.advance(200ms)
   expect lens.skip_lines(1) and wants(lens, 0, 3100)
   expect lens.skip_lines(1) and wants(lens, 0, -2900) and lens.advance(1s) == view
+}
+
+test "a skip that has to wait is a jump, and pausing during the wait isn't" {
+  var lens = reading(rows([500, 3000]))
+  view = lens.advance(200ms)
+  expect lens.skip_lines(1)
+  scroll(edit lens, 0, -100)
+  _ = lens.advance(1s)
+  lens.pause_reading()
+  expect lens.resume_reading()
+  do_wanted_scroll(edit lens)
+
+  expect lens.go_back() and lens.destination() == view and wants(lens, 0, 2900)
 }
 
 test "with no line given, reading starts at the nearest that the pane shows any of" {
