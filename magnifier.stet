@@ -104,8 +104,8 @@ pub type Magnifier {
     }
   }
 
-  // Nothing that happens during an overview loses the place before it.
-  claim every pub method except [set_zoom] {
+  // Nothing that happens during an overview loses the place before it. A scroll only moves it.
+  claim every pub method except [set_zoom, scrolled] {
     if (old self).before_overview() is some(place) { @before_overview() == place }
   }
 
@@ -369,7 +369,8 @@ pub fn Magnifier.dialog_opened(
 }
 
 // If the person is still at the dialog, the view returns to where they last worked elsewhere since
-// it was shown, or else to where they were before it.
+// it was shown, or else to where they were before it. If that text has scrolled out of reach, no
+// scroll is wanted until they go back.
 pub fn Magnifier.dialog_closed(edit self, id: Int) {
   claim not @is_open(id) and not (@camera.subject is :dialog(followed, _) and followed == id)
   claim if (old self).is_away_from_dialog(id) {
@@ -395,9 +396,14 @@ pub fn Magnifier.scrolled(edit self, pane: Pane, distance: Distance) {
     @view() == (old self).view() and @destination() == (old self).destination()
   }
 
+  claim if (old self).before_overview() is some(place) {
+    @before_overview() == @after_scroll(place, pane, distance)
+  }
+
   viewport = Viewport.of(pane, @screen()) else return
   if distance == Distance(0, 0) { return }
   @camera.scroll(viewport, distance)
+  @dialogs.scroll(viewport, distance)
   @attention.scroll(viewport, distance)
 
   edit current = @reader else return
@@ -544,6 +550,16 @@ internal spec fn Magnifier.focus(self) -> Item? { @attention.focus }
 internal spec fn Magnifier.reader(self) -> Reader? { @reader }
 internal spec fn Magnifier.is_zooming(self) -> Bool { @camera.is_zooming() }
 internal spec fn Magnifier.before_overview(self) -> Place? { @camera.before_overview() }
+
+internal spec fn Magnifier.after_scroll(
+  self,
+  place: Place,
+  pane: Pane,
+  distance: Distance,
+) -> Place {
+  viewport = Viewport.of(pane, @screen()) else return place
+  if distance == Distance(0, 0) { place } else { place.after(viewport, distance) }
+}
 
 internal spec fn Magnifier.settles_within(self, time: Duration) -> Bool {
   @camera.settles_within(time)

@@ -154,8 +154,7 @@ pub fn Attention.go_back_to(edit self, place: Place, options: Options) {
 }
 
 pub fn Attention.scroll(edit self, viewport: Viewport, distance: Distance) {
-  var place = @sought else return
-  place.scroll(viewport, distance)
+  place = @sought?.after(viewport, distance) else return
   @sought = if place.has_moved() { place } else { none }
 }
 

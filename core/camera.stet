@@ -259,6 +259,18 @@ pub fn Camera.go_back(edit self) -> Place? {
 // Moves the places that belong to a pane.
 pub fn Camera.scroll(edit self, viewport: Viewport, distance: Distance) {
   @trail.scroll(viewport, distance)
+  @zooming = match @zooming {
+    :over => :over
+    :out(first, reached) => {
+      from = first.after(viewport, distance)
+      if from.moved.is_far(@destination()) { :over } else { :out(from, reached) }
+    }
+    :overview(overview) => :overview(Overview {
+      ..overview,
+      before: overview.before.after(viewport, distance),
+      stand_in: overview.stand_in.after(viewport, distance),
+    })
+  }
 }
 
 // Marks the spot that the view is at, or heading for.
@@ -270,10 +282,14 @@ pub fn Camera.bookmark_before(self, subject: Subject, at: Int?) -> Bookmark {
   @trail.bookmark(@place_for(origin), origin.view)
 }
 
-// The view stays where it is if the bookmark is of an overview with no place before it.
+// The view stays where it is if the bookmark is of an overview with no place before it. A place
+// that's out of reach is left for going back to find, since scrolling to it now might undo a
+// search.
 pub fn Camera.return_to(edit self, bookmark: Bookmark) {
   @trail.restore(bookmark)
-  @glide_back(if bookmark.spot.view == @screen { @place(none) } else { bookmark.spot })
+  place = bookmark.spot
+  @glide_back(if place.view == @screen { @place(none) } else { place })
+  if not place.is_in_reach() { @jump_from(place) }
 }
 
 fn Camera.glide_back(edit self, place: Place) {
@@ -352,7 +368,8 @@ fn Camera.land(edit self, overview: Overview) {
 
   if overview.has_left_spot { @trail.take_back() }
   view = @destination()
-  is_elsewhere = view != @at_this_zoom(overview.before.view) and view != overview.last_step
+  is_same_view = view == @at_this_zoom(overview.before.view) or view == overview.last_step
+  is_elsewhere = view != @screen and (overview.before.has_moved() or not is_same_view)
   has_left_spot = is_elsewhere and @trail.jump_anew_from(overview.before, @options)
   is_partway = is_closer(overview.before.view, view)
   @zooming = if is_partway { :overview(Overview { ..overview, has_left_spot }) } else { :over }

@@ -4,6 +4,7 @@ import ./attention { Attention, KeyboardPlace }
 import ./camera { Camera, Subject }
 import ./framing { Item }
 import ./geometry { Rect }
+import ./pane { Distance, Viewport }
 import ./trail { Bookmark }
 
 // A press, reading, or a key after which the view follows a caret or a focus.
@@ -272,6 +273,19 @@ fn Dialogs.end_work(edit self, keyboard: KeyboardPlace) {
 
   @keep_work(keyboard)
   @ongoing = none
+}
+
+// Moves the places that the dialogs return to, and the ways back from there.
+pub fn Dialogs.scroll(edit self, viewport: Viewport, distance: Distance) {
+  claim are_same_dialogs(@open, old @open) and @waiting() == (old self).waiting()
+  claim @was_newest_held() == (old self).was_newest_held()
+
+  if edit @ongoing is some(work) { work.place.scroll(viewport, distance) }
+  for edit dialog in @open {
+    if edit dialog.came_from is some(bookmark) { bookmark.scroll(viewport, distance) }
+    if edit dialog.work is some(work) { work.place.scroll(viewport, distance) }
+    if edit dialog.work_at_last_key is some(work) { work.place.scroll(viewport, distance) }
+  }
 }
 
 pub fn Dialogs.key_pressed(edit self, keyboard: KeyboardPlace) {

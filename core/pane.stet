@@ -29,6 +29,11 @@ pub fn Shift.plus(self, distance: Distance) -> Shift {
   }
 }
 
+// Says whether it's more than a quarter of the view, on either axis.
+pub fn Shift.is_far(self, view: Rect) -> Bool {
+  @x.abs() > view.width / 4 or @y.abs() > view.height / 4
+}
+
 pub fn Viewport.of(pane: Pane, screen: Screen) -> Viewport? {
   Viewport { pane, area: try on_screen(pane.rect, screen) }
 }

@@ -30,10 +30,10 @@ pub fn Place.moves_with(self, viewport: Viewport) -> Bool {
   @dialog == viewport.pane.dialog and area.x <= x < area.right() and area.y <= y < area.bottom()
 }
 
-pub fn Place.scroll(edit self, viewport: Viewport, distance: Distance) {
-  if not @moves_with(viewport) { return }
-  if @viewport is none { @viewport = viewport }
-  @moved = @moved.plus(distance)
+// Returns it as it is after a scroll.
+pub fn Place.after(self, viewport: Viewport, distance: Distance) -> Place {
+  if not @moves_with(viewport) { return self }
+  Place { ..self, viewport: @viewport else viewport, moved: @moved.plus(distance) }
 }
 
 // Where its text is now, whether or not that's in sight. It's none if no position is that far.

@@ -17,6 +17,11 @@ pub data Bookmark {
   seen: Rect,
 }
 
+pub fn Bookmark.scroll(edit self, viewport: Viewport, distance: Distance) {
+  @spot = @spot.after(viewport, distance)
+  for edit spot in @earlier { spot = spot.after(viewport, distance) }
+}
+
 internal fn Trail.new() -> Trail { Trail {} }
 
 internal fn Trail.advance(edit self, elapsed: Interval) {
@@ -42,7 +47,7 @@ fn ends_at(spots: [Place], spot: Place) -> Bool {
 }
 
 internal fn Trail.scroll(edit self, viewport: Viewport, distance: Distance) {
-  for edit spot in @spots { spot.scroll(viewport, distance) }
+  for edit spot in @spots { spot = spot.after(viewport, distance) }
 }
 
 // Notes a jump that's no part of an earlier one. Returns whether that added a spot.
