@@ -402,7 +402,8 @@ pub fn Magnifier.scrolled(edit self, pane: Pane, distance: Distance) {
 
   viewport = Viewport.of(pane, @screen()) else return
   if distance == Distance(0, 0) { return }
-  @camera.scroll(viewport, distance)
+  is_wanted = @attention.sought is some(place) and place.moves_with(viewport)
+  @camera.scroll(viewport, distance, @at_dialog(), is_expected: is_wanted or @is_reading())
   @dialogs.scroll(viewport, distance)
   @attention.scroll(viewport, distance)
 

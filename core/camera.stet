@@ -256,8 +256,22 @@ pub fn Camera.go_back(edit self) -> Place? {
   place
 }
 
-// Moves the places that belong to a pane.
-pub fn Camera.scroll(edit self, viewport: Viewport, distance: Distance) {
+// Moves the places that belong to a pane. A scroll that's expected is never part of a jump.
+pub fn Camera.scroll(
+  edit self,
+  viewport: Viewport,
+  distance: Distance,
+  at: Int?,
+  is_expected: Bool,
+) {
+  (here, view) = (@place(at), @destination())
+  @move_places(viewport, distance)
+  if is_expected or here.view == @screen or not here.moves_with(viewport) { return }
+  is_jump = @trail.count_scroll(here.after(viewport, distance), distance, view, @options)
+  if is_jump and not @is_still_zooming(view, is_jump) { @zooming = :over }
+}
+
+fn Camera.move_places(edit self, viewport: Viewport, distance: Distance) {
   @trail.scroll(viewport, distance)
   @zooming = match @zooming {
     :over => :over

@@ -3,10 +3,25 @@
 import ./geometry { Rect }
 import ./glide { Interval, burst_gap, count_down }
 import ./options { Options }
-import ./pane { Distance, Viewport }
+import ./pane { Distance, Shift, Viewport }
 import ./place { Place }
 
-internal type Trail { pub readonly spots: List<Place> = [], jump_left: Interval = 0s }
+internal type Trail {
+  pub readonly spots: List<Place> = [],
+  jump_left: Interval = 0s,
+  runs: List<Run> = [],
+}
+
+// Scrolls of one pane under the view, each soon after the last.
+data Run {
+  // The text that was in view before the first.
+  from: Place,
+  total: Shift,
+  left: Interval,
+  // The newest spot is the same view part of the way through, as when a caret's report came
+  // between.
+  is_cut_into: Bool = false,
+}
 
 // A spot to return to, and the way back from there. The spot alone wouldn't say how much of the
 // trail to forget, since the view often comes to the same spot twice.
@@ -26,6 +41,8 @@ internal fn Trail.new() -> Trail { Trail {} }
 
 internal fn Trail.advance(edit self, elapsed: Interval) {
   @jump_left = count_down(@jump_left, elapsed)
+  for edit run in @runs { run.left = count_down(run.left, elapsed) }
+  @runs.retain(run => run.left > 0s)
 }
 
 internal fn Trail.is_in_jump(self) -> Bool { @jump_left > 0s }
@@ -36,11 +53,16 @@ internal fn Trail.jump_from(edit self, spot: Place, options: Options) {
   if not @is_in_jump() {
     if ends_at(@spots, spot) { _ = @spots.pop() } else { @keep_latest(options.spots_kept) }
     @spots.push(spot)
+    for edit run in @runs {
+      run.is_cut_into = spot.viewport is none and spot.view == run.from.view
+    }
   }
 
-  // Even with no glide, a burst of reports is one jump.
-  @jump_left = max(options.glide_time, burst_gap)
+  @jump_left = jump_time(options)
 }
+
+// Even with no glide, a burst of reports is one jump.
+fn jump_time(options: Options) -> Interval { max(options.glide_time, burst_gap) }
 
 fn ends_at(spots: [Place], spot: Place) -> Bool {
   spots.last() is some(last) and last.is_same_as(spot)
@@ -48,6 +70,33 @@ fn ends_at(spots: [Place], spot: Place) -> Bool {
 
 internal fn Trail.scroll(edit self, viewport: Viewport, distance: Distance) {
   for edit spot in @spots { spot = spot.after(viewport, distance) }
+  for edit run in @runs { run.from = run.from.after(viewport, distance) }
+}
+
+// Counts a scroll that has moved the text in view to `from`, and returns whether it makes a jump,
+// with those just before it.
+internal fn Trail.count_scroll(
+  edit self,
+  from: Place,
+  distance: Distance,
+  view: Rect,
+  options: Options,
+) -> Bool {
+  known = @runs.find_where(run => from.viewport is some(viewport) and run.from.moves_with(viewport))
+  var run = if known is some(at) {
+    @runs.remove(at)
+  } else {
+    Run { from, total: Shift {}, left: 0s }
+  }
+
+  run.total = run.total.plus(distance)
+  run.left = jump_time(options)
+  @runs.push(run)
+  if not run.total.is_far(view) { return false }
+
+  if run.is_cut_into { @take_back() }
+  @jump_from(run.from, options)
+  true
 }
 
 // Notes a jump that's no part of an earlier one. Returns whether that added a spot.
@@ -73,6 +122,7 @@ internal fn Trail.jump_origin(self) -> Place? {
 internal fn Trail.rewind_to(edit self, spot: Place, options: Options) {
   if @spots.find_last_where(each => each == spot) is some(at) { @spots.truncate(at) }
   @keep_latest(options.spots_kept - 1)
+  @runs.clear()
   @jump_left = 0s
 }
 
