@@ -1,6 +1,8 @@
 // What generated sessions are made of.
 
-import magnifier { Direction, Key, Line, Magnifier, Options, Percent, Point, Rect, Zoom }
+import magnifier {
+  Direction, Distance, Key, Line, Magnifier, Options, Pane, Percent, Point, Rect, Zoom,
+}
 
 // Places on a coarse grid often coincide, and some are off the screen.
 pub type Cell = Int where -1 <= it <= 16
@@ -16,6 +18,20 @@ pub data Place {
 }
 
 pub fn Place.rect(self) -> Rect { Rect(100 * @x, 50 * @y, 50 * @width, 25 * @height) }
+
+pub fn Place.line(self) -> Line { Line { rect: @rect(), direction: @direction } }
+
+// A few panes, so that scrolls often name the same one. The first two only differ off the screen.
+pub table Frame | rect: Rect {
+  whole         | Rect(0, 0, 1600, 800)
+  wider         | Rect(-100, 0, 1900, 900)
+  left          | Rect(100, 50, 750, 450)
+  right         | Rect(720, 360, 560, 280)
+}
+
+pub data Window { frame: Frame, dialog: Id? = none }
+
+pub fn Window.pane(self) -> Pane { Pane { rect: @frame.rect, dialog: @dialog } }
 
 // The pointer goes anywhere on the grid, or to any pixel on either side of the jitter's limit.
 pub type Stray = Int where -40 <= it <= 40
@@ -68,6 +84,9 @@ pub type Event =
   | open(Id, Place)
   | close(Id)
   | read(List<Place>)
+  | read_in(Window, List<Place>, Id?)
+  | scroll(Window, Stray, Stray)
+  | do_wanted_scroll
   | pause
   | resume
   | skip(Cell)
@@ -87,10 +106,13 @@ pub fn play(edit lens: Magnifier, event: Event) {
     :lose_focus => lens.focus_lost()
     :open(id, place) => lens.dialog_opened(id, place.rect(), place.direction)
     :close(id) => lens.dialog_closed(id)
-    :read(places) => _ = lens.start_reading(places.map(place => Line {
-      rect: place.rect(),
-      direction: place.direction,
-    }))
+    :read(places) => _ = lens.start_reading(places.map(place => place.line()))
+    :read_in(window, places, from) =>
+      _ = lens.start_reading(places.map(place => place.line()), from, window.pane())
+    :scroll(window, across, down) => lens.scrolled(window.pane(), Distance(10 * across, 10 * down))
+    :do_wanted_scroll => if lens.wanted_scroll() is some(wanted) {
+      lens.scrolled(wanted.pane, wanted.distance)
+    }
     :pause => lens.pause_reading()
     :resume => _ = lens.resume_reading()
     :skip(count) => _ = lens.skip_lines(count)

@@ -2,7 +2,7 @@
 
 import random
 import ./desk { new_lens }
-import ./events { Event, Place, Position, Tuning, play }
+import ./events { Event, Id, Place, Position, Tuning, Window, play }
 import ./model { Model }
 
 fn compare(events: [Event]) {
@@ -15,6 +15,7 @@ fn compare(events: [Event]) {
     expect lens.destination() == model.view and lens.previous_spot() == model.previous_spot()
     expect lens.is_reading() == model.is_reading()
     expect lens.is_dialog_waiting() == model.is_dialog_waiting()
+    if not lens.is_reading() { expect lens.wanted_scroll() == model.wanted_scroll() }
   }
 }
 
@@ -78,4 +79,30 @@ fn draw_event(edit rng: random.Rng) -> Event {
 test "so does a long session among a few places, where reports keep meeting" (seed: Int) {
   var rng = random.new(seed)
   compare(List.filled_by(1000, _ => draw_event(edit rng)))
+}
+
+fn draw_window(edit rng: random.Rng) -> Window {
+  if rng.chance(0.3) { return Window { frame: :right, dialog: rng.below(3) } }
+  Window { frame: one_of(edit rng, [:whole, :whole, :wider, :left]) }
+}
+
+fn draw_scroll_event(edit rng: random.Rng) -> Event {
+  match rng.below(12) {
+    0..=6 => {
+      across = one_of(edit rng, [0, 0, 0, 0, -10, 11])
+      :scroll(draw_window(edit rng), across, one_of(edit rng, [-40, -5, -3, -1, 0, 1, 3, 5, 40]))
+    }
+    7 | 8 => :do_wanted_scroll
+    9 => :read_in(draw_window(edit rng), [field, word, button], one_of<Id?>(edit rng, [none, 0, 1]))
+    else => :back
+  }
+}
+
+test "so does a long session in which the text keeps scrolling" (seed: Int) {
+  var rng = random.new(seed)
+  compare(List.filled_by(1000, _ => if rng.chance(0.3) {
+    draw_scroll_event(edit rng)
+  } else {
+    draw_event(edit rng)
+  }))
 }

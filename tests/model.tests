@@ -1,8 +1,8 @@
 // The rules in README.md and NOTES.md for what's followed and for the way back, written plainly.
 // It doesn't frame anything or pan along text, so it asks the real Magnifier where the view is
-// going and which line is being read.
+// going, which line is being read, and which scroll reading waits for.
 
-import magnifier { Following, Key, Line, Magnifier, Options, Point, Rect }
+import magnifier { Distance, Following, Key, Line, Magnifier, Options, Pane, Point, Rect, Scroll }
 import ./desk { middle, screen }
 import ./events { Event, Place, play }
 
@@ -10,8 +10,56 @@ type Doing = pointing | typing | commanding | reading | watching
 
 // A caret, a focus or a dialog has a place and a direction, just as a line does.
 data Keyboard { caret: Line? = none, focus: Line? = none }
-data WayBack { spot: Rect, spots: List<Rect>, seen: Rect }
+data WayBack { spot: Spot, spots: List<Spot>, seen: Rect }
 data Work { way_back: WayBack, item: Line?, done_in: Int?, keyboard: Keyboard = Keyboard {} }
+
+data Spot { stood: Rect, dialog: Int?, pane: Pane? = none, across: Int = 0, down: Int = 0 }
+
+// Scrolls of one pane. `spot_left` is a spot that was noted from the same view since the first.
+data Scrolling { pane: Pane, from: Spot, across: Int, down: Int, until: Duration, spot_left: Bool }
+
+fn is_same_pane(a: Pane, b: Pane) -> Bool {
+  a.dialog == b.dialog and shared_part(a.rect, screen) == shared_part(b.rect, screen)
+}
+
+fn Spot.would_belong_to(self, pane: Pane) -> Bool {
+  if @pane is some(own) { return is_same_pane(own, pane) }
+  center = Rect(@stood.x + @stood.width / 2, @stood.y + @stood.height / 2, 1, 1)
+  @dialog == pane.dialog and is_inside(center, pane.rect)
+}
+
+fn Spot.scroll(edit self, pane: Pane, distance: Distance) {
+  if not @would_belong_to(pane) { return }
+  @pane = @pane else pane
+  @across += distance.x
+  @down += distance.y
+}
+
+fn Spot.has_moved(self) -> Bool { (@across, @down) != (0, 0) }
+
+fn Spot.carried(self, rect: Rect) -> Rect {
+  Rect { ..rect, x: rect.x + @across, y: rect.y + @down }
+}
+
+fn Spot.is_out_of_reach(self) -> Bool {
+  pane = @pane else return false
+  showed = shared_part(@stood, pane.rect) else panic("the pane is under its middle")
+  not is_inside(@carried(showed), pane.rect) or not is_inside(@carried(showed), screen)
+}
+
+fn Spot.leads_to(self) -> Rect {
+  if @is_out_of_reach() { @stood } else { @carried(@stood) }
+}
+
+fn is_last(spot: Spot, spots: [Spot]) -> Bool {
+  last = spots.last() else return false
+  if spot.has_moved() { last == spot } else { last.stood == spot.stood and not last.has_moved() }
+}
+
+fn WayBack.scroll(edit self, pane: Pane, distance: Distance) {
+  @spot.scroll(pane, distance)
+  for edit spot in @spots { spot.scroll(pane, distance) }
+}
 
 data Dialog {
   id: Int,
@@ -26,7 +74,7 @@ data Dialog {
 // It's yet to be shown, or was shown in an overview whose place is away from that dialog.
 fn Dialog.only_takes_keyboard_from(self, area: Rect) -> Bool {
   way_back = @way_back else return true
-  shared_part(way_back.seen, area) is not none and shared_part(way_back.spot, area) is none
+  shared_part(way_back.seen, area) is not none and shared_part(way_back.spot.stood, area) is none
 }
 
 fn Dialog.old_keyboard(self) -> Keyboard { @work?.keyboard else @keyboard }
@@ -79,15 +127,21 @@ pub type Model {
   shown_id: Int = 0,
   work: Work? = none,
   lines: List<Line?> = [],
-  spots: List<Rect> = [],
+  reading_pane: Pane? = none,
+  awaited_line: Size? = none,
+  // The dialog that the person was at before the event.
+  was_at: Int? = none,
+  spots: List<Spot> = [],
+  scrollings: List<Scrolling> = [],
+  gone_back_to: Spot? = none,
   jumping_until: Duration = 0s,
   // These last from the first step out, or from the overview, until the zooming is over.
-  zoomed_out_from: Rect? = none,
+  zoomed_out_from: Spot? = none,
   zoomed_out_to: Rect? = none,
-  before_overview: Rect? = none,
+  before_overview: Spot? = none,
   last_before_overview: Rect? = none,
-  stand_in: Rect? = none,
-  spots_before_landing: List<Rect>? = none,
+  stand_in: Spot? = none,
+  spots_before_landing: List<Spot>? = none,
 }
 
 pub fn Model.new() -> Model { Model {} }
@@ -99,12 +153,23 @@ pub fn Model.is_dialog_waiting(self) -> Bool {
 }
 
 pub fn Model.previous_spot(self) -> Rect? {
-  @spots.map(spot => @resized(spot)).last_where(spot => spot != @view)
+  @resized(try @spots.last_where(spot => @is_elsewhere(spot))?.leads_to())
+}
+
+fn Model.is_elsewhere(self, spot: Spot) -> Bool {
+  spot.is_out_of_reach() or @resized(spot.leads_to()) != @view
+}
+
+// Leaves out what reading wants.
+pub fn Model.wanted_scroll(self) -> Scroll? {
+  spot = try @gone_back_to
+  Scroll { pane: try spot.pane, distance: Distance(-spot.across, -spot.down) }
 }
 
 // Takes an event that the real Magnifier has just taken, going from `before` to `after`.
 pub fn Model.apply(edit self, event: Event, before: Magnifier, after: Magnifier) {
   to = @destination_without_waiting_dialogs(before, event)
+  @was_at = @dialog_here(before)
   match event {
     :wait(millis) => @wait(millis * 1ms, to, after)
     :point(position) => @move_pointer(position.point(), to)
@@ -124,8 +189,14 @@ pub fn Model.apply(edit self, event: Event, before: Magnifier, after: Magnifier)
       lines = places.map(place => seen(place, place.rect()))
       if lines.any(line => line is not none) {
         @lines = lines
+        @reading_pane = none
         @read(to, after)
       }
+    }
+    :read_in(window, places, from) => @read_in(window.pane(), places, from, to, after)
+    :scroll(window, across, down) => @scroll(window.pane(), Distance(10 * across, 10 * down), after)
+    :do_wanted_scroll => if before.wanted_scroll() is some(wanted) {
+      @scroll(wanted.pane, wanted.distance, after)
     }
     :pause => if @is_reading() { @begin(:watching) }
     :resume | :skip(_) => if not @lines.is_empty() { @read(to, after) }
@@ -151,6 +222,7 @@ fn Model.destination_without_waiting_dialogs(self, before: Magnifier, event: Eve
 
 fn Model.begin(edit self, doing: Doing) {
   @doing = doing
+  @gone_back_to = none
   @rest = @pointer
   @is_palm_down = false
   @held_until = @now + @options.pointer_hold
@@ -195,6 +267,7 @@ fn Model.click(edit self, point: Point, to: Rect) {
 
 fn Model.point_at(edit self, point: Point, to: Rect) {
   @doing = :pointing
+  @gone_back_to = none
   @pointed_at = point
   @turn_to(:pointer, to)
 }
@@ -271,9 +344,107 @@ fn Model.move_focus(edit self, focus: Line?, to: Rect, after: Magnifier) {
 }
 
 fn Model.read(edit self, to: Rect, after: Magnifier) {
+  is_new_wait = after.wanted_scroll() is not none and @awaited_line != after.reading_line()
+  if is_new_wait { @stop_following(:text) }
   @turn_to(:text, to)
   @begin(:reading)
   @work_at_line(after)
+}
+
+fn Model.read_in(edit self, pane: Pane, places: [Place], from: Int?, to: Rect, after: Magnifier) {
+  lines = places.map(place => whole_line(place))
+  has_start = if from is some(first) {
+    lines[min(first, lines.size)..].any(line => line is not none)
+  } else {
+    area = shared_part(pane.rect, screen) else return
+    lines.any(line => line is some(found) and shared_part(found.rect, area) is not none)
+  }
+
+  if not has_start { return }
+  if @reading_pane != pane { @awaited_line = none }
+  @lines = lines
+  @reading_pane = pane
+  @read(to, after)
+}
+
+fn Model.scroll(edit self, pane: Pane, distance: Distance, after: Magnifier) {
+  if distance == Distance(0, 0) { return }
+  var here = @spot_for(Spot { stood: @view, dialog: @was_at })
+  is_wanted = @wanted_scroll() is some(wanted) and is_same_pane(wanted.pane, pane)
+  counts =
+    here.would_belong_to(pane) and here.stood != screen and not is_wanted and not @is_reading()
+  here.scroll(pane, distance)
+  @move_places(pane, distance)
+  if counts { @count_scroll(here, pane, distance) }
+
+  if @is_reading() and @reading_pane is some(own) and is_same_pane(own, pane) {
+    @view = after.destination()
+    @work_at_line(after)
+  }
+}
+
+fn Model.move_places(edit self, pane: Pane, distance: Distance) {
+  for edit spot in @spots { spot.scroll(pane, distance) }
+  for edit scrolling in @scrollings { scrolling.from.scroll(pane, distance) }
+  if edit @spots_before_landing is some(spots) {
+    for edit spot in spots { spot.scroll(pane, distance) }
+  }
+
+  if edit @before_overview is some(spot) { spot.scroll(pane, distance) }
+  if edit @stand_in is some(spot) { spot.scroll(pane, distance) }
+  if edit @zoomed_out_from is some(spot) { spot.scroll(pane, distance) }
+  if edit @gone_back_to is some(spot) { spot.scroll(pane, distance) }
+  if edit @work is some(work) { work.way_back.scroll(pane, distance) }
+  for edit dialog in @dialogs {
+    if edit dialog.way_back is some(way_back) { way_back.scroll(pane, distance) }
+    if edit dialog.work is some(work) { work.way_back.scroll(pane, distance) }
+    if edit dialog.work_by_last_key is some(work) { work.way_back.scroll(pane, distance) }
+  }
+
+  if @gone_back_to?.has_moved() == false { @gone_back_to = none }
+  if @zoomed_out_from is some(from) and @is_far(from.across, from.down) { @zoomed_out_from = none }
+}
+
+fn Model.count_scroll(edit self, here: Spot, pane: Pane, distance: Distance) {
+  @scrollings.retain(each => @now < each.until)
+  if not @scrollings.any(each => is_same_pane(each.pane, pane)) {
+    @scrollings.push(Scrolling {
+      pane,
+      from: here,
+      across: 0,
+      down: 0,
+      until: @now,
+      spot_left: false,
+    })
+  }
+
+  at = @scrollings.find_where(each => is_same_pane(each.pane, pane)) else panic("it was added")
+  @scrollings[at].across += distance.x
+  @scrollings[at].down += distance.y
+  @scrollings[at].until = @now + max(@options.glide_time, 100ms)
+  scrolling = @scrollings[at]
+  if not @is_far(scrolling.across, scrolling.down) { return }
+
+  if scrolling.spot_left {
+    _ = @spots.pop()
+    @jumping_until = @now
+  }
+
+  @jump_from(scrolling.from)
+  @end_zooming_at(@view, true)
+}
+
+fn Model.is_far(self, across: Int, down: Int) -> Bool {
+  4 * across.abs() > @view.width or 4 * down.abs() > @view.height
+}
+
+// The newest dialog that has been shown, and that the view is on.
+fn Model.dialog_here(self, lens: Magnifier) -> Int? {
+  if @following == :text and @reading_pane is some(pane) { return pane.dialog }
+  is_at_keys = @following is :caret | :focus
+  @dialogs.last_where(
+    dialog => @is_at(dialog, lens) and (not is_at_keys or @has_keys_in(dialog.place.rect))
+  )?.id
 }
 
 fn Model.key_to(edit self, following: Following, to: Rect) {
@@ -282,12 +453,22 @@ fn Model.key_to(edit self, following: Following, to: Rect) {
 }
 
 fn Model.work_at_line(edit self, lens: Magnifier) {
-  if lens.reading_line() is some(number) and @lines[number] is some(line) { @work_at(line.rect) }
+  @awaited_line = if lens.wanted_scroll() is none { none } else { lens.reading_line() }
+  if @awaited_line is not none { return }
+  if @reading_pane is some(pane) {
+    done_in = @dialogs.last_where(dialog => dialog.id == pane.dialog)?.id
+    way_back = @way_back_at(Spot { stood: @view, dialog: pane.dialog })
+    @do_work(Work { way_back, item: none, done_in })
+  } else if lens.reading_line() is some(number) and @lines[number] is some(line) {
+    @work_at(line.rect)
+  }
 }
 
 fn Model.work_at(edit self, rect: Rect) {
   done_in = @dialogs.last_where(dialog => is_inside(rect, dialog.place.rect))?.id
-  @do_work(Work { way_back: @way_back_at(@view), item: none, done_in })
+  dialog =
+    @dialogs.last_where(each => each.way_back is not none and is_inside(rect, each.place.rect))?.id
+  @do_work(Work { way_back: @way_back_at(Spot { stood: @view, dialog }), item: none, done_in })
 }
 
 // Within a burst of reports, only where the keyboard ends up counts.
@@ -295,7 +476,9 @@ fn Model.work_at_keys(edit self) {
   if @following is not :caret | :focus { return }
   item = if @following == :caret { @keyboard.caret } else { @keyboard.focus }
   done_in = @dialogs.last_where(dialog => @has_keys_in(dialog.place.rect))?.id
-  work = Work { way_back: @way_back_at(@view), item, done_in }
+  dialog =
+    @dialogs.last_where(each => each.way_back is not none and @has_keys_in(each.place.rect))?.id
+  work = Work { way_back: @way_back_at(Spot { stood: @view, dialog }), item, done_in }
   if @now < @burst_until { @work = work } else { @do_work(work) }
 }
 
@@ -325,10 +508,10 @@ fn Model.count_work(edit self, keyboard: Keyboard) {
   }
 }
 
-fn Model.way_back_at(self, seen: Rect) -> WayBack {
+fn Model.way_back_at(self, seen: Spot) -> WayBack {
   spot = @spot_for(seen)
-  spots = if @spots.last() == spot { @spots[..@spots.size - 1] } else { @spots[..] }
-  WayBack { spot, spots: copy spots, seen }
+  spots = if is_last(spot, @spots) { @spots[..@spots.size - 1] } else { @spots[..] }
+  WayBack { spot, spots: copy spots, seen: seen.stood }
 }
 
 fn Model.open(edit self, id: Int, place: Line, to: Rect, after: Magnifier) {
@@ -360,7 +543,13 @@ fn Model.offer_dialog(edit self, after: Magnifier) {
   if is_busy and not has_focus { return }
 
   is_detour = @now < @jumping_until and @following != :dialog
-  spot = if is_detour and @spots.last() is some(origin) { @resized(origin) } else { @view }
+  @was_at = @dialog_here(after)
+  spot = if is_detour and @spots.last() is some(origin) {
+    Spot { ..origin, stood: @resized(origin.stood) }
+  } else {
+    Spot { stood: @view, dialog: @was_at }
+  }
+
   @finish_work(@keyboard)
   @dialogs[newest] = Dialog {
     ..@dialogs[newest],
@@ -397,7 +586,7 @@ fn Model.close(edit self, id: Int, before: Magnifier) {
 
   if @dialogs.get(heir) is some(next)
       and next.way_back is some(next_way)
-      and shared_part(next_way.spot, closed.place.rect) is not none {
+      and shared_part(next_way.spot.stood, closed.place.rect) is not none {
     @dialogs[heir] = Dialog {
       ..next,
       keyboard: closed.keyboard,
@@ -410,7 +599,9 @@ fn Model.close(edit self, id: Int, before: Magnifier) {
   }
 
   if not is_at_it { return }
-  @return_to(closed.work?.way_back else way_back)
+  home = closed.work?.way_back else way_back
+  @return_to(home)
+  if home.spot.is_out_of_reach() { @jump_from(home.spot) }
   @begin(if @is_at_keys() { @doing } else { :watching })
   @coming_back = closed.old_keyboard()
   @burst_until = @now
@@ -438,6 +629,7 @@ fn Model.is_at(self, dialog: Dialog, lens: Magnifier) -> Bool {
     :pointer => @pointed_at is some(point) and is_inside(Rect(point.x, point.y, 1, 1), area)
     :caret | :focus => @has_keys_in(area) or @has_keyboard_left(dialog)
     :dialog => @shown_id == dialog.id
+    :text if @reading_pane is some(pane) => pane.dialog == dialog.id
     :text => lens.reading_line() is some(number) and is_in(@lines[number], area)
   }
 }
@@ -461,41 +653,57 @@ fn Model.has_keyboard_left(self, dialog: Dialog) -> Bool {
 }
 
 fn Model.turn_to(edit self, following: Following, to: Rect) {
-  is_far = 4 * (to.x - @view.x).abs() > to.width or 4 * (to.y - @view.y).abs() > to.height
   is_move = match following {
     :pointer => false
-    :caret => is_far
+    :caret => @is_far(to.x - @view.x, to.y - @view.y)
     else => to != @view
   }
 
   is_jump = is_move or following != @following
-  if is_jump { @jump_from(@spot_for(@view)) }
-
-  // The pushes of a followed pointer may come between the steps of a zoom.
-  if is_jump or following != :pointer {
-    if @zoomed_out_from is some(from) and @resized(from) != to { @zoomed_out_from = none }
-    if to != screen and (is_jump or to != @view) { @end_overview() }
+  if is_jump {
+    @jump_from(@spot_for(Spot { stood: @view, dialog: @was_at }))
   }
 
+  // The pushes of a followed pointer may come between the steps of a zoom.
+  if is_jump or following != :pointer { @end_zooming_at(to, is_jump) }
   @following = following
   @view = to
 }
 
-fn Model.jump_from(edit self, spot: Rect) {
-  if spot == screen { return }
-  if @now >= @jumping_until and @spots.last() != spot {
-    @spots = @spots.last_items(@options.spots_kept) + [spot]
+fn Model.end_zooming_at(edit self, to: Rect, is_jump: Bool) {
+  if @zoomed_out_from is some(from) and @resized(from.stood) != to { @zoomed_out_from = none }
+  if to != screen and (is_jump or to != @view) { @end_overview() }
+}
+
+fn Model.jump_from(edit self, spot: Spot) {
+  if spot.stood == screen { return }
+  if @now >= @jumping_until {
+    if is_last(spot, @spots) {
+      @spots[@spots.size - 1] = spot
+    } else {
+      @spots = @spots.last_items(@options.spots_kept) + [spot]
+    }
+
+    for edit each in @scrollings {
+      each.spot_left = spot.pane is none and spot.stood == each.from.stood
+    }
   }
 
   @jumping_until = @now + max(@options.glide_time, 100ms)
 }
 
-fn Model.spot_for(self, view: Rect) -> Rect {
-  if @stand_in is some(spot) and @resized(spot) == view { spot } else { view }
+fn Model.spot_for(self, seen: Spot) -> Spot {
+  spot = @stand_in else return seen
+  has_same_text = (spot.across, spot.down) == (seen.across, seen.down)
+  if seen.stood == screen or (@resized(spot.stood) == seen.stood and has_same_text) {
+    spot
+  } else {
+    seen
+  }
 }
 
 fn Model.zoom(edit self, to: Rect) {
-  (left, here) = (@view, @spot_for(@view))
+  (left, here) = (@view, @spot_for(Spot { stood: @view, dialog: @was_at }))
   @view = to
   if to.width == left.width { return }
   is_out = to.width > left.width
@@ -509,21 +717,22 @@ fn Model.zoom(edit self, to: Rect) {
     @before_overview = from
     @last_before_overview = left
     @stand_in = from
-  } else if is_out or (from.width < to.width and @resized(from) == to) {
+  } else if is_out or (from.stood.width < to.width and @resized(from.stood) == to) {
     @zoomed_out_from = from
     @zoomed_out_to = to
   }
 }
 
 // Each step in from an overview replaces the one before.
-fn Model.land(edit self, place: Rect) {
+fn Model.land(edit self, place: Spot) {
   if @spots_before_landing.take() is some(spots) {
     @spots = spots
     @jumping_until = @now
   }
 
-  if @resized(place) != @view and @last_before_overview != @view {
-    if @spots.last() != place {
+  is_elsewhere = @resized(place.stood) != @view and @last_before_overview != @view
+  if is_elsewhere or (place.has_moved() and @view != screen) {
+    if not is_last(place, @spots) {
       @spots_before_landing = copy @spots.last_items(@options.spots_kept)
     }
 
@@ -531,7 +740,7 @@ fn Model.land(edit self, place: Rect) {
     @jump_from(place)
   }
 
-  if @view.width <= place.width { @end_overview() }
+  if @view.width <= place.stood.width { @end_overview() }
 }
 
 fn Model.end_overview(edit self) {
@@ -545,18 +754,22 @@ fn Model.stop_following(edit self, following: Following) {
 }
 
 fn Model.go_back(edit self) {
-  at = @spots.find_last_where(spot => @resized(spot) != @view) else return
+  at = @spots.find_last_where(spot => @is_elsewhere(spot)) else return
   earlier = @spots[..at].last_items(@options.spots_kept - 1)
-  @return_to(WayBack { spot: @spots[at], spots: copy earlier, seen: @spots[at] })
+  spot = @spots[at]
+  @return_to(WayBack { spot, spots: copy earlier, seen: spot.stood })
   @begin(:watching)
+  if spot.is_out_of_reach() { @gone_back_to = spot }
 }
 
 fn Model.return_to(edit self, way_back: WayBack) {
-  spot = if way_back.spot == screen { @spot_for(@view) } else { way_back.spot }
+  here = @spot_for(Spot { stood: @view, dialog: none })
+  spot = if way_back.spot.stood == screen { here } else { way_back.spot }
   if @view != screen { @end_overview() }
   if @before_overview is not none { @stand_in = spot }
   @zoomed_out_from = none
-  @view = @resized(spot)
+  @view = @resized(spot.leads_to())
+  @scrollings = []
   @spots = way_back.spots
   @following = :nothing
   @jumping_until = @now
@@ -586,6 +799,13 @@ fn seen(place: Place, rect: Rect) -> Line? {
   }
 
   Line { rect: try shared_part(thick, screen), direction: place.direction }
+}
+
+// All of a line in a pane, on the screen or off it.
+fn whole_line(place: Place) -> Line? {
+  Rect { x, y, width, height } = place.rect()
+  if min(width, height) < 0 or max(width, height) == 0 { return none }
+  Line { rect: Rect(x, y, max(width, 1), max(height, 1)), direction: place.direction }
 }
 
 fn shared_part(a: Rect, b: Rect) -> Rect? {

@@ -1,6 +1,6 @@
 // Generated sessions, judged only by what a caller can see.
 
-import magnifier { Line, Magnifier, Options, Point, Rect }
+import magnifier { Distance, Line, Magnifier, Options, Pane, Point, Rect }
 import ./desk { new_lens, screen }
 import ./events { Event, Id, Position, play, zoom_at }
 
@@ -12,7 +12,10 @@ fn after(events: [Event]) -> Magnifier {
 
 test "left alone, the view comes to rest, and then stays" (events: List<Event>) {
   var lens = after(events)
-  while lens.is_reading() { expect screen.contains(lens.advance(1s)) }
+  while lens.is_reading() {
+    play(edit lens, :do_wanted_scroll)
+    expect screen.contains(lens.advance(1s))
+  }
 
   // A pause or a glide may have begun under any of the options.
   used = [Options {}]
@@ -22,12 +25,15 @@ test "left alone, the view comes to rest, and then stays" (events: List<Event>) 
   expect lens.is_settled() and not lens.is_dialog_waiting() and lens.advance(1h) == view
 }
 
-test "only the pointer, the zoom and a cut move the view between frames" (events: List<Event>) {
+test "only the pointer, the zoom, a cut and scrolled reading move the view between frames" (
+  events: List<Event>,
+) {
   var lens = new_lens()
   for event in events {
     before = lens.view()
     play(edit lens, event)
     if event is :wait(_) | :point(_) | :click(_) | :zoom(_) { continue }
+    if event is :scroll(_, _, _) | :do_wanted_scroll and lens.is_reading() { continue }
     has_cut = lens.options().glide_time == 0s and lens.view() == lens.destination()
     expect lens.view() == before or has_cut
   }
@@ -38,18 +44,25 @@ test "reporting the same thing twice is the same as once" (events: List<Event>) 
   for event in events {
     play(edit once, event)
     play(edit twice, event)
-    if event is not :wait(_) | :key(_) | :read(_) | :skip(_) | :back { play(edit twice, event) }
+    adds_up = event is :read_in(_, _, _) | :scroll(_, _, _) | :do_wanted_scroll
+    if not adds_up and event is not :wait(_) | :key(_) | :read(_) | :skip(_) | :back {
+      play(edit twice, event)
+    }
 
     expect (twice.view(), twice.destination()) == (once.view(), once.destination())
     expect (twice.following(), twice.previous_spot()) == (once.following(), once.previous_spot())
   }
 }
 
-test "going back always moves, and runs out" (events: List<Event>) {
+test "going back always moves or wants a scroll, and runs out" (events: List<Event>) {
   var lens = after(events)
   for _ in 0..20 {
     before = lens.destination()
-    expect lens.go_back() == (lens.destination() != before)
+    if lens.go_back() {
+      expect lens.destination() != before or lens.wanted_scroll() is not none
+    } else {
+      expect lens.destination() == before
+    }
   }
 
   expect not lens.go_back()
@@ -109,6 +122,14 @@ test "the largest screen, the highest zoom and the wildest reports are all handl
   lens.dialog_opened(Int.min_value(), wild)
   expect lens.start_reading([Line { rect: wild }]) == (wild == huge)
   for _ in 0..9 { expect huge.contains(lens.advance(1_000_000h)) }
+
+  pane = Pane { rect: huge }
+  expect lens.start_reading([Line { rect: wild }], from: 0, pane: pane) == (wild == huge)
+  for far in [low, low, high, high, high, high] {
+    lens.scrolled(pane, Distance(far, far))
+    expect huge.contains(lens.advance(1_000_000h))
+    if far == high { _ = lens.go_back() }
+  }
 }
 
 // A zoom on the way between 433 and an overview.
@@ -129,7 +150,7 @@ test "after any overview, one step back leads to exactly the place before it" (
   for zoom in steps_out.sorted().reversed() { lens.set_zoom(zoom) }
   lens.set_zoom(100)
   for event in during {
-    if event is not :zoom(_) { play(edit lens, event) }
+    if event is not :zoom(_) | :scroll(_, _, _) | :do_wanted_scroll { play(edit lens, event) }
   }
 
   // A pointer that's followed may go on aiming between the steps.
