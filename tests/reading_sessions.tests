@@ -1,6 +1,6 @@
 // Generated reading, judged only by what the views show.
 
-import magnifier { Direction, Key, Line, Magnifier, Options, Point, Rect }
+import magnifier { Direction, Distance, Key, Line, Magnifier, Options, Pane, Point, Rect }
 
 type Millis = Int where 0 <= it <= 3000
 type Position = Int where 0 <= it < 60
@@ -104,6 +104,71 @@ test "reading shows every line in order, through pauses and changes of zoom, on 
   }
 
   expect unseen.all(slices => slices.is_empty())
+}
+
+type Move = Int where -70 <= it <= 70
+type Scrolling = not_now | as_wanted | by(Move, Move)
+
+// What a caller knows of a pane: how far it has scrolled, and what it has yet to show.
+type Page { lens: Magnifier, pane: Pane, unseen: List<List<Rect>>, x: Int = 0, y: Int = 0 }
+
+// A slice only counts as seen while the pane shows it too.
+fn Page.cross_off(edit self) {
+  number = @lens.reading_line() else panic("reading has a line")
+  expect @unseen[..number].all(slices => slices.is_empty())
+  if not @lens.is_settled() or @lens.following() != :text { return }
+  while @unseen[number].last() is some(slice) {
+    now = Rect { ..slice, x: slice.x + @x, y: slice.y + @y }
+    if not @lens.view().contains(now) or not @pane.rect.contains(now) { return }
+    _ = @unseen[number].pop()
+  }
+}
+
+fn Page.scroll(edit self, scrolling: Scrolling) {
+  distance = match scrolling {
+    :not_now => return
+    :as_wanted => @lens.wanted_scroll()?.distance else return
+    :by(x, y) => Distance(x, y)
+  }
+
+  before = @lens.destination()
+  @lens.scrolled(@pane, distance)
+  @x += distance.x
+  @y += distance.y
+  if scrolling == :as_wanted { expect @lens.wanted_scroll() is none }
+  if @lens.wanted_scroll() is not none { expect @lens.destination() == before }
+  @cross_off()
+}
+
+test "reading shows every line in order, however the text scrolls" (
+  lines: List<SmallLine>,
+  zoom: Magnification,
+  frames: List<(Frame, Scrolling)>,
+) {
+  // The last pane sticks out of the screen.
+  pane = Pane { rect: each(Rect(20, 10, 40, 30), Rect(50, 50, 3, 3), Rect(-20, 30, 200, 200)) }
+  var lens = Magnifier(Rect(10, 0, 60, 80), zoom)
+  expect lens.start_reading(lines.map(line => line.line()), 0, pane) == not lines.is_empty()
+  if lines.is_empty() { return }
+
+  var page = Page { lens, pane, unseen: lines.map(line => line.slices().reversed()) }
+  for (frame, scrolling) in frames {
+    page.cross_off()
+    interrupt(edit page.lens, frame.before)
+    page.scroll(scrolling)
+    if frame.resumes { expect page.lens.resume_reading() }
+    page.cross_off()
+    _ = page.lens.advance(frame.millis * 1ms)
+  }
+
+  expect page.lens.resume_reading()
+  while page.lens.is_reading() {
+    page.cross_off()
+    page.scroll(:as_wanted)
+    _ = page.lens.advance(longest_frame)
+  }
+
+  expect page.unseen.all(slices => slices.is_empty())
 }
 
 // Each line's slices are in reverse, and one only counts as seen once those before it do.
