@@ -7,7 +7,8 @@ import ./pane { Distance, Shift, Viewport }
 import ./place { Place }
 
 internal type Trail {
-  pub readonly spots: List<Place> = [],
+  // Bookmarks share this list, since one is made for each key and each frame of reading.
+  pub readonly spots: Frozen<List<Place>> = Frozen.of([]),
   jump_left: Interval = 0s,
   runs: List<Run> = [],
 }
@@ -27,14 +28,20 @@ data Run {
 // trail to forget, since the view often comes to the same spot twice.
 pub data Bookmark {
   spot: Place,
-  earlier: List<Place>,
+  spots: Frozen<List<Place>>,
+  // How many of those came before it.
+  earlier: Size,
   // What was really in view, which may have been an overview.
   seen: Rect,
 }
 
 pub fn Bookmark.scroll(edit self, viewport: Viewport, distance: Distance) {
   @spot = @spot.after(viewport, distance)
-  for edit spot in @earlier { spot = spot.after(viewport, distance) }
+  @spots.edit_value(spots => move_all(edit spots, viewport, distance))
+}
+
+fn move_all(edit spots: [Place], viewport: Viewport, distance: Distance) {
+  for edit spot in spots { spot = spot.after(viewport, distance) }
 }
 
 internal fn Trail.new() -> Trail { Trail {} }
@@ -51,8 +58,8 @@ internal fn Trail.is_in_jump(self) -> Bool { @jump_left > 0s }
 // so the two count as one. The newest spot is kept as an extra, since the view may stay on it.
 internal fn Trail.jump_from(edit self, spot: Place, options: Options) {
   if not @is_in_jump() {
-    if ends_at(@spots, spot) { _ = @spots.pop() } else { @keep_latest(options.spots_kept) }
-    @spots.push(spot)
+    if ends_at(@spots, spot) { @take_back() } else { @keep_latest(options.spots_kept) }
+    @spots.edit_value(spots => spots.push(spot))
     for edit run in @runs {
       run.is_cut_into = spot.viewport is none and spot.view == run.from.view
     }
@@ -69,7 +76,7 @@ fn ends_at(spots: [Place], spot: Place) -> Bool {
 }
 
 internal fn Trail.scroll(edit self, viewport: Viewport, distance: Distance) {
-  for edit spot in @spots { spot = spot.after(viewport, distance) }
+  @spots.edit_value(spots => move_all(edit spots, viewport, distance))
   for edit run in @runs { run.from = run.from.after(viewport, distance) }
 }
 
@@ -109,7 +116,7 @@ internal fn Trail.jump_anew_from(edit self, spot: Place, options: Options) -> Bo
 
 // Undoes the jump that added the newest spot.
 internal fn Trail.take_back(edit self) {
-  _ = @spots.pop()
+  _ = @spots.edit_value(spots => spots.pop())
   @jump_left = 0s
 }
 
@@ -120,24 +127,28 @@ internal fn Trail.jump_origin(self) -> Place? {
 
 // Forgets the latest visit to a spot, and every spot since. That spot counts among those kept.
 internal fn Trail.rewind_to(edit self, spot: Place, options: Options) {
-  if @spots.find_last_where(each => each == spot) is some(at) { @spots.truncate(at) }
+  if @spots.find_last_where(each => each == spot) is some(at) { @keep_first(at) }
   @keep_latest(options.spots_kept - 1)
   @runs.clear()
   @jump_left = 0s
 }
 
+fn Trail.keep_first(edit self, count: Size) { @spots.edit_value(spots => spots.truncate(count)) }
+
 fn Trail.keep_latest(edit self, count: Int) {
   require count >= 0
 
-  if @spots.size > count { @spots.remove_range(0, @spots.size - count) }
+  if @spots.size > count {
+    @spots.edit_value(spots => spots.remove_range(0, spots.size - count))
+  }
 }
 
 internal fn Trail.bookmark(self, spot: Place, seen: Rect) -> Bookmark {
-  var earlier = copy @spots
-  if ends_at(earlier, spot) { _ = earlier.pop() }
-  Bookmark { spot, earlier, seen }
+  earlier = if ends_at(@spots, spot) { @spots.size - 1 } else { @spots.size }
+  Bookmark { spot, spots: @spots, earlier, seen }
 }
 
 internal fn Trail.restore(edit self, bookmark: Bookmark) {
-  self = Trail { spots: bookmark.earlier }
+  self = Trail { spots: bookmark.spots }
+  @keep_first(bookmark.earlier)
 }

@@ -95,6 +95,7 @@ test "jitter, a palm, a zoom, the caret, the focus and other panes don't end it"
 test "a spot belongs to the first pane that scrolls under its middle, and to no other" {
   var lens = away()
   scroll(edit lens, 0, 0)
+  lens.scrolled(Pane { rect: Rect(1920, 0, 500, 1080) }, Distance(0, 32))
   lens.scrolled(Pane { rect: Rect(0, 0, 468, 1080) }, Distance(0, 1))
   lens.scrolled(Pane { rect: Rect(0, 296, 1400, 700) }, Distance(0, 2))
   lens.scrolled(Pane { ..page, dialog: 1 }, Distance(0, 4))
