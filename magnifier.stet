@@ -58,6 +58,7 @@ pub type Magnifier {
   claim if @attention.activity == :reading {
     @reader is some(reader) and @camera.subject == reader.subject(@camera.screen)
   }
+  claim if @reader?.viewport is some(viewport) { @camera.screen.contains(viewport.area) }
   claim if @attention.caret is some(caret) { @camera.screen.contains(caret.rect) }
   claim if @attention.focus is some(focus) { @camera.screen.contains(focus.rect) }
   claim every pub method { @camera.screen == old @camera.screen }
@@ -221,7 +222,8 @@ pub fn Magnifier.pointer_moved(edit self, point: Point) {
     or (identical(@camera, old @camera) and @attention.activity == old @attention.activity)
   claim if (old self).following() == :pointer { @is_on_pointer(point) }
 
-  if @attention.pointer_moved(point, @options()) { @camera.follow_pointer(point, @at_dialog()) }
+  at = @at_dialog()
+  if @attention.pointer_moved(point, @options()) { @camera.follow_pointer(point, at) }
 }
 
 // Reports a click, a tap or a turn of the wheel, which always gives the view to the pointer.
@@ -231,8 +233,9 @@ pub fn Magnifier.pointer_pressed(edit self, point: Point) {
     @returns_to(top.id, top.area, if top.area.contains(point.pixel()) { top.spot } else { @spot() })
   }
 
+  at = @at_dialog()
   @attention.pointer_pressed(point)
-  @camera.follow_press(point, @at_dialog())
+  @camera.follow_press(point, at)
   @dialogs.note_work(@camera, @attention)
 }
 
@@ -487,8 +490,12 @@ pub fn Magnifier.previous_spot(self) -> Rect? { @camera.previous_spot() }
 // to.
 pub fn Magnifier.go_back(edit self) -> Bool {
   claim result == ((old self).previous_spot() is not none)
+  claim if (old @camera).previous_place() is some(place) {
+    @attention.sought == if place.is_in_reach() { none } else { place }
+  }
+
   claim if result {
-    @destination() == (old self).previous_spot()
+    @destination() == (old self).previous_spot() and not @is_reading()
   } else {
     identical(self, old self)
   }
@@ -498,7 +505,7 @@ pub fn Magnifier.go_back(edit self) -> Bool {
   true
 }
 
-// Ask this before noting a report that may take the keyboard away.
+// Ask this before noting a report, which may take the person away from it.
 fn Magnifier.at_dialog(self) -> Int? { @dialogs.at(@camera, @attention) }
 
 fn Magnifier.item(self, rect: Rect, direction: Direction) -> Item? {
@@ -550,6 +557,7 @@ internal spec fn Magnifier.caret(self) -> Item? { @attention.caret }
 internal spec fn Magnifier.focus(self) -> Item? { @attention.focus }
 internal spec fn Magnifier.reader(self) -> Reader? { @reader }
 internal spec fn Magnifier.is_zooming(self) -> Bool { @camera.is_zooming() }
+internal spec fn Magnifier.previous_place(self) -> Place? { @camera.previous_place() }
 internal spec fn Magnifier.before_overview(self) -> Place? { @camera.before_overview() }
 
 internal spec fn Magnifier.after_scroll(
@@ -567,6 +575,16 @@ internal spec fn Magnifier.settles_within(self, time: Duration) -> Bool {
 }
 
 internal spec fn Magnifier.is_at_rest(self) -> Bool { not @camera.is_in_jump() }
+
+internal spec fn Magnifier.place(self) -> Place {
+  Place { view: @destination(), dialog: @at_dialog() }
+}
+
+// The view is heading for a place's text, or for where that stood, with the scroll back wanted.
+internal spec fn Magnifier.has_gone_back_to(self, place: Place) -> Bool {
+  @destination() == place.spot()
+    and @wanted_scroll() == if place.is_in_reach() { none } else { place.scroll_back() }
+}
 
 internal spec fn Magnifier.spot(self) -> Rect { @camera.spot() }
 

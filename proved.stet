@@ -2,7 +2,7 @@
 
 import ./core/framing { Item, leaves_room, shows }
 import ./core/geometry { on_screen }
-import ./magnifier { Interval, Key, Line, Magnifier, Options, Point, Rect, Zoom }
+import ./magnifier { Distance, Interval, Key, Line, Magnifier, Options, Pane, Point, Rect, Zoom }
 
 // Every call that changes a Magnifier. A new one belongs here too, so that these rules cover it.
 pub type Call =
@@ -16,7 +16,8 @@ pub type Call =
   | lose_focus
   | open(Int, Item)
   | close(Int)
-  | read(List<Line>, Int?)
+  | scroll(Pane, Distance)
+  | read(List<Line>, Int?, Pane?)
   | pause
   | resume
   | skip(Int)
@@ -36,7 +37,8 @@ fn make(edit lens: Magnifier, call: Call) {
     :lose_focus => lens.focus_lost()
     :open(id, dialog) => lens.dialog_opened(id, dialog.rect, dialog.direction)
     :close(id) => lens.dialog_closed(id)
-    :read(lines, from) => _ = lens.start_reading(lines, from)
+    :scroll(pane, distance) => lens.scrolled(pane, distance)
+    :read(lines, from, pane) => _ = lens.start_reading(lines, from, pane)
     :pause => lens.pause_reading()
     :resume => _ = lens.resume_reading()
     :skip(count) => _ = lens.skip_lines(count)
@@ -184,7 +186,7 @@ pub fn jump_and_go_back(edit lens: Magnifier, call: Call) -> Bool {
       else => call is :pointer(_)
     }
     :caret => is_small
-    :text => call is :wait(_)
+    :text => call is :wait(_) | :scroll(_, _)
     :nothing | :focus | :dialog => false
   }
 
@@ -194,22 +196,33 @@ pub fn jump_and_go_back(edit lens: Magnifier, call: Call) -> Bool {
 }
 
 // Whatever happens during an overview, zooming in again either lands exactly where the person was,
-// or leaves that one step back.
-pub fn look_around(edit lens: Magnifier, zoom: Zoom, calls: [Call]) -> Bool {
+// or leaves that one step back. If that text has scrolled, it's the text that's one step back.
+pub fn look_around(edit lens: Magnifier, zoom: Zoom, calls: [Call]) -> ProofOnly<Bool> {
   proved require lens.has_zoom(zoom), lens.destination() != lens.screen(), not lens.is_zooming()
 
   claim result
 
-  place = lens.destination()
+  spec var place = lens.place()
   lens.set_zoom(100)
   for call in calls {
-    invariant lens.before_overview()?.view == place and lens.screen() == (old lens).screen()
+    invariant lens.before_overview() == place and lens.screen() == (old lens).screen()
+    invariant place.view == (old lens).destination()
+    invariant if place.viewport is some(viewport) { lens.screen().contains(viewport.area) }
+
+    if call is :scroll(pane, distance) {
+      spec place = lens.after_scroll(place, pane, distance)
+    }
 
     if call is not :zoom(_) { make(edit lens, call) }
   }
 
   lens.set_zoom(zoom)
-  lens.destination() == place or (lens.go_back() and lens.destination() == place)
+  prove if place.is_in_reach() { lens.screen().contains(place.spot()) }
+  prove lens.view().width == place.view.width and lens.view().height == place.view.height
+  spec is_there = place.is_in_reach() and lens.destination() == place.spot()
+  prove is_there or lens.previous_place() == place
+  has_gone_back = lens.go_back()
+  proof_only(is_there or (has_gone_back and lens.has_gone_back_to(place)))
 }
 
 // A dialog that opens during typing waits for exactly the pause, unless the focus is inside it.
@@ -364,7 +377,7 @@ pub fn read_through(
         wait_for(target, edit lens, elapsed)
         if was_undisturbed and not lens.is_reading() { has_ended = true }
       }
-      :read(_, _) | :skip(_) => {}
+      :read(_, _, _) | :skip(_) => {}
       else => make(edit lens, call)
     }
 
@@ -388,8 +401,8 @@ spec fn Target.is_shown_by(self, lens: Magnifier) -> Bool {
   lens.is_settled() and lens.following() == :text and shows(lens.view(), Item { ..@line, rect })
 }
 
-// Reading has yet to show the pixel, and hasn't got past it.
-spec fn Target.is_ahead_of(self, lens: Magnifier) -> Bool {
+// Reading hasn't got past the pixel.
+spec fn Target.is_to_come(self, lens: Magnifier) -> Bool {
   offset = match @line.direction {
     :left_to_right => @pixel.x - @line.rect.x
     :right_to_left => @line.rect.right() - 1 - @pixel.x
@@ -400,7 +413,11 @@ spec fn Target.is_ahead_of(self, lens: Magnifier) -> Bool {
     and reader.has_line(@number, @line)
     and reader.line_number() <= @number
     and (reader.line_number() < @number or reader.gaze().offset <= offset)
-    and not @is_shown_by(lens)
+}
+
+// Reading without a pane has yet to show the pixel, and hasn't got past it.
+spec fn Target.is_ahead_of(self, lens: Magnifier) -> Bool {
+  @is_to_come(lens) and lens.reader()?.viewport is none and not @is_shown_by(lens)
 }
 
 fn wait_for(target: Target, edit lens: Magnifier, elapsed: Interval) {
@@ -417,7 +434,7 @@ fn wait_for(target: Target, edit lens: Magnifier, elapsed: Interval) {
 
 // Reading doesn't stall: a frame that's long enough for one pixel gets further, or ends it.
 pub fn read_a_frame(edit lens: Magnifier, elapsed: Interval) {
-  proved require lens.is_reading(), lens.is_settled()
+  proved require lens.is_reading(), lens.is_settled(), lens.wanted_scroll() is none
   proved require elapsed.micros() * lens.options().reading_speed >= 1_000_000
 
   claim if lens.is_reading() {

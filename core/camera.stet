@@ -86,7 +86,9 @@ pub type Camera {
 
   // What stands in for an overview is never one itself.
   claim if @zooming is :out(from, _) { from.view != @screen }
-  claim if @zooming is :overview(overview) { overview.stand_in.view != @screen }
+  claim if @zooming is :overview(overview) {
+    overview.stand_in.view != @screen and overview.before.view != @screen
+  }
 
   // Following the same caret again doesn't move the view.
   claim if @subject is :caret(caret) {
@@ -139,6 +141,14 @@ pub spec fn Camera.settles_within(self, time: Duration) -> Bool { @glide.left <=
 
 pub spec fn Camera.is_in_jump(self) -> Bool { @trail.is_in_jump() }
 
+// Where the jump that's under way began, if that's in reach.
+pub spec fn Camera.jump_origin(self) -> Rect? {
+  claim if result is some(spot) and spot != @destination() { @previous_spot() == spot }
+
+  place = try @trail.jump_origin()
+  if place.is_in_reach() { @at_this_zoom(place.spot()) } else { none }
+}
+
 pub fn Camera.advance(edit self, elapsed: Interval) {
   @glide.advance(elapsed)
   @trail.advance(elapsed)
@@ -160,6 +170,12 @@ pub fn Camera.follow(edit self, subject: Subject, at: Int?) {
       and @destination() != left
       and (old self).is_jump(subject, @destination()) {
     @previous_spot() == left
+  }
+
+  claim if (old self).is_in_jump() or not (old self).is_jump(subject, @destination()) {
+    @is_in_jump() == (old self).is_in_jump() and @jump_origin() == (old self).jump_origin()
+  } else if left != @screen {
+    @jump_origin() == left
   }
 
   to = @framed(subject, @base_for(subject))
@@ -302,16 +318,14 @@ pub fn Camera.bookmark_before(self, subject: Subject, at: Int?) -> Bookmark {
 pub fn Camera.return_to(edit self, bookmark: Bookmark) {
   @trail.restore(bookmark)
   place = bookmark.spot
-  @glide_back(if place.view == @screen { @place(none) } else { place })
+  @glide_back(if place.spot() == @screen { @place(none) } else { place })
   if not place.is_in_reach() { @jump_from(place) }
 }
 
 fn Camera.glide_back(edit self, place: Place) {
-  require if @zooming is :overview(_) and @destination() == @screen { place.view != @screen }
-
   @zooming = match @zooming {
     :overview(overview) if @destination() == @screen =>
-      :overview(Overview { ..overview, stand_in: place })
+      :overview(Overview { ..overview, stand_in: @place_for(place) })
     else => :over
   }
 
@@ -354,7 +368,8 @@ pub fn Camera.set_zoom(edit self, zoom: Zoom, at: Int?) {
 
   claim if (old self).before_overview() is some(place)
       and is_view_like(place.view, @destination(), @screen) {
-    (place.is_in_reach() and @destination() == place.spot()) or @previous_place() == place
+    (place.is_in_reach() and @destination() == @at_this_zoom(place.spot()))
+      or @previous_place() == place
   }
 
   left = @destination()
@@ -378,7 +393,7 @@ pub fn Camera.set_zoom(edit self, zoom: Zoom, at: Int?) {
 // However many steps it takes to zoom in from an overview, they're one jump if the last lands
 // elsewhere, and otherwise none.
 fn Camera.land(edit self, overview: Overview) {
-  require overview.stand_in.view != @screen
+  require overview.stand_in.view != @screen, overview.before.view != @screen
 
   if overview.has_left_spot { @trail.take_back() }
   view = @destination()

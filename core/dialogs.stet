@@ -310,6 +310,10 @@ pub fn Dialogs.close(
     result is some(way_back) and way_back.place.spot.spot() == top.spot
   }
 
+  claim if subject is :dialog(followed, item) and (old self).is_newest_shown(followed, item) {
+    if followed == id { result is not none } else { @is_newest_shown(followed, item) }
+  }
+
   at = try @open.find_where(dialog => dialog.id == id)
   waiting = @waiting().map(((_, item)) => item.rect)
   attended = @open.find_last_where(

@@ -93,6 +93,11 @@ pub fn Reader.line_number(self) -> Size { @lines[@at].number }
 
 // What the view follows: the gaze where it is now, unless that's outside the pane.
 pub fn Reader.subject(self, screen: Screen) -> Subject {
+  claim result.kind() == :text
+  claim if @viewport is some(viewport) and screen.contains(viewport.area) {
+    (result is :awaited_line(_, _)) == (@wanted_scroll() is not none)
+  }
+
   viewport = @viewport else return :text(@gaze(), none)
   if @wanted_scroll() is none and moved_on_screen(@gaze(), @moved, screen) is some(gaze) {
     :text(gaze, viewport.pane)
@@ -165,7 +170,11 @@ pub fn Reader.advance(edit self, elapsed: Interval, speed: Speed, view: Rect) ->
   spec before = (old self).gaze()
   spec is_at_end = before.offset == before.line.length() - 1
 
-  claim @lines == old @lines
+  claim @lines == old @lines and @viewport == old @viewport and @moved == old @moved
+  claim if result == :along and (old self).wanted_scroll() is none and @offset > before.offset + 1 {
+    @wanted_scroll() is none
+  }
+
   claim result
     == if not is_at_end {
       :along

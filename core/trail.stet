@@ -57,6 +57,9 @@ internal fn Trail.is_in_jump(self) -> Bool { @jump_left > 0s }
 // Notes a jump from a spot. If an earlier jump is still under way, the person never saw that spot,
 // so the two count as one. The newest spot is kept as an extra, since the view may stay on it.
 internal fn Trail.jump_from(edit self, spot: Place, options: Options) {
+  claim @is_in_jump()
+  claim if (old self).is_in_jump() { identical(@spots, old @spots) } else { @spots.last() == spot }
+
   if not @is_in_jump() {
     if ends_at(@spots, spot) { @take_back() } else { @keep_latest(options.spots_kept) }
     @spots.edit_value(spots => spots.push(spot))
