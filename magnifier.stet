@@ -58,7 +58,9 @@ pub type Magnifier {
   claim if @attention.activity == :reading {
     @reader is some(reader) and @camera.subject == reader.subject(@camera.screen)
   }
-  claim if @reader?.viewport is some(viewport) { @camera.screen.contains(viewport.area) }
+  claim if @reader?.viewport is some(viewport) {
+    geometry.on_screen(viewport.pane.rect, @camera.screen) == viewport.area
+  }
   claim if @attention.caret is some(caret) { @camera.screen.contains(caret.rect) }
   claim if @attention.focus is some(focus) { @camera.screen.contains(focus.rect) }
   claim every pub method { @camera.screen == old @camera.screen }
@@ -138,6 +140,30 @@ pub fn Magnifier.advance(edit self, elapsed: Interval) -> Rect {
 
   claim if (old @attention).is_typing_after(elapsed) and @has_new_dialog_since(old self) {
     @has_focus_in_dialog()
+  }
+
+  // Reading only takes a step, or ends by itself, from a settled view with no scroll wanted.
+  spec can_step =
+    (old self).is_reading() and (old self).is_settled() and (old self).wanted_scroll() is none
+  claim if old @reader is some(before) {
+    @reader is some(now)
+      and now.has_same_text_as(before)
+      and (now.is_at_same_point_as(before)
+        or (can_step
+          and @is_reading()
+          and now.is_step_from(before, @view())
+          and if now.line_number() == before.line_number() { @is_settled() }))
+  }
+
+  claim if (old self).is_reading() and not @is_reading() and not (old self).is_dialog_waiting() {
+    can_step and old @reader is some(before) and before.is_at_end()
+  }
+
+  // Reading goes no further, and the view stays put, until the wanted scroll is done.
+  claim if (old self).is_reading()
+      and (old self).wanted_scroll() is not none
+      and not (old self).is_dialog_waiting() {
+    @is_reading() and identical(@reader, old @reader) and @destination() == (old self).destination()
   }
 
   // With no dialog waiting and no reading, time only brings the view to its destination.
@@ -399,6 +425,23 @@ pub fn Magnifier.scrolled(edit self, pane: Pane, distance: Distance) {
     @view() == (old self).view() and @destination() == (old self).destination()
   }
 
+  claim if old @reader is some(before) {
+    @reader is some(now)
+      and now.is_at_same_point_as(before)
+      and now.moved
+        == if before.viewport is some(own) and @is_same_pane(pane, own) {
+          before.moved.plus(distance)
+        } else {
+          before.moved
+        }
+  }
+
+  // The view keeps up with no glide, and stays put if reading has to wait.
+  claim if @is_reading() and (old self).wanted_scroll() is none and (old self).is_settled() {
+    @is_settled()
+  }
+
+  claim if @wanted_scroll() is not none { @destination() == (old self).destination() }
   claim if (old self).before_overview() is some(place) {
     @before_overview() == @after_scroll(place, pane, distance)
   }
@@ -435,6 +478,14 @@ pub fn Magnifier.start_reading(
   claim if pane is none {
     result == any number, line in lines {
       number >= (from else 0) and geometry.on_screen(line.rect, @screen()) is not none
+    }
+  }
+
+  // In a pane, any line will do if it's asked for, and otherwise one that the pane shows.
+  claim if pane is some(given) and geometry.on_screen(given.rect, @screen()) is some(area) {
+    every number, line in lines {
+      is_candidate = if from is some(first) { number >= first } else { line.rect.overlaps(area) }
+      if line.rect.is_proper() and is_candidate { result }
     }
   }
 
@@ -559,6 +610,10 @@ internal spec fn Magnifier.reader(self) -> Reader? { @reader }
 internal spec fn Magnifier.is_zooming(self) -> Bool { @camera.is_zooming() }
 internal spec fn Magnifier.previous_place(self) -> Place? { @camera.previous_place() }
 internal spec fn Magnifier.before_overview(self) -> Place? { @camera.before_overview() }
+
+spec fn Magnifier.is_same_pane(self, pane: Pane, other: Viewport) -> Bool {
+  geometry.on_screen(pane.rect, @screen()) == other.area and pane.dialog == other.pane.dialog
+}
 
 internal spec fn Magnifier.after_scroll(
   self,

@@ -82,6 +82,30 @@ pub spec fn Reader.has_line(self, number: Int, item: Item) -> Bool {
   any line in @lines { line.number == number and line.item == item }
 }
 
+pub spec fn Reader.is_at_same_point_as(self, other: Reader) -> Bool {
+  @lines == other.lines
+    and @at == other.at
+    and @offset == other.offset
+    and @viewport == other.viewport
+}
+
+pub spec fn Reader.has_same_text_as(self, other: Reader) -> Bool {
+  @lines == other.lines and @viewport == other.viewport and @moved == other.moved
+}
+
+// It has gone from the end of a line to the next, or along its line by a pixel, or else by up to a
+// quarter of the view and not out of the pane.
+pub spec fn Reader.is_step_from(self, before: Reader, view: Rect) -> Bool {
+  line = before.gaze().line
+  if @at != before.at {
+    return @at == before.at + 1 and @offset == 0 and before.offset == line.length() - 1
+  }
+
+  length = @offset - before.offset
+  view_length = if line.direction.is_vertical { view.height } else { view.width }
+  length == 1 or (0 < length <= view_length / 4 and @wanted_scroll() is none)
+}
+
 pub spec fn Reader.is_at_end(self) -> Bool {
   @at == @lines.size - 1 and @offset == @lines[@at].item.length() - 1
 }
