@@ -173,6 +173,8 @@ pub fn Magnifier.advance(edit self, elapsed: Interval) -> Rect {
       and @destination() == (old self).destination()
       and not @is_reading()
       and @is_settled() == (old self).settles_within(elapsed)
+      and @newest_place() == (old self).newest_place()
+      and if (old self).is_at_rest() { @is_at_rest() }
   }
 
   claim if (old @dialogs).waiting() is some((id, dialog)) and not (old self).is_reading() {
@@ -402,6 +404,7 @@ pub fn Magnifier.dialog_opened(
 // scroll is wanted until they go back.
 pub fn Magnifier.dialog_closed(edit self, id: Int) {
   claim not @is_open(id) and not (@camera.subject is :dialog(followed, _) and followed == id)
+  claim if @wanted_scroll() is not none { @wanted_scroll() == (old self).wanted_scroll() }
   claim if (old self).is_away_from_dialog(id) {
     identical(@camera, old @camera) and identical(@attention, old @attention)
   }
@@ -609,6 +612,23 @@ internal spec fn Magnifier.focus(self) -> Item? { @attention.focus }
 internal spec fn Magnifier.reader(self) -> Reader? { @reader }
 internal spec fn Magnifier.is_zooming(self) -> Bool { @camera.is_zooming() }
 internal spec fn Magnifier.previous_place(self) -> Place? { @camera.previous_place() }
+internal spec fn Magnifier.newest_place(self) -> Place? { @camera.newest_place() }
+internal spec fn Magnifier.is_scrolling(self) -> Bool { @camera.is_scrolling() }
+
+internal spec fn Magnifier.is_scrolling_from(self, place: Place, time: Duration) -> Bool {
+  @camera.is_scrolling_from(place, time)
+}
+
+// No dialog is open, nothing is being read or zoomed through, and no scroll is wanted.
+internal spec fn Magnifier.is_undisturbed(self) -> Bool {
+  @dialogs.is_empty()
+    and not @is_zooming()
+    and not @is_reading()
+    and @attention.sought is none
+    and @at_dialog() is none
+    and @destination() != @screen()
+}
+
 internal spec fn Magnifier.before_overview(self) -> Place? { @camera.before_overview() }
 
 spec fn Magnifier.is_same_pane(self, pane: Pane, other: Viewport) -> Bool {

@@ -141,6 +141,13 @@ pub spec fn Camera.settles_within(self, time: Duration) -> Bool { @glide.left <=
 
 pub spec fn Camera.is_in_jump(self) -> Bool { @trail.is_in_jump() }
 
+pub spec fn Camera.is_scrolling(self) -> Bool { @trail.is_scrolling() }
+pub spec fn Camera.newest_place(self) -> Place? { @trail.spots.last() }
+
+pub spec fn Camera.is_scrolling_from(self, place: Place, time: Duration) -> Bool {
+  @trail.is_scrolling_from(place, time)
+}
+
 // Where the jump that's under way began, if that's in reach.
 pub spec fn Camera.jump_origin(self) -> Rect? {
   claim if result is some(spot) and spot != @destination() { @previous_spot() == spot }

@@ -110,6 +110,8 @@ pub fn Dialogs.add(edit self, id: Int, item: Item, keyboard_before: KeyboardPlac
   }
 }
 
+pub spec fn Dialogs.is_empty(self) -> Bool { @open.is_empty() }
+
 pub spec fn Dialogs.has(self, id: Int) -> Bool {
   any dialog in @open { dialog.id == id }
 }

@@ -41,12 +41,19 @@ pub fn Bookmark.scroll(edit self, viewport: Viewport, distance: Distance) {
 }
 
 fn move_all(edit spots: [Place], viewport: Viewport, distance: Distance) {
+  claim every at, spot in spots { spot == (old spots)[at].after(viewport, distance) }
+
   for edit spot in spots { spot = spot.after(viewport, distance) }
 }
 
 internal fn Trail.new() -> Trail { Trail {} }
 
 internal fn Trail.advance(edit self, elapsed: Interval) {
+  claim if not (old self).is_scrolling() { not @is_scrolling() }
+  claim if (old @runs).size == 1 and (old @runs)[0].left > elapsed {
+    @runs.size == 1 and @runs[0] == Run { ..(old @runs)[0], left: (old @runs)[0].left - elapsed }
+  }
+
   @jump_left = count_down(@jump_left, elapsed)
   for edit run in @runs { run.left = count_down(run.left, elapsed) }
   @runs.retain(run => run.left > 0s)
@@ -54,11 +61,30 @@ internal fn Trail.advance(edit self, elapsed: Interval) {
 
 internal fn Trail.is_in_jump(self) -> Bool { @jump_left > 0s }
 
+internal spec fn Trail.is_scrolling(self) -> Bool { not @runs.is_empty() }
+
+// Only this place's pane has been scrolling, since it was in view, and the next scroll would be
+// part of the same run for this long.
+internal spec fn Trail.is_scrolling_from(self, place: Place, time: Duration) -> Bool {
+  @runs.size == 1
+    and @runs[0].from == place
+    and @runs[0].total == place.moved
+    and @runs[0].left == time
+    and not @runs[0].is_cut_into
+    and if @is_in_jump() { @spots.last() == place }
+}
+
 // Notes a jump from a spot. If an earlier jump is still under way, the person never saw that spot,
 // so the two count as one. The newest spot is kept as an extra, since the view may stay on it.
 internal fn Trail.jump_from(edit self, spot: Place, options: Options) {
   claim @is_in_jump()
   claim if (old self).is_in_jump() { identical(@spots, old @spots) } else { @spots.last() == spot }
+  claim @runs.size == (old @runs).size
+  claim if spot.viewport is not none {
+    every at, run in @runs {
+      if not (old @runs)[at].is_cut_into { run == (old @runs)[at] }
+    }
+  }
 
   if not @is_in_jump() {
     if ends_at(@spots, spot) { @take_back() } else { @keep_latest(options.spots_kept) }
@@ -79,6 +105,11 @@ fn ends_at(spots: [Place], spot: Place) -> Bool {
 }
 
 internal fn Trail.scroll(edit self, viewport: Viewport, distance: Distance) {
+  claim @spots.last() == (old @spots).last()?.after(viewport, distance)
+  claim @runs.size == (old @runs).size and every at, run in @runs {
+    run == Run { ..(old @runs)[at], from: (old @runs)[at].from.after(viewport, distance) }
+  }
+
   @spots.edit_value(spots => move_all(edit spots, viewport, distance))
   for edit run in @runs { run.from = run.from.after(viewport, distance) }
 }
