@@ -107,8 +107,8 @@
 - The person does something else with a key, a click, a real move of the pointer, reading, going back or
   the return from a dialog. A change of zoom or options doesn't end a wanted scroll.
 - Each pane's scrolls add up separately, and those in opposite directions cancel.
-- During an overview, scrolls are a jump from the place that stands in for it, and going back only finds
-  places that are out of reach. A jump by scrolls ends any zooming in from it.
+- During an overview, scrolls are a jump from the place that stands in for it, and going back only works
+  if the newest spot is out of reach. A jump by scrolls ends any zooming in from it.
 - If the view leaves the same spot twice in a row, the later visit says which dialog it was at.
 - The old places of the caret and the focus don't move with a scroll. One that comes back from a dialog
   to text that has moved is followed as usual.

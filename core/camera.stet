@@ -264,8 +264,10 @@ fn Camera.is_jump(self, subject: Subject, to: Rect) -> Bool {
 
 pub fn Camera.previous_spot(self) -> Rect? { @at_this_zoom(try @previous_place()?.spot()) }
 
-// One that's out of reach is elsewhere, even if it stood where the view is.
+// One that's out of reach is elsewhere, even if it stood where the view is. No other is during an
+// overview, so looking further back then would pass over the newer spots, and lose them.
 pub fn Camera.previous_place(self) -> Place? {
+  if @destination() == @screen and @trail.spots.last()?.is_in_reach() == true { return none }
   @trail.spots.last_where(
     place => not place.is_in_reach() or @at_this_zoom(place.spot()) != @destination()
   )

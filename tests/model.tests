@@ -152,12 +152,13 @@ pub fn Model.is_dialog_waiting(self) -> Bool {
   @dialogs.last() is some(newest) and newest.way_back is none
 }
 
-pub fn Model.previous_spot(self) -> Rect? {
-  @resized(try @spots.last_where(spot => @is_elsewhere(spot))?.leads_to())
-}
+pub fn Model.previous_spot(self) -> Rect? { @resized(@spots[try @find_previous()].leads_to()) }
 
-fn Model.is_elsewhere(self, spot: Spot) -> Bool {
-  spot.is_out_of_reach() or @resized(spot.leads_to()) != @view
+fn Model.find_previous(self) -> Size? {
+  at = try @spots.find_last_where(
+    spot => spot.is_out_of_reach() or @resized(spot.leads_to()) != @view
+  )
+  if @view == screen and at != @spots.size - 1 { none } else { at }
 }
 
 // Leaves out what reading wants.
@@ -754,7 +755,7 @@ fn Model.stop_following(edit self, following: Following) {
 }
 
 fn Model.go_back(edit self) {
-  at = @spots.find_last_where(spot => @is_elsewhere(spot)) else return
+  at = @find_previous() else return
   earlier = @spots[..at].last_items(@options.spots_kept - 1)
   spot = @spots[at]
   @return_to(WayBack { spot, spots: copy earlier, seen: spot.stood })

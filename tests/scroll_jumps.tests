@@ -160,6 +160,17 @@ test "paging through an overview is one jump, from the place before it" {
   expect lens.destination() == start_view and way_back(lens) == [middle]
 }
 
+test "going back during an overview doesn't pass over a spot to one that's out of reach" {
+  var lens = paging()
+  scroll(edit lens, 0, -880)
+  _ = lens.advance(500ms)
+  click(edit lens, Point(900, 800))
+  lens.set_zoom(100)
+  expect not lens.go_back()
+  lens.set_zoom(400)
+  expect lens.go_back() and lens.destination() == start_view and lens.wanted_scroll() is none
+}
+
 test "a magnifier that begins with an overview has no text to go back to" {
   var lens = Magnifier(screen, 100)
   scroll(edit lens, 0, -880)
