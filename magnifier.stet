@@ -117,8 +117,8 @@ pub type Magnifier {
     if (old self).is_busy() and @has_new_dialog_since(old self) { @has_focus_in_dialog() }
   }
 
-  // Every jump leaves a way back. `advance` has a claim of its own, since it also pans along text,
-  // and so has `scrolled`.
+  // Every jump leaves a way back. `advance` and `scrolled` have claims of their own, since they
+  // also move the view with the text that's being read.
   claim every pub method except [advance, scrolled, go_back, dialog_closed, set_zoom, set_options] {
     @has_way_back_to(old self) or @has_kept_up_since(old self)
   }
