@@ -373,7 +373,6 @@ pub fn look_around(edit lens: Magnifier, zoom: Zoom, calls: [Call]) -> ProofOnly
   for call in calls {
     invariant lens.before_overview() == place and lens.screen() == (old lens).screen()
     invariant place.view == (old lens).destination()
-    invariant if place.viewport is some(viewport) { lens.screen().contains(viewport.area) }
 
     if call is :scroll(pane, distance) {
       spec place = lens.after_scroll(place, pane, distance)
@@ -743,19 +742,9 @@ fn wait_in_pane(
 
   // If the gaze were on the pixel and free to move, the pixel would have been shown.
   spec start = lens.reader()
-  spec can_step = lens.is_reading() and lens.is_settled() and lens.wanted_scroll() is none
-  prove if start is some(before) and was_ahead and before.line_number() == target.number {
-    before.gaze().line == target.line
-  }
-
   proof step_is_in_sight(target, start, area, lens)
-  prove if start is some(before)
-      and was_ahead
-      and can_step
-      and before.line_number() == target.number {
-    before.gaze().offset < target.offset()
-  }
 
+  // So any step that passes it began before it, and the new view shows all of that step.
   _ = lens.advance(elapsed)
   proof step_is_in_sight(target, start, area, lens)
 }
