@@ -437,7 +437,11 @@ pub fn type_on_beside_dialog(
     invariant lens.options() == (old lens).options()
 
     lens.key_pressed(key)
+
+    // Neither the key nor its caret ends the wait. Saying so keeps the proof quick.
+    prove lens.is_holding_back(dialog)
     lens.caret_moved(caret.rect, caret.direction)
+    prove lens.is_holding_back(dialog)
     if gap < lens.options().typing_pause { _ = lens.advance(gap) }
   }
 
