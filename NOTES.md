@@ -1,12 +1,9 @@
 # Notes
 
 ## Open questions about the spec
-- **Is someone at a dialog whose corner is in view, if nothing is followed?** Here they are, for a place
-  just as for a closing. So if they click in the document beside a Find box and press Page Down, with
-  some of the box in view, that view can't belong to the document's pane, and the scroll leaves no spot.
-- **Does a scroll end the zooming out?** Here a small one moves the place where the zooming began, and
-  more than a quarter of the view in all ends it. Otherwise someone who went from 800 to 400, and then
-  paged through a document, would go back from an overview to its first page, and lose the last.
+- **Should reaching for the mouse let a waiting dialog be shown?** Here it does, in the next frame, with
+  `bring_pointer` on or off, since the person has stopped typing or reading. So that dialog, and not the
+  pointer, can still take the view just as they reach.
 
 ## Rules that must always hold
 1. The view never leaves the screen, even in the middle of a glide.
@@ -21,6 +18,8 @@
 8. Closing a dialog never loses the place where I last worked.
 9. After an overview, I can get back to exactly where I was.
 10. Once any wanted scroll is done, going back shows me exactly the text that I left.
+11. With `bring_pointer` on, reaching for the mouse never takes me away from what I'm looking at.
+12. The pointer is only ever wanted inside the view's destination, and never with `bring_pointer` off.
 
 ## Other rules
 - A rectangle that's partly off the screen stands for the part that's on it. One with a negative size,
@@ -35,8 +34,8 @@
 - Jumps that follow within one glide (at least 100 ms) count as one, since the places between were
   never seen. A change of subject prolongs a jump, even if it moves nothing.
 - A followed pointer's far move with no press is a push, so the view cuts there and leaves no spot.
-- A pointer that takes the view from out of sight is put in the middle. After that, it pushes the
-  view at the margins with no glide.
+- A pointer that takes the view from out of sight is put in the middle. Once it's followed, it pushes
+  the view at the margins with no glide.
 - When the view returns to the caret, it prefers a remembered spot that shows it, wherever scrolls have
   moved that spot.
 - A typing key doesn't go to a caret that's outside the focused item, unless the caret moves. One
@@ -91,7 +90,22 @@
 - A spot that was remembered at another zoom is returned to by its middle.
 - A glide that's under way keeps its length when `glide_time` changes.
 
+### Bringing the pointer
+- Jitter and a palm aren't moves, so they don't make the pointer wanted. While it's wanted, every report
+  is a move.
+- A pointer on another monitor is outside the destination, even in an overview.
+- A move inside the destination only pushes that at its margins, even while a jump is under way. With
+  the option off, the view would start again from where the jump began.
+- A dialog that's shown or closed without changing the destination leaves the pointer wanted. So does a
+  call to go back or to read that returns false.
+- After a zoom has ended the wish for the pointer, its next report outside the destination renews it.
+- Until the pointer arrives, the person is still at the dialog that they were at, or at none, for which
+  pane a place belongs to.
+
 ### Scrolls
+- With nothing followed, the person is at the newest dialog that's partly in view. If they last pressed
+  a key, that leaves out any dialog that the focus isn't wholly inside, unless there's no focus. A
+  closing goes by the view alone.
 - Two panes in the same dialog, or in none, are the same if their parts on the screen are. A wanted
   scroll names its pane as the caller first gave it.
 - A scroll of no distance, or of a pane that's off the screen, is ignored. Reading doesn't start in such
