@@ -236,6 +236,11 @@ pub spec fn Attention.is_typing_after(self, time: Duration) -> Bool {
   @activity == :typing and @typing_pause_left > time
 }
 
+// Says whether the person last pressed a key, and the focus is outside an area.
+pub fn Attention.has_keys_outside(self, area: Rect) -> Bool {
+  @activity.uses_keyboard and @focus is some(focus) and not area.contains(focus.rect)
+}
+
 pub fn Attention.keyboard_place(self) -> KeyboardPlace {
   KeyboardPlace { caret: @caret, focus: @focus }
 }

@@ -173,7 +173,9 @@ pub fn Dialogs.at(self, camera: Camera, attention: Attention) -> Int? {
   match camera.subject {
     :text(_, some(pane)) | :awaited_line(_, pane) => pane.dialog
     :nothing => @open.last_where(
-      dialog => dialog.is_shown() and dialog.item.rect.overlaps(camera.destination())
+      dialog => dialog.is_shown()
+        and dialog.item.rect.overlaps(camera.destination())
+        and not attention.has_keys_outside(dialog.item.rect)
     )?.id
     else =>
       @open.last_where(dialog => dialog.is_shown() and dialog.holds(camera.subject, attention))?.id

@@ -442,10 +442,17 @@ fn Model.is_far(self, across: Int, down: Int) -> Bool {
 // The newest dialog that has been shown, and that the view is on.
 fn Model.dialog_here(self, lens: Magnifier) -> Int? {
   if @following == :text and @reading_pane is some(pane) { return pane.dialog }
-  is_at_keys = @following is :caret | :focus
-  @dialogs.last_where(
-    dialog => @is_at(dialog, lens) and (not is_at_keys or @has_keys_in(dialog.place.rect))
-  )?.id
+  @dialogs.last_where(dialog => @is_at(dialog, lens) and not @is_only_beside(dialog))?.id
+}
+
+// They would be at it for a closing, but aren't for a place.
+fn Model.is_only_beside(self, dialog: Dialog) -> Bool {
+  (area, focus) = (dialog.place.rect, @keyboard.focus)
+  match @following {
+    :caret | :focus => not @has_keys_in(area)
+    :nothing => @is_at_keys() and focus is not none and not is_in(focus, area)
+    else => false
+  }
 }
 
 fn Model.key_to(edit self, following: Following, to: Rect) {

@@ -52,6 +52,22 @@ pub fn work(edit lens: Magnifier) {
   expect lens.advance(3s) == work_view
 }
 
+// Where the view is after `click_beside_box`, with some of the box in it.
+pub const beside_box_view = view_at(488, 70)
+
+// Opens a small box over the document, and clicks in the document just beside it.
+pub fn click_beside_box(edit lens: Magnifier) {
+  lens.key_pressed(:command)
+  lens.dialog_opened(1, Rect(600, 110, 320, 100))
+  lens.focus_moved(Rect(620, 130, 200, 24))
+  lens.caret_moved(caret_at(624, 134))
+  _ = lens.advance(500ms)
+  lens.pointer_pressed(Point(560, 250))
+  lens.focus_moved(document)
+  lens.caret_moved(caret_at(560, 242))
+  expect lens.advance(500ms) == beside_box_view
+}
+
 pub fn click(edit lens: Magnifier, point: Point) {
   lens.pointer_pressed(point)
   _ = lens.advance(500ms)

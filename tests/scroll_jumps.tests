@@ -3,8 +3,8 @@
 import magnifier { Distance, Line, Magnifier, Options, Pane, Point, Rect }
 import ./desk { caret_at }
 import ./office {
-  click, do_wanted_scroll, find_view, middle, open_find, page, screen, scroll, start, start_view,
-  view_at, wants, way_back,
+  beside_box_view, click, click_beside_box, do_wanted_scroll, find_view, middle, open_find, page,
+  screen, scroll, start, start_view, view_at, wants, way_back,
 }
 
 fn paging() -> Magnifier {
@@ -117,6 +117,48 @@ test "at a dialog, only its own pane's scrolls are a jump" {
 
   lens.scrolled(list, Distance(0, -500))
   expect lens.go_back() and lens.destination() == find_view and wants(lens, 0, 500, list)
+}
+
+test "paging beside a dialog that's partly in view is a jump" {
+  var lens = start()
+  click_beside_box(edit lens)
+  lens.key_pressed(:command)
+  scroll(edit lens, 0, -880)
+  _ = lens.advance(500ms)
+  expect lens.go_back() and lens.destination() == beside_box_view and wants(lens, 0, 880)
+}
+
+test "it isn't if the focus is in that dialog or lost, or they've gone back since the key" {
+  var lens = start()
+  click_beside_box(edit lens)
+  match each(0..3) {
+    0 => {
+      lens.focus_moved(Rect(620, 130, 200, 24))
+      lens.key_pressed(:command)
+    }
+    1 => {
+      lens.focus_lost()
+      lens.key_pressed(:command)
+    }
+    else => {
+      lens.key_pressed(:command)
+      click(edit lens, Point(1700, 900))
+      expect lens.go_back()
+    }
+  }
+
+  expect lens.advance(500ms) == beside_box_view and lens.following() == :nothing
+  scroll(edit lens, 0, -880)
+  expect lens.go_back() and lens.destination() == view_at(512, 70)
+}
+
+test "someone who pages beside a dialog that's partly in view is still at it when it closes" {
+  var lens = start()
+  click_beside_box(edit lens)
+  lens.key_pressed(:command)
+  scroll(edit lens, 0, 30)
+  lens.dialog_closed(1)
+  expect lens.destination() == view_at(488, 100)
 }
 
 test "scrolls during reading aren't a jump, and those while it's paused are" {
