@@ -63,6 +63,9 @@ pub type Magnifier {
   }
   claim if @attention.caret is some(caret) { @camera.screen.contains(caret.rect) }
   claim if @attention.focus is some(focus) { @camera.screen.contains(focus.rect) }
+  claim if @attention.pointer_wanted_in is some(view) {
+    view == @camera.destination() and @camera.options.bring_pointer
+  }
   claim every pub method { @camera.screen == old @camera.screen }
   claim every pub method except [caret_moved, caret_hidden] {
     @attention.caret == old @attention.caret
@@ -234,6 +237,7 @@ pub fn Magnifier.set_zoom(edit self, zoom: Zoom) {
   claim @has_zoom(zoom) and @following() == (old self).following()
 
   @camera.set_zoom(zoom, @at_dialog())
+  @attention.review_wanted_pointer(@camera.destination(), @camera.options)
 }
 
 pub fn Magnifier.options(self) -> Options { @camera.options }
@@ -242,6 +246,7 @@ pub fn Magnifier.set_options(edit self, options: Options) {
   claim @options() == options and @following() == (old self).following()
 
   @camera.set_options(options)
+  @attention.review_wanted_pointer(@camera.destination(), options)
 }
 
 pub fn Magnifier.pointer_moved(edit self, point: Point) {
@@ -251,7 +256,21 @@ pub fn Magnifier.pointer_moved(edit self, point: Point) {
   claim if (old self).following() == :pointer { @is_on_pointer(point) }
 
   at = @at_dialog()
-  if @attention.pointer_moved(point, @options()) { @camera.follow_pointer(point, at) }
+  is_reaching = @is_pointer_to_be_brought()
+  if not @attention.pointer_moved(point, @options()) { return }
+  if is_reaching and not @destination().contains(point.pixel()) {
+    @camera.let_go()
+    @attention.want_pointer_in(@camera.destination())
+  } else {
+    @camera.follow_pointer(point, at)
+  }
+}
+
+// Where the caller should put the pointer, and then report that move as usual. It's always none
+// unless `bring_pointer` is on.
+pub fn Magnifier.wanted_pointer(self) -> Point? {
+  view = try @attention.pointer_wanted_in
+  Point(view.x + view.width / 2, view.y + view.height / 2)
 }
 
 // Reports a click, a tap or a turn of the wheel, which always gives the view to the pointer.
@@ -393,6 +412,7 @@ pub fn Magnifier.dialog_opened(
   dialog = @item(rect, direction) else return @dialogs.stop_waiting_for(id)
   if @camera.subject is :dialog(followed, before) and followed == id and before != dialog {
     @camera.follow(:dialog(id, dialog), id)
+    @attention.review_wanted_pointer(@camera.destination(), @camera.options)
   }
 
   @dialogs.add(id, dialog, @attention.keyboard_before(dialog))
@@ -416,6 +436,7 @@ pub fn Magnifier.dialog_closed(edit self, id: Int) {
   way_back = @dialogs.close(id, @camera.subject, @destination(), @attention) else return
   @camera.return_to(way_back.place)
   @attention.return_from_dialog(way_back.keyboard, @camera.options)
+  @attention.review_wanted_pointer(@camera.destination(), @camera.options)
 }
 
 // Whether a dialog is waiting for a pause, which the caller may want to signal with a sound.
@@ -562,6 +583,11 @@ pub fn Magnifier.go_back(edit self) -> Bool {
 // Ask this before noting a report, which may take the person away from it.
 fn Magnifier.at_dialog(self) -> Int? { @dialogs.at(@camera, @attention) }
 
+// The pointer's very first report only says where it is, so that isn't a reach for the mouse.
+fn Magnifier.is_pointer_to_be_brought(self) -> Bool {
+  @options().bring_pointer and @following() != :pointer and @attention.pointer is not none
+}
+
 fn Magnifier.item(self, rect: Rect, direction: Direction) -> Item? {
   Item { rect: try geometry.on_screen(rect, @screen()), direction }
 }
@@ -575,6 +601,7 @@ fn Magnifier.show_waiting_dialog(edit self) {
   @dialogs.mark_shown(@camera.bookmark_before(:dialog(id, dialog), at), @attention.keyboard_place())
   @camera.follow(:dialog(id, dialog), at)
   @attention.watch(@camera.options)
+  @attention.review_wanted_pointer(@camera.destination(), @camera.options)
 }
 
 fn Magnifier.read_on(edit self, elapsed: Interval) {

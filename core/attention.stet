@@ -81,6 +81,8 @@ pub type Attention {
   pub readonly expected: KeyboardPlace = KeyboardPlace {},
   // A place that the person went back to while it was out of reach, until it has scrolled back.
   pub readonly sought: Place? = none,
+  // The view that the pointer is to be brought to, until it gets there.
+  pub readonly pointer_wanted_in: Rect? = none,
 }
   claim if @is_focus_passed_over { @expected == KeyboardPlace {} }
   claim if @sought is not none { @activity == :watching }
@@ -93,9 +95,10 @@ pub fn Attention.advance(edit self, elapsed: Interval) {
   @burst_left = count_down(@burst_left, elapsed)
 }
 
-// Returns whether the pointer deserves the view.
+// Returns whether it's a real move, which calls for the view and the pointer to meet.
 pub fn Attention.pointer_moved(edit self, point: Point, options: Options) -> Bool {
   @pointer = point
+  if @pointer_wanted_in is not none { @start_pointing() }
   if @activity == :pointing { return true }
 
   // A first report isn't a move.
@@ -115,7 +118,15 @@ pub fn Attention.pointer_moved(edit self, point: Point, options: Options) -> Boo
 
 fn Attention.start_pointing(edit self) {
   @sought = none
+  @pointer_wanted_in = none
   @activity = :pointing
+}
+
+pub fn Attention.want_pointer_in(edit self, view: Rect) { @pointer_wanted_in = view }
+
+// Call this when the view's destination or the options may have changed.
+pub fn Attention.review_wanted_pointer(edit self, destination: Rect, options: Options) {
+  if @pointer_wanted_in != destination or not options.bring_pointer { @pointer_wanted_in = none }
 }
 
 fn is_near(a: Point, b: Point, distance: Int) -> Bool {
@@ -133,6 +144,7 @@ pub fn Attention.pointer_pressed(edit self, point: Point) {
 // it only lets the view follow what the command goes on to move.
 pub fn Attention.key_pressed(edit self, key: Key, options: Options) -> Item? {
   @leave_pointer(if key == :typing { :typing } else { :commanding }, options)
+  @pointer_wanted_in = none
   @typing_pause_left = options.typing_pause
   @at_last_key = @keyboard_place()
   @burst_left = 0s
@@ -150,6 +162,7 @@ pub fn Attention.watch(edit self, options: Options) { @leave_pointer(:watching, 
 
 pub fn Attention.go_back_to(edit self, place: Place, options: Options) {
   @watch(options)
+  @pointer_wanted_in = none
   if not place.is_in_reach() { @sought = place }
 }
 
@@ -158,7 +171,10 @@ pub fn Attention.scroll(edit self, viewport: Viewport, distance: Distance) {
   @sought = if place.has_moved() { place } else { none }
 }
 
-pub fn Attention.read(edit self, options: Options) { @leave_pointer(:reading, options) }
+pub fn Attention.read(edit self, options: Options) {
+  @leave_pointer(:reading, options)
+  @pointer_wanted_in = none
+}
 
 fn Attention.leave_pointer(edit self, activity: Activity, options: Options) {
   @sought = none

@@ -26,4 +26,7 @@ pub data Options {
   reading_speed: Speed = 120,
   // How many times in a row the person can go back.
   spots_kept: SpotCount = 20,
+  // Whether a pointer that isn't followed is brought to the view, and not the view to the pointer.
+  // The caller has to put it where it's wanted.
+  bring_pointer: Bool = false,
 }

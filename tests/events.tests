@@ -55,6 +55,7 @@ pub data Tuning {
   typing_pause: Millis,
   reading_speed: Small,
   spots_kept: Small,
+  bring_pointer: Bool,
 }
 
 pub fn Tuning.options(self) -> Options {
@@ -67,6 +68,7 @@ pub fn Tuning.options(self) -> Options {
     typing_pause: @typing_pause * 1ms,
     reading_speed: 25 * @reading_speed,
     spots_kept: @spots_kept,
+    bring_pointer: @bring_pointer,
   }
 }
 

@@ -1,12 +1,13 @@
 // Generated sessions, compared with the model after every event.
 
+import magnifier { Options }
 import random
 import ./desk { new_lens }
 import ./events { Event, Id, Place, Position, Tuning, Window, play }
 import ./model { Model }
 
-fn compare(events: [Event]) {
-  var lens = new_lens(), model = Model()
+fn compare(events: [Event], options: Options = Options {}) {
+  var lens = new_lens(options), model = Model(options)
   for event in events {
     before = copy lens
     play(edit lens, event)
@@ -15,12 +16,17 @@ fn compare(events: [Event]) {
     expect lens.destination() == model.view and lens.previous_spot() == model.previous_spot()
     expect lens.is_reading() == model.is_reading()
     expect lens.is_dialog_waiting() == model.is_dialog_waiting()
+    expect lens.wanted_pointer() == model.wanted_pointer
     if not lens.is_reading() { expect lens.wanted_scroll() == model.wanted_scroll() }
   }
 }
 
 test "any session follows what the model does, and has the same way back" (events: List<Event>) {
   compare(events)
+}
+
+test "so does one that begins with bring_pointer on" (events: List<Event>) {
+  compare(events, Options { bring_pointer: true })
 }
 
 // A few places that hold, overlap and miss one another.
@@ -54,6 +60,7 @@ fn draw_tuning(edit rng: random.Rng) -> Tuning {
     typing_pause: one_of(edit rng, [0, 400, 2000]),
     reading_speed: 20,
     spots_kept: one_of(edit rng, [1, 3, 20]),
+    bring_pointer: rng.chance(0.5),
   }
 }
 

@@ -108,10 +108,12 @@ fn Keyboard.may_be_in(self, area: Rect) -> Bool {
 pub type Model {
   pub readonly following: Following = :nothing,
   pub readonly view: Rect = middle,
-  options: Options = Options {},
+  pub readonly wanted_pointer: Point? = none,
+  options: Options,
   now: Duration = 0s,
   doing: Doing = :pointing,
   pointer: Point? = none,
+  has_seen_pointer: Bool = false,
   pointed_at: Point? = none,
   rest: Point? = none,
   is_palm_down: Bool = false,
@@ -144,7 +146,7 @@ pub type Model {
   spots_before_landing: List<Spot>? = none,
 }
 
-pub fn Model.new() -> Model { Model {} }
+pub fn Model.new(options: Options) -> Model { Model { options } }
 
 pub fn Model.is_reading(self) -> Bool { @doing == :reading }
 
@@ -208,6 +210,13 @@ pub fn Model.apply(edit self, event: Event, before: Magnifier, after: Magnifier)
       @view = to
     }
   }
+
+  is_wish_over = event is :key(_) | :click(_)
+    or (event is :back and before.previous_spot() is not none)
+    or @is_reading()
+    or @view != before.destination()
+    or not @options.bring_pointer
+  if is_wish_over { @wanted_pointer = none }
 }
 
 // One event may move the view twice, if it also lets a dialog be shown. This is the first move.
@@ -249,12 +258,27 @@ fn Model.move_pointer(edit self, point: Point, to: Rect) {
   rest = @rest else point
   @rest = rest
   is_far = max((point.x - rest.x).abs(), (point.y - rest.y).abs()) > @options.jitter
-  if @doing == :pointing or (is_far and @now >= @held_until) {
-    @point_at(point, to)
+  is_first = not replace(edit @has_seen_pointer, true)
+  if @doing == :pointing or @wanted_pointer is not none or (is_far and @now >= @held_until) {
+    is_reach = @options.bring_pointer and @following != :pointer and not is_first
+    if is_reach { @reach(point, to) } else { @point_at(point, to) }
   } else if @now < @held_until and (is_far or @is_palm_down) {
     @is_palm_down = true
     @rest = point
   }
+}
+
+fn Model.reach(edit self, point: Point, to: Rect) {
+  if is_inside(Rect(point.x, point.y, 1, 1), @view) {
+    @wanted_pointer = none
+    return @point_at(point, to)
+  }
+
+  @doing = :pointing
+  @gone_back_to = none
+  @following = :nothing
+  middle_of_view = Point(@view.x + @view.width / 2, @view.y + @view.height / 2)
+  @wanted_pointer = @wanted_pointer else middle_of_view
 }
 
 // A press out of sight takes the view anew.

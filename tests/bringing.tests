@@ -1,0 +1,226 @@
+// Bringing the pointer to the view.
+
+import magnifier { Line, Magnifier, Options, Point, Rect }
+import ./desk { caret_at }
+import ./office {
+  beside_box_view, click, click_beside_box, document, find_box, point_at, screen, scroll,
+  start_view, view_at, wants,
+}
+
+const bringing = Options { bring_pointer: true }
+const resting_place = Point(1500, 900)
+const nudged = Point(1540, 900)
+const start_middle = Point(468, 295)
+const line = Line { rect: Rect(100, 500, 1200, 20) }
+
+// Someone who left the pointer far away, and typed near the top of the document a while ago.
+fn start(options: Options = bringing) -> Magnifier {
+  var lens = Magnifier(screen, 400, options)
+  point_at(edit lens, resting_place)
+  expect lens.view() == view_at(1261, 766)
+  lens.key_pressed(:typing)
+  lens.focus_moved(document)
+  lens.caret_moved(caret_at(300, 200))
+  expect lens.advance(3s) == start_view and lens.wanted_pointer() is none
+  lens
+}
+
+// They've just reached for the mouse.
+fn reaching() -> Magnifier {
+  var lens = start()
+  lens.pointer_moved(nudged)
+  expect is_waiting_at(lens, start_view, start_middle)
+  lens
+}
+
+fn is_waiting_at(lens: Magnifier, view: Rect, wanted: Point) -> Bool {
+  lens.destination() == view and lens.following() == :nothing and lens.wanted_pointer() == wanted
+}
+
+fn is_on_pointer_at(lens: Magnifier, view: Rect) -> Bool {
+  lens.destination() == view and lens.following() == :pointer and lens.wanted_pointer() is none
+}
+
+test "the pointer is wanted in the view's middle, and is followed from there" {
+  var lens = reaching()
+  lens.pointer_moved(Point(1600, 920))
+  expect is_waiting_at(lens, start_view, start_middle)
+  point_at(edit lens, start_middle)
+  expect is_on_pointer_at(lens, start_view)
+  point_at(edit lens, Point(700, 295))
+  expect lens.view() == view_at(293, 160)
+  expect lens.go_back() and lens.destination() == start_view
+}
+
+test "a move to just outside the view wants the pointer, and one just inside is followed" {
+  var outside = start(), inside = start()
+  outside.pointer_moved(Point(708, 295))
+  expect is_waiting_at(outside, start_view, start_middle)
+  inside.pointer_moved(Point(707, 295))
+  expect is_on_pointer_at(inside, view_at(300, 160))
+}
+
+test "the option is off by default, and the view then goes to the pointer" {
+  var lens = start(Options {})
+  lens.pointer_moved(nudged)
+  expect is_on_pointer_at(lens, view_at(1301, 766))
+}
+
+test "the pointer is brought to a dialog, and back again after it" {
+  var lens = Magnifier(screen, 400, bringing)
+  lens.pointer_moved(Point(100, 100))
+  click(edit lens, Point(100, 100))
+  lens.dialog_opened(1, Rect(800, 450, 320, 180))
+  expect lens.advance(500ms) == view_at(712, 400)
+  lens.pointer_moved(Point(140, 120))
+  expect is_waiting_at(lens, view_at(712, 400), Point(952, 535))
+
+  lens.pointer_moved(Point(952, 535))
+  lens.pointer_moved(Point(1080, 600))
+  click(edit lens, Point(1080, 600))
+  lens.dialog_closed(1)
+  expect lens.advance(500ms) == view_at(0, 0)
+  lens.pointer_moved(Point(1120, 600))
+  expect is_waiting_at(lens, view_at(0, 0), Point(240, 135))
+}
+
+test "a press takes the view to the pointer, even while that's wanted" {
+  var lens = reaching()
+  lens.pointer_pressed(nudged)
+  expect is_on_pointer_at(lens, view_at(1301, 766))
+}
+
+test "a key, or turning the option off, ends the wish and leaves the view" {
+  var lens = reaching()
+  match each(0..3) {
+    0 => lens.key_pressed(:command)
+    1 => lens.key_pressed(:typing)
+    else => lens.set_options(Options {})
+  }
+
+  lens.set_options(bringing)
+  expect lens.wanted_pointer() is none and lens.destination() == start_view
+}
+
+test "so do reading and going back" {
+  var lens = reaching()
+  expect if each(true, false) { lens.start_reading([line]) } else { lens.go_back() }
+  expect lens.wanted_pointer() is none
+}
+
+test "so does any change of the destination, even if that changes back" {
+  var lens = reaching()
+  if each(true, false) {
+    lens.set_zoom(each(100, 800))
+    expect lens.wanted_pointer() is none
+    lens.set_zoom(400)
+  } else {
+    lens.dialog_opened(1, find_box)
+    expect lens.wanted_pointer() is none
+    lens.dialog_closed(1)
+  }
+
+  expect lens.destination() == start_view and lens.wanted_pointer() is none
+}
+
+test "after a zoom, the pointer's next report outside the view wants it again" {
+  var lens = reaching()
+  for zoom in [800, 400] { lens.set_zoom(zoom) }
+  lens.pointer_moved(Point(1541, 900))
+  expect is_waiting_at(lens, start_view, start_middle)
+}
+
+test "what leaves the destination alone leaves the pointer wanted" {
+  var lens = reaching()
+  _ = lens.advance(1h)
+  lens.caret_moved(caret_at(900, 900))
+  lens.focus_moved(Rect(900, 900, 80, 20))
+  lens.set_zoom(400)
+  lens.set_options(Options { ..bringing, margin: 0 })
+  scroll(edit lens, 0, 5)
+  expect not lens.start_reading([]) and not lens.resume_reading()
+  lens.dialog_opened(1, Rect(400, 250, 100, 80))
+  if each(true, false) { lens.dialog_closed(1) }
+  expect lens.wanted_pointer() == start_middle
+
+  // The hold after a dialog doesn't take its arrival for a palm.
+  lens.pointer_moved(start_middle)
+  expect is_on_pointer_at(lens, start_view)
+}
+
+test "the middle is rounded down" {
+  var lens = start()
+  lens.set_zoom(800)
+  expect lens.advance(500ms) == Rect(264, 180, 240, 135)
+  lens.pointer_moved(nudged)
+  expect lens.wanted_pointer() == Point(384, 247)
+}
+
+test "it's rounded down where positions are negative, too" {
+  var lens = Magnifier(Rect(-101, -51, 101, 51), 100, bringing)
+  lens.pointer_moved(Point(500, 500))
+  lens.key_pressed(:command)
+  _ = lens.advance(500ms)
+  lens.pointer_moved(Point(600, 500))
+  expect lens.wanted_pointer() == Point(-51, -26)
+}
+
+test "reaching pauses reading, which resumes from there" {
+  var lens = Magnifier(screen, 400, bringing)
+  point_at(edit lens, resting_place)
+  expect lens.start_reading([line])
+  _ = lens.advance(200ms)
+  for _ in 0..5 { _ = lens.advance(1s) }
+  lens.pointer_moved(nudged)
+  expect not lens.is_reading() and is_waiting_at(lens, view_at(460, 375), Point(700, 510))
+
+  point_at(edit lens, Point(700, 510))
+  expect lens.resume_reading() and lens.advance(1s) == view_at(580, 375)
+}
+
+test "reaching ends a wanted scroll" {
+  var lens = start()
+  lens.key_pressed(:command)
+  scroll(edit lens, 0, -880)
+  _ = lens.advance(500ms)
+  expect lens.go_back()
+  _ = lens.advance(500ms)
+  expect wants(lens, 0, 880)
+  lens.pointer_moved(nudged)
+  expect lens.wanted_scroll() is none and is_waiting_at(lens, start_view, start_middle)
+}
+
+test "paging beside a dialog is a jump with the option on, too" {
+  var lens = start()
+  click_beside_box(edit lens)
+  lens.key_pressed(:command)
+  scroll(edit lens, 0, -880)
+  _ = lens.advance(500ms)
+  expect lens.go_back() and lens.destination() == beside_box_view and wants(lens, 0, 880)
+}
+
+test "jitter and a palm aren't a reach" {
+  var lens = start()
+  lens.pointer_moved(Point(1532, 868))
+  lens.key_pressed(:typing)
+  lens.pointer_moved(Point(1000, 1000))
+  expect lens.following() == :caret and lens.wanted_pointer() is none
+}
+
+test "a followed pointer still pushes the view, however far it moves" {
+  var lens = Magnifier(screen, 400, bringing)
+  lens.pointer_pressed(Point(100, 100))
+  lens.pointer_moved(resting_place)
+  expect is_on_pointer_at(lens, view_at(1093, 671))
+}
+
+test "a dialog that was waiting for typing is shown once the person reaches for the mouse" {
+  var lens = start()
+  lens.key_pressed(:typing)
+  lens.dialog_opened(1, find_box)
+  point_at(edit lens, resting_place)
+  lens.pointer_moved(nudged)
+  expect lens.is_dialog_waiting() and is_waiting_at(lens, start_view, start_middle)
+  _ = lens.advance(16ms)
+  expect lens.following() == :dialog and lens.wanted_pointer() is none
+}
