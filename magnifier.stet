@@ -258,11 +258,13 @@ pub fn Magnifier.pointer_moved(edit self, point: Point) {
   at = @at_dialog()
   is_reaching = @is_pointer_to_be_brought()
   if not @attention.pointer_moved(point, @options()) { return }
-  if is_reaching and not @destination().contains(point.pixel()) {
+  if not is_reaching {
+    @camera.follow_pointer(point, at)
+  } else if @destination().contains(point.pixel()) {
+    @camera.follow(:pointer(point), at, is_onward: true)
+  } else {
     @camera.let_go()
     @attention.want_pointer_in(@camera.destination())
-  } else {
-    @camera.follow_pointer(point, at)
   }
 }
 

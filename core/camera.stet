@@ -169,8 +169,8 @@ fn Camera.origin_for(self, subject: Subject) -> Place? {
   Place { ..spot, view: @at_this_zoom(spot.view) }
 }
 
-// Glides to show a subject.
-pub fn Camera.follow(edit self, subject: Subject, at: Int?) {
+// Glides to show a subject. With `is_onward`, that's from the destination, even during a jump.
+pub fn Camera.follow(edit self, subject: Subject, at: Int?, is_onward: Bool = false) {
   spec left = (old self).destination()
 
   claim if not (old self).is_in_jump()
@@ -185,7 +185,7 @@ pub fn Camera.follow(edit self, subject: Subject, at: Int?) {
     @jump_origin() == left
   }
 
-  to = @framed(subject, @base_for(subject))
+  to = @framed(subject, if is_onward { @destination() } else { @base_for(subject) })
   is_jump = @is_jump(subject, to)
   if is_jump { @jump_from(@place(at)) }
   if not @is_still_zooming(to, is_jump) { @zooming = :over }

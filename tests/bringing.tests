@@ -224,3 +224,16 @@ test "a dialog that was waiting for typing is shown once the person reaches for 
   _ = lens.advance(16ms)
   expect lens.following() == :dialog and lens.wanted_pointer() is none
 }
+
+test "a pointer that arrives during a jump doesn't turn the view back, or shift it" {
+  var lens = start()
+  lens.set_options(Options { ..bringing, glide_time: 1s })
+  lens.key_pressed(:command)
+  lens.caret_hidden()
+  lens.focus_moved(Rect(each(700, 1200), 250, 80, 20))
+  _ = lens.advance(500ms)
+  view = lens.destination()
+  lens.pointer_moved(Point(1900, 900))
+  lens.pointer_moved(lens.wanted_pointer() else panic("the pointer is wanted"))
+  expect is_on_pointer_at(lens, view) and lens.previous_spot() == start_view
+}
