@@ -264,7 +264,7 @@ pub fn Magnifier.pointer_moved(edit self, point: Point) {
     @camera.follow(:pointer(point), at, is_onward: true)
   } else {
     @camera.let_go()
-    @attention.want_pointer_in(@camera.destination())
+    @attention.want_pointer_in(@camera.destination(), at)
   }
 }
 

@@ -83,6 +83,8 @@ pub type Attention {
   pub readonly sought: Place? = none,
   // The view that the pointer is to be brought to, until it gets there.
   pub readonly pointer_wanted_in: Rect? = none,
+  // The id of the dialog that the person was at when the pointer was last wanted.
+  pub readonly reached_from: Int? = none,
 }
   claim if @is_focus_passed_over { @expected == KeyboardPlace {} }
   claim if @sought is not none { @activity == :watching }
@@ -122,7 +124,10 @@ fn Attention.start_pointing(edit self) {
   @activity = :pointing
 }
 
-pub fn Attention.want_pointer_in(edit self, view: Rect) { @pointer_wanted_in = view }
+pub fn Attention.want_pointer_in(edit self, view: Rect, at: Int?) {
+  @pointer_wanted_in = view
+  @reached_from = at
+}
 
 // Call this when the view's destination or the options may have changed.
 pub fn Attention.review_wanted_pointer(edit self, destination: Rect, options: Options) {

@@ -172,6 +172,9 @@ spec fn are_same_dialogs(these: [Dialog], those: [Dialog]) -> Bool {
 pub fn Dialogs.at(self, camera: Camera, attention: Attention) -> Int? {
   match camera.subject {
     :text(_, some(pane)) | :awaited_line(_, pane) => pane.dialog
+    // Reaching for the mouse lets go of what was followed, but takes them nowhere.
+    :nothing if attention.activity == :pointing =>
+      @open.last_where(dialog => dialog.id == attention.reached_from)?.id
     :nothing => @open.last_where(
       dialog => dialog.is_shown()
         and dialog.item.rect.overlaps(camera.destination())

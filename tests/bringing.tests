@@ -1,10 +1,10 @@
 // Bringing the pointer to the view.
 
-import magnifier { Line, Magnifier, Options, Point, Rect }
+import magnifier { Distance, Line, Magnifier, Options, Pane, Point, Rect }
 import ./desk { caret_at }
 import ./office {
-  beside_box_view, click, click_beside_box, document, find_box, point_at, screen, scroll,
-  start_view, view_at, wants,
+  beside_box_view, click, click_beside_box, document, find_box, find_view, open_find, point_at,
+  screen, scroll, start_view, view_at, wants,
 }
 
 const bringing = Options { bring_pointer: true }
@@ -236,4 +236,32 @@ test "a pointer that arrives during a jump doesn't turn the view back, or shift 
   lens.pointer_moved(Point(1900, 900))
   lens.pointer_moved(lens.wanted_pointer() else panic("the pointer is wanted"))
   expect is_on_pointer_at(lens, view) and lens.previous_spot() == start_view
+}
+
+test "reaching beside a dialog that's partly in view doesn't lose the text behind it" {
+  var lens = start()
+  click_beside_box(edit lens)
+  lens.pointer_moved(Point(560, 250))
+  lens.key_pressed(:typing)
+  expect lens.advance(3s) == beside_box_view and lens.following() == :caret
+  point_at(edit lens, resting_place)
+  point_at(edit lens, nudged)
+
+  // The view is left either by the scroll itself, or by the pointer before that.
+  if each(true, false) {
+    point_at(edit lens, lens.wanted_pointer() else panic("the pointer is wanted"))
+    point_at(edit lens, Point(1900, 1000))
+  }
+
+  scroll(edit lens, 0, -880)
+  expect lens.go_back() and lens.destination() == beside_box_view and wants(lens, 0, 880)
+}
+
+test "someone who reaches at a dialog is still at it" {
+  var lens = start()
+  open_find(edit lens)
+  point_at(edit lens, nudged)
+  list = Pane { rect: Rect(1510, 110, 300, 100), dialog: 1 }
+  lens.scrolled(list, Distance(0, -500))
+  expect lens.go_back() and lens.destination() == find_view and wants(lens, 0, 500, list)
 }

@@ -133,6 +133,7 @@ pub type Model {
   awaited_line: Size? = none,
   // The dialog that the person was at before the event.
   was_at: Int? = none,
+  was_at_before_reach: Int? = none,
   spots: List<Spot> = [],
   scrollings: List<Scrolling> = [],
   gone_back_to: Spot? = none,
@@ -277,6 +278,7 @@ fn Model.reach(edit self, point: Point, to: Rect) {
   @doing = :pointing
   @gone_back_to = none
   @following = :nothing
+  @was_at_before_reach = @was_at
   middle_of_view = Point(@view.x + @view.width / 2, @view.y + @view.height / 2)
   @wanted_pointer = @wanted_pointer else middle_of_view
 }
@@ -466,6 +468,14 @@ fn Model.is_far(self, across: Int, down: Int) -> Bool {
 // The newest dialog that has been shown, and that the view is on.
 fn Model.dialog_here(self, lens: Magnifier) -> Int? {
   if @following == :text and @reading_pane is some(pane) { return pane.dialog }
+  if @following == :nothing and @doing == :pointing {
+    return if @dialogs.any(each => each.id == @was_at_before_reach) {
+      @was_at_before_reach
+    } else {
+      none
+    }
+  }
+
   @dialogs.last_where(dialog => @is_at(dialog, lens) and not @is_only_beside(dialog))?.id
 }
 
