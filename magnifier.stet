@@ -64,7 +64,11 @@ pub type Magnifier {
   claim if @attention.caret is some(caret) { @camera.screen.contains(caret.rect) }
   claim if @attention.focus is some(focus) { @camera.screen.contains(focus.rect) }
   claim if @attention.pointer_wanted_in is some(view) {
-    view == @camera.destination() and @camera.options.bring_pointer
+    view == @camera.destination()
+      and @camera.options.bring_pointer
+      and @camera.subject is :nothing | :dialog(_, _)
+      and @attention.activity is :pointing | :watching
+      and @attention.pointer is not none
   }
   claim every pub method { @camera.screen == old @camera.screen }
   claim every pub method except [caret_moved, caret_hidden] {
@@ -89,6 +93,18 @@ pub type Magnifier {
     @attention.pointer == old @attention.pointer
       and (@attention.anchor == old @attention.anchor or @attention.anchor == @attention.pointer)
       and if @attention.activity == :pointing { old @attention.activity == :pointing }
+  }
+
+  claim every pub method {
+    if (old self).is_past_first_report() { @is_past_first_report() }
+  }
+
+  // Only a move makes the pointer wanted, and any change of the destination ends that.
+  claim every pub method except [pointer_moved] {
+    if @wanted_pointer() is not none {
+      @wanted_pointer() == (old self).wanted_pointer()
+        and @destination() == (old self).destination()
+    }
   }
 
   // Wherever the keys or reading take the view, outside the newest dialog, that dialog returns
@@ -250,17 +266,26 @@ pub fn Magnifier.set_options(edit self, options: Options) {
 }
 
 pub fn Magnifier.pointer_moved(edit self, point: Point) {
-  // A report either gives the view to the pointer, or disturbs nothing.
+  // A report gives the view to the pointer, wants the pointer in the view, or disturbs nothing.
   claim @is_on_pointer(point)
+    or @is_awaiting_pointer_since(old self)
     or (identical(@camera, old @camera) and @attention.activity == old @attention.activity)
   claim if (old self).following() == :pointer { @is_on_pointer(point) }
+
+  // Once it's wanted, it stays so until it's inside the destination, and is then followed.
+  claim if (old self).destination().contains(point.pixel()) {
+    @wanted_pointer() is none
+      and if (old self).wanted_pointer() is not none { @is_on_pointer(point) }
+  } else if (old self).wanted_pointer() is not none {
+    @is_awaiting_pointer_since(old self)
+  }
 
   at = @at_dialog()
   is_reaching = @is_pointer_to_be_brought()
   if not @attention.pointer_moved(point, @options()) { return }
   if not is_reaching {
     @camera.follow_pointer(point, at)
-  } else if @destination().contains(point.pixel()) {
+  } else if @camera.destination().contains(point.pixel()) {
     @camera.follow(:pointer(point), at, is_onward: true)
   } else {
     @camera.let_go()
@@ -271,13 +296,17 @@ pub fn Magnifier.pointer_moved(edit self, point: Point) {
 // Where the caller should put the pointer, and then report that move as usual. It's always none
 // unless `bring_pointer` is on.
 pub fn Magnifier.wanted_pointer(self) -> Point? {
+  claim if result is some(point) {
+    @destination().contains(point.pixel()) and @options().bring_pointer and not @is_reading()
+  }
+
   view = try @attention.pointer_wanted_in
   Point(view.x + view.width / 2, view.y + view.height / 2)
 }
 
 // Reports a click, a tap or a turn of the wheel, which always gives the view to the pointer.
 pub fn Magnifier.pointer_pressed(edit self, point: Point) {
-  claim @is_on_pointer(point) and @has_kept_work()
+  claim @is_on_pointer(point) and @has_kept_work() and @wanted_pointer() is none
   claim if (old self).top_dialog() is some(top) {
     @returns_to(top.id, top.area, if top.area.contains(point.pixel()) { top.spot } else { @spot() })
   }
@@ -294,6 +323,7 @@ pub fn Magnifier.key_pressed(edit self, key: Key) {
   claim @has_kept_work() or @following() == :text
   claim @is_dialog_waiting() == (old self).is_dialog_waiting()
   claim @attention.at_last_key == (old @attention).keyboard_place()
+  claim @wanted_pointer() is none
 
   at = @at_dialog()
   @dialogs.note_held(@attention)
@@ -572,7 +602,7 @@ pub fn Magnifier.go_back(edit self) -> Bool {
   }
 
   claim if result {
-    @destination() == (old self).previous_spot() and not @is_reading()
+    @destination() == (old self).previous_spot() and not @is_reading() and @wanted_pointer() is none
   } else {
     identical(self, old self)
   }
@@ -784,6 +814,26 @@ internal spec fn Magnifier.is_on_pointer(self, point: Point) -> Bool {
     and if @screen().contains(point.pixel()) { @destination().contains(point.pixel()) }
 }
 
+// No further report can take the view just by being the pointer's first.
+internal spec fn Magnifier.is_past_first_report(self) -> Bool {
+  @attention.pointer is not none
+    or @following() == :pointer
+    or (@attention.activity != :pointing and @attention.anchor is none)
+}
+
+// The view has stayed on its course, follows nothing, and wants the pointer in its middle.
+internal spec fn Magnifier.is_awaiting_pointer_since(self, before: Magnifier) -> Bool {
+  to = before.destination()
+  @destination() == to
+    and @view() == before.view()
+    and @following() == :nothing
+    and not @is_reading()
+    and @wanted_scroll() is none
+    and @wanted_pointer() is some(wanted)
+    and 0 <= to.x + to.right() - 2 * wanted.x <= 1
+    and 0 <= to.y + to.bottom() - 2 * wanted.y <= 1
+}
+
 // The pointer isn't thought to be anywhere outside this area.
 internal spec fn Magnifier.has_pointer_in(self, area: Rect) -> Bool {
   if @attention.pointer is some(pointer) { area.contains(pointer.pixel()) }
@@ -791,6 +841,7 @@ internal spec fn Magnifier.has_pointer_in(self, area: Rect) -> Bool {
 
 internal spec fn Magnifier.has_left_pointer_in(self, area: Rect) -> Bool {
   @attention.activity != :pointing
+    and @wanted_pointer() is none
     and @has_pointer_in(area)
     and if @attention.anchor is some(anchor) { area.contains(anchor.pixel()) }
 }

@@ -150,24 +150,80 @@ fn is_within_jitter(square: Rect, options: Options) -> Bool {
   max(square.width, square.height) <= options.jitter + 1
 }
 
-// After a key, the pointer takes the view exactly when the hold is over and it has gone past the
-// jitter, on either axis.
-pub fn press_and_point(edit lens: Magnifier, rest: Point, key: Key, pause: Interval, to: Point) {
+// After a key, the pointer's move counts exactly when the hold is over and it has gone past the
+// jitter, on either axis. It then takes the view, unless it's to be brought there. Returns the
+// Magnifier as it was just before that move.
+pub fn press_and_point(
+  edit lens: Magnifier,
+  rest: Point,
+  key: Key,
+  pause: Interval,
+  to: Point,
+) -> Magnifier {
   proved require not lens.is_dialog_waiting()
 
   spec options = (old lens).options()
   spec distance = max((to.x - rest.x).abs(), (to.y - rest.y).abs())
 
-  claim if pause >= options.pointer_hold and distance > options.jitter {
-    lens.is_on_pointer(to)
+  claim if pause < options.pointer_hold or distance <= options.jitter {
+    lens.following() != :pointer and lens.wanted_pointer() is none
+  } else if options.bring_pointer and not result.destination().contains(to.pixel()) {
+    lens.is_awaiting_pointer_since(result)
   } else {
-    lens.following() != :pointer
+    lens.is_on_pointer(to)
   }
 
   lens.pointer_moved(rest)
   lens.key_pressed(key)
   _ = lens.advance(pause)
+  before = copy lens
   lens.pointer_moved(to)
+  before
+}
+
+// With `bring_pointer` on, reaching for the mouse never takes the view away, whatever has happened
+// since the pointer's first report. Returns false if it did.
+pub fn reach_after(edit lens: Magnifier, first: Point, calls: [Call], moves: [Point]) -> Bool {
+  claim result
+
+  lens.pointer_moved(first)
+  for call in calls {
+    invariant lens.is_past_first_report()
+
+    make(edit lens, call)
+  }
+
+  if not lens.options().bring_pointer or lens.following() == :pointer { return true }
+  (view, destination) = (lens.view(), lens.destination())
+  for point in moves {
+    invariant lens.is_past_first_report() and lens.options().bring_pointer
+    invariant lens.following() != :pointer
+    invariant lens.view() == view and lens.destination() == destination
+
+    if destination.contains(point.pixel()) { return is_only_nudged(edit lens, point) }
+    lens.pointer_moved(point)
+  }
+
+  if lens.wanted_pointer() is some(wanted) {
+    lens.pointer_moved(wanted)
+    if lens.following() != :pointer or lens.wanted_pointer() is not none { return false }
+  }
+
+  lens.view() == view and lens.destination() == destination
+}
+
+// A pointer that turns up inside the destination pushes it by no more than the margin.
+fn is_only_nudged(edit lens: Magnifier, point: Point) -> Bool {
+  proved require lens.is_past_first_report(), lens.options().bring_pointer
+  proved require lens.following() != :pointer, lens.destination().contains(point.pixel())
+
+  claim result
+
+  (from, margin) = (lens.destination(), lens.options().margin)
+  lens.pointer_moved(point)
+  to = lens.destination()
+  100 * (to.x - from.x).abs() <= margin * from.width
+    and 100 * (to.y - from.y).abs() <= margin * from.height
 }
 
 // Whatever makes the view jump from a spot where it had come to rest, `go_back` returns exactly
