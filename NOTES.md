@@ -98,7 +98,8 @@
   the option off, the view would start again from where the jump began.
 - A dialog that's shown or closed without changing the destination leaves the pointer wanted. So does a
   call to go back or to read that returns false.
-- After a zoom has ended the wish for the pointer, its next report outside the destination renews it.
+- If a zoom leaves the pointer wanted nowhere, its next report outside the destination is a move, however
+  small.
 - Until the pointer arrives, the person is still at the dialog that they were at, or at none, for which
   pane a place belongs to.
 
