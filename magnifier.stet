@@ -215,8 +215,11 @@ pub fn Magnifier.advance(edit self, elapsed: Interval) -> Rect {
   has_arrived = @is_settled()
   @camera.advance(elapsed)
 
+  prove @destination() == (old self).destination() and if (old self).is_at_rest() { @is_at_rest() }
+
   // This comes first, so that the spot to return to is one that the person has seen.
   @show_waiting_dialog()
+  prove @has_way_back_to(old self)
   if has_arrived and @is_reading() { @read_on(elapsed) }
   if @is_reading() { @dialogs.note_work(@camera, @attention) }
   @view()
@@ -396,6 +399,13 @@ pub fn Magnifier.focus_moved(edit self, rect: Rect, direction: Direction = :left
     @dialogs.note_work(@camera, @attention)
   } else if @camera.subject is :focus(followed) and followed != focus {
     @camera.let_go()
+  }
+
+  // Any jump so far began where the view was, so a dialog that's shown now leaves the same way
+  // back.
+  spec left = (old self).destination()
+  prove if (old self).is_at_rest() and left != @screen() {
+    if @is_at_rest() { @destination() == left } else { @camera.jump_origin() == left }
   }
 
   @show_waiting_dialog()
@@ -627,6 +637,15 @@ fn Magnifier.item(self, rect: Rect, direction: Direction) -> Item? {
 // The view then stays until the person acts, so the focus on a default button doesn't take it from
 // the message.
 fn Magnifier.show_waiting_dialog(edit self) {
+  // These claims and `read_on`'s keep the proof of `advance` short. A program that adds this
+  // package has to find that proof again, without the searches that are saved here.
+  claim @has_same_surroundings_as(old self) and @has_way_back_to(old self)
+  claim if (old @camera).jump_origin() is some(origin) { @camera.jump_origin() == origin }
+  claim identical(self, old self)
+    or (@following() == :dialog and @attention.activity == :watching and @has_kept_work())
+  claim @attention.pointer_wanted_in is none
+    or @attention.pointer_wanted_in == old @attention.pointer_wanted_in
+
   (id, dialog) = @dialogs.waiting() else return
   if not @attention.has_time_for(dialog, @dialogs.was_newest_held()) { return }
   at = @at_dialog()
@@ -638,6 +657,10 @@ fn Magnifier.show_waiting_dialog(edit self) {
 
 fn Magnifier.read_on(edit self, elapsed: Interval) {
   require @is_reading()
+
+  claim @has_same_surroundings_as(old self)
+  claim @is_reading() or @has_way_back_to(old self)
+  claim @is_reading() or @destination() == (old self).destination() or @has_kept_work()
 
   if @camera.subject is :awaited_line(_, _) { return }
   view = @view()
@@ -747,6 +770,18 @@ spec fn Magnifier.has_caret_at_end_in(self, area: Rect) -> Bool {
   (now, at_key) = (@attention.keyboard_place(), @attention.at_last_key)
   (now.is_in(area) and now.has_caret_at_end())
     or (at_key.is_in(area) and at_key.has_caret_at_end() and at_key.caret == now.caret)
+}
+
+// What a part of a frame leaves alone.
+spec fn Magnifier.has_same_surroundings_as(self, before: Magnifier) -> Bool {
+  @screen() == before.screen()
+    and @options() == before.options()
+    and @destination().width == before.destination().width
+    and @destination().height == before.destination().height
+    and (before.before_overview() is none or @before_overview() == before.before_overview())
+    and if before.top_dialog() is some(earlier) {
+      @top_dialog() is some(top) and top.id == earlier.id and top.area == earlier.area
+    }
 }
 
 spec fn Magnifier.top_dialog(self) -> Top? { @dialogs.top() }
