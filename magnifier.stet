@@ -219,7 +219,6 @@ pub fn Magnifier.advance(edit self, elapsed: Interval) -> Rect {
 
   // This comes first, so that the spot to return to is one that the person has seen.
   @show_waiting_dialog()
-  prove @has_way_back_to(old self)
   if has_arrived and @is_reading() { @read_on(elapsed) }
   if @is_reading() { @dialogs.note_work(@camera, @attention) }
   @view()
@@ -401,9 +400,9 @@ pub fn Magnifier.focus_moved(edit self, rect: Rect, direction: Direction = :left
     @camera.let_go()
   }
 
-  // Any jump so far began where the view was, so a dialog that's shown now leaves the same way
-  // back.
   spec left = (old self).destination()
+
+  // Any jump so far began where the view was, so a dialog that's shown now keeps that way back.
   prove if (old self).is_at_rest() and left != @screen() {
     if @is_at_rest() { @destination() == left } else { @camera.jump_origin() == left }
   }

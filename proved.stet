@@ -176,6 +176,10 @@ pub fn press_and_point(
   lens.pointer_moved(rest)
   lens.key_pressed(key)
   _ = lens.advance(pause)
+
+  // The key has let go of the pointer, and waiting doesn't take it up again.
+  prove lens.following() != :pointer and lens.wanted_pointer() is none
+  prove lens.options() == options and lens.has_left_pointer_in(rest.pixel())
   before = copy lens
   lens.pointer_moved(to)
   before
