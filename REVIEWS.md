@@ -90,3 +90,96 @@ These follow the rules as they're written, but could hurt.
 8. **Should a place follow a pane that changes size?** Start, a press at (1700, 300), 500 ms, a scroll of
    (0, -10). The pane gets 40 pixels shorter, as when a bar opens, and scrolls by (0, -880). Going back
    leads to (228, 150) and wants no scroll, so it shows other text.
+
+## 2027-01-09, a second review, at 1f65111
+
+The code is the same as above, so I looked elsewhere: a caret that's hidden, changes of zoom back and
+forth, dialogs that close together or were never shown, taps, nested panes, slow glides, and reading in
+a pane in all four directions. There are four more bugs, each seen through a caller of my own.
+
+I also played 90,000 random sessions in four ways: plainly, on a screen at a negative position, with the
+caret, focus and dialogs reported in every frame, and with the caret and the focus in the other order.
+The screen's position never mattered. The other two did, and I read the shortest session for each kind
+of difference. Those that could hurt were the first review's bug 4 and question 7, and question 9 below.
+Reading a million lines starts in 0.1 s, and a click and a scroll take under 1 ms with `spots_kept` at
+10,000.
+
+The screen, **P** and **Start** are as above. A move is a report of the pointer.
+
+### Bugs, worst first
+
+**1. Zooming back out a step, on the way in from an overview, loses the place before it for good.**
+- Input: a move to (300, 200), which takes the view to (61, 66). Zoom 100, zoom 150, a move to
+  (1500, 800), zoom 125, zoom 400, with 500 ms after each. The view is at (1093, 571). Go back.
+- Right: (61, 66), by rule 9. NOTES.md says that zooming in goes on through any pushes of the pointer until
+  the zoom is back to what it was, and that only its last step decides. It's right without the zoom to 125,
+  or with a move to (1000, 600), which doesn't push the view.
+- Seen: (720, 405), where the magnifier began, and no spot has (61, 66). With 100 in place of 125, going
+  back leads to (813, 414), which the person never saw at this zoom, and then to (720, 405).
+
+**2. A caret that's hidden long after the last key throws the view to the window's corner.**
+- Input: Start. A command key, as for another window, caret (1200, 800, 2, 16), focus
+  (600, 300, 1200, 700), 10 s. The view follows the caret, at (866, 586). Then the caret is hidden, or
+  leaves the screen, as when a program in a terminal hides it.
+- Right: the view stays. NOTES.md says "If what's followed is hidden or lost, the view stays where it is",
+  and neither the person nor the focus has moved for 10 s. It does stay if that focus is reported first.
+- Seen: it jumps to (600, 300). Going back undoes that.
+- It happens with the focus first too, if the new window covers the old caret, as (200, 150, 1600, 850)
+  does. After a typing key that puts the focus on a list of suggestions, the view jumps to the list.
+- It also counts as work. Start, and open a Find box at (1500, 50, 320, 180), with the focus and the caret
+  in it. A command key, caret (900, 800, 2, 16), focus (100, 100, 1300, 900), 10 s, and the caret is hidden.
+  Clicking the box shut leads to (100, 100), and not to the last work at (828, 586), against rule 8.
+
+**3. Clicking a dialog shut doesn't return, if it closes just before its own pop-up.**
+- Input: Start. A command key, dialog 1 opens at (800, 600, 400, 250), a press at (900, 700), its list opens
+  as dialog 2 at (850, 710, 150, 100), and a press on Cancel at (1150, 820), with 500 ms after each but the
+  key. Dialog 1 closes, dialog 2 closes, focus (100, 100, 1300, 900), caret (300, 200, 2, 16), 500 ms.
+- Right: (228, 160). They were at dialog 1 when it closed (README.md), and NOTES.md says that closing the
+  second returns to the spot before both. That's what happens if dialog 2 closes first.
+- Seen: neither closing moves the view, which stays at (760, 591), where the dialogs were. It takes going
+  back twice to reach the text.
+
+**4. Someone who gets to a dialog while it's waiting isn't returned from it.**
+- Input: Start. A typing key, caret (308, 200, 2, 16), and dialog 1 opens at (1400, 700, 400, 250), and
+  waits. After 500 ms, read its line (1420, 740, 300, 20), with the dialog as the pane. After 5 s, it closes.
+- Right: (228, 160), where they were before it (README.md).
+- Seen: the view "returns" to (1348, 615), the closed dialog's own line. Going back then finds the text.
+- If it closes while it's still being read, reading carries on. With a second line at (1420, 1040, 300, 20),
+  it still wants a scroll of the closed dialog a minute later. Closing a dialog that was shown ends reading.
+- The pointer does the same. Dialog 2 opens at (1400, 100, 400, 250) right after dialog 1, and is shown after
+  the pause. Clicking dialog 1 shut at (1600, 800) leaves the view at (1361, 666). If they click in dialog 1,
+  and then click 2 and 1 shut, the view returns to (1361, 666), where dialog 1 was.
+
+### For the owner to decide
+These follow the rules as they're written, or the rules don't say, but they could hurt.
+
+1. **Should reaching for the mouse after a tap take the view away?** With `bring_pointer` on: a move to
+   (1500, 900), a tap at (300, 200), and a move to (1540, 900), 500 ms apart. The view cuts from (61, 66) to
+   (1133, 671), and no spot has the tap. The pointer counts as followed, but that's at odds with rule 11.
+   A tremble of one pixel does it too.
+2. **Should going back at a low zoom forget the spots that it passes over?** Press at (1700, 900), (300, 200)
+   and (600, 340), 500 ms apart. Zoom to 150, go back, and zoom to 400. The view is at (1440, 766), and the
+   spot at (61, 66) is gone, since at 150 it gave the same view. At 100 it would have been kept.
+3. **Should reading go on wanting a scroll when its pane has changed size?** Start, and read the line
+   (100, 1100, 1200, 20) in P. If a scroll bar appears, and scrolls are reported with a width of 1285, reading
+   never sees them. A caller that does as README.md shows scrolls 60,000 pixels in a second, without end.
+4. **Should a place move with the page around its pane?** Start, a press at (1700, 300), a scroll of the box
+   (200, 150, 600, 300) by (0, -10), and one of P by (0, -880), 500 ms apart. Going back leads to (228, 150)
+   and wants no scroll, so it shows other text.
+5. **Should text at a pane's edge belong to it?** A press at (300, 20), 500 ms, a command key, caret
+   (300, 204, 2, 16), focus (100, 200, 1300, 800), 500 ms. The view follows the caret at (61, 0), but its middle
+   is above that pane. So a scroll of the pane by (0, -780) leaves no spot for the line.
+6. **Should an older waiting dialog be shown when it has the focus?** In bug 4's two dialogs, give the focus
+   to (1500, 900, 80, 24), in dialog 1, before the pause. The view stays on the text while keys go to that
+   button, and then shows dialog 2. NOTES.md's two rules on waiting disagree here.
+7. **Should a slow glide make places count as unseen?** With `glide_time` at 1 s, Start, and Tab to four
+   buttons 900 ms apart, by when the view has all but arrived. A dialog that the last one opens returns to
+   (228, 160), with the focus out of sight, and no spot has any of the buttons.
+8. **Should resuming into the same wait leave a spot?** Start, read the line (100, 5000, 1200, 20) in P, and
+   don't scroll. A command key, a scroll of (0, -880), 500 ms, resume, and the wanted scroll. No spot has the
+   page that the person had turned to.
+9. **Should reporting an unmoved caret change where zooming leads?** Start, zoom 800, 500 ms, zoom 400. The
+   view is back at (228, 160), but at (144, 113) if the caller reports the caret in every frame.
+10. **Should a caret on a field's left edge be inside it, for right-to-left text?** With the focus at
+    (300, 200, 200, 24) and the caret still at (298, 204, 2, 16), typing after a click elsewhere isn't followed.
+    It's the mirror of the right-aligned field, which is.
