@@ -207,3 +207,42 @@ test "a wizard that goes on during an overview returns to the spot before it" {
   lens.focus_moved(document)
   expect lens.destination() == start_view and way_back(lens) == [middle]
 }
+
+// Zooms out to 100 and a step in, and pushes the view away with the pointer.
+fn pushed_on_the_way_in() -> Magnifier {
+  var lens = Magnifier(screen, 400)
+  point_at(edit lens, Point(300, 200))
+  expect lens.view() == view_at(61, 66)
+  for zoom in [100, 150] { zoom_through(edit lens, [zoom]) }
+  point_at(edit lens, Point(1500, 800))
+  lens
+}
+
+test "a step back out doesn't end the zooming in" {
+  var lens = pushed_on_the_way_in()
+  for zoom in [125, 400] { zoom_through(edit lens, [zoom]) }
+  expect lens.view() == view_at(1093, 571) and way_back(lens) == [view_at(61, 66), middle]
+}
+
+test "after a step back out, the last step in may still land on the same place" {
+  var lens = pushed_on_the_way_in()
+  for zoom in [200, 125] { zoom_through(edit lens, [zoom]) }
+
+  // This pushes the view's middle to that of the place before the overview.
+  lens.set_zoom(399)
+  for point in [Point(0, 0), Point(469, 296), Point(300, 200)] { point_at(edit lens, point) }
+  zoom_through(edit lens, [400])
+  expect lens.view() == view_at(61, 66)
+  point_at(edit lens, far_point)
+  expect way_back(lens) == [middle]
+}
+
+test "going all the way out again is a second overview, and the first one's place is behind it" {
+  var lens = pushed_on_the_way_in()
+  for zoom in each<List<Zoom>>([100, 400], [125, 100, 400], [110, 125, 100, 400]) {
+    zoom_through(edit lens, [zoom])
+  }
+
+  expect lens.view() == view_at(1093, 571)
+  expect way_back(lens) == [view_at(813, 414), view_at(61, 66), middle]
+}
