@@ -2,7 +2,7 @@
 
 import magnifier { Distance, Line, Magnifier, Options, Pane, Point, Rect }
 import ./desk { new_lens, screen }
-import ./events { Event, Id, Position, play, zoom_at }
+import ./events { Event, Id, Millis, Position, play, zoom_at }
 
 fn after(events: [Event]) -> Magnifier {
   var lens = new_lens()
@@ -163,4 +163,36 @@ test "after any overview, one step back leads to exactly the place before it" (
 
   lens.set_zoom(433)
   expect lens.destination() == place or lens.previous_spot() == place
+}
+
+type Aiming = zoom(Partway) | overview | push(Position) | wait(Millis)
+
+test "however the zoom goes back and forth after an overview, the place before it isn't lost" (
+  earlier: List<Event>,
+  steps: List<Aiming>,
+) {
+  var lens = after(earlier)
+  lens.set_options(Options { spots_kept: steps.size + 1 })
+  for id in 0..=2 { lens.dialog_closed(id) }
+  for zoom in [766, 433] { lens.set_zoom(zoom) }
+  for point in [Point(1500, 700), Point(300, 100)] { lens.pointer_pressed(point) }
+  place = lens.destination()
+
+  lens.set_zoom(100)
+  for step in steps {
+    match step {
+      :zoom(zoom) => lens.set_zoom(zoom)
+      :overview => lens.set_zoom(100)
+      :push(position) => lens.pointer_moved(position.point())
+      :wait(millis) => _ = lens.advance(millis * 1ms)
+    }
+  }
+
+  // Each overview leaves at most one spot.
+  lens.set_zoom(433)
+  for _ in 0..=steps.count(step => step == :overview) {
+    if lens.destination() != place { _ = lens.go_back() }
+  }
+
+  expect lens.destination() == place
 }
