@@ -80,9 +80,11 @@
 - Zooming out begins anew once the view moves at a zoom on the way, or something is followed there to
   a view that isn't centered on the first, or its text has scrolled by more than a quarter of the view.
   A long stay at a zoom doesn't end it.
-- Zooming in from an overview goes on, through any pushes of the pointer or reading, until the zoom is
-  back to what it was. Only its last step decides whether it landed somewhere else. The same place is
-  the one before the overview, by its middle, or the last view on the way out.
+- Zooming in from an overview goes on, through any pushes of the pointer, reading or steps back out,
+  until the zoom is back to what it was. Only its last step in decides whether it landed somewhere else.
+  The same place is the one before the overview, by its middle, or the last view on the way out.
+- Going all the way out again after the view has moved is a second overview. The place before the first
+  stays on the way back, behind the second's.
 - A change of subject during an overview is a jump from the place before it, wherever zooming in lands.
 - A dialog that closes during an overview returns as usual, so zooming in lands where it returned to.
 - A magnifier that begins with an overview has no place before it. Zooming in leaves no spot, and a

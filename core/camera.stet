@@ -52,14 +52,10 @@ pub spec fn is_framed(subject: Subject, view: Rect, screen: Rect, options: Optio
   }
 }
 
-// The changes of zoom that the person may be in the middle of.
-type Zooming =
-  | over
-  // The view from which they began zooming out, and the one that they've reached.
-  | out(Place, Rect)
-  // This lasts until they're as close again as they were before it, or turn to something else.
-  | overview(Overview)
+// The view from which the person began zooming out, and the one that they've reached.
+data ZoomingOut { from: Place, reached: Rect }
 
+// This lasts until they're as close again as they were before it, or turn to something else.
 data Overview {
   before: Place,
   // The last view on the way out, which is the same place, even if it had to shift to fit the
@@ -79,14 +75,16 @@ pub type Camera {
   trail: Trail,
   // The destination before any changes of zoom, so that zooming out and in again comes back to it.
   aim: Rect,
-  zooming: Zooming = :over,
+  // A step back out, on the way in from an overview, has both of these.
+  zooming_out: ZoomingOut? = none,
+  overview: Overview? = none,
 } where glide.to.width > 0 and glide.to.height > 0 and screen.contains(glide.to)
   claim @screen.contains(Rect { ..@glide.to, x: @glide.from.x, y: @glide.from.y })
   claim is_framed(@subject, @glide.to, @screen, @options)
 
   // What stands in for an overview is never one itself.
-  claim if @zooming is :out(from, _) { from.view != @screen }
-  claim if @zooming is :overview(overview) {
+  claim if @zooming_out is some(out) { out.from.view != @screen }
+  claim if @overview is some(overview) {
     overview.stand_in.view != @screen and overview.before.view != @screen
   }
 
@@ -128,11 +126,11 @@ pub fn Camera.place_of_interest(self) -> Rect {
 
 pub fn Camera.is_settled(self) -> Bool { @glide.is_over() }
 
-pub spec fn Camera.is_zooming(self) -> Bool { @zooming != :over }
+pub spec fn Camera.is_zooming(self) -> Bool { @zooming_out is not none or @overview is not none }
 
 // The view from which the person went straight to the overview that they're in.
 pub spec fn Camera.before_overview(self) -> Place? {
-  :overview(overview) = @zooming else return none
+  overview = try @overview
   is_direct = overview.last_step == overview.before.view and not overview.has_left_spot
   if @destination() == @screen and is_direct { overview.before } else { none }
 }
@@ -188,7 +186,7 @@ pub fn Camera.follow(edit self, subject: Subject, at: Int?, is_onward: Bool = fa
   to = @framed(subject, if is_onward { @destination() } else { @base_for(subject) })
   is_jump = @is_jump(subject, to)
   if is_jump { @jump_from(@place(at)) }
-  if not @is_still_zooming(to, is_jump) { @zooming = :over }
+  @review_zooming(to, is_jump)
   self = Camera { ..self, subject, glide: @glide_to(to), aim: @aim_for(to) }
 }
 
@@ -216,19 +214,16 @@ pub spec fn Camera.view_of(self, spot: Rect) -> Rect {
 // Returns the place to note for what was seen. An overview is never one, and nor is a step in from
 // it that's still on the place before.
 fn Camera.place_for(self, seen: Place) -> Place {
-  :overview(overview) = @zooming else return seen
+  overview = @overview else return seen
   stand_in = overview.stand_in
   is_on_it = @at_this_zoom(stand_in.view) == seen.view and stand_in.moved == seen.moved
   if seen.view == @screen or is_on_it { stand_in } else { seen }
 }
 
-// Says whether a run of zooms goes on, if a subject is followed to this view.
-fn Camera.is_still_zooming(self, to: Rect, is_jump: Bool) -> Bool {
-  match @zooming {
-    :over => false
-    :out(from, _) => @at_this_zoom(from.view) == to
-    :overview(_) => to == @screen or (to == @destination() and not is_jump)
-  }
+// Ends any run of zooms that doesn't go on when a subject is followed to this view.
+fn Camera.review_zooming(edit self, to: Rect, is_jump: Bool) {
+  if @zooming_out is some(out) and @at_this_zoom(out.from.view) != to { @zooming_out = none }
+  if to != @screen and (to != @destination() or is_jump) { @overview = none }
 }
 
 // Returns the view from which to move as little as possible. For a subject that's out of sight,
@@ -293,22 +288,22 @@ pub fn Camera.scroll(
   @move_places(viewport, distance)
   if is_expected or here.view == @screen or not here.moves_with(viewport) { return }
   is_jump = @trail.count_scroll(here.after(viewport, distance), distance, view, @options)
-  if is_jump and not @is_still_zooming(view, is_jump) { @zooming = :over }
+  if is_jump { @review_zooming(view, is_jump) }
 }
 
 fn Camera.move_places(edit self, viewport: Viewport, distance: Distance) {
   @trail.scroll(viewport, distance)
-  @zooming = match @zooming {
-    :over => :over
-    :out(first, reached) => {
-      from = first.after(viewport, distance)
-      if from.moved.is_far(@destination()) { :over } else { :out(from, reached) }
-    }
-    :overview(overview) => :overview(Overview {
+  if @zooming_out is some(out) {
+    from = out.from.after(viewport, distance)
+    @zooming_out = if from.moved.is_far(@destination()) { none } else { ZoomingOut { ..out, from } }
+  }
+
+  if @overview is some(overview) {
+    @overview = Overview {
       ..overview,
       before: overview.before.after(viewport, distance),
       stand_in: overview.stand_in.after(viewport, distance),
-    })
+    }
   }
 }
 
@@ -332,10 +327,11 @@ pub fn Camera.return_to(edit self, bookmark: Bookmark) {
 }
 
 fn Camera.glide_back(edit self, place: Place) {
-  @zooming = match @zooming {
-    :overview(overview) if @destination() == @screen =>
-      :overview(Overview { ..overview, stand_in: @place_for(place) })
-    else => :over
+  @zooming_out = none
+  @overview = if @overview is some(overview) and @destination() == @screen {
+    Overview { ..overview, stand_in: @place_for(place) }
+  } else {
+    none
   }
 
   spot = place.spot()
@@ -382,20 +378,25 @@ pub fn Camera.set_zoom(edit self, zoom: Zoom, at: Int?) {
   }
 
   left = @destination()
-  from = if @zooming is :out(first, reached) and reached == left { first } else { @place(at) }
+  began = if @zooming_out is some(out) and out.reached == left { out.from } else { none }
+  from = began else @place(at)
   view = @framed(@subject, centered(zoomed(@screen, zoom), @aim, @screen))
   @glide = Glide.at_rest(view)
 
   is_in = is_closer(view, left)
   if not is_in and not is_closer(left, view) { return }
-  if @zooming is :overview(overview) and (is_in or from == overview.before) {
+  is_on_way_out = if is_in {
+    began is not none and is_closer(from.view, view) and @at_this_zoom(from.view) == view
+  } else {
+    view != @screen
+  }
+
+  @zooming_out = if is_on_way_out { ZoomingOut { from, reached: view } } else { none }
+  if @overview is some(overview) and (is_in or from == overview.before) {
     @land(overview)
   } else if view == @screen {
-    @zooming = :overview(Overview { before: from, last_step: left, stand_in: from })
-  } else if not is_in or (is_closer(from.view, view) and @at_this_zoom(from.view) == view) {
-    @zooming = :out(from, view)
-  } else {
-    @zooming = :over
+    if @overview is some(first) { @trail.keep(first.before, @options) }
+    @overview = Overview { before: from, last_step: left, stand_in: from }
   }
 }
 
@@ -410,7 +411,7 @@ fn Camera.land(edit self, overview: Overview) {
   is_elsewhere = view != @screen and (overview.before.has_moved() or not is_same_view)
   has_left_spot = is_elsewhere and @trail.jump_anew_from(overview.before, @options)
   is_partway = is_closer(overview.before.view, view)
-  @zooming = if is_partway { :overview(Overview { ..overview, has_left_spot }) } else { :over }
+  @overview = if is_partway { Overview { ..overview, has_left_spot } } else { none }
 }
 
 spec fn is_view_like(spot: Rect, view: Rect, screen: Rect) -> Bool {

@@ -88,13 +88,25 @@ internal fn Trail.jump_from(edit self, spot: Place, options: Options) {
 
   if not @is_in_jump() {
     if ends_at(@spots, spot) { @take_back() } else { @keep_latest(options.spots_kept) }
-    @spots.edit_value(spots => spots.push(spot))
-    for edit run in @runs {
-      run.is_cut_into = spot.viewport is none and spot.view == run.from.view
-    }
+    @push(spot)
   }
 
   @jump_left = jump_time(options)
+}
+
+// Makes a place the newest spot, unless it is already. That's no jump, so the next isn't part of
+// it.
+internal fn Trail.keep(edit self, spot: Place, options: Options) {
+  if ends_at(@spots, spot) { return }
+  @keep_latest(options.spots_kept)
+  @push(spot)
+}
+
+fn Trail.push(edit self, spot: Place) {
+  @spots.edit_value(spots => spots.push(spot))
+  for edit run in @runs {
+    run.is_cut_into = spot.viewport is none and spot.view == run.from.view
+  }
 }
 
 // Even with no glide, a burst of reports is one jump.

@@ -719,19 +719,20 @@ fn Model.end_zooming_at(edit self, to: Rect, is_jump: Bool) {
 
 fn Model.jump_from(edit self, spot: Spot) {
   if spot.stood == screen { return }
-  if @now >= @jumping_until {
-    if is_last(spot, @spots) {
-      @spots[@spots.size - 1] = spot
-    } else {
-      @spots = @spots.last_items(@options.spots_kept) + [spot]
-    }
+  if @now >= @jumping_until { @note(spot) }
+  @jumping_until = @now + max(@options.glide_time, 100ms)
+}
 
-    for edit each in @scrollings {
-      each.spot_left = spot.pane is none and spot.stood == each.from.stood
-    }
+fn Model.note(edit self, spot: Spot) {
+  if is_last(spot, @spots) {
+    @spots[@spots.size - 1] = spot
+  } else {
+    @spots = @spots.last_items(@options.spots_kept) + [spot]
   }
 
-  @jumping_until = @now + max(@options.glide_time, 100ms)
+  for edit each in @scrollings {
+    each.spot_left = spot.pane is none and spot.stood == each.from.stood
+  }
 }
 
 fn Model.spot_for(self, seen: Spot) -> Spot {
@@ -749,20 +750,24 @@ fn Model.zoom(edit self, to: Rect) {
   @view = to
   if to.width == left.width { return }
   is_out = to.width > left.width
-  from = if @zoomed_out_to == left { @zoomed_out_from else here } else { here }
-  if is_out and @before_overview != from { @end_overview() }
-
+  is_going_on = @zoomed_out_to == left and @zoomed_out_from is not none
+  from = if is_going_on { @zoomed_out_from else here } else { here }
+  is_short_of_start = from.stood.width < to.width and @resized(from.stood) == to
   @zoomed_out_from = none
-  if @before_overview is some(place) {
-    @land(place)
-  } else if to == screen {
-    @before_overview = from
-    @last_before_overview = left
-    @stand_in = from
-  } else if is_out or (from.stood.width < to.width and @resized(from.stood) == to) {
+  if to != screen and (is_out or (is_going_on and is_short_of_start)) {
     @zoomed_out_from = from
     @zoomed_out_to = to
   }
+
+  if @before_overview is some(place) and (not is_out or from == place) { return @land(place) }
+  if to != screen { return }
+
+  // The place before a first overview stays on the way back.
+  if @before_overview is some(first) and not is_last(first, @spots) { @note(first) }
+  @end_overview()
+  @before_overview = from
+  @last_before_overview = left
+  @stand_in = from
 }
 
 // Each step in from an overview replaces the one before.
