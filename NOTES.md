@@ -32,7 +32,7 @@
   overview to another place, or a dialog's return to a place out of reach. Pushing with the pointer and
   going on to the next line aren't.
 - Jumps that follow within one glide (at least 100 ms) count as one, since the places between were
-  never seen. A change of subject prolongs a jump, even if it moves nothing.
+  never seen. A change of subject prolongs a jump, even if it moves nothing. A scroll doesn't.
 - A followed pointer's far move with no press is a push, so the view cuts there and leaves no spot.
 - A pointer that takes the view from out of sight is put in the middle. Once it's followed, it pushes
   the view at the margins with no glide.
@@ -124,8 +124,18 @@
 - The person does something else with a key, a click, a real move of the pointer, reading, going back or
   the return from a dialog. A change of zoom or options doesn't end a wanted scroll.
 - Each pane's scrolls add up separately, and those in opposite directions cancel.
+- A long scroll's text has been seen one glide after it begins. Its one spot is the text from before it,
+  and goes behind any spots that the person has left since, even before it had gone far.
+- A key or a press doesn't divide a long scroll. But if one report then scrolls by more than a quarter of
+  the view, and none has for one glide, that begins a new scroll, as Page Down does in a creeping page.
+- During a scroll that's a jump, any move of the caret or the focus is part of it, unless a key or a press
+  has come since the last jump. If a press, a key or a dialog takes the view on within one glide of such
+  a move, that's a jump from the view before the move.
+- While text scrolls, a followed focus that moves the view by up to a quarter, with no new key, leaves at
+  most one spot and prolongs no jump.
 - During an overview, scrolls are a jump from the place that stands in for it, and going back only works
-  if the newest spot is out of reach. A jump by scrolls ends any zooming in from it.
+  if the newest spot is out of reach. A jump by scrolls ends any zooming in from it, and the place
+  before it stays on the way back.
 - If the view leaves the same spot twice in a row, the later visit says which dialog it was at.
 - The old places of the caret and the focus don't move with a scroll. One that comes back from a dialog
   to text that has moved is followed as usual.

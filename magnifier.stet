@@ -315,6 +315,7 @@ pub fn Magnifier.pointer_pressed(edit self, point: Point) {
 
   at = @at_dialog()
   @attention.pointer_pressed(point)
+  @camera.note_input()
   @camera.follow_press(point, at)
   @dialogs.note_work(@camera, @attention)
 }
@@ -328,6 +329,7 @@ pub fn Magnifier.key_pressed(edit self, key: Key) {
   claim @wanted_pointer() is none
 
   at = @at_dialog()
+  @camera.note_input()
   @dialogs.note_held(@attention)
   if @attention.key_pressed(key, @options()) is some(caret) {
     @camera.follow(:caret(caret), at)

@@ -159,6 +159,9 @@ pub fn Camera.advance(edit self, elapsed: Interval) {
   @trail.advance(elapsed)
 }
 
+// Call this for each key and each press, before what it causes.
+pub fn Camera.note_input(edit self) { @trail.note_input() }
+
 // Returns the spot that the view leaves to follow a subject, if it has left already. One key may
 // send it to a page and then to the caret in it, and the result shouldn't depend on that detour.
 fn Camera.origin_for(self, subject: Subject) -> Place? {
@@ -185,7 +188,14 @@ pub fn Camera.follow(edit self, subject: Subject, at: Int?, is_onward: Bool = fa
 
   to = @framed(subject, if is_onward { @destination() } else { @base_for(subject) })
   is_jump = @is_jump(subject, to)
-  if is_jump { @jump_from(@place(at)) }
+  place = @place(at)
+  if is_jump and place.view != @screen and subject is :caret(_) | :focus(_) {
+    is_slight = subject.kind() == @subject.kind() and not is_far(to, @destination())
+    @trail.drift_from(place, is_slight, @options)
+  } else if is_jump {
+    @jump_from(place)
+  }
+
   @review_zooming(to, is_jump)
   self = Camera { ..self, subject, glide: @glide_to(to), aim: @aim_for(to) }
 }
@@ -253,7 +263,10 @@ fn Camera.is_jump(self, subject: Subject, to: Rect) -> Bool {
 
   // The glide that ends the wait leaves no spot, so this has to.
   if subject is :awaited_line(_, _) { return subject != @subject }
-  if subject is not :caret(_) { return to != here }
+  if subject is :caret(_) { is_far(to, here) } else { to != here }
+}
+
+fn is_far(to: Rect, here: Rect) -> Bool {
   (to.x - here.x).abs() > here.width / 4 or (to.y - here.y).abs() > here.height / 4
 }
 
@@ -288,7 +301,14 @@ pub fn Camera.scroll(
   @move_places(viewport, distance)
   if is_expected or here.view == @screen or not here.moves_with(viewport) { return }
   is_jump = @trail.count_scroll(here.after(viewport, distance), distance, view, @options)
-  if is_jump { @review_zooming(view, is_jump) }
+  if not is_jump { return }
+
+  // This ends any zooming in, so no later step will leave a spot for the place before it.
+  if @overview is some(overview) and view != @screen {
+    @trail.keep_behind(overview.before, 1, @options)
+  }
+
+  @review_zooming(view, is_jump)
 }
 
 fn Camera.move_places(edit self, viewport: Viewport, distance: Distance) {

@@ -15,8 +15,19 @@ data Work { way_back: WayBack, item: Line?, done_in: Int?, keyboard: Keyboard = 
 
 data Spot { stood: Rect, dialog: Int?, pane: Pane? = none, across: Int = 0, down: Int = 0 }
 
-// Scrolls of one pane. `spot_left` is a spot that was noted from the same view since the first.
-data Scrolling { pane: Pane, from: Spot, across: Int, down: Int, until: Duration, spot_left: Bool }
+// Scrolls of one pane. `spot_left` says that the one spot since the first is from the same view,
+// and was left by a caret or a focus with no new key.
+data Scrolling {
+  pane: Pane,
+  from: Spot,
+  seen_at: Duration,
+  across: Int = 0,
+  down: Int = 0,
+  until: Duration = 0s,
+  has_jumped: Bool = false,
+  spots_since: Int = 0,
+  spot_left: Bool = false,
+}
 
 fn is_same_pane(a: Pane, b: Pane) -> Bool {
   a.dialog == b.dialog and shared_part(a.rect, screen) == shared_part(b.rect, screen)
@@ -138,6 +149,9 @@ pub type Model {
   scrollings: List<Scrolling> = [],
   gone_back_to: Spot? = none,
   jumping_until: Duration = 0s,
+  // What a caret or a focus left, if the latest jump is only part of a scroll's.
+  drifted_from: Spot? = none,
+  has_acted: Bool = false,
   // These last from the first step out, or from the overview, until the zooming is over.
   zoomed_out_from: Spot? = none,
   zoomed_out_to: Rect? = none,
@@ -246,6 +260,8 @@ fn Model.is_at_keys(self) -> Bool { @doing is :typing | :commanding }
 fn Model.wait(edit self, time: Duration, to: Rect, after: Magnifier) {
   if @now < @burst_until <= @now + time { @count_work(@keyboard) }
   @now += time
+  @scrollings.retain(each => @now < each.until)
+  if @now >= @jumping_until { @drifted_from = none }
   @offer_dialog(after)
   if not @is_reading() { return }
   @view = to
@@ -288,6 +304,7 @@ fn Model.click(edit self, point: Point, to: Rect) {
   pixel = Rect(point.x, point.y, 1, 1)
   if is_inside(pixel, screen) and not is_inside(pixel, @view) { @stop_following(:pointer) }
   if @pointer != point { @pointer = none }
+  @has_acted = true
   @point_at(point, to)
   @work_at(pixel)
 }
@@ -310,6 +327,7 @@ fn Model.press(edit self, key: Key, to: Rect) {
     @dialogs[at].waits_through_commands = is_next and @is_typing_for(@dialogs[at])
   }
 
+  @has_acted = true
   @begin(if key == :typing { :typing } else { :commanding })
   @typing_until = @now + @options.typing_pause
   @last_key_went_to = @keyboard
@@ -417,6 +435,7 @@ fn Model.move_places(edit self, pane: Pane, distance: Distance) {
     for edit spot in spots { spot.scroll(pane, distance) }
   }
 
+  if edit @drifted_from is some(spot) { spot.scroll(pane, distance) }
   if edit @before_overview is some(spot) { spot.scroll(pane, distance) }
   if edit @stand_in is some(spot) { spot.scroll(pane, distance) }
   if edit @zoomed_out_from is some(spot) { spot.scroll(pane, distance) }
@@ -433,33 +452,51 @@ fn Model.move_places(edit self, pane: Pane, distance: Distance) {
 }
 
 fn Model.count_scroll(edit self, here: Spot, pane: Pane, distance: Distance) {
-  @scrollings.retain(each => @now < each.until)
+  is_sudden = @is_far(distance.x, distance.y)
+  if is_sudden and @has_acted {
+    @scrollings.retain(each => not is_same_pane(each.pane, pane) or @now < each.seen_at)
+  }
+
+  if @scrollings.is_empty() { @has_acted = false }
   if not @scrollings.any(each => is_same_pane(each.pane, pane)) {
-    @scrollings.push(Scrolling {
-      pane,
-      from: here,
-      across: 0,
-      down: 0,
-      until: @now,
-      spot_left: false,
-    })
+    @scrollings.push(Scrolling { pane, from: here, seen_at: @after_glide() })
   }
 
   at = @scrollings.find_where(each => is_same_pane(each.pane, pane)) else panic("it was added")
   @scrollings[at].across += distance.x
   @scrollings[at].down += distance.y
-  @scrollings[at].until = @now + max(@options.glide_time, 100ms)
+  @scrollings[at].until = @after_glide()
+  if is_sudden { @scrollings[at].seen_at = @after_glide() }
   scrolling = @scrollings[at]
   if not @is_far(scrolling.across, scrolling.down) { return }
 
-  if scrolling.spot_left {
-    _ = @spots.pop()
-    @jumping_until = @now
-  }
-
-  @jump_from(scrolling.from)
+  if not scrolling.has_jumped { @leave_text(scrolling) }
+  @scrollings[at].has_jumped = true
+  if @view != screen and @before_overview is some(place) { @put_behind(place, 1) }
   @end_zooming_at(@view, true)
 }
+
+fn Model.leave_text(edit self, scrolling: Scrolling) {
+  if scrolling.spot_left {
+    _ = @spots.pop()
+    @count_spots(-1)
+  } else if scrolling.spots_since > 0 {
+    return @put_behind(scrolling.from, scrolling.spots_since)
+  }
+
+  is_jumping = @now < @jumping_until
+  if scrolling.spot_left or not is_jumping { @note(scrolling.from) }
+  if not is_jumping { @jumping_until = scrolling.seen_at }
+}
+
+fn Model.put_behind(edit self, spot: Spot, count: Int) {
+  if count > @spots.size or count > @options.spots_kept { return }
+  (older, newer) = (@spots[..@spots.size - count], @spots.last_items(count))
+  if is_last(spot, older) or is_last(spot, newer[..1]) { return }
+  @spots = older.last_items(@options.spots_kept - count) + [spot] + newer
+}
+
+fn Model.after_glide(self) -> Duration { @now + max(@options.glide_time, 100ms) }
 
 fn Model.is_far(self, across: Int, down: Int) -> Bool {
   4 * across.abs() > @view.width or 4 * down.abs() > @view.height
@@ -586,7 +623,7 @@ fn Model.offer_dialog(edit self, after: Magnifier) {
 
   is_detour = @now < @jumping_until and @following != :dialog
   @was_at = @dialog_here(after)
-  spot = if is_detour and @spots.last() is some(origin) {
+  spot = if is_detour and (@drifted_from else @spots.last()) is some(origin) {
     Spot { ..origin, stood: @resized(origin.stood) }
   } else {
     Spot { stood: @view, dialog: @was_at }
@@ -702,8 +739,11 @@ fn Model.turn_to(edit self, following: Following, to: Rect) {
   }
 
   is_jump = is_move or following != @following
-  if is_jump {
-    @jump_from(@spot_for(Spot { stood: @view, dialog: @was_at }))
+  here = @spot_for(Spot { stood: @view, dialog: @was_at })
+  if is_jump and following is :caret | :focus and not @has_acted {
+    @drift_from(here, following == @following and not @is_far(to.x - @view.x, to.y - @view.y))
+  } else if is_jump {
+    @jump_from(here)
   }
 
   // The pushes of a followed pointer may come between the steps of a zoom.
@@ -720,18 +760,51 @@ fn Model.end_zooming_at(edit self, to: Rect, is_jump: Bool) {
 fn Model.jump_from(edit self, spot: Spot) {
   if spot.stood == screen { return }
   if @now >= @jumping_until { @note(spot) }
-  @jumping_until = @now + max(@options.glide_time, 100ms)
+  if @drifted_from.take() is some(seen) { @note(seen) }
+  @jumping_until = @after_glide()
+  @has_acted = false
+}
+
+// A caret or a focus has left a spot, with no new key.
+fn Model.drift_from(edit self, spot: Spot, is_slight: Bool) {
+  if spot.stood == screen { return }
+  is_new = @now >= @jumping_until
+  is_with_long_scroll = @scrollings.any(each => each.has_jumped)
+  has_spot = @scrollings.any(each => not is_new or each.spots_since > 0)
+  if is_slight and (is_with_long_scroll or has_spot) { return }
+
+  if is_with_long_scroll or @drifted_from is not none {
+    if is_new { @drifted_from = spot }
+  } else if is_new {
+    @note(spot)
+    for edit each in @scrollings {
+      each.spot_left = each.spots_since == 1 and spot.pane is none and spot.stood == each.from.stood
+    }
+  }
+
+  @jumping_until = @after_glide()
+}
+
+fn Model.end_jump(edit self) {
+  @jumping_until = @now
+  @drifted_from = none
 }
 
 fn Model.note(edit self, spot: Spot) {
   if is_last(spot, @spots) {
+    @count_spots(-1)
     @spots[@spots.size - 1] = spot
   } else {
     @spots = @spots.last_items(@options.spots_kept) + [spot]
   }
 
+  @count_spots(1)
+}
+
+fn Model.count_spots(edit self, change: Int) {
   for edit each in @scrollings {
-    each.spot_left = spot.pane is none and spot.stood == each.from.stood
+    each.spots_since = (each.spots_since + change).clamp(0, @spots.size)
+    each.spot_left = false
   }
 }
 
@@ -774,7 +847,8 @@ fn Model.zoom(edit self, to: Rect) {
 fn Model.land(edit self, place: Spot) {
   if @spots_before_landing.take() is some(spots) {
     @spots = spots
-    @jumping_until = @now
+    @count_spots(-1)
+    @end_jump()
   }
 
   is_elsewhere = @resized(place.stood) != @view and @last_before_overview != @view
@@ -783,7 +857,7 @@ fn Model.land(edit self, place: Spot) {
       @spots_before_landing = copy @spots.last_items(@options.spots_kept)
     }
 
-    @jumping_until = @now
+    @end_jump()
     @jump_from(place)
   }
 
@@ -819,7 +893,7 @@ fn Model.return_to(edit self, way_back: WayBack) {
   @scrollings = []
   @spots = way_back.spots
   @following = :nothing
-  @jumping_until = @now
+  @end_jump()
 }
 
 // A spot at today's zoom, with the same middle.

@@ -1,9 +1,10 @@
 // Presses, keys and dialogs, while a page keeps scrolling by itself.
 
-import magnifier { Magnifier, Point, Rect }
+import magnifier { Distance, Magnifier, Options, Pane, Point, Rect }
 import ./desk { caret_at }
 import ./office {
-  do_wanted_scroll, find_box, middle, scroll, start, start_view, view_at, wants, way_back,
+  do_wanted_scroll, find_box, middle, point_at, screen, scroll, start, start_view, view_at, wants,
+  way_back,
 }
 
 // The page moves up by 2 pixels every 100 ms.
@@ -66,4 +67,87 @@ test "after a new key it isn't, even if the page scrolls on before the caret is 
   if each(true, false) { scroll(edit lens, 0, -22) }
   lens.caret_moved(caret_at(300, 800))
   expect goes_back_to(edit lens, start_view) and lens.go_back() and lens.wanted_scroll() is not none
+}
+
+test "a click is its own jump once the view has been seen for one glide, or 100 ms" {
+  var lens = start()
+  (glide_time, limit) = each((200ms, 200ms), (0s, 100ms))
+  lens.set_options(Options { glide_time })
+  is_soon = each(true, false)
+  for gap in [limit / 2, if is_soon { limit / 2 - 1ms } else { limit / 2 }] {
+    scroll(edit lens, 0, 50)
+    _ = lens.advance(gap)
+  }
+
+  lens.pointer_pressed(Point(900, 800))
+  expect lens.previous_spot() == if is_soon { view_at(228, 260) } else { start_view }
+}
+
+test "the way back is the same whenever the click comes, and the scroll leaves one spot" {
+  var lens = start()
+  before = each(1, 10, 33, 34, 35, 79)
+  creep(edit lens, before)
+  lens.pointer_pressed(Point(900, 800))
+  creep(edit lens, 120 - before)
+  expect goes_back_to(edit lens, start_view, down: 2 * (120 - before))
+  do_wanted_scroll(edit lens)
+
+  // This is the text from before the scroll, which is in reach if it has moved by up to 60 pixels.
+  if before <= 30 {
+    expect goes_back_to(edit lens, view_at(228, 160 - 2 * before))
+  } else {
+    expect goes_back_to(edit lens, start_view, down: 2 * before)
+  }
+
+  expect way_back(lens).map(spot => spot.x) == [middle.x]
+}
+
+test "a held key or a spinning wheel is one long scroll" {
+  var lens = start()
+  is_wheel = each(true, false)
+  down = each(-20, -120)
+  for _ in 0..30 {
+    if is_wheel { lens.pointer_pressed(Point(400, 300)) } else { lens.key_pressed(:command) }
+    scroll(edit lens, 0, down)
+    _ = lens.advance(50ms)
+  }
+
+  expect goes_back_to(edit lens, start_view, down: -30 * down)
+  do_wanted_scroll(edit lens)
+  expect way_back(lens) == [middle]
+}
+
+test "a key that moves nothing doesn't divide a long scroll" {
+  var lens = start()
+  creep(edit lens, 50)
+  lens.key_pressed(:command)
+  creep(edit lens, 50)
+  expect goes_back_to(edit lens, start_view, down: 200)
+}
+
+test "a focus that the view follows along with the text leaves one spot, and hides no click" {
+  var lens = start()
+  lens.key_pressed(:command)
+  lens.focus_moved(view_at(500, 700))
+  _ = lens.advance(500ms)
+  steps = each(20, 50)
+  for step in 1..=steps {
+    scroll(edit lens, 0, -2)
+    lens.focus_moved(view_at(500 + step, 700 - 2 * step))
+    _ = lens.advance(100ms)
+  }
+
+  lens.pointer_pressed(Point(1200, 300))
+  expect way_back(lens).map(spot => spot.x) == [500 + steps, 500, 228, 720]
+}
+
+test "a scroll that ends the zooming in doesn't lose the place before the overview" {
+  var lens = Magnifier(screen, 400)
+  point_at(edit lens, Point(300, 200))
+  for zoom in [100, 200] { lens.set_zoom(zoom) }
+  point_at(edit lens, Point(1500, 800))
+  pane = Pane { rect: Rect(900, 100, 1000, 900) }
+  lens.scrolled(pane, Distance(0, -880))
+  lens.set_zoom(400)
+  expect lens.go_back() and wants(lens, 0, 880, pane) and goes_back_to(edit lens, view_at(61, 66))
 }
