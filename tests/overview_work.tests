@@ -1,0 +1,57 @@
+// Working beside a dialog during an overview.
+
+import magnifier { Magnifier, Point, Zoom }
+import ./desk { caret_at }
+import ./office {
+  click, close_button, document, find_box, find_view, middle, open_find, screen, start, start_view,
+  view_at, way_back,
+}
+
+fn zoom_to(edit lens: Magnifier, zoom: Zoom) {
+  lens.set_zoom(zoom)
+  _ = lens.advance(500ms)
+}
+
+fn overview_with_find() -> Magnifier {
+  var lens = start()
+  open_find(edit lens)
+  zoom_to(edit lens, 100)
+  lens
+}
+
+test "clicking Find shut returns to what was typed during an overview" {
+  var lens = overview_with_find()
+  lens.pointer_pressed(Point(900, 800))
+  lens.focus_moved(document)
+  lens.caret_moved(caret_at(900, 792))
+  lens.key_pressed(:typing)
+  lens.caret_moved(caret_at(908, 792))
+  _ = lens.advance(500ms)
+  zoom_to(edit lens, 400)
+  expect lens.view() == view_at(836, 578)
+
+  click(edit lens, close_button)
+  lens.dialog_closed(1)
+  expect lens.destination() == view_at(836, 578)
+  expect way_back(lens) == [find_view, start_view, middle]
+}
+
+test "so does closing it during the overview" {
+  var lens = overview_with_find()
+  for point in [Point(900, 800), close_button] { click(edit lens, point) }
+  lens.dialog_closed(1)
+  _ = lens.advance(500ms)
+  zoom_to(edit lens, 400)
+  expect lens.view() == view_at(828, 571) and way_back(lens) == [find_view, start_view, middle]
+}
+
+test "in a magnifier that begins with an overview, work there is no place to return to" {
+  var lens = Magnifier(screen, 100)
+  lens.dialog_opened(1, find_box)
+  click(edit lens, Point(900, 800))
+  zoom_to(edit lens, 400)
+  click(edit lens, close_button)
+  view = lens.view()
+  lens.dialog_closed(1)
+  expect lens.destination() == view
+}
