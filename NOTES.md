@@ -87,6 +87,8 @@
   stays on the way back, behind the second's.
 - A change of subject during an overview is a jump from the place before it, wherever zooming in lands.
 - A dialog that closes during an overview returns as usual, so zooming in lands where it returned to.
+- Work elsewhere during an overview counts as done in the view that zooming straight back would have
+  shown at that moment, with the way back from there. That's to the zoom from which zooming out began.
 - A magnifier that begins with an overview has no place before it. Zooming in leaves no spot, and a
   dialog that opened in it leaves the view where it is when it closes.
 - A spot that was remembered at another zoom is returned to by its middle.

@@ -52,12 +52,13 @@ pub spec fn is_framed(subject: Subject, view: Rect, screen: Rect, options: Optio
   }
 }
 
-// The view from which the person began zooming out, and the one that they've reached.
-data ZoomingOut { from: Place, reached: Rect }
+// The view and the zoom from which the person began zooming out, and the view that they've reached.
+data ZoomingOut { from: Place, zoom: Zoom, reached: Rect }
 
 // This lasts until they're as close again as they were before it, or turn to something else.
 data Overview {
   before: Place,
+  zoom: Zoom,
   // The last view on the way out, which is the same place, even if it had to shift to fit the
   // subject.
   last_step: Rect,
@@ -71,6 +72,7 @@ pub type Camera {
   pub readonly screen: Screen,
   pub readonly options: Options,
   pub readonly subject: Subject,
+  zoom: Zoom,
   glide: Glide,
   trail: Trail,
   // The destination before any changes of zoom, so that zooming out and in again comes back to it.
@@ -99,6 +101,7 @@ pub fn Camera.new(screen: Screen, zoom: Zoom, options: Options) -> Camera {
     screen,
     options,
     subject: :nothing,
+    zoom,
     glide: Glide.at_rest(view),
     trail: Trail(),
     aim: view,
@@ -328,7 +331,21 @@ fn Camera.move_places(edit self, viewport: Viewport, distance: Distance) {
 }
 
 // Marks the spot that the view is at, or heading for.
-pub fn Camera.bookmark(self, at: Int?) -> Bookmark { @trail.bookmark(@place(at), @destination()) }
+fn Camera.bookmark(self, at: Int?) -> Bookmark { @trail.bookmark(@place(at), @destination()) }
+
+// Marks the spot where the person is working. In an overview, that's where zooming straight back
+// would land, with the way back from there.
+pub fn Camera.bookmark_work(self, at: Int?) -> Bookmark {
+  zoom = @zoom_before_overview() else return @bookmark(at)
+  var closer = copy self
+  closer.set_zoom(zoom, at)
+  closer.trail.bookmark(Place { view: closer.destination(), dialog: at }, @destination())
+}
+
+// This is none once the person has begun zooming in.
+fn Camera.zoom_before_overview(self) -> Zoom? {
+  if @destination() == @screen { @overview?.zoom } else { none }
+}
 
 // Marks the spot that the view is about to leave for a subject.
 pub fn Camera.bookmark_before(self, subject: Subject, at: Int?) -> Bookmark {
@@ -398,26 +415,36 @@ pub fn Camera.set_zoom(edit self, zoom: Zoom, at: Int?) {
   }
 
   left = @destination()
-  began = if @zooming_out is some(out) and out.reached == left { out.from } else { none }
-  from = began else @place(at)
-  view = @framed(@subject, centered(zoomed(@screen, zoom), @aim, @screen))
+  began = if @zooming_out?.reached == left { @zooming_out } else { none }
+  (from, from_zoom) = (began?.from else @place(at), began?.zoom else @zoom)
+  view = @view_at(zoom)
   @glide = Glide.at_rest(view)
+  @zoom = zoom
 
   is_in = is_closer(view, left)
   if not is_in and not is_closer(left, view) { return }
   is_on_way_out = if is_in {
     began is not none and is_closer(from.view, view) and @at_this_zoom(from.view) == view
   } else {
-    view != @screen
+    view != @screen and from != @overview?.before
   }
 
-  @zooming_out = if is_on_way_out { ZoomingOut { from, reached: view } } else { none }
+  @zooming_out = if is_on_way_out {
+    ZoomingOut { from, zoom: from_zoom, reached: view }
+  } else {
+    none
+  }
+
   if @overview is some(overview) and (is_in or from == overview.before) {
     @land(overview)
   } else if view == @screen {
     if @overview is some(first) { @trail.keep(first.before, @options) }
-    @overview = Overview { before: from, last_step: left, stand_in: from }
+    @overview = Overview { before: from, zoom: from_zoom, last_step: left, stand_in: from }
   }
+}
+
+fn Camera.view_at(self, zoom: Zoom) -> Rect {
+  @framed(@subject, centered(zoomed(@screen, zoom), @aim, @screen))
 }
 
 // However many steps it takes to zoom in from an overview, they're one jump if the last lands

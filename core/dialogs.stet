@@ -249,7 +249,7 @@ pub fn Dialogs.note_work(edit self, camera: Camera, attention: Attention) {
   is_passing = attention.is_in_burst() and subject is :caret(_) | :focus(_)
   if not is_passing { @end_work(attention.keyboard_place()) }
   in_dialog = @open.last_where(dialog => dialog.holds(subject, attention))?.id
-  @ongoing = Work { subject, place: camera.bookmark(@at(camera, attention)), in_dialog }
+  @ongoing = Work { subject, place: camera.bookmark_work(@at(camera, attention)), in_dialog }
   if not is_passing { @keep_work(attention.keyboard_place()) }
 }
 

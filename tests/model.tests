@@ -2,9 +2,11 @@
 // It doesn't frame anything or pan along text, so it asks the real Magnifier where the view is
 // going, which line is being read, and which scroll reading waits for.
 
-import magnifier { Distance, Following, Key, Line, Magnifier, Options, Pane, Point, Rect, Scroll }
+import magnifier {
+  Distance, Following, Key, Line, Magnifier, Options, Pane, Point, Rect, Scroll, Zoom,
+}
 import ./desk { middle, screen }
-import ./events { Event, Place, play }
+import ./events { Event, Place, play, zoom_at }
 
 type Doing = pointing | typing | commanding | reading | watching
 
@@ -121,6 +123,7 @@ pub type Model {
   pub readonly view: Rect = middle,
   pub readonly wanted_pointer: Point? = none,
   options: Options,
+  zoom: Zoom = 400,
   now: Duration = 0s,
   doing: Doing = :pointing,
   pointer: Point? = none,
@@ -154,8 +157,12 @@ pub type Model {
   has_acted: Bool = false,
   // These last from the first step out, or from the overview, until the zooming is over.
   zoomed_out_from: Spot? = none,
+  zoom_at_start: Zoom = 400,
   zoomed_out_to: Rect? = none,
   before_overview: Spot? = none,
+  zoom_before_overview: Zoom = 400,
+  // Where zooming straight back from an overview would land, after the event.
+  view_back_in: Rect = middle,
   last_before_overview: Rect? = none,
   stand_in: Spot? = none,
   spots_before_landing: List<Spot>? = none,
@@ -186,7 +193,10 @@ pub fn Model.wanted_scroll(self) -> Scroll? {
 
 // Takes an event that the real Magnifier has just taken, going from `before` to `after`.
 pub fn Model.apply(edit self, event: Event, before: Magnifier, after: Magnifier) {
-  to = @destination_without_waiting_dialogs(before, event)
+  var trial = @without_waiting_dialogs(before, event)
+  to = trial.destination()
+  trial.set_zoom(@zoom_before_overview)
+  @view_back_in = trial.destination()
   @was_at = @dialog_here(before)
   match event {
     :wait(millis) => @wait(millis * 1ms, to, after)
@@ -219,7 +229,7 @@ pub fn Model.apply(edit self, event: Event, before: Magnifier, after: Magnifier)
     :pause => if @is_reading() { @begin(:watching) }
     :resume | :skip(_) => if not @lines.is_empty() { @read(to, after) }
     :back => @go_back()
-    :zoom(_) => @zoom(to)
+    :zoom(level) => @zoom_to(zoom_at(level), to)
     :tune(tuning) => {
       @options = tuning.options()
       @view = to
@@ -235,14 +245,14 @@ pub fn Model.apply(edit self, event: Event, before: Magnifier, after: Magnifier)
 }
 
 // One event may move the view twice, if it also lets a dialog be shown. This is the first move.
-fn Model.destination_without_waiting_dialogs(self, before: Magnifier, event: Event) -> Rect {
+fn Model.without_waiting_dialogs(self, before: Magnifier, event: Event) -> Magnifier {
   var lens = copy before
   for dialog in @dialogs {
     if dialog.way_back is none { lens.dialog_closed(dialog.id) }
   }
 
   play(edit lens, event)
-  lens.destination()
+  lens
 }
 
 fn Model.begin(edit self, doing: Doing) {
@@ -536,7 +546,7 @@ fn Model.work_at_line(edit self, lens: Magnifier) {
   if @awaited_line is not none { return }
   if @reading_pane is some(pane) {
     done_in = @dialogs.last_where(dialog => dialog.id == pane.dialog)?.id
-    way_back = @way_back_at(Spot { stood: @view, dialog: pane.dialog })
+    way_back = @way_back_from_work(pane.dialog)
     @do_work(Work { way_back, item: none, done_in })
   } else if lens.reading_line() is some(number) and @lines[number] is some(line) {
     @work_at(line.rect)
@@ -547,7 +557,7 @@ fn Model.work_at(edit self, rect: Rect) {
   done_in = @dialogs.last_where(dialog => is_inside(rect, dialog.place.rect))?.id
   dialog =
     @dialogs.last_where(each => each.way_back is not none and is_inside(rect, each.place.rect))?.id
-  @do_work(Work { way_back: @way_back_at(Spot { stood: @view, dialog }), item: none, done_in })
+  @do_work(Work { way_back: @way_back_from_work(dialog), item: none, done_in })
 }
 
 // Within a burst of reports, only where the keyboard ends up counts.
@@ -557,7 +567,7 @@ fn Model.work_at_keys(edit self) {
   done_in = @dialogs.last_where(dialog => @has_keys_in(dialog.place.rect))?.id
   dialog =
     @dialogs.last_where(each => each.way_back is not none and @has_keys_in(each.place.rect))?.id
-  work = Work { way_back: @way_back_at(Spot { stood: @view, dialog }), item, done_in }
+  work = Work { way_back: @way_back_from_work(dialog), item, done_in }
   if @now < @burst_until { @work = work } else { @do_work(work) }
 }
 
@@ -585,6 +595,16 @@ fn Model.count_work(edit self, keyboard: Keyboard) {
 
     @dialogs[at].work = Work { ..work, keyboard: theirs.or_else(@dialogs[at].old_keyboard()) }
   }
+}
+
+// Work during an overview counts as done after zooming straight back.
+fn Model.way_back_from_work(self, dialog: Int?) -> WayBack {
+  var closer = copy self
+  if @view == screen and @before_overview is not none {
+    closer.zoom_to(@zoom_before_overview, @view_back_in)
+  }
+
+  closer.way_back_at(Spot { stood: closer.view, dialog })
 }
 
 fn Model.way_back_at(self, seen: Spot) -> WayBack {
@@ -818,17 +838,21 @@ fn Model.spot_for(self, seen: Spot) -> Spot {
   }
 }
 
-fn Model.zoom(edit self, to: Rect) {
+fn Model.zoom_to(edit self, zoom: Zoom, to: Rect) {
+  old_zoom = replace(edit @zoom, zoom)
   (left, here) = (@view, @spot_for(Spot { stood: @view, dialog: @was_at }))
   @view = to
   if to.width == left.width { return }
   is_out = to.width > left.width
   is_going_on = @zoomed_out_to == left and @zoomed_out_from is not none
   from = if is_going_on { @zoomed_out_from else here } else { here }
+  zoom_at_start = if is_going_on { @zoom_at_start } else { old_zoom }
   is_short_of_start = from.stood.width < to.width and @resized(from.stood) == to
   @zoomed_out_from = none
-  if to != screen and (is_out or (is_going_on and is_short_of_start)) {
+  if to != screen
+      and ((is_out and @before_overview != from) or (is_going_on and is_short_of_start)) {
     @zoomed_out_from = from
+    @zoom_at_start = zoom_at_start
     @zoomed_out_to = to
   }
 
@@ -839,6 +863,7 @@ fn Model.zoom(edit self, to: Rect) {
   if @before_overview is some(first) and not is_last(first, @spots) { @note(first) }
   @end_overview()
   @before_overview = from
+  @zoom_before_overview = zoom_at_start
   @last_before_overview = left
   @stand_in = from
 }

@@ -3,8 +3,8 @@
 import magnifier { Line, Magnifier, Options, Point, Rect, Zoom }
 import ./desk { caret_at }
 import ./office {
-  click, close_button, document, find_box, find_field, find_view, open_find, middle, point_at,
-  screen, start, start_view, view_at, way_back,
+  click, document, find_box, find_field, find_view, open_find, middle, point_at, screen, start,
+  start_view, view_at, way_back,
 }
 
 const far_point = Point(1500, 900)
@@ -161,19 +161,6 @@ test "a magnifier that begins with an overview has no place to go back or return
 
   lens.dialog_closed(1)
   expect lens.destination() == view and lens.previous_spot() is none
-}
-
-test "the place before an overview stands in for work during it" {
-  var lens = start()
-  open_find(edit lens)
-  click(edit lens, Point(900, 800))
-  place = lens.view()
-  zoom_through(edit lens, [100])
-  click(edit lens, Point(200, 900))
-  zoom_through(edit lens, [400])
-  click(edit lens, close_button)
-  lens.dialog_closed(1)
-  expect lens.destination() == place
 }
 
 test "a dialog that closes during an overview returns, and the place before can be gone back to" {

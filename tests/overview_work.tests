@@ -55,3 +55,30 @@ test "in a magnifier that begins with an overview, work there is no place to ret
   lens.dialog_closed(1)
   expect lens.destination() == view
 }
+
+test "work during an overview takes the place of work before it" {
+  var lens = start()
+  open_find(edit lens)
+  click(edit lens, Point(900, 800))
+  earlier = lens.view()
+  zoom_to(edit lens, 100)
+  click(edit lens, Point(200, 900))
+  zoom_to(edit lens, 400)
+  later = lens.view()
+  click(edit lens, close_button)
+  lens.dialog_closed(1)
+  expect lens.destination() == later and lens.previous_spot() == earlier
+}
+
+test "the earlier zoom is the one from which zooming out began" {
+  var lens = start()
+  open_find(edit lens)
+  for zoom in each<List<Zoom>>([200, 100], [100, 200, 100], [100, 300, 200, 100]) {
+    zoom_to(edit lens, zoom)
+  }
+
+  for point in [Point(900, 800), close_button] { click(edit lens, point) }
+  zoom_to(edit lens, 400)
+  lens.dialog_closed(1)
+  expect lens.destination() == view_at(828, 571)
+}
