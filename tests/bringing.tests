@@ -214,15 +214,35 @@ test "a followed pointer still pushes the view, however far it moves" {
   expect is_on_pointer_at(lens, view_at(1093, 671))
 }
 
-test "a dialog that was waiting for typing is shown once the person reaches for the mouse" {
-  var lens = start()
+// A dialog has been waiting for their typing for half a second.
+fn with_dialog_waiting(options: Options = bringing) -> Magnifier {
+  var lens = start(options)
   lens.key_pressed(:typing)
-  lens.dialog_opened(1, find_box)
-  point_at(edit lens, resting_place)
+  lens.caret_moved(caret_at(308, 200))
+  lens.dialog_opened(1, Rect(1400, 700, 320, 180))
+  _ = lens.advance(500ms)
+  lens
+}
+
+test "a dialog waits for a pause after the pointer arrives, however that then moves" {
+  var lens = with_dialog_waiting()
   lens.pointer_moved(nudged)
-  expect lens.is_dialog_waiting() and is_waiting_at(lens, start_view, start_middle)
   _ = lens.advance(16ms)
-  expect lens.following() == :dialog and lens.wanted_pointer() is none
+  expect is_waiting_at(lens, start_view, start_middle)
+  lens.pointer_moved(start_middle)
+  _ = lens.advance(1s)
+  lens.pointer_moved(Point(480, 300))
+  _ = lens.advance(999ms)
+  expect lens.destination() == start_view and lens.is_dialog_waiting()
+  _ = lens.advance(1ms)
+  expect lens.destination() == view_at(1312, 650)
+}
+
+test "with the option off, a move lets a waiting dialog in" {
+  var lens = with_dialog_waiting(Options {})
+  lens.pointer_moved(start_middle)
+  _ = lens.advance(16ms)
+  expect lens.following() == :dialog and not lens.is_dialog_waiting()
 }
 
 test "a pointer that arrives during a jump doesn't turn the view back, or shift it" {

@@ -1,8 +1,10 @@
-// Command keys, while a dialog waits.
+// Command keys and going back, while a dialog waits.
 
 import magnifier { Line, Magnifier, Point, Rect }
 import ./desk { caret_at }
-import ./office { find_box, find_field, find_view, start, start_view, view_at }
+import ./office {
+  do_wanted_scroll, find_box, find_field, find_view, page, start, start_view, view_at, wants,
+}
 
 const dialog = Rect(1500, 800, 320, 180)
 const dialog_view = view_at(1412, 750)
@@ -85,4 +87,31 @@ test "one that waited for a newer dialog is shown when a command key closes that
   lens.dialog_closed(2)
   _ = lens.advance(0s)
   expect lens.following() == :dialog and lens.destination() == dialog_view
+}
+
+// Someone who has just gone back from reading further down, while a dialog waited for that.
+fn gone_back() -> Magnifier {
+  var lens = start()
+  expect lens.start_reading([Line { rect: Rect(100, 1100, 1200, 20) }], 0, page)
+  expect wants(lens, 0, -1000)
+  do_wanted_scroll(edit lens)
+  _ = lens.advance(500ms)
+  lens.dialog_opened(1, find_box)
+  expect lens.is_dialog_waiting() and lens.go_back()
+  lens
+}
+
+test "going back starts a waiting dialog's pause again, so the wanted scroll can be made" {
+  var lens = gone_back()
+  _ = lens.advance(16ms)
+  expect lens.destination() == start_view and wants(lens, 0, 1000) and lens.is_dialog_waiting()
+  do_wanted_scroll(edit lens)
+  _ = lens.advance(1983ms)
+  expect lens.is_dialog_waiting()
+  _ = lens.advance(1ms)
+  expect lens.destination() == find_view
+
+  _ = lens.advance(500ms)
+  lens.dialog_closed(1)
+  expect lens.destination() == start_view and lens.wanted_scroll() is none
 }
