@@ -805,6 +805,11 @@ internal spec fn Magnifier.is_away_from_dialog(self, id: Int) -> Bool {
 
 spec fn Magnifier.is_busy(self) -> Bool { @is_reading() or @attention.is_typing_after(0s) }
 
+internal spec fn Magnifier.waiting_dialog(self) -> Item? {
+  (_, dialog) = try @dialogs.waiting()
+  dialog
+}
+
 internal spec fn Magnifier.is_holding_back(self, dialog: Item) -> Bool {
   @dialogs.waiting() is some((_, waiting))
     and waiting == dialog

@@ -509,6 +509,52 @@ pub fn type_on_beside_dialog(
   _ = lens.advance(pause)
 }
 
+// Going back beside a waiting dialog gives the person a whole pause at that place, with its scroll
+// still wanted. The dialog is shown when that's over.
+pub fn go_back_beside_dialog(edit lens: Magnifier, dialog: Item, pause: Interval) -> Bool {
+  proved require lens.waiting_dialog() == dialog, not lens.has_focus_in(dialog.rect)
+
+  claim result
+
+  if not lens.go_back() { return true }
+  stays_for_pause(edit lens, pause)
+}
+
+// So does reaching for the mouse with `bring_pointer` on, and the pointer's arrival after that.
+pub fn reach_beside_dialog(
+  edit lens: Magnifier,
+  dialog: Item,
+  point: Point,
+  gap: Interval,
+  pause: Interval,
+) -> Bool {
+  proved require lens.waiting_dialog() == dialog, not lens.has_focus_in(dialog.rect)
+  proved require lens.options().bring_pointer, lens.is_past_first_report()
+  proved require lens.following() != :pointer, gap < lens.options().typing_pause
+
+  claim result
+
+  lens.pointer_moved(point)
+  if lens.wanted_pointer() is some(wanted) {
+    if not stays_for_pause(edit lens, gap) { return false }
+    lens.pointer_moved(wanted)
+  } else if lens.following() != :pointer {
+    // It was only jitter, or a palm.
+    return true
+  }
+
+  stays_for_pause(edit lens, pause)
+}
+
+// Lets time pass, and returns whether a waiting dialog left all as it was for exactly the pause.
+fn stays_for_pause(edit lens: Magnifier, time: Interval) -> Bool {
+  before = (lens.destination(), lens.wanted_scroll(), lens.wanted_pointer())
+  _ = lens.advance(time)
+  if time >= lens.options().typing_pause { return lens.following() == :dialog }
+  lens.is_dialog_waiting()
+    and (lens.destination(), lens.wanted_scroll(), lens.wanted_pointer()) == before
+}
+
 // Closing a dialog that the view is still on returns exactly to the spot before it.
 pub fn open_and_close(edit lens: Magnifier, id: Int, dialog: Item, pause: Interval) -> Bool {
   proved require lens.is_at_rest(), not lens.is_open(id)
