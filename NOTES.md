@@ -1,9 +1,7 @@
 # Notes
 
 ## Open questions about the spec
-- **Should reaching for the mouse let a waiting dialog be shown?** Here it does, in the next frame, with
-  `bring_pointer` on or off, since the person has stopped typing or reading. So that dialog, and not the
-  pointer, can still take the view just as they reach.
+None.
 
 ## Rules that must always hold
 1. The view never leaves the screen, even in the middle of a glide.
@@ -49,8 +47,11 @@
 - After a tap away from the pointer, jitter is measured from the pointer's next report.
 - A dialog waits for a pause in typing or reading, unless it has the focus, since keys would then go
   somewhere that the person can't see.
-- A command key only prolongs the wait of a dialog that's already waiting for typing. One that opens
+- A command key only prolongs the wait of a dialog that's already waiting for a pause. One that opens
   after the key, or was waiting for reading or for a newer dialog to close, is shown at once.
+- Going back and reaching for the mouse start the pause for any dialog that's waiting then, even one that
+  the next frame would have shown. Starting to read, or being shown a newer dialog, ends that pause. The
+  return from an older dialog neither ends it nor starts it again.
 - Only the newest dialog is shown. If one leads to another and closes first, closing the second
   returns to the spot before both, or to the last work beside either.
 - A waiting dialog that leaves the screen is forgotten, and is new if it comes back. One that was

@@ -285,6 +285,8 @@ pub fn Magnifier.pointer_moved(edit self, point: Point) {
   at = @at_dialog()
   is_reaching = @is_pointer_to_be_brought()
   if not @attention.pointer_moved(point, @options()) { return }
+  if is_reaching { @prolong_wait() }
+  if not @options().bring_pointer { @attention.end_pause() }
   if not is_reaching {
     @camera.follow_pointer(point, at)
   } else if @camera.destination().contains(point.pixel()) {
@@ -620,6 +622,7 @@ pub fn Magnifier.go_back(edit self) -> Bool {
 
   place = @camera.go_back() else return false
   @attention.go_back_to(place, @camera.options)
+  @prolong_wait()
   true
 }
 
@@ -633,6 +636,12 @@ fn Magnifier.is_pointer_to_be_brought(self) -> Bool {
 
 fn Magnifier.item(self, rect: Rect, direction: Direction) -> Item? {
   Item { rect: try geometry.on_screen(rect, @screen()), direction }
+}
+
+// Keeps any dialog that's already waiting from cutting in on what the person has just turned to.
+fn Magnifier.prolong_wait(edit self) {
+  @dialogs.hold()
+  @attention.start_pause(@camera.options)
 }
 
 // The view then stays until the person acts, so the focus on a default button doesn't take it from

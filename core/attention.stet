@@ -66,6 +66,7 @@ pub type Attention {
   pointer_hold_left: Interval = 0s,
   // The pointer went past the jitter while it was held, so it's left wherever the hold ends.
   is_brushed: Bool = false,
+  // How long a dialog may still be kept waiting. Whatever lets one in at once ends this.
   typing_pause_left: Interval = 0s,
   pub readonly caret: Item? = none,
   pub readonly focus: Item? = none,
@@ -143,14 +144,21 @@ fn is_near(a: Point, b: Point, distance: Int) -> Bool {
 pub fn Attention.pointer_pressed(edit self, point: Point) {
   if @pointer != point { @pointer = none }
   @start_pointing()
+  @end_pause()
 }
+
+pub fn Attention.start_pause(edit self, options: Options) {
+  @typing_pause_left = options.typing_pause
+}
+
+pub fn Attention.end_pause(edit self) { @typing_pause_left = 0s }
 
 // Returns the caret, if the key calls for it. A command may have nothing to do with the caret, so
 // it only lets the view follow what the command goes on to move.
 pub fn Attention.key_pressed(edit self, key: Key, options: Options) -> Item? {
   @leave_pointer(if key == :typing { :typing } else { :commanding }, options)
   @pointer_wanted_in = none
-  @typing_pause_left = options.typing_pause
+  @start_pause(options)
   @at_last_key = @keyboard_place()
   @burst_left = 0s
   if key != :typing { return none }
@@ -163,7 +171,10 @@ fn Attention.focused_caret(self) -> Item? {
   if @focus is some(focus) and not focus.rect.overlaps(caret.rect) { none } else { caret }
 }
 
-pub fn Attention.watch(edit self, options: Options) { @leave_pointer(:watching, options) }
+pub fn Attention.watch(edit self, options: Options) {
+  @leave_pointer(:watching, options)
+  @end_pause()
+}
 
 pub fn Attention.go_back_to(edit self, place: Place, options: Options) {
   @watch(options)
@@ -178,6 +189,7 @@ pub fn Attention.scroll(edit self, viewport: Viewport, distance: Distance) {
 
 pub fn Attention.read(edit self, options: Options) {
   @leave_pointer(:reading, options)
+  @end_pause()
   @pointer_wanted_in = none
 }
 
@@ -244,9 +256,10 @@ pub fn Attention.has_time_for(self, dialog: Item, was_held: Bool) -> Bool {
   not is_busy or (@focus is some(focus) and dialog.rect.contains(focus.rect))
 }
 
-// Says whether typing keeps a dialog waiting. A command key does too, if it came while that was so.
+// Says whether a dialog is to wait for a pause. Typing holds back any, and the rest only one that
+// was already waiting.
 pub fn Attention.holds_back_dialog(self, was_held: Bool) -> Bool {
-  @typing_pause_left > 0s and (@activity == :typing or (@activity == :commanding and was_held))
+  @typing_pause_left > 0s and (@activity == :typing or was_held)
 }
 
 pub spec fn Attention.holds_back_dialog_after(self, time: Duration, was_held: Bool) -> Bool {

@@ -24,7 +24,7 @@ data Dialog {
   keyboard_before: KeyboardPlace,
   // The spot that the view left for it, or none if it's yet to be shown.
   came_from: Bookmark? = none,
-  // Typing was keeping it waiting when the last key came.
+  // It was being kept waiting when the pause last began, at a key, a reach or going back.
   was_held: Bool = false,
   // The last work outside it and every newer dialog, since it was shown.
   work: Work? = none,
@@ -193,8 +193,7 @@ pub fn Dialogs.waiting(self) -> (Int, Item)? {
 
 pub fn Dialogs.was_newest_held(self) -> Bool { @open.last() is some(newest) and newest.was_held }
 
-// Notes which dialogs typing is keeping waiting, as a key comes. One that's under a dialog that has
-// been shown is waiting for that instead.
+// Notes which dialogs are being kept waiting, as a key comes.
 pub fn Dialogs.note_held(edit self, attention: Attention) {
   claim are_same_dialogs(@open, old @open) and @waiting() == (old self).waiting()
   claim @top() == (old self).top()
@@ -202,11 +201,24 @@ pub fn Dialogs.note_held(edit self, attention: Attention) {
     @was_newest_held() == attention.holds_back_dialog((old self).was_newest_held())
   }
 
-  newest_shown = @open.find_last_where(dialog => dialog.is_shown()) else -1
+  newest_shown = @newest_shown()
   for at, edit dialog in @open {
     dialog.was_held = at > newest_shown and attention.holds_back_dialog(dialog.was_held)
   }
 }
+
+// Keeps the dialogs that are waiting now for the whole of the pause that's beginning.
+pub fn Dialogs.hold(edit self) {
+  claim are_same_dialogs(@open, old @open) and @waiting() == (old self).waiting()
+  claim @top() == (old self).top() and @was_newest_held() == (@waiting() is not none)
+
+  newest_shown = @newest_shown()
+  for at, edit dialog in @open { dialog.was_held = at > newest_shown }
+}
+
+// Returns its position, or -1. Any dialog under it is waiting for that to close, and not for a
+// pause.
+fn Dialogs.newest_shown(self) -> Int { @open.find_last_where(dialog => dialog.is_shown()) else -1 }
 
 pub fn Dialogs.stop_waiting_for(edit self, id: Int) {
   at = @open.find_where(dialog => dialog.id == id) else return

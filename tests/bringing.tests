@@ -238,6 +238,33 @@ test "a dialog waits for a pause after the pointer arrives, however that then mo
   expect lens.destination() == view_at(1312, 650)
 }
 
+test "each move of a pointer that's yet to arrive starts the pause again, also after reading" {
+  var lens = with_dialog_waiting()
+  if each(true, false) { expect lens.start_reading([line]) }
+  _ = lens.advance(500ms)
+  view = lens.destination()
+  for x in 1540..1545 {
+    lens.pointer_moved(Point(x, 900))
+    expect lens.advance(1999ms) == view and lens.is_dialog_waiting()
+  }
+
+  _ = lens.advance(1ms)
+  expect lens.following() == :dialog and lens.wanted_pointer() is none
+}
+
+test "a press after the reach lets the dialog in, and a newer one doesn't wait" {
+  var lens = with_dialog_waiting()
+  lens.pointer_moved(nudged)
+  if each(true, false) {
+    lens.pointer_pressed(start_middle)
+  } else {
+    lens.dialog_opened(2, find_box)
+  }
+
+  _ = lens.advance(0s)
+  expect lens.following() == :dialog
+}
+
 test "with the option off, a move lets a waiting dialog in" {
   var lens = with_dialog_waiting(Options {})
   lens.pointer_moved(start_middle)

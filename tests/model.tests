@@ -79,7 +79,7 @@ data Dialog {
   place: Line,
   keyboard: Keyboard,
   way_back: WayBack? = none,
-  waits_through_commands: Bool = false,
+  waits_for_pause: Bool = false,
   work: Work? = none,
   work_by_last_key: Work? = none,
 }
@@ -288,6 +288,7 @@ fn Model.move_pointer(edit self, point: Point, to: Rect) {
   is_first = not replace(edit @has_seen_pointer, true)
   if @doing == :pointing or @wanted_pointer is not none or (is_far and @now >= @held_until) {
     is_reach = @options.bring_pointer and @following != :pointer and not is_first
+    if not @options.bring_pointer { @let_dialogs_in() }
     if is_reach { @reach(point, to) } else { @point_at(point, to) }
   } else if @now < @held_until and (is_far or @is_palm_down) {
     @is_palm_down = true
@@ -296,6 +297,7 @@ fn Model.move_pointer(edit self, point: Point, to: Rect) {
 }
 
 fn Model.reach(edit self, point: Point, to: Rect) {
+  @keep_dialogs_waiting()
   if is_inside(Rect(point.x, point.y, 1, 1), @view) {
     @wanted_pointer = none
     return @point_at(point, to)
@@ -314,6 +316,7 @@ fn Model.click(edit self, point: Point, to: Rect) {
   pixel = Rect(point.x, point.y, 1, 1)
   if is_inside(pixel, screen) and not is_inside(pixel, @view) { @stop_following(:pointer) }
   if @pointer != point { @pointer = none }
+  @let_dialogs_in()
   @has_acted = true
   @point_at(point, to)
   @work_at(pixel)
@@ -326,15 +329,25 @@ fn Model.point_at(edit self, point: Point, to: Rect) {
   @turn_to(:pointer, to)
 }
 
-fn Model.is_typing_for(self, dialog: Dialog) -> Bool {
-  if @now >= @typing_until { return false }
-  @doing == :typing or (@doing == :commanding and dialog.waits_through_commands)
+fn Model.is_pausing_for(self, dialog: Dialog) -> Bool {
+  @now < @typing_until and (@doing == :typing or dialog.waits_for_pause)
+}
+
+fn Model.keep_dialogs_waiting(edit self) {
+  @typing_until = @now + @options.typing_pause
+  for at in 0..@dialogs.size {
+    @dialogs[at].waits_for_pause = @dialogs[at..].all(dialog => dialog.way_back is none)
+  }
+}
+
+fn Model.let_dialogs_in(edit self) {
+  for edit dialog in @dialogs { dialog.waits_for_pause = false }
 }
 
 fn Model.press(edit self, key: Key, to: Rect) {
   for at in 0..@dialogs.size {
     is_next = @dialogs[at..].all(dialog => dialog.way_back is none)
-    @dialogs[at].waits_through_commands = is_next and @is_typing_for(@dialogs[at])
+    @dialogs[at].waits_for_pause = is_next and @is_pausing_for(@dialogs[at])
   }
 
   @has_acted = true
@@ -403,6 +416,7 @@ fn Model.read(edit self, to: Rect, after: Magnifier) {
   if is_new_wait { @stop_following(:text) }
   @turn_to(:text, to)
   @begin(:reading)
+  @let_dialogs_in()
   @work_at_line(after)
 }
 
@@ -637,7 +651,7 @@ fn Model.open(edit self, id: Int, place: Line, to: Rect, after: Magnifier) {
 fn Model.offer_dialog(edit self, after: Magnifier) {
   if not @is_dialog_waiting() { return }
   newest = @dialogs.size - 1
-  is_busy = @is_reading() or @is_typing_for(@dialogs[newest])
+  is_busy = @is_reading() or @is_pausing_for(@dialogs[newest])
   has_focus = @keyboard.focus is some(focus) and is_inside(focus.rect, @dialogs[newest].place.rect)
   if is_busy and not has_focus { return }
 
@@ -659,6 +673,7 @@ fn Model.offer_dialog(edit self, after: Magnifier) {
 
   @shown_id = @dialogs[newest].id
   @turn_to(:dialog, after.destination())
+  @let_dialogs_in()
   @begin(:watching)
 }
 
@@ -906,6 +921,7 @@ fn Model.go_back(edit self) {
   @return_to(WayBack { spot, spots: copy earlier, seen: spot.stood })
   @begin(:watching)
   if spot.is_out_of_reach() { @gone_back_to = spot }
+  @keep_dialogs_waiting()
 }
 
 fn Model.return_to(edit self, way_back: WayBack) {

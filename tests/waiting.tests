@@ -115,3 +115,42 @@ test "going back starts a waiting dialog's pause again, so the wanted scroll can
   lens.dialog_closed(1)
   expect lens.destination() == start_view and lens.wanted_scroll() is none
 }
+
+test "after going back, a key or going back again starts the pause once more" {
+  var lens = gone_back()
+  _ = lens.advance(1999ms)
+  if each(true, false) { lens.key_pressed(each(:typing, :command)) } else { expect lens.go_back() }
+  _ = lens.advance(1999ms)
+  expect lens.is_dialog_waiting()
+  _ = lens.advance(1ms)
+  expect lens.following() == :dialog
+}
+
+test "going back doesn't prolong the wait if there's nowhere to go" {
+  var lens = correcting()
+  expect lens.go_back()
+  _ = lens.advance(1999ms)
+  expect not lens.go_back()
+  _ = lens.advance(1ms)
+  expect lens.following() == :dialog
+}
+
+test "after going back, a press, a move or the focus entering the dialog still lets it in" {
+  var lens = gone_back()
+  lens.pointer_moved(Point(900, 900))
+  _ = lens.advance(500ms)
+  match each(0..3) {
+    0 => lens.pointer_pressed(Point(400, 300))
+    1 => lens.pointer_moved(Point(400, 300))
+    else => lens.focus_moved(find_field)
+  }
+
+  _ = lens.advance(0s)
+  expect lens.following() == :dialog
+}
+
+test "a dialog that opens after going back is shown at once, though another is waiting" {
+  var lens = gone_back()
+  lens.dialog_opened(2, dialog)
+  expect lens.destination() == dialog_view
+}
