@@ -794,7 +794,7 @@ spec fn Magnifier.has_same_surroundings_as(self, before: Magnifier) -> Bool {
     }
 }
 
-spec fn Magnifier.top_dialog(self) -> Top? { @dialogs.top() }
+internal spec fn Magnifier.top_dialog(self) -> Top? { @dialogs.top() }
 spec fn Magnifier.is_on_dialog(self, top: Top) -> Bool { is_on(@camera.subject, top) }
 internal spec fn Magnifier.is_open(self, id: Int) -> Bool { @dialogs.has(id) }
 

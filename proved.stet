@@ -105,6 +105,27 @@ spec fn stands_in(caret: Item, field: Rect) -> Bool {
     }
 }
 
+// Whatever came before, once 500 ms have passed with no move of the focus, a caret that's hidden or
+// leaves the screen moves neither the view nor the place that the newest dialog returns to.
+pub fn wait_and_lose_caret(
+  edit lens: Magnifier,
+  pause: Interval,
+  gone_to: Rect?,
+) -> ProofOnly<Bool> {
+  proved require pause >= 500ms
+  proved require if gone_to is some(rect) { on_screen(rect, lens.screen()) is none }
+
+  claim result
+
+  _ = lens.advance(pause)
+  before = (lens.view(), lens.destination(), lens.previous_spot())
+  spec top = lens.top_dialog()
+  if gone_to is some(rect) { lens.caret_moved(rect) } else { lens.caret_hidden() }
+  proof_only(
+    (lens.view(), lens.destination(), lens.previous_spot()) == before and lens.top_dialog() == top
+  )
+}
+
 // Once a key has been pressed, a pointer that stays in a square as wide as the jitter never moves
 // the view or takes it, wherever the person tapped before, and whatever else happens short of a
 // click. Returns false if it did.
