@@ -40,7 +40,8 @@ None.
   that starts exactly on the item's right edge, or its bottom edge if the caret's text is vertical, is
   inside for a typing key, and belongs to any dialog that the item is in. A focus that moves still wins
   over it.
-- If what's followed is hidden or lost, the view stays where it is.
+- If what's followed is hidden or lost, the view stays where it is, and that isn't work. But if a caret was
+  preferred to a focus that moved less than 500 ms ago, with no key since, hiding it shows that focus.
 - After going back, starting or stopping reading, or a dialog, the pointer is held as after a key.
 - If a held pointer goes past the jitter, as under a palm, jitter is then measured from where it is
   when the hold ends.

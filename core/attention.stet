@@ -57,6 +57,9 @@ pub fn KeyboardPlace.or_else(self, other: KeyboardPlace) -> KeyboardPlace {
   KeyboardPlace { caret: @caret else other.caret, focus: @focus else other.focus }
 }
 
+// A caret that goes this long after the focus moved, or longer, has nothing to do with that move.
+const focus_owed_time = 500ms
+
 pub type Attention {
   pub readonly activity: Activity = :pointing,
   pub readonly pointer: Point? = none,
@@ -75,8 +78,9 @@ pub type Attention {
   // Where the keyboard belonged before the burst of reports that's under way.
   before_burst: KeyboardPlace = KeyboardPlace {},
   burst_left: Interval = 0s,
-  // The focus has moved since the last key, and the caret was preferred to it.
-  is_focus_passed_over: Bool = false,
+  // The focus has moved since the last key, and the caret was preferred to it. For this long, the
+  // focus gets the view if the caret goes.
+  focus_owed_left: Interval = 0s,
   // Where the caret and focus are expected back, after a dialog. Their return isn't a move to
   // follow, unless one of them has been somewhere else first, and may have taken the view there.
   pub readonly expected: KeyboardPlace = KeyboardPlace {},
@@ -87,7 +91,8 @@ pub type Attention {
   // The id of the dialog that the person was at when the pointer was last wanted.
   pub readonly reached_from: Int? = none,
 }
-  claim if @is_focus_passed_over { @expected == KeyboardPlace {} }
+  claim @focus_owed_left <= focus_owed_time
+  claim if @focus_owed_left > 0s { @expected == KeyboardPlace {} }
   claim if @sought is not none { @activity == :watching }
 
 pub fn Attention.new() -> Attention { Attention {} }
@@ -96,6 +101,7 @@ pub fn Attention.advance(edit self, elapsed: Interval) {
   @pointer_hold_left = count_down(@pointer_hold_left, elapsed)
   @typing_pause_left = count_down(@typing_pause_left, elapsed)
   @burst_left = count_down(@burst_left, elapsed)
+  @focus_owed_left = count_down(@focus_owed_left, elapsed)
 }
 
 // Returns whether it's a real move, which calls for the view and the pointer to meet.
@@ -199,7 +205,7 @@ fn Attention.leave_pointer(edit self, activity: Activity, options: Options) {
   @anchor = @pointer
   @pointer_hold_left = options.pointer_hold
   @is_brushed = false
-  @is_focus_passed_over = false
+  @focus_owed_left = 0s
   @expected = KeyboardPlace {}
 }
 
@@ -217,8 +223,8 @@ pub fn Attention.caret_moved(edit self, caret: Item) -> Bool {
 pub fn Attention.caret_hidden(edit self) -> Item? {
   if @caret is not none { @note_report() }
   @caret = none
-  was_passed_over = replace(edit @is_focus_passed_over, false)
-  if was_passed_over and @activity.uses_keyboard { @focus } else { none }
+  is_owed = replace(edit @focus_owed_left, 0s) > 0s
+  if is_owed and @activity.uses_keyboard { @focus } else { none }
 }
 
 // Returns what now deserves the view, if anything does.
@@ -232,9 +238,10 @@ pub fn Attention.focus_moved(edit self, focus: Item) -> Subject? {
   // A caret in the focused item says more exactly where the person is. One outside it still wins
   // while they're typing, since the focus is then on something like a list of suggestions.
   caret = @focused_caret()
-  @is_focus_passed_over = caret is not none or (@activity == :typing and @caret is not none)
+  is_passed_over = caret is not none or (@activity == :typing and @caret is not none)
+  @focus_owed_left = if is_passed_over { focus_owed_time } else { 0s }
   if caret is some(item) { return :caret(item) }
-  if @is_focus_passed_over { none } else { :focus(focus) }
+  if is_passed_over { none } else { :focus(focus) }
 }
 
 pub fn Attention.focus_lost(edit self) {

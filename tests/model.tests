@@ -139,6 +139,7 @@ pub type Model {
   burst_until: Duration = 0s,
   coming_back: Keyboard = Keyboard {},
   is_focus_owed: Bool = false,
+  focus_moved_at: Duration = 0s,
   dialogs: List<Dialog> = [],
   shown_id: Int = 0,
   work: Work? = none,
@@ -379,7 +380,11 @@ fn Model.move_caret(edit self, caret: Line?, to: Rect) {
   if has_moved and caret is not none { @coming_back = Keyboard {} }
   @keyboard.caret = caret
   if caret is none {
-    if @is_focus_owed and @is_at_keys() and @keyboard.focus is not none { @key_to(:focus, to) }
+    is_soon = @now - @focus_moved_at < 500ms
+    if @is_focus_owed and is_soon and @is_at_keys() and @keyboard.focus is not none {
+      @key_to(:focus, to)
+    }
+
     @is_focus_owed = false
     @stop_following(:caret)
   } else if @following == :caret or (has_moved and @is_at_keys()) {
@@ -390,6 +395,7 @@ fn Model.move_caret(edit self, caret: Line?, to: Rect) {
 fn Model.move_focus(edit self, focus: Line?, to: Rect, after: Magnifier) {
   is_different = focus != @keyboard.focus
   if is_different { @go_on_with_burst() }
+  if is_different { @focus_moved_at = @now }
   @keyboard.focus = focus
   if focus is none { return @stop_following(:focus) }
 
