@@ -99,6 +99,11 @@ pub type Magnifier {
     if (old self).is_past_first_report() { @is_past_first_report() }
   }
 
+  // Only a move of the focus lets a caret's going take the view there.
+  claim every pub method except [focus_moved] {
+    if @owes_focus() { (old self).owes_focus() }
+  }
+
   // Only a move makes the pointer wanted, and any change of the destination ends that.
   claim every pub method except [pointer_moved] {
     if @wanted_pointer() is not none {
@@ -139,7 +144,7 @@ pub type Magnifier {
   // Every jump leaves a way back. `advance` and `scrolled` have claims of their own, since they
   // also move the view with the text that's being read.
   claim every pub method except [advance, scrolled, go_back, dialog_closed, set_zoom, set_options] {
-    @has_way_back_to(old self) or @has_kept_up_since(old self)
+    @has_way_back_to(old self) or @has_kept_up_since(old self) or @has_drifted_since(old self)
   }
 
 // Starts in the middle of the screen. If the screen changes size, make a new Magnifier.
@@ -153,6 +158,7 @@ pub fn Magnifier.new(screen: Screen, zoom: Zoom, options: Options = Options {}) 
 pub fn Magnifier.advance(edit self, elapsed: Interval) -> Rect {
   claim result == @view()
   claim @has_way_back_to(old self) or ((old self).is_reading() and @is_reading())
+  claim if elapsed >= 500ms { not @owes_focus() }
   claim if (old self).is_reading() and @has_new_dialog_since(old self) {
     @has_focus_in_dialog() or (@reader is some(reader) and reader.is_at_end())
   }
@@ -282,19 +288,27 @@ pub fn Magnifier.pointer_moved(edit self, point: Point) {
     @is_awaiting_pointer_since(old self)
   }
 
+  // A reach for the mouse, or the pointer's arrival, starts a waiting dialog's pause again.
+  claim if (old self).waiting_dialog() is some(dialog)
+      and (old self).is_pointer_to_be_brought()
+      and (@following() == :pointer or @wanted_pointer() is not none) {
+    @has_whole_pause_for(dialog)
+  }
+
   at = @at_dialog()
   is_reaching = @is_pointer_to_be_brought()
   if not @attention.pointer_moved(point, @options()) { return }
-  if is_reaching { @prolong_wait() }
-  if not @options().bring_pointer { @attention.end_pause() }
-  if not is_reaching {
-    @camera.follow_pointer(point, at)
-  } else if @camera.destination().contains(point.pixel()) {
+  if not @camera.options.bring_pointer { @attention.end_pause() }
+  if not is_reaching { return @camera.follow_pointer(point, at) }
+
+  if @camera.destination().contains(point.pixel()) {
     @camera.follow(:pointer(point), at, is_onward: true)
   } else {
     @camera.let_go()
     @attention.want_pointer_in(@camera.destination(), at)
   }
+
+  @prolong_wait()
 }
 
 // Where the caller should put the pointer, and then report that move as usual. It's always none
@@ -312,7 +326,11 @@ pub fn Magnifier.wanted_pointer(self) -> Point? {
 pub fn Magnifier.pointer_pressed(edit self, point: Point) {
   claim @is_on_pointer(point) and @has_kept_work() and @wanted_pointer() is none
   claim if (old self).top_dialog() is some(top) {
-    @returns_to(top.id, top.area, if top.area.contains(point.pixel()) { top.spot } else { @spot() })
+    @returns_to(
+      top.id,
+      top.area,
+      if top.area.contains(point.pixel()) { top.spot } else { @work_spot() },
+    )
   }
 
   at = @at_dialog()
@@ -348,6 +366,8 @@ pub fn Magnifier.caret_moved(edit self, rect: Rect, direction: Direction = :left
   claim @attention.caret == (old self).item(rect, direction)
   claim if (old self).is_away_from_keys() { identical(@camera, old @camera) }
 
+  claim if @caret() is none and not (old self).owes_focus() { @has_same_places_as(old self) }
+
   // The view is never left on the focus by a caret that moves.
   claim if (old self).following() == :focus
       and @caret() is not none
@@ -368,6 +388,7 @@ pub fn Magnifier.caret_moved(edit self, rect: Rect, direction: Direction = :left
 pub fn Magnifier.caret_hidden(edit self) {
   claim @attention.caret is none
   claim if (old self).is_away_from_keys() { identical(@camera, old @camera) }
+  claim if not (old self).owes_focus() { @has_same_places_as(old self) }
 
   at = @at_dialog()
   if @attention.caret_hidden() is some(focus) {
@@ -407,7 +428,7 @@ pub fn Magnifier.focus_moved(edit self, rect: Rect, direction: Direction = :left
   spec left = (old self).destination()
 
   // Any jump so far began where the view was, so a dialog that's shown now keeps that way back.
-  prove if (old self).is_at_rest() and left != @screen() {
+  prove if (old self).is_at_rest() and not (old self).is_drifting() and left != @screen() {
     if @is_at_rest() { @destination() == left } else { @camera.jump_origin() == left }
   }
 
@@ -509,6 +530,9 @@ pub fn Magnifier.scrolled(edit self, pane: Pane, distance: Distance) {
   claim if @is_reading() and (old self).wanted_scroll() is none and (old self).is_settled() {
     @is_settled()
   }
+
+  // No scroll prolongs a jump.
+  claim if not (old self).is_at_rest() { @camera.jump_left() == (old @camera).jump_left() }
 
   claim if @wanted_scroll() is not none { @destination() == (old self).destination() }
   claim if (old self).before_overview() is some(place) {
@@ -706,6 +730,8 @@ internal spec fn Magnifier.is_zooming(self) -> Bool { @camera.is_zooming() }
 internal spec fn Magnifier.previous_place(self) -> Place? { @camera.previous_place() }
 internal spec fn Magnifier.newest_place(self) -> Place? { @camera.newest_place() }
 internal spec fn Magnifier.is_scrolling(self) -> Bool { @camera.is_scrolling() }
+internal spec fn Magnifier.has_scrolled_far(self) -> Bool { @camera.has_scrolled_far() }
+internal spec fn Magnifier.is_drifting(self) -> Bool { @camera.is_drifting() }
 
 internal spec fn Magnifier.is_scrolling_from(self, place: Place, time: Duration) -> Bool {
   @camera.is_scrolling_from(place, time)
@@ -753,7 +779,8 @@ internal spec fn Magnifier.has_gone_back_to(self, place: Place) -> Bool {
     and @wanted_scroll() == if place.is_in_reach() { none } else { place.scroll_back() }
 }
 
-internal spec fn Magnifier.spot(self) -> Rect { @camera.spot() }
+spec fn Magnifier.spot(self) -> Rect { @camera.spot() }
+internal spec fn Magnifier.work_spot(self) -> Rect { @camera.work_spot() }
 
 // The newest dialog has this id and place, and closing it would return to this spot.
 internal spec fn Magnifier.returns_to(self, id: Int, area: Rect, spot: Rect) -> Bool {
@@ -772,7 +799,7 @@ spec fn Magnifier.has_kept_work(self) -> Bool {
     :nothing | :dialog(_, _) | :awaited_line(_, _) => false
   }
 
-  if is_outside { top.spot == @spot() }
+  if is_outside { top.spot == @work_spot() }
 }
 
 // The caret is at the end of a field in this area, or was at the last key.
@@ -825,6 +852,23 @@ internal spec fn Magnifier.is_holding_back(self, dialog: Item) -> Bool {
     and @attention.holds_back_dialog(@dialogs.was_newest_held())
 }
 
+internal spec fn Magnifier.has_whole_pause_for(self, dialog: Item) -> Bool {
+  @waiting_dialog() == dialog
+    and @dialogs.was_newest_held()
+    and @attention.pause_left() == @options().typing_pause
+    and not @is_reading()
+}
+
+internal spec fn Magnifier.owes_focus(self) -> Bool { @attention.owes_focus() }
+
+// The view, the way back and the newest dialog's return are as they were.
+internal spec fn Magnifier.has_same_places_as(self, before: Magnifier) -> Bool {
+  @view() == before.view()
+    and @destination() == before.destination()
+    and @previous_spot() == before.previous_spot()
+    and @top_dialog() == before.top_dialog()
+}
+
 internal spec fn Magnifier.has_focus_in(self, area: Rect) -> Bool {
   @attention.focus is some(focus) and area.contains(focus.rect)
 }
@@ -858,6 +902,11 @@ spec fn Magnifier.has_kept_up_since(self, before: Magnifier) -> Bool {
     and (@following() == :pointer or (@following() == :caret and is_small))
 }
 
+// The caret or the focus has changed while text was scrolling, with no new key.
+spec fn Magnifier.has_drifted_since(self, before: Magnifier) -> Bool {
+  before.is_drifting() and (@caret() != before.caret() or @focus() != before.focus())
+}
+
 // The view follows the pointer, and is heading for this point, unless that's off the screen.
 internal spec fn Magnifier.is_on_pointer(self, point: Point) -> Bool {
   @following() == :pointer
@@ -887,6 +936,10 @@ internal spec fn Magnifier.is_awaiting_pointer_since(self, before: Magnifier) ->
 // The pointer isn't thought to be anywhere outside this area.
 internal spec fn Magnifier.has_pointer_in(self, area: Rect) -> Bool {
   if @attention.pointer is some(pointer) { area.contains(pointer.pixel()) }
+}
+
+internal spec fn Magnifier.has_pointer_at(self, rest: Point, is_held: Bool) -> Bool {
+  @attention.has_pointer_at(rest, is_held)
 }
 
 internal spec fn Magnifier.has_left_pointer_in(self, area: Rect) -> Bool {

@@ -105,11 +105,12 @@ spec fn stands_in(caret: Item, field: Rect) -> Bool {
     }
 }
 
-// Whatever came before, once 500 ms have passed with no move of the focus, a caret that's hidden or
-// leaves the screen moves neither the view nor the place that the newest dialog returns to.
+// Once 500 ms have passed, and whatever else happens short of a report of the focus, a caret that's
+// hidden or leaves the screen changes neither the view, the way back nor a dialog's return.
 pub fn wait_and_lose_caret(
   edit lens: Magnifier,
   pause: Interval,
+  calls: [Call],
   gone_to: Rect?,
 ) -> ProofOnly<Bool> {
   proved require pause >= 500ms
@@ -118,12 +119,15 @@ pub fn wait_and_lose_caret(
   claim result
 
   _ = lens.advance(pause)
-  before = (lens.view(), lens.destination(), lens.previous_spot())
-  spec top = lens.top_dialog()
+  for call in calls {
+    invariant not lens.owes_focus() and lens.screen() == (old lens).screen()
+
+    if call is not :focus(_) { make(edit lens, call) }
+  }
+
+  spec before = lens
   if gone_to is some(rect) { lens.caret_moved(rect) } else { lens.caret_hidden() }
-  proof_only(
-    (lens.view(), lens.destination(), lens.previous_spot()) == before and lens.top_dialog() == top
-  )
+  proof_only(lens.has_same_places_as(before))
 }
 
 // Once a key has been pressed, a pointer that stays in a square as wide as the jitter never moves
@@ -200,7 +204,7 @@ pub fn press_and_point(
 
   // The key has let go of the pointer, and waiting doesn't take it up again.
   prove lens.following() != :pointer and lens.wanted_pointer() is none
-  prove lens.options() == options and lens.has_left_pointer_in(rest.pixel())
+  prove lens.options() == options and lens.has_pointer_at(rest, pause < options.pointer_hold)
   before = copy lens
   lens.pointer_moved(to)
   before
@@ -253,9 +257,10 @@ fn is_only_nudged(edit lens: Magnifier, point: Point) -> Bool {
 
 // Whatever makes the view jump from a spot where it had come to rest, `go_back` returns exactly
 // there. The only moves that aren't jumps are a followed pointer's pushes, a followed caret's small
-// ones, and reading's own.
+// ones, and reading's own. A caret or a focus that moves with a scroll is part of that jump.
 pub fn jump_and_go_back(edit lens: Magnifier, call: Call) -> Bool {
   proved require lens.is_at_rest()
+  proved require if lens.is_drifting() { call is not :caret(_) | :hide_caret | :focus(_) }
 
   // These are ways back themselves, or only adjust the view of the same thing.
   proved require call is not :back | :close(_) | :zoom(_) | :options(_)
@@ -304,7 +309,7 @@ pub fn scroll_and_go_back(
     invariant lens.is_undisturbed() and lens.destination() == left
     invariant lens.screen() == (old lens).screen() and lens.options() == (old lens).options()
     invariant lens.is_scrolling_from(moved_place(left, viewport, x, y), glide)
-    invariant if 4 * x.abs() > left.width or 4 * y.abs() > left.height { not lens.is_at_rest() }
+    invariant if 4 * x.abs() > left.width or 4 * y.abs() > left.height { lens.has_scrolled_far() }
 
     if gap >= glide or distance == Distance(0, 0) { continue }
     _ = lens.advance(gap)
@@ -341,7 +346,7 @@ fn scroll_on(
     moved_place(view, viewport, total.x, total.y),
     max(lens.options().glide_time, 100ms),
   )
-  claim if total.is_far(view) { not lens.is_at_rest() }
+  claim if total.is_far(view) { lens.has_scrolled_far() }
 
   lens.scrolled(viewport.pane, distance)
 }
@@ -538,7 +543,7 @@ pub fn go_back_beside_dialog(edit lens: Magnifier, dialog: Item, pause: Interval
   claim result
 
   if not lens.go_back() { return true }
-  stays_for_pause(edit lens, pause)
+  stays_for_pause(edit lens, dialog, pause)
 }
 
 // So does reaching for the mouse with `bring_pointer` on, and the pointer's arrival after that.
@@ -557,18 +562,22 @@ pub fn reach_beside_dialog(
 
   lens.pointer_moved(point)
   if lens.wanted_pointer() is some(wanted) {
-    if not stays_for_pause(edit lens, gap) { return false }
+    if not stays_for_pause(edit lens, dialog, gap) { return false }
     lens.pointer_moved(wanted)
   } else if lens.following() != :pointer {
     // It was only jitter, or a palm.
     return true
   }
 
-  stays_for_pause(edit lens, pause)
+  stays_for_pause(edit lens, dialog, pause)
 }
 
 // Lets time pass, and returns whether a waiting dialog left all as it was for exactly the pause.
-fn stays_for_pause(edit lens: Magnifier, time: Interval) -> Bool {
+fn stays_for_pause(edit lens: Magnifier, dialog: Item, time: Interval) -> Bool {
+  proved require lens.has_whole_pause_for(dialog), not lens.has_focus_in(dialog.rect)
+
+  claim result
+
   before = (lens.destination(), lens.wanted_scroll(), lens.wanted_pointer())
   _ = lens.advance(time)
   if time >= lens.options().typing_pause { return lens.following() == :dialog }
@@ -594,12 +603,12 @@ pub fn open_and_close(edit lens: Magnifier, id: Int, dialog: Item, pause: Interv
 // work claim. Clicking the dialog shut then returns exactly here, wherever the person has pointed
 // or gone back to since.
 pub fn work_and_close(edit lens: Magnifier, id: Int, area: Rect, calls: [Call], button: Point) {
-  proved require lens.returns_to(id, area, lens.spot()), not lens.is_reading()
+  proved require lens.returns_to(id, area, lens.work_spot()), not lens.is_reading()
   proved require area.contains(button.pixel())
 
   claim lens.destination() == (old lens).destination()
 
-  spec spot = lens.spot()
+  spec spot = lens.work_spot()
   spec view = lens.destination()
   for call in calls {
     invariant lens.returns_to(id, area, spot) and not lens.is_reading()
@@ -617,6 +626,37 @@ pub fn work_and_close(edit lens: Magnifier, id: Int, area: Rect, calls: [Call], 
 
   lens.pointer_pressed(button)
   lens.dialog_closed(id)
+}
+
+// A press outside the newest dialog during an overview is work in the view that zooming straight
+// back shows. Clicking the dialog shut returns exactly there.
+pub fn work_in_overview(
+  edit lens: Magnifier,
+  zoom: Zoom,
+  id: Int,
+  area: Rect,
+  point: Point,
+  button: Point,
+) -> ProofOnly<Bool> {
+  proved require lens.top_dialog() is some(top) and top.id == id and top.area == area
+  proved require not area.contains(point.pixel()), area.contains(button.pixel())
+
+  claim result
+
+  lens.set_zoom(zoom)
+  spec is_plain_view = not lens.is_zooming() and lens.destination() != lens.screen()
+  lens.set_zoom(100)
+  lens.pointer_pressed(point)
+  spec spot = lens.work_spot()
+  prove lens.returns_to(id, area, spot)
+  lens.set_zoom(zoom)
+  view = lens.destination()
+  prove if is_plain_view { view == spot }
+  prove lens.returns_to(id, area, spot)
+  lens.pointer_pressed(button)
+  prove lens.returns_to(id, area, spot)
+  lens.dialog_closed(id)
+  proof_only(not is_plain_view or lens.destination() == view)
 }
 
 // Someone whose keys go to an item outside a dialog stays at their caret or focus when it closes.

@@ -92,7 +92,7 @@ pub type Attention {
   pub readonly reached_from: Int? = none,
 }
   claim @focus_owed_left <= focus_owed_time
-  claim if @focus_owed_left > 0s { @expected == KeyboardPlace {} }
+  claim if @focus_owed_left > 0s { @caret is not none and @expected == KeyboardPlace {} }
   claim if @sought is not none { @activity == :watching }
 
 pub fn Attention.new() -> Attention { Attention {} }
@@ -272,6 +272,18 @@ pub fn Attention.holds_back_dialog(self, was_held: Bool) -> Bool {
 pub spec fn Attention.holds_back_dialog_after(self, time: Duration, was_held: Bool) -> Bool {
   @holds_back_dialog(was_held) and @typing_pause_left > time
 }
+
+// The pointer was left here, and only a move past the jitter counts, once any hold is over.
+pub spec fn Attention.has_pointer_at(self, rest: Point, is_held: Bool) -> Bool {
+  @activity != :pointing
+    and @pointer_wanted_in is none
+    and @pointer == rest
+    and @anchor == rest
+    and (@pointer_hold_left > 0s) == is_held
+}
+
+pub spec fn Attention.pause_left(self) -> Duration { @typing_pause_left }
+pub spec fn Attention.owes_focus(self) -> Bool { @focus_owed_left > 0s }
 
 pub spec fn Attention.is_typing_after(self, time: Duration) -> Bool {
   @activity == :typing and @typing_pause_left > time

@@ -142,6 +142,10 @@ pub spec fn Camera.settles_within(self, time: Duration) -> Bool { @glide.left <=
 
 pub spec fn Camera.is_in_jump(self) -> Bool { @trail.is_in_jump() }
 
+pub spec fn Camera.jump_left(self) -> Duration { @trail.jump_left }
+
+pub spec fn Camera.is_drifting(self) -> Bool { @trail.is_drifting() }
+pub spec fn Camera.has_scrolled_far(self) -> Bool { @trail.has_scrolled_far() }
 pub spec fn Camera.is_scrolling(self) -> Bool { @trail.is_scrolling() }
 pub spec fn Camera.newest_place(self) -> Place? { @trail.spots.last() }
 
@@ -149,12 +153,12 @@ pub spec fn Camera.is_scrolling_from(self, place: Place, time: Duration) -> Bool
   @trail.is_scrolling_from(place, time)
 }
 
-// Where the jump that's under way began, if that's in reach.
+// Where the jump that's under way began, if that has left a spot that's in reach.
 pub spec fn Camera.jump_origin(self) -> Rect? {
   claim if result is some(spot) and spot != @destination() { @previous_spot() == spot }
 
   place = try @trail.jump_origin()
-  if place.is_in_reach() { @at_this_zoom(place.spot()) } else { none }
+  if @trail.unnoted is none and place.is_in_reach() { @at_this_zoom(place.spot()) } else { none }
 }
 
 pub fn Camera.advance(edit self, elapsed: Interval) {
@@ -176,16 +180,19 @@ fn Camera.origin_for(self, subject: Subject) -> Place? {
 // Glides to show a subject. With `is_onward`, that's from the destination, even during a jump.
 pub fn Camera.follow(edit self, subject: Subject, at: Int?, is_onward: Bool = false) {
   spec left = (old self).destination()
+  spec may_drift = subject is :caret(_) | :focus(_) and (old self).is_drifting()
 
   claim if not (old self).is_in_jump()
+      and not may_drift
       and @destination() != left
       and (old self).is_jump(subject, @destination()) {
     @previous_spot() == left
   }
 
   claim if (old self).is_in_jump() or not (old self).is_jump(subject, @destination()) {
-    @is_in_jump() == (old self).is_in_jump() and @jump_origin() == (old self).jump_origin()
-  } else if left != @screen {
+    @is_in_jump() == (old self).is_in_jump()
+      and if (old self).jump_origin() is some(origin) { @jump_origin() == origin }
+  } else if left != @screen and not may_drift {
     @jump_origin() == left
   }
 
@@ -217,6 +224,14 @@ pub spec fn Camera.spot(self) -> Rect {
     and if result == @screen { @destination() == @screen }
 
   @place(none).spot()
+}
+
+// Where a return to work that was done now would lead.
+pub spec fn Camera.work_spot(self) -> Rect {
+  claim @at_this_zoom(result) == @destination()
+    and if result == @screen { @destination() == @screen }
+
+  if @zoom_before_overview() is some(zoom) { @view_at(zoom) } else { @spot() }
 }
 
 // Where a return to a spot would take the view.
@@ -336,6 +351,8 @@ fn Camera.bookmark(self, at: Int?) -> Bookmark { @trail.bookmark(@place(at), @de
 // Marks the spot where the person is working. In an overview, that's where zooming straight back
 // would land, with the way back from there.
 pub fn Camera.bookmark_work(self, at: Int?) -> Bookmark {
+  claim result.spot.spot() == @work_spot()
+
   zoom = @zoom_before_overview() else return @bookmark(at)
   var closer = copy self
   closer.set_zoom(zoom, at)

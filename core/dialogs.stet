@@ -247,7 +247,7 @@ pub fn Dialogs.note_work(edit self, camera: Camera, attention: Attention) {
     if camera.subject is :awaited_line(_, _) {
       @top() == top
     } else if not is_inside {
-      @top() == Top { ..top, spot: camera.spot() }
+      @top() == Top { ..top, spot: camera.work_spot() }
     } else if camera.subject is :pointer(_) {
       @top() == top
     }

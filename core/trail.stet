@@ -10,9 +10,9 @@ internal type Trail {
   // Bookmarks share this list, since one is made for each key and each frame of reading.
   pub readonly spots: Frozen<List<Place>> = Frozen.of([]),
   // How long until what the last jump led to has been seen. No scroll prolongs this.
-  jump_left: Interval = 0s,
+  pub readonly jump_left: Interval = 0s,
   // Where the jump that's under way began, if it's part of a scroll's and so has left no spot.
-  unnoted: Place? = none,
+  pub readonly unnoted: Place? = none,
   runs: List<Run> = [],
   // A key or a press has come since the last jump, and since the scrolling began.
   has_new_input: Bool = false,
@@ -93,7 +93,21 @@ internal spec fn Trail.is_scrolling_from(self, place: Place, time: Duration) -> 
     and @runs[0].total == place.moved
     and @runs[0].left == time
     and not @runs[0].is_cut_into
-    and if @is_in_jump() { @spots.last() == place }
+    and not @has_new_input
+    and if @runs[0].is_jump {
+      @spots.last() == place
+    } else {
+      @runs[0].newer_spots == 0 and not @is_in_jump()
+    }
+}
+
+internal spec fn Trail.has_scrolled_far(self) -> Bool {
+  any run in @runs { run.is_jump }
+}
+
+// A caret or a focus that moved now might be part of a scroll's jump, or of one during that scroll.
+internal spec fn Trail.is_drifting(self) -> Bool {
+  not @has_new_input and any run in @runs { run.is_jump or run.newer_spots > 0 }
 }
 
 // Call this for each key and each press, before what it causes.
