@@ -129,7 +129,7 @@ None.
   the return from a dialog. A change of zoom or options doesn't end a wanted scroll.
 - Each pane's scrolls add up separately, and those in opposite directions cancel.
 - A long scroll's text has been seen one glide after it begins. Its one spot is the text from before it,
-  and goes behind any spots that the person has left since, even before it had gone far.
+  and goes behind any spots that the person has left since then, even before it had gone far.
 - A key or a press doesn't divide a long scroll. But if one report then scrolls by more than a quarter of
   the view, and none has for one glide, that begins a new scroll, as Page Down does in a creeping page.
 - During a scroll that's a jump, any move of the caret or the focus is part of it, unless a key or a press

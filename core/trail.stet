@@ -32,8 +32,8 @@ data Run {
   is_jump: Bool = false,
   // How many spots have been noted since it began.
   newer_spots: Size = 0,
-  // The only one is the same view part of the way through, which a caret or a focus left as it
-  // moved with the text.
+  // The only one is the same view part of the way through, and is no jump of its own. It was left
+  // before the text had been seen, or by a caret or a focus that moved with it.
   is_cut_into: Bool = false,
 }
 
@@ -132,28 +132,21 @@ internal fn Trail.drift_from(edit self, spot: Place, is_slight: Bool, options: O
   was_in_jump = @is_in_jump()
   if is_slight and @runs.any(run => was_in_jump or run.is_jump or run.newer_spots > 0) { return }
 
-  if @unnoted is not none or @runs.any(run => run.is_jump) {
-    @jump_left = jump_time(options)
-    if not was_in_jump { @unnoted = spot }
-    return
-  }
-
-  @jump_from(spot, options)
-  if was_in_jump or spot.viewport is not none { return }
-  for edit run in @runs {
-    run.is_cut_into = run.newer_spots == 1 and spot.view == run.from.view
-  }
+  @jump_left = jump_time(options)
+  if was_in_jump { return }
+  if @runs.any(run => run.is_jump) { @unnoted = spot } else { @note(spot, options, is_drift: true) }
 }
 
 // The newest spot is kept as an extra, since the view may stay on it.
-fn Trail.note(edit self, spot: Place, options: Options) {
+fn Trail.note(edit self, spot: Place, options: Options, is_drift: Bool = false) {
   claim @spots.last() == spot and @runs.size == (old @runs).size
 
   if ends_at(@spots, spot) { @pop() } else { @keep_latest(options.spots_kept) }
   @spots.edit_value(spots => spots.push(spot))
   for edit run in @runs {
+    is_same_view = run.newer_spots == 0 and spot.viewport is none and spot.view == run.from.view
+    run.is_cut_into = is_same_view and (is_drift or run.unseen_left > 0s)
     run.newer_spots = min(run.newer_spots + 1, @spots.size)
-    run.is_cut_into = false
   }
 }
 

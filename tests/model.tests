@@ -18,7 +18,7 @@ data Work { way_back: WayBack, item: Line?, done_in: Int?, keyboard: Keyboard = 
 data Spot { stood: Rect, dialog: Int?, pane: Pane? = none, across: Int = 0, down: Int = 0 }
 
 // Scrolls of one pane. `spot_left` says that the one spot since the first is from the same view,
-// and was left by a caret or a focus with no new key.
+// and was left before the text was seen, or by a caret or a focus with no new key.
 data Scrolling {
   pane: Pane,
   from: Spot,
@@ -817,10 +817,7 @@ fn Model.drift_from(edit self, spot: Spot, is_slight: Bool) {
   if is_with_long_scroll or @drifted_from is not none {
     if is_new { @drifted_from = spot }
   } else if is_new {
-    @note(spot)
-    for edit each in @scrollings {
-      each.spot_left = each.spots_since == 1 and spot.pane is none and spot.stood == each.from.stood
-    }
+    @note(spot, is_drift: true)
   }
 
   @jumping_until = @after_glide()
@@ -831,7 +828,7 @@ fn Model.end_jump(edit self) {
   @drifted_from = none
 }
 
-fn Model.note(edit self, spot: Spot) {
+fn Model.note(edit self, spot: Spot, is_drift: Bool = false) {
   if is_last(spot, @spots) {
     @count_spots(-1)
     @spots[@spots.size - 1] = spot
@@ -840,6 +837,10 @@ fn Model.note(edit self, spot: Spot) {
   }
 
   @count_spots(1)
+  for edit each in @scrollings {
+    is_only_one = each.spots_since == 1 and spot.pane is none and spot.stood == each.from.stood
+    each.spot_left = is_only_one and (is_drift or @now < each.seen_at)
+  }
 }
 
 fn Model.count_spots(edit self, change: Int) {

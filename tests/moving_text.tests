@@ -85,7 +85,7 @@ test "a click is its own jump once the view has been seen for one glide, or 100 
 
 test "the way back is the same whenever the click comes, and the scroll leaves one spot" {
   var lens = start()
-  before = each(1, 10, 33, 34, 35, 79)
+  before = each(2, 10, 33, 34, 35, 79)
   creep(edit lens, before)
   lens.pointer_pressed(Point(900, 800))
   creep(edit lens, 120 - before)
@@ -100,6 +100,16 @@ test "the way back is the same whenever the click comes, and the scroll leaves o
   }
 
   expect way_back(lens).map(spot => spot.x) == [middle.x]
+}
+
+test "a click in the first glide of a long scroll is one jump with it" {
+  var lens = start()
+  creep(edit lens, 1)
+  lens.pointer_pressed(Point(900, 800))
+  creep(edit lens, 49)
+  expect goes_back_to(edit lens, start_view, down: 100)
+  do_wanted_scroll(edit lens)
+  expect way_back(lens) == [middle]
 }
 
 test "a held key or a spinning wheel is one long scroll" {
