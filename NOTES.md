@@ -1,7 +1,15 @@
 # Notes
 
 ## Open questions about the spec
-None.
+- **Should pushing the view partway in from an overview leave a way back?** Zoom to 100, then to 150 on the
+  same place, push the view with a pointer that was followed all along, and then type, click out of sight
+  or go back, with no further step in. The last step in decided that it was no jump, and a push isn't one,
+  so the place before the overview has no spot. That's as built, but at odds with rule 9.
+- **Should a dialog that opens during an overview return to earlier work in that overview?** It returns to
+  the place before the overview, since only work after a dialog is shown counts. That's as built, but at
+  odds with rule 8.
+- **Should a smooth Page Down in a page that's already creeping leave a spot?** It doesn't, since it can't
+  be told from one long scroll. It does if one report scrolls by more than a quarter of the view.
 
 ## Rules that must always hold
 1. The view never leaves the screen, even in the middle of a glide.
@@ -9,12 +17,12 @@ None.
 3. A trembling pointer never pulls the view away from my typing.
 4. A focused item that's too large to fit is shown from the edge where I start reading it.
 5. A caret or a focus that moves by itself never takes the view while I'm pointing or reading.
-6. After a jump, I can get back to exactly where I was.
+6. After a jump, I can get back to exactly where I was, even while text is scrolling.
 7. Reading shows me all of each line, in order, and skips nothing, however the text scrolls. A line
    that's thicker than the view or its pane is read once, along its first edge: its top, or the side
    where its columns begin.
 8. Closing a dialog never loses the place where I last worked.
-9. After an overview, I can get back to exactly where I was.
+9. After an overview, I can get back to exactly where I was, even while text is scrolling.
 10. Once any wanted scroll is done, going back shows me exactly the text that I left.
 11. With `bring_pointer` on, reaching for the mouse never takes me away from what I'm looking at.
 12. The pointer is only ever wanted inside the view's destination, and never with `bring_pointer` off.

@@ -1,5 +1,8 @@
 # Reviews
 
+Since these were written, the first review's bugs 1 and 3 and questions 1 and 2 have been mended, and so
+have the second's bugs 1 and 2. The owner has decided that the rest stay as built.
+
 ## 2027-01-09, at 2d78bc3
 
 I read the code and its claims, and played sessions through a caller of my own. They covered reaching
