@@ -191,7 +191,7 @@ pub fn Camera.follow(edit self, subject: Subject, at: Int?, is_onward: Bool = fa
 
   claim if (old self).is_in_jump() or not (old self).is_jump(subject, @destination()) {
     @is_in_jump() == (old self).is_in_jump()
-      and if (old self).jump_origin() is some(origin) { @jump_origin() == origin }
+      and if (old @trail).unnoted is none { @jump_origin() == (old self).jump_origin() }
   } else if left != @screen and not may_drift {
     @jump_origin() == left
   }
