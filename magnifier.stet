@@ -221,6 +221,7 @@ pub fn Magnifier.advance(edit self, elapsed: Interval) -> Rect {
   has_arrived = @is_settled()
   @camera.advance(elapsed)
 
+  // Time alone has moved nothing, so any move from here on is a dialog's or reading's.
   prove @destination() == (old self).destination() and if (old self).is_at_rest() { @is_at_rest() }
 
   // This comes first, so that the spot to return to is one that the person has seen.

@@ -648,11 +648,9 @@ pub fn work_in_overview(
   lens.set_zoom(100)
   lens.pointer_pressed(point)
   spec spot = lens.work_spot()
-  prove lens.returns_to(id, area, spot)
   lens.set_zoom(zoom)
   view = lens.destination()
   prove if is_plain_view { view == spot }
-  prove lens.returns_to(id, area, spot)
   lens.pointer_pressed(button)
   prove lens.returns_to(id, area, spot)
   lens.dialog_closed(id)
