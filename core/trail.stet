@@ -116,8 +116,12 @@ internal fn Trail.note_input(edit self) { @has_new_input = true }
 // Notes a jump from a spot. If an earlier jump is still under way, the person never saw that spot,
 // so the two count as one.
 internal fn Trail.jump_from(edit self, spot: Place, options: Options) {
-  claim @is_in_jump() and @unnoted is none
-  claim @spots.last() == if (old self).is_in_jump() { (old self).jump_origin() } else { spot }
+  claim @is_in_jump() and @unnoted is none and @runs.size == (old @runs).size
+  claim if (old self).is_in_jump() and old @unnoted is none {
+    identical(@spots, old @spots) and identical(@runs, old @runs)
+  } else {
+    @spots.last() == (old @unnoted else spot)
+  }
 
   if not @is_in_jump() { @note(spot, options) }
   if @unnoted.take() is some(origin) { @note(origin, options) }
