@@ -473,6 +473,10 @@ pub fn Magnifier.dialog_opened(
       and not @is_reading()
   }
 
+  claim if not (old self).is_open(id) and (old self).item(rect, direction) is some(dialog) {
+    if @is_dialog_waiting() and not (old self).is_reading() { @is_holding_back(dialog) }
+  }
+
   // One that's yet to be shown is only ever where it was last reported.
   claim @dialogs.waits_only_at(id, (old self).item(rect, direction))
 

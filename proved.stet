@@ -281,6 +281,8 @@ pub fn jump_and_go_back(edit lens: Magnifier, call: Call) -> Bool {
     :nothing | :focus | :dialog => false
   }
 
+  // The call has left the way back, so going back only has to follow it.
+  prove to == spot or (is_pan and lens.following() == followed) or lens.previous_spot() == spot
   to == spot
     or (is_pan and lens.following() == followed)
     or (lens.go_back() and lens.destination() == spot)
