@@ -1,17 +1,8 @@
 # Notes
 
-## Open questions about the spec
-- **Should pushing the view partway in from an overview leave a way back?** Zoom to 100, then to 150 on the
-  same place, push the view with a pointer that was followed all along, and then type, click out of sight
-  or go back, with no further step in. The last step in decided that it was no jump, and a push isn't one,
-  so the place before the overview has no spot. That's as built, but at odds with rule 9.
-- **Should a dialog that opens during an overview return to earlier work in that overview?** It returns to
-  the place before the overview, since only work after a dialog is shown counts. That's as built, but at
-  odds with rule 8.
-- **Should a smooth Page Down in a page that's already creeping leave a spot?** It doesn't, since it can't
-  be told from one long scroll. It does if one report scrolls by more than a quarter of the view.
-
 ## Rules that must always hold
+The only exceptions are the known limits in README.md, which the owner has accepted.
+
 1. The view never leaves the screen, even in the middle of a glide.
 2. When the view is following my caret and has stopped moving, I can see the caret, with room ahead.
 3. A trembling pointer never pulls the view away from my typing.
