@@ -312,3 +312,12 @@ test "someone who reaches at a dialog is still at it" {
   lens.scrolled(list, Distance(0, -500))
   expect lens.go_back() and lens.destination() == find_view and wants(lens, 0, 500, list)
 }
+
+test "after a tap the pointer counts as followed, so reaching for the mouse takes the view" {
+  var lens = Magnifier(screen, 400, bringing)
+  point_at(edit lens, resting_place)
+  click(edit lens, Point(300, 200))
+  expect lens.view() == view_at(61, 66)
+  lens.pointer_moved(nudged)
+  expect is_on_pointer_at(lens, view_at(1133, 671))
+}

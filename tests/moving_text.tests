@@ -161,3 +161,47 @@ test "a scroll that ends the zooming in doesn't lose the place before the overvi
   lens.set_zoom(400)
   expect lens.go_back() and wants(lens, 0, 880, pane) and goes_back_to(edit lens, view_at(61, 66))
 }
+
+test "a smooth Page Down in a creeping page is part of that one scroll" {
+  var lens = start()
+  creep(edit lens, 50)
+  lens.key_pressed(:command)
+  for _ in 0..40 {
+    scroll(edit lens, 0, -22)
+    _ = lens.advance(16ms)
+  }
+
+  expect goes_back_to(edit lens, start_view, down: 980)
+}
+
+test "a Page Down that comes as one report in a creeping page is a jump of its own" {
+  var lens = start()
+  creep(edit lens, 50)
+  lens.key_pressed(:command)
+  scroll(edit lens, 0, -880)
+  expect goes_back_to(edit lens, start_view, down: 880)
+  do_wanted_scroll(edit lens)
+  expect goes_back_to(edit lens, start_view, down: 100)
+}
+
+test "a caret's far move leaves a way back, during a scroll that isn't a jump" {
+  var lens = start()
+  creep(edit lens, 1)
+  lens.key_pressed(:command)
+  lens.caret_moved(caret_at(900, 800))
+  expect lens.destination() == view_at(566, 586)
+  creep(edit lens, 5)
+  lens.caret_moved(caret_at(300, 500))
+  expect lens.destination() == view_at(228, 460) and goes_back_to(edit lens, view_at(566, 586))
+}
+
+test "the view that a caret left during a long scroll moves with the text until a press keeps it" {
+  var lens = start()
+  creep(edit lens, 50)
+  lens.caret_moved(caret_at(900, 800))
+  expect lens.destination() == view_at(566, 586)
+  scroll(edit lens, 0, -20)
+  _ = lens.advance(100ms)
+  lens.pointer_pressed(Point(1200, 300))
+  expect lens.destination() == view_at(961, 166) and goes_back_to(edit lens, view_at(228, 140))
+}

@@ -233,3 +233,11 @@ test "going all the way out again is a second overview, and the first one's plac
   expect lens.view() == view_at(1093, 571)
   expect way_back(lens) == [view_at(813, 414), view_at(61, 66), middle]
 }
+
+test "a step in that lands on the place before an overview has returned, so a push is no jump" {
+  var lens = pushed_on_the_way_in()
+  expect lens.view() == Rect(413, 189, 1280, 720) and lens.go_back()
+  _ = lens.advance(500ms)
+  lens.set_zoom(400)
+  expect lens.view() == middle
+}

@@ -3,8 +3,8 @@
 import magnifier { Magnifier, Point, Zoom }
 import ./desk { caret_at }
 import ./office {
-  click, close_button, document, find_box, find_view, middle, open_find, screen, start, start_view,
-  view_at, way_back,
+  click, close_button, document, find_box, find_view, focus_find, middle, open_find, screen, start,
+  start_view, view_at, way_back,
 }
 
 fn zoom_to(edit lens: Magnifier, zoom: Zoom) {
@@ -81,4 +81,27 @@ test "the earlier zoom is the one from which zooming out began" {
   zoom_to(edit lens, 400)
   lens.dialog_closed(1)
   expect lens.destination() == view_at(828, 571)
+}
+
+test "a dialog that opens during an overview doesn't return to earlier work in that overview" {
+  var lens = start()
+  zoom_to(edit lens, 100)
+  lens.pointer_pressed(Point(900, 800))
+  lens.caret_moved(caret_at(900, 792))
+  lens.key_pressed(:typing)
+  lens.caret_moved(caret_at(908, 792))
+  _ = lens.advance(3s)
+  lens.key_pressed(:command)
+  lens.dialog_opened(1, find_box)
+  focus_find(edit lens)
+  zoom_to(edit lens, 400)
+  expect lens.view() == find_view
+
+  lens.key_pressed(:command)
+  lens.dialog_closed(1)
+  lens.focus_moved(document)
+  lens.caret_moved(caret_at(908, 792))
+  expect lens.advance(500ms) == start_view
+  lens.key_pressed(:typing)
+  expect lens.destination() == view_at(574, 578)
 }

@@ -140,3 +140,12 @@ test "typing returns to the caret's text as it was left, wherever that has moved
   lens.key_pressed(:typing)
   expect lens.destination() == view_at(228, 460)
 }
+
+test "a spot doesn't move with its pane once that has changed size" {
+  var lens = away()
+  scroll(edit lens, 0, -10)
+  _ = lens.advance(500ms)
+  lens.scrolled(Pane { rect: Rect { ..document, height: 860 } }, Distance(0, -880))
+  _ = lens.advance(500ms)
+  expect lens.go_back() and lens.destination() == view_at(228, 150) and lens.wanted_scroll() is none
+}

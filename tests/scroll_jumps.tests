@@ -218,3 +218,14 @@ test "a magnifier that begins with an overview has no text to go back to" {
   scroll(edit lens, 0, -880)
   expect not lens.go_back()
 }
+
+test "small scrolls that are more than a glide apart leave no spot, however far they go" {
+  var lens = start()
+  for _ in 0..15 {
+    lens.key_pressed(:command)
+    scroll(edit lens, 0, -60)
+    _ = lens.advance(250ms)
+  }
+
+  expect lens.go_back() and lens.destination() == middle and wants(lens, 0, 900)
+}
