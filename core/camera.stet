@@ -5,10 +5,11 @@
 import ./framing { Gaze, Item, frame, frame_gaze, leaves_room, moved_to, shows }
 import ./geometry { Pixels, Point, Rect, Screen }
 import ./glide { Glide, Interval }
+import ./jumps { Jumps }
 import ./options { Options }
 import ./pane { Distance, Pane, Viewport }
 import ./place { Place }
-import ./trail { Bookmark, Trail }
+import ./trail { Bookmark }
 
 // The magnification in percent. At 400, the view is a sixteenth of the screen.
 pub type Zoom = Pixels where it >= 100
@@ -74,7 +75,7 @@ pub type Camera {
   pub readonly subject: Subject,
   zoom: Zoom,
   glide: Glide,
-  trail: Trail,
+  jumps: Jumps,
   // The destination before any changes of zoom, so that zooming out and in again comes back to it.
   aim: Rect,
   // A step back out, on the way in from an overview, has both of these.
@@ -103,7 +104,7 @@ pub fn Camera.new(screen: Screen, zoom: Zoom, options: Options) -> Camera {
     subject: :nothing,
     zoom,
     glide: Glide.at_rest(view),
-    trail: Trail(),
+    jumps: Jumps(),
     aim: view,
   }
 }
@@ -140,40 +141,40 @@ pub spec fn Camera.before_overview(self) -> Place? {
 
 pub spec fn Camera.settles_within(self, time: Duration) -> Bool { @glide.left <= time }
 
-pub spec fn Camera.is_in_jump(self) -> Bool { @trail.is_in_jump() }
+pub spec fn Camera.is_in_jump(self) -> Bool { @jumps.is_under_way() }
 
-pub spec fn Camera.jump_left(self) -> Duration { @trail.jump_left }
+pub spec fn Camera.jump_left(self) -> Duration { @jumps.time_left }
 
-pub spec fn Camera.is_drifting(self) -> Bool { @trail.is_drifting() }
-pub spec fn Camera.has_scrolled_far(self) -> Bool { @trail.has_scrolled_far() }
-pub spec fn Camera.is_scrolling(self) -> Bool { @trail.is_scrolling() }
-pub spec fn Camera.newest_place(self) -> Place? { @trail.spots.last() }
+pub spec fn Camera.is_drifting(self) -> Bool { @jumps.is_drifting() }
+pub spec fn Camera.has_scrolled_far(self) -> Bool { @jumps.scrolling.has_jump() }
+pub spec fn Camera.is_scrolling(self) -> Bool { @jumps.scrolling.is_under_way() }
+pub spec fn Camera.newest_place(self) -> Place? { @jumps.trail.spots.last() }
 
 pub spec fn Camera.is_scrolling_from(self, place: Place, time: Duration) -> Bool {
-  @trail.is_scrolling_from(place, time)
+  @jumps.is_scrolling_from(place, time)
 }
 
 // Where the jump that's under way began, if that has left a spot that's in reach.
 pub spec fn Camera.jump_origin(self) -> Rect? {
   claim if result is some(spot) and spot != @destination() { @previous_spot() == spot }
 
-  place = try @trail.jump_origin()
-  if @trail.unnoted is none and place.is_in_reach() { @at_this_zoom(place.spot()) } else { none }
+  place = try @jumps.origin()
+  if @jumps.held_spot is none and place.is_in_reach() { @at_this_zoom(place.spot()) } else { none }
 }
 
 pub fn Camera.advance(edit self, elapsed: Interval) {
   @glide.advance(elapsed)
-  @trail.advance(elapsed)
+  @jumps.advance(elapsed)
 }
 
 // Call this for each key and each press, before what it causes.
-pub fn Camera.note_input(edit self) { @trail.note_input() }
+pub fn Camera.note_input(edit self) { @jumps.note_input() }
 
 // Returns the spot that the view leaves to follow a subject, if it has left already. One key may
 // send it to a page and then to the caret in it, and the result shouldn't depend on that detour.
 fn Camera.origin_for(self, subject: Subject) -> Place? {
   if subject.kind() == @subject.kind() { return none }
-  spot = try @trail.jump_origin()
+  spot = try @jumps.origin()
   Place { ..spot, view: @at_this_zoom(spot.view) }
 }
 
@@ -191,7 +192,7 @@ pub fn Camera.follow(edit self, subject: Subject, at: Int?, is_onward: Bool = fa
 
   claim if (old self).is_in_jump() or not (old self).is_jump(subject, @destination()) {
     @is_in_jump() == (old self).is_in_jump()
-      and if (old @trail).unnoted is none { @jump_origin() == (old self).jump_origin() }
+      and if (old @jumps).held_spot is none { @jump_origin() == (old self).jump_origin() }
   } else if left != @screen and not may_drift {
     @jump_origin() == left
   }
@@ -201,7 +202,7 @@ pub fn Camera.follow(edit self, subject: Subject, at: Int?, is_onward: Bool = fa
   place = @place(at)
   if is_jump and place.view != @screen and subject is :caret(_) | :focus(_) {
     is_slight = subject.kind() == @subject.kind() and not is_far(to, @destination())
-    @trail.drift_from(place, is_slight, @options)
+    @jumps.jump_to_keyboard_from(place, is_slight, @options)
   } else if is_jump {
     @jump_from(place)
   }
@@ -212,7 +213,7 @@ pub fn Camera.follow(edit self, subject: Subject, at: Int?, is_onward: Bool = fa
 
 // A magnifier that began with an overview has no place before it.
 fn Camera.jump_from(edit self, place: Place) {
-  if place.view != @screen { @trail.jump_from(place, @options) }
+  if place.view != @screen { @jumps.jump_from(place, @options) }
 }
 
 // The place to note for where the view is, or is heading.
@@ -263,7 +264,7 @@ fn Camera.base_for(self, subject: Subject) -> Rect {
       centered(origin, point.pixel(), @screen)
     :caret(caret) if @subject is not :caret(_) and not origin.contains(caret.rect) => {
       // Back from a look around, the person expects their text where they left it.
-      familiar = @trail.spots.last_where(
+      familiar = @jumps.trail.spots.last_where(
         spot => spot.moved_view() is some(view) and view.contains(caret.rect)
       )
 
@@ -293,8 +294,8 @@ pub fn Camera.previous_spot(self) -> Rect? { @at_this_zoom(try @previous_place()
 // One that's out of reach is elsewhere, even if it stood where the view is. No other is during an
 // overview, so looking further back then would pass over the newer spots, and lose them.
 pub fn Camera.previous_place(self) -> Place? {
-  if @destination() == @screen and @trail.spots.last()?.is_in_reach() == true { return none }
-  @trail.spots.last_where(
+  if @destination() == @screen and @jumps.trail.spots.last()?.is_in_reach() == true { return none }
+  @jumps.trail.spots.last_where(
     place => not place.is_in_reach() or @at_this_zoom(place.spot()) != @destination()
   )
 }
@@ -302,7 +303,7 @@ pub fn Camera.previous_place(self) -> Place? {
 // Returns the place that it went back to, if there was one.
 pub fn Camera.go_back(edit self) -> Place? {
   place = try @previous_place()
-  @trail.rewind_to(place, @options)
+  @jumps.rewind_to(place, @options)
   @glide_back(place)
   place
 }
@@ -318,19 +319,19 @@ pub fn Camera.scroll(
   (here, view) = (@place(at), @destination())
   @move_places(viewport, distance)
   if is_expected or here.view == @screen or not here.moves_with(viewport) { return }
-  is_jump = @trail.count_scroll(here.after(viewport, distance), distance, view, @options)
+  is_jump = @jumps.count_scroll(here.after(viewport, distance), distance, view, @options)
   if not is_jump { return }
 
   // This ends any zooming in, so no later step will leave a spot for the place before it.
   if @overview is some(overview) and view != @screen {
-    @trail.keep_behind(overview.before, 1, @options)
+    @jumps.add_spot_behind(overview.before, 1, @options)
   }
 
   @review_zooming(view, is_jump)
 }
 
 fn Camera.move_places(edit self, viewport: Viewport, distance: Distance) {
-  @trail.scroll(viewport, distance)
+  @jumps.scroll(viewport, distance)
   if @zooming_out is some(out) {
     from = out.from.after(viewport, distance)
     @zooming_out = if from.moved.is_far(@destination()) { none } else { ZoomingOut { ..out, from } }
@@ -346,7 +347,7 @@ fn Camera.move_places(edit self, viewport: Viewport, distance: Distance) {
 }
 
 // Marks the spot that the view is at, or heading for.
-fn Camera.bookmark(self, at: Int?) -> Bookmark { @trail.bookmark(@place(at), @destination()) }
+fn Camera.bookmark(self, at: Int?) -> Bookmark { @jumps.trail.bookmark(@place(at), @destination()) }
 
 // Marks the spot where the person is working. In an overview, that's where zooming straight back
 // would land, with the way back from there.
@@ -356,7 +357,7 @@ pub fn Camera.bookmark_work(self, at: Int?) -> Bookmark {
   zoom = @zoom_before_overview() else return @bookmark(at)
   var closer = copy self
   closer.set_zoom(zoom, at)
-  closer.trail.bookmark(Place { view: closer.destination(), dialog: at }, @destination())
+  closer.jumps.trail.bookmark(Place { view: closer.destination(), dialog: at }, @destination())
 }
 
 // This is none once the person has begun zooming in.
@@ -367,14 +368,14 @@ fn Camera.zoom_before_overview(self) -> Zoom? {
 // Marks the spot that the view is about to leave for a subject.
 pub fn Camera.bookmark_before(self, subject: Subject, at: Int?) -> Bookmark {
   origin = @origin_for(subject) else return @bookmark(at)
-  @trail.bookmark(@place_for(origin), origin.view)
+  @jumps.trail.bookmark(@place_for(origin), origin.view)
 }
 
 // The view stays where it is if the bookmark is of an overview with no place before it. A place
 // that's out of reach is left for going back to find, since scrolling to it now might undo a
 // search.
 pub fn Camera.return_to(edit self, bookmark: Bookmark) {
-  @trail.restore(bookmark)
+  @jumps.restore(bookmark)
   place = bookmark.spot
   @glide_back(if place.spot() == @screen { @place(none) } else { place })
   if not place.is_in_reach() { @jump_from(place) }
@@ -455,7 +456,10 @@ pub fn Camera.set_zoom(edit self, zoom: Zoom, at: Int?) {
   if @overview is some(overview) and (is_in or from == overview.before) {
     @land(overview)
   } else if view == @screen {
-    if @overview is some(first) { @trail.keep(first.before, @options) }
+    if @overview is some(first) and not @jumps.trail.ends_at(first.before) {
+      @jumps.add_spot(first.before, @options)
+    }
+
     @overview = Overview { before: from, zoom: from_zoom, last_step: left, stand_in: from }
   }
 }
@@ -469,11 +473,16 @@ fn Camera.view_at(self, zoom: Zoom) -> Rect {
 fn Camera.land(edit self, overview: Overview) {
   require overview.stand_in.view != @screen, overview.before.view != @screen
 
-  if overview.has_left_spot { @trail.take_back() }
+  if overview.has_left_spot { @jumps.undo() }
   view = @destination()
   is_same_view = view == @at_this_zoom(overview.before.view) or view == overview.last_step
   is_elsewhere = view != @screen and (overview.before.has_moved() or not is_same_view)
-  has_left_spot = is_elsewhere and @trail.jump_anew_from(overview.before, @options)
+  has_left_spot = is_elsewhere and not @jumps.trail.ends_at(overview.before)
+  if is_elsewhere {
+    @jumps.end()
+    @jumps.jump_from(overview.before, @options)
+  }
+
   is_partway = is_closer(overview.before.view, view)
   @overview = if is_partway { Overview { ..overview, has_left_spot } } else { none }
 }
