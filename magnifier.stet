@@ -18,6 +18,7 @@ import ./core/options
 import ./core/pane { Viewport }
 import ./core/place { Place }
 import ./core/reader { Reader, nearest_line }
+import ./core/zooming
 
 pub type Pixels = geometry.Pixels
 pub type Point = geometry.Point
@@ -30,7 +31,7 @@ pub type Interval = glide.Interval
 pub type Options = options.Options
 pub type SpotCount = options.SpotCount
 pub type Speed = options.Speed
-pub type Zoom = camera.Zoom
+pub type Zoom = zooming.Zoom
 pub type Following = camera.Following
 pub type Key = attention.Key
 pub type Pane = pane.Pane

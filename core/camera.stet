@@ -2,17 +2,15 @@
 //
 // A call that may note a place takes `at`, the id of the dialog that the person is at, if any.
 
-import ./framing { Gaze, Item, frame, frame_gaze, leaves_room, moved_to, shows }
-import ./geometry { Pixels, Point, Rect, Screen }
+import ./framing { Gaze, Item, centered, frame, frame_gaze, leaves_room, shows }
+import ./geometry { Point, Rect, Screen }
 import ./glide { Glide, Interval }
 import ./jumps { Jumps }
 import ./options { Options }
-import ./pane { Distance, Pane, Viewport }
+import ./pane { Distance, Pane, Shift, Viewport }
 import ./place { Place }
 import ./trail { Bookmark }
-
-// The magnification in percent. At 400, the view is a sixteenth of the screen.
-pub type Zoom = Pixels where it >= 100
+import ./zooming { View, Zoom, Zooming }
 
 // A dialog is known by its id, since two of them often open in the very same place.
 pub type Subject =
@@ -53,22 +51,6 @@ pub spec fn is_framed(subject: Subject, view: Rect, screen: Rect, options: Optio
   }
 }
 
-// The view and the zoom from which the person began zooming out, and the view that they've reached.
-data ZoomingOut { from: Place, zoom: Zoom, reached: Rect }
-
-// This lasts until they're as close again as they were before it, or turn to something else.
-data Overview {
-  before: Place,
-  zoom: Zoom,
-  // The last view on the way out, which is the same place, even if it had to shift to fit the
-  // subject.
-  last_step: Rect,
-  // The spot to note in its place. That's the one before it, until a dialog returns to another.
-  stand_in: Place,
-  // The last step in landed elsewhere, which the next step may put right.
-  has_left_spot: Bool = false,
-}
-
 pub type Camera {
   pub readonly screen: Screen,
   pub readonly options: Options,
@@ -78,18 +60,11 @@ pub type Camera {
   jumps: Jumps,
   // The destination before any changes of zoom, so that zooming out and in again comes back to it.
   aim: Rect,
-  // A step back out, on the way in from an overview, has both of these.
-  zooming_out: ZoomingOut? = none,
-  overview: Overview? = none,
+  zooming: Zooming,
 } where glide.to.width > 0 and glide.to.height > 0 and screen.contains(glide.to)
   claim @screen.contains(Rect { ..@glide.to, x: @glide.from.x, y: @glide.from.y })
   claim is_framed(@subject, @glide.to, @screen, @options)
-
-  // What stands in for an overview is never one itself.
-  claim if @zooming_out is some(out) { out.from.view != @screen }
-  claim if @overview is some(overview) {
-    overview.stand_in.view != @screen and overview.before.view != @screen
-  }
+  claim @zooming.has_only_parts_of(@screen)
 
   // Following the same caret again doesn't move the view.
   claim if @subject is :caret(caret) {
@@ -106,6 +81,7 @@ pub fn Camera.new(screen: Screen, zoom: Zoom, options: Options) -> Camera {
     glide: Glide.at_rest(view),
     jumps: Jumps(),
     aim: view,
+    zooming: Zooming(),
   }
 }
 
@@ -116,6 +92,9 @@ pub fn Camera.view(self) -> Rect {
 }
 
 pub fn Camera.destination(self) -> Rect { @glide.to }
+
+// The destination, in the form that Zooming takes.
+fn Camera.settled_view(self) -> View { View { rect: @destination(), screen: @screen } }
 
 // Where the person is most likely looking.
 pub fn Camera.place_of_interest(self) -> Rect {
@@ -130,14 +109,8 @@ pub fn Camera.place_of_interest(self) -> Rect {
 
 pub fn Camera.is_settled(self) -> Bool { @glide.is_over() }
 
-pub spec fn Camera.is_zooming(self) -> Bool { @zooming_out is not none or @overview is not none }
-
-// The view from which the person went straight to the overview that they're in.
-pub spec fn Camera.before_overview(self) -> Place? {
-  overview = try @overview
-  is_direct = overview.last_step == overview.before.view and not overview.has_left_spot
-  if @destination() == @screen and is_direct { overview.before } else { none }
-}
+pub spec fn Camera.is_zooming(self) -> Bool { @zooming.is_under_way() }
+pub spec fn Camera.before_overview(self) -> Place? { @zooming.before_overview(@settled_view()) }
 
 pub spec fn Camera.settles_within(self, time: Duration) -> Bool { @glide.left <= time }
 
@@ -201,13 +174,13 @@ pub fn Camera.follow(edit self, subject: Subject, at: Int?, is_onward: Bool = fa
   is_jump = @is_jump(subject, to)
   place = @place(at)
   if is_jump and place.view != @screen and subject is :caret(_) | :focus(_) {
-    is_slight = subject.kind() == @subject.kind() and not is_far(to, @destination())
+    is_slight = subject.kind() == @subject.kind() and not @is_far(to)
     @jumps.jump_to_keyboard_from(place, is_slight, @options)
   } else if is_jump {
     @jump_from(place)
   }
 
-  @review_zooming(to, is_jump)
+  @zooming.follow(@destination(), View { rect: to, screen: @screen }, is_jump)
   self = Camera { ..self, subject, glide: @glide_to(to), aim: @aim_for(to) }
 }
 
@@ -217,7 +190,7 @@ fn Camera.jump_from(edit self, place: Place) {
 }
 
 // The place to note for where the view is, or is heading.
-fn Camera.place(self, at: Int?) -> Place { @place_for(Place { view: @destination(), dialog: at }) }
+fn Camera.place(self, at: Int?) -> Place { @zooming.place(@settled_view(), at) }
 
 // Where going back to that place would lead.
 pub spec fn Camera.spot(self) -> Rect {
@@ -232,27 +205,16 @@ pub spec fn Camera.work_spot(self) -> Rect {
   claim @at_this_zoom(result) == @destination()
     and if result == @screen { @destination() == @screen }
 
-  if @zoom_before_overview() is some(zoom) { @view_at(zoom) } else { @spot() }
+  if @zooming.zoom_before_overview(@settled_view()) is some(zoom) {
+    @view_at(zoom)
+  } else {
+    @spot()
+  }
 }
 
 // Where a return to a spot would take the view.
 pub spec fn Camera.view_of(self, spot: Rect) -> Rect {
   if spot == @screen { @destination() } else { @at_this_zoom(spot) }
-}
-
-// Returns the place to note for what was seen. An overview is never one, and nor is a step in from
-// it that's still on the place before.
-fn Camera.place_for(self, seen: Place) -> Place {
-  overview = @overview else return seen
-  stand_in = overview.stand_in
-  is_on_it = @at_this_zoom(stand_in.view) == seen.view and stand_in.moved == seen.moved
-  if seen.view == @screen or is_on_it { stand_in } else { seen }
-}
-
-// Ends any run of zooms that doesn't go on when a subject is followed to this view.
-fn Camera.review_zooming(edit self, to: Rect, is_jump: Bool) {
-  if @zooming_out is some(out) and @at_this_zoom(out.from.view) != to { @zooming_out = none }
-  if to != @screen and (to != @destination() or is_jump) { @overview = none }
 }
 
 // Returns the view from which to move as little as possible. For a subject that's out of sight,
@@ -277,16 +239,15 @@ fn Camera.base_for(self, subject: Subject) -> Rect {
 // Says whether a move could lose the person's place. A change of subject counts even if the view
 // stays put, since the pointer may go on to push it far away, a little at a time.
 fn Camera.is_jump(self, subject: Subject, to: Rect) -> Bool {
-  here = @destination()
   if subject.kind() != @subject.kind() { return true }
 
   // The glide that ends the wait leaves no spot, so this has to.
   if subject is :awaited_line(_, _) { return subject != @subject }
-  if subject is :caret(_) { is_far(to, here) } else { to != here }
+  if subject is :caret(_) { @is_far(to) } else { to != @destination() }
 }
 
-fn is_far(to: Rect, here: Rect) -> Bool {
-  (to.x - here.x).abs() > here.width / 4 or (to.y - here.y).abs() > here.height / 4
+fn Camera.is_far(self, to: Rect) -> Bool {
+  Shift.between(@destination(), to).is_far(@destination())
 }
 
 pub fn Camera.previous_spot(self) -> Rect? { @at_this_zoom(try @previous_place()?.spot()) }
@@ -316,34 +277,12 @@ pub fn Camera.scroll(
   at: Int?,
   is_expected: Bool,
 ) {
-  (here, view) = (@place(at), @destination())
-  @move_places(viewport, distance)
-  if is_expected or here.view == @screen or not here.moves_with(viewport) { return }
-  is_jump = @jumps.count_scroll(here.after(viewport, distance), distance, view, @options)
-  if not is_jump { return }
-
-  // This ends any zooming in, so no later step will leave a spot for the place before it.
-  if @overview is some(overview) and view != @screen {
-    @jumps.add_spot_behind(overview.before, 1, @options)
-  }
-
-  @review_zooming(view, is_jump)
-}
-
-fn Camera.move_places(edit self, viewport: Viewport, distance: Distance) {
+  (here, view) = (@place(at), @settled_view())
   @jumps.scroll(viewport, distance)
-  if @zooming_out is some(out) {
-    from = out.from.after(viewport, distance)
-    @zooming_out = if from.moved.is_far(@destination()) { none } else { ZoomingOut { ..out, from } }
-  }
-
-  if @overview is some(overview) {
-    @overview = Overview {
-      ..overview,
-      before: overview.before.after(viewport, distance),
-      stand_in: overview.stand_in.after(viewport, distance),
-    }
-  }
+  @zooming.scroll(viewport, distance, view)
+  if is_expected or here.view == @screen or not here.moves_with(viewport) { return }
+  is_jump = @jumps.count_scroll(here.after(viewport, distance), distance, view.rect, @options)
+  if is_jump { @zooming.jump_by_scrolling(view, edit @jumps, @options) }
 }
 
 // Marks the spot that the view is at, or heading for.
@@ -354,21 +293,16 @@ fn Camera.bookmark(self, at: Int?) -> Bookmark { @jumps.trail.bookmark(@place(at
 pub fn Camera.bookmark_work(self, at: Int?) -> Bookmark {
   claim result.spot.spot() == @work_spot()
 
-  zoom = @zoom_before_overview() else return @bookmark(at)
+  zoom = @zooming.zoom_before_overview(@settled_view()) else return @bookmark(at)
   var closer = copy self
   closer.set_zoom(zoom, at)
   closer.jumps.trail.bookmark(Place { view: closer.destination(), dialog: at }, @destination())
 }
 
-// This is none once the person has begun zooming in.
-fn Camera.zoom_before_overview(self) -> Zoom? {
-  if @destination() == @screen { @overview?.zoom } else { none }
-}
-
 // Marks the spot that the view is about to leave for a subject.
 pub fn Camera.bookmark_before(self, subject: Subject, at: Int?) -> Bookmark {
   origin = @origin_for(subject) else return @bookmark(at)
-  @jumps.trail.bookmark(@place_for(origin), origin.view)
+  @jumps.trail.bookmark(@zooming.place_for(origin, @settled_view()), origin.view)
 }
 
 // The view stays where it is if the bookmark is of an overview with no place before it. A place
@@ -382,13 +316,7 @@ pub fn Camera.return_to(edit self, bookmark: Bookmark) {
 }
 
 fn Camera.glide_back(edit self, place: Place) {
-  @zooming_out = none
-  @overview = if @overview is some(overview) and @destination() == @screen {
-    Overview { ..overview, stand_in: @place_for(place) }
-  } else {
-    none
-  }
-
+  @zooming.return_to(place, @settled_view())
   spot = place.spot()
   self = Camera { ..self, subject: :nothing, glide: @glide_to(@at_this_zoom(spot)), aim: spot }
 }
@@ -432,67 +360,18 @@ pub fn Camera.set_zoom(edit self, zoom: Zoom, at: Int?) {
       or @previous_place() == place
   }
 
-  left = @destination()
-  began = if @zooming_out?.reached == left { @zooming_out } else { none }
-  (from, from_zoom) = (began?.from else @place(at), began?.zoom else @zoom)
-  view = @view_at(zoom)
-  @glide = Glide.at_rest(view)
+  view = View { rect: @view_at(zoom), screen: @screen }
+  @zooming.step(@settled_view(), @zoom, view, at, edit @jumps, @options)
+  @glide = Glide.at_rest(view.rect)
   @zoom = zoom
-
-  is_in = is_closer(view, left)
-  if not is_in and not is_closer(left, view) { return }
-  is_on_way_out = if is_in {
-    began is not none and is_closer(from.view, view) and @at_this_zoom(from.view) == view
-  } else {
-    view != @screen and from != @overview?.before
-  }
-
-  @zooming_out = if is_on_way_out {
-    ZoomingOut { from, zoom: from_zoom, reached: view }
-  } else {
-    none
-  }
-
-  if @overview is some(overview) and (is_in or from == overview.before) {
-    @land(overview)
-  } else if view == @screen {
-    if @overview is some(first) and not @jumps.trail.ends_at(first.before) {
-      @jumps.add_spot(first.before, @options)
-    }
-
-    @overview = Overview { before: from, zoom: from_zoom, last_step: left, stand_in: from }
-  }
 }
 
 fn Camera.view_at(self, zoom: Zoom) -> Rect {
   @framed(@subject, centered(zoomed(@screen, zoom), @aim, @screen))
 }
 
-// However many steps it takes to zoom in from an overview, they're one jump if the last lands
-// elsewhere, and otherwise none.
-fn Camera.land(edit self, overview: Overview) {
-  require overview.stand_in.view != @screen, overview.before.view != @screen
-
-  if overview.has_left_spot { @jumps.undo() }
-  view = @destination()
-  is_same_view = view == @at_this_zoom(overview.before.view) or view == overview.last_step
-  is_elsewhere = view != @screen and (overview.before.has_moved() or not is_same_view)
-  has_left_spot = is_elsewhere and not @jumps.trail.ends_at(overview.before)
-  if is_elsewhere {
-    @jumps.end()
-    @jumps.jump_from(overview.before, @options)
-  }
-
-  is_partway = is_closer(overview.before.view, view)
-  @overview = if is_partway { Overview { ..overview, has_left_spot } } else { none }
-}
-
 spec fn is_view_like(spot: Rect, view: Rect, screen: Rect) -> Bool {
   screen.contains(spot) and spot.width == view.width and spot.height == view.height
-}
-
-fn is_closer(view: Rect, other: Rect) -> Bool {
-  view.width < other.width or view.height < other.height
 }
 
 // Keeps the aim for just as long as it leads to the view, as it always does in an overview.
@@ -540,12 +419,4 @@ fn zoomed(screen: Screen, zoom: Zoom) -> Rect {
   width = (screen.width * 100).ceil_div(zoom)
   height = (screen.height * 100).ceil_div(zoom)
   Rect { ..screen, width, height }
-}
-
-fn centered(view: Rect, on: Rect, screen: Screen) -> Rect {
-  require 0 < view.width <= screen.width, 0 < view.height <= screen.height
-
-  x = on.x + (on.width - view.width) / 2
-  y = on.y + (on.height - view.height) / 2
-  moved_to(x, y, view, screen)
 }

@@ -179,3 +179,12 @@ internal fn moved_to(x: Int, y: Int, view: Rect, screen: Screen) -> Rect {
     y: y.clamp(screen.y, screen.bottom() - view.height),
   }
 }
+
+// Moves the view's middle to that of a rectangle, or as near to it as the screen allows.
+internal fn centered(view: Rect, on: Rect, screen: Screen) -> Rect {
+  require 0 < view.width <= screen.width, 0 < view.height <= screen.height
+
+  x = on.x + (on.width - view.width) / 2
+  y = on.y + (on.height - view.height) / 2
+  moved_to(x, y, view, screen)
+}

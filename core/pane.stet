@@ -17,10 +17,14 @@ pub data Viewport { pane: Pane, area: Screen }
 const farthest = 1 << 61
 pub type Total = Int where -farthest <= it <= farthest
 
-// How far content has moved in several scrolls.
+// How far something has moved, such as content in several scrolls.
 pub data Shift { x: Total = 0, y: Total = 0 }
 
 pub fn Distance.new(x: Pixels, y: Pixels) -> Distance { Distance { x, y } }
+
+internal fn Shift.between(from: Rect, to: Rect) -> Shift {
+  Shift { x: to.x - from.x, y: to.y - from.y }
+}
 
 pub fn Shift.plus(self, distance: Distance) -> Shift {
   Shift {
