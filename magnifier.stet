@@ -64,12 +64,8 @@ pub type Magnifier {
   }
   claim if @attention.caret is some(caret) { @camera.screen.contains(caret.rect) }
   claim if @attention.focus is some(focus) { @camera.screen.contains(focus.rect) }
-  claim if @attention.pointer_wanted_in is some(view) {
-    view == @camera.destination()
-      and @camera.options.bring_pointer
-      and @camera.subject is :nothing | :dialog(_, _)
-      and @attention.activity is :pointing | :watching
-      and @attention.pointer is not none
+  claim if @camera.wants_pointer {
+    @attention.activity is :pointing | :watching and @attention.pointer is not none
   }
   claim every pub method { @camera.screen == old @camera.screen }
   claim every pub method except [caret_moved, caret_hidden] {
@@ -263,7 +259,6 @@ pub fn Magnifier.set_zoom(edit self, zoom: Zoom) {
   claim @has_zoom(zoom) and @following() == (old self).following()
 
   @camera.set_zoom(zoom, @at_dialog())
-  @attention.review_wanted_pointer(@camera.destination(), @camera.options)
 }
 
 pub fn Magnifier.options(self) -> Options { @camera.options }
@@ -272,7 +267,6 @@ pub fn Magnifier.set_options(edit self, options: Options) {
   claim @options() == options and @following() == (old self).following()
 
   @camera.set_options(options)
-  @attention.review_wanted_pointer(@camera.destination(), options)
 }
 
 pub fn Magnifier.pointer_moved(edit self, point: Point) {
@@ -299,15 +293,15 @@ pub fn Magnifier.pointer_moved(edit self, point: Point) {
 
   at = @at_dialog()
   is_reaching = @is_pointer_to_be_brought()
-  if not @attention.pointer_moved(point, @options()) { return }
+  if not @attention.pointer_moved(point, @camera.wants_pointer, @options()) { return }
   if not @camera.options.bring_pointer { @attention.end_pause() }
   if not is_reaching { return @camera.follow_pointer(point, at) }
 
   if @camera.destination().contains(point.pixel()) {
     @camera.follow(:pointer(point), at, is_onward: true)
   } else {
-    @camera.let_go()
-    @attention.want_pointer_in(@camera.destination(), at)
+    @camera.want_pointer()
+    @attention.reach_from(at)
   }
 
   @prolong_wait()
@@ -320,7 +314,8 @@ pub fn Magnifier.wanted_pointer(self) -> Point? {
     @destination().contains(point.pixel()) and @options().bring_pointer and not @is_reading()
   }
 
-  view = try @attention.pointer_wanted_in
+  if not @camera.wants_pointer { return none }
+  view = @destination()
   Point(view.x + view.width / 2, view.y + view.height / 2)
 }
 
@@ -484,7 +479,6 @@ pub fn Magnifier.dialog_opened(
   dialog = @item(rect, direction) else return @dialogs.stop_waiting_for(id)
   if @camera.subject is :dialog(followed, before) and followed == id and before != dialog {
     @camera.follow(:dialog(id, dialog), id)
-    @attention.review_wanted_pointer(@camera.destination(), @camera.options)
   }
 
   @dialogs.add(id, dialog, @attention.keyboard_before(dialog))
@@ -508,7 +502,6 @@ pub fn Magnifier.dialog_closed(edit self, id: Int) {
   way_back = @dialogs.close(id, @camera.subject, @destination(), @attention) else return
   @camera.return_to(way_back.place)
   @attention.return_from_dialog(way_back.keyboard, @camera.options)
-  @attention.review_wanted_pointer(@camera.destination(), @camera.options)
 }
 
 // Whether a dialog is waiting for a pause, which the caller may want to signal with a sound.
@@ -683,8 +676,9 @@ fn Magnifier.show_waiting_dialog(edit self) {
   claim if (old @camera).jump_origin() is some(origin) { @camera.jump_origin() == origin }
   claim identical(self, old self)
     or (@following() == :dialog and @attention.activity == :watching and @has_kept_work())
-  claim @attention.pointer_wanted_in is none
-    or @attention.pointer_wanted_in == old @attention.pointer_wanted_in
+  claim if @camera.wants_pointer {
+    old @camera.wants_pointer and @destination() == (old self).destination()
+  }
 
   (id, dialog) = @dialogs.waiting() else return
   if not @attention.has_time_for(dialog, @dialogs.was_newest_held()) { return }
@@ -692,7 +686,6 @@ fn Magnifier.show_waiting_dialog(edit self) {
   @dialogs.mark_shown(@camera.bookmark_before(:dialog(id, dialog), at), @attention.keyboard_place())
   @camera.follow(:dialog(id, dialog), at)
   @attention.watch(@camera.options)
-  @attention.review_wanted_pointer(@camera.destination(), @camera.options)
 }
 
 fn Magnifier.read_on(edit self, elapsed: Interval) {
@@ -945,7 +938,7 @@ internal spec fn Magnifier.has_pointer_in(self, area: Rect) -> Bool {
 }
 
 internal spec fn Magnifier.has_pointer_at(self, rest: Point, is_held: Bool) -> Bool {
-  @attention.has_pointer_at(rest, is_held)
+  @attention.has_pointer_at(rest, is_held) and not @camera.wants_pointer
 }
 
 internal spec fn Magnifier.has_left_pointer_in(self, area: Rect) -> Bool {

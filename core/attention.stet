@@ -86,8 +86,6 @@ pub type Attention {
   pub readonly expected: KeyboardPlace = KeyboardPlace {},
   // A place that the person went back to while it was out of reach, until it has scrolled back.
   pub readonly sought: Place? = none,
-  // The view that the pointer is to be brought to, until it gets there.
-  pub readonly pointer_wanted_in: Rect? = none,
   // The id of the dialog that the person was at when the pointer was last wanted.
   pub readonly reached_from: Int? = none,
 }
@@ -104,10 +102,11 @@ pub fn Attention.advance(edit self, elapsed: Interval) {
   @focus_owed_left = count_down(@focus_owed_left, elapsed)
 }
 
-// Returns whether it's a real move, which calls for the view and the pointer to meet.
-pub fn Attention.pointer_moved(edit self, point: Point, options: Options) -> Bool {
+// Returns whether it's a real move, which calls for the view and the pointer to meet. While the
+// pointer is wanted, every report is one.
+pub fn Attention.pointer_moved(edit self, point: Point, is_wanted: Bool, options: Options) -> Bool {
   @pointer = point
-  if @pointer_wanted_in is not none { @start_pointing() }
+  if is_wanted { @start_pointing() }
   if @activity == :pointing { return true }
 
   // A first report isn't a move.
@@ -127,19 +126,10 @@ pub fn Attention.pointer_moved(edit self, point: Point, options: Options) -> Boo
 
 fn Attention.start_pointing(edit self) {
   @sought = none
-  @pointer_wanted_in = none
   @activity = :pointing
 }
 
-pub fn Attention.want_pointer_in(edit self, view: Rect, at: Int?) {
-  @pointer_wanted_in = view
-  @reached_from = at
-}
-
-// Call this when the view's destination or the options may have changed.
-pub fn Attention.review_wanted_pointer(edit self, destination: Rect, options: Options) {
-  if @pointer_wanted_in != destination or not options.bring_pointer { @pointer_wanted_in = none }
-}
+pub fn Attention.reach_from(edit self, at: Int?) { @reached_from = at }
 
 fn is_near(a: Point, b: Point, distance: Int) -> Bool {
   (a.x - b.x).abs() <= distance and (a.y - b.y).abs() <= distance
@@ -163,7 +153,6 @@ pub fn Attention.end_pause(edit self) { @typing_pause_left = 0s }
 // it only lets the view follow what the command goes on to move.
 pub fn Attention.key_pressed(edit self, key: Key, options: Options) -> Item? {
   @leave_pointer(if key == :typing { :typing } else { :commanding }, options)
-  @pointer_wanted_in = none
   @start_pause(options)
   @at_last_key = @keyboard_place()
   @burst_left = 0s
@@ -184,7 +173,6 @@ pub fn Attention.watch(edit self, options: Options) {
 
 pub fn Attention.go_back_to(edit self, place: Place, options: Options) {
   @watch(options)
-  @pointer_wanted_in = none
   if not place.is_in_reach() { @sought = place }
 }
 
@@ -196,7 +184,6 @@ pub fn Attention.scroll(edit self, viewport: Viewport, distance: Distance) {
 pub fn Attention.read(edit self, options: Options) {
   @leave_pointer(:reading, options)
   @end_pause()
-  @pointer_wanted_in = none
 }
 
 fn Attention.leave_pointer(edit self, activity: Activity, options: Options) {
@@ -276,7 +263,6 @@ pub spec fn Attention.holds_back_dialog_after(self, time: Duration, was_held: Bo
 // The pointer was left here, and only a move past the jitter counts, once any hold is over.
 pub spec fn Attention.has_pointer_at(self, rest: Point, is_held: Bool) -> Bool {
   @activity != :pointing
-    and @pointer_wanted_in is none
     and @pointer == rest
     and @anchor == rest
     and (@pointer_hold_left > 0s) == is_held

@@ -61,10 +61,15 @@ pub type Camera {
   // The destination before any changes of zoom, so that zooming out and in again comes back to it.
   aim: Rect,
   zooming: Zooming,
+  // The pointer is to be brought to the destination. It's kept here since any move ends that.
+  pub readonly wants_pointer: Bool = false,
 } where glide.to.width > 0 and glide.to.height > 0 and screen.contains(glide.to)
   claim @screen.contains(Rect { ..@glide.to, x: @glide.from.x, y: @glide.from.y })
   claim is_framed(@subject, @glide.to, @screen, @options)
   claim @zooming.has_only_parts_of(@screen)
+  claim if @wants_pointer {
+    @options.bring_pointer and @subject is :nothing | :dialog(_, _)
+  }
 
   // Following the same caret again doesn't move the view.
   claim if @subject is :caret(caret) {
@@ -141,7 +146,10 @@ pub fn Camera.advance(edit self, elapsed: Interval) {
 }
 
 // Call this for each key and each press, before what it causes.
-pub fn Camera.note_input(edit self) { @jumps.note_input() }
+pub fn Camera.note_input(edit self) {
+  @jumps.note_input()
+  @wants_pointer = false
+}
 
 // Returns the spot that the view leaves to follow a subject, if it has left already. One key may
 // send it to a page and then to the caret in it, and the result shouldn't depend on that detour.
@@ -181,7 +189,7 @@ pub fn Camera.follow(edit self, subject: Subject, at: Int?, is_onward: Bool = fa
   }
 
   @zooming.follow(@destination(), View { rect: to, screen: @screen }, is_jump)
-  self = Camera { ..self, subject, glide: @glide_to(to), aim: @aim_for(to) }
+  @turn_to(subject, to, :glide)
 }
 
 // A magnifier that began with an overview has no place before it.
@@ -266,6 +274,7 @@ pub fn Camera.go_back(edit self) -> Place? {
   place = try @previous_place()
   @jumps.rewind_to(place, @options)
   @glide_back(place)
+  @wants_pointer = false
   place
 }
 
@@ -318,7 +327,8 @@ pub fn Camera.return_to(edit self, bookmark: Bookmark) {
 fn Camera.glide_back(edit self, place: Place) {
   @zooming.return_to(place, @settled_view())
   spot = place.spot()
-  self = Camera { ..self, subject: :nothing, glide: @glide_to(@at_this_zoom(spot)), aim: spot }
+  @turn_to(:nothing, @at_this_zoom(spot), :glide)
+  @aim = spot
 }
 
 fn Camera.at_this_zoom(self, spot: Rect) -> Rect { centered(@destination(), spot, @screen) }
@@ -337,14 +347,14 @@ pub fn Camera.follow_press(edit self, point: Point, at: Int?) {
 // Glides on to where the person expects to go next, which isn't worth a way back.
 pub fn Camera.carry_on(edit self, subject: Subject) {
   to = @framed(subject, @destination())
-  self = Camera { ..self, subject, glide: @glide_to(to), aim: @aim_for(to) }
+  @turn_to(subject, to, :glide)
 }
 
 // Keeps up with a subject that moves continuously, which a glide would lag behind. A glide that's
 // under way bends toward it, and ends on time.
 pub fn Camera.track(edit self, subject: Subject) {
   to = @framed(subject, @destination())
-  self = Camera { ..self, subject, glide: Glide { ..@glide, to }, aim: @aim_for(to) }
+  @turn_to(subject, to, :bend)
 }
 
 pub fn Camera.set_zoom(edit self, zoom: Zoom, at: Int?) {
@@ -362,7 +372,7 @@ pub fn Camera.set_zoom(edit self, zoom: Zoom, at: Int?) {
 
   view = View { rect: @view_at(zoom), screen: @screen }
   @zooming.step(@settled_view(), @zoom, view, at, edit @jumps, @options)
-  @glide = Glide.at_rest(view.rect)
+  @head_for(view.rect, :cut)
   @zoom = zoom
 }
 
@@ -381,7 +391,8 @@ fn Camera.aim_for(self, view: Rect) -> Rect {
 
 pub fn Camera.set_options(edit self, options: Options) {
   subject = @subject
-  self = Camera { ..self, options, subject: :nothing }
+  wants_pointer = @wants_pointer and options.bring_pointer
+  self = Camera { ..self, options, subject: :nothing, wants_pointer }
   @carry_on(subject)
 }
 
@@ -389,6 +400,35 @@ pub fn Camera.set_options(edit self, options: Options) {
 pub fn Camera.let_go(edit self) {
   @subject = :nothing
   @aim = @aim_for(@destination())
+}
+
+// Stops following, and wants the pointer brought to the destination.
+pub fn Camera.want_pointer(edit self) {
+  require @options.bring_pointer
+
+  @let_go()
+  @wants_pointer = true
+}
+
+// How the view gets to a new destination. With `bend`, a glide that's under way ends there on time.
+type Pace = glide | bend | cut
+
+// Follows a subject to a view. Being shown a dialog doesn't end a reach for the mouse.
+inline fn Camera.turn_to(edit self, subject: Subject, to: Rect, pace: Pace) {
+  if subject is not :nothing | :dialog(_, _) { @wants_pointer = false }
+  @aim = @aim_for(to)
+  @head_for(to, pace)
+  @subject = subject
+}
+
+// Every change of the destination is made here, and leaves the pointer wanted nowhere.
+inline fn Camera.head_for(edit self, to: Rect, pace: Pace) {
+  if @wants_pointer and to != @glide.to { @wants_pointer = false }
+  match pace {
+    :glide => @glide = @glide_to(to)
+    :bend => @glide.to = to
+    :cut => @glide = Glide.at_rest(to)
+  }
 }
 
 fn Camera.glide_to(self, to: Rect) -> Glide {
