@@ -59,6 +59,7 @@ pub type Magnifier {
   claim if @attention.activity == :reading {
     @reader is some(reader) and @camera.subject == reader.subject(@camera.screen)
   }
+  claim if @attention.activity == :reading { @dialogs.pause_left == 0s }
   claim if @reader?.viewport is some(viewport) {
     geometry.on_screen(viewport.pane.rect, @camera.screen) == viewport.area
   }
@@ -160,7 +161,7 @@ pub fn Magnifier.advance(edit self, elapsed: Interval) -> Rect {
     @has_focus_in_dialog() or (@reader is some(reader) and reader.is_at_end())
   }
 
-  claim if (old @attention).is_typing_after(elapsed) and @has_new_dialog_since(old self) {
+  claim if (old self).is_typing_after(elapsed) and @has_new_dialog_since(old self) {
     @has_focus_in_dialog()
   }
 
@@ -200,7 +201,7 @@ pub fn Magnifier.advance(edit self, elapsed: Interval) -> Rect {
   }
 
   claim if (old @dialogs).waiting() is some((id, dialog)) and not (old self).is_reading() {
-    is_held = (old @attention).holds_back_dialog_after(elapsed, (old @dialogs).was_newest_held())
+    is_held = (old self).is_holding_back(dialog) and old @dialogs.pause_left > elapsed
     if is_held and not @has_focus_in(dialog.rect) {
       @is_holding_back(dialog)
     } else {
@@ -210,6 +211,7 @@ pub fn Magnifier.advance(edit self, elapsed: Interval) -> Rect {
 
   was_in_burst = @attention.is_in_burst()
   @attention.advance(elapsed)
+  @dialogs.advance(elapsed)
   if was_in_burst and not @attention.is_in_burst() {
     @dialogs.keep_work(@attention.keyboard_place())
   }
@@ -294,7 +296,7 @@ pub fn Magnifier.pointer_moved(edit self, point: Point) {
   at = @at_dialog()
   is_reaching = @is_pointer_to_be_brought()
   if not @attention.pointer_moved(point, @camera.wants_pointer, @options()) { return }
-  if not @camera.options.bring_pointer { @attention.end_pause() }
+  if not @camera.options.bring_pointer { @dialogs.end_pause() }
   if not is_reaching { return @camera.follow_pointer(point, at) }
 
   if @camera.destination().contains(point.pixel()) {
@@ -304,7 +306,7 @@ pub fn Magnifier.pointer_moved(edit self, point: Point) {
     @attention.reach_from(at)
   }
 
-  @prolong_wait()
+  @dialogs.start_pause(:turning_away, @attention, @camera.options)
 }
 
 // Where the caller should put the pointer, and then report that move as usual. It's always none
@@ -332,6 +334,7 @@ pub fn Magnifier.pointer_pressed(edit self, point: Point) {
 
   at = @at_dialog()
   @attention.pointer_pressed(point)
+  @dialogs.end_pause()
   @camera.note_input()
   @camera.follow_press(point, at)
   @dialogs.note_work(@camera, @attention)
@@ -347,7 +350,7 @@ pub fn Magnifier.key_pressed(edit self, key: Key) {
 
   at = @at_dialog()
   @camera.note_input()
-  @dialogs.note_held(@attention)
+  @dialogs.start_pause(:key, @attention, @camera.options)
   if @attention.key_pressed(key, @options()) is some(caret) {
     @camera.follow(:caret(caret), at)
   } else if @camera.subject is :pointer(_) {
@@ -492,7 +495,9 @@ pub fn Magnifier.dialog_closed(edit self, id: Int) {
   claim not @is_open(id) and not (@camera.subject is :dialog(followed, _) and followed == id)
   claim if @wanted_scroll() is not none { @wanted_scroll() == (old self).wanted_scroll() }
   claim if (old self).is_away_from_dialog(id) {
-    identical(@camera, old @camera) and identical(@attention, old @attention)
+    identical(@camera, old @camera)
+      and identical(@attention, old @attention)
+      and @dialogs.pause_left == old @dialogs.pause_left
   }
 
   claim if (old self).top_dialog() is some(top) and top.id == id and (old self).is_on_dialog(top) {
@@ -606,6 +611,7 @@ pub fn Magnifier.resume_reading(edit self) -> Bool {
   subject = @reader?.subject(@screen()) else return false
   @camera.follow(subject, @at_dialog())
   @attention.read(@camera.options)
+  @dialogs.end_pause()
   @dialogs.note_work(@camera, @attention)
   true
 }
@@ -645,7 +651,7 @@ pub fn Magnifier.go_back(edit self) -> Bool {
 
   place = @camera.go_back() else return false
   @attention.go_back_to(place, @camera.options)
-  @prolong_wait()
+  @dialogs.start_pause(:turning_away, @attention, @camera.options)
   true
 }
 
@@ -659,12 +665,6 @@ fn Magnifier.is_pointer_to_be_brought(self) -> Bool {
 
 fn Magnifier.item(self, rect: Rect, direction: Direction) -> Item? {
   Item { rect: try geometry.on_screen(rect, @screen()), direction }
-}
-
-// Keeps any dialog that's already waiting from cutting in on what the person has just turned to.
-fn Magnifier.prolong_wait(edit self) {
-  @dialogs.hold()
-  @attention.start_pause(@camera.options)
 }
 
 // The view then stays until the person acts, so the focus on a default button doesn't take it from
@@ -681,7 +681,7 @@ fn Magnifier.show_waiting_dialog(edit self) {
   }
 
   (id, dialog) = @dialogs.waiting() else return
-  if not @attention.has_time_for(dialog, @dialogs.was_newest_held()) { return }
+  if not @dialogs.may_show(dialog, @attention) { return }
   at = @at_dialog()
   @dialogs.mark_shown(@camera.bookmark_before(:dialog(id, dialog), at), @attention.keyboard_place())
   @camera.follow(:dialog(id, dialog), at)
@@ -838,7 +838,11 @@ internal spec fn Magnifier.is_away_from_dialog(self, id: Int) -> Bool {
   }
 }
 
-spec fn Magnifier.is_busy(self) -> Bool { @is_reading() or @attention.is_typing_after(0s) }
+spec fn Magnifier.is_busy(self) -> Bool { @is_reading() or @is_typing_after(0s) }
+
+spec fn Magnifier.is_typing_after(self, time: Duration) -> Bool {
+  @attention.activity == :typing and @dialogs.pause_left > time
+}
 
 internal spec fn Magnifier.waiting_dialog(self) -> Item? {
   (_, dialog) = try @dialogs.waiting()
@@ -848,13 +852,13 @@ internal spec fn Magnifier.waiting_dialog(self) -> Item? {
 internal spec fn Magnifier.is_holding_back(self, dialog: Item) -> Bool {
   @dialogs.waiting() is some((_, waiting))
     and waiting == dialog
-    and @attention.holds_back_dialog(@dialogs.was_newest_held())
+    and @dialogs.holds_back_newest(@attention)
 }
 
 internal spec fn Magnifier.has_whole_pause_for(self, dialog: Item) -> Bool {
   @waiting_dialog() == dialog
     and @dialogs.was_newest_held()
-    and @attention.pause_left() == @options().typing_pause
+    and @dialogs.pause_left == @options().typing_pause
     and not @is_reading()
 }
 

@@ -69,8 +69,6 @@ pub type Attention {
   pointer_hold_left: Interval = 0s,
   // The pointer went past the jitter while it was held, so it's left wherever the hold ends.
   is_brushed: Bool = false,
-  // How long a dialog may still be kept waiting. Whatever lets one in at once ends this.
-  typing_pause_left: Interval = 0s,
   pub readonly caret: Item? = none,
   pub readonly focus: Item? = none,
   // Where the last key went, before it moved anything.
@@ -97,7 +95,6 @@ pub fn Attention.new() -> Attention { Attention {} }
 
 pub fn Attention.advance(edit self, elapsed: Interval) {
   @pointer_hold_left = count_down(@pointer_hold_left, elapsed)
-  @typing_pause_left = count_down(@typing_pause_left, elapsed)
   @burst_left = count_down(@burst_left, elapsed)
   @focus_owed_left = count_down(@focus_owed_left, elapsed)
 }
@@ -140,20 +137,12 @@ fn is_near(a: Point, b: Point, distance: Int) -> Bool {
 pub fn Attention.pointer_pressed(edit self, point: Point) {
   if @pointer != point { @pointer = none }
   @start_pointing()
-  @end_pause()
 }
-
-pub fn Attention.start_pause(edit self, options: Options) {
-  @typing_pause_left = options.typing_pause
-}
-
-pub fn Attention.end_pause(edit self) { @typing_pause_left = 0s }
 
 // Returns the caret, if the key calls for it. A command may have nothing to do with the caret, so
 // it only lets the view follow what the command goes on to move.
 pub fn Attention.key_pressed(edit self, key: Key, options: Options) -> Item? {
   @leave_pointer(if key == :typing { :typing } else { :commanding }, options)
-  @start_pause(options)
   @at_last_key = @keyboard_place()
   @burst_left = 0s
   if key != :typing { return none }
@@ -166,10 +155,7 @@ fn Attention.focused_caret(self) -> Item? {
   if @focus is some(focus) and not focus.rect.overlaps(caret.rect) { none } else { caret }
 }
 
-pub fn Attention.watch(edit self, options: Options) {
-  @leave_pointer(:watching, options)
-  @end_pause()
-}
+pub fn Attention.watch(edit self, options: Options) { @leave_pointer(:watching, options) }
 
 pub fn Attention.go_back_to(edit self, place: Place, options: Options) {
   @watch(options)
@@ -181,10 +167,7 @@ pub fn Attention.scroll(edit self, viewport: Viewport, distance: Distance) {
   @sought = if place.has_moved() { place } else { none }
 }
 
-pub fn Attention.read(edit self, options: Options) {
-  @leave_pointer(:reading, options)
-  @end_pause()
-}
+pub fn Attention.read(edit self, options: Options) { @leave_pointer(:reading, options) }
 
 fn Attention.leave_pointer(edit self, activity: Activity, options: Options) {
   @sought = none
@@ -243,23 +226,6 @@ fn Attention.note_report(edit self) {
   @burst_left = burst_gap
 }
 
-// Says whether a dialog may take the view now. It doesn't interrupt, unless the keys are going to
-// it.
-pub fn Attention.has_time_for(self, dialog: Item, was_held: Bool) -> Bool {
-  is_busy = @activity == :reading or @holds_back_dialog(was_held)
-  not is_busy or (@focus is some(focus) and dialog.rect.contains(focus.rect))
-}
-
-// Says whether a dialog is to wait for a pause. Typing holds back any, and the rest only one that
-// was already waiting.
-pub fn Attention.holds_back_dialog(self, was_held: Bool) -> Bool {
-  @typing_pause_left > 0s and (@activity == :typing or was_held)
-}
-
-pub spec fn Attention.holds_back_dialog_after(self, time: Duration, was_held: Bool) -> Bool {
-  @holds_back_dialog(was_held) and @typing_pause_left > time
-}
-
 // The pointer was left here, and only a move past the jitter counts, once any hold is over.
 pub spec fn Attention.has_pointer_at(self, rest: Point, is_held: Bool) -> Bool {
   @activity != :pointing
@@ -268,12 +234,7 @@ pub spec fn Attention.has_pointer_at(self, rest: Point, is_held: Bool) -> Bool {
     and (@pointer_hold_left > 0s) == is_held
 }
 
-pub spec fn Attention.pause_left(self) -> Duration { @typing_pause_left }
 pub spec fn Attention.owes_focus(self) -> Bool { @focus_owed_left > 0s }
-
-pub spec fn Attention.is_typing_after(self, time: Duration) -> Bool {
-  @activity == :typing and @typing_pause_left > time
-}
 
 // Says whether the person last pressed a key, and the focus is outside an area.
 pub fn Attention.has_keys_outside(self, area: Rect) -> Bool {

@@ -1,9 +1,12 @@
-// The dialogs that are open, oldest first, and where the person belongs when each closes.
+// The dialogs that are open, oldest first: when each may be shown, and where the person belongs
+// when it closes.
 
 import ./attention { Attention, KeyboardPlace }
 import ./camera { Camera, Subject }
 import ./framing { Item }
 import ./geometry { Rect }
+import ./glide { Interval, count_down }
+import ./options { Options }
 import ./pane { Distance, Viewport }
 import ./trail { Bookmark }
 
@@ -33,6 +36,11 @@ data Dialog {
 }
 
 fn Dialog.is_shown(self) -> Bool { @came_from is not none }
+
+// During a pause, typing holds back any dialog. Otherwise it's only one that was already waiting.
+fn Dialog.is_held_back(self, pause_left: Interval, attention: Attention) -> Bool {
+  pause_left > 0s and (attention.activity == :typing or @was_held)
+}
 
 // Where the keyboard is expected once it closes.
 fn Dialog.old_keyboard(self) -> KeyboardPlace { @work?.keyboard else @keyboard_before }
@@ -85,6 +93,8 @@ pub type Dialogs {
   open: List<Dialog> = [],
   // The latest work, for as long as the reports that it causes may still be coming.
   ongoing: Work? = none,
+  // How much is left of the *pause*, for which a dialog that's yet to be shown may be held back.
+  pub readonly pause_left: Interval = 0s,
 }
   claim every later, dialog in @open {
     every earlier in 0..later { @open[earlier].id != dialog.id }
@@ -191,29 +201,50 @@ pub fn Dialogs.waiting(self) -> (Int, Item)? {
   if newest.is_shown() { none } else { (newest.id, newest.item) }
 }
 
-pub fn Dialogs.was_newest_held(self) -> Bool { @open.last() is some(newest) and newest.was_held }
-
-// Notes which dialogs are being kept waiting, as a key comes.
-pub fn Dialogs.note_held(edit self, attention: Attention) {
-  claim are_same_dialogs(@open, old @open) and @waiting() == (old self).waiting()
-  claim @top() == (old self).top()
-  claim if @waiting() is not none {
-    @was_newest_held() == attention.holds_back_dialog((old self).was_newest_held())
-  }
-
-  newest_shown = @newest_shown()
-  for at, edit dialog in @open {
-    dialog.was_held = at > newest_shown and attention.holds_back_dialog(dialog.was_held)
-  }
+pub spec fn Dialogs.was_newest_held(self) -> Bool {
+  @open.last() is some(newest) and newest.was_held
 }
 
-// Keeps the dialogs that are waiting now for the whole of the pause that's beginning.
-pub fn Dialogs.hold(edit self) {
-  claim are_same_dialogs(@open, old @open) and @waiting() == (old self).waiting()
-  claim @top() == (old self).top() and @was_newest_held() == (@waiting() is not none)
+// Says whether the waiting dialog may take the view now. It doesn't interrupt reading or a pause,
+// unless the keys are going to it.
+pub fn Dialogs.may_show(self, waiting: Item, attention: Attention) -> Bool {
+  is_busy = attention.activity == :reading or @holds_back_newest(attention)
+  not is_busy or (attention.focus is some(focus) and waiting.rect.contains(focus.rect))
+}
 
-  newest_shown = @newest_shown()
-  for at, edit dialog in @open { dialog.was_held = at > newest_shown }
+pub fn Dialogs.holds_back_newest(self, attention: Attention) -> Bool {
+  @open.last() is some(newest) and newest.is_held_back(@pause_left, attention)
+}
+
+// What starts the pause again.
+pub type Delay =
+  // This only keeps waiting those dialogs that the last pause was still holding back.
+  | key
+  // Going back, or reaching for the mouse. This keeps any that are waiting, whatever for.
+  | turning_away
+
+// Starts a whole pause. For a key, call this before the attention has taken it.
+pub fn Dialogs.start_pause(edit self, cause: Delay, attention: Attention, options: Options) {
+  claim are_same_dialogs(@open, old @open) and @waiting() == (old self).waiting()
+  claim @top() == (old self).top() and @pause_left == options.typing_pause
+  claim @was_newest_held()
+    == (@waiting() is not none
+      and (cause == :turning_away or (old self).holds_back_newest(attention)))
+
+  (newest_shown, pause_left) = (@newest_shown(), @pause_left)
+  for at, edit dialog in @open {
+    dialog.was_held =
+      at > newest_shown and (cause == :turning_away or dialog.is_held_back(pause_left, attention))
+  }
+
+  @pause_left = options.typing_pause
+}
+
+// A press, a move with `bring_pointer` off, reading and being shown a dialog all end it.
+pub fn Dialogs.end_pause(edit self) { @pause_left = 0s }
+
+pub fn Dialogs.advance(edit self, elapsed: Interval) {
+  @pause_left = count_down(@pause_left, elapsed)
 }
 
 // Returns its position, or -1. Any dialog under it is waiting for that to close, and not for a
@@ -231,6 +262,7 @@ pub fn Dialogs.mark_shown(edit self, take came_from: Bookmark, keyboard: Keyboar
   }
 
   @end_work(keyboard)
+  @end_pause()
   edit newest = @open.last() else return
   newest.came_from = came_from
   newest.work = none
