@@ -18,6 +18,7 @@ import ./core/options
 import ./core/pane { Viewport }
 import ./core/place { Place }
 import ./core/reader { Reader, nearest_line }
+import ./core/work { Move, follow_work }
 import ./core/zooming
 
 pub type Pixels = geometry.Pixels
@@ -225,8 +226,7 @@ pub fn Magnifier.advance(edit self, elapsed: Interval) -> Rect {
 
   // This comes first, so that the spot to return to is one that the person has seen.
   @show_waiting_dialog()
-  if has_arrived and @is_reading() { @read_on(elapsed) }
-  if @is_reading() { @dialogs.note_work(@camera, @attention) }
+  if @is_reading() { @read_on(elapsed, has_arrived) }
   @view()
 }
 
@@ -300,7 +300,7 @@ pub fn Magnifier.pointer_moved(edit self, point: Point) {
   if not is_reaching { return @camera.follow_pointer(point, at) }
 
   if @camera.destination().contains(point.pixel()) {
-    @camera.follow(:pointer(point), at, is_onward: true)
+    @camera.meet_pointer(point, at)
   } else {
     @camera.want_pointer()
     @attention.reach_from(at)
@@ -336,8 +336,7 @@ pub fn Magnifier.pointer_pressed(edit self, point: Point) {
   @attention.pointer_pressed(point)
   @dialogs.end_pause()
   @camera.note_input()
-  @camera.follow_press(point, at)
-  @dialogs.note_work(@camera, @attention)
+  follow_work(:to_press(point, at), edit @camera, edit @dialogs, @attention)
 }
 
 // Report a key before what it causes. Leave out the magnifier's own shortcuts, and modifiers that
@@ -352,12 +351,13 @@ pub fn Magnifier.key_pressed(edit self, key: Key) {
   @camera.note_input()
   @dialogs.start_pause(:key, @attention, @camera.options)
   if @attention.key_pressed(key, @options()) is some(caret) {
-    @camera.follow(:caret(caret), at)
+    follow_work(:to(:caret(caret), at), edit @camera, edit @dialogs, @attention)
+  } else if @camera.subject is :caret(_) | :focus(_) {
+    follow_work(:stay, edit @camera, edit @dialogs, @attention)
   } else if @camera.subject is :pointer(_) {
     @camera.let_go()
   }
 
-  if @following() is :caret | :focus { @dialogs.note_work(@camera, @attention) }
   @dialogs.key_pressed(@attention.keyboard_place())
 }
 
@@ -379,8 +379,7 @@ pub fn Magnifier.caret_moved(edit self, rect: Rect, direction: Direction = :left
   at = @at_dialog()
   deserves_view = @attention.caret_moved(caret)
   if deserves_view or @camera.subject is :caret(_) {
-    @camera.follow(:caret(caret), at)
-    @dialogs.note_work(@camera, @attention)
+    follow_work(:to(:caret(caret), at), edit @camera, edit @dialogs, @attention)
   }
 }
 
@@ -392,8 +391,7 @@ pub fn Magnifier.caret_hidden(edit self) {
 
   at = @at_dialog()
   if @attention.caret_hidden() is some(focus) {
-    @camera.follow(:focus(focus), at)
-    @dialogs.note_work(@camera, @attention)
+    follow_work(:to(:focus(focus), at), edit @camera, edit @dialogs, @attention)
   } else if @camera.subject is :caret(_) {
     @camera.let_go()
   }
@@ -419,8 +417,7 @@ pub fn Magnifier.focus_moved(edit self, rect: Rect, direction: Direction = :left
   focus = @item(rect, direction) else return @focus_lost()
   at = @at_dialog()
   if @attention.focus_moved(focus) is some(subject) {
-    @camera.follow(subject, at)
-    @dialogs.note_work(@camera, @attention)
+    follow_work(:to(subject, at), edit @camera, edit @dialogs, @attention)
   } else if @camera.subject is :focus(followed) and followed != focus {
     @camera.let_go()
   }
@@ -481,7 +478,7 @@ pub fn Magnifier.dialog_opened(
 
   dialog = @item(rect, direction) else return @dialogs.stop_waiting_for(id)
   if @camera.subject is :dialog(followed, before) and followed == id and before != dialog {
-    @camera.follow(:dialog(id, dialog), id)
+    @camera.show_dialog(id, dialog, id)
   }
 
   @dialogs.add(id, dialog, @attention.keyboard_before(dialog))
@@ -553,8 +550,13 @@ pub fn Magnifier.scrolled(edit self, pane: Pane, distance: Distance) {
   edit current = @reader else return
   if not current.scroll(viewport, distance) or @attention.activity != :reading { return }
   subject = current.subject(@camera.screen)
-  if @camera.subject is :text(_, _) { @camera.track(subject) } else { @camera.carry_on(subject) }
-  @dialogs.note_work(@camera, @attention)
+  move: Move = if @camera.subject is :text(_, _) {
+    :along_line(subject)
+  } else {
+    :on_to_line(subject)
+  }
+
+  follow_work(move, edit @camera, edit @dialogs, @attention)
 }
 
 // The scroll that the caller should make, and then report as usual.
@@ -609,10 +611,10 @@ pub fn Magnifier.pause_reading(edit self) {
 // Carries on from exactly where reading stopped. Returns false if it never started.
 pub fn Magnifier.resume_reading(edit self) -> Bool {
   subject = @reader?.subject(@screen()) else return false
-  @camera.follow(subject, @at_dialog())
+  at = @at_dialog()
   @attention.read(@camera.options)
   @dialogs.end_pause()
-  @dialogs.note_work(@camera, @attention)
+  follow_work(:to(subject, at), edit @camera, edit @dialogs, @attention)
   true
 }
 
@@ -684,29 +686,34 @@ fn Magnifier.show_waiting_dialog(edit self) {
   if not @dialogs.may_show(dialog, @attention) { return }
   at = @at_dialog()
   @dialogs.mark_shown(@camera.bookmark_before(:dialog(id, dialog), at), @attention.keyboard_place())
-  @camera.follow(:dialog(id, dialog), at)
+  @camera.show_dialog(id, dialog, at)
   @attention.watch(@camera.options)
 }
 
-fn Magnifier.read_on(edit self, elapsed: Interval) {
+fn Magnifier.read_on(edit self, elapsed: Interval, has_arrived: Bool) {
   require @is_reading()
 
   claim @has_same_surroundings_as(old self)
   claim @is_reading() or @has_way_back_to(old self)
-  claim @is_reading() or @destination() == (old self).destination() or @has_kept_work()
+  claim @destination() == (old self).destination() or @has_kept_work()
 
-  if @camera.subject is :awaited_line(_, _) { return }
+  if not has_arrived or @camera.subject is :awaited_line(_, _) {
+    return follow_work(:stay, edit @camera, edit @dialogs, @attention)
+  }
+
   view = @view()
   speed = @options().reading_speed
   edit current = @reader else return
-  match current.advance(elapsed, speed, view) {
-    :along => @camera.track(current.subject(@camera.screen))
-    :next_line => @camera.carry_on(current.subject(@camera.screen))
+  move: Move = match current.advance(elapsed, speed, view) {
+    :along => :along_line(current.subject(@camera.screen))
+    :next_line => :on_to_line(current.subject(@camera.screen))
     :finished => {
       @attention.watch(@camera.options)
-      @show_waiting_dialog()
+      return @show_waiting_dialog()
     }
   }
+
+  follow_work(move, edit @camera, edit @dialogs, @attention)
 }
 
 // Terms for the claims here and in proved.stet.

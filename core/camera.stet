@@ -160,7 +160,7 @@ fn Camera.origin_for(self, subject: Subject) -> Place? {
 }
 
 // Glides to show a subject. With `is_onward`, that's from the destination, even during a jump.
-pub fn Camera.follow(edit self, subject: Subject, at: Int?, is_onward: Bool = false) {
+internal fn Camera.follow(edit self, subject: Subject, at: Int?, is_onward: Bool = false) {
   spec left = (old self).destination()
   spec may_drift = subject is :caret(_) | :focus(_) and (old self).is_drifting()
 
@@ -338,21 +338,30 @@ pub fn Camera.follow_pointer(edit self, point: Point, at: Int?) {
   if @subject is :pointer(_) { @track(:pointer(point)) } else { @follow(:pointer(point), at) }
 }
 
+// Follows a pointer that has been brought inside the destination, which it only pushes.
+pub fn Camera.meet_pointer(edit self, point: Point, at: Int?) {
+  @follow(:pointer(point), at, is_onward: true)
+}
+
+pub fn Camera.show_dialog(edit self, id: Int, dialog: Item, at: Int?) {
+  @follow(:dialog(id, dialog), at)
+}
+
 // A press out of sight, such as a tap, is a jump. No push could have led there.
-pub fn Camera.follow_press(edit self, point: Point, at: Int?) {
+internal fn Camera.follow_press(edit self, point: Point, at: Int?) {
   is_out_of_sight = @screen.contains(point.pixel()) and not @destination().contains(point.pixel())
   if is_out_of_sight { @follow(:pointer(point), at) } else { @follow_pointer(point, at) }
 }
 
 // Glides on to where the person expects to go next, which isn't worth a way back.
-pub fn Camera.carry_on(edit self, subject: Subject) {
+internal fn Camera.carry_on(edit self, subject: Subject) {
   to = @framed(subject, @destination())
   @turn_to(subject, to, :glide)
 }
 
 // Keeps up with a subject that moves continuously, which a glide would lag behind. A glide that's
 // under way bends toward it, and ends on time.
-pub fn Camera.track(edit self, subject: Subject) {
+internal fn Camera.track(edit self, subject: Subject) {
   to = @framed(subject, @destination())
   @turn_to(subject, to, :bend)
 }

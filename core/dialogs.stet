@@ -271,7 +271,7 @@ pub fn Dialogs.mark_shown(edit self, take came_from: Bookmark, keyboard: Keyboar
 
 // Notes that the person is working at what's followed. A caret or a focus that comes in a burst of
 // reports may only be on its way to a dialog, so it doesn't count until `keep_work`.
-pub fn Dialogs.note_work(edit self, camera: Camera, attention: Attention) {
+internal fn Dialogs.note_work(edit self, camera: Camera, attention: Attention) {
   claim are_same_dialogs(@open, old @open) and @waiting() == (old self).waiting()
   claim @was_newest_held() == (old self).was_newest_held()
   claim if (old self).top() is some(top) {
