@@ -114,32 +114,6 @@ pub fn Camera.place_of_interest(self) -> Rect {
 
 pub fn Camera.is_settled(self) -> Bool { @glide.is_over() }
 
-pub spec fn Camera.is_zooming(self) -> Bool { @zooming.is_under_way() }
-pub spec fn Camera.before_overview(self) -> Place? { @zooming.before_overview(@settled_view()) }
-
-pub spec fn Camera.settles_within(self, time: Duration) -> Bool { @glide.left <= time }
-
-pub spec fn Camera.is_in_jump(self) -> Bool { @jumps.is_under_way() }
-
-pub spec fn Camera.jump_left(self) -> Duration { @jumps.time_left }
-
-pub spec fn Camera.is_drifting(self) -> Bool { @jumps.is_drifting() }
-pub spec fn Camera.has_scrolled_far(self) -> Bool { @jumps.scrolling.has_jump() }
-pub spec fn Camera.is_scrolling(self) -> Bool { @jumps.scrolling.is_under_way() }
-pub spec fn Camera.newest_place(self) -> Place? { @jumps.trail.spots.last() }
-
-pub spec fn Camera.is_scrolling_from(self, place: Place, time: Duration) -> Bool {
-  @jumps.is_scrolling_from(place, time)
-}
-
-// Where the jump that's under way began, if that has left a spot that's in reach.
-pub spec fn Camera.jump_origin(self) -> Rect? {
-  claim if result is some(spot) and spot != @destination() { @previous_spot() == spot }
-
-  place = try @jumps.origin()
-  if @jumps.held_spot is none and place.is_in_reach() { @at_this_zoom(place.spot()) } else { none }
-}
-
 pub fn Camera.advance(edit self, elapsed: Interval) {
   @glide.advance(elapsed)
   @jumps.advance(elapsed)
@@ -199,31 +173,6 @@ fn Camera.jump_from(edit self, place: Place) {
 
 // The place to note for where the view is, or is heading.
 fn Camera.place(self, at: Int?) -> Place { @zooming.place(@settled_view(), at) }
-
-// Where going back to that place would lead.
-pub spec fn Camera.spot(self) -> Rect {
-  claim @at_this_zoom(result) == @destination()
-    and if result == @screen { @destination() == @screen }
-
-  @place(none).spot()
-}
-
-// Where a return to work that was done now would lead.
-pub spec fn Camera.work_spot(self) -> Rect {
-  claim @at_this_zoom(result) == @destination()
-    and if result == @screen { @destination() == @screen }
-
-  if @zooming.zoom_before_overview(@settled_view()) is some(zoom) {
-    @view_at(zoom)
-  } else {
-    @spot()
-  }
-}
-
-// Where a return to a spot would take the view.
-pub spec fn Camera.view_of(self, spot: Rect) -> Rect {
-  if spot == @screen { @destination() } else { @at_this_zoom(spot) }
-}
 
 // Returns the view from which to move as little as possible. For a subject that's out of sight,
 // that's one in which it will be easy to find.
@@ -389,10 +338,6 @@ fn Camera.view_at(self, zoom: Zoom) -> Rect {
   @framed(@subject, centered(zoomed(@screen, zoom), @aim, @screen))
 }
 
-spec fn is_view_like(spot: Rect, view: Rect, screen: Rect) -> Bool {
-  screen.contains(spot) and spot.width == view.width and spot.height == view.height
-}
-
 // Keeps the aim for just as long as it leads to the view, as it always does in an overview.
 fn Camera.aim_for(self, view: Rect) -> Rect {
   if @at_this_zoom(@aim) == view { @aim } else { view }
@@ -468,4 +413,61 @@ fn zoomed(screen: Screen, zoom: Zoom) -> Rect {
   width = (screen.width * 100).ceil_div(zoom)
   height = (screen.height * 100).ceil_div(zoom)
   Rect { ..screen, width, height }
+}
+
+// Terms for claims.
+
+pub spec fn Camera.is_zooming(self) -> Bool { @zooming.is_under_way() }
+pub spec fn Camera.before_overview(self) -> Place? { @zooming.before_overview(@settled_view()) }
+
+pub spec fn Camera.settles_within(self, time: Duration) -> Bool { @glide.left <= time }
+
+pub spec fn Camera.is_in_jump(self) -> Bool { @jumps.is_under_way() }
+
+pub spec fn Camera.jump_left(self) -> Duration { @jumps.time_left }
+
+pub spec fn Camera.is_drifting(self) -> Bool { @jumps.is_drifting() }
+pub spec fn Camera.has_scrolled_far(self) -> Bool { @jumps.scrolling.has_jump() }
+pub spec fn Camera.is_scrolling(self) -> Bool { @jumps.scrolling.is_under_way() }
+pub spec fn Camera.newest_place(self) -> Place? { @jumps.trail.spots.last() }
+
+pub spec fn Camera.is_scrolling_from(self, place: Place, time: Duration) -> Bool {
+  @jumps.is_scrolling_from(place, time)
+}
+
+// Where the jump that's under way began, if that has left a spot that's in reach.
+pub spec fn Camera.jump_origin(self) -> Rect? {
+  claim if result is some(spot) and spot != @destination() { @previous_spot() == spot }
+
+  place = try @jumps.origin()
+  if @jumps.held_spot is none and place.is_in_reach() { @at_this_zoom(place.spot()) } else { none }
+}
+
+// Where going back to the place that would be noted now would lead.
+pub spec fn Camera.spot(self) -> Rect {
+  claim @at_this_zoom(result) == @destination()
+    and if result == @screen { @destination() == @screen }
+
+  @place(none).spot()
+}
+
+// Where a return to work that was done now would lead.
+pub spec fn Camera.work_spot(self) -> Rect {
+  claim @at_this_zoom(result) == @destination()
+    and if result == @screen { @destination() == @screen }
+
+  if @zooming.zoom_before_overview(@settled_view()) is some(zoom) {
+    @view_at(zoom)
+  } else {
+    @spot()
+  }
+}
+
+// Where a return to a spot would take the view.
+pub spec fn Camera.view_of(self, spot: Rect) -> Rect {
+  if spot == @screen { @destination() } else { @at_this_zoom(spot) }
+}
+
+spec fn is_view_like(spot: Rect, view: Rect, screen: Rect) -> Bool {
+  screen.contains(spot) and spot.width == view.width and spot.height == view.height
 }
