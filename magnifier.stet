@@ -352,7 +352,7 @@ pub fn Magnifier.key_pressed(edit self, key: Key) {
   at = @at_dialog()
   @camera.note_input()
   @dialogs.start_pause(:key, @attention, @camera.options)
-  if @attention.key_pressed(key, @options()) is some(caret) {
+  if @attention.key_pressed(key, @camera.options) is some(caret) {
     follow_work(:to(:caret(caret), at), edit @camera, edit @dialogs, @attention)
   } else if @camera.subject is :caret(_) | :focus(_) {
     follow_work(:stay, edit @camera, edit @dialogs, @attention)

@@ -314,8 +314,7 @@ pub fn scroll_and_go_back(
     invariant if 4 * x.abs() > left.width or 4 * y.abs() > left.height { lens.has_scrolled_far() }
 
     if gap >= glide or distance == Distance(0, 0) { continue }
-    _ = lens.advance(gap)
-    prove lens.is_scrolling_from(moved_place(left, viewport, x, y), glide - gap)
+    wait_within_run(edit lens, viewport, Shift { x, y }, glide, gap)
     scroll_on(edit lens, viewport, Shift { x, y }, glide - gap, distance)
     x += distance.x
     y += distance.y
@@ -323,6 +322,29 @@ pub fn scroll_and_go_back(
 
   is_jump = 4 * x.abs() > left.width or 4 * y.abs() > left.height
   not is_jump or goes_back_to_text(edit lens, left, viewport, x, y)
+}
+
+// A wait that's shorter than the time that a run of scrolls has left changes nothing else about it.
+fn wait_within_run(
+  edit lens: Magnifier,
+  viewport: Viewport,
+  moved: Shift,
+  time: Duration,
+  gap: Interval,
+) {
+  proved require lens.is_undisturbed(), gap < time
+  proved require lens.is_scrolling_from(
+    moved_place(lens.destination(), viewport, moved.x, moved.y),
+    time,
+  )
+
+  spec view = (old lens).destination()
+
+  claim lens.is_undisturbed() and lens.destination() == view
+  claim lens.screen() == (old lens).screen() and lens.options() == (old lens).options()
+  claim lens.is_scrolling_from(moved_place(view, viewport, moved.x, moved.y), time - gap)
+
+  _ = lens.advance(gap)
 }
 
 fn scroll_on(
@@ -648,7 +670,9 @@ pub fn work_in_overview(
   lens.set_zoom(zoom)
   spec is_plain_view = not lens.is_zooming() and lens.destination() != lens.screen()
   lens.set_zoom(100)
+  prove if is_plain_view { lens.zoom_before_overview() == zoom }
   lens.pointer_pressed(point)
+  prove if is_plain_view { lens.zoom_before_overview() == zoom }
   spec spot = lens.work_spot()
   lens.set_zoom(zoom)
   view = lens.destination()

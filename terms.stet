@@ -226,6 +226,7 @@ spec fn Magnifier.has_drifted_since(self, before: Magnifier) -> Bool {
 // ---- Overviews ----
 
 internal spec fn Magnifier.is_zooming(self) -> Bool { @camera.is_zooming() }
+internal spec fn Magnifier.zoom_before_overview(self) -> Zoom? { @camera.zoom_before_overview() }
 internal spec fn Magnifier.before_overview(self) -> Place? { @camera.before_overview() }
 
 // ---- Scrolls and reading ----

@@ -163,7 +163,7 @@ internal fn Camera.follow(edit self, subject: Subject, at: Int?, is_onward: Bool
   }
 
   @zooming.follow(@destination(), View { rect: to, screen: @screen }, is_jump)
-  @turn_to(subject, to, :glide)
+  @head_for(subject, to, :glide)
 }
 
 // A magnifier that began with an overview has no place before it.
@@ -251,11 +251,13 @@ fn Camera.bookmark(self, at: Int?) -> Bookmark { @jumps.trail.bookmark(@place(at
 pub fn Camera.bookmark_work(self, at: Int?) -> Bookmark {
   claim result.spot.spot() == @work_spot()
 
-  zoom = @zooming.zoom_before_overview(@settled_view()) else return @bookmark(at)
+  zoom = @zoom_before_overview() else return @bookmark(at)
   var closer = copy self
   closer.set_zoom(zoom, at)
   closer.jumps.trail.bookmark(Place { view: closer.destination(), dialog: at }, @destination())
 }
+
+pub fn Camera.zoom_before_overview(self) -> Zoom? { @zooming.zoom_before_overview(@settled_view()) }
 
 // Marks the spot that the view is about to leave for a subject.
 pub fn Camera.bookmark_before(self, subject: Subject, at: Int?) -> Bookmark {
@@ -276,7 +278,7 @@ pub fn Camera.return_to(edit self, bookmark: Bookmark) {
 fn Camera.glide_back(edit self, place: Place) {
   @zooming.return_to(place, @settled_view())
   spot = place.spot()
-  @turn_to(:nothing, @at_this_zoom(spot), :glide)
+  @head_for(:nothing, @at_this_zoom(spot), :glide)
   @aim = spot
 }
 
@@ -305,21 +307,22 @@ internal fn Camera.follow_press(edit self, point: Point, at: Int?) {
 // Glides on to where the person expects to go next, which isn't worth a way back.
 internal fn Camera.carry_on(edit self, subject: Subject) {
   to = @framed(subject, @destination())
-  @turn_to(subject, to, :glide)
+  @head_for(subject, to, :glide)
 }
 
 // Keeps up with a subject that moves continuously, which a glide would lag behind. A glide that's
 // under way bends toward it, and ends on time.
 internal fn Camera.track(edit self, subject: Subject) {
   to = @framed(subject, @destination())
-  @turn_to(subject, to, :bend)
+  @head_for(subject, to, :bend)
 }
 
 pub fn Camera.set_zoom(edit self, zoom: Zoom, at: Int?) {
   spec here = (old self).destination()
 
+  claim @destination() == (old self).view_at(zoom) and @zoom == zoom
   claim if zoom == 100 and here != @screen and not (old self).is_zooming() {
-    @before_overview() == Place { view: here, dialog: at }
+    @before_overview() == Place { view: here, dialog: at } and @zoom_before_overview() == old @zoom
   }
 
   claim if (old self).before_overview() is some(place)
@@ -330,7 +333,7 @@ pub fn Camera.set_zoom(edit self, zoom: Zoom, at: Int?) {
 
   view = View { rect: @view_at(zoom), screen: @screen }
   @zooming.step(@settled_view(), @zoom, view, at, edit @jumps, @options)
-  @head_for(view.rect, :cut)
+  @head_for(@subject, view.rect, :zoom)
   @zoom = zoom
 }
 
@@ -365,24 +368,27 @@ pub fn Camera.want_pointer(edit self) {
 }
 
 // How the view gets to a new destination. With `bend`, a glide that's under way ends there on time.
-type Pace = glide | bend | cut
+// With `zoom`, it cuts there and keeps its aim.
+type Pace = glide | bend | zoom
 
-// Follows a subject to a view. Being shown a dialog doesn't end a reach for the mouse.
-inline fn Camera.turn_to(edit self, subject: Subject, to: Rect, pace: Pace) {
-  if subject is not :nothing | :dialog(_, _) { @wants_pointer = false }
-  @aim = @aim_for(to)
-  @head_for(to, pace)
-  @subject = subject
-}
+// Every change of the destination is made here. Any such change leaves the pointer wanted nowhere,
+// and so does following anything but a dialog.
+inline fn Camera.head_for(edit self, subject: Subject, to: Rect, pace: Pace) {
+  proved require @can_settle_on(subject, to)
+  proved require pace == :zoom or is_view_like(to, @destination(), @screen)
 
-// Every change of the destination is made here, and leaves the pointer wanted nowhere.
-inline fn Camera.head_for(edit self, to: Rect, pace: Pace) {
-  if @wants_pointer and to != @glide.to { @wants_pointer = false }
+  if @wants_pointer {
+    @wants_pointer = to == @glide.to and subject is :nothing | :dialog(_, _)
+  }
+
+  if pace != :zoom { @aim = @aim_for(to) }
   match pace {
     :glide => @glide = @glide_to(to)
     :bend => @glide.to = to
-    :cut => @glide = Glide.at_rest(to)
+    :zoom => @glide = Glide.at_rest(to)
   }
+
+  @subject = subject
 }
 
 fn Camera.glide_to(self, to: Rect) -> Glide {
@@ -416,6 +422,17 @@ fn zoomed(screen: Screen, zoom: Zoom) -> Rect {
 }
 
 // Terms for claims.
+
+// Camera's own claims about its destination would hold of this subject and view.
+spec fn Camera.can_settle_on(self, subject: Subject, to: Rect) -> Bool {
+  to.width > 0
+    and to.height > 0
+    and @screen.contains(to)
+    and is_framed(subject, to, @screen, @options)
+    and if subject is :caret(caret) {
+      frame(caret, :ahead(@options.room_ahead), @options.margin, to, @screen) == to
+    }
+}
 
 pub spec fn Camera.is_zooming(self) -> Bool { @zooming.is_under_way() }
 pub spec fn Camera.before_overview(self) -> Place? { @zooming.before_overview(@settled_view()) }
@@ -456,11 +473,7 @@ pub spec fn Camera.work_spot(self) -> Rect {
   claim @at_this_zoom(result) == @destination()
     and if result == @screen { @destination() == @screen }
 
-  if @zooming.zoom_before_overview(@settled_view()) is some(zoom) {
-    @view_at(zoom)
-  } else {
-    @spot()
-  }
+  if @zoom_before_overview() is some(zoom) { @view_at(zoom) } else { @spot() }
 }
 
 // Where a return to a spot would take the view.

@@ -11,7 +11,7 @@ import ./glide { Interval, burst_gap, count_down }
 import ./options { Options }
 import ./pane { Distance, Viewport }
 import ./place { Place }
-import ./scrolling { Run, Scrolling }
+import ./scrolling { Run, Scrolling, has_same_jumps }
 import ./trail { Bookmark, Trail }
 
 internal type Jumps {
@@ -53,9 +53,9 @@ internal fn Jumps.note_input(edit self) { @scrolling.note_input() }
 // Starts a jump from a spot, or prolongs the one that's under way.
 internal fn Jumps.jump_from(edit self, spot: Place, options: Options) {
   claim @is_under_way() and @held_spot is none
-  claim @scrolling.all_runs().size == (old @scrolling).all_runs().size
+  claim @scrolling.runs.size == (old @scrolling.runs).size
   claim if (old self).is_under_way() and old @held_spot is none {
-    identical(@trail, old @trail) and identical(@scrolling.all_runs(), (old @scrolling).all_runs())
+    identical(@trail, old @trail) and identical(@scrolling.runs, old @scrolling.runs)
   } else {
     @trail.spots.last() == (old @held_spot else spot)
   }
@@ -138,8 +138,7 @@ internal fn Jumps.restore(edit self, bookmark: Bookmark) {
 // Makes a place the newest spot, which by itself starts no jump. If the view leaves the same spot
 // twice in a row, the later visit replaces the earlier.
 internal fn Jumps.add_spot(edit self, spot: Place, options: Options, is_drift: Bool = false) {
-  claim @trail.spots.last() == spot
-  claim @scrolling.all_runs().size == (old @scrolling).all_runs().size
+  claim @trail.spots.last() == spot and has_same_jumps(@scrolling.runs, old @scrolling.runs)
 
   if @trail.ends_at(spot) {
     @scrolling.note_dropped()
@@ -157,6 +156,8 @@ internal fn Jumps.add_spot_behind(edit self, spot: Place, newer: Size, options: 
 }
 
 fn Jumps.drop_spot(edit self) {
+  claim has_same_jumps(@scrolling.runs, old @scrolling.runs)
+
   @trail.drop_newest()
   @scrolling.note_dropped()
 }
@@ -166,7 +167,7 @@ fn Jumps.drop_spot(edit self) {
 // Only this place's pane has been scrolling, since it was in view, and the next scroll would be
 // part of the same run for this long.
 internal spec fn Jumps.is_scrolling_from(self, place: Place, time: Duration) -> Bool {
-  runs = @scrolling.all_runs()
+  runs = @scrolling.runs
   runs.size == 1
     and runs[0].from == place
     and runs[0].total == place.moved

@@ -34,7 +34,7 @@ internal data Run {
 
 internal type Scrolling {
   // There's at most one for each pane.
-  runs: List<Run> = [],
+  pub readonly runs: List<Run> = [],
   // A key or a press has come since the last jump, and since the scrolling began. What happens next
   // may then be the person's doing, and not part of a run.
   pub readonly has_new_input: Bool = false,
@@ -48,8 +48,6 @@ internal fn Scrolling.has_jump(self) -> Bool { @runs.any(run => run.stage == :ju
 
 // Says whether a spot has been left since some run began, by that run or by the person.
 internal fn Scrolling.has_spot(self) -> Bool { @runs.any(run => run.stage != :short(0)) }
-
-internal spec fn Scrolling.all_runs(self) -> [Run] { @runs }
 
 internal fn Scrolling.advance(edit self, elapsed: Interval) {
   claim if not (old self).is_under_way() { not @is_under_way() }
@@ -121,7 +119,7 @@ internal fn Scrolling.note_jump(edit self) { @has_new_input = false }
 // Notes that the trail has a new last spot, and now has `trail_size` in all. With `is_drift`, a
 // caret or a focus left that spot with no new key.
 internal fn Scrolling.note_added(edit self, spot: Place, is_drift: Bool, trail_size: Size) {
-  claim @runs.size == (old @runs).size
+  claim has_same_jumps(@runs, old @runs)
 
   for edit run in @runs {
     is_own_view = spot.viewport is none and spot.view == run.from.view
@@ -136,11 +134,20 @@ internal fn Scrolling.note_added(edit self, spot: Place, is_drift: Bool, trail_s
 
 // Notes that the trail's last spot has been dropped.
 internal fn Scrolling.note_dropped(edit self) {
+  claim has_same_jumps(@runs, old @runs)
+
   for edit run in @runs {
     run.stage = match run.stage {
       :short(newer) => :short(max(newer - 1, 0))
       :short_with_partway_spot => :short(0)
       :jump => :jump
     }
+  }
+}
+
+// There are as many runs as before, and those that were a jump haven't changed.
+internal spec fn has_same_jumps(runs: [Run], before: [Run]) -> Bool {
+  runs.size == before.size and every at, run in before {
+    if run.stage == :jump { runs[at] == run }
   }
 }
