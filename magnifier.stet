@@ -145,7 +145,10 @@ pub type Magnifier {
   // Every jump leaves a way back. `advance` and `scrolled` have claims of their own, since they
   // also move the view with the text that's being read.
   claim every pub method except [advance, scrolled, go_back, dialog_closed, set_zoom, set_options] {
-    @has_way_back_to(old self) or @has_kept_up_since(old self) or @has_drifted_since(old self)
+    @has_way_back_to(old self)
+      or @has_kept_up_since(old self)
+      or @has_drifted_since(old self)
+      or @has_followed_focus_along_since(old self)
   }
 
 // Starts in the middle of the screen. If the screen changes size, make a new Magnifier.
@@ -428,7 +431,12 @@ pub fn Magnifier.focus_moved(edit self, rect: Rect, direction: Direction = :left
 
   // Any jump so far began where the view was, so a dialog that's shown now keeps that way back.
   prove if (old self).is_at_rest() and not (old self).is_drifting() and left != @screen() {
-    if @is_at_rest() { @destination() == left } else { @camera.jump_origin() == left }
+    if @is_at_rest() {
+      @destination() == left
+        or (@following() == :focus and @has_followed_focus_along_since(old self))
+    } else {
+      @camera.jump_origin() == left
+    }
   }
 
   @show_waiting_dialog()

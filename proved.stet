@@ -257,8 +257,9 @@ fn is_only_nudged(edit lens: Magnifier, point: Point) -> Bool {
 
 // Whatever makes the view jump from a spot where it had come to rest, `go_back` returns exactly
 // there. The only moves that aren't jumps are a followed pointer's pushes, a followed caret's small
-// ones, and reading's own. A caret or a focus that moves with a scroll is part of that jump.
-pub fn jump_and_go_back(edit lens: Magnifier, call: Call) -> Bool {
+// ones, and reading's own. A caret or a focus that moves during a scroll that's a jump is part of
+// that jump. During any other scroll, only a followed focus's small move may leave no spot.
+pub fn jump_and_go_back(edit lens: Magnifier, call: Call) -> ProofOnly<Bool> {
   proved require lens.is_at_rest()
   proved require if lens.is_drifting() { call is not :caret(_) | :hide_caret | :focus(_) }
 
@@ -268,6 +269,7 @@ pub fn jump_and_go_back(edit lens: Magnifier, call: Call) -> Bool {
   claim result
 
   (spot, followed) = (lens.destination(), lens.following())
+  spec before = lens
   make(edit lens, call)
   to = lens.destination()
   is_small = (to.x - spot.x).abs() <= spot.width / 4 and (to.y - spot.y).abs() <= spot.height / 4
@@ -281,11 +283,14 @@ pub fn jump_and_go_back(edit lens: Magnifier, call: Call) -> Bool {
     :nothing | :focus | :dialog => false
   }
 
-  // The call has left the way back, so going back only has to follow it.
-  prove to == spot or (is_pan and lens.following() == followed) or lens.previous_spot() == spot
-  to == spot
+  spec is_no_jump = to == spot
     or (is_pan and lens.following() == followed)
-    or (lens.go_back() and lens.destination() == spot)
+    or lens.has_followed_focus_along_since(before)
+
+  // The call has left the way back, so going back only has to follow it.
+  prove is_no_jump or lens.previous_spot() == spot
+  has_gone_back = lens.go_back()
+  proof_only(is_no_jump or (has_gone_back and lens.destination() == spot))
 }
 
 // Scrolls of the pane under the view that follow within one glide, and total more than a quarter of

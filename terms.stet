@@ -42,6 +42,10 @@ internal spec fn Magnifier.has_focus_in(self, area: Rect) -> Bool {
   @attention.focus is some(focus) and area.contains(focus.rect)
 }
 
+spec fn Magnifier.has_new_keyboard_since(self, before: Magnifier) -> Bool {
+  @caret() != before.caret() or @focus() != before.focus()
+}
+
 // The view, the way back and the newest dialog's return are as they were.
 internal spec fn Magnifier.has_same_places_as(self, before: Magnifier) -> Bool {
   @view() == before.view()
@@ -208,19 +212,40 @@ spec fn Magnifier.has_way_back_to(self, before: Magnifier) -> Bool {
   if before.is_at_rest() and @destination() != spot { @previous_spot() == spot }
 }
 
+spec fn is_within_quarter(view: Rect, of: Rect) -> Bool {
+  (view.x - of.x).abs() <= of.width / 4 and (view.y - of.y).abs() <= of.height / 4
+}
+
 // The view has only been pushed by the pointer, or moved a little with the caret.
 spec fn Magnifier.has_kept_up_since(self, before: Magnifier) -> Bool {
-  (from, to) = (before.destination(), @destination())
-  is_small = (to.x - from.x).abs() <= from.width / 4 and (to.y - from.y).abs() <= from.height / 4
+  is_small = is_within_quarter(@destination(), before.destination())
   @following() == before.following()
     and (@following() == :pointer or (@following() == :caret and is_small))
 }
 
 internal spec fn Magnifier.is_drifting(self) -> Bool { @camera.is_drifting() }
 
-// The caret or the focus has changed while text was scrolling, with no new key.
+// The caret or the focus has changed during a scroll that's a jump, with no new key.
 spec fn Magnifier.has_drifted_since(self, before: Magnifier) -> Bool {
-  before.is_drifting() and (@caret() != before.caret() or @focus() != before.focus())
+  before.is_drifting() and @has_new_keyboard_since(before)
+}
+
+// Text is scrolling, a spot has been left since it began, and the focus is followed with no new
+// key.
+spec fn Magnifier.may_follow_focus_along(self) -> Bool {
+  @camera.ignores_slight_moves() and @following() == :focus
+}
+
+// That focus has moved the view by no more than a quarter. If it has also let a waiting dialog in,
+// that's where going back leads.
+internal spec fn Magnifier.has_followed_focus_along_since(self, before: Magnifier) -> Bool {
+  from = before.destination()
+  before.may_follow_focus_along()
+    and @has_new_keyboard_since(before)
+    and ((@following() is :focus | :dialog and is_within_quarter(@destination(), from))
+      or (@following() == :dialog
+        and @previous_spot() is some(spot)
+        and is_within_quarter(spot, from)))
 }
 
 // ---- Overviews ----

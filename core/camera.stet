@@ -136,10 +136,9 @@ fn Camera.origin_for(self, subject: Subject) -> Place? {
 // Glides to show a subject. With `is_onward`, that's from the destination, even during a jump.
 internal fn Camera.follow(edit self, subject: Subject, at: Int?, is_onward: Bool = false) {
   spec left = (old self).destination()
-  spec may_drift = subject is :caret(_) | :focus(_) and (old self).is_drifting()
 
   claim if not (old self).is_in_jump()
-      and not may_drift
+      and not (old self).may_drift(subject, @destination())
       and @destination() != left
       and (old self).is_jump(subject, @destination()) {
     @previous_spot() == left
@@ -148,7 +147,7 @@ internal fn Camera.follow(edit self, subject: Subject, at: Int?, is_onward: Bool
   claim if (old self).is_in_jump() or not (old self).is_jump(subject, @destination()) {
     @is_in_jump() == (old self).is_in_jump()
       and if (old @jumps).held_spot is none { @jump_origin() == (old self).jump_origin() }
-  } else if left != @screen and not may_drift {
+  } else if left != @screen and not (old self).may_drift(subject, @destination()) {
     @jump_origin() == left
   }
 
@@ -444,9 +443,16 @@ pub spec fn Camera.is_in_jump(self) -> Bool { @jumps.is_under_way() }
 pub spec fn Camera.jump_left(self) -> Duration { @jumps.time_left }
 
 pub spec fn Camera.is_drifting(self) -> Bool { @jumps.is_drifting() }
+pub spec fn Camera.ignores_slight_moves(self) -> Bool { @jumps.ignores_slight_moves() }
 pub spec fn Camera.has_scrolled_far(self) -> Bool { @jumps.scrolling.has_jump() }
 pub spec fn Camera.is_scrolling(self) -> Bool { @jumps.scrolling.is_under_way() }
 pub spec fn Camera.newest_place(self) -> Place? { @jumps.trail.spots.last() }
+
+// Following a subject to this view might leave no spot, since text is scrolling.
+spec fn Camera.may_drift(self, subject: Subject, to: Rect) -> Bool {
+  is_slight = subject.kind() == @subject.kind() and not @is_far(to)
+  subject is :caret(_) | :focus(_) and (@is_drifting() or (@ignores_slight_moves() and is_slight))
+}
 
 pub spec fn Camera.is_scrolling_from(self, place: Place, time: Duration) -> Bool {
   @jumps.is_scrolling_from(place, time)

@@ -180,7 +180,12 @@ internal spec fn Jumps.is_scrolling_from(self, place: Place, time: Duration) -> 
     }
 }
 
-// A caret or a focus that moved now might be part of a scroll's jump, or of one during that scroll.
+// A caret or a focus that moved now would be part of a scroll's jump.
 internal spec fn Jumps.is_drifting(self) -> Bool {
+  not @scrolling.has_new_input and @scrolling.has_jump()
+}
+
+// One that's followed, and moved the view now by no more than a quarter, would leave no spot.
+internal spec fn Jumps.ignores_slight_moves(self) -> Bool {
   not @scrolling.has_new_input and @scrolling.has_spot()
 }
