@@ -54,7 +54,7 @@ fn make(edit lens: Magnifier, call: Call) {
 }
 
 // Typing brings the caret into view within one glide, whatever was followed before.
-pub fn type_and_wait(edit lens: Magnifier, reported: Rect, caret: Item) {
+pub fn typing_shows_caret(edit lens: Magnifier, reported: Rect, caret: Item) {
   proved require lens.is_settled(), not lens.is_dialog_waiting(), lens.caret() != caret
   proved require on_screen(reported, lens.screen()) == caret.rect
 
@@ -68,8 +68,8 @@ pub fn type_and_wait(edit lens: Magnifier, reported: Rect, caret: Item) {
   _ = lens.advance(lens.options().glide_time)
 }
 
-// So does tabbing to a new item that has no caret.
-pub fn tab_and_wait(edit lens: Magnifier, reported: Rect, focus: Item) {
+// Tabbing to a new item that has no caret brings it into view within one glide.
+pub fn tabbing_shows_focus(edit lens: Magnifier, reported: Rect, focus: Item) {
   proved require lens.is_settled(),
     not lens.is_dialog_waiting(),
     lens.focus() != focus,
@@ -87,7 +87,7 @@ pub fn tab_and_wait(edit lens: Magnifier, reported: Rect, focus: Item) {
 
 // A typing key goes to a caret that stands anywhere in the focused item, from before its first
 // letter to after its last, even if the key doesn't move it.
-pub fn type_in_place(edit lens: Magnifier, caret: Item, field: Item) {
+pub fn typing_finds_unmoved_caret(edit lens: Magnifier, caret: Item, field: Item) {
   proved require lens.caret() == caret, lens.focus() == field, stands_in(caret, field.rect)
 
   claim lens.following() == :caret and shows(lens.destination(), caret)
@@ -107,7 +107,7 @@ spec fn stands_in(caret: Item, field: Rect) -> Bool {
 
 // Once 500 ms have passed, and whatever else happens short of a report of the focus, a caret that's
 // hidden or leaves the screen changes neither the view, the way back nor a dialog's return.
-pub fn wait_and_lose_caret(
+pub fn late_hidden_caret_moves_nothing(
   edit lens: Magnifier,
   pause: Interval,
   calls: [Call],
@@ -133,7 +133,7 @@ pub fn wait_and_lose_caret(
 // Once a key has been pressed, a pointer that stays in a square as wide as the jitter never moves
 // the view or takes it, wherever the person tapped before, and whatever else happens short of a
 // click. Returns false if it did.
-pub fn type_with_tremor(
+pub fn jitter_never_takes_view(
   edit lens: Magnifier,
   square: Rect,
   rest: Point,
@@ -178,7 +178,7 @@ fn is_within_jitter(square: Rect, options: Options) -> Bool {
 // After a key, the pointer's move counts exactly when the hold is over and it has gone past the
 // jitter, on either axis. It then takes the view, unless it's to be brought there. Returns the
 // Magnifier as it was just before that move.
-pub fn press_and_point(
+pub fn move_counts_past_hold_and_jitter(
   edit lens: Magnifier,
   rest: Point,
   key: Key,
@@ -212,7 +212,12 @@ pub fn press_and_point(
 
 // With `bring_pointer` on, reaching for the mouse never takes the view away, whatever has happened
 // since the pointer's first report. Returns false if it did.
-pub fn reach_after(edit lens: Magnifier, first: Point, calls: [Call], moves: [Point]) -> Bool {
+pub fn reaching_keeps_view(
+  edit lens: Magnifier,
+  first: Point,
+  calls: [Call],
+  moves: [Point],
+) -> Bool {
   claim result
 
   lens.pointer_moved(first)
@@ -259,7 +264,7 @@ fn is_only_nudged(edit lens: Magnifier, point: Point) -> Bool {
 // there. The only moves that aren't jumps are a followed pointer's pushes, a followed caret's small
 // ones, and reading's own. A caret or a focus that moves during a scroll that's a jump is part of
 // that jump. During any other scroll, only a followed focus's small move may leave no spot.
-pub fn jump_and_go_back(edit lens: Magnifier, call: Call) -> ProofOnly<Bool> {
+pub fn going_back_undoes_jump(edit lens: Magnifier, call: Call) -> ProofOnly<Bool> {
   proved require lens.is_at_rest()
   proved require if lens.is_drifting() { call is not :caret(_) | :hide_caret | :focus(_) }
 
@@ -295,7 +300,7 @@ pub fn jump_and_go_back(edit lens: Magnifier, call: Call) -> ProofOnly<Bool> {
 
 // Scrolls of the pane under the view that follow within one glide, and total more than a quarter of
 // the view, are one jump. Going back from it shows exactly the text from before the first.
-pub fn scroll_and_go_back(
+pub fn going_back_undoes_scrolls(
   edit lens: Magnifier,
   viewport: Viewport,
   first: Distance,
@@ -319,8 +324,8 @@ pub fn scroll_and_go_back(
     invariant if 4 * x.abs() > left.width or 4 * y.abs() > left.height { lens.has_scrolled_far() }
 
     if gap >= glide or distance == Distance(0, 0) { continue }
-    wait_within_run(edit lens, viewport, Shift { x, y }, glide, gap)
-    scroll_on(edit lens, viewport, Shift { x, y }, glide - gap, distance)
+    short_wait_keeps_run(edit lens, viewport, Shift { x, y }, glide, gap)
+    scroll_extends_run(edit lens, viewport, Shift { x, y }, glide - gap, distance)
     x += distance.x
     y += distance.y
   }
@@ -330,7 +335,7 @@ pub fn scroll_and_go_back(
 }
 
 // A wait that's shorter than the time that a run of scrolls has left changes nothing else about it.
-fn wait_within_run(
+fn short_wait_keeps_run(
   edit lens: Magnifier,
   viewport: Viewport,
   moved: Shift,
@@ -352,7 +357,8 @@ fn wait_within_run(
   _ = lens.advance(gap)
 }
 
-fn scroll_on(
+// One more scroll adds to the run that's under way, and makes it a jump if the total is far.
+fn scroll_extends_run(
   edit lens: Magnifier,
   viewport: Viewport,
   moved: Shift,
@@ -382,7 +388,7 @@ fn scroll_on(
 
 // However a pane scrolls after a press has taken the view off it, going back shows exactly the text
 // that was left.
-pub fn leave_and_go_back(
+pub fn going_back_finds_scrolled_text(
   edit lens: Magnifier,
   viewport: Viewport,
   point: Point,
@@ -478,7 +484,7 @@ fn goes_back_to_text(
 
 // Whatever happens during an overview, zooming in again either lands exactly where the person was,
 // or leaves that one step back. If that text has scrolled, it's the text that's one step back.
-pub fn look_around(edit lens: Magnifier, zoom: Zoom, calls: [Call]) -> ProofOnly<Bool> {
+pub fn overview_keeps_place(edit lens: Magnifier, zoom: Zoom, calls: [Call]) -> ProofOnly<Bool> {
   proved require lens.has_zoom(zoom), lens.destination() != lens.screen(), not lens.is_zooming()
 
   claim result
@@ -506,7 +512,7 @@ pub fn look_around(edit lens: Magnifier, zoom: Zoom, calls: [Call]) -> ProofOnly
 }
 
 // A dialog that opens during typing waits for exactly the pause, unless the focus is inside it.
-pub fn type_and_meet_dialog(
+pub fn dialog_waits_for_typing(
   edit lens: Magnifier,
   id: Int,
   reported: Rect,
@@ -532,7 +538,7 @@ pub fn type_and_meet_dialog(
 
 // A dialog that waits for typing goes on waiting through keys of any kind, and the carets that they
 // move, until there's a whole pause after one.
-pub fn type_on_beside_dialog(
+pub fn keys_keep_dialog_waiting(
   edit lens: Magnifier,
   id: Int,
   reported: Rect,
@@ -566,7 +572,11 @@ pub fn type_on_beside_dialog(
 
 // Going back beside a waiting dialog gives the person a whole pause at that place, with its scroll
 // still wanted. The dialog is shown when that's over.
-pub fn go_back_beside_dialog(edit lens: Magnifier, dialog: Item, pause: Interval) -> Bool {
+pub fn going_back_keeps_dialog_waiting(
+  edit lens: Magnifier,
+  dialog: Item,
+  pause: Interval,
+) -> Bool {
   proved require lens.waiting_dialog() == dialog, not lens.has_focus_in(dialog.rect)
 
   claim result
@@ -575,8 +585,9 @@ pub fn go_back_beside_dialog(edit lens: Magnifier, dialog: Item, pause: Interval
   stays_for_pause(edit lens, dialog, pause)
 }
 
-// So does reaching for the mouse with `bring_pointer` on, and the pointer's arrival after that.
-pub fn reach_beside_dialog(
+// With `bring_pointer` on, reaching for the mouse beside a waiting dialog gives the person a whole
+// pause, and so does the pointer's arrival after that.
+pub fn reaching_keeps_dialog_waiting(
   edit lens: Magnifier,
   dialog: Item,
   point: Point,
@@ -615,7 +626,12 @@ fn stays_for_pause(edit lens: Magnifier, dialog: Item, time: Interval) -> Bool {
 }
 
 // Closing a dialog that the view is still on returns exactly to the spot before it.
-pub fn open_and_close(edit lens: Magnifier, id: Int, dialog: Item, pause: Interval) -> Bool {
+pub fn closing_returns_to_spot_before(
+  edit lens: Magnifier,
+  id: Int,
+  dialog: Item,
+  pause: Interval,
+) -> Bool {
   proved require lens.is_at_rest(), not lens.is_open(id)
 
   claim result
@@ -631,7 +647,13 @@ pub fn open_and_close(edit lens: Magnifier, id: Int, dialog: Item, pause: Interv
 // Work outside the newest dialog makes this view the one to return to, as the calls that do the
 // work claim. Clicking the dialog shut then returns exactly here, wherever the person has pointed
 // or gone back to since.
-pub fn work_and_close(edit lens: Magnifier, id: Int, area: Rect, calls: [Call], button: Point) {
+pub fn closing_returns_to_last_work(
+  edit lens: Magnifier,
+  id: Int,
+  area: Rect,
+  calls: [Call],
+  button: Point,
+) {
   proved require lens.returns_to(id, area, lens.work_spot()), not lens.is_reading()
   proved require area.contains(button.pixel())
 
@@ -659,7 +681,7 @@ pub fn work_and_close(edit lens: Magnifier, id: Int, area: Rect, calls: [Call], 
 
 // A press outside the newest dialog during an overview is work in the view that zooming straight
 // back shows. Clicking the dialog shut returns exactly there.
-pub fn work_in_overview(
+pub fn closing_returns_to_work_in_overview(
   edit lens: Magnifier,
   zoom: Zoom,
   id: Int,
@@ -689,7 +711,7 @@ pub fn work_in_overview(
 }
 
 // Someone whose keys go to an item outside a dialog stays at their caret or focus when it closes.
-pub fn work_beside_dialog(
+pub fn closing_leaves_keyboard_alone(
   edit lens: Magnifier,
   id: Int,
   key: Key,
@@ -714,7 +736,7 @@ pub fn work_beside_dialog(
 
 // Reading never gets past a pixel of a line, and never ends by itself, until it has shown that
 // pixel. Anything may happen meanwhile, other than skipping lines or starting again.
-pub fn read_through(
+pub fn reading_skips_nothing(
   edit lens: Magnifier,
   lines: [Line],
   from: Int?,
@@ -739,7 +761,7 @@ pub fn read_through(
     match call {
       :wait(elapsed) => {
         was_undisturbed = lens.is_reading() and not lens.is_dialog_waiting()
-        wait_for(target, edit lens, elapsed)
+        frame_skips_nothing(target, edit lens, elapsed)
         if was_undisturbed and not lens.is_reading() { has_ended = true }
       }
       :read(_, _, _) | :skip(_) => {}
@@ -793,7 +815,8 @@ spec fn Target.is_ahead_of(self, lens: Magnifier) -> Bool {
   @is_to_come(lens) and lens.reader()?.viewport is none and not @is_shown_by(lens)
 }
 
-fn wait_for(target: Target, edit lens: Magnifier, elapsed: Interval) {
+// One frame doesn't take reading past the pixel, or end it, without showing that pixel.
+fn frame_skips_nothing(target: Target, edit lens: Magnifier, elapsed: Interval) {
   proved require lens.screen().contains(target.line.rect)
 
   claim lens.screen() == (old lens).screen()
@@ -805,9 +828,9 @@ fn wait_for(target: Target, edit lens: Magnifier, elapsed: Interval) {
   _ = lens.advance(elapsed)
 }
 
-// The same holds in a pane, for all of a line, however the text scrolls. A pixel only counts as
+// Reading in a pane skips no pixel of a whole line, however the text scrolls. One only counts as
 // shown where the reported scrolls have taken it, and while the pane shows it too.
-pub fn read_through_pane(
+pub fn reading_in_pane_skips_nothing(
   edit lens: Magnifier,
   lines: [Line],
   from: Int?,
@@ -836,7 +859,7 @@ pub fn read_through_pane(
     match call {
       :wait(elapsed) => {
         was_undisturbed = lens.is_reading() and not lens.is_dialog_waiting()
-        wait_in_pane(target, viewport, x, y, edit lens, elapsed)
+        frame_in_pane_skips_nothing(target, viewport, x, y, edit lens, elapsed)
         if was_undisturbed and not lens.is_reading() { has_ended = true }
       }
       :scroll(pane, distance) => {
@@ -918,7 +941,8 @@ spec fn Target.is_ahead_in(self, area: Rect, x: Int, y: Int, lens: Magnifier) ->
   @is_to_come(lens) and not @is_shown_in(area, x, y, lens)
 }
 
-fn wait_in_pane(
+// One frame doesn't take reading past the pixel, or end it, without showing that pixel in the pane.
+fn frame_in_pane_skips_nothing(
   target: Target,
   viewport: Viewport,
   x: Int,
@@ -950,7 +974,7 @@ fn wait_in_pane(
 }
 
 // Reading never waits for good: the scroll that it wants ends the wait, if one report can give it.
-pub fn scroll_for_reading(edit lens: Magnifier, wanted: Scroll) {
+pub fn wanted_scroll_ends_wait(edit lens: Magnifier, wanted: Scroll) {
   proved require lens.is_reading(), lens.wanted_scroll() == wanted
   proved require max(wanted.distance.x.abs(), wanted.distance.y.abs()) < (1 << 31) - 1
 
@@ -960,7 +984,7 @@ pub fn scroll_for_reading(edit lens: Magnifier, wanted: Scroll) {
 }
 
 // Reading doesn't stall: a frame that's long enough for one pixel gets further, or ends it.
-pub fn read_a_frame(edit lens: Magnifier, elapsed: Interval) {
+pub fn reading_never_stalls(edit lens: Magnifier, elapsed: Interval) {
   proved require lens.is_reading(), lens.is_settled(), lens.wanted_scroll() is none
   proved require elapsed.micros() * lens.options().reading_speed >= 1_000_000
 
