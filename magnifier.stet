@@ -350,7 +350,14 @@ pub fn Magnifier.key_pressed(edit self, key: Key) {
   claim @has_kept_work() or @following() == :text
   claim @is_dialog_waiting() == (old self).is_dialog_waiting()
   claim @attention.at_last_key == (old @attention).keyboard_place()
-  claim @wanted_pointer() is none
+  claim @wanted_pointer() is none and not @is_reading()
+
+  // Any key starts a whole pause, and a dialog that was being held back goes on waiting.
+  claim @dialogs.pause_left == @options().typing_pause
+    and if key == :typing { @attention.activity == :typing }
+  claim if (old self).waiting_dialog() is some(dialog) and (old self).is_holding_back(dialog) {
+    @has_whole_pause_for(dialog)
+  }
 
   at = @at_dialog()
   @camera.note_input()
@@ -372,6 +379,7 @@ pub fn Magnifier.caret_moved(edit self, rect: Rect, direction: Direction = :left
   claim if (old self).is_away_from_keys() { identical(@camera, old @camera) }
 
   claim if @caret() is none and not (old self).owes_focus() { @has_same_places_as(old self) }
+  claim @has_same_wait_as(old self)
 
   // The view is never left on the focus by a caret that moves.
   claim if (old self).following() == :focus
@@ -393,6 +401,7 @@ pub fn Magnifier.caret_hidden(edit self) {
   claim @attention.caret is none
   claim if (old self).is_away_from_keys() { identical(@camera, old @camera) }
   claim if not (old self).owes_focus() { @has_same_places_as(old self) }
+  claim @has_same_wait_as(old self)
 
   at = @at_dialog()
   if @attention.caret_hidden() is some(focus) {
@@ -481,6 +490,11 @@ pub fn Magnifier.dialog_opened(
 
   claim if not (old self).is_open(id) and (old self).item(rect, direction) is some(dialog) {
     if @is_dialog_waiting() and not (old self).is_reading() { @is_holding_back(dialog) }
+  }
+
+  claim if @is_dialog_waiting() {
+    @dialogs.pause_left == old @dialogs.pause_left
+      and @attention.activity == old @attention.activity
   }
 
   // One that's yet to be shown is only ever where it was last reported.

@@ -124,6 +124,14 @@ internal spec fn Magnifier.has_whole_pause_for(self, dialog: Item) -> Bool {
     and not @is_reading()
 }
 
+// Any waiting dialog is held back just as it was.
+spec fn Magnifier.has_same_wait_as(self, before: Magnifier) -> Bool {
+  @dialogs.waiting() == before.dialogs.waiting()
+    and @dialogs.was_newest_held() == before.dialogs.was_newest_held()
+    and @dialogs.pause_left == before.dialogs.pause_left
+    and @attention.activity == before.attention.activity
+}
+
 spec fn Magnifier.has_new_dialog_since(self, before: Magnifier) -> Bool {
   @camera.subject is :dialog(id, _)
     and not (before.camera.subject is :dialog(earlier, _) and earlier == id)
