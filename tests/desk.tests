@@ -1,13 +1,13 @@
-// What the tests share: a screen of 1600 by 800, seen through a view of 400 by 200.
+// A screen of 1600 by 800, seen through a view of 400 by 200. office.tests has a larger one.
 
 import magnifier { Magnifier, Options, Point, Rect }
 
-pub const screen = Rect(0, 0, 1600, 800)
+pub const desk_screen = Rect(0, 0, 1600, 800)
 
 // Where the view starts.
-pub const middle = Rect(600, 300, 400, 200)
+pub const desk_middle = Rect(600, 300, 400, 200)
 
-pub fn new_lens(options: Options = Options {}) -> Magnifier { Magnifier(screen, 400, options) }
+pub fn new_lens(options: Options = Options {}) -> Magnifier { Magnifier(desk_screen, 400, options) }
 
 // Waits for just as long as a glide takes, and returns the view.
 pub fn settle(edit lens: Magnifier) -> Rect {
@@ -16,7 +16,7 @@ pub fn settle(edit lens: Magnifier) -> Rect {
   view
 }
 
-pub fn view_at(x: Int, y: Int) -> Rect { Rect(x, y, 400, 200) }
+pub fn desk_view(x: Int, y: Int) -> Rect { Rect(x, y, 400, 200) }
 
 pub fn caret_at(x: Int, y: Int) -> Rect { Rect(x, y, 2, 16) }
 

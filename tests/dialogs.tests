@@ -1,5 +1,5 @@
 import magnifier { Direction, Line, Magnifier, Point, Rect }
-import ./desk { caret_at, middle, new_lens, settle, type_to, typing_view, typist, view_at }
+import ./desk { caret_at, desk_middle, desk_view, new_lens, settle, type_to, typing_view, typist }
 
 const dialog = Rect(900, 450, 600, 300)
 const dialog_view = Rect(900, 450, 400, 200)
@@ -9,10 +9,10 @@ const page = Rect(0, 0, 1600, 800)
 test "a small dialog is shown whole, and a large one from where its reading begins" {
   var lens = new_lens()
   lens.dialog_opened(1, Rect(100, 100, 300, 150))
-  expect settle(edit lens) == view_at(50, 75) and lens.following() == :dialog
+  expect settle(edit lens) == desk_view(50, 75) and lens.following() == :dialog
 
   lens.dialog_opened(2, dialog, :right_to_left)
-  expect settle(edit lens) == view_at(1100, 450)
+  expect settle(edit lens) == desk_view(1100, 450)
 }
 
 test "a wide dialog in vertical columns is shown from its first column" {
@@ -21,7 +21,7 @@ test "a wide dialog in vertical columns is shown from its first column" {
     each((Direction.vertical_right_to_left, 1100), (Direction.vertical_left_to_right, 900))
 
   lens.dialog_opened(1, dialog, direction)
-  expect settle(edit lens) == view_at(x, 450)
+  expect settle(edit lens) == desk_view(x, 450)
 }
 
 test "a dialog's default button doesn't take the view from its message, until a key" {
@@ -34,7 +34,7 @@ test "a dialog's default button doesn't take the view from its message, until a 
 
   lens.key_pressed(:command)
   lens.focus_moved(Rect(1300, 700, 80, 30))
-  expect settle(edit lens) == view_at(1040, 560)
+  expect settle(edit lens) == desk_view(1040, 560)
 }
 
 test "a pointer that's still moving from its click doesn't take the view from a dialog" {
@@ -149,7 +149,7 @@ test "closing a dialog returns to the spot before it, in any order of reports" {
   if closes_at == 1 { lens.dialog_closed(1) }
   lens.caret_moved(caret_at(200, 100))
   if closes_at == 2 { lens.dialog_closed(1) }
-  expect settle(edit lens) == typing_view and lens.previous_spot() == middle
+  expect settle(edit lens) == typing_view and lens.previous_spot() == desk_middle
 }
 
 test "a focus that comes back from a dialog by way of its window isn't left out of sight" {
@@ -169,7 +169,7 @@ test "a focus that comes back from a dialog by way of its window isn't left out 
   lens.dialog_closed(1)
   for focus in [page, field] { lens.focus_moved(focus) }
   if has_caret { lens.caret_moved(caret_at(1210, 105)) }
-  expect settle(edit lens) == if has_caret { spot } else { view_at(1060, 0) }
+  expect settle(edit lens) == if has_caret { spot } else { desk_view(1060, 0) }
   expect lens.following() == if has_caret { :caret } else { :focus }
 }
 
@@ -198,7 +198,7 @@ test "someone who has left a dialog isn't moved when it closes" {
   var lens = at_ok_button()
   lens.pointer_pressed(Point(300, 700))
   lens.dialog_closed(1)
-  expect settle(edit lens) == view_at(101, 600)
+  expect settle(edit lens) == desk_view(101, 600)
 }
 
 test "a dialog that closes by itself doesn't take the view from someone who's back at their work" {
@@ -243,7 +243,7 @@ test "closing a dialog doesn't disturb someone who's reading text elsewhere" {
   is_paused = each(true, false)
   if is_paused { lens.pause_reading() }
   lens.dialog_closed(1)
-  expect settle(edit lens) == view_at(40, 510) and lens.following() == :text
+  expect settle(edit lens) == desk_view(40, 510) and lens.following() == :text
   expect lens.is_reading() == not is_paused
 }
 
@@ -264,7 +264,7 @@ test "closing a dialog doesn't move someone who has gone back to a spot away fro
 
   expect lens.go_back()
   lens.dialog_closed(1)
-  expect settle(edit lens) == view_at(0, 600)
+  expect settle(edit lens) == desk_view(0, 600)
 }
 
 test "closing a dialog returns someone who has only gone back to its message" {
@@ -308,7 +308,7 @@ test "closing an older dialog doesn't take the view from a newer one on top of i
   expect settle(edit lens) == view
 
   lens.dialog_closed(2)
-  expect settle(edit lens) == view_at(101, 600)
+  expect settle(edit lens) == desk_view(101, 600)
 }
 
 test "an older dialog that moves out from under a newer one doesn't take the view along" {

@@ -1,5 +1,5 @@
 import magnifier { Point, Rect }
-import ./desk { caret_at, middle, new_lens, settle, type_to, typing_view, typist, view_at }
+import ./desk { caret_at, desk_middle, desk_view, new_lens, settle, type_to, typing_view, typist }
 
 const button = Rect(1200, 600, 80, 30)
 const button_view = Rect(940, 460, 400, 200)
@@ -18,24 +18,24 @@ test "a focus that moves while pointing is ignored, even if it's reported again 
   lens.focus_moved(button)
   lens.key_pressed(:command)
   lens.focus_moved(button)
-  expect settle(edit lens) == middle
+  expect settle(edit lens) == desk_middle
 }
 
 test "a large item is shown from where its reading begins" {
   var lens = new_lens()
   lens.key_pressed(:command)
   lens.focus_moved(page)
-  expect settle(edit lens) == view_at(100, 50)
+  expect settle(edit lens) == desk_view(100, 50)
 
   lens.focus_moved(page, :right_to_left)
-  expect settle(edit lens) == view_at(1100, 50)
+  expect settle(edit lens) == desk_view(1100, 50)
 }
 
 test "a large item that's partly off the screen is shown from the part that's on it" {
   var lens = new_lens()
   lens.key_pressed(:command)
   lens.focus_moved(Rect(100, -3000, 1400, 9000))
-  expect settle(edit lens) == view_at(100, 0)
+  expect settle(edit lens) == desk_view(100, 0)
 }
 
 test "a caret in the focused item wins, whichever is reported first" {
@@ -56,13 +56,13 @@ test "a list of suggestions doesn't take the view from typing, until an arrow ke
 
   lens.key_pressed(:command)
   lens.focus_moved(Rect(200, 420, 200, 20))
-  expect settle(edit lens) == view_at(140, 270)
+  expect settle(edit lens) == desk_view(140, 270)
 }
 
 test "a key that moves the focus and hides the caret shows the focus, in either order" {
   var lens = typist()
   lens.key_pressed(each(:typing, :command))
-  (focus, view) = each((button, button_view), (page, view_at(100, 50)))
+  (focus, view) = each((button, button_view), (page, desk_view(100, 50)))
   if each(true, false) { lens.caret_hidden() }
   lens.focus_moved(focus)
   lens.caret_hidden()

@@ -1,5 +1,5 @@
 import magnifier { Line, Magnifier, Options, Point, Rect }
-import ./desk { caret_at, middle, new_lens, settle, type_to, typing_view, typist, view_at }
+import ./desk { caret_at, desk_middle, desk_view, new_lens, settle, type_to, typing_view, typist }
 
 fn tab_to(edit lens: Magnifier, x: Int, y: Int) {
   lens.key_pressed(:command)
@@ -25,9 +25,9 @@ test "going back retraces the jumps, and drops the oldest" {
     _ = settle(edit lens)
   }
 
-  expect lens.previous_spot() == view_at(200, 0)
-  expect back(edit lens) == view_at(200, 0)
-  expect back(edit lens) == view_at(100, 0)
+  expect lens.previous_spot() == desk_view(200, 0)
+  expect back(edit lens) == desk_view(200, 0)
+  expect back(edit lens) == desk_view(100, 0)
   expect not lens.go_back()
 }
 
@@ -36,7 +36,7 @@ test "typing where the view already is doesn't use up a spot" {
   tab_to(edit lens, 100, 100)
   spot = settle(edit lens)
   type_to(edit lens, 200, 200)
-  expect settle(edit lens) == spot and lens.previous_spot() == middle
+  expect settle(edit lens) == spot and lens.previous_spot() == desk_middle
 }
 
 type Few = Int where 1 <= it <= 4
@@ -81,7 +81,7 @@ test "twenty spots are kept by default" {
     _ = settle(edit lens)
   }
 
-  for step in reverse 5..25 { expect back(edit lens) == view_at(10 * step, 0) }
+  for step in reverse 5..25 { expect back(edit lens) == desk_view(10 * step, 0) }
   expect not lens.go_back()
 }
 
@@ -117,7 +117,7 @@ test "a tap out of sight is a jump, even when the pointer is already followed" {
   spot = settle(edit lens)
   lens.pointer_pressed(Point(1200, 600))
   expect lens.previous_spot() == spot and lens.view() == spot
-  expect settle(edit lens) == view_at(1001, 501) and back(edit lens) == spot
+  expect settle(edit lens) == desk_view(1001, 501) and back(edit lens) == spot
 }
 
 test "a click in view, or on another monitor, only pushes" {
@@ -135,20 +135,20 @@ test "typing along a line isn't a jump, and wrapping to the next one is" {
     _ = settle(edit lens)
   }
 
-  expect lens.previous_spot() == middle
+  expect lens.previous_spot() == desk_middle
 
   type_to(edit lens, 200, 116)
-  expect lens.previous_spot() == view_at(722, 70)
+  expect lens.previous_spot() == desk_view(722, 70)
 }
 
 test "a caret's move is a jump once the view goes more than a quarter of its size" {
   var lens = typist()
   (across, down, spot) =
-    each((100, 0, middle), (101, 0, typing_view), (0, 50, middle), (0, 51, typing_view))
+    each((100, 0, desk_middle), (101, 0, typing_view), (0, 50, desk_middle), (0, 51, typing_view))
 
   // From (418, 224), the caret pushes the view on both axes.
   type_to(edit lens, 418 + across, 224 + down)
-  expect settle(edit lens) == view_at(140 + across, 70 + down) and lens.previous_spot() == spot
+  expect settle(edit lens) == desk_view(140 + across, 70 + down) and lens.previous_spot() == spot
 }
 
 test "after going back, the view stays until the person acts" {
@@ -173,7 +173,7 @@ test "a page's focus on the way to its caret leaves no trace" {
   lens.focus_moved(Rect(0, 0, 1600, 800))
   _ = lens.advance(30ms)
   lens.caret_moved(caret_at(700, 400))
-  expect settle(edit lens) == middle and lens.previous_spot() is none
+  expect settle(edit lens) == desk_middle and lens.previous_spot() is none
 }
 
 test "closing a dialog leaves the way back as it was, even from a spot that was visited twice" {
@@ -189,7 +189,7 @@ test "closing a dialog leaves the way back as it was, even from a spot that was 
   for _ in 0..each(0..=2) { _ = back(edit lens) }
   lens.dialog_closed(1)
   expect settle(edit lens) == typing_view
-  for spot in [away, typing_view, middle] { expect back(edit lens) == spot }
+  for spot in [away, typing_view, desk_middle] { expect back(edit lens) == spot }
 }
 
 test "a long visit to a dialog doesn't use up the way back" {
@@ -202,7 +202,7 @@ test "a long visit to a dialog doesn't use up the way back" {
   }
 
   lens.dialog_closed(1)
-  expect settle(edit lens) == typing_view and back(edit lens) == middle
+  expect settle(edit lens) == typing_view and back(edit lens) == desk_middle
 }
 
 test "each kind of jump can be undone: a dialog that waited, a hidden caret, resuming and skipping" {
@@ -241,5 +241,5 @@ test "reading takes no unseen step in the frame in which a dialog takes over" {
   lens.focus_moved(Rect(1300, 700, 80, 30))
   lens.dialog_closed(2)
   expect lens.advance(500ms) == seen
-  expect settle(edit lens) == view_at(1200, 600) and back(edit lens) == seen
+  expect settle(edit lens) == desk_view(1200, 600) and back(edit lens) == seen
 }

@@ -5,7 +5,7 @@
 import magnifier {
   Distance, Following, Key, Line, Magnifier, Options, Pane, Point, Rect, Scroll, Zoom,
 }
-import ./desk { middle, screen }
+import ./desk { desk_middle, desk_screen }
 import ./events { Event, Place, play, zoom_at }
 
 type Doing = pointing | typing | commanding | reading | watching
@@ -32,7 +32,7 @@ data Scrolling {
 }
 
 fn is_same_pane(a: Pane, b: Pane) -> Bool {
-  a.dialog == b.dialog and shared_part(a.rect, screen) == shared_part(b.rect, screen)
+  a.dialog == b.dialog and shared_part(a.rect, desk_screen) == shared_part(b.rect, desk_screen)
 }
 
 fn Spot.would_belong_to(self, pane: Pane) -> Bool {
@@ -56,8 +56,8 @@ fn Spot.carried(self, rect: Rect) -> Rect {
 
 fn Spot.is_out_of_reach(self) -> Bool {
   pane = @pane else return false
-  showed = shared_part(@stood, pane.rect) else panic("the pane is under its middle")
-  not is_inside(@carried(showed), pane.rect) or not is_inside(@carried(showed), screen)
+  showed = shared_part(@stood, pane.rect) else panic("the pane is under its desk_middle")
+  not is_inside(@carried(showed), pane.rect) or not is_inside(@carried(showed), desk_screen)
 }
 
 fn Spot.leads_to(self) -> Rect {
@@ -120,7 +120,7 @@ fn Keyboard.may_be_in(self, area: Rect) -> Bool {
 
 pub type Model {
   pub readonly following: Following = :nothing,
-  pub readonly view: Rect = middle,
+  pub readonly view: Rect = desk_middle,
   pub readonly wanted_pointer: Point? = none,
   options: Options,
   zoom: Zoom = 400,
@@ -163,7 +163,7 @@ pub type Model {
   before_overview: Spot? = none,
   zoom_before_overview: Zoom = 400,
   // Where zooming straight back from an overview would land, after the event.
-  view_back_in: Rect = middle,
+  view_back_in: Rect = desk_middle,
   last_before_overview: Rect? = none,
   stand_in: Spot? = none,
   spots_before_landing: List<Spot>? = none,
@@ -183,7 +183,7 @@ fn Model.find_previous(self) -> Size? {
   at = try @spots.find_last_where(
     spot => spot.is_out_of_reach() or @resized(spot.leads_to()) != @view
   )
-  if @view == screen and at != @spots.size - 1 { none } else { at }
+  if @view == desk_screen and at != @spots.size - 1 { none } else { at }
 }
 
 // Leaves out what reading wants.
@@ -315,7 +315,7 @@ fn Model.reach(edit self, point: Point, to: Rect) {
 // A press out of sight takes the view anew.
 fn Model.click(edit self, point: Point, to: Rect) {
   pixel = Rect(point.x, point.y, 1, 1)
-  if is_inside(pixel, screen) and not is_inside(pixel, @view) { @stop_following(:pointer) }
+  if is_inside(pixel, desk_screen) and not is_inside(pixel, @view) { @stop_following(:pointer) }
   if @pointer != point { @pointer = none }
   @let_dialogs_in()
   @has_acted = true
@@ -431,7 +431,7 @@ fn Model.read_in(edit self, pane: Pane, places: [Place], from: Int?, to: Rect, a
   has_start = if from is some(first) {
     lines[min(first, lines.size)..].any(line => line is not none)
   } else {
-    area = shared_part(pane.rect, screen) else return
+    area = shared_part(pane.rect, desk_screen) else return
     lines.any(line => line is some(found) and shared_part(found.rect, area) is not none)
   }
 
@@ -447,7 +447,7 @@ fn Model.scroll(edit self, pane: Pane, distance: Distance, after: Magnifier) {
   var here = @spot_for(Spot { stood: @view, dialog: @was_at })
   is_wanted = @wanted_scroll() is some(wanted) and is_same_pane(wanted.pane, pane)
   counts =
-    here.would_belong_to(pane) and here.stood != screen and not is_wanted and not @is_reading()
+    here.would_belong_to(pane) and here.stood != desk_screen and not is_wanted and not @is_reading()
   here.scroll(pane, distance)
   @move_places(pane, distance)
   if counts { @count_scroll(here, pane, distance) }
@@ -502,7 +502,7 @@ fn Model.count_scroll(edit self, here: Spot, pane: Pane, distance: Distance) {
 
   if not scrolling.has_jumped { @leave_text(scrolling) }
   @scrollings[at].has_jumped = true
-  if @view != screen and @before_overview is some(place) { @put_behind(place, 1) }
+  if @view != desk_screen and @before_overview is some(place) { @put_behind(place, 1) }
   @end_zooming_at(@view, true)
 }
 
@@ -620,7 +620,7 @@ fn Model.count_work(edit self, keyboard: Keyboard) {
 // Work during an overview counts as done after zooming straight back.
 fn Model.way_back_from_work(self, dialog: Int?) -> WayBack {
   var closer = copy self
-  if @view == screen and @before_overview is not none {
+  if @view == desk_screen and @before_overview is not none {
     closer.zoom_to(@zoom_before_overview, @view_back_in)
   }
 
@@ -795,11 +795,11 @@ fn Model.turn_to(edit self, following: Following, to: Rect) {
 
 fn Model.end_zooming_at(edit self, to: Rect, is_jump: Bool) {
   if @zoomed_out_from is some(from) and @resized(from.stood) != to { @zoomed_out_from = none }
-  if to != screen and (is_jump or to != @view) { @end_overview() }
+  if to != desk_screen and (is_jump or to != @view) { @end_overview() }
 }
 
 fn Model.jump_from(edit self, spot: Spot) {
-  if spot.stood == screen { return }
+  if spot.stood == desk_screen { return }
   if @now >= @jumping_until { @note(spot) }
   if @drifted_from.take() is some(seen) { @note(seen) }
   @jumping_until = @after_glide()
@@ -808,7 +808,7 @@ fn Model.jump_from(edit self, spot: Spot) {
 
 // A caret or a focus has left a spot, with no new key.
 fn Model.drift_from(edit self, spot: Spot, is_slight: Bool) {
-  if spot.stood == screen { return }
+  if spot.stood == desk_screen { return }
   is_new = @now >= @jumping_until
   is_with_long_scroll = @scrollings.any(each => each.has_jumped)
   has_spot = @scrollings.any(each => not is_new or each.spots_since > 0)
@@ -853,7 +853,7 @@ fn Model.count_spots(edit self, change: Int) {
 fn Model.spot_for(self, seen: Spot) -> Spot {
   spot = @stand_in else return seen
   has_same_text = (spot.across, spot.down) == (seen.across, seen.down)
-  if seen.stood == screen or (@resized(spot.stood) == seen.stood and has_same_text) {
+  if seen.stood == desk_screen or (@resized(spot.stood) == seen.stood and has_same_text) {
     spot
   } else {
     seen
@@ -871,7 +871,7 @@ fn Model.zoom_to(edit self, zoom: Zoom, to: Rect) {
   zoom_at_start = if is_going_on { @zoom_at_start } else { old_zoom }
   is_short_of_start = from.stood.width < to.width and @resized(from.stood) == to
   @zoomed_out_from = none
-  if to != screen
+  if to != desk_screen
       and ((is_out and @before_overview != from) or (is_going_on and is_short_of_start)) {
     @zoomed_out_from = from
     @zoom_at_start = zoom_at_start
@@ -879,7 +879,7 @@ fn Model.zoom_to(edit self, zoom: Zoom, to: Rect) {
   }
 
   if @before_overview is some(place) and (not is_out or from == place) { return @land(place) }
-  if to != screen { return }
+  if to != desk_screen { return }
 
   // The place before a first overview stays on the way back.
   if @before_overview is some(first) and not is_last(first, @spots) { @note(first) }
@@ -899,7 +899,7 @@ fn Model.land(edit self, place: Spot) {
   }
 
   is_elsewhere = @resized(place.stood) != @view and @last_before_overview != @view
-  if is_elsewhere or (place.has_moved() and @view != screen) {
+  if is_elsewhere or (place.has_moved() and @view != desk_screen) {
     if not is_last(place, @spots) {
       @spots_before_landing = copy @spots.last_items(@options.spots_kept)
     }
@@ -933,8 +933,8 @@ fn Model.go_back(edit self) {
 
 fn Model.return_to(edit self, way_back: WayBack) {
   here = @spot_for(Spot { stood: @view, dialog: none })
-  spot = if way_back.spot.stood == screen { here } else { way_back.spot }
-  if @view != screen { @end_overview() }
+  spot = if way_back.spot.stood == desk_screen { here } else { way_back.spot }
+  if @view != desk_screen { @end_overview() }
   if @before_overview is not none { @stand_in = spot }
   @zoomed_out_from = none
   @view = @resized(spot.leads_to())
@@ -950,8 +950,8 @@ fn Model.resized(self, spot: Rect) -> Rect {
   y = spot.y + (spot.height - @view.height) / 2
   Rect {
     ..@view,
-    x: x.clamp(0, screen.width - @view.width),
-    y: y.clamp(0, screen.height - @view.height),
+    x: x.clamp(0, desk_screen.width - @view.width),
+    y: y.clamp(0, desk_screen.height - @view.height),
   }
 }
 
@@ -960,14 +960,14 @@ fn seen(place: Place, rect: Rect) -> Line? {
   if rect.width == 0 and rect.height == 0 { return none }
   var thick = rect
   if rect.width == 0 {
-    thick = Rect { ..rect, x: min(rect.x, screen.width - 1), width: 1 }
+    thick = Rect { ..rect, x: min(rect.x, desk_screen.width - 1), width: 1 }
   }
 
   if rect.height == 0 {
-    thick = Rect { ..rect, y: min(rect.y, screen.height - 1), height: 1 }
+    thick = Rect { ..rect, y: min(rect.y, desk_screen.height - 1), height: 1 }
   }
 
-  Line { rect: try shared_part(thick, screen), direction: place.direction }
+  Line { rect: try shared_part(thick, desk_screen), direction: place.direction }
 }
 
 // All of a line in a pane, on the screen or off it.

@@ -1,5 +1,5 @@
 import magnifier { Direction, Line, Magnifier, Options, Point, Rect }
-import ./desk { caret_at, new_lens, settle, typing_view, typist, view_at }
+import ./desk { caret_at, desk_view, new_lens, settle, typing_view, typist }
 
 const lines: List<Line> = [
   Line { rect: Rect(100, 400, 1000, 20) },
@@ -17,17 +17,17 @@ fn run(edit lens: Magnifier, time: Duration) -> Rect {
 fn reader() -> Magnifier {
   var lens = typist()
   expect lens.start_reading(lines)
-  expect settle(edit lens) == view_at(40, 310)
-  expect run(edit lens, 5s) == view_at(500, 310)
+  expect settle(edit lens) == desk_view(40, 310)
+  expect run(edit lens, 5s) == desk_view(500, 310)
   lens
 }
 
 test "reading pans along each line, glides to the next, and ends after the last" {
   var lens = reader()
-  expect run(edit lens, 3s) == view_at(760, 310) and lens.reading_line() == 0
-  expect run(edit lens, 1s) == view_at(40, 330) and lens.reading_line() == 1
-  expect run(edit lens, 9s) == view_at(40, 350) and lens.is_reading()
-  expect run(edit lens, 1s) == view_at(40, 350) and not lens.is_reading()
+  expect run(edit lens, 3s) == desk_view(760, 310) and lens.reading_line() == 0
+  expect run(edit lens, 1s) == desk_view(40, 330) and lens.reading_line() == 1
+  expect run(edit lens, 9s) == desk_view(40, 350) and lens.is_reading()
+  expect run(edit lens, 1s) == desk_view(40, 350) and not lens.is_reading()
   expect lens.reading_line() == 2 and lens.previous_spot() == typing_view
 }
 
@@ -35,12 +35,12 @@ test "a slow speed still moves at a high frame rate" {
   var lens = new_lens(Options { reading_speed: 10 })
   expect lens.start_reading(lines)
   _ = settle(edit lens)
-  expect run(edit lens, 20s) == view_at(100, 310)
+  expect run(edit lens, 20s) == desk_view(100, 310)
 }
 
 test "a frame that's an hour late skips no text" {
   var lens = reader()
-  expect lens.advance(1h) == view_at(600, 310)
+  expect lens.advance(1h) == desk_view(600, 310)
 }
 
 test "jitter, carets, the focus and dialogs don't disturb reading" {
@@ -49,9 +49,9 @@ test "jitter, carets, the focus and dialogs don't disturb reading" {
   lens.caret_moved(caret_at(50, 50))
   lens.focus_moved(Rect(40, 40, 100, 30))
   lens.dialog_opened(1, Rect(1200, 600, 400, 200))
-  expect run(edit lens, 1s) == view_at(620, 310) and lens.is_reading()
+  expect run(edit lens, 1s) == desk_view(620, 310) and lens.is_reading()
 
-  expect run(edit lens, 20s) == view_at(1200, 600) and lens.following() == :dialog
+  expect run(edit lens, 20s) == desk_view(1200, 600) and lens.following() == :dialog
 }
 
 test "whatever interrupts reading, it resumes at the same place" {
@@ -71,7 +71,7 @@ test "whatever interrupts reading, it resumes at the same place" {
   expect not lens.is_reading()
   _ = run(edit lens, 3s)
   expect lens.resume_reading()
-  expect lens.destination() == view_at(500, 310) and lens.is_reading()
+  expect lens.destination() == desk_view(500, 310) and lens.is_reading()
 }
 
 test "zooming while reading keeps the place" {
@@ -100,7 +100,7 @@ test "skipping goes to the beginning of a line, and stops at the first and the l
   var lens = reader()
   (count, y) = each((0, 310), (1, 330), (-1, 310), (Int.max_value(), 350), (Int.min_value(), 310))
   expect lens.skip_lines(count)
-  expect settle(edit lens) == view_at(40, y) and lens.is_reading()
+  expect settle(edit lens) == desk_view(40, y) and lens.is_reading()
   expect not new_lens().skip_lines(count)
 }
 
@@ -164,8 +164,8 @@ test "during a glide back, reading starts where the view is going" {
 test "a line that's thicker than the view is read along the edge where it begins" {
   var lens = new_lens()
   (direction, view) = each(
-    (Direction.left_to_right, view_at(440, 100)),
-    (Direction.vertical_right_to_left, view_at(600, 70)),
+    (Direction.left_to_right, desk_view(440, 100)),
+    (Direction.vertical_right_to_left, desk_view(600, 70)),
   )
 
   expect lens.start_reading([Line { rect: Rect(500, 100, 500, 500), direction }])
@@ -188,5 +188,5 @@ test "with nothing followed, reading starts at the first line in view" {
 test "the speed can change in the middle of a line" {
   var lens = reader()
   lens.set_options(Options { ..lens.options(), reading_speed: 30 })
-  expect run(edit lens, 1s) == view_at(530, 310)
+  expect run(edit lens, 1s) == desk_view(530, 310)
 }

@@ -1,7 +1,7 @@
 // Generated sessions, judged only by what a caller can see.
 
 import magnifier { Distance, Line, Magnifier, Options, Pane, Point, Rect }
-import ./desk { new_lens, screen }
+import ./desk { new_lens, desk_screen }
 import ./events { Event, Id, Millis, Position, play, zoom_at }
 
 fn after(events: [Event]) -> Magnifier {
@@ -14,7 +14,7 @@ test "left alone, the view comes to rest, and then stays" (events: List<Event>) 
   var lens = after(events)
   while lens.is_reading() {
     play(edit lens, :do_wanted_scroll)
-    expect screen.contains(lens.advance(1s))
+    expect desk_screen.contains(lens.advance(1s))
   }
 
   // A pause or a glide may have begun under any of the options.

@@ -1,5 +1,5 @@
 import magnifier { Options, Point, Rect }
-import ./desk { caret_at, middle, new_lens, settle, type_to, typing_view, typist, view_at }
+import ./desk { caret_at, desk_middle, desk_view, new_lens, settle, type_to, typing_view, typist }
 
 test "the view holds still until typing nears its edge, and then keeps room ahead" {
   var lens = typist()
@@ -7,13 +7,13 @@ test "the view holds still until typing nears its edge, and then keeps room ahea
   expect settle(edit lens) == typing_view
 
   type_to(edit lens, 426, 100)
-  expect settle(edit lens) == view_at(148, 70) and lens.following() == :caret
+  expect settle(edit lens) == desk_view(148, 70) and lens.following() == :caret
 }
 
 test "typing from right to left has its room on the left" {
   var lens = typist()
   lens.caret_moved(caret_at(200, 100), :right_to_left)
-  expect settle(edit lens) == view_at(80, 70)
+  expect settle(edit lens) == desk_view(80, 70)
 }
 
 test "the view keeps up with a key that's held down" {
@@ -28,7 +28,7 @@ test "a caret that moves by itself is ignored while pointing, until the person t
   var lens = new_lens()
   lens.pointer_moved(Point(800, 400))
   lens.caret_moved(caret_at(200, 100))
-  expect settle(edit lens) == middle
+  expect settle(edit lens) == desk_middle
 
   lens.key_pressed(:typing)
   expect settle(edit lens) == typing_view
@@ -39,7 +39,7 @@ test "a shortcut only leads to the caret if it moves the caret" {
   lens.caret_moved(caret_at(192, 100))
   lens.key_pressed(:command)
   lens.caret_moved(caret_at(192, 100))
-  expect settle(edit lens) == middle
+  expect settle(edit lens) == desk_middle
 
   lens.caret_moved(caret_at(200, 100))
   expect settle(edit lens) == typing_view
@@ -70,7 +70,7 @@ test "a slow, steady move takes the view once it's past the jitter" {
     _ = lens.advance(1s)
   }
 
-  expect lens.following() == :pointer and lens.view() == view_at(734, 301)
+  expect lens.following() == :pointer and lens.view() == desk_view(734, 301)
 }
 
 test "jitter ends at the same distance in every direction" {
@@ -133,7 +133,7 @@ test "a click takes the view at once" {
   var lens = typist()
   lens.key_pressed(:typing)
   lens.pointer_pressed(Point(900, 400))
-  expect settle(edit lens) == view_at(701, 301)
+  expect settle(edit lens) == desk_view(701, 301)
 }
 
 test "after a tap on a touchscreen, a mouse that trembles elsewhere doesn't take the view" {
@@ -173,7 +173,7 @@ test "typing again brings back the latest view that shows the whole caret" {
   lens.caret_moved(Rect(200, 400, 8, 16))
   lens.set_options(Options { margin: 0 })
   lens.key_pressed(:typing)
-  expect settle(edit lens) == view_at(150, 300)
+  expect settle(edit lens) == desk_view(150, 300)
 }
 
 test "a caret that's reported for every frame doesn't put off the end of a glide" {
@@ -199,5 +199,5 @@ test "asking for more room takes effect without another key" {
   var lens = typist()
   type_to(edit lens, 418, 100)
   lens.set_options(Options { room_ahead: 50 })
-  expect settle(edit lens) == view_at(220, 70) and lens.following() == :caret
+  expect settle(edit lens) == desk_view(220, 70) and lens.following() == :caret
 }

@@ -1,5 +1,5 @@
 import magnifier { Line, Options, Point, Rect }
-import ./desk { caret_at, new_lens, screen, settle, typing_view, typist }
+import ./desk { caret_at, new_lens, desk_screen, settle, typing_view, typist }
 
 test "zooming keeps the middle of the view" {
   var lens = new_lens()
@@ -17,7 +17,7 @@ test "zooming out for an overview and in again keeps the place" {
   var lens = typist()
   if each(true, false) { lens.caret_hidden() }
   for zoom in [333, 150, 100] { lens.set_zoom(zoom) }
-  expect lens.view() == screen and lens.previous_spot() is none
+  expect lens.view() == desk_screen and lens.previous_spot() is none
 
   lens.set_zoom(400)
   expect lens.view() == typing_view
