@@ -3,31 +3,16 @@
 import magnifier { Distance, Line, Magnifier, Options, Pane, Point, Rect }
 import ./desk { caret_at }
 import ./office {
-  beside_box_view, click, click_beside_box, document, find_box, find_view, open_find, point_at,
-  screen, scroll, start_view, view_at, wants,
+  beside_box_view, bringing, click, click_beside_box, find_box, find_view, nudged, open_find,
+  point_at, resting_place, screen, scroll, start_middle, start_view, start_with_mouse, view_at,
+  wants,
 }
 
-const bringing = Options { bring_pointer: true }
-const resting_place = Point(1500, 900)
-const nudged = Point(1540, 900)
-const start_middle = Point(468, 295)
 const line = Line { rect: Rect(100, 500, 1200, 20) }
-
-// Someone who left the pointer far away, and typed near the top of the document a while ago.
-fn start(options: Options = bringing) -> Magnifier {
-  var lens = Magnifier(screen, 400, options)
-  point_at(edit lens, resting_place)
-  expect lens.view() == view_at(1261, 766)
-  lens.key_pressed(:typing)
-  lens.focus_moved(document)
-  lens.caret_moved(caret_at(300, 200))
-  expect lens.advance(3s) == start_view and lens.wanted_pointer() is none
-  lens
-}
 
 // They've just reached for the mouse.
 fn reaching() -> Magnifier {
-  var lens = start()
+  var lens = start_with_mouse()
   lens.pointer_moved(nudged)
   expect is_waiting_at(lens, start_view, start_middle)
   lens
@@ -53,7 +38,7 @@ test "the pointer is wanted in the view's middle, and is followed from there" {
 }
 
 test "a move to just outside the view wants the pointer, and one just inside is followed" {
-  var outside = start(), inside = start()
+  var outside = start_with_mouse(), inside = start_with_mouse()
   outside.pointer_moved(Point(708, 295))
   expect is_waiting_at(outside, start_view, start_middle)
   inside.pointer_moved(Point(707, 295))
@@ -61,7 +46,7 @@ test "a move to just outside the view wants the pointer, and one just inside is 
 }
 
 test "the option is off by default, and the view then goes to the pointer" {
-  var lens = start(Options {})
+  var lens = start_with_mouse(Options {})
   lens.pointer_moved(nudged)
   expect is_on_pointer_at(lens, view_at(1301, 766))
 }
@@ -149,7 +134,7 @@ test "what leaves the destination alone leaves the pointer wanted" {
 }
 
 test "the middle is rounded down" {
-  var lens = start()
+  var lens = start_with_mouse()
   lens.set_zoom(800)
   expect lens.advance(500ms) == Rect(264, 180, 240, 135)
   lens.pointer_moved(nudged)
@@ -179,7 +164,7 @@ test "reaching pauses reading, which resumes from there" {
 }
 
 test "reaching ends a wanted scroll" {
-  var lens = start()
+  var lens = start_with_mouse()
   lens.key_pressed(:command)
   scroll(edit lens, 0, -880)
   _ = lens.advance(500ms)
@@ -191,7 +176,7 @@ test "reaching ends a wanted scroll" {
 }
 
 test "paging beside a dialog is a jump with the option on, too" {
-  var lens = start()
+  var lens = start_with_mouse()
   click_beside_box(edit lens)
   lens.key_pressed(:command)
   scroll(edit lens, 0, -880)
@@ -200,7 +185,7 @@ test "paging beside a dialog is a jump with the option on, too" {
 }
 
 test "jitter and a palm aren't a reach" {
-  var lens = start()
+  var lens = start_with_mouse()
   lens.pointer_moved(Point(1532, 868))
   lens.key_pressed(:typing)
   lens.pointer_moved(Point(1000, 1000))
@@ -216,7 +201,7 @@ test "a followed pointer still pushes the view, however far it moves" {
 
 // A dialog has been waiting for their typing for half a second.
 fn with_dialog_waiting(options: Options = bringing) -> Magnifier {
-  var lens = start(options)
+  var lens = start_with_mouse(options)
   lens.key_pressed(:typing)
   lens.caret_moved(caret_at(308, 200))
   lens.dialog_opened(1, Rect(1400, 700, 320, 180))
@@ -273,7 +258,7 @@ test "with the option off, a move lets a waiting dialog in" {
 }
 
 test "a pointer that arrives during a jump doesn't turn the view back, or shift it" {
-  var lens = start()
+  var lens = start_with_mouse()
   lens.set_options(Options { ..bringing, glide_time: 1s })
   lens.key_pressed(:command)
   lens.caret_hidden()
@@ -286,7 +271,7 @@ test "a pointer that arrives during a jump doesn't turn the view back, or shift 
 }
 
 test "reaching beside a dialog that's partly in view doesn't lose the text behind it" {
-  var lens = start()
+  var lens = start_with_mouse()
   click_beside_box(edit lens)
   lens.pointer_moved(Point(560, 250))
   lens.key_pressed(:typing)
@@ -305,7 +290,7 @@ test "reaching beside a dialog that's partly in view doesn't lose the text behin
 }
 
 test "someone who reaches at a dialog is still at it" {
-  var lens = start()
+  var lens = start_with_mouse()
   open_find(edit lens)
   point_at(edit lens, nudged)
   list = Pane { rect: Rect(1510, 110, 300, 100), dialog: 1 }

@@ -3,25 +3,18 @@
 
 import magnifier { Key, Magnifier, Point, Rect }
 import ./desk { caret_at, new_lens }
+import ./reports { Report, deliver }
 
 type Millis = Int where 0 <= it <= 25
 
 // When a report comes, after the key that caused it. The orders of ties vary too.
 data Timing { at: Millis, rank: Millis }
-type Report = open(Int, Rect) | close(Int) | focus(Rect) | caret(Rect?)
 
-fn deliver(edit lens: Magnifier, reports: [(Timing, Report)]) {
+fn deliver_as_timed(edit lens: Magnifier, reports: [(Timing, Report)]) {
   var now = 0
   for (timing, report) in reports.sorted_by(((timing, _)) => (timing.at, timing.rank)) {
-    _ = lens.advance((timing.at - now) * 3ms)
+    deliver(edit lens, report, after: (timing.at - now) * 3ms)
     now = timing.at
-    match report {
-      :open(id, rect) => lens.dialog_opened(id, rect)
-      :close(id) => lens.dialog_closed(id)
-      :focus(rect) => lens.focus_moved(rect)
-      :caret(some(rect)) => lens.caret_moved(rect)
-      :caret(none) => lens.caret_hidden()
-    }
   }
 
   _ = lens.advance(5s)
@@ -85,7 +78,7 @@ test "dialogs return to the spot before them, whatever the order of their report
 
   // A typing key heads for the caret, which the person only sees if the dialog is slow to come.
   if each(true, false) { before = (lens.advance(1s), lens.previous_spot()) }
-  deliver(edit lens, first.reports(0))
+  deliver_as_timed(edit lens, first.reports(0))
 
   var step = first
   for id, Handover { next, close: timing } in handovers {
@@ -97,12 +90,12 @@ test "dialogs return to the spot before them, whatever the order of their report
       lens.dialog_closed(id)
     }
 
-    deliver(edit lens, reports)
+    deliver_as_timed(edit lens, reports)
     step = next
   }
 
   lens.key_pressed(step.key)
-  deliver(edit lens, [
+  deliver_as_timed(edit lens, [
     (close, :close(handovers.size)),
     (focus, :focus(work.focus())),
     (caret, :caret(work.caret())),

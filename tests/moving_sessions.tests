@@ -2,7 +2,8 @@
 // back shows each text that the person left, which is kept here by its position in the document.
 
 import magnifier { Magnifier, Options, Point, Rect }
-import ./office { find_box, find_field, screen, scroll, view_at }
+import ./office { click, find_box, find_field, screen, view_at }
+import ./scroller { Scroller }
 
 type Step = Int where 0 <= it <= 7
 type Rate = Int where 1 <= it <= 67
@@ -10,53 +11,51 @@ type Gap = Int where 16 <= it < 200
 
 type Act = click(Step) | tab(Step) | page_down | visit_dialog | visit_focused_dialog
 
-type Session { lens: Magnifier, rate: Rate, gap: Gap, down: Int = 0, left: List<Point> = [] }
-
-fn Session.text_in_view(self) -> Point {
-  Point(@lens.destination().x, @lens.destination().y - @down)
-}
-
-fn Session.scroll(edit self, down: Int) {
-  scroll(edit @lens, 0, down)
-  @down += down
-}
+type Session { page: Scroller, rate: Rate, gap: Gap, left: List<Point> = [] }
 
 // The page scrolls on for at least one glide.
 fn Session.watch(edit self, more: Step) {
   for _ in 0..Int(200).ceil_div(@gap) + more {
-    @scroll(-@rate)
-    _ = @lens.advance(@gap * 1ms)
+    @page.scroll(0, -@rate)
+    _ = @page.lens.advance(@gap * 1ms)
   }
 }
 
 // A view on the other side of the page.
 fn Session.elsewhere(self, step: Step) -> Rect {
-  view_at(if @lens.destination().x < 500 { 900 } else { 100 }, 100 + 90 * step)
+  view_at(if @page.lens.destination().x < 500 { 900 } else { 100 }, 100 + 90 * step)
 }
 
 fn Session.act(edit self, act: Act) {
-  (text, view) = (@text_in_view(), @lens.destination())
+  (text, view) = (@page.text_in_view(), @page.lens.destination())
   @left.push(text)
   match act {
-    :click(step) => @lens.pointer_pressed(Point(@elsewhere(step).x + 240, @elsewhere(step).y + 135))
+    :click(step) => {
+      to = @elsewhere(step)
+      @page.lens.pointer_pressed(Point(to.x + 240, to.y + 135))
+    }
     :tab(step) => {
-      @lens.key_pressed(:command)
-      @lens.focus_lost()
-      @lens.focus_moved(@elsewhere(step))
+      @page.lens.key_pressed(:command)
+      @page.lens.focus_lost()
+      @page.lens.focus_moved(@elsewhere(step))
     }
     :page_down => {
-      @lens.key_pressed(:command)
-      @scroll(-880)
+      @page.lens.key_pressed(:command)
+      @page.scroll(0, -880)
     }
     :visit_dialog | :visit_focused_dialog => {
-      if act == :visit_focused_dialog { @lens.focus_moved(find_field) }
-      @lens.dialog_opened(1, find_box)
+      if act == :visit_focused_dialog { @page.lens.focus_moved(find_field) }
+      @page.lens.dialog_opened(1, find_box)
       @watch(0)
-      @lens.focus_lost()
-      @lens.dialog_closed(1)
+      @page.lens.focus_lost()
+      @page.lens.dialog_closed(1)
 
       // If the text is out of reach, it's left for going back to find.
-      if @text_in_view() == text { _ = @left.pop() } else { expect @lens.destination() == view }
+      if @page.text_in_view() == text {
+        _ = @left.pop()
+      } else {
+        expect @page.lens.destination() == view
+      }
     }
   }
 }
@@ -67,17 +66,17 @@ test "while a page keeps scrolling, going back shows each text that was left" (
   acts: List<(Step, Act)>,
 ) {
   lens = Magnifier(screen, 400, Options { spots_kept: 2 * acts.size + 1 })
-  var session = Session { lens, rate, gap }
+  var session = Session { page: Scroller { lens }, rate, gap }
   for (more, act) in acts {
     session.watch(more)
     session.act(act)
   }
 
   var shown = List<Point>()
-  while session.lens.go_back() {
-    if session.lens.wanted_scroll() is some(wanted) { session.scroll(wanted.distance.y) }
-    shown.push(session.text_in_view())
-    if session.left.last() == session.text_in_view() { _ = session.left.pop() }
+  while session.page.lens.go_back() {
+    session.page.do_any_wanted_scroll()
+    shown.push(session.page.text_in_view())
+    if session.left.last() == session.page.text_in_view() { _ = session.left.pop() }
   }
 
   expect session.left == []

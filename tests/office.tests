@@ -1,6 +1,6 @@
 // A screen of 1920 by 1080, seen through a view of 480 by 270, with a document and a Find box.
 
-import magnifier { Distance, Magnifier, Pane, Point, Rect, Scroll }
+import magnifier { Distance, Magnifier, Options, Pane, Point, Rect, Scroll, Zoom }
 import ./desk { caret_at }
 
 pub const screen = Rect(0, 0, 1920, 1080)
@@ -21,11 +21,31 @@ pub const work_view = view_at(661, 666)
 // Someone who typed near the top of the document a while ago.
 pub fn start() -> Magnifier {
   var lens = Magnifier(screen, 400)
+  type_at_top(edit lens)
+  lens
+}
+
+pub const bringing = Options { bring_pointer: true }
+
+// Where `start_with_mouse` leaves the pointer, a real move from there, and where it's then wanted.
+pub const resting_place = Point(1500, 900)
+pub const nudged = Point(1540, 900)
+pub const start_middle = Point(468, 295)
+
+// Someone who did the same, after leaving the pointer far away.
+pub fn start_with_mouse(options: Options = bringing) -> Magnifier {
+  var lens = Magnifier(screen, 400, options)
+  point_at(edit lens, resting_place)
+  expect lens.view() == view_at(1261, 766)
+  type_at_top(edit lens)
+  lens
+}
+
+fn type_at_top(edit lens: Magnifier) {
   lens.key_pressed(:typing)
   lens.focus_moved(document)
   lens.caret_moved(caret_at(300, 200))
-  expect lens.advance(3s) == start_view
-  lens
+  expect lens.advance(3s) == start_view and lens.wanted_pointer() is none
 }
 
 pub fn open_find(edit lens: Magnifier) {
@@ -75,6 +95,16 @@ pub fn click(edit lens: Magnifier, point: Point) {
 
 pub fn point_at(edit lens: Magnifier, point: Point) {
   lens.pointer_moved(point)
+  _ = lens.advance(500ms)
+}
+
+// Zooms in steps, and then waits. Each test runs with and without a wait between each two steps.
+pub fn zoom_through(edit lens: Magnifier, zooms: [Zoom]) {
+  for step, zoom in zooms {
+    if step > 0 and each(true, false) { _ = lens.advance(500ms) }
+    lens.set_zoom(zoom)
+  }
+
   _ = lens.advance(500ms)
 }
 

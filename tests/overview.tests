@@ -3,16 +3,11 @@
 import magnifier { Line, Magnifier, Options, Point, Rect, Zoom }
 import ./desk { caret_at }
 import ./office {
-  click, document, find_box, find_field, find_view, open_find, middle, point_at, screen, start,
-  start_view, view_at, way_back,
+  click, document, find_box, find_field, find_view, middle, open_find, point_at, screen, start,
+  start_view, view_at, way_back, zoom_through,
 }
 
 const far_point = Point(1500, 900)
-
-fn zoom_through(edit lens: Magnifier, zooms: [Zoom]) {
-  for zoom in zooms { lens.set_zoom(zoom) }
-  _ = lens.advance(500ms)
-}
 
 test "going back after an overview leads to where the zooming began" {
   var lens = start()
@@ -200,20 +195,20 @@ fn pushed_on_the_way_in() -> Magnifier {
   var lens = Magnifier(screen, 400)
   point_at(edit lens, Point(300, 200))
   expect lens.view() == view_at(61, 66)
-  for zoom in [100, 150] { zoom_through(edit lens, [zoom]) }
+  zoom_through(edit lens, [100, 150])
   point_at(edit lens, Point(1500, 800))
   lens
 }
 
 test "a step back out doesn't end the zooming in" {
   var lens = pushed_on_the_way_in()
-  for zoom in [125, 400] { zoom_through(edit lens, [zoom]) }
+  zoom_through(edit lens, [125, 400])
   expect lens.view() == view_at(1093, 571) and way_back(lens) == [view_at(61, 66), middle]
 }
 
 test "after a step back out, the last step in may still land on the same place" {
   var lens = pushed_on_the_way_in()
-  for zoom in [200, 125] { zoom_through(edit lens, [zoom]) }
+  zoom_through(edit lens, [200, 125])
 
   // This pushes the view's middle to that of the place before the overview.
   lens.set_zoom(399)
@@ -226,10 +221,7 @@ test "after a step back out, the last step in may still land on the same place" 
 
 test "going all the way out again is a second overview, and the first one's place is behind it" {
   var lens = pushed_on_the_way_in()
-  for zoom in each<List<Zoom>>([100, 400], [125, 100, 400], [110, 125, 100, 400]) {
-    zoom_through(edit lens, [zoom])
-  }
-
+  zoom_through(edit lens, each<List<Zoom>>([100, 400], [125, 100, 400], [110, 125, 100, 400]))
   expect lens.view() == view_at(1093, 571)
   expect way_back(lens) == [view_at(813, 414), view_at(61, 66), middle]
 }

@@ -4,18 +4,13 @@ import magnifier { Magnifier, Point, Zoom }
 import ./desk { caret_at }
 import ./office {
   click, close_button, document, find_box, find_view, focus_find, middle, open_find, screen, start,
-  start_view, view_at, way_back,
-}
-
-fn zoom_to(edit lens: Magnifier, zoom: Zoom) {
-  lens.set_zoom(zoom)
-  _ = lens.advance(500ms)
+  start_view, view_at, way_back, zoom_through,
 }
 
 fn overview_with_find() -> Magnifier {
   var lens = start()
   open_find(edit lens)
-  zoom_to(edit lens, 100)
+  zoom_through(edit lens, [100])
   lens
 }
 
@@ -27,7 +22,7 @@ test "clicking Find shut returns to what was typed during an overview" {
   lens.key_pressed(:typing)
   lens.caret_moved(caret_at(908, 792))
   _ = lens.advance(500ms)
-  zoom_to(edit lens, 400)
+  zoom_through(edit lens, [400])
   expect lens.view() == view_at(836, 578)
 
   click(edit lens, close_button)
@@ -41,7 +36,7 @@ test "so does closing it during the overview" {
   for point in [Point(900, 800), close_button] { click(edit lens, point) }
   lens.dialog_closed(1)
   _ = lens.advance(500ms)
-  zoom_to(edit lens, 400)
+  zoom_through(edit lens, [400])
   expect lens.view() == view_at(828, 571) and way_back(lens) == [find_view, start_view, middle]
 }
 
@@ -49,7 +44,7 @@ test "in a magnifier that begins with an overview, work there is no place to ret
   var lens = Magnifier(screen, 100)
   lens.dialog_opened(1, find_box)
   click(edit lens, Point(900, 800))
-  zoom_to(edit lens, 400)
+  zoom_through(edit lens, [400])
   click(edit lens, close_button)
   view = lens.view()
   lens.dialog_closed(1)
@@ -61,9 +56,9 @@ test "work during an overview takes the place of work before it" {
   open_find(edit lens)
   click(edit lens, Point(900, 800))
   earlier = lens.view()
-  zoom_to(edit lens, 100)
+  zoom_through(edit lens, [100])
   click(edit lens, Point(200, 900))
-  zoom_to(edit lens, 400)
+  zoom_through(edit lens, [400])
   later = lens.view()
   click(edit lens, close_button)
   lens.dialog_closed(1)
@@ -73,19 +68,16 @@ test "work during an overview takes the place of work before it" {
 test "the earlier zoom is the one from which zooming out began" {
   var lens = start()
   open_find(edit lens)
-  for zoom in each<List<Zoom>>([200, 100], [100, 200, 100], [100, 300, 200, 100]) {
-    zoom_to(edit lens, zoom)
-  }
-
+  zoom_through(edit lens, each<List<Zoom>>([200, 100], [100, 200, 100], [100, 300, 200, 100]))
   for point in [Point(900, 800), close_button] { click(edit lens, point) }
-  zoom_to(edit lens, 400)
+  zoom_through(edit lens, [400])
   lens.dialog_closed(1)
   expect lens.destination() == view_at(828, 571)
 }
 
 test "a dialog that opens during an overview doesn't return to earlier work in that overview" {
   var lens = start()
-  zoom_to(edit lens, 100)
+  zoom_through(edit lens, [100])
   lens.pointer_pressed(Point(900, 800))
   lens.caret_moved(caret_at(900, 792))
   lens.key_pressed(:typing)
@@ -94,7 +86,7 @@ test "a dialog that opens during an overview doesn't return to earlier work in t
   lens.key_pressed(:command)
   lens.dialog_opened(1, find_box)
   focus_find(edit lens)
-  zoom_to(edit lens, 400)
+  zoom_through(edit lens, [400])
   expect lens.view() == find_view
 
   lens.key_pressed(:command)

@@ -23,24 +23,43 @@ fn SmallLine.slices(self) -> List<Rect> {
   })
 }
 
+// What a caller knows of the text: which slices of each line are yet to be shown, in reverse, and
+// how far any pane has scrolled.
+type Page { lens: Magnifier, unseen: List<List<Rect>>, pane: Pane? = none, x: Int = 0, y: Int = 0 }
+
+// A slice only counts as seen once those before it do, and while any pane shows it too.
+fn Page.cross_off(edit self) {
+  number = @lens.reading_line() else panic("reading has a line")
+  expect @unseen[..number].all(slices => slices.is_empty())
+  if not @lens.is_settled() or @lens.following() != :text { return }
+  while @unseen[number].last() is some(slice) {
+    now = Rect { ..slice, x: slice.x + @x, y: slice.y + @y }
+    if not @lens.view().contains(now) or @pane?.rect.contains(now) == false { return }
+    _ = @unseen[number].pop()
+  }
+}
+
+fn Page.is_all_seen(self) -> Bool { @unseen.all(slices => slices.is_empty()) }
+
 test "reading shows every part of every line in order, at any speed and frame rate" (
   lines: List<SmallLine>,
   zoom: Magnification,
   options: Options,
   frames: List<Millis>,
 ) {
-  var lens = Magnifier(Rect(0, 0, 120, 120), zoom, options)
-  var unseen = lines.map(line => line.slices().reversed()), frame = 0
-  expect lens.start_reading(lines.map(line => line.line()), from: 0) == not lines.is_empty()
+  lens = Magnifier(Rect(0, 0, 120, 120), zoom, options)
+  var page = Page { lens, unseen: lines.map(line => line.slices().reversed()) }, frame = 0
+  expect page.lens.start_reading(lines.map(line => line.line()), from: 0) == not lines.is_empty()
 
   // Once the generated frames run out, each is long enough to get somewhere.
-  while lens.is_reading() {
-    cross_off(edit unseen, lens)
-    _ = lens.advance(frames.get(frame).map(millis => millis * 1ms) else max(options.glide_time, 1s))
+  while page.lens.is_reading() {
+    page.cross_off()
+    time = frames.get(frame).map(millis => millis * 1ms) else max(options.glide_time, 1s)
+    _ = page.lens.advance(time)
     frame += 1
   }
 
-  expect unseen.all(slices => slices.is_empty())
+  expect page.is_all_seen()
 }
 
 // This outlasts any glide, even one that began under other options.
@@ -82,47 +101,32 @@ test "reading shows every line in order, through pauses and changes of zoom, on 
 ) {
   // The last screen cuts some lines short, and leaves others out.
   screen = each(Rect(0, 0, 120, 120), Rect(-300, -20, 640, 200), Rect(20, 10, 50, 60))
-  var lens = Magnifier(screen, zoom)
-  var unseen = lines.map(line => line.slices().reversed().filter_map(slice => cut(slice, screen)))
-  if not lens.start_reading(lines.map(line => line.line()), from: 0) {
-    expect unseen.all(slices => slices.is_empty())
+  unseen = lines.map(line => line.slices().reversed().filter_map(slice => cut(slice, screen)))
+  var page = Page { lens: Magnifier(screen, zoom), unseen }
+  if not page.lens.start_reading(lines.map(line => line.line()), from: 0) {
+    expect page.is_all_seen()
     return
   }
 
   for frame in frames {
-    cross_off(edit unseen, lens)
-    interrupt(edit lens, frame.before)
-    if frame.resumes { expect lens.resume_reading() }
-    cross_off(edit unseen, lens)
-    _ = lens.advance(frame.millis * 1ms)
+    page.cross_off()
+    interrupt(edit page.lens, frame.before)
+    if frame.resumes { expect page.lens.resume_reading() }
+    page.cross_off()
+    _ = page.lens.advance(frame.millis * 1ms)
   }
 
-  expect lens.resume_reading()
-  while lens.is_reading() {
-    cross_off(edit unseen, lens)
-    _ = lens.advance(longest_frame)
+  expect page.lens.resume_reading()
+  while page.lens.is_reading() {
+    page.cross_off()
+    _ = page.lens.advance(longest_frame)
   }
 
-  expect unseen.all(slices => slices.is_empty())
+  expect page.is_all_seen()
 }
 
 type Move = Int where -70 <= it <= 70
 type Scrolling = not_now | as_wanted | by(Move, Move)
-
-// What a caller knows of a pane: how far it has scrolled, and what it has yet to show.
-type Page { lens: Magnifier, pane: Pane, unseen: List<List<Rect>>, x: Int = 0, y: Int = 0 }
-
-// A slice only counts as seen while the pane shows it too.
-fn Page.cross_off(edit self) {
-  number = @lens.reading_line() else panic("reading has a line")
-  expect @unseen[..number].all(slices => slices.is_empty())
-  if not @lens.is_settled() or @lens.following() != :text { return }
-  while @unseen[number].last() is some(slice) {
-    now = Rect { ..slice, x: slice.x + @x, y: slice.y + @y }
-    if not @lens.view().contains(now) or not @pane.rect.contains(now) { return }
-    _ = @unseen[number].pop()
-  }
-}
 
 fn Page.scroll(edit self, scrolling: Scrolling) {
   distance = match scrolling {
@@ -132,7 +136,7 @@ fn Page.scroll(edit self, scrolling: Scrolling) {
   }
 
   before = @lens.destination()
-  @lens.scrolled(@pane, distance)
+  @lens.scrolled(@pane else panic("it has a pane"), distance)
   @x += distance.x
   @y += distance.y
   if scrolling == :as_wanted { expect @lens.wanted_scroll() is none }
@@ -168,17 +172,7 @@ test "reading shows every line in order, however the text scrolls" (
     _ = page.lens.advance(longest_frame)
   }
 
-  expect page.unseen.all(slices => slices.is_empty())
-}
-
-// Each line's slices are in reverse, and one only counts as seen once those before it do.
-fn cross_off(edit unseen: List<List<Rect>>, lens: Magnifier) {
-  number = lens.reading_line() else panic("reading has a line")
-  expect unseen[..number].all(slices => slices.is_empty())
-  if not lens.is_settled() or lens.following() != :text { return }
-  while unseen[number].last() is some(slice) and lens.view().contains(slice) {
-    _ = unseen[number].pop()
-  }
+  expect page.is_all_seen()
 }
 
 fn cut(rect: Rect, screen: Rect) -> Rect? {

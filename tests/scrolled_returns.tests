@@ -1,10 +1,10 @@
 // Closing a dialog, and zooming in from an overview, after the text has scrolled.
 
-import magnifier { Distance, Magnifier, Pane, Point, Rect, Zoom }
+import magnifier { Distance, Magnifier, Pane, Point, Rect }
 import ./desk { caret_at }
 import ./office {
   click, close_button, do_wanted_scroll, document, find_box, focus_find, open_find, scroll, start,
-  start_view, view_at, wants, way_back, work, work_view,
+  start_view, view_at, wants, way_back, work, work_view, zoom_through,
 }
 
 fn search(edit lens: Magnifier, down: Int) {
@@ -16,13 +16,6 @@ fn search(edit lens: Magnifier, down: Int) {
 fn close_find(edit lens: Magnifier) {
   lens.key_pressed(:command)
   lens.dialog_closed(1)
-}
-
-fn zoom_through(edit lens: Magnifier, zooms: [Zoom]) {
-  for zoom in zooms {
-    lens.set_zoom(zoom)
-    _ = lens.advance(500ms)
-  }
 }
 
 test "closing a dialog returns to the moved place, and the way back has moved too" {

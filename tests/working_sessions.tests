@@ -4,7 +4,8 @@
 
 import magnifier { Line, Magnifier, Point, Rect }
 import ./desk { caret_at }
-import ./office { close_button, document, find_field, open_find, screen, start, way_back }
+import ./office { click, close_button, document, find_field, open_find, screen, start, way_back }
+import ./reports { Report, deliver }
 
 type Step = Int where 0 <= it <= 7
 
@@ -23,23 +24,17 @@ const in_question = Keyboard { focus: Rect(1500, 700, 200, 24), caret: caret_at(
 // Where a dialog's own report comes among the keyboard's, and how far apart they all are.
 type Turn = first | second | last
 data Order { dialog: Turn, is_caret_first: Bool, gap: Step }
-type Report = open(Int, Rect) | close(Int) | focus(Rect) | caret(Rect?)
 
-fn deliver(edit lens: Magnifier, keyboard: Keyboard, order: Order, dialog: Report? = none) {
+fn deliver_in_order(
+  edit lens: Magnifier,
+  keyboard: Keyboard,
+  order: Order,
+  dialog: Report? = none,
+) {
   var reports: List<Report> = [:focus(keyboard.focus), :caret(keyboard.caret)]
   if order.is_caret_first { reports.reverse() }
   if dialog is some(report) { reports.insert(Int(order.dialog), report) }
-  for report in reports {
-    _ = lens.advance(order.gap * 14ms)
-    match report {
-      :open(id, rect) => lens.dialog_opened(id, rect)
-      :close(id) => lens.dialog_closed(id)
-      :focus(rect) => lens.focus_moved(rect)
-      :caret(some(rect)) => lens.caret_moved(rect)
-      :caret(none) => lens.caret_hidden()
-    }
-  }
-
+  for report in reports { deliver(edit lens, report, after: order.gap * 14ms) }
   _ = lens.advance(3s)
 }
 
@@ -66,7 +61,7 @@ fn place_of(take lens: Magnifier) -> (Rect, List<Rect>) {
 }
 
 fn Session.move_keyboard(edit self, to: Keyboard, order: Order) {
-  deliver(edit @lens, to, order)
+  deliver_in_order(edit @lens, to, order)
   @keyboard = to
   if to != in_find { @home = to }
 }
@@ -104,11 +99,11 @@ fn Session.act(edit self, act: Act) -> Bool {
       @move_keyboard(in_find, order)
     }
     :answer_question(coming, going) => {
-      deliver(edit @lens, in_question, coming, :open(2, question))
+      deliver_in_order(edit @lens, in_question, coming, :open(2, question))
       @lens.key_pressed(:typing)
       _ = @lens.advance(1s)
       @lens.key_pressed(:command)
-      deliver(edit @lens, before, going, :close(2))
+      deliver_in_order(edit @lens, before, going, :close(2))
     }
     :zoom_out => @lens.set_zoom(100)
     :zoom_in => @lens.set_zoom(400)
@@ -138,7 +133,7 @@ test "closing a dialog never loses the place of the last work" (acts: List<Act>,
     session.lens.pointer_pressed(close_button)
   }
 
-  deliver(edit session.lens, session.home, order, :close(1))
+  deliver_in_order(edit session.lens, session.home, order, :close(1))
 
   // Zooming in after the return is a jump of its own, which adds to the way back.
   if session.lens.view() == screen {
