@@ -1,3 +1,5 @@
+// Showing a dialog, and returning when it closes.
+
 import magnifier { Direction, Line, Magnifier, Point, Rect }
 import ./desk { caret_at, desk_middle, desk_view, new_lens, settle, type_to, typing_view, typist }
 

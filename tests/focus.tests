@@ -1,3 +1,5 @@
+// Following the keyboard focus, and choosing between that and the caret.
+
 import magnifier { Point, Rect }
 import ./desk { caret_at, desk_middle, desk_view, new_lens, settle, type_to, typing_view, typist }
 

@@ -1,3 +1,5 @@
+// Which moves are jumps, and going back from them, where no text scrolls.
+
 import magnifier { Line, Magnifier, Options, Point, Rect }
 import ./desk { caret_at, desk_middle, desk_view, new_lens, settle, type_to, typing_view, typist }
 

@@ -1,3 +1,5 @@
+// Following the pointer.
+
 import magnifier { Magnifier, Options, Point, Rect }
 import ./desk { desk_middle, desk_view, new_lens, settle }
 

@@ -1,3 +1,5 @@
+// Reading lines that are in no pane.
+
 import magnifier { Direction, Line, Magnifier, Options, Point, Rect }
 import ./desk { caret_at, desk_view, new_lens, settle, typing_view, typist }
 

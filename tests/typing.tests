@@ -1,3 +1,5 @@
+// Following the caret, and keeping a trembling pointer from taking the view.
+
 import magnifier { Options, Point, Rect }
 import ./desk { caret_at, desk_middle, desk_view, new_lens, settle, type_to, typing_view, typist }
 

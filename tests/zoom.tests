@@ -1,3 +1,5 @@
+// What stays in view when the zoom changes.
+
 import magnifier { Line, Options, Point, Rect }
 import ./desk { caret_at, new_lens, desk_screen, settle, typing_view, typist }
 

@@ -1,4 +1,4 @@
-// Presses, keys and dialogs, while a page keeps scrolling by itself.
+// Which spots are left by presses, keys, carets and dialogs that come while a page is scrolling.
 
 import magnifier { Distance, Magnifier, Options, Pane, Point, Rect }
 import ./desk { caret_at }

@@ -1,4 +1,4 @@
-// Scrolls that take the text in view away.
+// Which scrolls of the text in view are a jump, and which spot they leave.
 
 import magnifier { Distance, Line, Magnifier, Options, Pane, Point, Rect }
 import ./desk { caret_at }

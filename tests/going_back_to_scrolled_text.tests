@@ -1,4 +1,4 @@
-// Going back to text that has scrolled.
+// Which pane a spot moves with, where going back to it then leads, and which scroll that wants.
 
 import magnifier { Distance, Line, Magnifier, Options, Pane, Point, Rect }
 import ./desk { caret_at }
