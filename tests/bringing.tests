@@ -5,7 +5,7 @@ import ./desk { caret_at }
 import ./office {
   beside_box_view, bringing, click, click_beside_box, find_box, find_view, nudged, open_find,
   point_at, resting_place, screen, scroll, start_middle, start_view, start_with_mouse, view_at,
-  wants,
+  wants, wants_pointer_at,
 }
 
 const line = Line { rect: Rect(100, 500, 1200, 20) }
@@ -14,12 +14,8 @@ const line = Line { rect: Rect(100, 500, 1200, 20) }
 fn reaching() -> Magnifier {
   var lens = start_with_mouse()
   lens.pointer_moved(nudged)
-  expect is_waiting_at(lens, start_view, start_middle)
+  expect wants_pointer_at(lens, start_view, start_middle)
   lens
-}
-
-fn is_waiting_at(lens: Magnifier, view: Rect, wanted: Point) -> Bool {
-  lens.destination() == view and lens.following() == :nothing and lens.wanted_pointer() == wanted
 }
 
 fn is_on_pointer_at(lens: Magnifier, view: Rect) -> Bool {
@@ -29,7 +25,7 @@ fn is_on_pointer_at(lens: Magnifier, view: Rect) -> Bool {
 test "the pointer is wanted in the view's middle, and is followed from there" {
   var lens = reaching()
   lens.pointer_moved(Point(1600, 920))
-  expect is_waiting_at(lens, start_view, start_middle)
+  expect wants_pointer_at(lens, start_view, start_middle)
   point_at(edit lens, start_middle)
   expect is_on_pointer_at(lens, start_view)
   point_at(edit lens, Point(700, 295))
@@ -40,7 +36,7 @@ test "the pointer is wanted in the view's middle, and is followed from there" {
 test "a move to just outside the view wants the pointer, and one just inside is followed" {
   var outside = start_with_mouse(), inside = start_with_mouse()
   outside.pointer_moved(Point(708, 295))
-  expect is_waiting_at(outside, start_view, start_middle)
+  expect wants_pointer_at(outside, start_view, start_middle)
   inside.pointer_moved(Point(707, 295))
   expect is_on_pointer_at(inside, view_at(300, 160))
 }
@@ -58,7 +54,7 @@ test "the pointer is brought to a dialog, and back again after it" {
   lens.dialog_opened(1, Rect(800, 450, 320, 180))
   expect lens.advance(500ms) == view_at(712, 400)
   lens.pointer_moved(Point(140, 120))
-  expect is_waiting_at(lens, view_at(712, 400), Point(952, 535))
+  expect wants_pointer_at(lens, view_at(712, 400), Point(952, 535))
 
   lens.pointer_moved(Point(952, 535))
   lens.pointer_moved(Point(1080, 600))
@@ -66,7 +62,7 @@ test "the pointer is brought to a dialog, and back again after it" {
   lens.dialog_closed(1)
   expect lens.advance(500ms) == view_at(0, 0)
   lens.pointer_moved(Point(1120, 600))
-  expect is_waiting_at(lens, view_at(0, 0), Point(240, 135))
+  expect wants_pointer_at(lens, view_at(0, 0), Point(240, 135))
 }
 
 test "a press takes the view to the pointer, even while that's wanted" {
@@ -112,7 +108,7 @@ test "after a zoom, the pointer's next report outside the view wants it again" {
   var lens = reaching()
   for zoom in [800, 400] { lens.set_zoom(zoom) }
   lens.pointer_moved(Point(1541, 900))
-  expect is_waiting_at(lens, start_view, start_middle)
+  expect wants_pointer_at(lens, start_view, start_middle)
 }
 
 test "what leaves the destination alone leaves the pointer wanted" {
@@ -157,7 +153,7 @@ test "reaching pauses reading, which resumes from there" {
   _ = lens.advance(200ms)
   for _ in 0..5 { _ = lens.advance(1s) }
   lens.pointer_moved(nudged)
-  expect not lens.is_reading() and is_waiting_at(lens, view_at(460, 375), Point(700, 510))
+  expect not lens.is_reading() and wants_pointer_at(lens, view_at(460, 375), Point(700, 510))
 
   point_at(edit lens, Point(700, 510))
   expect lens.resume_reading() and lens.advance(1s) == view_at(580, 375)
@@ -172,7 +168,7 @@ test "reaching ends a wanted scroll" {
   _ = lens.advance(500ms)
   expect wants(lens, 0, 880)
   lens.pointer_moved(nudged)
-  expect lens.wanted_scroll() is none and is_waiting_at(lens, start_view, start_middle)
+  expect lens.wanted_scroll() is none and wants_pointer_at(lens, start_view, start_middle)
 }
 
 test "paging beside a dialog is a jump with the option on, too" {
@@ -197,64 +193,6 @@ test "a followed pointer still pushes the view, however far it moves" {
   lens.pointer_pressed(Point(100, 100))
   lens.pointer_moved(resting_place)
   expect is_on_pointer_at(lens, view_at(1093, 671))
-}
-
-// A dialog has been waiting for their typing for half a second.
-fn with_dialog_waiting(options: Options = bringing) -> Magnifier {
-  var lens = start_with_mouse(options)
-  lens.key_pressed(:typing)
-  lens.caret_moved(caret_at(308, 200))
-  lens.dialog_opened(1, Rect(1400, 700, 320, 180))
-  _ = lens.advance(500ms)
-  lens
-}
-
-test "a dialog waits for a pause after the pointer arrives, however that then moves" {
-  var lens = with_dialog_waiting()
-  lens.pointer_moved(nudged)
-  _ = lens.advance(16ms)
-  expect is_waiting_at(lens, start_view, start_middle)
-  lens.pointer_moved(start_middle)
-  _ = lens.advance(1s)
-  lens.pointer_moved(Point(480, 300))
-  _ = lens.advance(999ms)
-  expect lens.destination() == start_view and lens.is_dialog_waiting()
-  _ = lens.advance(1ms)
-  expect lens.destination() == view_at(1312, 650)
-}
-
-test "each move of a pointer that's yet to arrive starts the pause again, also after reading" {
-  var lens = with_dialog_waiting()
-  if each(true, false) { expect lens.start_reading([line]) }
-  _ = lens.advance(500ms)
-  view = lens.destination()
-  for x in 1540..1545 {
-    lens.pointer_moved(Point(x, 900))
-    expect lens.advance(1999ms) == view and lens.is_dialog_waiting()
-  }
-
-  _ = lens.advance(1ms)
-  expect lens.following() == :dialog and lens.wanted_pointer() is none
-}
-
-test "a press after the reach lets the dialog in, and a newer one doesn't wait" {
-  var lens = with_dialog_waiting()
-  lens.pointer_moved(nudged)
-  if each(true, false) {
-    lens.pointer_pressed(start_middle)
-  } else {
-    lens.dialog_opened(2, find_box)
-  }
-
-  _ = lens.advance(0s)
-  expect lens.following() == :dialog
-}
-
-test "with the option off, a move lets a waiting dialog in" {
-  var lens = with_dialog_waiting(Options {})
-  lens.pointer_moved(start_middle)
-  _ = lens.advance(16ms)
-  expect lens.following() == :dialog and not lens.is_dialog_waiting()
 }
 
 test "a pointer that arrives during a jump doesn't turn the view back, or shift it" {

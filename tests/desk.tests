@@ -18,6 +18,10 @@ pub fn settle(edit lens: Magnifier) -> Rect {
 
 pub fn desk_view(x: Int, y: Int) -> Rect { Rect(x, y, 400, 200) }
 
+// A dialog that's too large for the view, and where the view goes to show it.
+pub const desk_dialog = Rect(900, 450, 600, 300)
+pub const desk_dialog_view = Rect(900, 450, 400, 200)
+
 pub fn caret_at(x: Int, y: Int) -> Rect { Rect(x, y, 2, 16) }
 
 // Types a letter that leaves the caret at (x, y).

@@ -1,16 +1,10 @@
-// Closing a dialog, and zooming in from an overview, after the text has scrolled.
+// Where closing a dialog returns to, after the text has scrolled.
 
 import magnifier { Distance, Magnifier, Pane, Point, Rect }
 import ./desk { caret_at }
 import ./office {
-  click, close_button, do_wanted_scroll, document, find_box, focus_find, open_find, scroll, start,
-  start_view, view_at, wants, way_back, work, work_view, zoom_through,
-}
-
-fn search(edit lens: Magnifier, down: Int) {
-  lens.key_pressed(:command)
-  scroll(edit lens, 0, down)
-  _ = lens.advance(500ms)
+  click, close_button, do_wanted_scroll, document, find_box, focus_find, open_find, scroll,
+  scroll_by_key, start, start_view, view_at, wants, way_back, work, work_view, zoom_through,
 }
 
 fn close_find(edit lens: Magnifier) {
@@ -21,7 +15,7 @@ fn close_find(edit lens: Magnifier) {
 test "closing a dialog returns to the moved place, and the way back has moved too" {
   var lens = start()
   open_find(edit lens)
-  search(edit lens, -50)
+  scroll_by_key(edit lens, -50)
   close_find(edit lens)
   expect lens.destination() == view_at(228, 110) and way_back(lens) == [view_at(720, 355)]
 }
@@ -29,7 +23,7 @@ test "closing a dialog returns to the moved place, and the way back has moved to
 test "closing a dialog doesn't undo a search, and going back does" {
   var lens = start()
   open_find(edit lens)
-  search(edit lens, -2000)
+  scroll_by_key(edit lens, -2000)
   close_find(edit lens)
   expect lens.destination() == start_view and lens.wanted_scroll() is none
   _ = lens.advance(500ms)
@@ -41,7 +35,7 @@ test "closing a dialog doesn't undo a search, and going back does" {
 test "the return to a place out of reach and the caret at the match are one jump" {
   var lens = start()
   open_find(edit lens)
-  search(edit lens, -2000)
+  scroll_by_key(edit lens, -2000)
   close_find(edit lens)
   lens.focus_moved(document)
   lens.caret_moved(caret_at(1000, 800))
@@ -93,39 +87,4 @@ test "a dialog's own pane doesn't move its return, and the place before an overv
   _ = lens.advance(500ms)
   zoom_through(edit lens, [400])
   expect lens.view() == start_view and lens.go_back() and lens.destination() == view_at(228, 360)
-}
-
-test "zooming in on text that has moved is one jump, in any number of steps" {
-  var lens = start()
-  zoom_through(edit lens, [200])
-  scroll(edit lens, 0, 10)
-  zoom_through(edit lens, [100])
-  scroll(edit lens, 0, 10)
-  zoom_through(edit lens, [200])
-  scroll(edit lens, 0, 10)
-  zoom_through(edit lens, [300, 400])
-  expect lens.view() == start_view and way_back(lens) == [view_at(228, 190), view_at(720, 435)]
-}
-
-test "a place before an overview that has scrolled back hasn't moved" {
-  var lens = start()
-  lens.pointer_pressed(Point(400, 300))
-  lens.pointer_moved(Point(900, 300))
-  zoom_through(edit lens, [100])
-  for down in [10, -10] { scroll(edit lens, 0, down) }
-  zoom_through(edit lens, [400])
-  lens.pointer_moved(Point(1500, 900))
-  expect lens.previous_spot() == start_view
-}
-
-test "zooming out begins anew once the text has scrolled a long way" {
-  var lens = start()
-  lens.caret_hidden()
-  zoom_through(edit lens, [800, 400, 300])
-  search(edit lens, -880)
-  place = lens.view()
-  zoom_through(edit lens, [100])
-  click(edit lens, Point(1500, 900))
-  zoom_through(edit lens, [300])
-  expect lens.go_back() and lens.destination() == place and lens.wanted_scroll() is none
 }

@@ -1,13 +1,72 @@
-// Command keys and going back, while a dialog waits.
+// When a dialog waits, and what prolongs or ends that: typing, other keys, going back, and reaching
+// for the mouse.
 
-import magnifier { Line, Magnifier, Point, Rect }
-import ./desk { caret_at }
+import magnifier { Line, Magnifier, Options, Point, Rect }
+import ./desk {
+  caret_at, desk_dialog, desk_dialog_view, desk_screen, settle, type_to, typing_view, typist,
+}
 import ./office {
-  do_wanted_scroll, find_box, find_field, find_view, page, start, start_view, view_at, wants,
+  bringing, do_wanted_scroll, find_box, find_field, find_view, nudged, page, start, start_middle,
+  start_view, start_with_mouse, view_at, wants, wants_pointer_at,
 }
 
 const dialog = Rect(1500, 800, 320, 180)
 const dialog_view = view_at(1412, 750)
+
+test "a dialog waits for a pause in typing" {
+  var lens = typist()
+  type_to(edit lens, 208, 100)
+  lens.dialog_opened(1, desk_dialog)
+  for _ in 0..5 {
+    expect lens.advance(1999ms) == typing_view and lens.is_dialog_waiting()
+    lens.key_pressed(:typing)
+  }
+
+  _ = lens.advance(2s)
+  expect settle(edit lens) == desk_dialog_view and not lens.is_dialog_waiting()
+}
+
+test "a focus that only overlaps a dialog doesn't let it interrupt typing or reading" {
+  var lens = typist()
+  lens.key_pressed(:typing)
+  if each(true, false) {
+    expect lens.start_reading([Line { rect: Rect(100, 100, 1000, 20) }])
+  }
+
+  followed = lens.following()
+
+  // A large editor behind the dialog, and items that stick out of it by a pixel.
+  focus = each(desk_screen, Rect(899, 450, 80, 30), Rect(1400, 721, 80, 30))
+  if each(true, false) { lens.focus_moved(focus) }
+  lens.dialog_opened(1, desk_dialog)
+  lens.focus_moved(focus)
+  _ = lens.advance(1s)
+  expect lens.is_dialog_waiting() and lens.following() == followed
+
+  lens.focus_moved(desk_dialog)
+  expect settle(edit lens) == desk_dialog_view
+}
+
+test "a dialog that closes while it waits is never shown" {
+  var lens = typist()
+  lens.key_pressed(:typing)
+  lens.dialog_opened(1, desk_dialog)
+  lens.dialog_closed(1)
+  _ = lens.advance(5s)
+  expect settle(edit lens) == typing_view and lens.following() == :caret
+}
+
+test "a dialog that leaves the screen while it waits isn't shown until it's back" {
+  var lens = typist()
+  lens.key_pressed(:typing)
+  lens.dialog_opened(1, desk_dialog)
+  lens.dialog_opened(1, Rect { ..desk_dialog, x: 2000 })
+  _ = lens.advance(5s)
+  expect settle(edit lens) == typing_view and not lens.is_dialog_waiting()
+
+  lens.dialog_opened(1, desk_dialog)
+  expect settle(edit lens) == desk_dialog_view
+}
 
 // Someone who pressed Left to fix a letter, while a dialog waited for their typing.
 fn correcting() -> Magnifier {
@@ -153,4 +212,65 @@ test "a dialog that opens after going back is shown at once, though another is w
   var lens = gone_back()
   lens.dialog_opened(2, dialog)
   expect lens.destination() == dialog_view
+}
+
+// A dialog has been waiting for their typing for half a second.
+fn with_dialog_waiting(options: Options = bringing) -> Magnifier {
+  var lens = start_with_mouse(options)
+  lens.key_pressed(:typing)
+  lens.caret_moved(caret_at(308, 200))
+  lens.dialog_opened(1, Rect(1400, 700, 320, 180))
+  _ = lens.advance(500ms)
+  lens
+}
+
+test "a dialog waits for a pause after the pointer arrives, however that then moves" {
+  var lens = with_dialog_waiting()
+  lens.pointer_moved(nudged)
+  _ = lens.advance(16ms)
+  expect wants_pointer_at(lens, start_view, start_middle)
+  lens.pointer_moved(start_middle)
+  _ = lens.advance(1s)
+  lens.pointer_moved(Point(480, 300))
+  _ = lens.advance(999ms)
+  expect lens.destination() == start_view and lens.is_dialog_waiting()
+  _ = lens.advance(1ms)
+  expect lens.destination() == view_at(1312, 650)
+}
+
+test "each move of a pointer that's yet to arrive starts the pause again, also after reading" {
+  var lens = with_dialog_waiting()
+  if each(true, false) {
+    expect lens.start_reading([Line { rect: Rect(100, 500, 1200, 20) }])
+  }
+
+  _ = lens.advance(500ms)
+  view = lens.destination()
+  for x in 1540..1545 {
+    lens.pointer_moved(Point(x, 900))
+    expect lens.advance(1999ms) == view and lens.is_dialog_waiting()
+  }
+
+  _ = lens.advance(1ms)
+  expect lens.following() == :dialog and lens.wanted_pointer() is none
+}
+
+test "a press after the reach lets the dialog in, and a newer one doesn't wait" {
+  var lens = with_dialog_waiting()
+  lens.pointer_moved(nudged)
+  if each(true, false) {
+    lens.pointer_pressed(start_middle)
+  } else {
+    lens.dialog_opened(2, find_box)
+  }
+
+  _ = lens.advance(0s)
+  expect lens.following() == :dialog
+}
+
+test "with the option off, a move lets a waiting dialog in" {
+  var lens = with_dialog_waiting(Options {})
+  lens.pointer_moved(start_middle)
+  _ = lens.advance(16ms)
+  expect lens.following() == :dialog and not lens.is_dialog_waiting()
 }

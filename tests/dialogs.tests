@@ -1,10 +1,11 @@
-// Showing a dialog, and returning when it closes.
+// Showing a dialog, and returning when it closes. Its wait is in dialog_waits.tests.
 
 import magnifier { Direction, Line, Magnifier, Point, Rect }
-import ./desk { caret_at, desk_middle, desk_view, new_lens, settle, type_to, typing_view, typist }
+import ./desk {
+  caret_at, desk_dialog, desk_dialog_view, desk_middle, desk_view, new_lens, settle, type_to,
+  typing_view, typist,
+}
 
-const dialog = Rect(900, 450, 600, 300)
-const dialog_view = Rect(900, 450, 400, 200)
 const ok_button = Rect(1400, 700, 80, 30)
 const page = Rect(0, 0, 1600, 800)
 
@@ -13,7 +14,7 @@ test "a small dialog is shown whole, and a large one from where its reading begi
   lens.dialog_opened(1, Rect(100, 100, 300, 150))
   expect settle(edit lens) == desk_view(50, 75) and lens.following() == :dialog
 
-  lens.dialog_opened(2, dialog, :right_to_left)
+  lens.dialog_opened(2, desk_dialog, :right_to_left)
   expect settle(edit lens) == desk_view(1100, 450)
 }
 
@@ -22,7 +23,7 @@ test "a wide dialog in vertical columns is shown from its first column" {
   (direction, x) =
     each((Direction.vertical_right_to_left, 1100), (Direction.vertical_left_to_right, 900))
 
-  lens.dialog_opened(1, dialog, direction)
+  lens.dialog_opened(1, desk_dialog, direction)
   expect settle(edit lens) == desk_view(x, 450)
 }
 
@@ -30,9 +31,9 @@ test "a dialog's default button doesn't take the view from its message, until a 
   var lens = typist()
   lens.key_pressed(each(:typing, :command))
   if each(true, false) { lens.focus_moved(ok_button) }
-  lens.dialog_opened(1, dialog)
+  lens.dialog_opened(1, desk_dialog)
   lens.focus_moved(ok_button)
-  expect settle(edit lens) == dialog_view and lens.previous_spot() == typing_view
+  expect settle(edit lens) == desk_dialog_view and lens.previous_spot() == typing_view
 
   lens.key_pressed(:command)
   lens.focus_moved(Rect(1300, 700, 80, 30))
@@ -42,57 +43,14 @@ test "a dialog's default button doesn't take the view from its message, until a 
 test "a pointer that's still moving from its click doesn't take the view from a dialog" {
   var lens = new_lens()
   lens.pointer_pressed(Point(700, 400))
-  lens.dialog_opened(1, dialog)
+  lens.dialog_opened(1, desk_dialog)
   lens.pointer_moved(Point(500, 300))
-  expect settle(edit lens) == dialog_view
-}
-
-test "a dialog waits for a pause in typing" {
-  var lens = typist()
-  type_to(edit lens, 208, 100)
-  lens.dialog_opened(1, dialog)
-  for _ in 0..5 {
-    expect lens.advance(1999ms) == typing_view and lens.is_dialog_waiting()
-    lens.key_pressed(:typing)
-  }
-
-  _ = lens.advance(2s)
-  expect settle(edit lens) == dialog_view and not lens.is_dialog_waiting()
-}
-
-test "a focus that only overlaps a dialog doesn't let it interrupt typing or reading" {
-  var lens = typist()
-  lens.key_pressed(:typing)
-  if each(true, false) {
-    expect lens.start_reading([Line { rect: Rect(100, 100, 1000, 20) }])
-  }
-
-  followed = lens.following()
-
-  // A large editor behind the dialog, and items that stick out of it by a pixel.
-  focus = each(page, Rect(899, 450, 80, 30), Rect(1400, 721, 80, 30))
-  if each(true, false) { lens.focus_moved(focus) }
-  lens.dialog_opened(1, dialog)
-  lens.focus_moved(focus)
-  _ = lens.advance(1s)
-  expect lens.is_dialog_waiting() and lens.following() == followed
-
-  lens.focus_moved(dialog)
-  expect settle(edit lens) == dialog_view
-}
-
-test "a dialog that closes while it waits is never shown" {
-  var lens = typist()
-  lens.key_pressed(:typing)
-  lens.dialog_opened(1, dialog)
-  lens.dialog_closed(1)
-  _ = lens.advance(5s)
-  expect settle(edit lens) == typing_view and lens.following() == :caret
+  expect settle(edit lens) == desk_dialog_view
 }
 
 test "a dialog is only shown once, however often it's reported" {
   var lens = typist()
-  lens.dialog_opened(1, dialog)
+  lens.dialog_opened(1, desk_dialog)
   _ = settle(edit lens)
   expect lens.go_back()
   lens.dialog_opened(1, Rect(800, 450, 600, 300))
@@ -106,23 +64,11 @@ test "a dialog that's off the screen is ignored" {
   expect settle(edit lens) == typing_view and lens.following() == :caret
 }
 
-test "a dialog that leaves the screen while it waits isn't shown until it's back" {
-  var lens = typist()
-  lens.key_pressed(:typing)
-  lens.dialog_opened(1, dialog)
-  lens.dialog_opened(1, Rect { ..dialog, x: 2000 })
-  _ = lens.advance(5s)
-  expect settle(edit lens) == typing_view and not lens.is_dialog_waiting()
-
-  lens.dialog_opened(1, dialog)
-  expect settle(edit lens) == dialog_view
-}
-
 test "a dialog that moves while it's followed takes the view along" {
   var lens = typist()
   lens.dialog_opened(1, Rect(0, 0, 600, 300))
-  lens.dialog_opened(1, dialog)
-  expect settle(edit lens) == dialog_view
+  lens.dialog_opened(1, desk_dialog)
+  expect settle(edit lens) == desk_dialog_view
 
   lens.dialog_closed(1)
   expect settle(edit lens) == typing_view
@@ -133,7 +79,7 @@ fn at_ok_button() -> Magnifier {
   var lens = typist()
   lens.focus_moved(page)
   lens.key_pressed(:command)
-  lens.dialog_opened(1, dialog)
+  lens.dialog_opened(1, desk_dialog)
   lens.caret_hidden()
   _ = settle(edit lens)
   lens.key_pressed(:command)
@@ -162,7 +108,7 @@ test "a focus that comes back from a dialog by way of its window isn't left out 
   lens.focus_moved(field)
   if has_caret { lens.caret_moved(caret_at(1210, 105)) }
   spot = settle(edit lens)
-  lens.dialog_opened(1, dialog)
+  lens.dialog_opened(1, desk_dialog)
   lens.caret_hidden()
   lens.focus_moved(ok_button)
   _ = settle(edit lens)
@@ -209,7 +155,7 @@ test "a dialog that closes by itself doesn't take the view from someone who's ba
   lens.focus_moved(field)
   lens.pointer_pressed(Point(300, 700))
   _ = settle(edit lens)
-  lens.dialog_opened(1, dialog)
+  lens.dialog_opened(1, desk_dialog)
   _ = settle(edit lens)
 
   // They send a message, or tab away and back. Either leaves the keyboard just where it was.
@@ -271,7 +217,7 @@ test "closing a dialog doesn't move someone who has gone back to a spot away fro
 
 test "closing a dialog returns someone who has only gone back to its message" {
   var lens = at_ok_button()
-  expect lens.go_back() and settle(edit lens) == dialog_view
+  expect lens.go_back() and settle(edit lens) == desk_dialog_view
   lens.dialog_closed(1)
   expect settle(edit lens) == typing_view
 }
@@ -291,9 +237,9 @@ test "nested dialogs unwind one at a time" {
 test "the last step of a wizard returns to the spot before the first" {
   var lens = at_ok_button()
   if each(true, false) { lens.dialog_closed(1) }
-  lens.dialog_opened(2, dialog)
+  lens.dialog_opened(2, desk_dialog)
   lens.dialog_closed(1)
-  expect settle(edit lens) == dialog_view
+  expect settle(edit lens) == desk_dialog_view
 
   lens.dialog_closed(2)
   expect settle(edit lens) == typing_view
@@ -303,7 +249,7 @@ test "closing an older dialog doesn't take the view from a newer one on top of i
   var lens = at_ok_button()
   lens.pointer_pressed(Point(300, 700))
   _ = settle(edit lens)
-  lens.dialog_opened(2, each(dialog, Rect(1000, 500, 300, 150)))
+  lens.dialog_opened(2, each(desk_dialog, Rect(1000, 500, 300, 150)))
   if each(true, false) { lens.pointer_pressed(Point(1100, 550)) }
   view = settle(edit lens)
   lens.dialog_closed(1)
@@ -315,10 +261,10 @@ test "closing an older dialog doesn't take the view from a newer one on top of i
 
 test "an older dialog that moves out from under a newer one doesn't take the view along" {
   var lens = typist()
-  lens.dialog_opened(1, dialog)
-  lens.dialog_opened(2, dialog)
+  lens.dialog_opened(1, desk_dialog)
+  lens.dialog_opened(2, desk_dialog)
   lens.dialog_opened(1, Rect(800, 450, 600, 300))
-  expect settle(edit lens) == dialog_view
+  expect settle(edit lens) == desk_dialog_view
 
   lens.dialog_closed(1)
   lens.dialog_closed(2)
@@ -351,7 +297,7 @@ test "a dialog whose focus was reported first returns to the spot before it" {
   var lens = browser()
   if each(true, false) { lens.key_pressed(:command) }
   lens.focus_moved(ok_button)
-  lens.dialog_opened(1, dialog)
+  lens.dialog_opened(1, desk_dialog)
   expect escape_to_article(edit lens, 1) == reading_view
 }
 
@@ -362,14 +308,14 @@ test "a focus that moves outside a dialog just before it opens is the one that c
   _ = lens.advance(5s)
   lens.focus_moved(article)
   lens.caret_hidden()
-  lens.dialog_opened(1, dialog)
+  lens.dialog_opened(1, desk_dialog)
   lens.focus_moved(ok_button)
   expect escape_to_article(edit lens, 1) == reading_view
 }
 
 test "a wizard returns to the spot before it, though the focus never went back between steps" {
   var lens = browser()
-  lens.dialog_opened(1, dialog)
+  lens.dialog_opened(1, desk_dialog)
   lens.focus_moved(ok_button)
   _ = lens.advance(5s)
 
@@ -383,7 +329,7 @@ test "a wizard returns to the spot before it, though the focus never went back b
 
 test "a wizard returns to the spot before it, when the next step's caret comes before its focus" {
   var lens = browser()
-  lens.dialog_opened(1, dialog)
+  lens.dialog_opened(1, desk_dialog)
   lens.focus_moved(ok_button)
   _ = lens.advance(5s)
 
@@ -397,7 +343,7 @@ test "a wizard returns to the spot before it, when the next step's caret comes b
 
 test "a dialog that waits between two steps of a wizard doesn't lose the way back" {
   var lens = browser()
-  lens.dialog_opened(1, dialog)
+  lens.dialog_opened(1, desk_dialog)
   lens.focus_moved(ok_button)
   _ = lens.advance(5s)
 
@@ -410,7 +356,7 @@ test "a dialog that waits between two steps of a wizard doesn't lose the way bac
 
 test "a dialog returns when the focus has left it, and its own caret is yet to be hidden" {
   var lens = browser()
-  lens.dialog_opened(1, dialog)
+  lens.dialog_opened(1, desk_dialog)
   lens.focus_moved(Rect(950, 500, 300, 20))
   type_to(edit lens, 960, 502)
   _ = lens.advance(5s)

@@ -1,10 +1,9 @@
 // Which spots are left by presses, keys, carets and dialogs that come while a page is scrolling.
 
-import magnifier { Distance, Magnifier, Options, Pane, Point, Rect }
+import magnifier { Magnifier, Options, Point }
 import ./desk { caret_at }
 import ./office {
-  do_wanted_scroll, find_box, middle, point_at, screen, scroll, start, start_view, view_at, wants,
-  way_back,
+  do_wanted_scroll, find_box, goes_back_to, middle, scroll, start, start_view, view_at, way_back,
 }
 
 // The page moves up by 2 pixels every 100 ms.
@@ -13,14 +12,6 @@ fn creep(edit lens: Magnifier, steps: Int) {
     scroll(edit lens, 0, -2)
     _ = lens.advance(100ms)
   }
-}
-
-// Goes back, and returns whether that led to this view, with this scroll down wanted.
-fn goes_back_to(edit lens: Magnifier, view: Rect, down: Int = 0) -> Bool {
-  _ = lens.advance(500ms)
-  lens.go_back()
-    and lens.destination() == view
-    and if down == 0 { lens.wanted_scroll() is none } else { wants(lens, 0, down) }
 }
 
 test "each click is kept, and a dialog returns to the last" {
@@ -149,17 +140,6 @@ test "a focus that the view follows along with the text leaves one spot, and hid
 
   lens.pointer_pressed(Point(1200, 300))
   expect way_back(lens).map(spot => spot.x) == [500 + steps, 500, 228, 720]
-}
-
-test "a scroll that ends the zooming in doesn't lose the place before the overview" {
-  var lens = Magnifier(screen, 400)
-  point_at(edit lens, Point(300, 200))
-  for zoom in [100, 200] { lens.set_zoom(zoom) }
-  point_at(edit lens, Point(1500, 800))
-  pane = Pane { rect: Rect(900, 100, 1000, 900) }
-  lens.scrolled(pane, Distance(0, -880))
-  lens.set_zoom(400)
-  expect lens.go_back() and wants(lens, 0, 880, pane) and goes_back_to(edit lens, view_at(61, 66))
 }
 
 test "a smooth Page Down in a creeping page is part of that one scroll" {

@@ -2,7 +2,7 @@
 // back shows each text that the person left, which is kept here by its position in the document.
 
 import magnifier { Magnifier, Options, Point, Rect }
-import ./office { click, find_box, find_field, screen, view_at }
+import ./office { find_box, find_field, screen, view_at }
 import ./scroller { Scroller }
 
 type Step = Int where 0 <= it <= 7

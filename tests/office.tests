@@ -125,3 +125,23 @@ pub fn way_back(lens: Magnifier) -> List<Rect> {
   while trial.go_back() { spots.push(trial.destination()) }
   spots
 }
+
+// The view is heading here and follows nothing, and the pointer is wanted at this point.
+pub fn wants_pointer_at(lens: Magnifier, view: Rect, wanted: Point) -> Bool {
+  lens.destination() == view and lens.following() == :nothing and lens.wanted_pointer() == wanted
+}
+
+// Presses a key that scrolls the page, such as Page Down or Find Next, and waits.
+pub fn scroll_by_key(edit lens: Magnifier, down: Int) {
+  lens.key_pressed(:command)
+  scroll(edit lens, 0, down)
+  _ = lens.advance(500ms)
+}
+
+// Goes back, and returns whether that led to this view, with this scroll down wanted.
+pub fn goes_back_to(edit lens: Magnifier, view: Rect, down: Int = 0) -> Bool {
+  _ = lens.advance(500ms)
+  lens.go_back()
+    and lens.destination() == view
+    and if down == 0 { lens.wanted_scroll() is none } else { wants(lens, 0, down) }
+}

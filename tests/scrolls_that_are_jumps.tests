@@ -186,39 +186,6 @@ test "while one pane's scroll is wanted, another's can be a jump" {
   expect wants(lens, 0, 880) and lens.go_back() and wants(lens, 0, 300, inner)
 }
 
-test "paging through an overview is one jump, from the place before it" {
-  var lens = paging()
-  lens.set_zoom(100)
-  for _ in 0..3 {
-    scroll(edit lens, 0, -880)
-    _ = lens.advance(500ms)
-  }
-
-  is_back_first = each(true, false)
-  if not is_back_first { lens.set_zoom(400) }
-  expect lens.go_back() and wants(lens, 0, 2640)
-  do_wanted_scroll(edit lens)
-  lens.set_zoom(400)
-  expect lens.destination() == start_view and way_back(lens) == [middle]
-}
-
-test "going back during an overview doesn't pass over a spot to one that's out of reach" {
-  var lens = paging()
-  scroll(edit lens, 0, -880)
-  _ = lens.advance(500ms)
-  click(edit lens, Point(900, 800))
-  lens.set_zoom(100)
-  expect not lens.go_back()
-  lens.set_zoom(400)
-  expect lens.go_back() and lens.destination() == start_view and lens.wanted_scroll() is none
-}
-
-test "a magnifier that begins with an overview has no text to go back to" {
-  var lens = Magnifier(screen, 100)
-  scroll(edit lens, 0, -880)
-  expect not lens.go_back()
-}
-
 test "small scrolls that are more than a glide apart leave no spot, however far they go" {
   var lens = start()
   for _ in 0..15 {
