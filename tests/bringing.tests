@@ -41,7 +41,7 @@ test "a move to just outside the view wants the pointer, and one just inside is 
   expect is_on_pointer_at(inside, view_at(300, 160))
 }
 
-test "the option is off by default, and the view then goes to the pointer" {
+test "bring_pointer is off by default, and the view then goes to the pointer" {
   var lens = start_with_mouse(Options {})
   lens.pointer_moved(nudged)
   expect is_on_pointer_at(lens, view_at(1301, 766))
@@ -71,7 +71,7 @@ test "a press takes the view to the pointer, even while that's wanted" {
   expect is_on_pointer_at(lens, view_at(1301, 766))
 }
 
-test "a key, or turning the option off, ends the wish and leaves the view" {
+test "a key or turning bring_pointer off leaves the pointer wanted nowhere, and moves nothing" {
   var lens = reaching()
   match each(0..3) {
     0 => lens.key_pressed(:command)
@@ -83,13 +83,13 @@ test "a key, or turning the option off, ends the wish and leaves the view" {
   expect lens.wanted_pointer() is none and lens.destination() == start_view
 }
 
-test "so do reading and going back" {
+test "reading or going back leaves the pointer wanted nowhere" {
   var lens = reaching()
   expect if each(true, false) { lens.start_reading([line]) } else { lens.go_back() }
   expect lens.wanted_pointer() is none
 }
 
-test "so does any change of the destination, even if that changes back" {
+test "any change of the destination leaves the pointer wanted nowhere, even if it changes back" {
   var lens = reaching()
   if each(true, false) {
     lens.set_zoom(each(100, 800))
@@ -129,7 +129,7 @@ test "what leaves the destination alone leaves the pointer wanted" {
   expect is_on_pointer_at(lens, start_view)
 }
 
-test "the middle is rounded down" {
+test "the middle where the pointer is wanted is rounded down" {
   var lens = start_with_mouse()
   lens.set_zoom(800)
   expect lens.advance(500ms) == Rect(264, 180, 240, 135)
@@ -137,7 +137,7 @@ test "the middle is rounded down" {
   expect lens.wanted_pointer() == Point(384, 247)
 }
 
-test "it's rounded down where positions are negative, too" {
+test "the middle where the pointer is wanted is rounded down at negative positions" {
   var lens = Magnifier(Rect(-101, -51, 101, 51), 100, bringing)
   lens.pointer_moved(Point(500, 500))
   lens.key_pressed(:command)
@@ -171,7 +171,7 @@ test "reaching ends a wanted scroll" {
   expect lens.wanted_scroll() is none and wants_pointer_at(lens, start_view, start_middle)
 }
 
-test "paging beside a dialog is a jump with the option on, too" {
+test "paging beside a dialog is a jump with bring_pointer on" {
   var lens = start_with_mouse()
   click_beside_box(edit lens)
   lens.key_pressed(:command)
@@ -180,7 +180,7 @@ test "paging beside a dialog is a jump with the option on, too" {
   expect lens.go_back() and lens.destination() == beside_box_view and wants(lens, 0, 880)
 }
 
-test "jitter and a palm aren't a reach" {
+test "jitter and a palm aren't a reach for the mouse" {
   var lens = start_with_mouse()
   lens.pointer_moved(Point(1532, 868))
   lens.key_pressed(:typing)

@@ -89,7 +89,7 @@ test "an arrow key starts a waiting dialog's pause again" {
   expect not lens.is_dialog_waiting() and lens.destination() == dialog_view
 }
 
-test "so does each further one, even if the dialog is reported again" {
+test "each further command key starts a dialog's pause again, even if it's reported again" {
   var lens = correcting()
   for _ in 0..5 {
     expect lens.advance(1999ms) == start_view
@@ -100,7 +100,7 @@ test "so does each further one, even if the dialog is reported again" {
   expect lens.is_dialog_waiting()
 }
 
-test "the dialog is still shown at once if the focus enters it, or the pointer takes the view" {
+test "after an arrow key, a waiting dialog is shown at once if the focus enters it or on a press" {
   var lens = correcting()
   if each(true, false) {
     lens.focus_moved(Rect(1520, 900, 80, 30))
@@ -137,7 +137,7 @@ test "a dialog goes on waiting when a newer one that waited with it closes" {
   expect lens.advance(1999ms) == start_view and lens.is_dialog_waiting()
 }
 
-test "one that waited for a newer dialog is shown when a command key closes that" {
+test "a dialog that waited for a newer one is shown when a command key closes that" {
   var lens = correcting()
   lens.dialog_opened(2, find_box)
   lens.focus_moved(find_field)
@@ -175,7 +175,7 @@ test "going back starts a waiting dialog's pause again, so the wanted scroll can
   expect lens.destination() == start_view and lens.wanted_scroll() is none
 }
 
-test "after going back, a key or going back again starts the pause once more" {
+test "after going back, a key or going back again starts a dialog's pause once more" {
   var lens = gone_back()
   _ = lens.advance(1999ms)
   if each(true, false) { lens.key_pressed(each(:typing, :command)) } else { expect lens.go_back() }
@@ -185,7 +185,7 @@ test "after going back, a key or going back again starts the pause once more" {
   expect lens.following() == :dialog
 }
 
-test "going back doesn't prolong the wait if there's nowhere to go" {
+test "going back doesn't prolong a dialog's wait if there's nowhere to go" {
   var lens = correcting()
   expect lens.go_back()
   _ = lens.advance(1999ms)
@@ -238,7 +238,7 @@ test "a dialog waits for a pause after the pointer arrives, however that then mo
   expect lens.destination() == view_at(1312, 650)
 }
 
-test "each move of a pointer that's yet to arrive starts the pause again, also after reading" {
+test "each move of a wanted pointer starts a dialog's pause again, also after reading" {
   var lens = with_dialog_waiting()
   if each(true, false) {
     expect lens.start_reading([Line { rect: Rect(100, 500, 1200, 20) }])
@@ -255,7 +255,7 @@ test "each move of a pointer that's yet to arrive starts the pause again, also a
   expect lens.following() == :dialog and lens.wanted_pointer() is none
 }
 
-test "a press after the reach lets the dialog in, and a newer one doesn't wait" {
+test "after a reach for the mouse, a press lets a waiting dialog in, and a newer one doesn't wait" {
   var lens = with_dialog_waiting()
   lens.pointer_moved(nudged)
   if each(true, false) {
@@ -268,7 +268,7 @@ test "a press after the reach lets the dialog in, and a newer one doesn't wait" 
   expect lens.following() == :dialog
 }
 
-test "with the option off, a move lets a waiting dialog in" {
+test "with bring_pointer off, a move lets a waiting dialog in" {
   var lens = with_dialog_waiting(Options {})
   lens.pointer_moved(start_middle)
   _ = lens.advance(16ms)

@@ -31,7 +31,7 @@ test "clicking Find shut returns to what was typed during an overview" {
   expect way_back(lens) == [find_view, start_view, middle]
 }
 
-test "so does closing it during the overview" {
+test "closing Find during an overview returns to what was clicked in that overview" {
   var lens = overview_with_find()
   for point in [Point(900, 800), close_button] { click(edit lens, point) }
   lens.dialog_closed(1)
@@ -65,7 +65,7 @@ test "work during an overview takes the place of work before it" {
   expect lens.destination() == later and lens.previous_spot() == earlier
 }
 
-test "the earlier zoom is the one from which zooming out began" {
+test "work during an overview counts as done at the zoom from which zooming out began" {
   var lens = start()
   open_find(edit lens)
   zoom_through(edit lens, each<List<Zoom>>([200, 100], [100, 200, 100], [100, 300, 200, 100]))

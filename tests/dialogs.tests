@@ -121,7 +121,7 @@ test "a focus that comes back from a dialog by way of its window isn't left out 
   expect lens.following() == if has_caret { :caret } else { :focus }
 }
 
-test "closing a dialog by a click returns too, and the resting pointer doesn't undo that" {
+test "closing a dialog by a click returns, and the resting pointer doesn't undo that" {
   var lens = at_ok_button()
   lens.pointer_pressed(Point(1410, 710))
   lens.dialog_closed(1)

@@ -25,12 +25,12 @@ test "typing goes to a caret on its field's right edge" {
   expect lens.following() == :caret and lens.destination() == view_at(228, 64)
 }
 
-test "typing doesn't go to a caret that's past the edge, or beside another row" {
+test "typing doesn't go to a caret that's past its field's edge, or beside another row" {
   caret = each(Rect(301, 104, 0, 16), Rect(300, 124, 0, 16), Rect(300, 84, 0, 16))
   expect type_blind(field, caret).destination() == elsewhere
 }
 
-test "in vertical text, that's the bottom edge" {
+test "in vertical text, typing goes to a caret on its field's bottom edge" {
   direction = each(Direction.vertical_right_to_left, Direction.vertical_left_to_right)
   (caret, is_followed) = each(
     (Rect(104, 300, 16, 0), true),
@@ -43,7 +43,7 @@ test "in vertical text, that's the bottom edge" {
   expect (lens.following() == :caret) == is_followed
 }
 
-test "a focus that moves next to the caret still wins" {
+test "a focus that moves wins over a caret on its edge" {
   var lens = Magnifier(screen, 400)
   lens.caret_moved(Rect(300, 104, 0, 16))
   lens.key_pressed(:command)

@@ -33,7 +33,7 @@ test "going back leads to the moved spot while all that it showed is inside the 
   expect lens.wanted_scroll() is none
 }
 
-test "a pixel further, it leads to where the spot stood, and the scroll back is wanted" {
+test "going back to a spot a pixel out of reach leads to where it stood, and wants a scroll" {
   var lens = away()
   (x, y) = each((0, -61), (0, 571), (-129, 0), (693, 5))
   scroll(edit lens, x, y)
@@ -78,7 +78,7 @@ test "doing something else, or being shown a dialog, ends the wanted scroll" {
   expect lens.wanted_scroll() is none
 }
 
-test "jitter, a palm, a zoom, the caret, the focus and other panes don't end it" {
+test "jitter, a palm, a zoom, the caret, the focus and other panes don't end a wanted scroll" {
   var lens = seeking()
   lens.pointer_moved(Point(900, 900))
   _ = lens.advance(1h)

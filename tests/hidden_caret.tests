@@ -29,14 +29,14 @@ test "the view stays if the caret goes 500 ms or more after the focus moved" {
   expect lens.destination() == view_at(866, 586) and lens.following() == :nothing
 }
 
-test "any sooner, it goes to the focus" {
+test "the view goes to the focus if the caret goes less than 500 ms after that moved" {
   var lens = at_terminal()
   _ = lens.advance(499ms)
   hide_caret(edit lens)
   expect lens.destination() == view_at(600, 300) and lens.following() == :focus
 }
 
-test "a caret that's hidden later isn't work" {
+test "a caret that's hidden long after the focus moved isn't work" {
   var lens = start()
   open_find(edit lens)
   lens.key_pressed(:command)

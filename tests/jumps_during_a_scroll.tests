@@ -14,7 +14,7 @@ fn creep(edit lens: Magnifier, steps: Int) {
   }
 }
 
-test "each click is kept, and a dialog returns to the last" {
+test "each click in a creeping page is kept, and a dialog returns to the last" {
   var lens = start()
   creep(edit lens, 50)
   lens.pointer_pressed(Point(900, 800))
@@ -52,7 +52,7 @@ test "a caret that moves with a long scroll is part of its jump" {
   expect way_back(lens) == [middle]
 }
 
-test "after a new key it isn't, even if the page scrolls on before the caret is reported" {
+test "a caret that moves after a new key is no part of a scroll's jump, even if that goes on" {
   var lens = smoothly_paged()
   lens.key_pressed(:command)
   if each(true, false) { scroll(edit lens, 0, -22) }
@@ -60,7 +60,7 @@ test "after a new key it isn't, even if the page scrolls on before the caret is 
   expect goes_back_to(edit lens, start_view) and lens.go_back() and lens.wanted_scroll() is not none
 }
 
-test "a click is its own jump once the view has been seen for one glide, or 100 ms" {
+test "a click during a scroll is its own jump once the text has been seen for a glide, or 100 ms" {
   var lens = start()
   (glide_time, limit) = each((200ms, 200ms), (0s, 100ms))
   lens.set_options(Options { glide_time })
@@ -74,7 +74,7 @@ test "a click is its own jump once the view has been seen for one glide, or 100 
   expect lens.previous_spot() == if is_soon { view_at(228, 260) } else { start_view }
 }
 
-test "the way back is the same whenever the click comes, and the scroll leaves one spot" {
+test "whenever a click comes in a long scroll, the way back is the same, with one spot for that" {
   var lens = start()
   before = each(2, 10, 33, 34, 35, 79)
   creep(edit lens, before)

@@ -25,7 +25,7 @@ test "any session follows what the model does, and has the same way back" (event
   compare(events)
 }
 
-test "so does one that begins with bring_pointer on" (events: List<Event>) {
+test "a session that begins with bring_pointer on agrees with the model" (events: List<Event>) {
   compare(events, Options { bring_pointer: true })
 }
 
@@ -83,7 +83,9 @@ fn draw_event(edit rng: random.Rng) -> Event {
   }
 }
 
-test "so does a long session among a few places, where reports keep meeting" (seed: Int) {
+test "a long session among a few places, where reports keep meeting, agrees with the model" (
+  seed: Int,
+) {
   var rng = random.new(seed)
   compare(List.filled_by(1000, _ => draw_event(edit rng)))
 }
@@ -105,7 +107,7 @@ fn draw_scroll_event(edit rng: random.Rng) -> Event {
   }
 }
 
-test "so does a long session in which the text keeps scrolling" (seed: Int) {
+test "a long session in which the text keeps scrolling agrees with the model" (seed: Int) {
   var rng = random.new(seed)
   compare(List.filled_by(1000, _ => if rng.chance(0.3) {
     draw_scroll_event(edit rng)

@@ -25,7 +25,7 @@ fn pointing() -> Magnifier {
   lens
 }
 
-test "zooming in elsewhere is a jump, even for a pointer that was followed all along" {
+test "zooming in elsewhere from an overview is a jump, even for a pointer followed all along" {
   var lens = pointing()
   zoom_through(edit lens, [100])
   point_at(edit lens, far_point)
@@ -33,7 +33,7 @@ test "zooming in elsewhere is a jump, even for a pointer that was followed all a
   expect way_back(lens) == [view_at(61, 66), middle]
 }
 
-test "zooming in at the same place leaves no spot" {
+test "zooming in from an overview at the same place leaves no spot" {
   var lens = pointing()
   zoom_through(edit lens, [100])
   zoom_through(edit lens, [400])
@@ -200,7 +200,7 @@ fn pushed_on_the_way_in() -> Magnifier {
   lens
 }
 
-test "a step back out doesn't end the zooming in" {
+test "a step back out doesn't end the zooming in from an overview" {
   var lens = pushed_on_the_way_in()
   zoom_through(edit lens, [125, 400])
   expect lens.view() == view_at(1093, 571) and way_back(lens) == [view_at(61, 66), middle]

@@ -70,7 +70,7 @@ test "going back during an overview doesn't pass over a spot to one that's out o
   expect lens.go_back() and lens.destination() == start_view and lens.wanted_scroll() is none
 }
 
-test "a magnifier that begins with an overview has no text to go back to" {
+test "a magnifier that begins with an overview has no scrolled text to go back to" {
   var lens = Magnifier(screen, 100)
   scroll(edit lens, 0, -880)
   expect not lens.go_back()

@@ -111,7 +111,7 @@ test "a scroll that takes the line out of the pane leaves the view where it is" 
   expect lens.wanted_scroll() is none
 }
 
-test "skipping waits too, and no line is left out for being off the screen" {
+test "skipping to a line outside the pane waits, and no line is left out for being off the screen" {
   var lens = reading(rows([500, -3000, 3000]))
   view = lens.advance(200ms)
   expect lens.skip_lines(1) and wants(lens, 0, 3100)

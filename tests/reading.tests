@@ -33,7 +33,7 @@ test "reading pans along each line, glides to the next, and ends after the last"
   expect lens.reading_line() == 2 and lens.previous_spot() == typing_view
 }
 
-test "a slow speed still moves at a high frame rate" {
+test "slow reading still moves at a high frame rate" {
   var lens = new_lens(Options { reading_speed: 10 })
   expect lens.start_reading(lines)
   _ = settle(edit lens)
@@ -142,13 +142,13 @@ test "reading starts at the focus, at a dialog, or where it had got to" {
   expect lens.start_reading(rows) and lens.reading_line() == 5
 }
 
-test "a tall caret is on the line through its middle" {
+test "reading starts on the line through a tall caret's middle" {
   var lens = typist()
   lens.caret_moved(Rect(200, 406, 2, 28))
   expect lens.start_reading(lines) and lens.reading_line() == 1
 }
 
-test "a wide caret is in the column through its middle" {
+test "reading starts in the column through a wide caret's middle" {
   direction = Direction.vertical_left_to_right
   var lens = typist()
   lens.caret_moved(Rect(406, 200, 28, 2), direction)
@@ -174,7 +174,7 @@ test "a line that's thicker than the view is read along the edge where it begins
   expect settle(edit lens) == view
 }
 
-test "a line that's off the screen isn't the nearest, however close it is" {
+test "reading doesn't start at a line that's off the screen, however close it is" {
   var lens = new_lens()
   lens.pointer_moved(Point(150, 799))
   expect lens.start_reading(lines + [Line { rect: Rect(100, 800, 1000, 20) }])
@@ -187,7 +187,7 @@ test "with nothing followed, reading starts at the first line in view" {
   expect lens.start_reading(page) and lens.reading_line() == 1
 }
 
-test "the speed can change in the middle of a line" {
+test "the speed of reading can change in the middle of a line" {
   var lens = reader()
   lens.set_options(Options { ..lens.options(), reading_speed: 30 })
   expect run(edit lens, 1s) == desk_view(530, 310)

@@ -27,7 +27,7 @@ test "a page's scroll is one jump, all at once or smoothly" {
   expect lens.wanted_scroll() is none and way_back(lens) == [middle]
 }
 
-test "it takes more than a quarter of the view, on either axis" {
+test "a scroll is a jump if it's more than a quarter of the view, on either axis" {
   var lens = paging()
   (x, y, spot) = each(
     (0, -67, view_at(720, 338)),
@@ -128,7 +128,7 @@ test "paging beside a dialog that's partly in view is a jump" {
   expect lens.go_back() and lens.destination() == beside_box_view and wants(lens, 0, 880)
 }
 
-test "it isn't if the focus is in that dialog or lost, or they've gone back since the key" {
+test "paging beside a dialog is no jump if the focus is in it or lost, or after going back" {
   var lens = start()
   click_beside_box(edit lens)
   match each(0..3) {
