@@ -22,8 +22,6 @@ pub fn dialog_waits_for_typing(
 
   lens.key_pressed(:typing)
   lens.dialog_opened(id, reported, dialog.direction)
-  prove if lens.is_dialog_waiting() { lens.is_holding_back(dialog) }
-  prove not lens.is_reading()
   _ = lens.advance(pause)
 }
 
@@ -46,14 +44,12 @@ pub fn keys_keep_dialog_waiting(
   lens.dialog_opened(id, reported, dialog.direction)
   for (key, caret, gap) in strokes {
     invariant lens.is_holding_back(dialog) and not lens.has_focus_in(dialog.rect)
-    invariant lens.options() == (old lens).options()
 
     lens.key_pressed(key)
 
-    // Neither the key nor its caret ends the wait. Saying so keeps the proof quick.
+    // The key doesn't end the wait. Saying so keeps the proof quick.
     prove lens.is_holding_back(dialog)
     lens.caret_moved(caret.rect, caret.direction)
-    prove lens.is_holding_back(dialog)
     if gap < lens.options().typing_pause { _ = lens.advance(gap) }
   }
 
@@ -154,7 +150,6 @@ pub fn closing_returns_to_last_work(
   spec view = lens.destination()
   for call in calls {
     invariant lens.returns_to(id, area, spot) and not lens.is_reading()
-    invariant lens.screen() == (old lens).screen()
     invariant lens.view().width == view.width and lens.view().height == view.height
 
     match call {

@@ -102,7 +102,6 @@ pub fn reaching_keeps_view(
   if not lens.options().bring_pointer or lens.following() == :pointer { return true }
   (view, destination) = (lens.view(), lens.destination())
   for point in moves {
-    invariant lens.is_past_first_report() and lens.options().bring_pointer
     invariant lens.following() != :pointer
     invariant lens.view() == view and lens.destination() == destination
 

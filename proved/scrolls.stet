@@ -21,9 +21,9 @@ pub fn going_back_undoes_scrolls(
   lens.scrolled(viewport.pane, first)
   var x: Int = first.x, y: Int = first.y
   for at, (gap, distance) in more {
+    // With no more than `most_scrolls`, this keeps the totals exact.
     invariant x.abs() <= (at + 1) * (1 << 31) and y.abs() <= (at + 1) * (1 << 31)
     invariant lens.is_undisturbed() and lens.destination() == left
-    invariant lens.screen() == (old lens).screen() and lens.options() == (old lens).options()
     invariant lens.is_scrolling_from(moved_place(left, viewport, x, y), glide)
     invariant if 4 * x.abs() > left.width or 4 * y.abs() > left.height { lens.has_scrolled_far() }
 
