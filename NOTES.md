@@ -41,8 +41,8 @@ The only exceptions are the known limits in README.md, which also explains the w
 - After going back, starting or stopping reading, or a dialog, the pointer is held as after a key.
 - If a held pointer goes past the jitter, as under a palm, jitter is then measured from where it is
   when the hold ends. After a tap away from the pointer, it's measured from the pointer's next report.
-- Jitter and a palm don't make the pointer wanted. But while it's wanted, or once a zoom has ended that,
-  any report outside the destination is a move, however small.
+- Jitter and a palm don't make the pointer wanted. But while it's wanted, every report is a move, however
+  small, and so is its next one outside the destination if a zoom leaves it wanted nowhere.
 - A pointer on another monitor is outside the destination, even in an overview.
 - With `bring_pointer` on, a move inside the destination only pushes that at its margins, even while a
   jump is under way. With the option off, the view starts again from where the jump began.
@@ -100,7 +100,8 @@ The only exceptions are the known limits in README.md, which also explains the w
 
 ### Which dialog a place belongs to
 - With nothing followed, the person is at the newest dialog that's partly in view. If they last pressed
-  a key, that leaves out any dialog that the focus isn't wholly inside, unless there's no focus.
+  a key, that leaves out any dialog that the focus isn't wholly inside, unless there's no focus. A
+  closing goes by the view alone.
 - Until a wanted pointer arrives, they're still at the dialog that they were at, or at none.
 - Someone who reads in a pane is at that pane's dialog, or at none, wherever the line is.
 - If the view leaves the same spot twice in a row, the later visit says which dialog it was at.
